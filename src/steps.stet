@@ -1,0 +1,157 @@
+// Reads a file of build steps into flat arrays. Each line describes one step:
+//
+//     NAME COST [fails] [after PREREQUISITE...]
+import graph { Graph }
+import parallel
+import time
+
+// A Graph holds 2^30 edges, and naming a prerequisite takes at least two bytes.
+pub const max_file_bytes = 1 << 31
+
+// This keeps a run's time within an Int, even when it's added up over all the workers.
+const max_total_years = 500
+const max_total_cost = max_total_years * 365 * 24 * 3600 * 1_000_000
+
+// How many steps one core looks up the prerequisites of at a time.
+const steps_per_part = 4096
+
+pub type Micros = Int
+
+// The steps in the file's order. A step's number is its index in each list.
+pub data Steps {
+  names: List<Str>,
+  costs: List<Micros>,
+  will_fail: List<Bool>,
+  prerequisites: Graph,
+}
+
+pub data InvalidLine { line_number: Int, problem: Problem }
+
+pub type Problem =
+  | not_utf8
+  | unprintable_name
+  | missing_cost
+  | invalid_cost(Text)
+  | too_much_work
+  | unexpected_word(Text)
+  | missing_prerequisite
+  | defined_twice(name: Text, first_line: Int)
+  | unknown_prerequisite(Text)
+
+pub fn InvalidLine.message(self) -> Text {
+  reason: Text = match @problem {
+    :not_utf8 => "it isn't UTF-8"
+    :unprintable_name => "the step's name has a control character"
+    :missing_cost => "expected a cost after the step's name, such as 20ms"
+    :invalid_cost(word) => "'{word}' isn't a cost such as 50us, 20ms or 1.5s"
+    :too_much_work => "the costs add up to more than {max_total_years} years"
+    :unexpected_word(word) => "expected [fails] [after STEP...] after the cost, but found '{word}'"
+    :missing_prerequisite => "expected a step's name after 'after'"
+    :defined_twice(name, first_line) => "'{name}' is already defined on line {first_line}"
+    :unknown_prerequisite(name) => "no step is named '{name}'"
+  }
+
+  "line {@line_number}: {reason}"
+}
+
+// A step whose prerequisites are still text, since they may be defined further down.
+data Definition { name: Str, cost: Micros, will_fail: Bool, prerequisites: Str }
+data Mention { line_number: Int, prerequisites: Str }
+
+const blank = ascii_set(" \t\r")
+
+// Removes the first word from `rest`, and returns it.
+fn next_word(edit rest: Str) -> Str? {
+  start = rest.skip(0, blank)
+  if start == rest.size { return none }
+  from_word = rest[start..]
+  end = from_word.find_in(blank) else from_word.size
+  rest = from_word[end..]
+  from_word[..end]
+}
+
+// A comment starts at a # that begins a word, so a name may have one inside it.
+fn without_comment(line: Str) -> Str {
+  for at, byte in line.bytes {
+    if byte == '#' and (at == 0 or blank.has(line[at - 1])) { return line[..at] }
+  }
+
+  line
+}
+
+fn parse_cost(word: Str) -> Micros {
+  cost = time.parse_duration(word) else fail Problem.invalid_cost(word)
+  if cost < 0s { fail Problem.invalid_cost(word) }
+  cost.micros()
+}
+
+// Returns none for a line that's blank or only a comment.
+fn parse_line(line: [u8]) -> Definition? {
+  var rest = without_comment(line.utf8() else fail Problem.not_utf8)
+  name = try next_word(edit rest)
+  for char in name.chars {
+    if char.is_unsafe_to_print() { fail Problem.unprintable_name }
+  }
+
+  cost = parse_cost(next_word(edit rest) else fail Problem.missing_cost)
+  var keyword = next_word(edit rest)
+  will_fail = keyword == "fails"
+  if will_fail { keyword = next_word(edit rest) }
+  if keyword is some(word) {
+    if word != "after" { fail Problem.unexpected_word(word) }
+    if rest.skip(0, blank) == rest.size { fail Problem.missing_prerequisite }
+  }
+
+  Definition { name, cost, will_fail, prerequisites: rest }
+}
+
+// Turns names into step numbers. A prerequisite that a step names twice counts once.
+fn look_up(mentions: [Mention], numbers: Map<Str, u32>) -> Graph {
+  var edges = Graph.new(), found = List<Int>()
+  for mention in mentions {
+    found.clear()
+    var rest = mention.prerequisites
+    while next_word(edit rest) is some(name) {
+      number = numbers.get(name) else fail InvalidLine {
+        line_number: mention.line_number,
+        problem: :unknown_prerequisite(name),
+      }
+
+      found.push(number)
+    }
+
+    found.sort()
+    found.dedup()
+    edges.add_all(found)
+    edges.end_node()
+  }
+
+  edges
+}
+
+pub fn parse(file: [u8]) -> Steps {
+  require file.size <= max_file_bytes
+
+  var steps = Steps { names: [], costs: [], will_fail: [], prerequisites: Graph.new() }
+  var numbers = Map<Str, u32>(), mentions = List<Mention>(), line_number = 0, total_cost = 0
+  for line in (file.strip_prefix("\u{feff}") else file).split('\n') {
+    line_number += 1
+    parsed = parse_line(line) catch problem { fail InvalidLine { line_number, problem } }
+    step = parsed else continue
+    if numbers.put(step.name, u32(mentions.size)) is some(first) {
+      problem = Problem.defined_twice(step.name, mentions[first].line_number)
+      fail InvalidLine { line_number, problem }
+    }
+
+    total_cost += step.cost
+    if total_cost > max_total_cost { fail InvalidLine { line_number, problem: :too_much_work } }
+    steps.names.push(step.name)
+    steps.costs.push(step.cost)
+    steps.will_fail.push(step.will_fail)
+    mentions.push(Mention { line_number, prerequisites: step.prerequisites })
+  }
+
+  parts = parallel.map(mentions.chunks(steps_per_part).list(), part => look_up(part, numbers))
+  for part in parts { steps.prerequisites.append(part) }
+  steps
+}
