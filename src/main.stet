@@ -4,6 +4,7 @@
 import cli
 import io
 import system
+import ./chains
 import ./steps
 
 const exit_refused: u8 = 2
@@ -26,6 +27,11 @@ fn main() -> u8 {
   }
 
   parsed = steps.parse(file) catch e { return report_error(exit_refused, e.message()) }
-  Console.print(parsed.names.size.with_noun("step", "steps"))
+  measured = chains.measure(parsed) catch cycle {
+    io.print_error("critpath: {cycle.message(parsed)}")
+    return exit_refused
+  }
+
+  Console.print("the longest chain takes {measured.remaining.max() else 0}us")
   0
 }

@@ -11,8 +11,9 @@ fn refused(message: Str) -> CommandResult {
 
 test "steps come from a file or from standard input" with scenarios {
   with_tool(() => {
-    expect run_command("build") == CommandResult { stdout: "2 steps\n" }
-    expect run_command("", input: "a 1ms") == CommandResult { stdout: "1 step\n" }
+    expect run_command("build") == CommandResult { stdout: "the longest chain takes 3000us\n" }
+    expect run_command("", input: "a 1ms")
+      == CommandResult { stdout: "the longest chain takes 1000us\n" }
   })
 }
 
@@ -20,5 +21,7 @@ test "input that can't be used is refused" with scenarios {
   with_tool(() => {
     expect run_command("x") == refused("\"x\": no such file or folder")
     expect run_command("", input: "a 1ms after b") == refused("line 1: no step is named 'b'")
+    expect run_command("", input: "a 1ms after b\nb 1ms after a")
+      == refused("the steps have a cycle, so nothing was run:\n  a needs b\n  b needs a")
   })
 }

@@ -1,0 +1,68 @@
+// Small generated builds, and slow, plain answers about them. These are written from the spec, and
+// call none of the program's code.
+
+pub data ModelStep { cost: Int, will_fail: Bool, needs: List<Int> }
+pub data Build { steps: List<ModelStep> }
+
+type Cost = Int where 0 <= it <= 6
+type Luck = Int where 0 <= it <= 7
+type Needs = List<u8> where it.size <= 3
+
+// What a test generates for each step. The costs are small, so that there are many ties.
+pub data Sketch { cost: Cost, luck: Luck, needs: Needs, depth: u8 }
+pub type Sketches = List<Sketch> where it.size <= 14
+
+// Any step may need any other, or itself.
+pub fn any_build(sketches: Sketches) -> Build {
+  Build {
+    steps: sketches.map(sketch => ModelStep {
+      cost: sketch.cost,
+      will_fail: sketch.luck == 5,
+      needs: Set.of(sketch.needs.map(need => Int(need) % sketches.size)).keys(),
+    }),
+  }
+}
+
+// A step only needs shallower ones, which may be above or below it in the file.
+pub fn acyclic_build(sketches: Sketches) -> Build {
+  var build = any_build(sketches)
+  for step in 0..sketches.size {
+    build.steps[step].needs.retain(
+      need => (sketches[need].depth, need) < (sketches[step].depth, step)
+    )
+  }
+
+  build
+}
+
+pub fn Build.file(self) -> Text {
+  var file = ""
+  for number, step in @steps {
+    file.add("s{number} {step.cost}us")
+    if step.will_fail { file.add(" fails") }
+    if not step.needs.is_empty() { file.add(" after") }
+    for need in step.needs { file.add(" s{need}") }
+    file.add("\n")
+  }
+
+  file
+}
+
+// Whether `step` needs `other`, directly or through other steps.
+pub fn Build.depends_on(self, step: Int, other: Int) -> Bool {
+  var needed = Set.of(@steps[step].needs)
+  for _ in @steps {
+    for need in needed.keys() { needed.extend(@steps[need].needs) }
+  }
+
+  needed.has(other)
+}
+
+pub fn Build.remaining_chain(self, step: Int) -> Int {
+  var longest = 0
+  for number, other in @steps {
+    if other.needs.has(step) { longest = max(longest, @remaining_chain(number)) }
+  }
+
+  @steps[step].cost + longest
+}
