@@ -1,19 +1,27 @@
-// critpath [FILE]
+// critpath [OPTIONS] [FILE]
 //
 // Runs a graph of simulated build steps on threads, and explains where the workers were idle.
 import cli
+import cores
 import io
 import system
 import ./chains
+import ./plan { Plan }
+import ./simulation
 import ./steps
+import ./trace { WorkerCount }
 
+const exit_step_failed: u8 = 1
 const exit_refused: u8 = 2
 
 // Runs simulated build steps, longest chain first, and explains the idle time.
 // Each line of FILE, or of standard input, is: NAME COST [fails] [after STEP...]
-data Options { file: cli.File? }
+data Options {
+  file: cli.File?,
+  workers: WorkerCount?,  // how many steps may run at once (default: one for each core)
+}
 
-Options is cli.Cli { file as "FILE" }
+Options is cli.Cli { file as "FILE", workers as "-j --workers N" }
 
 fn report_error(exit_code: u8, message: Str) -> u8 {
   io.report(exit_code, "critpath: {system.unquoted_line(message)}")
@@ -32,6 +40,8 @@ fn main() -> u8 {
     return exit_refused
   }
 
-  Console.print("the longest chain takes {measured.remaining.max() else 0}us")
-  0
+  workers = options.workers else min(cores.count(), trace.max_workers)
+  traced = simulation.run(Frozen.of(Plan.new(parsed, measured)), workers)
+  Console.print("{traced.spans.size} of {parsed.names.size} steps ran")
+  if traced.spans.all(span => span.succeeded) { 0 } else { exit_step_failed }
 }

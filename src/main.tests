@@ -11,9 +11,8 @@ fn refused(message: Str) -> CommandResult {
 
 test "steps come from a file or from standard input" with scenarios {
   with_tool(() => {
-    expect run_command("build") == CommandResult { stdout: "the longest chain takes 3000us\n" }
-    expect run_command("", input: "a 1ms")
-      == CommandResult { stdout: "the longest chain takes 1000us\n" }
+    expect run_command("build") == CommandResult { stdout: "2 of 2 steps ran\n" }
+    expect run_command("", input: "a 1ms") == CommandResult { stdout: "1 of 1 steps ran\n" }
   })
 }
 
@@ -23,5 +22,16 @@ test "input that can't be used is refused" with scenarios {
     expect run_command("", input: "a 1ms after b") == refused("line 1: no step is named 'b'")
     expect run_command("", input: "a 1ms after b\nb 1ms after a")
       == refused("the steps have a cycle, so nothing was run:\n  a needs b\n  b needs a")
+  })
+}
+
+test "a step that fails makes the exit code 1" with scenarios {
+  with_tool(() => { expect run_command("", input: "a 1ms fails").exit_code == 1 })
+}
+
+test "there are from 1 to 256 workers" with scenarios {
+  with_tool(() => {
+    expect run_command("build -j {each(0, 257)}").exit_code == 2
+    expect run_command("build -j 256").exit_code == 0
   })
 }

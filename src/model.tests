@@ -66,3 +66,38 @@ pub fn Build.remaining_chain(self, step: Int) -> Int {
 
   @steps[step].cost + longest
 }
+
+pub fn Build.is_skipped(self, step: Int) -> Bool {
+  any other in 0..@steps.size { @steps[other].will_fail and @depends_on(step, other) }
+}
+
+// When each step starts if a free worker always takes the ready step with the longest remaining
+// chain, and the first in the file if there's a tie.
+pub fn Build.start_times(self, workers: Int) -> List<Int?> {
+  var starts = List<Int?>.filled(@steps.size, none), running = Map<Int, Int>()
+  var succeeded = Set<Int>(), now = 0
+  loop {
+    while running.size < workers {
+      var best: Int? = none
+      for number, step in @steps {
+        if starts[number] is not none or not step.needs.all(need => succeeded.has(need)) {
+          continue
+        }
+
+        if best is some(rival) and @remaining_chain(rival) >= @remaining_chain(number) { continue }
+        best = number
+      }
+
+      chosen = best else break
+      starts[chosen] = now
+      running[chosen] = now + @steps[chosen].cost
+    }
+
+    now = running.values().min() else return starts
+    for number, end in running {
+      if end == now and not @steps[number].will_fail { succeeded.add(number) }
+    }
+
+    running.retain((_, end) => end != now)
+  }
+}
