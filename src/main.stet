@@ -9,6 +9,7 @@ import ./chains
 import ./plan { Plan }
 import ./simulation
 import ./steps
+import ./threads
 import ./trace { WorkerCount }
 
 const exit_step_failed: u8 = 1
@@ -19,6 +20,7 @@ const exit_refused: u8 = 2
 data Options {
   file: cli.File?,
   workers: WorkerCount?,  // how many steps may run at once (default: one for each core)
+  simulate: Bool,         // use a simulated clock in place of threads, and finish at once
 }
 
 Options is cli.Cli { file as "FILE", workers as "-j --workers N" }
@@ -41,7 +43,13 @@ fn main() -> u8 {
   }
 
   workers = options.workers else min(cores.count(), trace.max_workers)
-  traced = simulation.run(Frozen.of(Plan.new(parsed, measured)), workers)
+  planned = Frozen.of(Plan.new(parsed, measured))
+  traced = if options.simulate {
+    simulation.run(planned, workers)
+  } else {
+    threads.run(planned, workers)
+  }
+
   Console.print("{traced.spans.size} of {parsed.names.size} steps ran")
   if traced.spans.all(span => span.succeeded) { 0 } else { exit_step_failed }
 }

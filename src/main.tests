@@ -1,4 +1,5 @@
-// These tests run the real main on a simulated machine.
+// These tests run the real main on a simulated machine. Its clock stands still while a step spins,
+// so they pass --simulate, and leave real threads to the scripts in test/.
 import server/scenarios { CommandResult, run_command }
 
 fn with_tool(scene: fn()) {
@@ -11,8 +12,9 @@ fn refused(message: Str) -> CommandResult {
 
 test "steps come from a file or from standard input" with scenarios {
   with_tool(() => {
-    expect run_command("build") == CommandResult { stdout: "2 of 2 steps ran\n" }
-    expect run_command("", input: "a 1ms") == CommandResult { stdout: "1 of 1 steps ran\n" }
+    expect run_command("--simulate build") == CommandResult { stdout: "2 of 2 steps ran\n" }
+    expect run_command("--simulate", input: "a 1ms")
+      == CommandResult { stdout: "1 of 1 steps ran\n" }
   })
 }
 
@@ -26,12 +28,14 @@ test "input that can't be used is refused" with scenarios {
 }
 
 test "a step that fails makes the exit code 1" with scenarios {
-  with_tool(() => { expect run_command("", input: "a 1ms fails").exit_code == 1 })
+  with_tool(() => {
+    expect run_command("--simulate", input: "a 1ms fails").exit_code == 1
+  })
 }
 
 test "there are from 1 to 256 workers" with scenarios {
   with_tool(() => {
-    expect run_command("build -j {each(0, 257)}").exit_code == 2
-    expect run_command("build -j 256").exit_code == 0
+    expect run_command("--simulate build -j {each(0, 257)}").exit_code == 2
+    expect run_command("--simulate build -j 256").exit_code == 0
   })
 }

@@ -1,0 +1,54 @@
+import ./helpers { expect_sound, plan_of }
+import ./model { Sketches }
+
+type FewWorkers = Int where 1 <= it <= 4
+
+// A test's usual clock stands still while a step spins. This one moves on whenever it's read.
+locked type TickingClock { micros: Int = 0 }
+
+TickingClock is Clock {
+  fn now(edit self) -> Moment { panic("workers only read monotonic_micros") }
+  fn monotonic(edit self) -> MonotonicTime { panic("workers only read monotonic_micros") }
+
+  fn monotonic_micros(edit self) -> Int {
+    @micros += 1
+    @micros
+  }
+}
+
+fn run_ticking(file: Str, workers: WorkerCount) -> Trace {
+  with Clock = TickingClock {} { run(plan_of(file), workers) }
+}
+
+test "however the threads interleave, the run ends and is sound" (
+  sketches: Sketches,
+  workers: FewWorkers,
+) {
+  build = model.acyclic_build(sketches)
+  expect_sound(build, simulate(only: [], () => run_ticking(build.file(), workers)))
+}
+
+test "one thread runs the steps in the model's order" (sketches: Sketches) {
+  var build = model.acyclic_build(sketches)
+
+  // The model only gives start times, which tell the order if no step is free.
+  for edit step in build.steps { step.cost += 1 }
+  starts = build.start_times(1)
+  ran = run_ticking(build.file(), 1).spans.map(span => starts[span.step] else panic("it's skipped"))
+  expect ran == starts.filter_map(start => start).sorted()
+}
+
+test "a step that releases three others wakes two sleepers" {
+  plan = plan_of("a 1s\nb 1s after a\nc 1s after a\nd 1s after a")
+  var dispatcher = Dispatcher { scheduler: Scheduler.new(plan), on_their_way: 4 }
+  var batches = List.filled_by(4, _ => Batch.new()), to_wake = List<Worker>()
+  expect dispatcher.hand_over(0, edit batches[0], edit to_wake) == :run_batch
+  for worker in 1..4 {
+    expect dispatcher.hand_over(Worker(worker), edit batches[worker], edit to_wake) == :sleep
+  }
+
+  expect to_wake.is_empty()
+  _ = batches[0].run(plan.value, 0, 0, (start, cost) => start + cost, _ => {})
+  expect dispatcher.hand_over(0, edit batches[0], edit to_wake) == :run_batch
+  expect to_wake == [3, 2] and dispatcher.asleep == [1]
+}
