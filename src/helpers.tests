@@ -5,6 +5,9 @@ import ./plan { Plan }
 import ./steps
 import ./trace { Span, Trace }
 
+pub type FewWorkers = Int where 1 <= it <= 4
+pub type SmallLimit = Int where 0 <= it <= 30
+
 pub fn plan_of(file: Str) -> Frozen<Plan> {
   parsed = steps.parse(file)
   Frozen.of(Plan.new(parsed, chains.measure(parsed)))

@@ -15,15 +15,20 @@ import ./trace { WorkerCount }
 const exit_step_failed: u8 = 1
 const exit_refused: u8 = 2
 
+type FuseLimit = Duration where it >= 0s, "can't be negative"
+
 // Runs simulated build steps, longest chain first, and explains the idle time.
 // Each line of FILE, or of standard input, is: NAME COST [fails] [after STEP...]
 data Options {
   file: cli.File?,
-  workers: WorkerCount?,  // how many steps may run at once (default: one for each core)
-  simulate: Bool,         // use a simulated clock in place of threads, and finish at once
+  workers: WorkerCount?,   // how many steps may run at once (default: one for each core)
+  fuse: FuseLimit = 50us,  // hand over tiny steps together, up to this total cost (0s: never)
+  simulate: Bool,          // use a simulated clock in place of threads, and finish at once
 }
 
-Options is cli.Cli { file as "FILE", workers as "-j --workers N" }
+Options is cli.Cli {
+  file as "FILE", workers as "-j --workers N", fuse as "--fuse TIME"
+}
 
 fn report_error(exit_code: u8, message: Str) -> u8 {
   io.report(exit_code, "critpath: {system.unquoted_line(message)}")
@@ -45,9 +50,9 @@ fn main() -> u8 {
   workers = options.workers else min(cores.count(), trace.max_workers)
   planned = Frozen.of(Plan.new(parsed, measured))
   traced = if options.simulate {
-    simulation.run(planned, workers)
+    simulation.run(planned, workers, options.fuse.micros())
   } else {
-    threads.run(planned, workers)
+    threads.run(planned, workers, options.fuse.micros())
   }
 
   Console.print("{traced.spans.size} of {parsed.names.size} steps ran")

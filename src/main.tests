@@ -39,3 +39,9 @@ test "there are from 1 to 256 workers" with scenarios {
     expect run_command("--simulate build -j 256").exit_code == 0
   })
 }
+
+test "the fuse limit can't be negative" with scenarios {
+  with_tool(() => {
+    expect run_command("--simulate build --fuse=-1us").exit_code == 2
+  })
+}

@@ -3,9 +3,10 @@
 import ./plan { Plan, Rank }
 import ./ready_queue { ReadyQueue }
 import ./steps { Micros }
-import ./trace { Span, Worker }
+import ./trace { Span, Worker, WorkerCount }
 
-data Job { rank: Rank, succeeded: Bool = false }
+// If `leads_next` is true, the next job in the batch is this one's only dependent.
+data Job { rank: Rank, leads_next: Bool, succeeded: Bool = false }
 
 // The steps that a worker is given in one handover. Each worker keeps one, and reuses it.
 pub type Batch { jobs: List<Job> }
@@ -24,13 +25,19 @@ pub fn Batch.run(
   work: fn(Micros, Micros) -> Micros,
   record: fn(Span),
 ) -> Micros {
-  var now = start
+  var now = start, is_skipping = false
   for edit job in @jobs {
+    if is_skipping {
+      is_skipping = job.leads_next
+      continue
+    }
+
     task = plan.tasks[job.rank]
     end = work(now, task.cost)
     job.succeeded = not task.will_fail
     record(Span { step: task.step, worker, succeeded: job.succeeded, start: now, end })
     now = end
+    is_skipping = job.leads_next and not job.succeeded
   }
 
   now
@@ -38,6 +45,9 @@ pub fn Batch.run(
 
 pub type Scheduler {
   plan: Frozen<Plan>,
+  workers: WorkerCount,
+  // A batch of several steps costs at most this much.
+  fuse_limit: Micros,
   // For each rank, how many of the step's prerequisites haven't succeeded yet.
   unfinished: List<u32>,
   ready: ReadyQueue,
@@ -45,26 +55,68 @@ pub type Scheduler {
   pub readonly handovers: Int = 0,
 }
 
-pub fn Scheduler.new(plan: Frozen<Plan>) -> Scheduler {
+pub fn Scheduler.new(plan: Frozen<Plan>, workers: WorkerCount, fuse_limit: Micros) -> Scheduler {
   var ready = ReadyQueue.new(plan.tasks.size)
   for rank, count in plan.prerequisite_counts {
     if count == 0 { ready.push(Rank(rank)) }
   }
 
-  Scheduler { plan, unfinished: plan.prerequisite_counts, ready }
+  Scheduler { plan, workers, fuse_limit, unfinished: plan.prerequisite_counts, ready }
 }
 
 pub fn Scheduler.ready_count(self) -> Int { @ready.size }
 
 pub fn Scheduler.is_over(self) -> Bool { @ready.size == 0 and @busy_workers == 0 }
 
-// Gives a free worker the ready step with the longest remaining chain, if any step is ready.
+// Even a step that costs nothing takes a moment, so it uses up some of a batch's room.
+fn Scheduler.weight(self, rank: Rank) -> Micros { max(@plan.tasks[rank].cost, 1) }
+
+// Returns the step's only dependent, if it waits for nothing else. Running it on the same worker
+// takes nothing away from the others, since they couldn't have started it any sooner.
+fn Scheduler.follower(self, rank: Rank) -> Rank? {
+  [only] = @plan.dependents.successors(rank) else return none
+  if @unfinished[only] == 1 { only } else { none }
+}
+
+// Adds `first` to the batch, and then its followers for as long as they fit in `room`. Returns the
+// last step that it added.
+fn Scheduler.add_chain(self, edit batch: Batch, edit room: Micros, first: Rank) -> Rank {
+  var last = first
+  room -= @weight(first)
+  while room > 0 and @follower(last) is some(next) and @weight(next) <= room {
+    batch.jobs.push(Job { rank: last, leads_next: true })
+    room -= @weight(next)
+    last = next
+  }
+
+  batch.jobs.push(Job { rank: last, leads_next: false })
+  last
+}
+
+// Gives a free worker the ready step with the longest remaining chain, if any step is ready. If
+// that step is tiny, it's fused with its neighbors: those that follow it in the graph, and then
+// those that are next in the queue.
 pub fn Scheduler.fill(edit self, edit batch: Batch) {
   require batch.is_empty()
 
-  best = @ready.peek() else return
-  @ready.remove(best)
-  batch.jobs.push(Job { rank: best })
+  if @ready.size == 0 { return }
+
+  // Taking more than this from the queue could leave another worker with nothing.
+  fair_share = max(@ready.size / @workers, 1)
+  var room = @fuse_limit, best_held_back = Rank.max_value()
+  for taken in 0..fair_share {
+    best = @ready.peek() else panic("a fair share is at most the whole queue")
+
+    // A batch's dependents aren't released until all of it has run. So it mustn't go on to a step
+    // that ranks below one of them, or tiny steps on the critical path would wait for filler.
+    if taken > 0 and (@weight(best) > room or best > best_held_back) { break }
+    @ready.remove(best)
+    last = @add_chain(edit batch, edit room, best)
+    if @plan.dependents.successors(last).first() is some(dependent) {
+      best_held_back = min(best_held_back, dependent)
+    }
+  }
+
   @busy_workers += 1
   @handovers += 1
 }
@@ -77,7 +129,8 @@ pub fn Scheduler.finish(edit self, edit batch: Batch) {
   require not batch.is_empty()
 
   for job in batch.jobs {
-    if not job.succeeded { continue }
+    // A follower was in this batch, so it mustn't be queued as well.
+    if job.leads_next or not job.succeeded { continue }
     for dependent in @plan.dependents.successors(job.rank) {
       @unfinished[dependent] -= 1
       if @unfinished[dependent] == 0 { @ready.push(dependent) }

@@ -8,8 +8,8 @@ data Busy { until: Micros, worker: Worker }
 
 fn ends_first(a: Busy, b: Busy) -> Bool { (a.until, a.worker) < (b.until, b.worker) }
 
-pub fn run(plan: Frozen<Plan>, workers: WorkerCount) -> Trace {
-  var scheduler = Scheduler.new(plan), spans = List<Span>(), now = 0
+pub fn run(plan: Frozen<Plan>, workers: WorkerCount, fuse_limit: Micros) -> Trace {
+  var scheduler = Scheduler.new(plan, workers, fuse_limit), spans = List<Span>(), now = 0
   var batches = List.filled_by(workers, _ => Batch.new()), busy = Heap<Busy>()
 
   // The worker that became free last goes first, so a chain tends to stay on one worker.

@@ -83,10 +83,11 @@ fn work(plan: Plan, worker: Worker, alarms: [tasks.Notify], origin: Micros) {
   Dispatch.add_spans(spans)
 }
 
-pub fn run(plan: Frozen<Plan>, workers: WorkerCount) -> Trace {
+pub fn run(plan: Frozen<Plan>, workers: WorkerCount, fuse_limit: Micros) -> Trace {
   // Each worker has its own, so that one new step doesn't wake every sleeper.
   alarms = List.filled_by(workers, _ => tasks.Notify.new())
-  with Dispatch = Dispatcher { scheduler: Scheduler.new(plan), on_their_way: workers } {
+  scheduler = Scheduler.new(plan, workers, fuse_limit)
+  with Dispatch = Dispatcher { scheduler, on_their_way: workers } {
     origin = Clock.monotonic_micros()
     cores.each(workers, worker => work(plan.value, Worker(worker), alarms, origin))
     Dispatch.take_trace(workers)

@@ -1,7 +1,5 @@
-import ./helpers { expect_sound, plan_of }
+import ./helpers { FewWorkers, SmallLimit, expect_sound, plan_of }
 import ./model { Sketches }
-
-type FewWorkers = Int where 1 <= it <= 4
 
 // A test's usual clock stands still while a step spins. This one moves on whenever it's read.
 locked type TickingClock { micros: Int = 0 }
@@ -16,16 +14,17 @@ TickingClock is Clock {
   }
 }
 
-fn run_ticking(file: Str, workers: WorkerCount) -> Trace {
-  with Clock = TickingClock {} { run(plan_of(file), workers) }
+fn run_ticking(file: Str, workers: WorkerCount, fuse_limit: Micros) -> Trace {
+  with Clock = TickingClock {} { run(plan_of(file), workers, fuse_limit) }
 }
 
 test "however the threads interleave, the run ends and is sound" (
   sketches: Sketches,
   workers: FewWorkers,
+  fuse_limit: SmallLimit,
 ) {
   build = model.acyclic_build(sketches)
-  expect_sound(build, simulate(only: [], () => run_ticking(build.file(), workers)))
+  expect_sound(build, simulate(only: [], () => run_ticking(build.file(), workers, fuse_limit)))
 }
 
 test "one thread runs the steps in the model's order" (sketches: Sketches) {
@@ -34,13 +33,14 @@ test "one thread runs the steps in the model's order" (sketches: Sketches) {
   // The model only gives start times, which tell the order if no step is free.
   for edit step in build.steps { step.cost += 1 }
   starts = build.start_times(1)
-  ran = run_ticking(build.file(), 1).spans.map(span => starts[span.step] else panic("it's skipped"))
+  ran = run_ticking(build.file(), 1, 0).spans
+    .map(span => starts[span.step] else panic("it's skipped"))
   expect ran == starts.filter_map(start => start).sorted()
 }
 
 test "a step that releases three others wakes two sleepers" {
   plan = plan_of("a 1s\nb 1s after a\nc 1s after a\nd 1s after a")
-  var dispatcher = Dispatcher { scheduler: Scheduler.new(plan), on_their_way: 4 }
+  var dispatcher = Dispatcher { scheduler: Scheduler.new(plan, 4, 0), on_their_way: 4 }
   var batches = List.filled_by(4, _ => Batch.new()), to_wake = List<Worker>()
   expect dispatcher.hand_over(0, edit batches[0], edit to_wake) == :run_batch
   for worker in 1..4 {

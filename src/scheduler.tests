@@ -1,0 +1,93 @@
+import ./helpers { FewWorkers, SmallLimit, plan_of }
+import ./model { Build, Sketches }
+
+fn steps_in(scheduler: Scheduler, batch: Batch) -> List<Int> {
+  batch.jobs.map(job => Int(scheduler.plan.tasks[job.rank].step))
+}
+
+fn first_batch(file: Str, workers: WorkerCount, fuse_limit: Micros) -> List<Int> {
+  var scheduler = Scheduler.new(plan_of(file), workers, fuse_limit), batch = Batch.new()
+  scheduler.fill(edit batch)
+  steps_in(scheduler, batch)
+}
+
+test "a chain is fused up to the limit" {
+  file = "a 2us\nb 2us after a\nc 0s after b\nd 2us after c"
+  expect first_batch(file, 4, 7) == [0, 1, 2, 3]
+  expect first_batch(file, 4, 6) == [0, 1, 2]
+  expect first_batch(file, 4, 4) == [0, 1]
+  expect first_batch(file, 4, 3) == [0]
+  expect first_batch("a 0s\nb 0s after a\nc 0s", 1, 0) == [0]
+}
+
+test "a chain isn't fused across a fork, or a join that's still waiting" {
+  expect first_batch("a 1us\nb 1us after a\nc 1us after a", 4, 50) == [0]
+  expect first_batch("a 1us\nb 1us\nc 1us after a b", 4, 50) == [0]
+}
+
+test "ready steps are fused up to a fair share" {
+  file = "a 1us\nb 1us\nc 1us\nd 1us\ne 1us\nf 1us"
+  expect first_batch(file, 2, 50) == [0, 1, 2]
+  expect first_batch(file, 2, 2) == [0, 1]
+  expect first_batch(file, 4, 50) == [0]
+}
+
+test "a tiny step that a long one waits for isn't fused with filler" {
+  expect first_batch("gate 1us\nlong 1s after gate\nfiller 1us\nmore 1us", 1, 50) == [0]
+}
+
+// The model's view of a run in progress.
+data Progress { taken: Set<Int> = Set(), succeeded: Set<Int> = Set() }
+
+fn Progress.best_ready(self, build: Build) -> Int? {
+  ready = List
+    .filled_by(build.steps.size, step => step)
+    .filter(step => not @taken.has(step) and @succeeded.has_all(Set.of(build.steps[step].needs)))
+  try ready.min_by(step => (-build.remaining_chain(step), step))
+}
+
+// Each step has to be the best ready one, or else the only dependent of the step before it.
+fn Progress.expect_right_batch(edit self, build: Build, given: [Int], fuse_limit: Micros) {
+  expect given.first() == @best_ready(build)
+  expect given.size <= 1 or given.sum(step => build.steps[step].cost) <= fuse_limit
+  for at, step in given {
+    if @best_ready(build) != step {
+      leader = given[at - 1]
+      needs = build.steps[step].needs
+      expect needs.has(leader) and build.steps.count(other => other.needs.has(leader)) == 1
+      expect needs.all(need => need == leader or @succeeded.has(need))
+    }
+
+    expect @taken.add(step)
+  }
+}
+
+test "in whatever order workers come back, each is given the best ready step" (
+  sketches: Sketches,
+  workers: FewWorkers,
+  fuse_limit: SmallLimit,
+  turns: [u8; 48],
+) {
+  build = model.acyclic_build(sketches)
+  plan = plan_of(build.file())
+  var scheduler = Scheduler.new(plan, workers, fuse_limit), progress = Progress {}
+  var batches = List.filled_by(workers, _ => Batch.new())
+  for turn in turns {
+    edit batch = batches[Int(turn) % workers]
+    if not batch.is_empty() {
+      _ = batch.run(
+        plan.value,
+        0,
+        0,
+        (start, _) => start,
+        span => {
+          if span.succeeded { progress.succeeded.add(span.step) }
+        },
+      )
+      scheduler.finish(edit batch)
+    }
+
+    scheduler.fill(edit batch)
+    progress.expect_right_batch(build, steps_in(scheduler, batch), fuse_limit)
+  }
+}
