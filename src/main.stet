@@ -6,6 +6,7 @@ import cores
 import io
 import system
 import ./chains
+import ./outcomes { Outcomes }
 import ./plan { Plan }
 import ./simulation
 import ./steps
@@ -55,6 +56,7 @@ fn main() -> u8 {
     threads.run(planned, workers, options.fuse.micros())
   }
 
-  Console.print("{traced.spans.size} of {parsed.names.size} steps ran")
-  if traced.spans.all(span => span.succeeded) { 0 } else { exit_step_failed }
+  tally = Outcomes.check(parsed, traced).tally()
+  Console.print("{tally.succeeded} succeeded, {tally.failed} failed, {tally.skipped} skipped")
+  if tally.failed == 0 { 0 } else { exit_step_failed }
 }

@@ -12,9 +12,10 @@ fn refused(message: Str) -> CommandResult {
 
 test "steps come from a file or from standard input" with scenarios {
   with_tool(() => {
-    expect run_command("--simulate build") == CommandResult { stdout: "2 of 2 steps ran\n" }
+    expect run_command("--simulate build")
+      == CommandResult { stdout: "2 succeeded, 0 failed, 0 skipped\n" }
     expect run_command("--simulate", input: "a 1ms")
-      == CommandResult { stdout: "1 of 1 steps ran\n" }
+      == CommandResult { stdout: "1 succeeded, 0 failed, 0 skipped\n" }
   })
 }
 

@@ -20,7 +20,7 @@ expect_text() {
 
 printf 'a 1ms\nb 2ms after a\n' > build
 expect_exit 0 "$PROGRAM" build
-expect_text out '2 of 2 steps ran'
+expect_text out '2 succeeded'
 
 expect_exit 2 "$PROGRAM" missing
 expect_text err 'no such file or folder'
