@@ -65,6 +65,8 @@ pub fn Outcomes.check(steps: Steps, trace: Trace) -> Outcomes {
   Outcomes { spans }
 }
 
+pub fn Outcomes.span(self, step: u32) -> Span { @spans[step] else panic("the step ran") }
+
 pub data Tally { succeeded: Int, failed: Int, skipped: Int }
 
 pub fn Outcomes.tally(self) -> Tally {

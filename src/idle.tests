@@ -1,0 +1,95 @@
+import ./helpers { FewWorkers, SmallLimit, plan_of, span_of }
+import ./model { Build, Sketches }
+import ./simulation
+import ./trace { Span }
+
+fn usage_of(file: Str, traced: Trace) -> Usage {
+  parsed = steps.parse(file)
+  measure(parsed, Outcomes.check(parsed, traced), traced)
+}
+
+fn causes_of(file: Str, traced: Trace, stretch: Stretch) -> List<(u32, Micros)> {
+  parsed = steps.parse(file)
+  stretch.causes(parsed, Outcomes.check(parsed, traced))
+}
+
+test "a stretch is blamed on the chain that held it up, and not on a bystander" {
+  file = """
+    fetch 2us
+    configure 4us after fetch
+    bystander 3us
+    a 5us after configure
+    b 5us after configure
+    link 7us after a b
+    """
+  traced = simulation.run(plan_of(file), 2, 0)
+  stretches = usage_of(file, traced).stretches
+  expect stretches == [
+    Stretch { from: 3, to: 6, starved: 3, ended_by: 1, released: 2 },
+    Stretch { from: 11, to: 18, starved: 7, ended_by: 5, released: 0 },
+  ]
+  expect causes_of(file, traced, stretches[0]) == [(1, 3)]
+  expect causes_of(file, traced, stretches[1]) == [(5, 7)]
+}
+
+test "a late start is handover, and a late end is overrun" {
+  traced = Trace {
+    workers: 2,
+    spans: [Span { step: 0, worker: 1, succeeded: true, start: 3, end: 10 }],
+    handovers: 1,
+  }
+
+  usage = usage_of("a 5us", traced)
+  expect (usage.working, usage.overrun, usage.starved, usage.handover) == (5, 2, 10, 3)
+}
+
+// How many workers are running a step, and how many steps are ready but waiting, at one moment.
+fn running_and_waiting(build: Build, traced: Trace, now: Int) -> (Int, Int) {
+  running = traced.spans.count(span => span.start <= now < span.end)
+  waiting = traced.spans.count(
+    span => now < span.start
+      and build.steps[span.step].needs.all(
+        need => span_of(traced, need) is some(earlier) and earlier.end <= now
+      )
+  )
+  (running, waiting)
+}
+
+test "the idle time matches a count at each microsecond" (
+  sketches: Sketches,
+  workers: FewWorkers,
+  fuse_limit: SmallLimit,
+) {
+  build = model.acyclic_build(sketches)
+  traced = simulation.run(plan_of(build.file()), workers, fuse_limit)
+  usage = usage_of(build.file(), traced)
+  var starved = List<Int>(), handover = 0
+  for now in 0..usage.elapsed {
+    (running, waiting) = running_and_waiting(build, traced, now)
+    starved.push(max(workers - running - waiting, 0))
+    handover += min(workers - running, waiting)
+    expect usage.stretches.count(stretch => stretch.from <= now < stretch.to)
+      == min(starved[now], 1)
+  }
+
+  expect (usage.starved, usage.handover, usage.overrun) == (starved.sum(), handover, 0)
+  for at, stretch in usage.stretches {
+    expect stretch.starved == starved[stretch.from..stretch.to].sum()
+    expect at == 0 or usage.stretches[at - 1].to < stretch.from
+  }
+}
+
+test "without fusing, a stretch's causes are a chain that fills it" (
+  sketches: Sketches,
+  workers: FewWorkers,
+) {
+  build = model.acyclic_build(sketches)
+  traced = simulation.run(plan_of(build.file()), workers, 0)
+  usage = usage_of(build.file(), traced)
+  expect usage.handover == 0
+  for stretch in usage.stretches {
+    causes = causes_of(build.file(), traced, stretch)
+    expect causes.sum(((_, time)) => time) == stretch.to - stretch.from
+    for at in 1..causes.size { expect build.steps[causes[at].0].needs.has(causes[at - 1].0) }
+  }
+}
