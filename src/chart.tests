@@ -1,0 +1,25 @@
+import ./trace { Span }
+
+fn row_of(times: [(Int, Int)], elapsed: Micros) -> Text {
+  spans = times.map(((start, end)) => Span { step: 0, worker: 0, succeeded: true, start, end })
+  worker_rows(Trace { workers: 1, spans, handovers: 1 }, elapsed)[0]
+}
+
+fn stretch(from: Micros, to: Micros) -> Stretch {
+  Stretch { from, to, starved: 1, ended_by: 0, released: 0 }
+}
+
+test "a column is shaded by how much of it was busy" {
+  expect row_of([(0, 150), (200, 249), (300, 395), (6399, 6400)], 6400) == "█▓░█{"·".repeat(59)}░"
+}
+
+test "the shortest and the longest runs fill the width" {
+  expect row_of([(1, 2), (2, 2)], 2) == "·".repeat(32) + "█".repeat(32)
+  five_centuries = 500 * 365 * 24h.micros()
+  expect row_of([(0, five_centuries)], five_centuries) == "█".repeat(64)
+  expect stretch_row([stretch(0, five_centuries)], five_centuries) == "A".repeat(64)
+}
+
+test "even a stretch that's narrower than a column is marked" {
+  expect stretch_row([stretch(0, 200), stretch(401, 402)], 6400) == "AA  B"
+}
