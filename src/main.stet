@@ -5,16 +5,19 @@ import cli
 import cores
 import io
 import system
-import ./chains
+import ./chains { Chains }
+import ./idle
 import ./outcomes { Outcomes }
 import ./plan { Plan }
+import ./report
 import ./simulation
-import ./steps
+import ./steps { Steps }
 import ./threads
 import ./trace { WorkerCount }
 
 const exit_step_failed: u8 = 1
 const exit_refused: u8 = 2
+const exit_output_lost: u8 = 3
 
 type FuseLimit = Duration where it >= 0s, "can't be negative"
 
@@ -35,6 +38,33 @@ fn report_error(exit_code: u8, message: Str) -> u8 {
   io.report(exit_code, "critpath: {system.unquoted_line(message)}")
 }
 
+// Runs the steps, prints the report, and returns the exit code.
+fn run(options: Options, parsed: Steps, measured: Chains) -> u8 {
+  workers = options.workers else min(cores.count(), trace.max_workers)
+  planned = Frozen.of(Plan.new(parsed, measured))
+  (traced, who) = if options.simulate {
+    (
+      simulation.run(planned, workers, options.fuse.micros()),
+      workers.with_noun("simulated worker", "simulated workers"),
+    )
+  } else {
+    (threads.run(planned, workers, options.fuse.micros()), workers.with_noun("thread", "threads"))
+  }
+
+  checked = Outcomes.check(parsed, traced)
+  usage = idle.measure(parsed, checked, traced)
+  var sections: List<Text> = [report.summary(parsed, checked, usage.elapsed, who)]
+  if usage.elapsed > 0 {
+    worst = report.worst_stretches(usage)
+    sections.push(report.timeline(traced, usage.elapsed, worst))
+    sections.push(report.idle_stretches(parsed, checked, usage, worst, workers))
+    sections.push(report.time_spent(usage, traced))
+  }
+
+  io.with_stdout(add => add(sections.join("\n")))
+  if checked.tally().failed == 0 { 0 } else { exit_step_failed }
+}
+
 fn main() -> u8 {
   options = cli.read<Options>("critpath") catch e { return cli.report(e) }
   file = io.reader_or_stdin(options.file?.path())
@@ -48,15 +78,5 @@ fn main() -> u8 {
     return exit_refused
   }
 
-  workers = options.workers else min(cores.count(), trace.max_workers)
-  planned = Frozen.of(Plan.new(parsed, measured))
-  traced = if options.simulate {
-    simulation.run(planned, workers, options.fuse.micros())
-  } else {
-    threads.run(planned, workers, options.fuse.micros())
-  }
-
-  tally = Outcomes.check(parsed, traced).tally()
-  Console.print("{tally.succeeded} succeeded, {tally.failed} failed, {tally.skipped} skipped")
-  if tally.failed == 0 { 0 } else { exit_step_failed }
+  run(options, parsed, measured) catch e { report_error(exit_output_lost, "{e}") }
 }

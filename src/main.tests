@@ -1,6 +1,8 @@
 // These tests run the real main on a simulated machine. Its clock stands still while a step spins,
 // so they pass --simulate, and leave real threads to the scripts in test/.
 import server/scenarios { CommandResult, run_command }
+import ./helpers { FewWorkers }
+import ./model { Sketches }
 
 fn with_tool(scene: fn()) {
   scenarios.run(main, autostart: false, files: [("build", "a 1ms\nb 2ms after a\n")], scene)
@@ -10,12 +12,56 @@ fn refused(message: Str) -> CommandResult {
   CommandResult { exit_code: 2, stderr: "critpath: {message}\n" }
 }
 
-test "steps come from a file or from standard input" with scenarios {
+test "the report explains each idle stretch" with scenarios {
   with_tool(() => {
-    expect run_command("--simulate build")
-      == CommandResult { stdout: "2 succeeded, 0 failed, 0 skipped\n" }
-    expect run_command("--simulate", input: "a 1ms")
-      == CommandResult { stdout: "1 succeeded, 0 failed, 0 skipped\n" }
+    file = "setup 16ms\nslow 32ms after setup\nquick 16ms after setup\nlink 16ms after slow quick"
+    expect run_command("--simulate -j 2", input: file) == CommandResult {
+      stdout: """
+        4 steps on 2 simulated workers took 64ms: 4 succeeded, 0 failed, 0 skipped
+
+        Timeline    0s{" ".repeat(58)}64ms
+        worker 1    {"█".repeat(64)}
+        worker 2    {"·".repeat(16)}{"█".repeat(16)}{"·".repeat(32)}
+        stretch     {"A".repeat(16)}{" ".repeat(16)}{"B".repeat(32)}
+                    █ busy  ▓ mostly busy  ░ mostly idle  · idle
+
+        Idle stretches, when too few steps were ready
+        A  At 0s, for 16ms: 1.0 of 2 workers idle, until setup released 2 steps. They waited for:
+            16ms  setup
+        B  At 32ms, for 32ms: 1.0 of 2 workers idle, until the run ended. They waited for:
+            16ms  slow
+            16ms  link
+
+        Where the workers' time went
+          80ms  62.5%  doing the steps' work
+          48ms  37.5%  idle, with no step ready
+            0s   0.0%  idle, with a ready step not yet handed over (4 handovers)
+            0s   0.0%  in steps that overran, as when a thread has to wait for a core
+
+        """,
+    }
+  })
+}
+
+test "a run that takes no time has only a summary" with scenarios {
+  with_tool(() => {
+    expect run_command("--simulate -j 1").stdout
+      == "0 steps on 1 simulated worker took 0s: 0 succeeded, 0 failed, 0 skipped\n"
+    expect run_command("--simulate -j 1", input: "all 0s").stdout
+      == "1 step on 1 simulated worker took 0s: 1 succeeded, 0 failed, 0 skipped\n"
+  })
+}
+
+test "any graph is reported, and the exit code says whether a step failed" (
+  sketches: Sketches,
+  workers: FewWorkers,
+) with scenarios {
+  build = model.acyclic_build(sketches)
+  skipped = List.filled_by(sketches.size, step => build.is_skipped(step)).count(it => it)
+  with_tool(() => {
+    ran = run_command("--simulate -j {workers}", input: build.file())
+    expect ran.exit_code == Int(build.steps.any(step => step.will_fail)) and ran.stderr == ""
+    expect ran.stdout.lines()[0].ends_with(", {skipped} skipped")
   })
 }
 
@@ -28,9 +74,9 @@ test "input that can't be used is refused" with scenarios {
   })
 }
 
-test "a step that fails makes the exit code 1" with scenarios {
+test "the costliest graph can be reported on the most workers" with scenarios {
   with_tool(() => {
-    expect run_command("--simulate", input: "a 1ms fails").exit_code == 1
+    expect run_command("--simulate -j 256", input: "a 500y").exit_code == 0
   })
 }
 

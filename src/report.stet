@@ -1,0 +1,141 @@
+// Puts a run into words.
+import time
+import unicode
+import ./chart
+import ./idle { Stretch, Usage }
+import ./outcomes { Outcomes }
+import ./steps { Micros, Steps }
+import ./trace { Trace }
+
+// A report has to stay readable for a million steps, so it shows this many, and counts the rest.
+const stretches_shown = 8
+const steps_shown = 5
+
+const margin = "worker 256  ".size
+
+// Rounds to three digits, or from a minute on to the second.
+fn time_text(micros: Micros) -> Text {
+  var unit = 1
+  while micros / unit >= 1000 and unit < 1_000_000 { unit *= 10 }
+  if micros >= 1m.micros() { unit = 1_000_000 }
+  time.format_duration((micros + unit / 2) / unit * unit * 1us).replace("µ", "u")
+}
+
+fn ratio(part: Int, whole: Int) -> F64 { F64(part) / F64(whole) }
+
+fn indented(lines: Str) -> Text { lines.lines().map(line => "  {line}\n").join("") }
+
+// Returns the `count` items that have the largest keys, in their original order.
+fn largest<T: Copy>(items: [T], count: Size, key: fn(T) -> Int) -> List<T> {
+  var indexes = List.filled_by(items.size, index => index)
+  indexes.sort_by_int(index => -key(items[index]))
+  indexes.first_items(count).sorted().map(index => items[index])
+}
+
+// Lists the steps of a chain that took longest, with their times. `length` is the time from the
+// chain's start to its end.
+fn chain_table(steps: Steps, chain: [(u32, Micros)], length: Micros) -> Text {
+  in_steps = chain.sum(((_, micros)) => micros)
+  shown = largest(chain, steps_shown, ((_, micros)) => micros)
+  var rows = List<List<Text>>()
+  for (step, micros) in shown { rows.push([time_text(micros), steps.names[step]]) }
+  if chain.size > shown.size {
+    rest = in_steps - shown.sum(((_, micros)) => micros)
+    others = (chain.size - shown.size).with_noun("other step", "other steps")
+    rows.push([time_text(rest), "({others})"])
+  }
+
+  // Every chain on real threads has some gaps, which are only worth a line above 1%.
+  if length - in_steps > length / 100 { rows.push([time_text(length - in_steps), "(handover)"]) }
+  indented(unicode.format_table(rows, [:right]))
+}
+
+pub fn summary(steps: Steps, outcomes: Outcomes, elapsed: Micros, workers: Str) -> Text {
+  tally = outcomes.tally()
+  var text =
+    "{steps.names.size.with_noun("step", "steps")} on {workers} took {time_text(elapsed)}: "
+  text.add("{tally.succeeded.with_commas()} succeeded, {tally.failed.with_commas()} failed, ")
+  text.add("{tally.skipped.with_commas()} skipped\n")
+  if tally.failed == 0 { return text }
+
+  failed =
+    outcomes.spans.filter_map(span => if span?.succeeded == false { span?.step } else { none })
+  text.add("Failed: {failed.first_items(steps_shown).map(step => steps.names[step]).join(", ")}")
+  if failed.size > steps_shown {
+    text.add(" and {(failed.size - steps_shown).with_commas()} more")
+  }
+
+  text + "\n"
+}
+
+// The stretches that the timeline labels and explains.
+pub fn worst_stretches(usage: Usage) -> List<Stretch> {
+  largest(usage.stretches, stretches_shown, stretch => stretch.starved)
+}
+
+pub fn timeline(trace: Trace, elapsed: Micros, worst: [Stretch]) -> Text {
+  var text = "{"Timeline".pad_end(margin)}0s{time_text(elapsed).pad_start(chart.columns - 2)}\n"
+  for index, row in chart.worker_rows(trace, elapsed) {
+    text.add("{"worker {index + 1}".pad_end(margin)}{row}\n")
+  }
+
+  if not worst.is_empty() {
+    text.add("{"stretch".pad_end(margin)}{chart.stretch_row(worst, elapsed)}\n")
+  }
+
+  text + "{"".pad_end(margin)}{chart.legend}\n"
+}
+
+pub fn idle_stretches(
+  steps: Steps,
+  outcomes: Outcomes,
+  usage: Usage,
+  worst: [Stretch],
+  workers: Int,
+) -> Text {
+  if worst.is_empty() {
+    return "No idle stretches: there was always a step for every worker\n"
+  }
+
+  var text = "Idle stretches, when too few steps were ready\n"
+  for index, stretch in worst {
+    length = stretch.to - stretch.from
+    idle_workers = ratio(stretch.starved, length).to_fixed(1)
+    text.add("{chart.label(index)}  At {time_text(stretch.from)}, for {time_text(length)}: ")
+    text.add("{idle_workers} of {workers} workers idle, until ")
+    if stretch.to == usage.elapsed {
+      text.add("the run ended")
+    } else {
+      released = Int(stretch.released).with_noun("step", "steps")
+      text.add("{steps.names[stretch.ended_by]} released {released}")
+    }
+
+    text.add(". They waited for:\n")
+    text.add(indented(chain_table(steps, stretch.causes(steps, outcomes), length)))
+  }
+
+  if usage.stretches.size > worst.size {
+    others = (usage.stretches.size - worst.size).with_noun("smaller stretch", "smaller stretches")
+    rest = usage.starved - worst.sum(stretch => stretch.starved)
+    text.add("And {others}, with {time_text(rest)} of idle time in all\n")
+  }
+
+  text
+}
+
+pub fn time_spent(usage: Usage, trace: Trace) -> Text {
+  handovers = trace.handovers.with_noun("handover", "handovers")
+  parts: List<(Micros, Text)> = [
+    (usage.working, "doing the steps' work"),
+    (usage.starved, "idle, with no step ready"),
+    (usage.handover, "idle, with a ready step not yet handed over ({handovers})"),
+    (usage.overrun, "in steps that overran, as when a thread has to wait for a core"),
+  ]
+  total = usage.elapsed * trace.workers
+  var rows = List<List<Text>>()
+  for (micros, use) in parts {
+    rows.push([time_text(micros), "{(100.0 * ratio(micros, total)).to_fixed(1)}%", use])
+  }
+
+  "Where the workers' time went\n" + indented(unicode.format_table(rows, [:right, :right]))
+}

@@ -1,0 +1,44 @@
+import ./helpers { plan_of }
+import ./simulation
+
+test "a time is rounded to what a reader can take in" {
+  expect [0, 999, 1004, 1005, 12_345, 999_500, 1_234_567].map(time_text)
+    == ["0s", "999us", "1ms", "1.01ms", "12.3ms", "1s", "1.23s"]
+  expect [59_940_000, 61_500_000, 7_201_400_000].map(time_text) == ["59.9s", "1m2s", "2h0m1s"]
+}
+
+test "a long chain shows its costliest steps in order, and adds up the rest" {
+  parsed = steps.parse("a 0s\nb 0s\nc 0s\nd 0s\ne 0s\nf 0s\ng 0s")
+  expect chain_table(parsed, [(6, 5), (5, 1), (4, 90), (3, 2), (2, 7), (1, 6), (0, 8)], 120)
+    == "   5us  g\n  90us  e\n   7us  c\n   6us  b\n   8us  a\n   3us  (2 other steps)\n"
+  expect chain_table(parsed, [(0, 1)], 900) == "    1us  a\n  899us  (handover)\n"
+}
+
+test "many failures are counted" {
+  file = List.filled_by(7, step => "s{step} 1us fails\n").join("") + "last 1us after s6"
+  parsed = steps.parse(file)
+  checked = Outcomes.check(parsed, simulation.run(plan_of(file), 1, 0))
+  expect summary(parsed, checked, 7, "1 thread") == """
+    8 steps on 1 thread took 7us: 0 succeeded, 7 failed, 1 skipped
+    Failed: s0, s1, s2, s3, s4 and 2 more
+
+    """
+}
+
+test "the worst stretches are explained, and the rest are counted" {
+  // Ten gates, each slower than the last, with two steps between one and the next.
+  var file = "a0 1ms\nb0 1ms\n"
+  for n in 1..=10 {
+    file.add("gate{n} {n}ms after a{n - 1} b{n - 1}\n")
+    file.add("a{n} 1ms after gate{n}\nb{n} 1ms after gate{n}\n")
+  }
+
+  parsed = steps.parse(file)
+  traced = simulation.run(plan_of(file), 2, 0)
+  checked = Outcomes.check(parsed, traced)
+  usage = idle.measure(parsed, checked, traced)
+  lines = idle_stretches(parsed, checked, usage, worst_stretches(usage), 2)
+  expect lines.lines()[1]
+    == "A  At 6ms, for 3ms: 1.0 of 2 workers idle, until gate3 released 2 steps. They waited for:"
+  expect lines.ends_with("10ms  gate10\nAnd 2 smaller stretches, with 3ms of idle time in all\n")
+}
