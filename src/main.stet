@@ -6,6 +6,7 @@ import cores
 import io
 import system
 import ./chains { Chains }
+import ./forecast
 import ./idle
 import ./outcomes { Outcomes }
 import ./plan { Plan }
@@ -59,6 +60,12 @@ fn run(options: Options, parsed: Steps, measured: Chains) -> u8 {
     sections.push(report.timeline(traced, usage.elapsed, worst))
     sections.push(report.idle_stretches(parsed, checked, usage, worst, workers))
     sections.push(report.time_spent(usage, traced))
+  }
+
+  if usage.working > 0 {
+    path = forecast.critical_path(parsed, measured, checked)
+    estimates = forecast.estimates(planned, workers, options.fuse.micros())
+    sections.push(report.scaling(parsed, path, estimates, usage.working))
   }
 
   io.with_stdout(add => add(sections.join("\n")))

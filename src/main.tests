@@ -38,6 +38,18 @@ test "the report explains each idle stretch" with scenarios {
             0s   0.0%  idle, with a ready step not yet handed over (4 handovers)
             0s   0.0%  in steps that overran, as when a thread has to wait for a core
 
+        The longest chain is 64ms of the 80ms of work, which limits the speedup to 1.25x
+          16ms  setup
+          32ms  slow
+          16ms  link
+
+        With a core for each worker, and if handovers took no time
+          workers  time  speedup    busy
+                1  80ms    1.00x  100.0%
+                2  64ms    1.25x   62.5%
+                4  64ms    1.25x   31.3%
+                8  64ms    1.25x   15.6%
+
         """,
     }
   })

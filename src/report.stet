@@ -2,6 +2,7 @@
 import time
 import unicode
 import ./chart
+import ./forecast { Estimate }
 import ./idle { Stretch, Usage }
 import ./outcomes { Outcomes }
 import ./steps { Micros, Steps }
@@ -22,6 +23,8 @@ fn time_text(micros: Micros) -> Text {
 }
 
 fn ratio(part: Int, whole: Int) -> F64 { F64(part) / F64(whole) }
+
+fn percent(part: Int, whole: Int) -> Text { "{(100.0 * ratio(part, whole)).to_fixed(1)}%" }
 
 fn indented(lines: Str) -> Text { lines.lines().map(line => "  {line}\n").join("") }
 
@@ -133,9 +136,26 @@ pub fn time_spent(usage: Usage, trace: Trace) -> Text {
   ]
   total = usage.elapsed * trace.workers
   var rows = List<List<Text>>()
-  for (micros, use) in parts {
-    rows.push([time_text(micros), "{(100.0 * ratio(micros, total)).to_fixed(1)}%", use])
-  }
+  for (micros, use) in parts { rows.push([time_text(micros), percent(micros, total), use]) }
 
   "Where the workers' time went\n" + indented(unicode.format_table(rows, [:right, :right]))
+}
+
+pub fn scaling(steps: Steps, path: [(u32, Micros)], estimates: [Estimate], work: Micros) -> Text {
+  require work > 0
+
+  length = path.sum(((_, cost)) => cost)
+  var text = "The longest chain is {time_text(length)} of the {time_text(work)} of work, "
+  text.add("which limits the speedup to {ratio(work, length).to_fixed(2)}x\n")
+  text.add(chain_table(steps, path, length))
+
+  var rows: List<List<Text>> = [["workers", "time", "speedup", "busy"]]
+  for estimate in estimates {
+    speedup = ratio(work, estimate.elapsed)
+    busy = percent(work, estimate.elapsed * estimate.workers)
+    rows.push(["{estimate.workers}", time_text(estimate.elapsed), "{speedup.to_fixed(2)}x", busy])
+  }
+
+  text.add("\nWith a core for each worker, and if handovers took no time\n")
+  text + indented(unicode.format_table(rows, [:right, :right, :right, :right]))
 }

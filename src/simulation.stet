@@ -8,8 +8,9 @@ data Busy { until: Micros, worker: Worker }
 
 fn ends_first(a: Busy, b: Busy) -> Bool { (a.until, a.worker) < (b.until, b.worker) }
 
-pub fn run(plan: Frozen<Plan>, workers: WorkerCount, fuse_limit: Micros) -> Trace {
-  var scheduler = Scheduler.new(plan, workers, fuse_limit), spans = List<Span>(), now = 0
+// Passes each span to `record`, and returns the number of handovers.
+fn play(plan: Frozen<Plan>, workers: WorkerCount, fuse_limit: Micros, record: fn(Span)) -> Int {
+  var scheduler = Scheduler.new(plan, workers, fuse_limit), now = 0
   var batches = List.filled_by(workers, _ => Batch.new()), busy = Heap<Busy>()
 
   // The worker that became free last goes first, so a chain tends to stay on one worker.
@@ -18,8 +19,7 @@ pub fn run(plan: Frozen<Plan>, workers: WorkerCount, fuse_limit: Micros) -> Trac
     while scheduler.ready_count() > 0 and free.pop() is some(worker) {
       edit batch = batches[worker]
       scheduler.fill(edit batch)
-      until =
-        batch.run(plan.value, worker, now, (start, cost) => start + cost, span => spans.push(span))
+      until = batch.run(plan.value, worker, now, (start, cost) => start + cost, record)
       busy.push(Busy { until, worker }, ends_first)
     }
 
@@ -31,5 +31,18 @@ pub fn run(plan: Frozen<Plan>, workers: WorkerCount, fuse_limit: Micros) -> Trac
     }
   }
 
-  Trace { workers, spans, handovers: scheduler.handovers }
+  scheduler.handovers
+}
+
+pub fn run(plan: Frozen<Plan>, workers: WorkerCount, fuse_limit: Micros) -> Trace {
+  var spans = List<Span>()
+  handovers = play(plan, workers, fuse_limit, span => spans.push(span))
+  Trace { workers, spans, handovers }
+}
+
+// Returns how long `run` would take, without the memory for its spans.
+pub fn elapsed(plan: Frozen<Plan>, workers: WorkerCount, fuse_limit: Micros) -> Micros {
+  var end = 0
+  _ = play(plan, workers, fuse_limit, span => { end = max(end, span.end) })
+  end
 }

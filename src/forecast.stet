@@ -1,0 +1,51 @@
+// Says what more workers, or fewer, would do for the same graph.
+import parallel
+import ./chains { Chains }
+import ./outcomes { Outcomes }
+import ./plan { Plan }
+import ./simulation
+import ./steps { Micros, Steps }
+import ./trace { WorkerCount, max_workers }
+
+// The powers of two up to at least 8 and twice `workers`, and `workers` itself.
+fn counts_to_compare(workers: WorkerCount) -> List<WorkerCount> {
+  var counts: List<WorkerCount> = [1], count = 1
+  while count < max(8, 2 * workers) and count < max_workers {
+    count *= 2
+    counts.push(count)
+  }
+
+  counts.push_unique(workers)
+  counts.sorted()
+}
+
+pub data Estimate { workers: WorkerCount, elapsed: Micros }
+
+pub fn estimates(plan: Frozen<Plan>, workers: WorkerCount, fuse_limit: Micros) -> List<Estimate> {
+  parallel.map(counts_to_compare(workers), count => Estimate {
+    workers: count,
+    elapsed: simulation.elapsed(plan, count, fuse_limit),
+  })
+}
+
+// Returns the costliest chain among the steps that ran, with each step's cost. No number of workers
+// can finish sooner than that. The ranks can't give it, since they count skipped steps too.
+pub fn critical_path(steps: Steps, chains: Chains, outcomes: Outcomes) -> List<(u32, Micros)> {
+  // When each step would end if it started as soon as it was ready. A skipped step keeps its -1.
+  var ends = List<Micros>.filled(chains.order.size, -1)
+  for step in chains.order {
+    if outcomes.spans[step] is none { continue }
+    var start = 0
+    for other in steps.prerequisites.successors(step) { start = max(start, ends[other]) }
+    ends[step] = start + steps.costs[step]
+  }
+
+  var path = List<(u32, Micros)>(), next = ends.find_max_by(end => end).map(last => u32(last))
+  while next is some(step) {
+    path.push((step, steps.costs[step]))
+    next = steps.prerequisites.successors(step).max_by(other => ends[other])
+  }
+
+  path.reverse()
+  path
+}

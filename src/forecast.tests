@@ -1,0 +1,46 @@
+import ./helpers { FewWorkers, plan_of }
+import ./model { Sketches }
+
+fn path_of(file: Str) -> List<(u32, Micros)> {
+  parsed = steps.parse(file)
+  checked = Outcomes.check(parsed, simulation.run(plan_of(file), 1, 0))
+  critical_path(parsed, chains.measure(parsed), checked)
+}
+
+test "the counts go past the one that was used" {
+  expect counts_to_compare(1) == [1, 2, 4, 8]
+  expect counts_to_compare(6) == [1, 2, 4, 6, 8, 16]
+  expect counts_to_compare(256) == [1, 2, 4, 8, 16, 32, 64, 128, 256]
+}
+
+test "the critical path leaves out steps that were skipped" {
+  expect path_of("a 1us fails\nb 9us after a\nd 3us after c\nc 2us") == [(3, 2), (2, 3)]
+}
+
+test "the critical path takes as long as a worker for every step would" (sketches: Sketches) {
+  build = model.acyclic_build(sketches)
+  path = path_of(build.file())
+  for at in 1..path.size { expect build.steps[path[at].0].needs.has(path[at - 1].0) }
+  var end = 0
+  for step, start in build.start_times(sketches.size) {
+    if start is some(time) { end = max(end, time + build.steps[step].cost) }
+  }
+
+  expect path.sum(((_, cost)) => cost) == end
+}
+
+// The upper limit is Graham's, which holds for any scheduler that never idles while a step is
+// ready.
+test "an estimate is within the known limits" (sketches: Sketches, workers: FewWorkers) {
+  build = model.acyclic_build(sketches)
+  chain = path_of(build.file()).sum(((_, cost)) => cost)
+  var work = 0
+  for number, step in build.steps {
+    if not build.is_skipped(number) { work += step.cost }
+  }
+
+  for estimate in estimates(plan_of(build.file()), workers, 0) {
+    expect estimate.elapsed >= max(chain, work.ceil_div(estimate.workers))
+    expect estimate.elapsed <= chain + (work - chain) / estimate.workers
+  }
+}
