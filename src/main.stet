@@ -3,11 +3,13 @@
 // Runs a graph of simulated build steps on threads, and explains where the workers were idle.
 import cli
 import cores
+import error
 import io
 import system
 import ./chains { Chains }
 import ./forecast
 import ./idle
+import ./listing
 import ./outcomes { Outcomes }
 import ./plan { Plan }
 import ./report
@@ -29,10 +31,11 @@ data Options {
   workers: WorkerCount?,   // how many steps may run at once (default: one for each core)
   fuse: FuseLimit = 50us,  // hand over tiny steps together, up to this total cost (0s: never)
   simulate: Bool,          // use a simulated clock in place of threads, and finish at once
+  out: cli.File?,          // also save every step's times here, as tab-separated values
 }
 
 Options is cli.Cli {
-  file as "FILE", workers as "-j --workers N", fuse as "--fuse TIME"
+  file as "FILE", workers as "-j --workers N", fuse as "--fuse TIME", out as "-o --out FILE"
 }
 
 fn report_error(exit_code: u8, message: Str) -> u8 {
@@ -69,16 +72,26 @@ fn run(options: Options, parsed: Steps, measured: Chains) -> u8 {
   }
 
   io.with_stdout(add => add(sections.join("\n")))
+  if options.out is some(out) {
+    io.save_or_print(out.path(), add => listing.write(parsed, measured, checked, add))
+  }
+
   if checked.tally().failed == 0 { 0 } else { exit_step_failed }
+}
+
+fn read_input(options: Options) -> List<u8> {
+  if options.file is some(file) and options.out is some(out) {
+    if io.is_same_file(file.path(), out.path()) {
+      fail error.other("--out would overwrite the steps")
+    }
+  }
+
+  io.reader_or_stdin(options.file?.path()).read_all(max_bytes: steps.max_file_bytes)
 }
 
 fn main() -> u8 {
   options = cli.read<Options>("critpath") catch e { return cli.report(e) }
-  file = io.reader_or_stdin(options.file?.path())
-      .read_all(max_bytes: steps.max_file_bytes) catch e {
-    return report_error(exit_refused, "{e}")
-  }
-
+  file = read_input(options) catch e { return report_error(exit_refused, "{e}") }
   parsed = steps.parse(file) catch e { return report_error(exit_refused, e.message()) }
   measured = chains.measure(parsed) catch cycle {
     io.print_error("critpath: {cycle.message(parsed)}")

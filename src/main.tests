@@ -1,6 +1,6 @@
 // These tests run the real main on a simulated machine. Its clock stands still while a step spins,
 // so they pass --simulate, and leave real threads to the scripts in test/.
-import server/scenarios { CommandResult, run_command }
+import server/scenarios { CommandResult, read_file, run_command }
 import ./helpers { FewWorkers }
 import ./model { Sketches }
 
@@ -102,5 +102,29 @@ test "there are from 1 to 256 workers" with scenarios {
 test "the fuse limit can't be negative" with scenarios {
   with_tool(() => {
     expect run_command("--simulate build --fuse=-1us").exit_code == 2
+  })
+}
+
+test "--out lists every step, and what it waited for" with scenarios {
+  with_tool(() => {
+    file = "a 2us\nb 3us fails\nc 1us after a b\nd 1us after c\ne 1us after a"
+    expect run_command("--simulate -j 2 --out times", input: file).exit_code == 1
+    expect read_file("times") == """
+      step\toutcome\tchain_us\tworker\tstart_us\tend_us\twaited_for
+      a\tsucceeded\t4\t2\t0\t2\t
+      b\tfailed\t5\t1\t0\t3\t
+      c\tskipped\t2\t\t\t\tb
+      d\tskipped\t1\t\t\t\tc
+      e\tsucceeded\t1\t2\t2\t3\ta
+
+      """
+  })
+}
+
+test "--out can't replace the steps, and a failure to save it is reported" with scenarios {
+  with_tool(() => {
+    expect run_command("--simulate build --out ./build")
+      == refused("--out would overwrite the steps")
+    expect run_command("--simulate build --out missing/times").exit_code == 3
   })
 }

@@ -1,0 +1,31 @@
+// Lists every step's part in the run as tab-separated values, in the file's order. A name has no
+// tabs or line breaks, so nothing needs quoting.
+import ./chains { Chains }
+import ./idle
+import ./outcomes { Outcomes }
+import ./steps { Steps }
+
+const header = "step\toutcome\tchain_us\tworker\tstart_us\tend_us\twaited_for\n"
+
+pub fn write<E>(steps: Steps, chains: Chains, outcomes: Outcomes, add: fn([u8]) fails E) {
+  add(header)
+  var line = ""
+  for step, name in steps.names {
+    line.clear()
+    chain = chains.remaining[step]
+    var waited_for: u32? = none
+    if outcomes.spans[step] is some(span) {
+      outcome = if span.succeeded { "succeeded" } else { "failed" }
+      line.add("{name}\t{outcome}\t{chain}\t{Int(span.worker) + 1}\t{span.start}\t{span.end}\t")
+      waited_for = idle.releaser(steps, outcomes, span.step)
+    } else {
+      line.add("{name}\tskipped\t{chain}\t\t\t\t")
+      prerequisites = steps.prerequisites.successors(step)
+      waited_for = prerequisites.first_where(other => outcomes.spans[other]?.succeeded != true)
+    }
+
+    if waited_for is some(other) { line.add(steps.names[other]) }
+    line.push('\n')
+    add(line)
+  }
+}
