@@ -57,7 +57,9 @@ fn run(options: Options, parsed: Steps, measured: Chains) -> u8 {
 
   checked = Outcomes.check(parsed, traced)
   usage = idle.measure(parsed, checked, traced)
-  var sections: List<Text> = [report.summary(parsed, checked, usage.elapsed, who)]
+  var summary = report.summary(parsed, checked, usage.elapsed, who)
+  if not options.simulate { summary.add(report.crowding_note(workers, cores.count())) }
+  var sections: List<Text> = [summary]
   if usage.elapsed > 0 {
     worst = report.worst_stretches(usage)
     sections.push(report.timeline(traced, usage.elapsed, worst))

@@ -71,6 +71,14 @@ pub fn summary(steps: Steps, outcomes: Outcomes, elapsed: Micros, workers: Str) 
   text + "\n"
 }
 
+// Steps spin until a deadline, so they go on "working" while their thread has no core. A reader has
+// to know when the times can't be taken at face value.
+pub fn crowding_note(threads: Int, cores: Int) -> Text {
+  if threads <= cores { return "" }
+  "Note: {threads} threads shared {cores.with_noun("core", "cores")}, which distorts these times. "
+    + "--simulate gives each worker its own.\n"
+}
+
 // The stretches that the timeline labels and explains.
 pub fn worst_stretches(usage: Usage) -> List<Stretch> {
   largest(usage.stretches, stretches_shown, stretch => stretch.starved)

@@ -42,3 +42,8 @@ test "the worst stretches are explained, and the rest are counted" {
     == "A  At 6ms, for 3ms: 1.0 of 2 workers idle, until gate3 released 2 steps. They waited for:"
   expect lines.ends_with("10ms  gate10\nAnd 2 smaller stretches, with 3ms of idle time in all\n")
 }
+
+test "there's a note only if there are more threads than cores" {
+  expect crowding_note(4, 4) == ""
+  expect crowding_note(8, 4).starts_with("Note: 8 threads shared 4 cores, ")
+}
