@@ -81,14 +81,23 @@ fn run(options: Options, parsed: Steps, measured: Chains) -> u8 {
   if checked.tally().failed == 0 { 0 } else { exit_step_failed }
 }
 
+fn refuse_to_overwrite(input: io.Stat?, out: cli.File?) {
+  if out is some(named)
+      and io.stat(named.path()) is some(output)
+      and input?.is_same_file(output) == true {
+    fail error.other("--out would overwrite the steps")
+  }
+}
+
 fn read_input(options: Options) -> List<u8> {
-  if options.file is some(file) and options.out is some(out) {
-    if io.is_same_file(file.path(), out.path()) {
-      fail error.other("--out would overwrite the steps")
-    }
+  if options.file is some(named) {
+    refuse_to_overwrite(io.stat(named.path()), options.out)
+    return io.reader(named.path()).read_all(max_bytes: steps.max_file_bytes)
   }
 
-  io.reader_or_stdin(options.file?.path()).read_all(max_bytes: steps.max_file_bytes)
+  redirected = io.open_stdin() else return io.stdin().read_all(max_bytes: steps.max_file_bytes)
+  refuse_to_overwrite(redirected.stat(), options.out)
+  redirected.reader().read_all(max_bytes: steps.max_file_bytes)
 }
 
 fn main() -> u8 {

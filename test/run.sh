@@ -25,6 +25,11 @@ expect_text out '2 succeeded'
 expect_exit 0 env STET_CORES=1 "$PROGRAM" build --workers 2
 expect_text out '2 threads shared 1 core'
 
+expect_exit 0 "$PROGRAM" --out times < build
+expect_text out '2 succeeded'
+expect_exit 2 "$PROGRAM" --out build < build
+expect_text err 'would overwrite'
+
 expect_exit 2 "$PROGRAM" missing
 expect_text err 'no such file or folder'
 
