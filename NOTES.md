@@ -16,3 +16,27 @@
 4. A graph with a cycle is refused before anything runs, and the cycle that's shown is really in it.
 5. The timeline accounts for all of every worker's time, and blames an idle stretch only on steps
    that the workers really waited for.
+
+## Other rules
+- A step's remaining chain is its own cost plus the longest remaining chain among its dependents. A
+  tie goes to the step that's first in the file.
+- A worker is given the best ready step, and then, while the total cost is within the fuse limit:
+  - that step's dependent, if it has only one and that one waits for nothing else, and so on;
+  - the next best ready step, unless the worker already has its share of the ready steps, or a
+    dependent of a step that it has been given ranks higher.
+- For fusing, a step that costs nothing counts as 1us.
+- Fused steps keep their own outcomes and times, but release other steps only once all have run.
+- A step that fails takes its whole cost first. The rest of the graph keeps going.
+- Costs are rounded down to whole microseconds. The clock counts those too, so a handover that's
+  shorter than one may be counted as part of the next step.
+- A run's time includes starting its threads, but not reading or ranking the steps.
+- A name is any UTF-8 without ASCII white space or control characters. A `#` that starts a word begins a
+  comment. A prerequisite that's named twice counts once.
+- A step that's defined twice, or a prerequisite that isn't defined, is refused with its line.
+- A file may have up to 2 GiB, and its costs may add up to 500 years. Those are what the arrays'
+  indexes and the sums can hold.
+- Only one cycle is shown, in full, and it may not be the shortest.
+- The report shows the eight stretches with the most idle time, the five costliest steps of a chain
+  and the first five failures, and counts the rest. A run that takes no time has only a summary.
+- The longest chain and the estimates in the report leave out steps that were skipped.
+- `--out` refuses to replace the file that the steps came from.
