@@ -48,6 +48,10 @@ pub fn Outcomes.check(steps: Steps, trace: Trace) -> Outcomes {
   }
 
   claim every step in 0..result.spans.size {
+    if result.spans[step] is some(span) { span.step == step and trace.spans.has(span) }
+  }
+
+  claim every step in 0..result.spans.size {
     waited_for_prerequisites(steps, result.spans, step)
       and had_reason_if_skipped(steps, result.spans, step)
   }
