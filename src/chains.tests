@@ -8,13 +8,13 @@ fn refusal(file: Str) -> Text {
 
 test "a chain is measured by its cost, and not by its number of steps" {
   parsed = steps.parse("a 1us\nb 1us after a\nc 1us after b\nd 9us after a")
-  expect measure(parsed).remaining == [10, 2, 1, 9]
+  expect measure(parsed).remaining.list() == [10, 2, 1, 9]
 }
 
 test "chains match the model's" (sketches: Sketches) {
   build = model.acyclic_build(sketches)
   file = build.file()
-  expect measure(steps.parse(file)).remaining
+  expect measure(steps.parse(file)).remaining.list()
     == List.filled_by(sketches.size, step => build.remaining_chain(step))
 }
 

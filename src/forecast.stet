@@ -32,18 +32,19 @@ pub fn estimates(plan: Frozen<Plan>, workers: WorkerCount, fuse_limit: Micros) -
 // can finish sooner than that. The ranks can't give it, since they count skipped steps too.
 pub fn critical_path(steps: Steps, chains: Chains, outcomes: Outcomes) -> List<(u32, Micros)> {
   // When each step would end if it started as soon as it was ready. A skipped step keeps its -1.
-  var ends = List<Micros>.filled(chains.order.size, -1)
-  for step in chains.order {
+  var ends = List<Micros>.filled(steps.count(), -1)
+  for position in 0..steps.count() {
+    step = chains.step_at(position)
     if outcomes.spans[step] is none { continue }
     var start = 0
-    for other in steps.prerequisites.successors(step) { start = max(start, ends[other]) }
-    ends[step] = start + steps.costs[step]
+    for other in steps.prerequisites.of(step) { start = max(start, ends[other]) }
+    ends[step] = start + steps.costs.at(step)
   }
 
   var path = List<(u32, Micros)>(), next = ends.find_max_by(end => end).map(last => u32(last))
   while next is some(step) {
-    path.push((step, steps.costs[step]))
-    next = steps.prerequisites.successors(step).max_by(other => ends[other])
+    path.push((step, steps.costs.at(step)))
+    next = steps.prerequisites.of(step).max_by(other => ends[other])
   }
 
   path.reverse()

@@ -32,7 +32,7 @@ pub data Usage {
 
 // Returns the prerequisite that ended last, and so released `step`, which has to have run.
 pub fn releaser(steps: Steps, outcomes: Outcomes, step: u32) -> u32? {
-  try steps.prerequisites.successors(step).max_by(other => outcomes.span(other).end)
+  try steps.prerequisites.of(step).max_by(other => outcomes.span(other).end)
 }
 
 data Ending { time: Micros, step: u32, released: u32 }
@@ -89,7 +89,7 @@ pub fn measure(steps: Steps, outcomes: Outcomes, trace: Trace) -> Usage {
   var elapsed = 0, working = 0, in_steps = 0
   for span in trace.spans {
     elapsed = max(elapsed, span.end)
-    working += steps.costs[span.step]
+    working += steps.costs.at(span.step)
     in_steps += span.end - span.start
   }
 

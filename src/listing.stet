@@ -12,7 +12,7 @@ pub fn write<E>(steps: Steps, chains: Chains, outcomes: Outcomes, add: fn([u8]) 
   var line = ""
   for step, name in steps.names {
     line.clear()
-    chain = chains.remaining[step]
+    chain = chains.remaining.at(step)
     var waited_for: u32? = none
     if outcomes.spans[step] is some(span) {
       outcome = if span.succeeded { "succeeded" } else { "failed" }
@@ -20,7 +20,7 @@ pub fn write<E>(steps: Steps, chains: Chains, outcomes: Outcomes, add: fn([u8]) 
       waited_for = idle.releaser(steps, outcomes, span.step)
     } else {
       line.add("{name}\tskipped\t{chain}\t\t\t\t")
-      prerequisites = steps.prerequisites.successors(step)
+      prerequisites = steps.prerequisites.of(step)
       waited_for = prerequisites.first_where(other => outcomes.spans[other]?.succeeded != true)
     }
 

@@ -7,10 +7,10 @@ import ./trace { Span, Trace }
 pub type Outcomes { pub readonly spans: List<Span?> }
 
 spec fn waited_for_prerequisites(steps: Steps, spans: [Span?], step: Int) -> Bool {
-  require 0 <= step < steps.prerequisites.node_count, step < spans.size
+  require 0 <= step < steps.prerequisites.node_count(), step < spans.size
 
   if spans[step] is some(span) {
-    every prerequisite in steps.prerequisites.successors(step) {
+    every prerequisite in steps.prerequisites.of(step) {
       prerequisite < spans.size
         and spans[prerequisite] is some(earlier)
         and earlier.succeeded
@@ -22,19 +22,19 @@ spec fn waited_for_prerequisites(steps: Steps, spans: [Span?], step: Int) -> Boo
 }
 
 spec fn had_reason_if_skipped(steps: Steps, spans: [Span?], step: Int) -> Bool {
-  require 0 <= step < steps.prerequisites.node_count, step < spans.size
+  require 0 <= step < steps.prerequisites.node_count(), step < spans.size
 
-  spans[step] is not none or any prerequisite in steps.prerequisites.successors(step) {
+  spans[step] is not none or any prerequisite in steps.prerequisites.of(step) {
     prerequisite < spans.size and not (spans[prerequisite] is some(earlier) and earlier.succeeded)
   }
 }
 
 fn keeps_rules(steps: Steps, spans: [Span?], step: Size) -> Bool {
-  require step < steps.prerequisites.node_count, step < spans.size
+  require step < steps.prerequisites.node_count(), step < spans.size
   claim result
     == (waited_for_prerequisites(steps, spans, step) and had_reason_if_skipped(steps, spans, step))
 
-  prerequisites = steps.prerequisites.successors(step)
+  prerequisites = steps.prerequisites.of(step)
   span = spans[step] else return prerequisites.any(other => spans[other]?.succeeded != true)
   prerequisites.all(
     other => spans[other] is some(earlier) and earlier.succeeded and earlier.end <= span.start
@@ -42,7 +42,7 @@ fn keeps_rules(steps: Steps, spans: [Span?], step: Size) -> Bool {
 }
 
 pub fn Outcomes.check(steps: Steps, trace: Trace) -> Outcomes {
-  claim result.spans.size == steps.prerequisites.node_count
+  claim result.spans.size == steps.prerequisites.node_count()
   claim every span in trace.spans {
     span.step < result.spans.size and result.spans[span.step] == span
   }
@@ -56,7 +56,7 @@ pub fn Outcomes.check(steps: Steps, trace: Trace) -> Outcomes {
       and had_reason_if_skipped(steps, result.spans, step)
   }
 
-  var spans = List<Span?>.filled(steps.prerequisites.node_count, none)
+  var spans = List<Span?>.filled(steps.prerequisites.node_count(), none)
   for span in trace.spans {
     if spans[span.step] is not none { panic("a step ran twice") }
     spans[span.step] = span

@@ -20,21 +20,21 @@ pub type Plan {
 }
 
 pub fn Plan.new(steps: Steps, chains: Chains) -> Plan {
-  count = steps.costs.size
-  var ranked = List.filled_by(count, step => (chains.remaining[step], u32(step)))
+  count = steps.count()
+  var ranked = List.filled_by(count, step => (chains.remaining.at(step), u32(step)))
   ranked.sort_by_int(((chain, _)) => -chain)
 
   var ranks = List.filled(count, Rank(0))
   for rank, (_, step) in ranked { ranks[step] = Rank(rank) }
 
   tasks = ranked.map(((_, step)) => Task {
-    cost: steps.costs[step],
+    cost: steps.costs.at(step),
     step,
     will_fail: steps.will_fail[step],
   })
 
   prerequisites = Graph.of(tasks, (edit edges, task) => {
-    for prerequisite in steps.prerequisites.successors(task.step) { edges.add(ranks[prerequisite]) }
+    for prerequisite in steps.prerequisites.of(task.step) { edges.add(ranks[prerequisite]) }
   })
 
   Plan {

@@ -4,6 +4,8 @@
 import graph { Graph }
 import parallel
 import time
+import ./edges { Edges }
+import ./numbers { Numbers }
 
 // A Graph holds 2^30 edges, and naming a prerequisite takes at least two bytes.
 pub const max_file_bytes = 1 << 31
@@ -20,10 +22,15 @@ pub type Micros = Int
 // The steps in the file's order. A step's number is its index in each list.
 pub data Steps {
   names: List<Str>,
-  costs: List<Micros>,
+  costs: Numbers,
   will_fail: List<Bool>,
-  prerequisites: Graph,
+  // Each step's are in the file's order, and none is repeated.
+  prerequisites: Edges,
+  // Whether every step comes after its prerequisites, as in most generated files.
+  is_in_order: Bool = true,
 }
+
+pub inline fn Steps.count(self) -> Int { @prerequisites.node_count() }
 
 pub data InvalidLine { line_number: Int, problem: Problem }
 
@@ -132,7 +139,7 @@ fn look_up(mentions: [Mention], numbers: Map<Str, u32>) -> Graph {
 pub fn parse(file: [u8]) -> Steps {
   require file.size <= max_file_bytes
 
-  var steps = Steps { names: [], costs: [], will_fail: [], prerequisites: Graph.new() }
+  var steps = Steps { names: [], costs: Numbers.new(), will_fail: [], prerequisites: Edges {} }
   var numbers = Map<Str, u32>(), mentions = List<Mention>(), line_number = 0, total_cost = 0
   for line in (file.strip_prefix("\u{feff}") else file).split('\n') {
     line_number += 1
@@ -146,12 +153,20 @@ pub fn parse(file: [u8]) -> Steps {
     total_cost += step.cost
     if total_cost > max_total_cost { fail InvalidLine { line_number, problem: :too_much_work } }
     steps.names.push(step.name)
-    steps.costs.push(step.cost)
+    steps.costs.extend([step.cost])
     steps.will_fail.push(step.will_fail)
     mentions.push(Mention { line_number, prerequisites: step.prerequisites })
   }
 
   parts = parallel.map(mentions.chunks(steps_per_part).list(), part => look_up(part, numbers))
-  for part in parts { steps.prerequisites.append(part) }
+  for part in parts {
+    for node in 0..part.node_count {
+      found = part.successors(node)
+      if found.last() is some(last) and last >= steps.count() { steps.is_in_order = false }
+      steps.prerequisites.targets.extend(found)
+      steps.prerequisites.starts.push(u32(steps.prerequisites.targets.size))
+    }
+  }
+
   steps
 }

@@ -6,22 +6,22 @@ fn refusal(file: [u8]) -> Text {
 test "a step has a name, a cost, and perhaps a failure and prerequisites" {
   steps = parse("link 1.5s after b a\na 20ms\nb 50us fails after a\nall 0s after link")
   expect steps.names == ["link", "a", "b", "all"]
-  expect steps.costs == [1_500_000, 20_000, 50, 0]
+  expect steps.costs.list() == [1_500_000, 20_000, 50, 0]
   expect steps.will_fail == [false, false, true, false]
-  expect steps.prerequisites.to_lists() == [[1, 2], [], [1], [0]]
+  expect steps.prerequisites.graph().to_lists() == [[1, 2], [], [1], [0]]
 }
 
 test "comments, blank lines, CR LF and a byte-order mark are ignored" {
   steps = parse("\u{feff}# a build\r\n\r\n  c#é\t1ms # first\r\nb 1ms after c#é #a\r\n")
   expect steps.names == ["c#é", "b"]
-  expect steps.prerequisites.to_lists() == [[], [0]]
+  expect steps.prerequisites.graph().to_lists() == [[], [0]]
   expect parse("").names.is_empty()
 }
 
 test "a keyword can be a name, and a repeated prerequisite counts once" {
   steps = parse("after 1ms\nfails 1ms after after\nc 1ms after fails after fails")
   expect steps.will_fail == [false, false, false]
-  expect steps.prerequisites.to_lists() == [[], [0], [0, 1]]
+  expect steps.prerequisites.graph().to_lists() == [[], [0], [0, 1]]
 }
 
 test "a mistake is refused with its line" {
@@ -43,9 +43,7 @@ test "prerequisites are found across the parts that cores look up" {
   count = 2 * steps_per_part + 1
   file = List.filled_by(count, step => "s{step} 1us after s{count - 1 - step}").join("\n")
   prerequisites = parse(file).prerequisites
-  for step in 0..count {
-    expect prerequisites.successors(step) == [u32(count - 1 - step)]
-  }
+  for step in 0..count { expect prerequisites.of(step) == [u32(count - 1 - step)] }
 }
 
 test "a damaged file is read or refused" (position: u8, new_byte: u8?) {
@@ -53,5 +51,5 @@ test "a damaged file is read or refused" (position: u8, new_byte: u8?) {
   at = Int(position) % file.size
   if new_byte is some(byte) { file[at] = byte } else { file.truncate(at) }
   steps = parse(file) catch _ { return }
-  expect steps.prerequisites.node_count == steps.names.size
+  expect steps.prerequisites.node_count() == steps.names.size
 }
