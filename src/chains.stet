@@ -9,7 +9,7 @@ pub fn Cycle.message(self, steps: Steps) -> Text {
   var message = "the steps have a cycle, so nothing was run:"
   for at, step in @steps {
     next = @steps[(at + 1) % @steps.size]
-    message.add("\n  {steps.names[step]} needs {steps.names[next]}")
+    message.add("\n  {steps.names.at(step)} needs {steps.names.at(next)}")
   }
 
   message

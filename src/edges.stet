@@ -16,3 +16,68 @@ pub fn Edges.graph(self) -> Graph {
     for target in @of(node) { edges.add(target) }
   })
 }
+
+// What `tidy` did to a run of nodes.
+pub data Tidied {
+  first_node: Int,
+  // How many edges each node has left, as a running total.
+  ends: List<u32>,
+  // Whether every edge leads to an earlier node.
+  leads_backward: Bool,
+}
+
+// Most steps have only a few prerequisites, in no order. This sorts them with no branch to guess.
+inline fn sort_few(edit items: [u32]) {
+  for end in 1..items.size {
+    var item = items[end]
+    for at in reverse 0..end {
+      items[at + 1] = max(items[at], item)
+      item = min(items[at], item)
+    }
+
+    items[0] = item
+  }
+}
+
+// Sorts the edges of a run of nodes, and packs those that aren't repeats at the front of `targets`.
+// `starts` is the run's part of the graph's own, with the entry after it.
+pub fn tidy(edit targets: [u32], starts: [u32], first_node: Int) -> Tidied {
+  var ends = List.filled(starts.size - 1, u32(0)), kept = 0, leads_backward = true
+  for node in 0..ends.size {
+    (from, to) = (Int(starts[node] - starts[0]), Int(starts[node + 1] - starts[0]))
+    if to - from <= 8 {
+      sort_few(edit targets[from..to])
+    } else if not targets[from..to].is_sorted() {
+      targets[from..to].sort()
+    }
+
+    var previous = -1
+    for at in from..to {
+      target = targets[at]
+      targets[kept] = target
+      kept += Int(target != previous)
+      previous = target
+    }
+
+    if previous >= first_node + node { leads_backward = false }
+    ends[node] = u32(kept)
+  }
+
+  Tidied { first_node, ends, leads_backward }
+}
+
+// Joins up the runs of nodes that `tidy` has packed, which have to cover the graph in order.
+pub fn Edges.close_gaps(edit self, runs: [Tidied]) {
+  var kept: u32 = 0
+  for run in runs {
+    size = run.ends.last() else continue
+    from = @starts[run.first_node]
+    if from != kept { @targets.copy_items(from, kept, size) }
+    @starts[run.first_node] = kept
+    for node in 1..run.ends.size { @starts[run.first_node + node] = kept + run.ends[node - 1] }
+    kept += size
+  }
+
+  @starts[@starts.size - 1] = kept
+  @targets.truncate(kept)
+}

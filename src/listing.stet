@@ -10,7 +10,8 @@ const header = "step\toutcome\tchain_us\tworker\tstart_us\tend_us\twaited_for\n"
 pub fn write<E>(steps: Steps, chains: Chains, outcomes: Outcomes, add: fn([u8]) fails E) {
   add(header)
   var line = ""
-  for step, name in steps.names {
+  for step in 0..steps.count() {
+    name = steps.names.at(step)
     line.clear()
     chain = chains.remaining.at(step)
     var waited_for: u32? = none
@@ -24,7 +25,7 @@ pub fn write<E>(steps: Steps, chains: Chains, outcomes: Outcomes, add: fn([u8]) 
       waited_for = prerequisites.first_where(other => outcomes.spans[other]?.succeeded != true)
     }
 
-    if waited_for is some(other) { line.add(steps.names[other]) }
+    if waited_for is some(other) { line.add(steps.names.at(other)) }
     line.push('\n')
     add(line)
   }

@@ -103,7 +103,10 @@ fn read_input(options: Options) -> List<u8> {
 fn main() -> u8 {
   options = cli.read<Options>("critpath") catch e { return cli.report(e) }
   file = read_input(options) catch e { return report_error(exit_refused, "{e}") }
-  parsed = steps.parse(file) catch e { return report_error(exit_refused, e.message()) }
+  parsed = steps.parse(file, Random.bytes(8).load_le64(0)) catch e {
+    return report_error(exit_refused, e.message())
+  }
+
   measured = chains.measure(parsed) catch cycle {
     io.print_error("critpath: {cycle.message(parsed)}")
     return exit_refused

@@ -41,7 +41,7 @@ fn chain_table(steps: Steps, chain: [(u32, Micros)], length: Micros) -> Text {
   in_steps = chain.sum(((_, micros)) => micros)
   shown = largest(chain, steps_shown, ((_, micros)) => micros)
   var rows = List<List<Text>>()
-  for (step, micros) in shown { rows.push([time_text(micros), steps.names[step]]) }
+  for (step, micros) in shown { rows.push([time_text(micros), steps.names.at(step)]) }
   if chain.size > shown.size {
     rest = in_steps - shown.sum(((_, micros)) => micros)
     others = (chain.size - shown.size).with_noun("other step", "other steps")
@@ -55,15 +55,14 @@ fn chain_table(steps: Steps, chain: [(u32, Micros)], length: Micros) -> Text {
 
 pub fn summary(steps: Steps, outcomes: Outcomes, elapsed: Micros, workers: Str) -> Text {
   tally = outcomes.tally()
-  var text =
-    "{steps.names.size.with_noun("step", "steps")} on {workers} took {time_text(elapsed)}: "
+  var text = "{steps.count().with_noun("step", "steps")} on {workers} took {time_text(elapsed)}: "
   text.add("{tally.succeeded.with_commas()} succeeded, {tally.failed.with_commas()} failed, ")
   text.add("{tally.skipped.with_commas()} skipped\n")
   if tally.failed == 0 { return text }
 
   failed =
     outcomes.spans.filter_map(span => if span?.succeeded == false { span?.step } else { none })
-  text.add("Failed: {failed.first_items(steps_shown).map(step => steps.names[step]).join(", ")}")
+  text.add("Failed: {failed.first_items(steps_shown).map(step => steps.names.at(step)).join(", ")}")
   if failed.size > steps_shown {
     text.add(" and {(failed.size - steps_shown).with_commas()} more")
   }
@@ -118,7 +117,7 @@ pub fn idle_stretches(
       text.add("the run ended")
     } else {
       released = Int(stretch.released).with_noun("step", "steps")
-      text.add("{steps.names[stretch.ended_by]} released {released}")
+      text.add("{steps.names.at(stretch.ended_by)} released {released}")
     }
 
     text.add(". They waited for:\n")

@@ -1,10 +1,11 @@
 // Reads a file of build steps into flat arrays. Each line describes one step:
 //
 //     NAME COST [fails] [after PREREQUISITE...]
-import graph { Graph }
 import parallel
 import time
 import ./edges { Edges }
+import ./name_index { Hasher, NameIndex, Repeat, Unknown, unresolved }
+import ./names { Names }
 import ./numbers { Numbers }
 
 // A Graph holds 2^30 edges, and naming a prerequisite takes at least two bytes.
@@ -21,7 +22,7 @@ pub type Micros = Int
 
 // The steps in the file's order. A step's number is its index in each list.
 pub data Steps {
-  names: List<Str>,
+  names: Names,
   costs: Numbers,
   will_fail: List<Bool>,
   // Each step's are in the file's order, and none is repeated.
@@ -63,7 +64,6 @@ pub fn InvalidLine.message(self) -> Text {
 
 // A step whose prerequisites are still text, since they may be defined further down.
 data Definition { name: Str, cost: Micros, will_fail: Bool, prerequisites: Str }
-data Mention { line_number: Int, prerequisites: Str }
 
 const blank = ascii_set(" \t\r")
 
@@ -112,61 +112,98 @@ fn parse_line(line: [u8]) -> Definition? {
   Definition { name, cost, will_fail, prerequisites: rest }
 }
 
-// Turns names into step numbers. A prerequisite that a step names twice counts once.
-fn look_up(mentions: [Mention], numbers: Map<Str, u32>) -> Graph {
-  var edges = Graph.new(), found = List<Int>()
-  for mention in mentions {
-    found.clear()
-    var rest = mention.prerequisites
-    while next_word(edit rest) is some(name) {
-      number = numbers.get(name) else fail InvalidLine {
-        line_number: mention.line_number,
-        problem: :unknown_prerequisite(name),
-      }
+// A run of steps whose prerequisites are looked up together, and where their names begin.
+data Part { first_step: Int, first_wanted: Int }
 
-      found.push(number)
-    }
-
-    found.sort()
-    found.dedup()
-    edges.add_all(found)
-    edges.end_node()
-  }
-
-  edges
+// The steps that have been read so far. Their prerequisites are still `unresolved`.
+type Loader {
+  steps: Steps = Steps {
+    names: Names.new(),
+    costs: Numbers.new(),
+    will_fail: [],
+    prerequisites: Edges {},
+  },
+  hashes: List<u32> = [],
+  line_numbers: List<Int> = [],
+  // The names of the unresolved prerequisites, each followed by a space.
+  wanted: List<u8> = [],
+  parts: List<Part> = [],
 }
 
-pub fn parse(file: [u8]) -> Steps {
-  require file.size <= max_file_bytes
-
-  var steps = Steps { names: [], costs: Numbers.new(), will_fail: [], prerequisites: Edges {} }
-  var numbers = Map<Str, u32>(), mentions = List<Mention>(), line_number = 0, total_cost = 0
+fn Loader.read(edit self, file: [u8], hasher: Hasher) {
+  var line_number = 0, total_cost = 0, padded = List<u8>()
   for line in (file.strip_prefix("\u{feff}") else file).split('\n') {
     line_number += 1
     parsed = parse_line(line) catch problem { fail InvalidLine { line_number, problem } }
     step = parsed else continue
-    if numbers.put(step.name, u32(mentions.size)) is some(first) {
-      problem = Problem.defined_twice(step.name, mentions[first].line_number)
-      fail InvalidLine { line_number, problem }
+    if @hashes.size % steps_per_part == 0 {
+      @parts.push(Part { first_step: @hashes.size, first_wanted: @wanted.size })
     }
 
+    @steps.names.push(step.name)
+    @steps.costs.extend([step.cost])
+    @steps.will_fail.push(step.will_fail)
+    @hashes.push(hash_word(step.name, hasher, edit padded))
+    @line_numbers.push(line_number)
+    var rest = step.prerequisites
+    while next_word(edit rest) is some(name) {
+      @steps.prerequisites.targets.push(hash_word(name, hasher, edit padded) | unresolved)
+      @wanted.extend(name)
+      @wanted.push(' ')
+    }
+
+    @steps.prerequisites.starts.push(u32(@steps.prerequisites.targets.size))
     total_cost += step.cost
     if total_cost > max_total_cost { fail InvalidLine { line_number, problem: :too_much_work } }
-    steps.names.push(step.name)
-    steps.costs.extend([step.cost])
-    steps.will_fail.push(step.will_fail)
-    mentions.push(Mention { line_number, prerequisites: step.prerequisites })
+  }
+}
+
+fn hash_word(word: Str, hasher: Hasher, edit padded: List<u8>) -> u32 {
+  padded.clear()
+  padded.extend(word)
+  padded.grow_by(name_index.hash_padding, 0)
+  hasher.hash(padded, 0, word.size)
+}
+
+fn Loader.line_of(self, step: Int) -> Int { @line_numbers[step] }
+
+// Turns the prerequisites' names into step numbers, in the file's order and without repeats.
+fn Loader.finish(take self, stopped_by: InvalidLine?) -> Steps {
+  // Nothing was read past a mistake, so a repeated name comes before it.
+  index = NameIndex.new(@steps.names, @hashes) catch Repeat { step, first } {
+    problem = Problem.defined_twice(@steps.names.at(step), @line_of(first))
+    fail InvalidLine { line_number: @line_of(step), problem }
   }
 
-  parts = parallel.map(mentions.chunks(steps_per_part).list(), part => look_up(part, numbers))
-  for part in parts {
-    for node in 0..part.node_count {
-      found = part.successors(node)
-      if found.last() is some(last) and last >= steps.count() { steps.is_in_order = false }
-      steps.prerequisites.targets.extend(found)
-      steps.prerequisites.starts.push(u32(steps.prerequisites.targets.size))
+  if stopped_by is some(mistake) { fail mistake }
+  @hashes = []
+  @parts.push(Part { first_step: @steps.count(), first_wanted: @wanted.size })
+  var targets = @steps.prerequisites.targets.take()
+  starts = @steps.prerequisites.starts[..]
+  bounds = @parts.map(part => Int(starts[part.first_step]))
+  tidied = parallel.map_parts(edit targets, bounds, (number, edit own) => {
+    (part, next) = (@parts[number], @parts[number + 1])
+    wanted = @wanted[part.first_wanted..next.first_wanted]
+    index.resolve(@steps.names, edit own, wanted) catch Unknown { position, name } {
+      step = starts.partition_point(start => start <= bounds[number] + position) - 1
+      fail InvalidLine { line_number: @line_of(step), problem: :unknown_prerequisite(name) }
     }
-  }
 
+    edges.tidy(edit own, starts[part.first_step..next.first_step + 1], part.first_step)
+  })
+
+  var steps = take @steps
+  steps.prerequisites.targets = targets
+  steps.prerequisites.close_gaps(tidied)
+  steps.is_in_order = tidied.all(part => part.leads_backward)
   steps
+}
+
+// `key` should be random, unless the file is trusted.
+pub fn parse(file: [u8], key: u64 = 0x2545_f491_4f6c_dd1d) -> Steps {
+  require file.size <= max_file_bytes
+
+  var loader = Loader {}, stopped_by: InvalidLine? = none
+  loader.read(file, Hasher { key }) catch mistake { stopped_by = mistake }
+  loader.finish(stopped_by)
 }

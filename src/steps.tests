@@ -1,3 +1,5 @@
+fn names_of(steps: Steps) -> List<Text> { List.filled_by(steps.count(), it => steps.names.at(it)) }
+
 fn refusal(file: [u8]) -> Text {
   _ = parse(file) catch e { return e.message() }
   "accepted"
@@ -5,7 +7,7 @@ fn refusal(file: [u8]) -> Text {
 
 test "a step has a name, a cost, and perhaps a failure and prerequisites" {
   steps = parse("link 1.5s after b a\na 20ms\nb 50us fails after a\nall 0s after link")
-  expect steps.names == ["link", "a", "b", "all"]
+  expect names_of(steps) == ["link", "a", "b", "all"]
   expect steps.costs.list() == [1_500_000, 20_000, 50, 0]
   expect steps.will_fail == [false, false, true, false]
   expect steps.prerequisites.graph().to_lists() == [[1, 2], [], [1], [0]]
@@ -13,9 +15,9 @@ test "a step has a name, a cost, and perhaps a failure and prerequisites" {
 
 test "comments, blank lines, CR LF and a byte-order mark are ignored" {
   steps = parse("\u{feff}# a build\r\n\r\n  c#é\t1ms # first\r\nb 1ms after c#é #a\r\n")
-  expect steps.names == ["c#é", "b"]
+  expect names_of(steps) == ["c#é", "b"]
   expect steps.prerequisites.graph().to_lists() == [[], [0]]
-  expect parse("").names.is_empty()
+  expect parse("").count() == 0
 }
 
 test "a keyword can be a name, and a repeated prerequisite counts once" {
@@ -51,5 +53,5 @@ test "a damaged file is read or refused" (position: u8, new_byte: u8?) {
   at = Int(position) % file.size
   if new_byte is some(byte) { file[at] = byte } else { file.truncate(at) }
   steps = parse(file) catch _ { return }
-  expect steps.prerequisites.node_count() == steps.names.size
+  expect steps.prerequisites.node_count() == steps.names.size()
 }
