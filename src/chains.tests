@@ -1,20 +1,21 @@
+import ./helpers { steps_of }
 import ./model { Sketches }
 
 fn refusal(file: Str) -> Text {
-  parsed = steps.parse(file)
+  parsed = steps_of(file)
   _ = measure(parsed) catch cycle { return cycle.message(parsed) }
   "accepted"
 }
 
 test "a chain is measured by its cost, and not by its number of steps" {
-  parsed = steps.parse("a 1us\nb 1us after a\nc 1us after b\nd 9us after a")
+  parsed = steps_of("a 1us\nb 1us after a\nc 1us after b\nd 9us after a")
   expect measure(parsed).remaining.list() == [10, 2, 1, 9]
 }
 
 test "chains match the model's" (sketches: Sketches) {
   build = model.acyclic_build(sketches)
   file = build.file()
-  expect measure(steps.parse(file)).remaining.list()
+  expect measure(steps_of(file)).remaining.list()
     == List.filled_by(sketches.size, step => build.remaining_chain(step))
 }
 
@@ -27,7 +28,7 @@ test "a cycle is shown without the steps that only lead to it" {
 test "a graph is refused just when it has a cycle, and with a real one" (sketches: Sketches) {
   build = model.any_build(sketches)
   file = build.file()
-  parsed = steps.parse(file)
+  parsed = steps_of(file)
   _ = measure(parsed) catch cycle {
     expect cycle.steps.size > 0 and Set.of(cycle.steps).size == cycle.steps.size
     for at, step in cycle.steps {

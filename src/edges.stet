@@ -41,7 +41,7 @@ inline fn sort_few(edit items: [u32]) {
 
 // Sorts the edges of a run of nodes, and packs those that aren't repeats at the front of `targets`.
 // `starts` is the run's part of the graph's own, with the entry after it.
-pub fn tidy(edit targets: [u32], starts: [u32], first_node: Int) -> Tidied {
+pub simd fn tidy(edit targets: [u32], starts: [u32], first_node: Int) -> Tidied {
   var ends = List.filled(starts.size - 1, u32(0)), kept = 0, leads_backward = true
   for node in 0..ends.size {
     (from, to) = (Int(starts[node] - starts[0]), Int(starts[node + 1] - starts[0]))
@@ -67,14 +67,15 @@ pub fn tidy(edit targets: [u32], starts: [u32], first_node: Int) -> Tidied {
 }
 
 // Joins up the runs of nodes that `tidy` has packed, which have to cover the graph in order.
-pub fn Edges.close_gaps(edit self, runs: [Tidied]) {
+pub simd fn Edges.close_gaps(edit self, runs: [Tidied]) {
   var kept: u32 = 0
   for run in runs {
     size = run.ends.last() else continue
     from = @starts[run.first_node]
     if from != kept { @targets.copy_items(from, kept, size) }
     @starts[run.first_node] = kept
-    for node in 1..run.ends.size { @starts[run.first_node + node] = kept + run.ends[node - 1] }
+    edit later = @starts[run.first_node + 1..run.first_node + run.ends.size]
+    for at, edit start in later { start = kept + run.ends[at] }
     kept += size
   }
 

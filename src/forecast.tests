@@ -1,8 +1,8 @@
-import ./helpers { FewWorkers, plan_of }
+import ./helpers { FewWorkers, plan_of, steps_of }
 import ./model { Sketches }
 
 fn path_of(file: Str) -> List<(u32, Micros)> {
-  parsed = steps.parse(file)
+  parsed = steps_of(file)
   checked = Outcomes.check(parsed, simulation.run(plan_of(file), 1, 0))
   critical_path(parsed, chains.measure(parsed), checked)
 }

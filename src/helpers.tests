@@ -1,15 +1,32 @@
-// What the tests of the simulation and of the threads share.
+// What the tests share.
 import ./chains
+import ./input
 import ./model { Build }
+import ./name_index { Hasher }
+import ./pieces
 import ./plan { Plan }
-import ./steps
+import ./steps { Loader, Steps }
 import ./trace { Span, Trace }
 
 pub type FewWorkers = Int where 1 <= it <= 4
 pub type SmallLimit = Int where 0 <= it <= 30
 
+pub const some_key: u64 = 0x2545_f491_4f6c_dd1d
+
+// Reads the file in pieces of about `piece_bytes`.
+pub fn steps_of(file: [u8], piece_bytes: Size = 4096, key: u64 = some_key) -> Steps {
+  var loader = Loader.new(), cutter = input.Cutter {}
+  for chunk in file.chunks(piece_bytes) {
+    cutter.held.extend(chunk)
+    if cutter.whole_lines() is some(lines) { loader.add(pieces.read(lines, Hasher { key })) }
+  }
+
+  if cutter.rest() is some(lines) { loader.add(pieces.read(lines, Hasher { key })) }
+  loader.finish()
+}
+
 pub fn plan_of(file: Str) -> Frozen<Plan> {
-  parsed = steps.parse(file)
+  parsed = steps_of(file)
   Frozen.of(Plan.new(parsed, chains.measure(parsed)))
 }
 

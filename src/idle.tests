@@ -1,15 +1,15 @@
-import ./helpers { FewWorkers, SmallLimit, plan_of, span_of }
+import ./helpers { FewWorkers, SmallLimit, plan_of, span_of, steps_of }
 import ./model { Build, Sketches }
 import ./simulation
 import ./trace { Span }
 
 fn usage_of(file: Str, traced: Trace) -> Usage {
-  parsed = steps.parse(file)
+  parsed = steps_of(file)
   measure(parsed, Outcomes.check(parsed, traced), traced)
 }
 
 fn causes_of(file: Str, traced: Trace, stretch: Stretch) -> List<(u32, Micros)> {
-  parsed = steps.parse(file)
+  parsed = steps_of(file)
   stretch.causes(parsed, Outcomes.check(parsed, traced))
 }
 

@@ -9,12 +9,13 @@ import system
 import ./chains { Chains }
 import ./forecast
 import ./idle
+import ./input
 import ./listing
 import ./outcomes { Outcomes }
 import ./plan { Plan }
 import ./report
 import ./simulation
-import ./steps { Steps }
+import ./steps { Loader, Steps }
 import ./threads
 import ./trace { WorkerCount }
 
@@ -81,32 +82,29 @@ fn run(options: Options, parsed: Steps, measured: Chains) -> u8 {
   if checked.tally().failed == 0 { 0 } else { exit_step_failed }
 }
 
-fn refuse_to_overwrite(input: io.Stat?, out: cli.File?) {
+fn refuse_to_overwrite(source: io.Stat?, out: cli.File?) {
   if out is some(named)
       and io.stat(named.path()) is some(output)
-      and input?.is_same_file(output) == true {
+      and source?.is_same_file(output) == true {
     fail error.other("--out would overwrite the steps")
   }
 }
 
-fn read_input(options: Options) -> List<u8> {
+fn read_input(options: Options) -> Loader {
   if options.file is some(named) {
     refuse_to_overwrite(io.stat(named.path()), options.out)
-    return io.reader(named.path()).read_all(max_bytes: steps.max_file_bytes)
+    return input.read_file(io.open(named.path()))
   }
 
-  redirected = io.open_stdin() else return io.stdin().read_all(max_bytes: steps.max_file_bytes)
+  redirected = io.open_stdin() else return input.read_stream(io.stdin())
   refuse_to_overwrite(redirected.stat(), options.out)
-  redirected.reader().read_all(max_bytes: steps.max_file_bytes)
+  input.read_file(redirected)
 }
 
 fn main() -> u8 {
   options = cli.read<Options>("critpath") catch e { return cli.report(e) }
-  file = read_input(options) catch e { return report_error(exit_refused, "{e}") }
-  parsed = steps.parse(file, Random.bytes(8).load_le64(0)) catch e {
-    return report_error(exit_refused, e.message())
-  }
-
+  loader = read_input(options) catch e { return report_error(exit_refused, "{e}") }
+  parsed = loader.finish() catch e { return report_error(exit_refused, e.message()) }
   measured = chains.measure(parsed) catch cycle {
     io.print_error("critpath: {cycle.message(parsed)}")
     return exit_refused

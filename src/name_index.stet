@@ -2,6 +2,7 @@
 //
 // It's far larger than a core's cache, so it only handles names in bulk, and asks for each one's
 // memory some names before it's needed.
+import masks
 import parallel
 import ./names { Names }
 
@@ -13,7 +14,7 @@ const lookahead = 24
 
 // Fewer names than this aren't worth starting threads for.
 const names_per_shard = 1 << 15
-const max_shards = 8
+const max_shards = 4
 
 // Each run has a random key, so that no file can be made to collide.
 pub data Hasher { key: u64 }
@@ -48,23 +49,33 @@ inline fn first_slot(hash: u32, shard_count: Int, slot_count: Int) -> Int {
 // `step` has the same name as the earlier step `first`.
 pub data Repeat { step: Int, first: Int }
 
-fn steps_in_shard(hashes: [u32], shard: Int, shard_count: Int) -> List<u32> {
-  var steps = List<u32>(), found = [u32(0); 1024]
-  for chunk in 0..hashes.size by found.size {
-    var count = 0
-    for step in chunk..min(chunk + found.size, hashes.size) {
-      found[count] = u32(step)
-      count += Int(shard_of(hashes[step], shard_count) == shard)
+// Returns the shard's steps, each with its hash.
+simd fn steps_in_shard(hashes: [u32], shard: Int, shard_count: Int) -> List<(u32, u32)> {
+  low = u32((shard << hash_bits).ceil_div(shard_count))
+  span = u32(((shard + 1) << hash_bits).ceil_div(shard_count)) - low
+  var steps = List<(u32, u32)>(), first = 0
+  steps.reserve(hashes.size / shard_count * 17 / 16)
+  while first + 64 <= hashes.size {
+    row = hashes[first..first + 64]
+    var found = masks.bitmask_x64(lane => (row[lane] -% low) < span)
+    while found != 0 {
+      lane = masks.first_set_bit(found)
+      steps.push((u32(first + lane), row[lane]))
+      found = masks.clear_first_set_bit(found)
     }
 
-    steps.extend(found[..count])
+    first += 64
+  }
+
+  for step in first..hashes.size {
+    if (hashes[step] -% low) < span { steps.push((u32(step), hashes[step])) }
   }
 
   steps
 }
 
 // Returns the shard's slots, and its first repeated name.
-fn NameIndex.build_shard(
+simd fn NameIndex.build_shard(
   self,
   names: Names,
   hashes: [u32],
@@ -73,12 +84,11 @@ fn NameIndex.build_shard(
 ) -> (List<u32>, Repeat?) {
   steps = steps_in_shard(hashes, shard, shard_count)
   var slots = List.filled(2 * steps.size + 1, u32(0))
-  for at, step in steps {
-    if steps.get(at + lookahead) is some(later) {
-      slots.prefetch(first_slot(hashes[later], shard_count, slots.size))
+  for at, (step, hash) in steps {
+    if steps.get(at + lookahead) is some((_, later)) {
+      slots.prefetch(first_slot(later, shard_count, slots.size))
     }
 
-    hash = hashes[step]
     start = first_slot(hash, shard_count, slots.size)
     slot = @search(slots, hash, start, other => {
       hashes[other] == hash and names.at(other) == names.at(step)
@@ -144,7 +154,7 @@ pub data Unknown { position: Int, name: Text }
 
 // Replaces each of `targets` that's `unresolved` with a step's number. `wanted` has their names in
 // the same order, each followed by a space.
-pub fn NameIndex.resolve(self, names: Names, edit targets: [u32], wanted: [u8]) {
+pub simd fn NameIndex.resolve(self, names: Names, edit targets: [u32], wanted: [u8]) {
   var positions = List.filled(targets.size, u32(0)), count = 0
   for position, target in targets {
     positions[count] = u32(position)

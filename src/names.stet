@@ -13,6 +13,12 @@ pub inline fn Names.push(edit self, name: [u8]) {
   @starts.push(u32(@bytes.size))
 }
 
+pub simd fn Names.append(edit self, more: Names) {
+  offset = u32(@bytes.size)
+  @bytes.extend(more.bytes)
+  for end in more.starts[1..] { @starts.push(offset + end) }
+}
+
 inline fn Names.stored(self, step: Int) -> [u8] { @bytes[@starts[step]..@starts[step + 1]] }
 
 pub fn Names.at(self, step: Int) -> Text { @stored(step).utf8() else panic("names are UTF-8") }

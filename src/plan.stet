@@ -30,7 +30,7 @@ pub fn Plan.new(steps: Steps, chains: Chains) -> Plan {
   tasks = ranked.map(((_, step)) => Task {
     cost: steps.costs.at(step),
     step,
-    will_fail: steps.will_fail[step],
+    will_fail: steps.failing.has(step),
   })
 
   prerequisites = Graph.of(tasks, (edit edges, task) => {

@@ -1,4 +1,4 @@
-import ./helpers { plan_of }
+import ./helpers { plan_of, steps_of }
 import ./simulation
 
 test "a time is rounded to what a reader can take in" {
@@ -8,7 +8,7 @@ test "a time is rounded to what a reader can take in" {
 }
 
 test "a long chain shows its costliest steps in order, and adds up the rest" {
-  parsed = steps.parse("a 0s\nb 0s\nc 0s\nd 0s\ne 0s\nf 0s\ng 0s")
+  parsed = steps_of("a 0s\nb 0s\nc 0s\nd 0s\ne 0s\nf 0s\ng 0s")
   expect chain_table(parsed, [(6, 5), (5, 1), (4, 90), (3, 2), (2, 7), (1, 6), (0, 8)], 120)
     == "   5us  g\n  90us  e\n   7us  c\n   6us  b\n   8us  a\n   3us  (2 other steps)\n"
   expect chain_table(parsed, [(0, 1)], 900) == "    1us  a\n  899us  (handover)\n"
@@ -16,7 +16,7 @@ test "a long chain shows its costliest steps in order, and adds up the rest" {
 
 test "many failures are counted" {
   file = List.filled_by(7, step => "s{step} 1us fails\n").join("") + "last 1us after s6"
-  parsed = steps.parse(file)
+  parsed = steps_of(file)
   checked = Outcomes.check(parsed, simulation.run(plan_of(file), 1, 0))
   expect summary(parsed, checked, 7, "1 thread") == """
     8 steps on 1 thread took 7us: 0 succeeded, 7 failed, 1 skipped
@@ -33,7 +33,7 @@ test "the worst stretches are explained, and the rest are counted" {
     file.add("a{n} 1ms after gate{n}\nb{n} 1ms after gate{n}\n")
   }
 
-  parsed = steps.parse(file)
+  parsed = steps_of(file)
   traced = simulation.run(plan_of(file), 2, 0)
   checked = Outcomes.check(parsed, traced)
   usage = idle.measure(parsed, checked, traced)

@@ -1,28 +1,32 @@
+import sim
+import ./helpers { some_key, steps_of }
+import ./plain_steps { PlainStep }
+
 fn names_of(steps: Steps) -> List<Text> { List.filled_by(steps.count(), it => steps.names.at(it)) }
 
-fn refusal(file: [u8]) -> Text {
-  _ = parse(file) catch e { return e.message() }
+fn refusal(file: [u8], piece_bytes: Size = 4096, key: u64 = some_key) -> Text {
+  _ = steps_of(file, piece_bytes, key) catch e { return e.message() }
   "accepted"
 }
 
 test "a step has a name, a cost, and perhaps a failure and prerequisites" {
-  steps = parse("link 1.5s after b a\na 20ms\nb 50us fails after a\nall 0s after link")
+  steps = steps_of("link 1.5s after b a\na 20ms\nb 50us fails after a\nall 0s after link")
   expect names_of(steps) == ["link", "a", "b", "all"]
   expect steps.costs.list() == [1_500_000, 20_000, 50, 0]
-  expect steps.will_fail == [false, false, true, false]
+  expect steps.failing.list() == [2]
   expect steps.prerequisites.graph().to_lists() == [[1, 2], [], [1], [0]]
 }
 
 test "comments, blank lines, CR LF and a byte-order mark are ignored" {
-  steps = parse("\u{feff}# a build\r\n\r\n  c#é\t1ms # first\r\nb 1ms after c#é #a\r\n")
+  steps = steps_of("\u{feff}# a build\r\n\r\n  c#é\t1ms # first\r\nb 1ms after c#é #a\r\n")
   expect names_of(steps) == ["c#é", "b"]
   expect steps.prerequisites.graph().to_lists() == [[], [0]]
-  expect parse("").count() == 0
+  expect steps_of("").count() == 0
 }
 
 test "a keyword can be a name, and a repeated prerequisite counts once" {
-  steps = parse("after 1ms\nfails 1ms after after\nc 1ms after fails after fails")
-  expect steps.will_fail == [false, false, false]
+  steps = steps_of("after 1ms\nfails 1ms after after\nc 1ms after fails after fails")
+  expect steps.failing.is_empty()
   expect steps.prerequisites.graph().to_lists() == [[], [0], [0, 1]]
 }
 
@@ -41,10 +45,10 @@ test "a mistake is refused with its line" {
   expect refusal("a 499y\nb 1y\nc 1us") == "line 3: the costs add up to more than 500 years"
 }
 
-test "prerequisites are found across the parts that cores look up" {
-  count = 2 * steps_per_part + 1
+test "prerequisites are found across the pieces that cores read" {
+  count = 8193
   file = List.filled_by(count, step => "s{step} 1us after s{count - 1 - step}").join("\n")
-  prerequisites = parse(file).prerequisites
+  prerequisites = steps_of(file).prerequisites
   for step in 0..count { expect prerequisites.of(step) == [u32(count - 1 - step)] }
 }
 
@@ -52,6 +56,109 @@ test "a damaged file is read or refused" (position: u8, new_byte: u8?) {
   var file = copy "a 1.5ms # é\nb 2s fails after a\r\n".bytes
   at = Int(position) % file.size
   if new_byte is some(byte) { file[at] = byte } else { file.truncate(at) }
-  steps = parse(file) catch _ { return }
+  steps = steps_of(file) catch _ { return }
   expect steps.prerequisites.node_count() == steps.names.size()
+}
+
+fn expect_same_as_plain(file: [u8]) {
+  piece_bytes = sim.one_of([1, 7, 40, 4096])
+
+  // With a key of 0, every name has the same hash.
+  key = sim.one_of([0, some_key])
+  plain = plain_steps.parse(file) catch mistake {
+    expect refusal(file, piece_bytes, key) == mistake.message()
+    return
+  }
+
+  steps = steps_of(file, piece_bytes, key)
+  expect plain == List.filled_by(steps.count(), step => PlainStep {
+    name: steps.names.at(step),
+    cost: steps.costs.at(step),
+    will_fail: steps.failing.has(step),
+    needs: steps.prerequisites.of(step).list(),
+  })
+
+  expect steps.is_in_order
+    == every step in 0..plain.size { plain[step].needs.all(need => need < step) }
+}
+
+const stems: List<Text> = ["s", "é#", "after", "//src/a/name/that/is/longer/than/a/block:file"]
+
+const costs: List<Text> = [
+  "0s", "3us", "007us", "25ms", "999999999ms", "1234567890us", "1.5us", "2µs", "1m", "1m1ms",
+  "200y",
+]
+
+const blanks: List<Text> = [" ", " ", " ", "\t", " \r "]
+
+const strays: List<Text> = [
+  "\n",
+  "\n\n",
+  " ",
+  "#",
+  " # ",
+  "\u{feff}",
+  "\u{7f}",
+  "\0",
+  "\u{b}",
+  "\u{202e}",
+  "us",
+  "s",
+  "-",
+  "1",
+  " fails",
+  " after",
+]
+
+// Returns a file that's nearly always valid, in all the ways that one can be written.
+fn any_file(count: Int) -> List<u8> {
+  names = List.filled_by(count, step => "{sim.one_of(stems)}{step}")
+  var file: Text = sim.one_of(["", "\u{feff}", "# steps\n"])
+  for name in names {
+    file.add("{sim.one_of(["", " "])}{name}{sim.one_of(blanks)}{sim.one_of(costs)}")
+    if Sim.below(4) == 0 { file.add("{sim.one_of(blanks)}fails") }
+    for at in 0..sim.one_of([0, 1, 2, 3, 12]) {
+      if at == 0 { file.add("{sim.one_of(blanks)}after") }
+      file.add("{sim.one_of(blanks)}{names[Sim.below(count)]}")
+    }
+
+    file.add(sim.one_of(["\n", "\n", "\r\n", " # é\n", "\n\n#\n"]))
+  }
+
+  file.into_bytes()
+}
+
+test "generated files are read as the plain parser reads them" (count: u8) {
+  file = any_file(count % 16)
+  expect_same_as_plain(file)
+  expect_same_as_plain(file.trim_end())
+}
+
+test "the first of several mistakes is the one that the plain parser finds" (count: u8) {
+  var file = any_file(count % 8 + 1)
+  for _ in 0..=Sim.below(3) {
+    at = Sim.below(file.size)
+    match Sim.below(4) {
+      0 => file[at] = u8(Sim.below(256))
+      1 => _ = file.remove(at)
+      2 => file.extend(copy file[..at])
+      else => file.replace_range(at, at, copy sim.one_of(strays).bytes)
+    }
+  }
+
+  expect_same_as_plain(file)
+}
+
+test "mistakes that compete for a line are ranked as the plain parser ranks them" {
+  expect_same_as_plain(
+    each(
+      "a 300y\na 300y",
+      "a 300y\nb 300y\na 1s",
+      "a 1s after x\nb",
+      "a 1s after x\na 1s",
+      "a 1s\na 1s after",
+      "a 1s\n\u{feff}a 1s",
+      "a 1s after a\u{1b}",
+    )
+  )
 }
