@@ -4,6 +4,7 @@
 // also time, since much of the program reads them at random.
 
 import hint
+import parallel
 
 type Items = bytes(List<u8>) | shorts(List<u16>) | words(List<u32>) | full(List<Int>)
 
@@ -41,6 +42,33 @@ pub inline fn Numbers.prefetch(self, index: Int) {
 }
 
 pub fn Numbers.list(self) -> List<Int> { List.filled_by(@size(), index => @at(index)) }
+
+// Calls `visit` with each index and its number, in order.
+pub inline fn Numbers.each(self, visit: fn(Int, Int)) {
+  match @items {
+    :bytes(items) => for index, number in items { visit(index, number) }
+    :shorts(items) => for index, number in items { visit(index, number) }
+    :words(items) => for index, number in items { visit(index, number) }
+    :full(items) => for index, number in items { visit(index, number) }
+  }
+}
+
+// Returns the numbers at these indexes.
+pub fn Numbers.picked(self, indexes: [u32]) -> Numbers {
+  Numbers {
+    items: match @items {
+      :bytes(items) => :bytes(picked(items, indexes))
+      :shorts(items) => :shorts(picked(items, indexes))
+      :words(items) => :words(picked(items, indexes))
+      :full(items) => :full(picked(items, indexes))
+    },
+  }
+}
+
+fn picked<T: Plain>(items: [T], indexes: [u32]) -> List<T> {
+  if indexes.size < 1 << 15 { return indexes.map(index => items[index]) }
+  parallel.map(indexes, index => items[index])
+}
 
 // Makes the items wide enough to hold `number`, which mustn't be negative.
 pub inline fn Numbers.make_room_for(edit self, number: Int) {

@@ -23,6 +23,7 @@ test "numbers of every width are kept as in a plain list" (changes: List<Change>
     }
 
     expect numbers.list() == plain
+    expect numbers.picked([1, 0, 1]).list() == [plain[1], plain[0], plain[1]]
   }
 }
 

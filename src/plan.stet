@@ -3,43 +3,61 @@
 // Rank 0 has the longest remaining chain, and a tie goes to the step that's first in the file. So
 // the best ready step is just the smallest number. Steps also run roughly in the order of their
 // ranks, so a run moves through these arrays from front to back.
-import graph { Graph }
+import bitset { BitSet }
+import parallel
 import ./chains { Chains }
-import ./steps { Micros, Steps }
+import ./edges { Edges }
+import ./numbers { Numbers }
+import ./reversal
+import ./steps { Steps }
 
 pub type Rank = u32
 
-// `step` is the step's number in the file.
-pub data Task { cost: Micros, step: u32, will_fail: Bool }
-
 pub type Plan {
-  pub readonly tasks: List<Task>,
+  // Each step's number in the file.
+  pub readonly steps: List<u32>,
+  pub readonly costs: Numbers,
+  pub readonly failing: BitSet,
   pub readonly prerequisite_counts: List<u32>,
-  // Each step's dependents, best rank first.
-  pub readonly dependents: Graph,
+  // Each step's dependents, with the best one first.
+  pub readonly dependents: Edges,
 }
 
-pub fn Plan.new(steps: Steps, chains: Chains) -> Plan {
-  count = steps.count()
+// Returns each step's rank, and each rank's step. It takes a counter for each length of chain.
+fn rank_by_counting(chains: Chains) -> (List<Rank>, List<u32>) {
+  count = chains.remaining.size()
+  var next = List.filled(chains.longest + 1, Rank(0)), total = Rank(0)
+  chains.remaining.each((_, chain) => { next[chain] += 1 })
+  for chain in reverse 0..next.size { (next[chain], total) = (total, total + next[chain]) }
+
+  var ranks = List.filled(count, Rank(0)), steps = List.filled(count, u32(0))
+  chains.remaining.each((step, chain) => {
+    rank = next[chain]
+    next[chain] = rank + 1
+    ranks[step] = rank
+    steps[rank] = u32(step)
+  })
+
+  (ranks, steps)
+}
+
+fn rank_by_sorting(chains: Chains) -> (List<Rank>, List<u32>) {
+  count = chains.remaining.size()
   var ranked = List.filled_by(count, step => (chains.remaining.at(step), u32(step)))
   ranked.sort_by_int(((chain, _)) => -chain)
 
   var ranks = List.filled(count, Rank(0))
   for rank, (_, step) in ranked { ranks[step] = Rank(rank) }
+  (ranks, ranked.map(((_, step)) => step))
+}
 
-  tasks = ranked.map(((_, step)) => Task {
-    cost: steps.costs.at(step),
-    step,
-    will_fail: steps.failing.has(step),
-  })
-
-  prerequisites = Graph.of(tasks, (edit edges, task) => {
-    for prerequisite in steps.prerequisites.of(task.step) { edges.add(ranks[prerequisite]) }
-  })
-
-  Plan {
-    tasks,
-    prerequisite_counts: List.filled_by(count, rank => u32(prerequisites.successors(rank).size)),
-    dependents: prerequisites.reversed(),
-  }
+pub fn Plan.new(steps: Steps, chains: Chains) -> Plan {
+  is_short = chains.longest <= 4 * steps.count()
+  (ranks, ranked) = if is_short { rank_by_counting(chains) } else { rank_by_sorting(chains) }
+  var failing = BitSet.new()
+  for step in steps.failing.iter() { failing.add(ranks[step]) }
+  dependents = reversal.reversed(steps.prerequisites, ranks)
+  costs = steps.costs.picked(ranked)
+  prerequisite_counts = parallel.map(ranked, step => steps.prerequisites.count_of(step))
+  Plan { steps: ranked, costs, failing, prerequisite_counts, dependents }
 }

@@ -32,10 +32,9 @@ pub fn Batch.run(
       continue
     }
 
-    task = plan.tasks[job.rank]
-    end = work(now, task.cost)
-    job.succeeded = not task.will_fail
-    record(Span { step: task.step, worker, succeeded: job.succeeded, start: now, end })
+    end = work(now, plan.costs.at(job.rank))
+    job.succeeded = not plan.failing.has(job.rank)
+    record(Span { step: plan.steps[job.rank], worker, succeeded: job.succeeded, start: now, end })
     now = end
     is_skipping = job.leads_next and not job.succeeded
   }
@@ -56,7 +55,7 @@ pub type Scheduler {
 }
 
 pub fn Scheduler.new(plan: Frozen<Plan>, workers: WorkerCount, fuse_limit: Micros) -> Scheduler {
-  var ready = ReadyQueue.new(plan.tasks.size)
+  var ready = ReadyQueue.new(plan.steps.size)
   for rank, count in plan.prerequisite_counts {
     if count == 0 { ready.push(Rank(rank)) }
   }
@@ -69,12 +68,12 @@ pub fn Scheduler.ready_count(self) -> Int { @ready.size }
 pub fn Scheduler.is_over(self) -> Bool { @ready.size == 0 and @busy_workers == 0 }
 
 // Even a step that costs nothing takes a moment, so it uses up some of a batch's room.
-fn Scheduler.weight(self, rank: Rank) -> Micros { max(@plan.tasks[rank].cost, 1) }
+fn Scheduler.weight(self, rank: Rank) -> Micros { max(@plan.costs.at(rank), 1) }
 
 // Returns the step's only dependent, if it waits for nothing else. Running it on the same worker
 // takes nothing away from the others, since they couldn't have started it any sooner.
 fn Scheduler.follower(self, rank: Rank) -> Rank? {
-  [only] = @plan.dependents.successors(rank) else return none
+  [only] = @plan.dependents.of(rank) else return none
   if @unfinished[only] == 1 { only } else { none }
 }
 
@@ -112,7 +111,7 @@ pub fn Scheduler.fill(edit self, edit batch: Batch) {
     if taken > 0 and (@weight(best) > room or best > best_held_back) { break }
     @ready.remove(best)
     last = @add_chain(edit batch, edit room, best)
-    if @plan.dependents.successors(last).first() is some(dependent) {
+    if @plan.dependents.of(last).first() is some(dependent) {
       best_held_back = min(best_held_back, dependent)
     }
   }
@@ -131,7 +130,7 @@ pub fn Scheduler.finish(edit self, edit batch: Batch) {
   for job in batch.jobs {
     // A follower was in this batch, so it mustn't be queued as well.
     if job.leads_next or not job.succeeded { continue }
-    for dependent in @plan.dependents.successors(job.rank) {
+    for dependent in @plan.dependents.of(job.rank) {
       @unfinished[dependent] -= 1
       if @unfinished[dependent] == 0 { @ready.push(dependent) }
     }

@@ -2,7 +2,7 @@ import ./helpers { FewWorkers, SmallLimit, plan_of }
 import ./model { Build, Sketches }
 
 fn steps_in(scheduler: Scheduler, batch: Batch) -> List<Int> {
-  batch.jobs.map(job => Int(scheduler.plan.tasks[job.rank].step))
+  batch.jobs.map(job => Int(scheduler.plan.steps[job.rank]))
 }
 
 fn first_batch(file: Str, workers: WorkerCount, fuse_limit: Micros) -> List<Int> {
