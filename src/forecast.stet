@@ -21,7 +21,7 @@ fn counts_to_compare(workers: WorkerCount) -> List<WorkerCount> {
 
 pub data Estimate { workers: WorkerCount, elapsed: Micros }
 
-pub fn estimates(plan: Frozen<Plan>, workers: WorkerCount, fuse_limit: Micros) -> List<Estimate> {
+pub fn estimates(plan: Plan, workers: WorkerCount, fuse_limit: Micros) -> List<Estimate> {
   parallel.map(counts_to_compare(workers), count => Estimate {
     workers: count,
     elapsed: simulation.elapsed(plan, count, fuse_limit),

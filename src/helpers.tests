@@ -25,9 +25,9 @@ pub fn steps_of(file: [u8], piece_bytes: Size = 4096, key: u64 = some_key) -> St
   loader.finish()
 }
 
-pub fn plan_of(file: Str) -> Frozen<Plan> {
+pub fn plan_of(file: Str) -> Plan {
   parsed = steps_of(file)
-  Frozen.of(Plan.new(parsed, chains.measure(parsed)))
+  Plan.new(parsed, chains.measure(parsed))
 }
 
 pub fn span_of(trace: Trace, step: Int) -> Span? {

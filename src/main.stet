@@ -46,7 +46,7 @@ fn report_error(exit_code: u8, message: Str) -> u8 {
 // Runs the steps, prints the report, and returns the exit code.
 fn run(options: Options, parsed: Steps, measured: Chains) -> u8 {
   workers = options.workers else min(cores.count(), trace.max_workers)
-  planned = Frozen.of(Plan.new(parsed, measured))
+  planned = Plan.new(parsed, measured)
   (traced, who) = if options.simulate {
     (
       simulation.run(planned, workers, options.fuse.micros()),

@@ -1,6 +1,8 @@
 // Small generated builds, and slow, plain answers about them. These are written from the spec, and
 // call none of the program's code.
 
+import random
+
 pub data ModelStep { cost: Int, will_fail: Bool, needs: List<Int> }
 pub data Build { steps: List<ModelStep> }
 
@@ -33,6 +35,28 @@ pub fn acyclic_build(sketches: Sketches) -> Build {
   }
 
   build
+}
+
+// A build of up to 200 steps, which may be wide or narrow, tiny or slow, and in any order.
+pub fn larger_build(seed: Int) -> Build {
+  var rng = random.new(seed)
+  count = 1 + rng.below(200)
+  reach = [3, 20, count][rng.below(3)]
+  costs = [3, 6, 150, 100_000][rng.below(4)]
+  most_needs = [1, 3, 20][rng.below(3)]
+  var places = List.filled_by(count, step => step)
+  if rng.below(2) == 0 { rng.shuffle(edit places) }
+
+  var steps = List.filled(count, ModelStep { cost: 0, will_fail: false, needs: [] })
+  for depth, place in places {
+    steps[place].cost = rng.below(costs)
+    steps[place].will_fail = rng.below(100) == 0
+    for _ in 0..min(rng.below(most_needs + 1), depth) {
+      steps[place].needs.push_unique(places[depth - 1 - rng.below(min(reach, depth))])
+    }
+  }
+
+  Build { steps }
 }
 
 pub fn Build.file(self) -> Text {

@@ -4,10 +4,12 @@
 // the best ready step is just the smallest number. Steps also run roughly in the order of their
 // ranks, so a run moves through these arrays from front to back.
 import bitset { BitSet }
-import parallel
 import ./chains { Chains }
+import ./counts { Counts }
 import ./edges { Edges }
+import ./memory { Private }
 import ./numbers { Numbers }
+import ./ready_queue { ReadyQueue }
 import ./reversal
 import ./steps { Steps }
 
@@ -18,7 +20,8 @@ pub type Plan {
   pub readonly steps: List<u32>,
   pub readonly costs: Numbers,
   pub readonly failing: BitSet,
-  pub readonly prerequisite_counts: List<u32>,
+  pub readonly prerequisite_counts: Counts<Private>,
+  pub readonly ready_at_start: ReadyQueue<Private>,
   // Each step's dependents, with the best one first.
   pub readonly dependents: Edges,
 }
@@ -51,6 +54,18 @@ fn rank_by_sorting(chains: Chains) -> (List<Rank>, List<u32>) {
   (ranks, ranked.map(((_, step)) => step))
 }
 
+// Returns the most prerequisites that any step has, and a queue of the steps that have none.
+fn survey(steps: Steps, ranks: [Rank]) -> (u32, ReadyQueue<Private>) {
+  var largest: u32 = 0, ready = ready_queue.empty(ranks.size)
+  for step, rank in ranks {
+    count = steps.prerequisites.count_of(step)
+    largest = max(largest, count)
+    if count == 0 { ready.push(rank) }
+  }
+
+  (largest, ready)
+}
+
 pub fn Plan.new(steps: Steps, chains: Chains) -> Plan {
   is_short = chains.longest <= 4 * steps.count()
   (ranks, ranked) = if is_short { rank_by_counting(chains) } else { rank_by_sorting(chains) }
@@ -58,6 +73,8 @@ pub fn Plan.new(steps: Steps, chains: Chains) -> Plan {
   for step in steps.failing.iter() { failing.add(ranks[step]) }
   dependents = reversal.reversed(steps.prerequisites, ranks)
   costs = steps.costs.picked(ranked)
-  prerequisite_counts = parallel.map(ranked, step => steps.prerequisites.count_of(step))
-  Plan { steps: ranked, costs, failing, prerequisite_counts, dependents }
+  (largest, ready_at_start) = survey(steps, ranks)
+  prerequisite_counts =
+    counts.packed(ranked.size, largest, rank => steps.prerequisites.count_of(ranked[rank]))
+  Plan { steps: ranked, costs, failing, prerequisite_counts, ready_at_start, dependents }
 }

@@ -1,56 +1,73 @@
 // A priority queue for the numbers below a fixed limit, which gives the smallest first.
 //
-// It's a tree of bits. Level 0 has a bit for each number, and each level above has a bit for each
-// word of the one below, which is set if that word isn't 0. A million numbers take four levels and
-// 127 KB, so every operation touches at most four words, which are usually in the cache.
+// It's a tree of bits, in three levels. The leaves have a bit for each number, and each level above
+// has a bit for each word of the one below, which is set unless that word is known to be 0. The
+// smallest number is usually in the same leaf as last time, so the queue starts by looking there.
+import hint
+import ./memory { Memory, Private }
 
-pub type ReadyQueue { levels: List<List<u64>>, pub readonly size: Int = 0 }
+pub type ReadyQueue<M: Memory> {
+  pub readonly memory: M,
+  // Where the upper levels start. The leaves start at 0.
+  middle: u32,
+  top: u32,
+  pub size: Int = 0,
+  // No leaf before this one has a bit set, in itself or in the level above.
+  pub front: u32 = 0,
+}
 
 // Returns an empty queue for the numbers in `0..limit`.
-pub fn ReadyQueue.new(limit: Size) -> ReadyQueue {
-  var levels = List<List<u64>>(), bits = max(limit, 1)
-  loop {
-    words = bits.ceil_div(64)
-    levels.push(List.filled(words, u64(0)))
-    if words == 1 { return ReadyQueue { levels } }
-    bits = words
-  }
+pub fn empty(limit: Size) -> ReadyQueue<Private> {
+  middle = limit.ceil_div(64)
+  top = middle + middle.ceil_div(64)
+  words = List.filled(top + middle.ceil_div(64 * 64), u64(0))
+  ReadyQueue { memory: Private { words }, middle: u32(middle), top: u32(top), front: u32(middle) }
 }
 
-pub fn ReadyQueue.has(self, number: u32) -> Bool {
-  @levels[0][number / 64] & (u64(1) << (number % 64)) != 0
-}
+inline fn bit(number: u32) -> u64 { u64(1) << (number % 64) }
 
-pub fn ReadyQueue.push(edit self, number: u32) {
-  require not @has(number)
-
-  var at = number
-  for edit level in @levels {
-    before = level[at / 64]
-    level[at / 64] = before | (u64(1) << (at % 64))
-    if before != 0 { break }
-    at /= 64
-  }
-
+// The number mustn't be in the queue already.
+pub inline fn ReadyQueue.push<M: Memory>(edit self, number: u32) {
+  leaf = number / 64
+  @memory.set_bits(leaf, bit(number))
+  @memory.set_bits(Int(@middle) + leaf / 64, bit(leaf))
+  @memory.set_bits(Int(@top) + leaf / (64 * 64), bit(leaf / 64))
+  @front = min(@front, leaf)
   @size += 1
 }
 
-pub fn ReadyQueue.peek(self) -> u32? {
-  if @size == 0 { return none }
-  var at = 0
-  for level in reverse @levels { at = at * 64 + level[at].trailing_zeros() }
-  u32(at)
-}
-
-pub fn ReadyQueue.remove(edit self, number: u32) {
-  require @has(number)
-
-  var at = number
-  for edit level in @levels {
-    level[at / 64] &= ~(u64(1) << (at % 64))
-    if level[at / 64] != 0 { break }
-    at /= 64
+// Moves `front` from a leaf that's empty to the next that may not be.
+fn ReadyQueue.advance<M: Memory>(edit self) {
+  hint.no_inline()
+  var group = @front / 64
+  var leaves = @memory.get(@middle + group) & ~bit(@front)
+  @memory.set(@middle + group, leaves)
+  if leaves == 0 {
+    var at = group / 64
+    @memory.set(@top + at, @memory.get(@top + at) & ~bit(group))
+    while @memory.get(@top + at) == 0 { at += 1 }
+    group = 64 * at + u32(@memory.get(@top + at).trailing_zeros())
+    leaves = @memory.get(@middle + group)
   }
 
+  @front = 64 * group + u32(leaves.trailing_zeros())
+}
+
+pub inline fn ReadyQueue.peek<M: Memory>(edit self) -> u32 {
+  require @size > 0
+
+  loop {
+    word = @memory.get(@front)
+    if word != 0 { return u32(64 * Int(@front) + word.trailing_zeros()) }
+    @advance()
+  }
+}
+
+// Removes the number that `peek` has just returned.
+pub inline fn ReadyQueue.remove_peeked<M: Memory>(edit self) {
+  word = @memory.get(@front)
+  @memory.set(@front, word & (word - 1))
   @size -= 1
 }
+
+pub inline fn ReadyQueue.prefetch<M: Memory>(self, number: u32) { @memory.prefetch(number / 64) }

@@ -1,141 +1,168 @@
 // Decides what each free worker does next. It knows nothing of clocks or threads, so the threads
 // and the simulation share it.
+import ./counts { Counts }
+import ./memory { Memory, Private }
 import ./plan { Plan, Rank }
 import ./ready_queue { ReadyQueue }
 import ./steps { Micros }
-import ./trace { Span, Worker, WorkerCount }
+import ./trace { WorkerCount }
 
-// If `leads_next` is true, the next job in the batch is this one's only dependent.
-data Job { rank: Rank, leads_next: Bool, succeeded: Bool = false }
+// A step to run. Once it has, it counts toward the dependents at `from..to` in the plan's targets.
+//
+// A step whose follower is in the batch has none there, since that mustn't be queued as well. Nor
+// does one that fails. Its dependents' counts never reach zero, and so nor do their dependents',
+// which leaves exactly those steps unstarted when the run is over.
+pub data Job { rank: Rank, from: u32, to: u32 }
 
-// The steps that a worker is given in one handover. Each worker keeps one, and reuses it.
-pub type Batch { jobs: List<Job> }
+// The steps that a worker is given in one handover, and their total cost. It's reused for the next.
+pub type Batch { pub readonly jobs: List<Job> = [], pub readonly cost: Micros = 0 }
 
-pub fn Batch.new() -> Batch { Batch { jobs: [] } }
+pub fn Batch.new() -> Batch { Batch {} }
 
-pub fn Batch.is_empty(self) -> Bool { @jobs.is_empty() }
+// The dependents of steps that have succeeded, once for each such prerequisite.
+pub type Releases { ranks: List<Rank> = [], pub readonly size: Size = 0 }
 
-// Runs the steps from time `start`, and returns the time when the last one ended. `work` is given a
-// step's start and cost, and returns its end.
-pub fn Batch.run(
+pub fn Releases.new() -> Releases { Releases {} }
+
+pub inline fn Releases.items(self) -> [Rank] { @ranks[..@size] }
+
+// Most steps have no more dependents than this.
+const few = 8
+
+pub inline fn Releases.add(edit self, ranks: [Rank], from: Int, to: Int) {
+  require 0 <= from <= to <= ranks.size
+
+  end = @size + (to - from)
+  if end + few > @ranks.size { @ranks.grow_to(end + few, 0) }
+
+  // Copying a fixed number saves a loop whose length can't be predicted.
+  if to - from <= few and from + few <= ranks.size {
+    @ranks[@size..@size + few].copy_from(ranks[from..from + few])
+  } else {
+    @ranks[@size..end].copy_from(ranks[from..to])
+  }
+
+  @size = end
+}
+
+// Counts off the prerequisites, passes `is_ready` the steps that were waiting only for those, and
+// empties the list.
+pub inline fn Releases.count_off<M: Memory>(
   edit self,
-  plan: Plan,
-  worker: Worker,
-  start: Micros,
-  work: fn(Micros, Micros) -> Micros,
-  record: fn(Span),
-) -> Micros {
-  var now = start, is_skipping = false
-  for edit job in @jobs {
-    if is_skipping {
-      is_skipping = job.leads_next
-      continue
+  edit unfinished: Counts<M>,
+  is_ready: fn(Rank),
+) {
+  for chunk in @items().chunks(64) {
+    // Nothing in this loop depends on a count, so its trips to memory overlap.
+    var released: u64 = 0
+    for at, rank in chunk { released |= u64(unfinished.lower(rank) == 0) << at }
+    while released != 0 {
+      is_ready(chunk[released.trailing_zeros()])
+      released &= released - 1
     }
-
-    end = work(now, plan.costs.at(job.rank))
-    job.succeeded = not plan.failing.has(job.rank)
-    record(Span { step: plan.steps[job.rank], worker, succeeded: job.succeeded, start: now, end })
-    now = end
-    is_skipping = job.leads_next and not job.succeeded
   }
 
-  now
+  @size = 0
 }
 
-pub type Scheduler {
-  plan: Frozen<Plan>,
-  workers: WorkerCount,
+pub type Scheduler<M: Memory> {
+  pub unfinished: Counts<M>,
+  pub ready: ReadyQueue<M>,
+  pub workers: WorkerCount,
   // A batch of several steps costs at most this much.
-  fuse_limit: Micros,
-  // For each rank, how many of the step's prerequisites haven't succeeded yet.
-  unfinished: List<u32>,
-  ready: ReadyQueue,
-  busy_workers: Int = 0,
-  pub readonly handovers: Int = 0,
+  pub fuse_limit: Micros,
 }
 
-pub fn Scheduler.new(plan: Frozen<Plan>, workers: WorkerCount, fuse_limit: Micros) -> Scheduler {
-  var ready = ReadyQueue.new(plan.steps.size)
-  for rank, count in plan.prerequisite_counts {
-    if count == 0 { ready.push(Rank(rank)) }
+pub fn private(plan: Plan, workers: WorkerCount, fuse_limit: Micros) -> Scheduler<Private> {
+  Scheduler {
+    unfinished: plan.prerequisite_counts,
+    ready: plan.ready_at_start,
+    workers,
+    fuse_limit,
   }
-
-  Scheduler { plan, workers, fuse_limit, unfinished: plan.prerequisite_counts, ready }
 }
-
-pub fn Scheduler.ready_count(self) -> Int { @ready.size }
-
-pub fn Scheduler.is_over(self) -> Bool { @ready.size == 0 and @busy_workers == 0 }
 
 // Even a step that costs nothing takes a moment, so it uses up some of a batch's room.
-fn Scheduler.weight(self, rank: Rank) -> Micros { max(@plan.costs.at(rank), 1) }
+inline fn weight(plan: Plan, rank: Rank) -> Micros { max(plan.costs.at(rank), 1) }
 
-// Returns the step's only dependent, if it waits for nothing else. Running it on the same worker
-// takes nothing away from the others, since they couldn't have started it any sooner.
-fn Scheduler.follower(self, rank: Rank) -> Rank? {
-  [only] = @plan.dependents.of(rank) else return none
-  if @unfinished[only] == 1 { only } else { none }
-}
+// Adds `first` to the batch, and then its followers for as long as they fit in `room`. If there's
+// room left, it returns the best dependent of the last of them, or else a rank below all others.
+//
+// A step's follower is its only dependent, if that waits for nothing else. Running it on the same
+// worker takes nothing away from the others, since they couldn't have started it any sooner.
+inline fn Scheduler.add_chain<M: Memory>(
+  self,
+  plan: Plan,
+  edit batch: Batch,
+  edit room: Micros,
+  first: Rank,
+) -> Rank {
+  var last = first, is_skipped = false
+  loop {
+    cost = plan.costs.at(last)
+    room -= max(cost, 1)
+    (from, to) = (plan.dependents.starts[last], plan.dependents.starts[Int(last) + 1])
+    var next = Rank.max_value(), is_followed = false
+    if room > 0 and from < to {
+      next = plan.dependents.targets[from]
 
-// Adds `first` to the batch, and then its followers for as long as they fit in `room`. Returns the
-// last step that it added.
-fn Scheduler.add_chain(self, edit batch: Batch, edit room: Micros, first: Rank) -> Rank {
-  var last = first
-  room -= @weight(first)
-  while room > 0 and @follower(last) is some(next) and @weight(next) <= room {
-    batch.jobs.push(Job { rank: last, leads_next: true })
-    room -= @weight(next)
+      // Either half alone would be a hard branch to predict.
+      is_followed = (u64(to - from) | @unfinished.at(next)) == 1 and weight(plan, next) <= room
+    }
+
+    if not is_skipped {
+      is_skipped = plan.failing.has(last)
+      batch.jobs.push(Job {
+        rank: last,
+        from,
+        to: if is_followed or is_skipped { from } else { to },
+      })
+
+      batch.cost += cost
+    }
+
+    if not is_followed { return next }
     last = next
   }
-
-  batch.jobs.push(Job { rank: last, leads_next: false })
-  last
 }
 
-// Gives a free worker the ready step with the longest remaining chain, if any step is ready. If
-// that step is tiny, it's fused with its neighbors: those that follow it in the graph, and then
-// those that are next in the queue.
-pub fn Scheduler.fill(edit self, edit batch: Batch) {
-  require batch.is_empty()
+// Gives a free worker the ready step with the longest remaining chain. If that step is tiny, it's
+// fused with its neighbors: those that follow it in the graph, and then those that are next in the
+// queue. `leave_queue` is called once, as soon as the queue is no longer needed.
+pub inline fn Scheduler.fill<M: Memory>(
+  edit self,
+  plan: Plan,
+  edit batch: Batch,
+  leave_queue: fn(ReadyQueue<M>),
+) {
+  require @ready.size > 0
 
-  if @ready.size == 0 { return }
-
-  // Taking more than this from the queue could leave another worker with nothing.
-  fair_share = max(@ready.size / @workers, 1)
-  var room = @fuse_limit, best_held_back = Rank.max_value()
-  for taken in 0..fair_share {
-    best = @ready.peek() else panic("a fair share is at most the whole queue")
+  // Taking more than a fair share of the queue could leave another worker with nothing.
+  var unshared = @ready.size - @workers, room = @fuse_limit, best_held_back = Rank.max_value()
+  var best = @ready.peek()
+  @ready.remove_peeked()
+  batch.jobs.clear()
+  batch.cost = 0
+  while room > 1 and unshared >= @workers {
+    best_held_back = min(best_held_back, @add_chain(plan, edit batch, edit room, best))
 
     // A batch's dependents aren't released until all of it has run. So it mustn't go on to a step
     // that ranks below one of them, or tiny steps on the critical path would wait for filler.
-    if taken > 0 and (@weight(best) > room or best > best_held_back) { break }
-    @ready.remove(best)
-    last = @add_chain(edit batch, edit room, best)
-    if @plan.dependents.of(last).first() is some(dependent) {
-      best_held_back = min(best_held_back, dependent)
+    best = @ready.peek()
+    if weight(plan, best) > room or best > best_held_back {
+      leave_queue(@ready)
+      return
     }
+
+    @ready.remove_peeked()
+    unshared -= @workers
   }
 
-  @busy_workers += 1
-  @handovers += 1
+  leave_queue(@ready)
+  _ = @add_chain(plan, edit batch, edit room, best)
 }
 
-// Takes back a batch that has run, and releases the steps that were waiting only for it.
-//
-// A failure needs no work here. Its dependents' counts never reach zero, and so nor do their
-// dependents', which leaves exactly those steps unstarted when the run is over.
-pub fn Scheduler.finish(edit self, edit batch: Batch) {
-  require not batch.is_empty()
-
-  for job in batch.jobs {
-    // A follower was in this batch, so it mustn't be queued as well.
-    if job.leads_next or not job.succeeded { continue }
-    for dependent in @plan.dependents.of(job.rank) {
-      @unfinished[dependent] -= 1
-      if @unfinished[dependent] == 0 { @ready.push(dependent) }
-    }
-  }
-
-  batch.jobs.clear()
-  @busy_workers -= 1
+// Counts off `releases`, and queues the steps that were waiting only for those.
+pub inline fn Scheduler.finish<M: Memory>(edit self, edit releases: Releases) {
+  releases.count_off(edit @unfinished, rank => @ready.push(rank))
 }

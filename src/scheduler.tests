@@ -1,14 +1,15 @@
 import ./helpers { FewWorkers, SmallLimit, plan_of }
 import ./model { Build, Sketches }
 
-fn steps_in(scheduler: Scheduler, batch: Batch) -> List<Int> {
-  batch.jobs.map(job => Int(scheduler.plan.steps[job.rank]))
+fn steps_in(plan: Plan, batch: Batch) -> List<Int> {
+  batch.jobs.map(job => Int(plan.steps[job.rank]))
 }
 
 fn first_batch(file: Str, workers: WorkerCount, fuse_limit: Micros) -> List<Int> {
-  var scheduler = Scheduler.new(plan_of(file), workers, fuse_limit), batch = Batch.new()
-  scheduler.fill(edit batch)
-  steps_in(scheduler, batch)
+  plan = plan_of(file)
+  var dealer = private(plan, workers, fuse_limit), batch = Batch.new()
+  dealer.fill(plan, edit batch, _ => {})
+  steps_in(plan, batch)
 }
 
 test "a chain is fused up to the limit" {
@@ -70,24 +71,23 @@ test "in whatever order workers come back, each is given the best ready step" (
 ) {
   build = model.acyclic_build(sketches)
   plan = plan_of(build.file())
-  var scheduler = Scheduler.new(plan, workers, fuse_limit), progress = Progress {}
-  var batches = List.filled_by(workers, _ => Batch.new())
+  var dealer = private(plan, workers, fuse_limit), progress = Progress {}
+  var batches = List.filled_by(workers, _ => Batch.new()), releases = Releases.new()
   for turn in turns {
     edit batch = batches[Int(turn) % workers]
-    if not batch.is_empty() {
-      _ = batch.run(
-        plan.value,
-        0,
-        0,
-        (start, _) => start,
-        span => {
-          if span.succeeded { progress.succeeded.add(span.step) }
-        },
-      )
-      scheduler.finish(edit batch)
+    for job in batch.jobs {
+      releases.add(plan.dependents.targets, job.from, job.to)
+      if not plan.failing.has(job.rank) { progress.succeeded.add(plan.steps[job.rank]) }
     }
 
-    scheduler.fill(edit batch)
-    progress.expect_right_batch(build, steps_in(scheduler, batch), fuse_limit)
+    dealer.finish(edit releases)
+    batch.jobs.clear()
+    if dealer.ready.size > 0 {
+      var size_when_left = List<Int>()
+      dealer.fill(plan, edit batch, queue => size_when_left.push(queue.size))
+      expect size_when_left == [dealer.ready.size]
+    }
+
+    progress.expect_right_batch(build, steps_in(plan, batch), fuse_limit)
   }
 }

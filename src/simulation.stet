@@ -1,48 +1,137 @@
 // Runs a plan on a simulated clock, where each step takes exactly its cost and a handover is free.
-import ./plan { Plan }
-import ./scheduler { Batch, Scheduler }
+import arrays
+import ./plan { Plan, Rank }
+import ./scheduler { Batch, Releases }
 import ./steps { Micros }
-import ./trace { Span, Trace, Worker, WorkerCount }
+import ./trace { Span, Trace, Worker, WorkerCount, max_workers }
 
-data Busy { until: Micros, worker: Worker }
+// What happens at one moment: these workers become free, and their steps' successes count.
+data Ending { workers: [u64; max_workers / 64] = [0; max_workers / 64], releases: Releases }
 
-fn ends_first(a: Busy, b: Busy) -> Bool { (a.until, a.worker) < (b.until, b.worker) }
+// A worker that's busy for longer than the wheel reaches.
+data Distant { until: Micros, worker: Worker }
 
-// Passes each span to `record`, and returns the number of handovers.
-fn play(plan: Frozen<Plan>, workers: WorkerCount, fuse_limit: Micros, record: fn(Span)) -> Int {
-  var scheduler = Scheduler.new(plan, workers, fuse_limit), now = 0
-  var batches = List.filled_by(workers, _ => Batch.new()), busy = Heap<Busy>()
+fn ends_first(a: Distant, b: Distant) -> Bool { a.until < b.until }
 
-  // The worker that became free last goes first, so a chain tends to stay on one worker.
-  var free = List.filled_by(workers, at => Worker(workers - 1 - at))
-  while not scheduler.is_over() {
-    while scheduler.ready_count() > 0 and free.pop() is some(worker) {
-      edit batch = batches[worker]
-      scheduler.fill(edit batch)
-      until = batch.run(plan.value, worker, now, (start, cost) => start + cost, record)
-      busy.push(Busy { until, worker }, ends_first)
-    }
+// The busy workers, by when they'll be free. Most batches are short, and go straight to their
+// moment's slot in a wheel. All that ends at one moment is then finished in one loop.
+const wheel_size = 64
 
-    // Everything that ends at the same moment is finished before any worker chooses again.
-    now = busy.peek()?.until else panic("a run that isn't over has a busy worker")
-    while busy.peek()?.until == now and busy.pop(ends_first) is some(ended) {
-      scheduler.finish(edit batches[ended.worker])
-      free.push(ended.worker)
-    }
-  }
-
-  scheduler.handovers
+type Calendar {
+  wheel: [Ending; wheel_size],
+  // A bit for each slot of the wheel that's in use.
+  in_use: u64 = 0,
+  distant: Heap<Distant> = Heap(),
+  // What each distant worker will release.
+  held: List<Releases>,
 }
 
-pub fn run(plan: Frozen<Plan>, workers: WorkerCount, fuse_limit: Micros) -> Trace {
+inline fn Calendar.mark(edit self, until: Micros, worker: Worker) {
+  slot = until & (wheel_size - 1)
+  @in_use |= u64(1) << slot
+  @wheel[slot].workers[worker / 64] |= u64(1) << (worker % 64)
+}
+
+// Returns the next moment when a worker will be free, whose slot then has all that ends then.
+inline fn Calendar.next_moment(edit self, now: Micros) -> Micros {
+  ahead = @in_use.rotate_right(now & (wheel_size - 1))
+  next = if ahead == 0 { Int.max_value() } else { now + ahead.trailing_zeros() }
+  if @distant.peek() is some(soonest) and soonest.until <= next {
+    @bring_near(soonest.until)
+  } else {
+    next
+  }
+}
+
+fn Calendar.bring_near(edit self, moment: Micros) -> Micros {
+  while @distant.peek()?.until == moment and @distant.pop(ends_first) is some(ended) {
+    @mark(moment, ended.worker)
+    held = replace(edit @held[ended.worker], Releases.new())
+    @wheel[moment & (wheel_size - 1)].releases.add(held.items(), 0, held.size)
+  }
+
+  moment
+}
+
+// `widest` is the most batches and ready steps that there ever were at once.
+pub data Summary { elapsed: Micros, handovers: Int, widest: Int }
+
+// Passes each batch, its worker and its start to `record`.
+inline fn play(
+  plan: Plan,
+  workers: WorkerCount,
+  fuse_limit: Micros,
+  record: fn(Batch, Worker, Micros),
+) -> Summary {
+  var dealer = scheduler.private(plan, workers, fuse_limit), batch = Batch.new()
+  var calendar = Calendar {
+    wheel: arrays.map([0; wheel_size], _ => Ending { releases: Releases.new() }),
+    held: List.filled(workers, Releases.new()),
+  }
+
+  // The worker that became free last goes first, so a chain tends to stay on one worker.
+  var free = [Worker(0); max_workers], free_count: Int = workers
+  for at in 0..workers { free[at] = Worker(workers - 1 - at) }
+
+  var now = 0, handovers = 0, widest = 0
+  loop {
+    widest = max(widest, workers - free_count + dealer.ready.size)
+    while min(dealer.ready.size, free_count) > 0 {
+      free_count -= 1
+      handovers += 1
+      worker = free[free_count]
+      dealer.fill(plan, edit batch, _ => {})
+      until = now + batch.cost
+      record(batch, worker, now)
+      is_near = until - now < wheel_size
+      if is_near {
+        calendar.mark(until, worker)
+      } else {
+        calendar.distant.push(Distant { until, worker }, ends_first)
+      }
+
+      edit releases = if is_near {
+        calendar.wheel[until & (wheel_size - 1)].releases
+      } else {
+        calendar.held[worker]
+      }
+
+      for job in batch.jobs { releases.add(plan.dependents.targets, job.from, job.to) }
+    }
+
+    if free_count == workers { return Summary { elapsed: now, handovers, widest } }
+
+    // Everything that ends at the same moment is finished before any worker chooses again.
+    now = calendar.next_moment(now)
+    calendar.in_use &= ~(u64(1) << (now & (wheel_size - 1)))
+    edit ending = calendar.wheel[now & (wheel_size - 1)]
+    dealer.finish(edit ending.releases)
+    for word in 0..workers.ceil_div(64) {
+      var ended = replace(edit ending.workers[word], 0)
+      while ended != 0 {
+        free[free_count] = Worker(64 * word + ended.trailing_zeros())
+        free_count += 1
+        ended &= ended - 1
+      }
+    }
+  }
+}
+
+pub simd fn run(plan: Plan, workers: WorkerCount, fuse_limit: Micros) -> Trace {
   var spans = List<Span>()
-  handovers = play(plan, workers, fuse_limit, span => spans.push(span))
-  Trace { workers, spans, handovers }
+  summary = play(plan, workers, fuse_limit, (batch, worker, first_start) => {
+    var now = first_start
+    for job in batch.jobs {
+      start = replace(edit now, now + plan.costs.at(job.rank))
+      succeeded = not plan.failing.has(job.rank)
+      spans.push(Span { step: plan.steps[job.rank], worker, succeeded, start, end: now })
+    }
+  })
+
+  Trace { workers, spans, handovers: summary.handovers }
 }
 
 // Returns how long `run` would take, without the memory for its spans.
-pub fn elapsed(plan: Frozen<Plan>, workers: WorkerCount, fuse_limit: Micros) -> Micros {
-  var end = 0
-  _ = play(plan, workers, fuse_limit, span => { end = max(end, span.end) })
-  end
+pub simd fn elapsed(plan: Plan, workers: WorkerCount, fuse_limit: Micros) -> Micros {
+  play(plan, workers, fuse_limit, (_, _, _) => {}).elapsed
 }

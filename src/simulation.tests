@@ -1,5 +1,7 @@
+import sim
 import ./helpers { FewWorkers, SmallLimit, expect_sound, plan_of, span_of }
 import ./model { Sketches }
+import ./plain_run
 
 fn start_times(trace: Trace, count: Size) -> List<Int?> {
   List.filled_by(count, step => span_of(trace, step)?.start)
@@ -38,4 +40,16 @@ test "a failure in a fused chain skips the rest of that chain, and not of the ba
   fused = run(plan, 1, 50)
   expect fused.handovers == 1
   expect start_times(fused, 6) == [0, 1, none, none, 2, 3]
+}
+
+test "with fusing too, every step runs when and where the plain simulation says" (seed: u32) {
+  build = model.larger_build(seed)
+  workers: WorkerCount = sim.one_of([1, 2, 3, 8, 64, 65, 256])
+  fuse_limit = sim.one_of([0, 1, 2, 7, 50, 500])
+  plan = plan_of(build.file())
+  (spans, handovers) = plain_run.simulated(build, workers, fuse_limit)
+  simulated = run(plan, workers, fuse_limit)
+  expect List.filled_by(spans.size, step => span_of(simulated, step)) == spans
+  expect simulated.handovers == handovers
+  expect elapsed(plan, workers, fuse_limit) == spans.filter_map(span => span?.end).max()
 }

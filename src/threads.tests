@@ -40,15 +40,17 @@ test "one thread runs the steps in the model's order" (sketches: Sketches) {
 
 test "a step that releases three others wakes two sleepers" {
   plan = plan_of("a 1s\nb 1s after a\nc 1s after a\nd 1s after a")
-  var dispatcher = Dispatcher { scheduler: Scheduler.new(plan, 4, 0), on_their_way: 4 }
-  var batches = List.filled_by(4, _ => Batch.new()), to_wake = List<Worker>()
-  expect dispatcher.hand_over(0, edit batches[0], edit to_wake) == :run_batch
+  dealer = scheduler.private(plan, 4, 0)
+  var dispatcher = Dispatcher { plan: Frozen.of(plan), scheduler: dealer, on_their_way: 4 }
+  var batch = Batch.new(), releases = Releases.new(), to_wake = List<Worker>()
+  expect dispatcher.hand_over(0, false, edit releases, edit batch, edit to_wake) == :run_batch
   for worker in 1..4 {
-    expect dispatcher.hand_over(Worker(worker), edit batches[worker], edit to_wake) == :sleep
+    expect dispatcher.hand_over(Worker(worker), false, edit releases, edit batch, edit to_wake)
+      == :sleep
   }
 
   expect to_wake.is_empty()
-  _ = batches[0].run(plan.value, 0, 0, (start, cost) => start + cost, _ => {})
-  expect dispatcher.hand_over(0, edit batches[0], edit to_wake) == :run_batch
+  releases.add(plan.dependents.targets, 0, 3)
+  expect dispatcher.hand_over(0, true, edit releases, edit batch, edit to_wake) == :run_batch
   expect to_wake == [3, 2] and dispatcher.asleep == [1]
 }

@@ -1,0 +1,105 @@
+// The plain way to schedule and simulate a build, with fusing, which the fast one is compared with.
+import ./model { Build }
+import ./trace { Span, Worker }
+
+// `leads_next` says that the next job in the batch is this one's only dependent.
+data Job { step: Int, leads_next: Bool }
+
+data Scheduler {
+  build: Build,
+  dependents: List<List<Int>>,
+  // The smaller of two keys is the better step.
+  keys: List<(Int, Int)>,
+  unfinished: List<Int>,
+  ready: List<Int>,
+}
+
+fn Scheduler.new(build: Build) -> Scheduler {
+  var dependents = List.filled(build.steps.size, List<Int>()), ready = List<Int>()
+  for number, step in build.steps {
+    for need in step.needs { dependents[need].push(number) }
+    if step.needs.is_empty() { ready.push(number) }
+  }
+
+  var chains = List.filled(build.steps.size, 0)
+  loop {
+    longer = List.filled_by(chains.size, step => {
+      build.steps[step].cost + (dependents[step].map(other => chains[other]).max() else 0)
+    })
+
+    if longer == chains { break }
+    chains = longer
+  }
+
+  keys = List.filled_by(chains.size, step => (-chains[step], step))
+  Scheduler { build, dependents, keys, unfinished: build.steps.map(step => step.needs.size), ready }
+}
+
+fn Scheduler.weight(self, step: Int) -> Int { max(@build.steps[step].cost, 1) }
+
+fn Scheduler.fill(edit self, workers: Int, fuse_limit: Int) -> List<Job> {
+  var jobs = List<Job>(), room = fuse_limit, held_back = List<Int>()
+  for taken in 0..max(@ready.size / workers, 1) {
+    best = @ready.min_by(step => @keys[step]) else panic("a fair share is at most the whole queue")
+    is_outranked = held_back.any(step => @keys[step] < @keys[best])
+    if taken > 0 and (@weight(best) > room or is_outranked) { break }
+    var last = best
+    @ready.retain(step => step != last)
+    room -= @weight(last)
+    while @dependents[last] is [only] and @unfinished[only] == 1 and @weight(only) <= room {
+      jobs.push(Job { step: last, leads_next: true })
+      room -= @weight(only)
+      last = only
+    }
+
+    jobs.push(Job { step: last, leads_next: false })
+    held_back.extend(@dependents[last])
+  }
+
+  jobs
+}
+
+fn Scheduler.finish(edit self, step: Int) {
+  for dependent in @dependents[step] {
+    @unfinished[dependent] -= 1
+    if @unfinished[dependent] == 0 { @ready.push(dependent) }
+  }
+}
+
+// `releasing` has the batch's steps that succeeded, apart from those that had a follower.
+data Busy { until: Int, worker: Worker, releasing: List<Int> }
+
+// Returns each step's span, and the number of handovers.
+pub fn simulated(build: Build, workers: Int, fuse_limit: Int) -> (List<Span?>, Int) {
+  var scheduler = Scheduler.new(build), spans = List<Span?>.filled(build.steps.size, none)
+  var free = List.filled_by(workers, at => Worker(workers - 1 - at)), busy = List<Busy>()
+  var now = 0, handovers = 0
+  loop {
+    while not scheduler.ready.is_empty() and free.pop() is some(worker) {
+      var until = now, releasing = List<Int>(), is_skipping = false
+      for job in scheduler.fill(workers, fuse_limit) {
+        if is_skipping {
+          is_skipping = job.leads_next
+          continue
+        }
+
+        (start, succeeded) = (until, not build.steps[job.step].will_fail)
+        until += build.steps[job.step].cost
+        spans[job.step] = Span { step: u32(job.step), worker, succeeded, start, end: until }
+        is_skipping = job.leads_next and not succeeded
+        if succeeded and not job.leads_next { releasing.push(job.step) }
+      }
+
+      busy.push(Busy { until, worker, releasing })
+      handovers += 1
+    }
+
+    now = busy.map(it => it.until).min() else return (spans, handovers)
+    for ended in busy.filter(it => it.until == now).sorted_by(it => it.worker) {
+      for step in ended.releasing { scheduler.finish(step) }
+      free.push(ended.worker)
+    }
+
+    busy.retain(it => it.until != now)
+  }
+}
