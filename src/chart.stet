@@ -20,7 +20,8 @@ pub fn worker_rows(trace: Trace, elapsed: Micros) -> List<Text> {
   require elapsed > 0
 
   var busy = List.filled(trace.workers, [0; columns])
-  for span in trace.spans {
+  for step in 0..trace.spans.size() {
+    span = trace.spans.at(step) else continue
     start = span.start * columns
     end = span.end * columns
     for column in start / elapsed..end.ceil_div(elapsed) {

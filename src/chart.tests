@@ -1,8 +1,13 @@
+import ./helpers { trace_of }
 import ./trace { Span }
 
 fn row_of(times: [(Int, Int)], elapsed: Micros) -> Text {
-  spans = times.map(((start, end)) => Span { step: 0, worker: 0, succeeded: true, start, end })
-  worker_rows(Trace { workers: 1, spans, handovers: 1 }, elapsed)[0]
+  spans = List.filled_by(times.size, step => {
+    (start, end) = times[step]
+    Span { step: u32(step), worker: 0, succeeded: true, start, end }
+  })
+
+  worker_rows(trace_of(spans.size, 1, spans), elapsed)[0]
 }
 
 fn stretch(from: Micros, to: Micros) -> Stretch {

@@ -35,7 +35,7 @@ pub fn critical_path(steps: Steps, chains: Chains, outcomes: Outcomes) -> List<(
   var ends = List<Micros>.filled(steps.count(), -1)
   for position in 0..steps.count() {
     step = chains.step_at(position)
-    if outcomes.spans[step] is none { continue }
+    if outcomes.spans.at(step) is none { continue }
     var start = 0
     for other in steps.prerequisites.of(step) { start = max(start, ends[other]) }
     ends[step] = start + steps.costs.at(step)

@@ -3,7 +3,8 @@ import ./model { Sketches }
 
 fn path_of(file: Str) -> List<(u32, Micros)> {
   parsed = steps_of(file)
-  checked = Outcomes.check(parsed, simulation.run(plan_of(file), 1, 0))
+  traced = simulation.run(plan_of(file), 1, 0)
+  checked = Outcomes.check(parsed, traced)
   critical_path(parsed, chains.measure(parsed), checked)
 }
 

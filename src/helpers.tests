@@ -6,7 +6,7 @@ import ./name_index { Hasher }
 import ./pieces
 import ./plan { Plan }
 import ./steps { Loader, Steps }
-import ./trace { Span, Trace }
+import ./trace { Ledger, Span, Trace, WorkerCount }
 
 pub type FewWorkers = Int where 1 <= it <= 4
 pub type SmallLimit = Int where 0 <= it <= 30
@@ -30,14 +30,26 @@ pub fn plan_of(file: Str) -> Plan {
   Plan.new(parsed, chains.measure(parsed))
 }
 
-pub fn span_of(trace: Trace, step: Int) -> Span? {
-  try trace.spans.first_where(span => span.step == step)
+pub fn span_of(trace: Trace, step: Int) -> Span? { trace.spans.at(step) }
+
+// The spans in order of time.
+pub fn spans_of(trace: Trace) -> List<Span> {
+  List
+    .filled_by(trace.spans.size(), step => trace.spans.at(step))
+    .filter_map(span => span)
+    .sorted_by(span => (span.start, span.end))
+}
+
+pub fn trace_of(steps: Size, workers: WorkerCount, spans: [Span]) -> Trace {
+  var ledger = Ledger.new(steps)
+  for span in spans { ledger.add(span) }
+  Trace { workers, spans: ledger, handovers: 1 }
 }
 
 // Expects what must be true of any run, whatever the order and the timing.
 pub fn expect_sound(build: Build, trace: Trace) {
   for number, step in build.steps {
-    expect trace.spans.count(span => span.step == number) == Int(not build.is_skipped(number))
+    expect (span_of(trace, number) is none) == build.is_skipped(number)
     span = span_of(trace, number) else continue
     expect span.succeeded == not step.will_fail and span.end - span.start >= step.cost
     for need in step.needs {
@@ -48,7 +60,7 @@ pub fn expect_sound(build: Build, trace: Trace) {
   }
 
   var free_at = List.filled(trace.workers, 0)
-  for span in trace.spans {
+  for span in spans_of(trace) {
     expect span.start >= free_at[span.worker]
     free_at[span.worker] = span.end
   }

@@ -30,35 +30,31 @@ pub data Usage {
   stretches: List<Stretch>,
 }
 
-// Returns the prerequisite that ended last, and so released `step`, which has to have run.
-pub fn releaser(steps: Steps, outcomes: Outcomes, step: u32) -> u32? {
-  try steps.prerequisites.of(step).max_by(other => outcomes.span(other).end)
-}
-
 data Ending { time: Micros, step: u32, released: u32 }
 
 // Returns the end of each step that ran, in order of time, and how many were ready from the start.
-fn endings(steps: Steps, outcomes: Outcomes) -> (List<Ending>, Int) {
-  var released = List.filled(outcomes.spans.size, u32(0)), ready_at_start = 0
-  for entry in outcomes.spans {
-    span = entry else continue
-    match releaser(steps, outcomes, span.step) {
+fn endings(outcomes: Outcomes) -> (List<Ending>, Int) {
+  var released = List.filled(outcomes.spans.size(), u32(0)), ready_at_start = 0
+  for ran in 0..released.size {
+    if outcomes.spans.at(ran) is none { continue }
+    match outcomes.waited_for(ran) {
       some(step) => released[step] += 1
       none => ready_at_start += 1
     }
   }
 
-  var sorted = outcomes.spans.filter_map(entry => {
-    span = try entry
-    Ending { time: span.end, step: span.step, released: released[span.step] }
-  })
+  var sorted = List<Ending>()
+  for step, count in released {
+    span = outcomes.spans.at(step) else continue
+    sorted.push(Ending { time: span.end, step: span.step, released: count })
+  }
 
   sorted.sort_by_int(ending => ending.time)
   (sorted, ready_at_start)
 }
 
-fn find_stretches(steps: Steps, outcomes: Outcomes, workers: Int) -> List<Stretch> {
-  (sorted, ready_at_start) = endings(steps, outcomes)
+fn find_stretches(outcomes: Outcomes, workers: Int) -> List<Stretch> {
+  (sorted, ready_at_start) = endings(outcomes)
   var stretches = List<Stretch>(), active = ready_at_start, now = 0, from = 0, starved = 0
   for together in sorted.chunks_by(ending => ending.time) {
     starved += max(workers - active, 0) * (together[0].time - now)
@@ -87,13 +83,14 @@ fn find_stretches(steps: Steps, outcomes: Outcomes, workers: Int) -> List<Stretc
 
 pub fn measure(steps: Steps, outcomes: Outcomes, trace: Trace) -> Usage {
   var elapsed = 0, working = 0, in_steps = 0
-  for span in trace.spans {
+  for step in 0..steps.count() {
+    span = outcomes.spans.at(step) else continue
     elapsed = max(elapsed, span.end)
     working += steps.costs.at(span.step)
     in_steps += span.end - span.start
   }
 
-  stretches = find_stretches(steps, outcomes, trace.workers)
+  stretches = find_stretches(outcomes, trace.workers)
   starved = stretches.sum(stretch => stretch.starved)
   handover = elapsed * trace.workers - in_steps - starved
   Usage { elapsed, working, overrun: in_steps - working, starved, handover, stretches }
@@ -101,12 +98,12 @@ pub fn measure(steps: Steps, outcomes: Outcomes, trace: Trace) -> Usage {
 
 // Returns the chain of steps that held up the end of the stretch, each released by the one before
 // it, with the time that each ran during the stretch.
-pub fn Stretch.causes(self, steps: Steps, outcomes: Outcomes) -> List<(u32, Micros)> {
+pub fn Stretch.causes(self, outcomes: Outcomes) -> List<(u32, Micros)> {
   var chain = List<(u32, Micros)>(), next: u32? = @ended_by
   while next is some(step) and outcomes.span(step).end > @from {
     span = outcomes.span(step)
     chain.push((step, span.end - max(span.start, @from)))
-    next = releaser(steps, outcomes, step)
+    next = outcomes.waited_for(step)
   }
 
   chain.reverse()

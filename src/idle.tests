@@ -1,4 +1,4 @@
-import ./helpers { FewWorkers, SmallLimit, plan_of, span_of, steps_of }
+import ./helpers { FewWorkers, SmallLimit, plan_of, span_of, spans_of, steps_of, trace_of }
 import ./model { Build, Sketches }
 import ./simulation
 import ./trace { Span }
@@ -10,7 +10,7 @@ fn usage_of(file: Str, traced: Trace) -> Usage {
 
 fn causes_of(file: Str, traced: Trace, stretch: Stretch) -> List<(u32, Micros)> {
   parsed = steps_of(file)
-  stretch.causes(parsed, Outcomes.check(parsed, traced))
+  stretch.causes(Outcomes.check(parsed, traced))
 }
 
 test "a stretch is blamed on the chain that held it up, and not on a bystander" {
@@ -33,20 +33,15 @@ test "a stretch is blamed on the chain that held it up, and not on a bystander" 
 }
 
 test "a late start is handover, and a late end is overrun" {
-  traced = Trace {
-    workers: 2,
-    spans: [Span { step: 0, worker: 1, succeeded: true, start: 3, end: 10 }],
-    handovers: 1,
-  }
-
+  traced = trace_of(1, 2, [Span { step: 0, worker: 1, succeeded: true, start: 3, end: 10 }])
   usage = usage_of("a 5us", traced)
   expect (usage.working, usage.overrun, usage.starved, usage.handover) == (5, 2, 10, 3)
 }
 
 // How many workers are running a step, and how many steps are ready but waiting, at one moment.
 fn running_and_waiting(build: Build, traced: Trace, now: Int) -> (Int, Int) {
-  running = traced.spans.count(span => span.start <= now < span.end)
-  waiting = traced.spans.count(
+  running = spans_of(traced).count(span => span.start <= now < span.end)
+  waiting = spans_of(traced).count(
     span => now < span.start
       and build.steps[span.step].needs.all(
         need => span_of(traced, need) is some(earlier) and earlier.end <= now

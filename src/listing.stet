@@ -1,7 +1,6 @@
 // Lists every step's part in the run as tab-separated values, in the file's order. A name has no
 // tabs or line breaks, so nothing needs quoting.
 import ./chains { Chains }
-import ./idle
 import ./outcomes { Outcomes }
 import ./steps { Steps }
 
@@ -14,18 +13,14 @@ pub fn write<E>(steps: Steps, chains: Chains, outcomes: Outcomes, add: fn([u8]) 
     name = steps.names.at(step)
     line.clear()
     chain = chains.remaining.at(step)
-    var waited_for: u32? = none
-    if outcomes.spans[step] is some(span) {
+    if outcomes.spans.at(step) is some(span) {
       outcome = if span.succeeded { "succeeded" } else { "failed" }
       line.add("{name}\t{outcome}\t{chain}\t{Int(span.worker) + 1}\t{span.start}\t{span.end}\t")
-      waited_for = idle.releaser(steps, outcomes, span.step)
     } else {
       line.add("{name}\tskipped\t{chain}\t\t\t\t")
-      prerequisites = steps.prerequisites.of(step)
-      waited_for = prerequisites.first_where(other => outcomes.spans[other]?.succeeded != true)
     }
 
-    if waited_for is some(other) { line.add(steps.names.at(other)) }
+    if outcomes.waited_for(step) is some(other) { line.add(steps.names.at(other)) }
     line.push('\n')
     add(line)
   }

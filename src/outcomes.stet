@@ -1,80 +1,88 @@
 // Checks a finished run against the file's own graph, so that a fault in the ranks, the fusing or
 // the threads stops the program, and can't end up in a report.
+import parallel
 import ./steps { Steps }
-import ./trace { Span, Trace }
+import ./trace { Ledger, Span, Trace }
 
-// Each step's span, by its number in the file, or none if it was skipped.
-pub type Outcomes { pub readonly spans: List<Span?> }
+// Stands for no step, in less space than an optional.
+const no_step = u32.max_value()
 
-spec fn waited_for_prerequisites(steps: Steps, spans: [Span?], step: Int) -> Bool {
-  require 0 <= step < steps.prerequisites.node_count(), step < spans.size
+// How many edges ahead the check asks for a prerequisite's span.
+const lookahead = 48
 
-  if spans[step] is some(span) {
+pub type Outcomes {
+  // Each step's span, by its number in the file, or none if it was skipped.
+  pub readonly spans: read Ledger,
+  waited_for: List<u32>,
+}
+
+spec fn waited_for_prerequisites(steps: Steps, spans: Ledger, step: Int) -> Bool {
+  if spans.at(step) is some(span) {
     every prerequisite in steps.prerequisites.of(step) {
-      prerequisite < spans.size
-        and spans[prerequisite] is some(earlier)
-        and earlier.succeeded
-        and earlier.end <= span.start
+      spans.at(prerequisite) is some(earlier) and earlier.succeeded and earlier.end <= span.start
     }
   } else {
     true
   }
 }
 
-spec fn had_reason_if_skipped(steps: Steps, spans: [Span?], step: Int) -> Bool {
-  require 0 <= step < steps.prerequisites.node_count(), step < spans.size
-
-  spans[step] is not none or any prerequisite in steps.prerequisites.of(step) {
-    prerequisite < spans.size and not (spans[prerequisite] is some(earlier) and earlier.succeeded)
+spec fn had_reason_if_skipped(steps: Steps, spans: Ledger, step: Int) -> Bool {
+  spans.at(step) is not none or any prerequisite in steps.prerequisites.of(step) {
+    not (spans.at(prerequisite) is some(earlier) and earlier.succeeded)
   }
 }
 
-fn keeps_rules(steps: Steps, spans: [Span?], step: Size) -> Bool {
-  require step < steps.prerequisites.node_count(), step < spans.size
-  claim result
-    == (waited_for_prerequisites(steps, spans, step) and had_reason_if_skipped(steps, spans, step))
+// Panics if the step broke a rule, and otherwise returns what it waited for.
+inline fn check_step(steps: Steps, spans: Ledger, step: Int) -> u32 {
+  tested claim waited_for_prerequisites(steps, spans, step)
+    and had_reason_if_skipped(steps, spans, step)
 
   prerequisites = steps.prerequisites.of(step)
-  span = spans[step] else return prerequisites.any(other => spans[other]?.succeeded != true)
-  prerequisites.all(
-    other => spans[other] is some(earlier) and earlier.succeeded and earlier.end <= span.start
-  )
+  span = spans.at(step) else {
+    return prerequisites.first_where(other => spans.at(other)?.succeeded != true)
+      else panic("a step was wrongly skipped")
+  }
+
+  upcoming = steps.prerequisites.targets[steps.prerequisites.starts[step]..]
+  var last = no_step, last_end = Int.min_value()
+  for at, other in prerequisites {
+    if at + lookahead < upcoming.size { spans.prefetch(upcoming[at + lookahead]) }
+    earlier = spans.at(other) else panic("a step ran without a prerequisite")
+    if not earlier.succeeded or earlier.end > span.start { panic("a step ran too soon") }
+    last = if earlier.end > last_end { other } else { last }
+    last_end = max(last_end, earlier.end)
+  }
+
+  last
 }
 
 pub fn Outcomes.check(steps: Steps, trace: Trace) -> Outcomes {
-  claim result.spans.size == steps.prerequisites.node_count()
-  claim every span in trace.spans {
-    span.step < result.spans.size and result.spans[span.step] == span
-  }
-
-  claim every step in 0..result.spans.size {
-    if result.spans[step] is some(span) { span.step == step and trace.spans.has(span) }
-  }
-
-  claim every step in 0..result.spans.size {
+  require trace.spans.size() == steps.count()
+  tested claim every step in 0..steps.count() { result.spans.at(step) == trace.spans.at(step) }
+  tested claim every step in 0..steps.count() {
     waited_for_prerequisites(steps, result.spans, step)
       and had_reason_if_skipped(steps, result.spans, step)
   }
 
-  var spans = List<Span?>.filled(steps.prerequisites.node_count(), none)
-  for span in trace.spans {
-    if spans[span.step] is not none { panic("a step ran twice") }
-    spans[span.step] = span
-  }
-
-  for step in 0..spans.size {
-    if not keeps_rules(steps, spans, step) { panic("a step ran too soon, or was wrongly skipped") }
-  }
-
-  Outcomes { spans }
+  waited_for = parallel.filled_by(steps.count(), step => check_step(steps, trace.spans, step))
+  Outcomes { spans: trace.spans, waited_for }
 }
 
-pub fn Outcomes.span(self, step: u32) -> Span { @spans[step] else panic("the step ran") }
+pub inline fn Outcomes.span(self, step: Int) -> Span { @spans.at(step) else panic("the step ran") }
+
+// For a step that ran, this is the prerequisite that ended last, and so released it. For one that
+// was skipped, it's the first that didn't succeed.
+pub inline fn Outcomes.waited_for(self, step: Int) -> u32? {
+  if @waited_for[step] == no_step { none } else { @waited_for[step] }
+}
 
 pub data Tally { succeeded: Int, failed: Int, skipped: Int }
 
 pub fn Outcomes.tally(self) -> Tally {
-  succeeded = @spans.count(span => span?.succeeded == true)
-  skipped = @spans.count(span => span is none)
-  Tally { succeeded, failed: @spans.size - succeeded - skipped, skipped }
+  var succeeded = 0, skipped = 0
+  for step in 0..@spans.size() {
+    if @spans.at(step) is some(span) { succeeded += Int(span.succeeded) } else { skipped += 1 }
+  }
+
+  Tally { succeeded, failed: @spans.size() - succeeded - skipped, skipped }
 }

@@ -1,6 +1,6 @@
 import sim
 import tasks
-import ./helpers { steps_of }
+import ./helpers { steps_of, trace_of }
 
 const file = "a 1us\nb 1us after a"
 
@@ -9,8 +9,9 @@ fn ran(step: u32, start: Int, succeeded: Bool = true) -> Span {
 }
 
 fn tally_of(spans: List<Span>) -> Tally? {
-  traced = Trace { workers: 1, spans, handovers: 1 }
-  tasks.isolated(() => Outcomes.check(steps_of(file), traced).tally()) catch _ { none }
+  tasks.isolated(() => Outcomes.check(steps_of(file), trace_of(2, 1, spans)).tally()) catch _ {
+    none
+  }
 }
 
 test "a sound run is counted" {

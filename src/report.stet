@@ -60,11 +60,15 @@ pub fn summary(steps: Steps, outcomes: Outcomes, elapsed: Micros, workers: Str) 
   text.add("{tally.skipped.with_commas()} skipped\n")
   if tally.failed == 0 { return text }
 
-  failed =
-    outcomes.spans.filter_map(span => if span?.succeeded == false { span?.step } else { none })
-  text.add("Failed: {failed.first_items(steps_shown).map(step => steps.names.at(step)).join(", ")}")
-  if failed.size > steps_shown {
-    text.add(" and {(failed.size - steps_shown).with_commas()} more")
+  var failed = List<Text>()
+  for step in 0..steps.count() {
+    if outcomes.spans.at(step)?.succeeded == false { failed.push(steps.names.at(step)) }
+    if failed.size == steps_shown { break }
+  }
+
+  text.add("Failed: {failed.join(", ")}")
+  if tally.failed > steps_shown {
+    text.add(" and {(tally.failed - steps_shown).with_commas()} more")
   }
 
   text + "\n"
@@ -121,7 +125,7 @@ pub fn idle_stretches(
     }
 
     text.add(". They waited for:\n")
-    text.add(indented(chain_table(steps, stretch.causes(steps, outcomes), length)))
+    text.add(indented(chain_table(steps, stretch.causes(outcomes), length)))
   }
 
   if usage.stretches.size > worst.size {

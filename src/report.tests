@@ -17,7 +17,8 @@ test "a long chain shows its costliest steps in order, and adds up the rest" {
 test "many failures are counted" {
   file = List.filled_by(7, step => "s{step} 1us fails\n").join("") + "last 1us after s6"
   parsed = steps_of(file)
-  checked = Outcomes.check(parsed, simulation.run(plan_of(file), 1, 0))
+  traced = simulation.run(plan_of(file), 1, 0)
+  checked = Outcomes.check(parsed, traced)
   expect summary(parsed, checked, 7, "1 thread") == """
     8 steps on 1 thread took 7us: 0 succeeded, 7 failed, 1 skipped
     Failed: s0, s1, s2, s3, s4 and 2 more

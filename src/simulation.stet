@@ -3,7 +3,7 @@ import arrays
 import ./plan { Plan, Rank }
 import ./scheduler { Batch, Releases }
 import ./steps { Micros }
-import ./trace { Span, Trace, Worker, WorkerCount, max_workers }
+import ./trace { Ledger, Span, Trace, Worker, WorkerCount, max_workers }
 
 // What happens at one moment: these workers become free, and their steps' successes count.
 data Ending { workers: [u64; max_workers / 64] = [0; max_workers / 64], releases: Releases }
@@ -118,13 +118,14 @@ inline fn play(
 }
 
 pub simd fn run(plan: Plan, workers: WorkerCount, fuse_limit: Micros) -> Trace {
-  var spans = List<Span>()
+  var spans = Ledger.new(plan.steps.size)
   summary = play(plan, workers, fuse_limit, (batch, worker, first_start) => {
     var now = first_start
     for job in batch.jobs {
       start = replace(edit now, now + plan.costs.at(job.rank))
       succeeded = not plan.failing.has(job.rank)
-      spans.push(Span { step: plan.steps[job.rank], worker, succeeded, start, end: now })
+      if plan.steps.get(Int(job.rank) + 32) is some(later) { spans.prefetch(later) }
+      spans.add(Span { step: plan.steps[job.rank], worker, succeeded, start, end: now })
     }
   })
 

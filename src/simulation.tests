@@ -17,7 +17,7 @@ test "a failure skips what depends on it, however indirectly, and nothing else" 
   expect start_times(run(plan, 1, 0), 5) == [0, none, none, 1, 2]
 }
 
-test "a graph with no steps is over at once" { expect run(plan_of(""), 256, 0).spans.is_empty() }
+test "a graph with no steps is over at once" { expect run(plan_of(""), 256, 0).handovers == 0 }
 
 test "each step starts when the model says" (sketches: Sketches, workers: FewWorkers) {
   build = model.acyclic_build(sketches)

@@ -4,11 +4,12 @@
 // ran and gets its next batch in the same call. It writes its spans to a list of its own.
 import cores
 import tasks
+import ./diary { Diary }
 import ./memory { Private }
 import ./plan { Plan }
 import ./scheduler { Batch, Releases, Scheduler }
 import ./steps { Micros }
-import ./trace { Span, Trace, Worker, WorkerCount }
+import ./trace { Ledger, Trace, Worker, WorkerCount }
 
 type Dispatcher {
   plan: Frozen<Plan>,
@@ -18,10 +19,10 @@ type Dispatcher {
   on_their_way: Int,
   busy_workers: Int = 0,
   handovers: Int = 0,
-  spans: List<Span> = [],
+  diaries: List<Diary> = [],
 }
 
-locked port Dispatch = Dispatcher { hand_over, is_asleep, add_spans, take_trace }
+locked port Dispatch = Dispatcher { hand_over, is_asleep, add_diary, take_trace }
 
 type Next = run_batch | sleep | stop
 
@@ -58,10 +59,12 @@ fn Dispatcher.hand_over(
 
 fn Dispatcher.is_asleep(self, worker: Worker) -> Bool { @asleep.has(worker) }
 
-fn Dispatcher.add_spans(edit self, take spans: List<Span>) { @spans.append(spans) }
+fn Dispatcher.add_diary(edit self, take diary: Diary) { @diaries.push(diary) }
 
 fn Dispatcher.take_trace(edit self, workers: WorkerCount) -> Trace {
-  Trace { workers, spans: replace(edit @spans, []), handovers: @handovers }
+  var spans = Ledger.new(@plan.steps.size)
+  for diary in @diaries.take() { diary.copy_to(edit spans) }
+  Trace { workers, spans, handovers: @handovers }
 }
 
 // A step's synthetic work is to keep its core busy until its cost has passed.
@@ -72,7 +75,7 @@ fn spin(origin: Micros, start: Micros, cost: Micros) -> Micros {
 }
 
 fn work(plan: Plan, worker: Worker, alarms: [tasks.Notify], origin: Micros) {
-  var batch = Batch.new(), to_wake = List<Worker>(), spans = List<Span>()
+  var batch = Batch.new(), to_wake = List<Worker>(), diary = Diary.new(worker, 0)
   var releases = Releases.new(), next = Next.sleep
   loop {
     next = Dispatch.hand_over(worker, next is :run_batch, edit releases, edit batch, edit to_wake)
@@ -84,7 +87,7 @@ fn work(plan: Plan, worker: Worker, alarms: [tasks.Notify], origin: Micros) {
           releases.add(plan.dependents.targets, job.from, job.to)
           start = replace(edit now, spin(origin, now, plan.costs.at(job.rank)))
           succeeded = not plan.failing.has(job.rank)
-          spans.push(Span { step: plan.steps[job.rank], worker, succeeded, start, end: now })
+          diary.add(plan.steps[job.rank], succeeded, start, now)
         }
       }
       :sleep => {
@@ -95,7 +98,7 @@ fn work(plan: Plan, worker: Worker, alarms: [tasks.Notify], origin: Micros) {
     }
   }
 
-  Dispatch.add_spans(spans)
+  Dispatch.add_diary(diary)
 }
 
 pub fn run(plan: Plan, workers: WorkerCount, fuse_limit: Micros) -> Trace {

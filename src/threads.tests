@@ -1,4 +1,4 @@
-import ./helpers { FewWorkers, SmallLimit, expect_sound, plan_of }
+import ./helpers { FewWorkers, SmallLimit, expect_sound, plan_of, spans_of }
 import ./model { Sketches }
 
 // A test's usual clock stands still while a step spins. This one moves on whenever it's read.
@@ -33,7 +33,7 @@ test "one thread runs the steps in the model's order" (sketches: Sketches) {
   // The model only gives start times, which tell the order if no step is free.
   for edit step in build.steps { step.cost += 1 }
   starts = build.start_times(1)
-  ran = run_ticking(build.file(), 1, 0).spans
+  ran = spans_of(run_ticking(build.file(), 1, 0))
     .map(span => starts[span.step] else panic("it's skipped"))
   expect ran == starts.filter_map(start => start).sorted()
 }

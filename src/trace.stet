@@ -1,4 +1,5 @@
 // What happened in a run, whether on threads or on a simulated clock.
+import hint
 import ./steps { Micros }
 
 // The runtime starts at most this many threads.
@@ -10,6 +11,54 @@ pub type Worker = u8
 // One step's turn on a worker. `step` is its number in the file, and the run begins at time 0.
 pub data Span { step: u32, worker: Worker, succeeded: Bool, start: Micros, end: Micros }
 
-// `spans` has each worker's spans in the order that it ran them. A skipped step has none.
+// A span in a third of the space, if it's short and early enough. If it isn't, its kind is `long`,
+// and `end` is its index in a list of whole spans.
+data Brief { end: u32, length: u16, worker: Worker, kind: Kind }
+type Kind = skipped | succeeded | failed | long
+
+// Each step's span, by its number in the file. A step has none until it has run.
+pub type Ledger { briefs: List<Brief>, long: List<Span> = [] }
+  claim every brief in @briefs {
+    if brief.kind is :long { brief.end < @long.size }
+  }
+
+pub fn Ledger.new(steps: Size) -> Ledger {
+  claim result.size() == steps
+  claim every step in 0..steps { result.at(step) is none }
+
+  Ledger { briefs: List.filled(steps, Brief { end: 0, length: 0, worker: 0, kind: :skipped }) }
+}
+
+pub inline fn Ledger.size(self) -> Size { @briefs.size }
+
+pub inline fn Ledger.at(self, step: Int) -> Span? {
+  Brief { end, length, worker, kind } = @briefs[step]
+  if kind is :long { return @long[end] }
+  if kind is :skipped { return none }
+  Span { step: u32(step), worker, succeeded: kind is :succeeded, start: Int(end) - length, end }
+}
+
+pub inline fn Ledger.prefetch(self, step: Int) { @briefs.prefetch(step) }
+
+pub inline fn Ledger.add(edit self, span: Span) {
+  // The span is kept exactly, it's its step's first, and no other step's changes.
+  claim @at(span.step) == span and (old self).at(span.step) is none
+  claim @size() == old @size()
+  claim every step in 0..@size() {
+    if step != span.step { @at(step) == (old self).at(step) }
+  }
+
+  Span { step, worker, succeeded, start, end } = span
+  if @briefs[step].kind is not :skipped { panic("a step ran twice") }
+  if 0 <= start <= end <= u32.max_value() and end - start <= u16.max_value() {
+    kind: Kind = if succeeded { :succeeded } else { :failed }
+    @briefs[step] = Brief { end: u32(end), length: u16(end - start), worker, kind }
+  } else {
+    hint.cold_path()
+    @long.push(span)
+    @briefs[step] = Brief { end: u32(@long.size - 1), length: 0, worker, kind: :long }
+  }
+}
+
 // `handovers` counts the times that a worker was given something to do.
-pub data Trace { workers: WorkerCount, spans: List<Span>, handovers: Int }
+pub data Trace { workers: WorkerCount, spans: Ledger, handovers: Int }
