@@ -31,6 +31,11 @@ pub fn packed(size: Size, largest: u32, count_of: pure fn(Int) -> u32) -> Counts
   Counts { memory: Private { words }, scale }
 }
 
+// Returns the same counts in `memory`, which has to have a copy of their words.
+pub fn moved<M: Memory>(counts: Counts<Private>, take memory: M) -> Counts<M> {
+  Counts { memory, scale: counts.scale }
+}
+
 inline fn Counts.lane<M: Memory>(self, word: u64, bit: Int) -> u64 {
   (word >> (bit % 64)) & ((u64(1) << (1 << @scale)) - 1)
 }

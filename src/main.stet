@@ -53,7 +53,10 @@ fn run(options: Options, parsed: Steps, measured: Chains) -> u8 {
       workers.with_noun("simulated worker", "simulated workers"),
     )
   } else {
-    (threads.run(planned, workers, options.fuse.micros()), workers.with_noun("thread", "threads"))
+    (
+      threads.run(planned, workers, options.fuse.micros()).into_trace(),
+      workers.with_noun("thread", "threads"),
+    )
   }
 
   checked = Outcomes.check(parsed, traced)

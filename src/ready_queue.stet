@@ -7,7 +7,7 @@ import hint
 import ./memory { Memory, Private }
 
 pub type ReadyQueue<M: Memory> {
-  pub readonly memory: M,
+  pub memory: M,
   // Where the upper levels start. The leaves start at 0.
   middle: u32,
   top: u32,
@@ -22,6 +22,11 @@ pub fn empty(limit: Size) -> ReadyQueue<Private> {
   top = middle + middle.ceil_div(64)
   words = List.filled(top + middle.ceil_div(64 * 64), u64(0))
   ReadyQueue { memory: Private { words }, middle: u32(middle), top: u32(top), front: u32(middle) }
+}
+
+// Returns the same queue in `memory`, which has to have a copy of its words.
+pub fn moved<M: Memory>(queue: ReadyQueue<Private>, take memory: M) -> ReadyQueue<M> {
+  ReadyQueue { memory, middle: queue.middle, top: queue.top, size: queue.size, front: queue.front }
 }
 
 inline fn bit(number: u32) -> u64 { u64(1) << (number % 64) }

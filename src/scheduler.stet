@@ -105,9 +105,7 @@ inline fn Scheduler.add_chain<M: Memory>(
     var next = Rank.max_value(), is_followed = false
     if room > 0 and from < to {
       next = plan.dependents.targets[from]
-
-      // Either half alone would be a hard branch to predict.
-      is_followed = (u64(to - from) | @unfinished.at(next)) == 1 and weight(plan, next) <= room
+      is_followed = to - from == 1 and @unfinished.at(next) == 1 and weight(plan, next) <= room
     }
 
     if not is_skipped {

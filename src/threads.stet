@@ -1,113 +1,122 @@
 // Runs a plan on real threads, one for each worker.
-//
-// The scheduler is behind one lock, which a worker takes once for each handover: it reports what it
-// ran and gets its next batch in the same call. It writes its spans to a list of its own.
 import cores
 import tasks
+import ./cells { Atomics, Cells }
 import ./diary { Diary }
-import ./memory { Private }
+import ./dispatch
 import ./plan { Plan }
-import ./scheduler { Batch, Releases, Scheduler }
+import ./scheduler { Batch }
 import ./steps { Micros }
 import ./trace { Ledger, Trace, Worker, WorkerCount }
 
-type Dispatcher {
-  plan: Frozen<Plan>,
-  scheduler: Scheduler<Private>,
-  asleep: List<Worker> = [],
-  // How many workers have been started or woken, and haven't asked for a batch since.
-  on_their_way: Int,
-  busy_workers: Int = 0,
-  handovers: Int = 0,
-  diaries: List<Diary> = [],
-}
+// What a run's threads have in common. `patience` is how long a worker with nothing to do keeps
+// looking before it sleeps.
+data Run { workers: WorkerCount, fuse_limit: Micros, patience: Micros }
 
-locked port Dispatch = Dispatcher { hand_over, is_asleep, add_diary, take_trace }
+// Waking a thread takes far longer than a tiny step does, so this is a few wakes' worth.
+const patience_with_own_core = 200
 
-type Next = run_batch | sleep | stop
-
-// Takes back what a worker has done, and refills its batch. The caller has to wake the workers that
-// this adds to `to_wake`, which it does without the lock, since a wake may be a system call.
-fn Dispatcher.hand_over(
-  edit self,
-  worker: Worker,
-  was_busy: Bool,
-  edit releases: Releases,
-  edit batch: Batch,
-  edit to_wake: List<Worker>,
-) -> Next {
-  if was_busy { @busy_workers -= 1 } else { @on_their_way -= 1 }
-  @scheduler.finish(edit releases)
-  is_busy = @scheduler.ready.size > 0
-  if is_busy {
-    @scheduler.fill(@plan.value, edit batch, _ => {})
-    @busy_workers += 1
-    @handovers += 1
-  }
-
-  is_over = @busy_workers == 0
-  while (is_over or @scheduler.ready.size > @on_their_way) and @asleep.pop() is some(sleeper) {
-    to_wake.push(sleeper)
-    @on_their_way += 1
-  }
-
-  if is_over { return :stop }
-  if is_busy { return :run_batch }
-  @asleep.push(worker)
-  :sleep
-}
-
-fn Dispatcher.is_asleep(self, worker: Worker) -> Bool { @asleep.has(worker) }
-
-fn Dispatcher.add_diary(edit self, take diary: Diary) { @diaries.push(diary) }
-
-fn Dispatcher.take_trace(edit self, workers: WorkerCount) -> Trace {
-  var spans = Ledger.new(@plan.steps.size)
-  for diary in @diaries.take() { diary.copy_to(edit spans) }
-  Trace { workers, spans, handovers: @handovers }
-}
-
-// A step's synthetic work is to keep its core busy until its cost has passed.
-fn spin(origin: Micros, start: Micros, cost: Micros) -> Micros {
+// Keeps the core busy until `deadline`, and returns the time. This is a step's synthetic work.
+inline fn spin(origin: Micros, start: Micros, deadline: Micros) -> Micros {
   var now = start
-  while now < start + cost { now = Clock.monotonic_micros() - origin }
+  while now < deadline { now = Clock.monotonic_micros() - origin }
   now
 }
 
-fn work(plan: Plan, worker: Worker, alarms: [tasks.Notify], origin: Micros) {
-  var batch = Batch.new(), to_wake = List<Worker>(), diary = Diary.new(worker, 0)
-  var releases = Releases.new(), next = Next.sleep
-  loop {
-    next = Dispatch.hand_over(worker, next is :run_batch, edit releases, edit batch, edit to_wake)
-    while to_wake.pop() is some(sleeper) { alarms[sleeper].wake_all() }
-    match next {
-      :run_batch => {
-        var now = Clock.monotonic_micros() - origin
-        for job in batch.jobs {
-          releases.add(plan.dependents.targets, job.from, job.to)
-          start = replace(edit now, spin(origin, now, plan.costs.at(job.rank)))
-          succeeded = not plan.failing.has(job.rank)
-          diary.add(plan.steps[job.rank], succeeded, start, now)
-        }
-      }
-      :sleep => {
-        was_woken = alarms[worker].wait_until(forever, () => not Dispatch.is_asleep(worker))
-        if not was_woken { panic("nothing cancels a worker") }
-      }
-      :stop => break
-    }
-  }
+// Each look takes the lock's word from the core that's using it, so a few clock readings pass
+// first.
+const readings_between_looks = 4
 
-  Dispatch.add_diary(diary)
+// Returns true once there's news for a free worker, or false if there's none by `deadline`.
+fn watch<C: Cells>(cells: C, deadline: Micros) -> Bool {
+  loop {
+    for _ in 0..readings_between_looks {
+      if Clock.monotonic_micros() >= deadline { return false }
+    }
+
+    if dispatch.has_news(cells) { return true }
+  }
 }
 
-pub fn run(plan: Plan, workers: WorkerCount, fuse_limit: Micros) -> Trace {
-  // Each worker has its own, so that one new step doesn't wake every sleeper.
-  alarms = List.filled_by(workers, _ => tasks.Notify.new())
-  dealer = scheduler.private(plan, workers, fuse_limit)
-  with Dispatch = Dispatcher { plan: Frozen.of(plan), scheduler: dealer, on_their_way: workers } {
-    origin = Clock.monotonic_micros()
-    cores.each(workers, worker => work(plan, Worker(worker), alarms, origin))
-    Dispatch.take_trace(workers)
+// Returns what the worker ran, and in how many batches.
+simd fn work<C: Cells>(
+  cells: C,
+  plan: Plan,
+  run: Run,
+  worker: Worker,
+  alarms: [tasks.Notify],
+  origin: Micros,
+) -> (Diary, Int) {
+  var desk = dispatch.new(cells, plan, worker, run.workers, run.fuse_limit)
+  var diary = Diary.new(worker, plan.steps.size / run.workers * 9 / 8), handovers = 0
+  var batch = Batch.new(), to_wake = List<Worker>(), may_sleep = false
+  loop {
+    next = desk.hand_over(plan, may_sleep, edit batch, edit to_wake)
+    while to_wake.pop() is some(sleeper) { alarms[sleeper].wake_all() }
+    may_sleep = false
+    match next {
+      :run_batch => {
+        handovers += 1
+        var now = Clock.monotonic_micros() - origin
+        for job in batch.jobs {
+          (step, succeeded) = (plan.steps[job.rank], not plan.failing.has(job.rank))
+          desk.begin(plan, job)
+          start = replace(edit now, spin(origin, now, now + plan.costs.at(job.rank)))
+          diary.add(step, succeeded, start, now)
+        }
+      }
+      :look_again => may_sleep = not watch(cells, Clock.monotonic_micros() + run.patience)
+      :sleep => {
+        was_woken = alarms[worker].wait_until(forever, () => not dispatch.is_asleep(cells, worker))
+        if not was_woken { panic("nothing cancels a worker") }
+      }
+      :stop => return (diary, handovers)
+    }
   }
+}
+
+// What the threads ran.
+pub type Diaries {
+  steps: Size,
+  workers: WorkerCount,
+  diaries: List<Diary> = [],
+  handovers: Int = 0,
+}
+
+locked port Desk = Diaries { hand_in, collect }
+
+fn Diaries.hand_in(edit self, take diary: Diary, handovers: Int) {
+  @diaries.push(diary)
+  @handovers += handovers
+}
+
+fn Diaries.collect(edit self) -> Diaries {
+  replace(edit self, Diaries { steps: @steps, workers: @workers })
+}
+
+pub fn Diaries.into_trace(take self) -> Trace {
+  var spans = Ledger.new(@steps)
+  for diary in take @diaries { diary.copy_to(edit spans) }
+  Trace { workers: @workers, spans, handovers: @handovers }
+}
+
+fn run_in<C: Cells>(cells: C, plan: Plan, run: Run) -> Diaries {
+  // Each worker has its own, so that one new step doesn't wake every sleeper.
+  alarms = List.filled_by(run.workers, _ => tasks.Notify.new())
+  dispatch.prepare(cells, plan)
+  with Desk = Diaries { steps: plan.steps.size, workers: run.workers } {
+    origin = Clock.monotonic_micros()
+    cores.each(run.workers, worker => {
+      (diary, handovers) = work(cells, plan, run, Worker(worker), alarms, origin)
+      Desk.hand_in(diary, handovers)
+    })
+
+    Desk.collect()
+  }
+}
+
+pub fn run(plan: Plan, workers: WorkerCount, fuse_limit: Micros) -> Diaries {
+  // A thread that shares a core mustn't keep it from one that has a step to run.
+  patience = if workers <= cores.count() { patience_with_own_core } else { 0 }
+  run_in(Atomics.new(dispatch.cells_needed(plan)), plan, Run { workers, fuse_limit, patience })
 }

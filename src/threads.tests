@@ -1,5 +1,7 @@
-import ./helpers { FewWorkers, SmallLimit, expect_sound, plan_of, spans_of }
+import ./fake_cells { FakeCells, Shared, Words }
+import ./helpers { FewWorkers, SmallLimit, expect_sound, plan_of, span_of, spans_of }
 import ./model { Sketches }
+import ./plain_run
 
 // A test's usual clock stands still while a step spins. This one moves on whenever it's read.
 locked type TickingClock { micros: Int = 0 }
@@ -14,17 +16,24 @@ TickingClock is Clock {
   }
 }
 
-fn run_ticking(file: Str, workers: WorkerCount, fuse_limit: Micros) -> Trace {
-  with Clock = TickingClock {} { run(plan_of(file), workers, fuse_limit) }
+fn run_ticking(file: Str, workers: WorkerCount, fuse_limit: Micros, patience: Micros = 0) -> Trace {
+  plan = plan_of(file)
+  with Clock = TickingClock {}, Shared = Words.new(dispatch.cells_needed(plan)) {
+    run_in(FakeCells {}, plan, Run { workers, fuse_limit, patience }).into_trace()
+  }
 }
 
 test "however the threads interleave, the run ends and is sound" (
   sketches: Sketches,
   workers: FewWorkers,
   fuse_limit: SmallLimit,
+  patience: SmallLimit,
 ) {
   build = model.acyclic_build(sketches)
-  expect_sound(build, simulate(only: [], () => run_ticking(build.file(), workers, fuse_limit)))
+  expect_sound(
+    build,
+    simulate(only: [], () => run_ticking(build.file(), workers, fuse_limit, patience)),
+  )
 }
 
 test "one thread runs the steps in the model's order" (sketches: Sketches) {
@@ -38,19 +47,28 @@ test "one thread runs the steps in the model's order" (sketches: Sketches) {
   expect ran == starts.filter_map(start => start).sorted()
 }
 
-test "a step that releases three others wakes two sleepers" {
-  plan = plan_of("a 1s\nb 1s after a\nc 1s after a\nd 1s after a")
-  dealer = scheduler.private(plan, 4, 0)
-  var dispatcher = Dispatcher { plan: Frozen.of(plan), scheduler: dealer, on_their_way: 4 }
-  var batch = Batch.new(), releases = Releases.new(), to_wake = List<Worker>()
-  expect dispatcher.hand_over(0, false, edit releases, edit batch, edit to_wake) == :run_batch
-  for worker in 1..4 {
-    expect dispatcher.hand_over(Worker(worker), false, edit releases, edit batch, edit to_wake)
-      == :sleep
+// These builds fill several of the queue's leaves, which take turns beside the lock.
+test "a larger build is sound on threads too" (
+  seed: u32,
+  workers: FewWorkers,
+  fuse_limit: SmallLimit,
+) {
+  var build = model.larger_build(seed)
+  for edit step in build.steps { step.cost %= 3 }
+  (expected, _) = plain_run.simulated(build, 1, 0)
+  traced = simulate(only: [], () => run_ticking(build.file(), workers, fuse_limit))
+  for number, step in build.steps {
+    expect span_of(traced, number)?.succeeded == expected[number]?.succeeded
+    span = span_of(traced, number) else continue
+    expect step.needs.all(need => span_of(traced, need) is some(it) and it.end <= span.start)
   }
+}
 
-  expect to_wake.is_empty()
-  releases.add(plan.dependents.targets, 0, 3)
-  expect dispatcher.hand_over(0, true, edit releases, edit batch, edit to_wake) == :run_batch
-  expect to_wake == [3, 2] and dispatcher.asleep == [1]
+test "one thread keeps the plain simulation's order across the queue's leaves" (seed: u32) {
+  var build = model.larger_build(seed)
+  for edit step in build.steps { step.cost = step.cost % 3 + 1 }
+  fuse_limit = each(0, 10)
+  (expected, _) = plain_run.simulated(build, 1, fuse_limit)
+  expect spans_of(run_ticking(build.file(), 1, fuse_limit)).map(span => span.step)
+    == expected.filter_map(span => span).sorted_by(span => span.start).map(span => span.step)
 }
