@@ -94,11 +94,13 @@ pub inline fn Dispatch.begin<C: Cells>(edit self, plan: Plan, job: scheduler.Job
   }
 }
 
-// The lock is held for well under a microsecond, unless its holder has lost its core.
-const tries_before_pause = 2000
+// The lock is held for well under a microsecond, unless its holder has lost its core. Then the
+// others have to stay out of its way, so each pause is twice as long as the last.
+const tries_before_pause = 400
+const longest_pause = 16ms
 
 inline fn Dispatch.lock<C: Cells>(self) -> State {
-  var tries = 0
+  var tries = 0, pause = 50us
   loop {
     word = @cells.swap(state_at, locked)
     if word != locked { return State.of(word) }
@@ -109,7 +111,8 @@ inline fn Dispatch.lock<C: Cells>(self) -> State {
     tries += 1
     if tries >= tries_before_pause {
       hint.cold_path()
-      _ = tasks.sleep(50us)
+      _ = tasks.sleep(pause)
+      pause = min(2 * pause, longest_pause)
     }
   }
 }

@@ -49,11 +49,11 @@ simd fn work<C: Cells>(
 ) -> (Diary, Int) {
   var desk = dispatch.new(cells, plan, worker, run.workers, run.fuse_limit)
   var diary = Diary.new(worker, plan.steps.size / run.workers * 9 / 8), handovers = 0
-  var batch = Batch.new(), to_wake = List<Worker>(), may_sleep = false
+  var batch = Batch.new(), to_wake = List<Worker>(), may_sleep = run.patience == 0
   loop {
     next = desk.hand_over(plan, may_sleep, edit batch, edit to_wake)
     while to_wake.pop() is some(sleeper) { alarms[sleeper].wake_all() }
-    may_sleep = false
+    may_sleep = run.patience == 0
     match next {
       :run_batch => {
         handovers += 1
