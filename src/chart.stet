@@ -24,9 +24,14 @@ pub fn worker_rows(trace: Trace, elapsed: Micros) -> List<Text> {
     span = trace.spans.at(step) else continue
     start = span.start * columns
     end = span.end * columns
-    for column in start / elapsed..end.ceil_div(elapsed) {
-      busy[span.worker][column] += min(end, (column + 1) * elapsed) - max(start, column * elapsed)
+    var column = start / elapsed, from = start
+    while end > (column + 1) * elapsed {
+      busy[span.worker][column] += (column + 1) * elapsed - from
+      column += 1
+      from = column * elapsed
     }
+
+    if from < end { busy[span.worker][column] += end - from }
   }
 
   busy.map(row => row.map(time => shade(time, elapsed)).join(""))

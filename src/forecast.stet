@@ -1,6 +1,7 @@
 // Says what more workers, or fewer, would do for the same graph.
 import parallel
 import ./chains { Chains }
+import ./numbers { Numbers }
 import ./outcomes { Outcomes }
 import ./plan { Plan }
 import ./simulation
@@ -31,20 +32,25 @@ pub fn estimates(plan: Plan, workers: WorkerCount, fuse_limit: Micros) -> List<E
 // Returns the costliest chain among the steps that ran, with each step's cost. No number of workers
 // can finish sooner than that. The ranks can't give it, since they count skipped steps too.
 pub fn critical_path(steps: Steps, chains: Chains, outcomes: Outcomes) -> List<(u32, Micros)> {
-  // When each step would end if it started as soon as it was ready. A skipped step keeps its -1.
-  var ends = List<Micros>.filled(steps.count(), -1)
+  // One more than when each step would end if it started as soon as it was ready, or else 0.
+  var ends = Numbers.zeros(steps.count()), last: u32? = none, latest = 0
+  ends.make_room_for(chains.longest + 1)
   for position in 0..steps.count() {
     step = chains.step_at(position)
     if outcomes.spans.at(step) is none { continue }
-    var start = 0
-    for other in steps.prerequisites.of(step) { start = max(start, ends[other]) }
-    ends[step] = start + steps.costs.at(step)
+    end = max(ends.largest_of(steps.prerequisites.of(step)), 1) + steps.costs.at(step)
+    ends.set(step, end)
+    latest = max(latest, end)
   }
 
-  var path = List<(u32, Micros)>(), next = ends.find_max_by(end => end).map(last => u32(last))
+  ends.each((step, end) => {
+    if end == latest and last is none { last = u32(step) }
+  })
+
+  var path = List<(u32, Micros)>(), next = last
   while next is some(step) {
     path.push((step, steps.costs.at(step)))
-    next = steps.prerequisites.of(step).max_by(other => ends[other])
+    next = steps.prerequisites.of(step).max_by(other => ends.at(other))
   }
 
   path.reverse()

@@ -1,5 +1,7 @@
 import ./helpers { FewWorkers, plan_of, steps_of }
 import ./model { Sketches }
+import ./plain_idle
+import ./plain_run
 
 fn path_of(file: Str) -> List<(u32, Micros)> {
   parsed = steps_of(file)
@@ -44,4 +46,10 @@ test "an estimate is within the known limits" (sketches: Sketches, workers: FewW
     expect estimate.elapsed >= max(chain, work.ceil_div(estimate.workers))
     expect estimate.elapsed <= chain + (work - chain) / estimate.workers
   }
+}
+
+test "of several longest chains, the plain search's is shown" (seed: u32) {
+  build = model.larger_build(seed)
+  (spans, _) = plain_run.simulated(build, 1, 0)
+  expect path_of(build.file()) == plain_idle.critical_path(build, spans)
 }

@@ -3,15 +3,19 @@
 // A step is active from the moment its last prerequisite ends until it ends itself. Whenever fewer
 // steps are active than there are workers, the rest of the workers are starved: no scheduler could
 // have given them anything. Any other time between steps is the cost of handing them over.
+import bitset { BitSet }
 import ./outcomes { Outcomes }
 import ./steps { Micros, Steps }
 import ./trace { Trace }
 
 // A time in which at least one worker was starved throughout, and which can't be made longer.
+// `starved` is the time that workers were starved in it, added up over the workers.
+pub data Lull { from: Micros, to: Micros, starved: Micros }
+
+// A lull, and what ended it.
 pub data Stretch {
   from: Micros,
   to: Micros,
-  // The time that workers were starved in it, added up over the workers.
   starved: Micros,
   // The step whose end ended the stretch, and how many steps that made ready.
   ended_by: u32,
@@ -27,73 +31,129 @@ pub data Usage {
   overrun: Micros,
   starved: Micros,
   handover: Micros,
-  stretches: List<Stretch>,
+  lulls: List<Lull>,
 }
 
-data Ending { time: Micros, step: u32, released: u32 }
-
-// Returns the end of each step that ran, in order of time, and how many were ready from the start.
-fn endings(outcomes: Outcomes) -> (List<Ending>, Int) {
-  var released = List.filled(outcomes.spans.size(), u32(0)), ready_at_start = 0
-  for ran in 0..released.size {
-    if outcomes.spans.at(ran) is none { continue }
-    match outcomes.waited_for(ran) {
-      some(step) => released[step] += 1
-      none => ready_at_start += 1
-    }
-  }
-
-  var sorted = List<Ending>()
-  for step, count in released {
-    span = outcomes.spans.at(step) else continue
-    sorted.push(Ending { time: span.end, step: span.step, released: count })
-  }
-
-  sorted.sort_by_int(ending => ending.time)
-  (sorted, ready_at_start)
+// Follows the number of active steps through a run, and collects the lulls.
+type Sweep {
+  workers: Int,
+  active: Int = 0,
+  lull: Lull = Lull { from: 0, to: 0, starved: 0 },
+  lulls: List<Lull> = [],
 }
 
-fn find_stretches(outcomes: Outcomes, workers: Int) -> List<Stretch> {
-  (sorted, ready_at_start) = endings(outcomes)
-  var stretches = List<Stretch>(), active = ready_at_start, now = 0, from = 0, starved = 0
-  for together in sorted.chunks_by(ending => ending.time) {
-    starved += max(workers - active, 0) * (together[0].time - now)
-    now = together[0].time
-    active += together.sum(ending => Int(ending.released) - 1)
-
-    is_stretch_over = active >= workers or active == 0
-    if not is_stretch_over and starved > 0 { continue }
-    if starved > 0 {
-      last = together.max_by(ending => ending.released) else panic("a chunk isn't empty")
-      stretches.push(Stretch {
-        from,
-        to: now,
-        starved,
-        ended_by: last.step,
-        released: last.released,
-      })
-    }
-
-    from = now
-    starved = 0
+// `change` is all that happens at `now`, which mustn't be before the last call's.
+inline fn Sweep.advance(edit self, now: Micros, change: Int) {
+  @lull.starved += max(@workers - @active, 0) * (now - @lull.to)
+  @lull.to = now
+  @active += change
+  if @lull.starved > 0 {
+    if 0 < @active < @workers { return }
+    @lulls.push(@lull)
   }
 
-  stretches
+  @lull = Lull { from: now, to: now, starved: 0 }
+}
+
+// How many steps' times are fetched at once.
+const steps_per_round = 1024
+
+// Passes `visit` when steps became ready and when they ended, a round at a time. The loops that
+// read and write at random are kept apart, so that each one's trips to memory overlap.
+inline fn each_activity(outcomes: Outcomes, visit: fn([(Micros, Micros)])) {
+  var times = List<(Micros, Micros)>()
+  for first in 0..outcomes.spans.size() by steps_per_round {
+    times.clear()
+    for step in first..min(first + steps_per_round, outcomes.spans.size()) {
+      span = outcomes.spans.at(step) else continue
+      ready = if outcomes.waited_for(step) is some(other) { outcomes.span(other).end } else { 0 }
+      times.push((ready, span.end))
+    }
+
+    visit(times)
+  }
+}
+
+// This takes a counter for each microsecond, so it suits a run of tiny steps.
+fn Sweep.by_counting(edit self, outcomes: Outcomes, elapsed: Micros) {
+  var changes = List.filled(elapsed + 1, i32(0))
+  each_activity(outcomes, times => {
+    for (ready, end) in times {
+      changes[ready] += 1
+      changes[end] -= 1
+    }
+  })
+
+  for now, change in changes { @advance(now, change) }
+}
+
+fn Sweep.by_sorting(edit self, outcomes: Outcomes) {
+  // Each event is twice its time, plus 1 if a step became ready then.
+  var events = List<Int>(), change = 0
+  each_activity(outcomes, times => {
+    for (ready, end) in times { events.extend([2 * ready + 1, 2 * end]) }
+  })
+
+  events.sort_by_int(event => event)
+  for at, event in events {
+    change += 2 * (event % 2) - 1
+    is_last_then = at + 1 == events.size or events[at + 1] / 2 != event / 2
+    if is_last_then { @advance(event / 2, replace(edit change, 0)) }
+  }
 }
 
 pub fn measure(steps: Steps, outcomes: Outcomes, trace: Trace) -> Usage {
   var elapsed = 0, working = 0, in_steps = 0
-  for step in 0..steps.count() {
-    span = outcomes.spans.at(step) else continue
-    elapsed = max(elapsed, span.end)
-    working += steps.costs.at(span.step)
-    in_steps += span.end - span.start
+  steps.costs.each((step, cost) => {
+    if outcomes.spans.at(step) is some(span) {
+      elapsed = max(elapsed, span.end)
+      working += cost
+      in_steps += span.end - span.start
+    }
+  })
+
+  var sweep = Sweep { workers: trace.workers }
+  if elapsed <= 4 * steps.count() {
+    sweep.by_counting(outcomes, elapsed)
+  } else {
+    sweep.by_sorting(outcomes)
   }
 
-  stretches = find_stretches(outcomes, trace.workers)
-  starved = stretches.sum(stretch => stretch.starved)
+  starved = sweep.lulls.sum(lull => lull.starved)
   handover = elapsed * trace.workers - in_steps - starved
-  Usage { elapsed, working, overrun: in_steps - working, starved, handover, stretches }
+  Usage { elapsed, working, overrun: in_steps - working, starved, handover, lulls: sweep.lulls }
+}
+
+// Finds what ended each of these lulls: of the steps that ended just then, the first that released
+// the most others.
+pub fn explain(outcomes: Outcomes, lulls: [Lull]) -> List<Stretch> {
+  if lulls.is_empty() { return [] }
+
+  // Nearly every step is ruled out by the low bits of its end.
+  var may_end_lull = [false; 4096], is_candidate = BitSet.new(), released = Map<Int, Int>()
+  for lull in lulls { may_end_lull[lull.to & 4095] = true }
+  for step in 0..outcomes.spans.size() {
+    end = outcomes.spans.at(step)?.end else continue
+    if may_end_lull[end & 4095] and lulls.any(lull => lull.to == end) {
+      is_candidate.add(step)
+      released[step] = 0
+    }
+  }
+
+  for step in 0..outcomes.spans.size() {
+    other = outcomes.waited_for(step) else continue
+    if is_candidate.has(other) and outcomes.spans.at(step) is not none { released.increment(other) }
+  }
+
+  lulls.map(lull => {
+    var ended_by = 0, most = -1
+    for step, count in released {
+      if count > most and outcomes.span(step).end == lull.to { (ended_by, most) = (step, count) }
+    }
+
+    Lull { from, to, starved } = lull
+    Stretch { from, to, starved, ended_by: u32(ended_by), released: u32(most) }
+  })
 }
 
 // Returns the chain of steps that held up the end of the stretch, each released by the one before

@@ -1,11 +1,18 @@
+import sim
 import ./helpers { FewWorkers, SmallLimit, plan_of, span_of, spans_of, steps_of, trace_of }
 import ./model { Build, Sketches }
+import ./plain_idle
 import ./simulation
 import ./trace { Span }
 
 fn usage_of(file: Str, traced: Trace) -> Usage {
   parsed = steps_of(file)
   measure(parsed, Outcomes.check(parsed, traced), traced)
+}
+
+fn stretches_of(file: Str, traced: Trace) -> List<Stretch> {
+  parsed = steps_of(file)
+  explain(Outcomes.check(parsed, traced), usage_of(file, traced).lulls)
 }
 
 fn causes_of(file: Str, traced: Trace, stretch: Stretch) -> List<(u32, Micros)> {
@@ -23,7 +30,7 @@ test "a stretch is blamed on the chain that held it up, and not on a bystander" 
     link 7us after a b
     """
   traced = simulation.run(plan_of(file), 2, 0)
-  stretches = usage_of(file, traced).stretches
+  stretches = stretches_of(file, traced)
   expect stretches == [
     Stretch { from: 3, to: 6, starved: 3, ended_by: 1, released: 2 },
     Stretch { from: 11, to: 18, starved: 7, ended_by: 5, released: 0 },
@@ -63,14 +70,13 @@ test "the idle time matches a count at each microsecond" (
     (running, waiting) = running_and_waiting(build, traced, now)
     starved.push(max(workers - running - waiting, 0))
     handover += min(workers - running, waiting)
-    expect usage.stretches.count(stretch => stretch.from <= now < stretch.to)
-      == min(starved[now], 1)
+    expect usage.lulls.count(stretch => stretch.from <= now < stretch.to) == min(starved[now], 1)
   }
 
   expect (usage.starved, usage.handover, usage.overrun) == (starved.sum(), handover, 0)
-  for at, stretch in usage.stretches {
+  for at, stretch in usage.lulls {
     expect stretch.starved == starved[stretch.from..stretch.to].sum()
-    expect at == 0 or usage.stretches[at - 1].to < stretch.from
+    expect at == 0 or usage.lulls[at - 1].to < stretch.from
   }
 }
 
@@ -82,9 +88,23 @@ test "without fusing, a stretch's causes are a chain that fills it" (
   traced = simulation.run(plan_of(build.file()), workers, 0)
   usage = usage_of(build.file(), traced)
   expect usage.handover == 0
-  for stretch in usage.stretches {
+  for stretch in stretches_of(build.file(), traced) {
     causes = causes_of(build.file(), traced, stretch)
     expect causes.sum(((_, time)) => time) == stretch.to - stretch.from
     for at in 1..causes.size { expect build.steps[causes[at].0].needs.has(causes[at - 1].0) }
+  }
+}
+
+// Runs of tiny steps are swept by counting, and the others by sorting.
+test "the stretches, and what each step waited for, are the plain ones" (seed: u32) {
+  build = model.larger_build(seed)
+  traced = simulation.run(plan_of(build.file()), sim.one_of([1, 2, 4, 30]), sim.one_of([0, 50]))
+  spans = List.filled_by(build.steps.size, step => span_of(traced, step))
+  expect stretches_of(build.file(), traced) == plain_idle.stretches(build, spans, traced.workers)
+
+  parsed = steps_of(build.file())
+  checked = Outcomes.check(parsed, traced)
+  for step in 0..spans.size {
+    expect checked.waited_for(step).map(it => Int(it)) == plain_idle.waited_for(build, spans, step)
   }
 }

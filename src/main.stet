@@ -65,7 +65,7 @@ fn run(options: Options, parsed: Steps, measured: Chains) -> u8 {
   if not options.simulate { summary.add(report.crowding_note(workers, cores.count())) }
   var sections: List<Text> = [summary]
   if usage.elapsed > 0 {
-    worst = report.worst_stretches(usage)
+    worst = report.worst_stretches(checked, usage)
     sections.push(report.timeline(traced, usage.elapsed, worst))
     sections.push(report.idle_stretches(parsed, checked, usage, worst, workers))
     sections.push(report.time_spent(usage, traced))

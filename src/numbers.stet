@@ -43,6 +43,19 @@ pub inline fn Numbers.prefetch(self, index: Int) {
 
 pub fn Numbers.list(self) -> List<Int> { List.filled_by(@size(), index => @at(index)) }
 
+// Returns the largest of the numbers at these indexes, or 0 if there are none.
+pub inline fn Numbers.largest_of(self, indexes: [u32]) -> Int {
+  var largest = 0
+  match @items {
+    :bytes(items) => for index in indexes { largest = max(largest, items[index]) }
+    :shorts(items) => for index in indexes { largest = max(largest, items[index]) }
+    :words(items) => for index in indexes { largest = max(largest, items[index]) }
+    :full(items) => for index in indexes { largest = max(largest, items[index]) }
+  }
+
+  largest
+}
+
 // Calls `visit` with each index and its number, in order.
 pub inline fn Numbers.each(self, visit: fn(Int, Int)) {
   match @items {

@@ -30,9 +30,16 @@ fn indented(lines: Str) -> Text { lines.lines().map(line => "  {line}\n").join("
 
 // Returns the `count` items that have the largest keys, in their original order.
 fn largest<T: Copy>(items: [T], count: Size, key: fn(T) -> Int) -> List<T> {
-  var indexes = List.filled_by(items.size, index => index)
-  indexes.sort_by_int(index => -key(items[index]))
-  indexes.first_items(count).sorted().map(index => items[index])
+  // The best so far, as (key, index), with the largest key first. A tie goes to the earlier item.
+  var best = List<(Int, Int)>()
+  for index, item in items {
+    size = key(item)
+    if best.size == count and best.last()?.0 is some(least) and size <= least { continue }
+    best.insert(best.partition_point(((other, _)) => other >= size), (size, index))
+    best.truncate(count)
+  }
+
+  best.map(((_, index)) => index).sorted().map(index => items[index])
 }
 
 // Lists the steps of a chain that took longest, with their times. `length` is the time from the
@@ -83,8 +90,8 @@ pub fn crowding_note(threads: Int, cores: Int) -> Text {
 }
 
 // The stretches that the timeline labels and explains.
-pub fn worst_stretches(usage: Usage) -> List<Stretch> {
-  largest(usage.stretches, stretches_shown, stretch => stretch.starved)
+pub fn worst_stretches(outcomes: Outcomes, usage: Usage) -> List<Stretch> {
+  idle.explain(outcomes, largest(usage.lulls, stretches_shown, lull => lull.starved))
 }
 
 pub fn timeline(trace: Trace, elapsed: Micros, worst: [Stretch]) -> Text {
@@ -128,8 +135,8 @@ pub fn idle_stretches(
     text.add(indented(chain_table(steps, stretch.causes(outcomes), length)))
   }
 
-  if usage.stretches.size > worst.size {
-    others = (usage.stretches.size - worst.size).with_noun("smaller stretch", "smaller stretches")
+  if usage.lulls.size > worst.size {
+    others = (usage.lulls.size - worst.size).with_noun("smaller stretch", "smaller stretches")
     rest = usage.starved - worst.sum(stretch => stretch.starved)
     text.add("And {others}, with {time_text(rest)} of idle time in all\n")
   }

@@ -38,7 +38,7 @@ test "the worst stretches are explained, and the rest are counted" {
   traced = simulation.run(plan_of(file), 2, 0)
   checked = Outcomes.check(parsed, traced)
   usage = idle.measure(parsed, checked, traced)
-  lines = idle_stretches(parsed, checked, usage, worst_stretches(usage), 2)
+  lines = idle_stretches(parsed, checked, usage, worst_stretches(checked, usage), 2)
   expect lines.lines()[1]
     == "A  At 6ms, for 3ms: 1.0 of 2 workers idle, until gate3 released 2 steps. They waited for:"
   expect lines.ends_with("10ms  gate10\nAnd 2 smaller stretches, with 3ms of idle time in all\n")
@@ -47,4 +47,10 @@ test "the worst stretches are explained, and the rest are counted" {
 test "there's a note only if there are more threads than cores" {
   expect crowding_note(4, 4) == ""
   expect crowding_note(8, 4).starts_with("Note: 8 threads shared 4 cores, ")
+}
+
+test "the largest items are those that a sort would pick" (items: List<u8>) {
+  indexes = List.filled_by(items.size, index => index)
+  expect largest(indexes, 3, index => items[index] % 4)
+    == indexes.sorted_by(index => -Int(items[index] % 4)).first_items(3).sorted()
 }

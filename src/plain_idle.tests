@@ -1,0 +1,69 @@
+// The plain ways to find what a step waited for, the idle stretches and the critical path, which
+// the fast ones are compared with. `spans` has each step's span, or none if it was skipped.
+import ./idle { Stretch }
+import ./model { Build }
+import ./trace { Span }
+
+pub fn waited_for(build: Build, spans: [Span?], step: Int) -> Int? {
+  needs = build.steps[step].needs.sorted()
+  if spans[step] is none {
+    return try needs.first_where(need => spans[need]?.succeeded != true)
+  }
+
+  try needs.max_by(need => spans[need]?.end else panic("it ran"))
+}
+
+data Ending { time: Int, step: u32, released: u32 }
+
+pub fn stretches(build: Build, spans: [Span?], workers: Int) -> List<Stretch> {
+  ran = spans.filter_map(span => span)
+  releasers = ran.map(span => waited_for(build, spans, span.step))
+  endings = ran
+    .map(span => Ending {
+      time: span.end,
+      step: span.step,
+      released: u32(releasers.count(it => it == Int(span.step))),
+    })
+    .sorted_by(ending => ending.time)
+  var found = List<Stretch>(), active = releasers.count(it => it is none)
+  var now = 0, from = 0, starved = 0
+  for together in endings.chunks_by(ending => ending.time) {
+    starved += max(workers - active, 0) * (together[0].time - now)
+    now = together[0].time
+    active += together.sum(ending => Int(ending.released) - 1)
+
+    is_stretch_over = active >= workers or active == 0
+    if not is_stretch_over and starved > 0 { continue }
+    if starved > 0 {
+      last = together.max_by(ending => ending.released) else panic("a chunk isn't empty")
+      found.push(Stretch { from, to: now, starved, ended_by: last.step, released: last.released })
+    }
+
+    from = now
+    starved = 0
+  }
+
+  found
+}
+
+pub fn critical_path(build: Build, spans: [Span?]) -> List<(u32, Int)> {
+  var ends = List.filled(spans.size, -1)
+  loop {
+    later = List.filled_by(ends.size, step => {
+      start = max(build.steps[step].needs.map(need => ends[need]).max() else 0, 0)
+      if spans[step] is none { -1 } else { start + build.steps[step].cost }
+    })
+
+    if later == ends { break }
+    ends = later
+  }
+
+  var path = List<(u32, Int)>(), next = ends.find_max_by(end => end)
+  while next is some(step) {
+    path.push((u32(step), build.steps[step].cost))
+    needs = build.steps[step].needs.sorted()
+    next = needs.max_by(need => ends[need])
+  }
+
+  path.reversed()
+}
