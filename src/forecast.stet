@@ -4,7 +4,7 @@ import ./chains { Chains }
 import ./numbers { Numbers }
 import ./outcomes { Outcomes }
 import ./plan { Plan }
-import ./simulation
+import ./simulation { Summary }
 import ./steps { Micros, Steps }
 import ./trace { WorkerCount, max_workers }
 
@@ -22,11 +22,41 @@ fn counts_to_compare(workers: WorkerCount) -> List<WorkerCount> {
 
 pub data Estimate { workers: WorkerCount, elapsed: Micros }
 
-pub fn estimates(plan: Plan, workers: WorkerCount, fuse_limit: Micros) -> List<Estimate> {
-  parallel.map(counts_to_compare(workers), count => Estimate {
-    workers: count,
-    elapsed: simulation.elapsed(plan, count, fuse_limit),
+fn simulated(plan: Plan, counts: [WorkerCount], fuse_limit: Micros) -> List<Estimate> {
+  parallel.map(counts, workers => Estimate {
+    workers,
+    elapsed: simulation.elapsed(plan, workers, fuse_limit),
   })
+}
+
+// Returns some estimates that a simulated run on `workers` is unlikely to imply.
+pub fn head_start(plan: Plan, workers: WorkerCount, fuse_limit: Micros) -> List<Estimate> {
+  simulated(
+    plan,
+    counts_to_compare(workers).filter(count => 1 < count <= 8 and count != workers),
+    fuse_limit,
+  )
+}
+
+// Returns the estimates that follow from a simulated run on `workers`. If there was always a worker
+// for every ready step, the run goes the same way on any number for which that's so.
+pub fn implied_by(run: Summary, workers: WorkerCount) -> List<Estimate> {
+  counts_to_compare(workers)
+    .filter(count => count == workers or run.widest <= min(count, workers))
+    .map(count => Estimate { workers: count, elapsed: run.elapsed })
+}
+
+// Returns the estimates for two workers and more, and only simulates those that aren't `known`.
+pub fn estimates(
+  plan: Plan,
+  workers: WorkerCount,
+  fuse_limit: Micros,
+  known: [Estimate],
+) -> List<Estimate> {
+  counts = counts_to_compare(workers).filter(count => count > 1)
+  unknown = counts.filter(count => not known.any(it => it.workers == count))
+  all = simulated(plan, unknown, fuse_limit) + known
+  counts.map(count => all.first_where(it => it.workers == count) else panic("it was simulated"))
 }
 
 // Returns the costliest chain among the steps that ran, with each step's cost. No number of workers
@@ -37,7 +67,7 @@ pub fn critical_path(steps: Steps, chains: Chains, outcomes: Outcomes) -> List<(
   ends.make_room_for(chains.longest + 1)
   for position in 0..steps.count() {
     step = chains.step_at(position)
-    if outcomes.spans.at(step) is none { continue }
+    if outcomes.at(step) is none { continue }
     end = max(ends.largest_of(steps.prerequisites.of(step)), 1) + steps.costs.at(step)
     ends.set(step, end)
     latest = max(latest, end)

@@ -1,11 +1,12 @@
-import ./helpers { FewWorkers, plan_of, steps_of }
+import sim
+import ./helpers { FewWorkers, plan_of, simulated_run, estimates_of, steps_of }
 import ./model { Sketches }
 import ./plain_idle
 import ./plain_run
 
 fn path_of(file: Str) -> List<(u32, Micros)> {
   parsed = steps_of(file)
-  traced = simulation.run(plan_of(file), 1, 0)
+  traced = simulated_run(plan_of(file), 1, 0)
   checked = Outcomes.check(parsed, traced)
   critical_path(parsed, chains.measure(parsed), checked)
 }
@@ -42,7 +43,7 @@ test "an estimate is within the known limits" (sketches: Sketches, workers: FewW
     if not build.is_skipped(number) { work += step.cost }
   }
 
-  for estimate in estimates(plan_of(build.file()), workers, 0) {
+  for estimate in estimates_of(build.file(), workers, 0) {
     expect estimate.elapsed >= max(chain, work.ceil_div(estimate.workers))
     expect estimate.elapsed <= chain + (work - chain) / estimate.workers
   }
@@ -52,4 +53,15 @@ test "of several longest chains, the plain search's is shown" (seed: u32) {
   build = model.larger_build(seed)
   (spans, _) = plain_run.simulated(build, 1, 0)
   expect path_of(build.file()) == plain_idle.critical_path(build, spans)
+}
+
+test "an estimate that's inferred is what a simulation would give" (seed: u32) {
+  build = model.larger_build(seed)
+  workers: WorkerCount = sim.one_of([1, 3, 8, 20, 64])
+  fuse_limit = sim.one_of([0, 50])
+  plan = plan_of(build.file())
+  expect estimates_of(build.file(), workers, fuse_limit)
+    == counts_to_compare(workers).map(count => {
+      Estimate { workers: count, elapsed: simulation.elapsed(plan, count, fuse_limit) }
+    })
 }

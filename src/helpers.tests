@@ -1,10 +1,13 @@
 // What the tests share.
+import ./analysis
 import ./chains
+import ./forecast { Estimate }
 import ./input
 import ./model { Build }
 import ./name_index { Hasher }
 import ./pieces
 import ./plan { Plan }
+import ./simulation
 import ./steps { Loader, Steps }
 import ./trace { Ledger, Span, Trace, WorkerCount }
 
@@ -28,6 +31,16 @@ pub fn steps_of(file: [u8], piece_bytes: Size = 4096, key: u64 = some_key) -> St
 pub fn plan_of(file: Str) -> Plan {
   parsed = steps_of(file)
   Plan.new(parsed, chains.measure(parsed))
+}
+
+pub fn simulated_run(plan: Plan, workers: WorkerCount, fuse_limit: Int) -> Trace {
+  simulation.run(plan, workers, fuse_limit).0
+}
+
+pub fn estimates_of(file: Str, workers: WorkerCount, fuse_limit: Int) -> List<Estimate> {
+  (parsed, plan) = (steps_of(file), plan_of(file))
+  ran = analysis.simulate(plan, workers, fuse_limit)
+  analysis.analyze(parsed, chains.measure(parsed), plan, workers, fuse_limit, ran).1
 }
 
 pub fn span_of(trace: Trace, step: Int) -> Span? { trace.spans.at(step) }

@@ -62,10 +62,10 @@ const steps_per_round = 1024
 // read and write at random are kept apart, so that each one's trips to memory overlap.
 inline fn each_activity(outcomes: Outcomes, visit: fn([(Micros, Micros)])) {
   var times = List<(Micros, Micros)>()
-  for first in 0..outcomes.spans.size() by steps_per_round {
+  for first in 0..outcomes.size() by steps_per_round {
     times.clear()
-    for step in first..min(first + steps_per_round, outcomes.spans.size()) {
-      span = outcomes.spans.at(step) else continue
+    for step in first..min(first + steps_per_round, outcomes.size()) {
+      span = outcomes.at(step) else continue
       ready = if outcomes.waited_for(step) is some(other) { outcomes.span(other).end } else { 0 }
       times.push((ready, span.end))
     }
@@ -102,17 +102,17 @@ fn Sweep.by_sorting(edit self, outcomes: Outcomes) {
   }
 }
 
-pub fn measure(steps: Steps, outcomes: Outcomes, trace: Trace) -> Usage {
+pub fn measure(steps: Steps, outcomes: Outcomes) -> Usage {
   var elapsed = 0, working = 0, in_steps = 0
   steps.costs.each((step, cost) => {
-    if outcomes.spans.at(step) is some(span) {
+    if outcomes.at(step) is some(span) {
       elapsed = max(elapsed, span.end)
       working += cost
       in_steps += span.end - span.start
     }
   })
 
-  var sweep = Sweep { workers: trace.workers }
+  var sweep = Sweep { workers: outcomes.trace.workers }
   if elapsed <= 4 * steps.count() {
     sweep.by_counting(outcomes, elapsed)
   } else {
@@ -120,7 +120,7 @@ pub fn measure(steps: Steps, outcomes: Outcomes, trace: Trace) -> Usage {
   }
 
   starved = sweep.lulls.sum(lull => lull.starved)
-  handover = elapsed * trace.workers - in_steps - starved
+  handover = elapsed * outcomes.trace.workers - in_steps - starved
   Usage { elapsed, working, overrun: in_steps - working, starved, handover, lulls: sweep.lulls }
 }
 
@@ -132,17 +132,17 @@ pub fn explain(outcomes: Outcomes, lulls: [Lull]) -> List<Stretch> {
   // Nearly every step is ruled out by the low bits of its end.
   var may_end_lull = [false; 4096], is_candidate = BitSet.new(), released = Map<Int, Int>()
   for lull in lulls { may_end_lull[lull.to & 4095] = true }
-  for step in 0..outcomes.spans.size() {
-    end = outcomes.spans.at(step)?.end else continue
+  for step in 0..outcomes.size() {
+    end = outcomes.at(step)?.end else continue
     if may_end_lull[end & 4095] and lulls.any(lull => lull.to == end) {
       is_candidate.add(step)
       released[step] = 0
     }
   }
 
-  for step in 0..outcomes.spans.size() {
+  for step in 0..outcomes.size() {
     other = outcomes.waited_for(step) else continue
-    if is_candidate.has(other) and outcomes.spans.at(step) is not none { released.increment(other) }
+    if is_candidate.has(other) and outcomes.at(step) is not none { released.increment(other) }
   }
 
   lulls.map(lull => {

@@ -1,13 +1,14 @@
 import sim
-import ./helpers { FewWorkers, SmallLimit, plan_of, span_of, spans_of, steps_of, trace_of }
+import ./helpers {
+  FewWorkers, SmallLimit, plan_of, simulated_run, span_of, spans_of, steps_of, trace_of,
+}
 import ./model { Build, Sketches }
 import ./plain_idle
-import ./simulation
 import ./trace { Span }
 
 fn usage_of(file: Str, traced: Trace) -> Usage {
   parsed = steps_of(file)
-  measure(parsed, Outcomes.check(parsed, traced), traced)
+  measure(parsed, Outcomes.check(parsed, traced))
 }
 
 fn stretches_of(file: Str, traced: Trace) -> List<Stretch> {
@@ -29,7 +30,7 @@ test "a stretch is blamed on the chain that held it up, and not on a bystander" 
     b 5us after configure
     link 7us after a b
     """
-  traced = simulation.run(plan_of(file), 2, 0)
+  traced = simulated_run(plan_of(file), 2, 0)
   stretches = stretches_of(file, traced)
   expect stretches == [
     Stretch { from: 3, to: 6, starved: 3, ended_by: 1, released: 2 },
@@ -63,7 +64,7 @@ test "the idle time matches a count at each microsecond" (
   fuse_limit: SmallLimit,
 ) {
   build = model.acyclic_build(sketches)
-  traced = simulation.run(plan_of(build.file()), workers, fuse_limit)
+  traced = simulated_run(plan_of(build.file()), workers, fuse_limit)
   usage = usage_of(build.file(), traced)
   var starved = List<Int>(), handover = 0
   for now in 0..usage.elapsed {
@@ -85,7 +86,7 @@ test "without fusing, a stretch's causes are a chain that fills it" (
   workers: FewWorkers,
 ) {
   build = model.acyclic_build(sketches)
-  traced = simulation.run(plan_of(build.file()), workers, 0)
+  traced = simulated_run(plan_of(build.file()), workers, 0)
   usage = usage_of(build.file(), traced)
   expect usage.handover == 0
   for stretch in stretches_of(build.file(), traced) {
@@ -98,7 +99,7 @@ test "without fusing, a stretch's causes are a chain that fills it" (
 // Runs of tiny steps are swept by counting, and the others by sorting.
 test "the stretches, and what each step waited for, are the plain ones" (seed: u32) {
   build = model.larger_build(seed)
-  traced = simulation.run(plan_of(build.file()), sim.one_of([1, 2, 4, 30]), sim.one_of([0, 50]))
+  traced = simulated_run(plan_of(build.file()), sim.one_of([1, 2, 4, 30]), sim.one_of([0, 50]))
   spans = List.filled_by(build.steps.size, step => span_of(traced, step))
   expect stretches_of(build.file(), traced) == plain_idle.stretches(build, spans, traced.workers)
 

@@ -13,7 +13,7 @@ pub fn write<E>(steps: Steps, chains: Chains, outcomes: Outcomes, add: fn([u8]) 
     name = steps.names.at(step)
     line.clear()
     chain = chains.remaining.at(step)
-    if outcomes.spans.at(step) is some(span) {
+    if outcomes.at(step) is some(span) {
       outcome = if span.succeeded { "succeeded" } else { "failed" }
       line.add("{name}\t{outcome}\t{chain}\t{Int(span.worker) + 1}\t{span.start}\t{span.end}\t")
     } else {

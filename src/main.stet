@@ -6,15 +6,13 @@ import cores
 import error
 import io
 import system
+import ./analysis { Findings, Run }
 import ./chains { Chains }
-import ./forecast
-import ./idle
+import ./forecast { Estimate }
 import ./input
 import ./listing
-import ./outcomes { Outcomes }
 import ./plan { Plan }
 import ./report
-import ./simulation
 import ./steps { Loader, Steps }
 import ./threads
 import ./trace { WorkerCount }
@@ -43,46 +41,53 @@ fn report_error(exit_code: u8, message: Str) -> u8 {
   io.report(exit_code, "critpath: {system.unquoted_line(message)}")
 }
 
+fn run_steps(
+  options: Options,
+  workers: WorkerCount,
+  parsed: Steps,
+  measured: Chains,
+) -> (Findings, List<Estimate>) {
+  planned = Plan.new(parsed, measured)
+  fuse_limit = options.fuse.micros()
+  ran: Run = if options.simulate {
+    analysis.simulate(planned, workers, fuse_limit)
+  } else {
+    :on_threads(threads.run(planned, workers, fuse_limit))
+  }
+
+  analysis.analyze(parsed, measured, planned, workers, fuse_limit, ran)
+}
+
 // Runs the steps, prints the report, and returns the exit code.
 fn run(options: Options, parsed: Steps, measured: Chains) -> u8 {
   workers = options.workers else min(cores.count(), trace.max_workers)
-  planned = Plan.new(parsed, measured)
-  (traced, who) = if options.simulate {
-    (
-      simulation.run(planned, workers, options.fuse.micros()),
-      workers.with_noun("simulated worker", "simulated workers"),
-    )
+  (findings, estimates) = run_steps(options, workers, parsed, measured)
+  Findings { outcomes, tally, usage, worst, rows, critical_path } = findings
+  who = if options.simulate {
+    workers.with_noun("simulated worker", "simulated workers")
   } else {
-    (
-      threads.run(planned, workers, options.fuse.micros()).into_trace(),
-      workers.with_noun("thread", "threads"),
-    )
+    workers.with_noun("thread", "threads")
   }
 
-  checked = Outcomes.check(parsed, traced)
-  usage = idle.measure(parsed, checked, traced)
-  var summary = report.summary(parsed, checked, usage.elapsed, who)
+  var summary = report.summary(parsed, outcomes, tally, usage.elapsed, who)
   if not options.simulate { summary.add(report.crowding_note(workers, cores.count())) }
   var sections: List<Text> = [summary]
   if usage.elapsed > 0 {
-    worst = report.worst_stretches(checked, usage)
-    sections.push(report.timeline(traced, usage.elapsed, worst))
-    sections.push(report.idle_stretches(parsed, checked, usage, worst, workers))
-    sections.push(report.time_spent(usage, traced))
+    sections.push(report.timeline(rows, usage.elapsed, worst))
+    sections.push(report.idle_stretches(parsed, outcomes, usage, worst, workers))
+    sections.push(report.time_spent(usage, outcomes.trace))
   }
 
   if usage.working > 0 {
-    path = forecast.critical_path(parsed, measured, checked)
-    estimates = forecast.estimates(planned, workers, options.fuse.micros())
-    sections.push(report.scaling(parsed, path, estimates, usage.working))
+    sections.push(report.scaling(parsed, critical_path, estimates, usage.working))
   }
 
   io.with_stdout(add => add(sections.join("\n")))
   if options.out is some(out) {
-    io.save_or_print(out.path(), add => listing.write(parsed, measured, checked, add))
+    io.save_or_print(out.path(), add => listing.write(parsed, measured, outcomes, add))
   }
 
-  if checked.tally().failed == 0 { 0 } else { exit_step_failed }
+  if tally.failed == 0 { 0 } else { exit_step_failed }
 }
 
 fn refuse_to_overwrite(source: io.Stat?, out: cli.File?) {

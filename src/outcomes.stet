@@ -10,11 +10,7 @@ const no_step = u32.max_value()
 // How many edges ahead the check asks for a prerequisite's span.
 const lookahead = 48
 
-pub type Outcomes {
-  // Each step's span, by its number in the file, or none if it was skipped.
-  pub readonly spans: read Ledger,
-  waited_for: List<u32>,
-}
+pub type Outcomes { pub readonly trace: Trace, waited_for: List<u32> }
 
 spec fn waited_for_prerequisites(steps: Steps, spans: Ledger, step: Int) -> Bool {
   if spans.at(step) is some(span) {
@@ -56,19 +52,24 @@ inline fn check_step(steps: Steps, spans: Ledger, step: Int) -> u32 {
   last
 }
 
-pub fn Outcomes.check(steps: Steps, trace: Trace) -> Outcomes {
+pub fn Outcomes.check(steps: Steps, take trace: Trace) -> Outcomes {
   require trace.spans.size() == steps.count()
-  tested claim every step in 0..steps.count() { result.spans.at(step) == trace.spans.at(step) }
+  tested claim every step in 0..steps.count() { result.at(step) == (old trace).spans.at(step) }
   tested claim every step in 0..steps.count() {
-    waited_for_prerequisites(steps, result.spans, step)
-      and had_reason_if_skipped(steps, result.spans, step)
+    waited_for_prerequisites(steps, result.trace.spans, step)
+      and had_reason_if_skipped(steps, result.trace.spans, step)
   }
 
   waited_for = parallel.filled_by(steps.count(), step => check_step(steps, trace.spans, step))
-  Outcomes { spans: trace.spans, waited_for }
+  Outcomes { trace, waited_for }
 }
 
-pub inline fn Outcomes.span(self, step: Int) -> Span { @spans.at(step) else panic("the step ran") }
+pub inline fn Outcomes.size(self) -> Size { @trace.spans.size() }
+
+// Returns the step's span, by its number in the file, or none if it was skipped.
+pub inline fn Outcomes.at(self, step: Int) -> Span? { @trace.spans.at(step) }
+
+pub inline fn Outcomes.span(self, step: Int) -> Span { @at(step) else panic("the step ran") }
 
 // For a step that ran, this is the prerequisite that ended last, and so released it. For one that
 // was skipped, it's the first that didn't succeed.
@@ -80,9 +81,9 @@ pub data Tally { succeeded: Int, failed: Int, skipped: Int }
 
 pub fn Outcomes.tally(self) -> Tally {
   var succeeded = 0, skipped = 0
-  for step in 0..@spans.size() {
-    if @spans.at(step) is some(span) { succeeded += Int(span.succeeded) } else { skipped += 1 }
+  for step in 0..@size() {
+    if @at(step) is some(span) { succeeded += Int(span.succeeded) } else { skipped += 1 }
   }
 
-  Tally { succeeded, failed: @spans.size() - succeeded - skipped, skipped }
+  Tally { succeeded, failed: @size() - succeeded - skipped, skipped }
 }

@@ -4,7 +4,7 @@ import unicode
 import ./chart
 import ./forecast { Estimate }
 import ./idle { Stretch, Usage }
-import ./outcomes { Outcomes }
+import ./outcomes { Outcomes, Tally }
 import ./steps { Micros, Steps }
 import ./trace { Trace }
 
@@ -60,8 +60,13 @@ fn chain_table(steps: Steps, chain: [(u32, Micros)], length: Micros) -> Text {
   indented(unicode.format_table(rows, [:right]))
 }
 
-pub fn summary(steps: Steps, outcomes: Outcomes, elapsed: Micros, workers: Str) -> Text {
-  tally = outcomes.tally()
+pub fn summary(
+  steps: Steps,
+  outcomes: Outcomes,
+  tally: Tally,
+  elapsed: Micros,
+  workers: Str,
+) -> Text {
   var text = "{steps.count().with_noun("step", "steps")} on {workers} took {time_text(elapsed)}: "
   text.add("{tally.succeeded.with_commas()} succeeded, {tally.failed.with_commas()} failed, ")
   text.add("{tally.skipped.with_commas()} skipped\n")
@@ -69,7 +74,7 @@ pub fn summary(steps: Steps, outcomes: Outcomes, elapsed: Micros, workers: Str) 
 
   var failed = List<Text>()
   for step in 0..steps.count() {
-    if outcomes.spans.at(step)?.succeeded == false { failed.push(steps.names.at(step)) }
+    if outcomes.at(step)?.succeeded == false { failed.push(steps.names.at(step)) }
     if failed.size == steps_shown { break }
   }
 
@@ -94,11 +99,9 @@ pub fn worst_stretches(outcomes: Outcomes, usage: Usage) -> List<Stretch> {
   idle.explain(outcomes, largest(usage.lulls, stretches_shown, lull => lull.starved))
 }
 
-pub fn timeline(trace: Trace, elapsed: Micros, worst: [Stretch]) -> Text {
+pub fn timeline(rows: [Text], elapsed: Micros, worst: [Stretch]) -> Text {
   var text = "{"Timeline".pad_end(margin)}0s{time_text(elapsed).pad_start(chart.columns - 2)}\n"
-  for index, row in chart.worker_rows(trace, elapsed) {
-    text.add("{"worker {index + 1}".pad_end(margin)}{row}\n")
-  }
+  for index, row in rows { text.add("{"worker {index + 1}".pad_end(margin)}{row}\n") }
 
   if not worst.is_empty() {
     text.add("{"stretch".pad_end(margin)}{chart.stretch_row(worst, elapsed)}\n")

@@ -1,5 +1,4 @@
-import ./helpers { plan_of, steps_of }
-import ./simulation
+import ./helpers { plan_of, simulated_run, steps_of }
 
 test "a time is rounded to what a reader can take in" {
   expect [0, 999, 1004, 1005, 12_345, 999_500, 1_234_567].map(time_text)
@@ -17,9 +16,9 @@ test "a long chain shows its costliest steps in order, and adds up the rest" {
 test "many failures are counted" {
   file = List.filled_by(7, step => "s{step} 1us fails\n").join("") + "last 1us after s6"
   parsed = steps_of(file)
-  traced = simulation.run(plan_of(file), 1, 0)
+  traced = simulated_run(plan_of(file), 1, 0)
   checked = Outcomes.check(parsed, traced)
-  expect summary(parsed, checked, 7, "1 thread") == """
+  expect summary(parsed, checked, checked.tally(), 7, "1 thread") == """
     8 steps on 1 thread took 7us: 0 succeeded, 7 failed, 1 skipped
     Failed: s0, s1, s2, s3, s4 and 2 more
 
@@ -35,9 +34,9 @@ test "the worst stretches are explained, and the rest are counted" {
   }
 
   parsed = steps_of(file)
-  traced = simulation.run(plan_of(file), 2, 0)
+  traced = simulated_run(plan_of(file), 2, 0)
   checked = Outcomes.check(parsed, traced)
-  usage = idle.measure(parsed, checked, traced)
+  usage = idle.measure(parsed, checked)
   lines = idle_stretches(parsed, checked, usage, worst_stretches(checked, usage), 2)
   expect lines.lines()[1]
     == "A  At 6ms, for 3ms: 1.0 of 2 workers idle, until gate3 released 2 steps. They waited for:"

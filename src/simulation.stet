@@ -117,7 +117,7 @@ inline fn play(
   }
 }
 
-pub simd fn run(plan: Plan, workers: WorkerCount, fuse_limit: Micros) -> Trace {
+pub simd fn run(plan: Plan, workers: WorkerCount, fuse_limit: Micros) -> (Trace, Summary) {
   var spans = Ledger.new(plan.steps.size)
   summary = play(plan, workers, fuse_limit, (batch, worker, first_start) => {
     var now = first_start
@@ -129,7 +129,7 @@ pub simd fn run(plan: Plan, workers: WorkerCount, fuse_limit: Micros) -> Trace {
     }
   })
 
-  Trace { workers, spans, handovers: summary.handovers }
+  (Trace { workers, spans, handovers: summary.handovers }, summary)
 }
 
 // Returns how long `run` would take, without the memory for its spans.

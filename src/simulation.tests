@@ -1,5 +1,5 @@
 import sim
-import ./helpers { FewWorkers, SmallLimit, expect_sound, plan_of, span_of }
+import ./helpers { FewWorkers, SmallLimit, expect_sound, plan_of, simulated_run, span_of }
 import ./model { Sketches }
 import ./plain_run
 
@@ -9,19 +9,21 @@ fn start_times(trace: Trace, count: Size) -> List<Int?> {
 
 test "a short step goes first if a long chain is behind it" {
   plan = plan_of("big 5us\nbigger 6us\nsmall 1us\nhuge 10us after small")
-  expect start_times(run(plan, 2, 0), 4) == [6, 0, 0, 1]
+  expect start_times(simulated_run(plan, 2, 0), 4) == [6, 0, 0, 1]
 }
 
 test "a failure skips what depends on it, however indirectly, and nothing else" {
   plan = plan_of("a 1us fails\nb 1us after a\nc 1us after b d\nd 1us\ne 1us after d")
-  expect start_times(run(plan, 1, 0), 5) == [0, none, none, 1, 2]
+  expect start_times(simulated_run(plan, 1, 0), 5) == [0, none, none, 1, 2]
 }
 
-test "a graph with no steps is over at once" { expect run(plan_of(""), 256, 0).handovers == 0 }
+test "a graph with no steps is over at once" {
+  expect simulated_run(plan_of(""), 256, 0).handovers == 0
+}
 
 test "each step starts when the model says" (sketches: Sketches, workers: FewWorkers) {
   build = model.acyclic_build(sketches)
-  simulated = run(plan_of(build.file()), workers, 0)
+  simulated = simulated_run(plan_of(build.file()), workers, 0)
   expect_sound(build, simulated)
   expect start_times(simulated, sketches.size) == build.start_times(workers)
 }
@@ -32,12 +34,12 @@ test "fusing never changes which steps run, or starts one early" (
   fuse_limit: SmallLimit,
 ) {
   build = model.acyclic_build(sketches)
-  expect_sound(build, run(plan_of(build.file()), workers, fuse_limit))
+  expect_sound(build, simulated_run(plan_of(build.file()), workers, fuse_limit))
 }
 
 test "a failure in a fused chain skips the rest of that chain, and not of the batch" {
   plan = plan_of("a 1us\nb 1us fails after a\nc 1us after b\nd 1us after c\ne 1us\nf 1us after e")
-  fused = run(plan, 1, 50)
+  fused = simulated_run(plan, 1, 50)
   expect fused.handovers == 1
   expect start_times(fused, 6) == [0, 1, none, none, 2, 3]
 }
@@ -48,7 +50,7 @@ test "with fusing too, every step runs when and where the plain simulation says"
   fuse_limit = sim.one_of([0, 1, 2, 7, 50, 500])
   plan = plan_of(build.file())
   (spans, handovers) = plain_run.simulated(build, workers, fuse_limit)
-  simulated = run(plan, workers, fuse_limit)
+  simulated = simulated_run(plan, workers, fuse_limit)
   expect List.filled_by(spans.size, step => span_of(simulated, step)) == spans
   expect simulated.handovers == handovers
   expect elapsed(plan, workers, fuse_limit) == spans.filter_map(span => span?.end).max()

@@ -1,0 +1,80 @@
+// Runs the steps and works out all that the report needs, keeping the cores busy throughout.
+//
+// The estimates for other numbers of workers are simulations of their own, which don't depend on
+// the run. So they share the cores with the analysis, and with a simulated run, but never with
+// threads, whose times they would spoil.
+import parallel
+import ./chains { Chains }
+import ./chart
+import ./forecast { Estimate }
+import ./idle { Stretch, Usage }
+import ./outcomes { Outcomes, Tally }
+import ./plan { Plan }
+import ./report
+import ./simulation
+import ./steps { Micros, Steps }
+import ./threads { Diaries }
+import ./trace { Trace, WorkerCount }
+
+pub type Run = simulated(Trace, known: List<Estimate>) | on_threads(Diaries)
+
+pub fn simulate(plan: Plan, workers: WorkerCount, fuse_limit: Micros) -> Run {
+  ((traced, summary), early) = parallel.both_complete(
+    () => simulation.run(plan, workers, fuse_limit),
+    () => forecast.head_start(plan, workers, fuse_limit),
+  )
+
+  :simulated(traced, early + forecast.implied_by(summary, workers))
+}
+
+// `rows` are the timeline's, and `worst` the stretches that it labels.
+pub data Findings {
+  outcomes: Outcomes,
+  tally: Tally,
+  usage: Usage,
+  worst: List<Stretch>,
+  rows: List<Text>,
+  critical_path: List<(u32, Micros)>,
+}
+
+fn examine(steps: Steps, chains: Chains, take traced: Trace) -> Findings {
+  outcomes = Outcomes.check(steps, traced)
+  ((usage, worst, rows), (critical_path, tally)) = parallel.both_complete(
+    () => {
+      usage = idle.measure(steps, outcomes)
+      rows = if usage.elapsed > 0 {
+        chart.worker_rows(outcomes.trace, usage.elapsed)
+      } else {
+        List<Text>()
+      }
+
+      (usage, report.worst_stretches(outcomes, usage), rows)
+    },
+    () => (forecast.critical_path(steps, chains, outcomes), outcomes.tally()),
+  )
+
+  Findings { outcomes, tally, usage, worst, rows, critical_path }
+}
+
+pub fn analyze(
+  steps: Steps,
+  chains: Chains,
+  plan: Plan,
+  workers: WorkerCount,
+  fuse_limit: Micros,
+  take run: Run,
+) -> (Findings, List<Estimate>) {
+  known = if run is :simulated(_, early) { copy early } else { List<Estimate>() }
+  var unexamined: Run? = run
+  (findings, estimates) = parallel.both_complete(
+    () => examine(steps, chains, match take (unexamined.take() else panic("this is called once")) {
+      :simulated(traced, _) => traced
+      :on_threads(diaries) => diaries.into_trace()
+    }),
+    () => forecast.estimates(plan, workers, fuse_limit, known),
+  )
+
+  // One worker is never idle, so that needs no simulation.
+  alone = Estimate { workers: 1, elapsed: findings.usage.working }
+  (findings, [alone] + estimates)
+}
