@@ -19,7 +19,7 @@ pub simd fn Names.append(edit self, more: Names) {
   for end in more.starts[1..] { @starts.push(offset + end) }
 }
 
-inline fn Names.stored(self, step: Int) -> [u8] { @bytes[@starts[step]..@starts[step + 1]] }
+pub inline fn Names.stored(self, step: Int) -> [u8] { @bytes[@starts[step]..@starts[step + 1]] }
 
 pub fn Names.at(self, step: Int) -> Text { @stored(step).utf8() else panic("names are UTF-8") }
 
