@@ -1,6 +1,7 @@
 // Lists every step's part in the run as tab-separated values, in the file's order. A name has no
 // tabs or line breaks, so nothing needs quoting.
 import ./chains { Chains }
+import ./names { Names }
 import ./outcomes { Outcomes }
 import ./steps { Steps }
 
@@ -43,6 +44,15 @@ inline fn put_text(edit out: [u8], at: Int, text: [u8]) -> Int {
 // The lines of a run of steps are `bytes[..size]`. The rest is room for more.
 data Page { bytes: List<u8> = [], size: Int = 0 }
 
+// Writes the step's name at `at`, leaves room for the middle of a line, and returns the name's end.
+inline fn Page.put_name(edit self, at: Int, names: Names, step: Int) -> Int {
+  (shared, rest) = names.parts(step)
+  needed = at + shared.size + rest.size + max_middle
+  if needed > @bytes.size { @bytes.grow_to(needed + 4096, 0) }
+  if not shared.is_empty() { _ = put_text(edit @bytes, at, shared) }
+  put_text(edit @bytes, at + shared.size, rest)
+}
+
 simd fn Page.fill(
   edit self,
   steps: Steps,
@@ -61,18 +71,8 @@ simd fn Page.fill(
       if outcomes.waited_for(step + lookahead) is some(other) { steps.names.prefetch_name(other) }
     }
 
-    name = steps.names.stored(step)
-    waited_for = if outcomes.waited_for(step) is some(other) {
-      steps.names.stored(other)
-    } else {
-      name[..0]
-    }
-
-    needed = at + name.size + max_middle + waited_for.size
-    if needed > @bytes.size { @bytes.grow_to(needed + 4096, 0) }
-
+    at = @put_name(at, steps.names, step)
     edit out = @bytes[..]
-    at = put_text(edit out, at, name)
     if outcomes.at(step) is some(span) {
       at = if span.succeeded {
         put_text(edit out, at, "\tsucceeded\t")
@@ -90,8 +90,8 @@ simd fn Page.fill(
       at = put_text(edit out, at, "\t\t\t")
     }
 
-    at = put_text(edit out, at, waited_for)
-    at = put_text(edit out, at, "\n")
+    if outcomes.waited_for(step) is some(other) { at = @put_name(at, steps.names, other) }
+    at = put_text(edit @bytes, at, "\n")
   }
 
   @size = at

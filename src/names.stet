@@ -1,15 +1,38 @@
 // The steps' names, end to end in one list of bytes.
+//
+// In a real build, a name usually has the same long path as its neighbors. Such a name is stored as
+// a link to the last name that was stored whole, and then the part that differs.
 
-// Step n's name is `bytes[starts[n]..starts[n + 1]]`.
-pub type Names { bytes: List<u8> = [], starts: List<u32> = [0] }
+// A link is this byte, which no name has, then how many bytes are shared, and then in two bytes how
+// far back they are.
+const link_mark: u8 = 0
+const link_size = 4
+const shortest_linked_name = 16
+
+// Step n's name is stored in `bytes[starts[n]..starts[n + 1]]`.
+pub type Names { bytes: List<u8> = [], starts: List<u32> = [0], last_whole: (u32, u32) = (0, 0) }
 
 pub fn Names.new() -> Names { Names {} }
 
 pub inline fn Names.size(self) -> Int { @starts.size - 1 }
 
-// The name has to be UTF-8.
+// The name has to be UTF-8, with no control character, and not empty.
 pub inline fn Names.push(edit self, name: [u8]) {
-  @bytes.extend(name)
+  start = @bytes.size
+  (from, to) = @last_whole
+  var shared = 0
+  if name.size >= shortest_linked_name and start - from <= u16.max_value() {
+    shared = min(name.common_prefix(@bytes[from..to]).size, u8.max_value())
+  }
+
+  if 2 * shared >= name.size {
+    @bytes.put_le32(u32(link_mark) | (u32(shared) << 8) | (u32(start - from) << 16))
+    @bytes.extend(name[shared..])
+  } else {
+    @bytes.extend(name)
+    @last_whole = (u32(start), u32(@bytes.size))
+  }
+
   @starts.push(u32(@bytes.size))
 }
 
@@ -19,14 +42,25 @@ pub simd fn Names.append(edit self, more: Names) {
   for end in more.starts[1..] { @starts.push(offset + end) }
 }
 
-pub inline fn Names.stored(self, step: Int) -> [u8] { @bytes[@starts[step]..@starts[step + 1]] }
+// Returns the name in two parts, which may divide a character.
+pub inline fn Names.parts(self, step: Int) -> ([u8], [u8]) {
+  start = @starts[step]
+  stored = @bytes[start..@starts[step + 1]]
+  if stored[0] != link_mark { return (stored[..0], stored) }
+  from = Int(start) - stored.load_le16(2)
+  (@bytes[from..from + stored[1]], stored[link_size..])
+}
 
-pub fn Names.at(self, step: Int) -> Text { @stored(step).utf8() else panic("names are UTF-8") }
+pub fn Names.at(self, step: Int) -> Text {
+  (shared, rest) = @parts(step)
+  concat([shared, rest]).into_text() else panic("names are UTF-8")
+}
 
 // Returns the size of the step's name, if `text` starts with that name.
 pub inline fn Names.match_start(self, step: Int, text: [u8]) -> Int? {
-  name = @stored(step)
-  if text.starts_with(name) { name.size } else { none }
+  (shared, rest) = @parts(step)
+  if not shared.is_empty() and not text.starts_with(shared) { return none }
+  if text[shared.size..].starts_with(rest) { shared.size + rest.size } else { none }
 }
 
 // Reading a name at random takes two trips to memory. Call these in turn, some steps ahead.
