@@ -49,30 +49,21 @@ inline fn first_slot(hash: u32, shard_count: Int, slot_count: Int) -> Int {
 // `step` has the same name as the earlier step `first`.
 pub data Repeat { step: Int, first: Int }
 
-// Returns the shard's steps, each with its hash.
-simd fn steps_in_shard(hashes: [u32], shard: Int, shard_count: Int) -> List<(u32, u32)> {
-  low = u32((shard << hash_bits).ceil_div(shard_count))
-  span = u32(((shard + 1) << hash_bits).ceil_div(shard_count)) - low
-  var steps = List<(u32, u32)>(), first = 0
-  steps.reserve(hashes.size / shard_count * 17 / 16)
-  while first + 64 <= hashes.size {
-    row = hashes[first..first + 64]
-    var found = masks.bitmask_x64(lane => (row[lane] -% low) < span)
-    while found != 0 {
-      lane = masks.first_set_bit(found)
-      steps.push((u32(first + lane), row[lane]))
-      found = masks.clear_first_set_bit(found)
-    }
+// The hashes that belong to a shard.
+data HashRange { low: u32, size: u32 }
 
-    first += 64
-  }
+inline fn HashRange.has(self, hash: u32) -> Bool { (hash -% @low) < @size }
 
-  for step in first..hashes.size {
-    if (hashes[step] -% low) < span { steps.push((u32(step), hashes[step])) }
-  }
-
-  steps
+// Returns a bit for each of up to 64 hashes, which is set if it's in the range.
+inline fn HashRange.mask(self, hashes: [u32]) -> u64 {
+  if hashes.size == 64 { return masks.bitmask_x64(lane => @has(hashes[lane])) }
+  var found: u64 = 0
+  for lane, hash in hashes { found |= u64(@has(hash)) << lane }
+  found
 }
+
+// How many steps' slots are fetched before any of them is filled.
+const steps_per_round = 128
 
 // Returns the shard's slots, and its first repeated name.
 simd fn NameIndex.build_shard(
@@ -82,23 +73,39 @@ simd fn NameIndex.build_shard(
   shard: Int,
   shard_count: Int,
 ) -> (List<u32>, Repeat?) {
-  steps = steps_in_shard(hashes, shard, shard_count)
-  var slots = List.filled(2 * steps.size + 1, u32(0))
-  for at, (step, hash) in steps {
-    if steps.get(at + lookahead) is some((_, later)) {
-      slots.prefetch(first_slot(later, shard_count, slots.size))
+  low = u32((shard << hash_bits).ceil_div(shard_count))
+  range = HashRange { low, size: u32(((shard + 1) << hash_bits).ceil_div(shard_count)) - low }
+  var count = 0
+  for row in hashes.chunks(64) { count += range.mask(row).count_ones() }
+
+  var slots = List.filled(2 * count + 1, u32(0)), round = List<(u32, u32)>()
+  for first in 0..hashes.size by 64 {
+    var found = range.mask(hashes[first..min(first + 64, hashes.size)])
+    while found != 0 {
+      step = first + masks.first_set_bit(found)
+      start = first_slot(hashes[step], shard_count, slots.size)
+      slots.prefetch(start)
+      round.push((u32(step), u32(start)))
+      found = masks.clear_first_set_bit(found)
     }
 
-    start = first_slot(hash, shard_count, slots.size)
-    slot = @search(slots, hash, start, other => {
-      hashes[other] == hash and names.at(other) == names.at(step)
-    })
+    if round.size < steps_per_round and first + 64 < hashes.size { continue }
+    for (step, start) in round {
+      hash = hashes[step]
+      slot = @search(
+        slots,
+        hash,
+        start,
+        other => hashes[other] == hash and names.at(other) == names.at(step),
+      )
+      if slots[slot] != 0 {
+        return (slots, Repeat { step, first: @step_in(slots[slot]) })
+      }
 
-    if slots[slot] != 0 {
-      return (slots, Repeat { step, first: @step_in(slots[slot]) })
+      slots[slot] = (hash <<% @step_bits) | (step + 1)
     }
 
-    slots[slot] = (hash <<% @step_bits) | (step + 1)
+    round.clear()
   }
 
   (slots, none)

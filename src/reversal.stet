@@ -5,8 +5,9 @@
 import parallel
 import ./edges { Edges }
 
-// A reversed edge, in the new numbers.
-data Link { from: u32, to: u32 }
+// A reversed edge, in 32 bits. The high ones say which node of its part it leads to, in the old
+// numbers, and the low ones which node of its block it comes from, in the new.
+type Link = u32
 
 type BlockBits = Int where 0 <= it < 32
 
@@ -29,12 +30,12 @@ simd fn sort_into_blocks(
 
   // Marking where each node's edges end, and counting the marks, avoids a loop for each node, whose
   // length couldn't be predicted.
-  var marks = List.filled(sources.size + 1, u32(0)), node = first
+  var marks = List.filled(sources.size + 1, u32(0)), node: u32 = 0
   for start in starts[1..] { marks[start - starts[0]] += 1 }
   for at, source in sources {
     node += marks[at]
     edit place = next[source >> block_bits]
-    links[place] = Link { from: source, to: new_numbers[node] }
+    links[place] = (node << block_bits) | (source & ((u32(1) << block_bits) - 1))
     place += 1
   }
 
@@ -49,27 +50,24 @@ pub fn reversed(graph: Edges, new_numbers: [u32], least_block_bits: BlockBits = 
   block_size = 1 << block_bits
   blocks = count.ceil_div(block_size)
 
-  // The old nodes are cut into parts of the same size as the blocks.
-  part_starts = List.filled_by(blocks + 1, part => Int(graph.starts[min(part * block_size, count)]))
-  var links = List.filled(graph.targets.size, Link { from: 0, to: 0 })
-  bounds = parallel.map_parts(edit links, part_starts, (part, edit own) => {
-    first = part * block_size
-    sort_into_blocks(
-      edit own,
-      graph,
-      new_numbers,
-      first,
-      min(first + block_size, count),
-      block_bits,
-    )
+  // The old nodes are cut into parts, for the cores to sort.
+  part_size = 1 << min(block_bits, 32 - block_bits)
+  part_starts = List.filled_by(count.ceil_div(part_size) + 1, part => {
+    Int(graph.starts[min(part * part_size, count)])
   })
 
-  sorted = SortedLinks { links, part_starts, bounds }
+  var links = List.filled(graph.targets.size, Link(0))
+  bounds = parallel.map_parts(edit links, part_starts, (part, edit own) => {
+    first = part * part_size
+    sort_into_blocks(edit own, graph, new_numbers, first, min(first + part_size, count), block_bits)
+  })
+
+  sorted = SortedLinks { links, part_starts, bounds, part_size, block_bits }
   block_starts = List.filled_by(blocks + 1, block => bounds.sum(part => Int(part[block])))
   var starts = List.filled(count + 1, u32(0)), targets = List.filled(links.size, u32(0))
   starts[..count].parallel_chunks(block_size, (first, edit own) => {
     block = first >> block_bits
-    sorted.each_in(block, link => { own[link.from - first] += 1 })
+    sorted.each_in(block, (from, _) => { own[from] += 1 })
     var total = u32(block_starts[block])
     for edit start in own { (start, total) = (total, total + start) }
   })
@@ -80,12 +78,13 @@ pub fn reversed(graph: Edges, new_numbers: [u32], least_block_bits: BlockBits = 
     own_starts = starts[first..min(first + block_size, count)]
     var places = own_starts.map(start => (start - own_starts[0], start - own_starts[0]))
     own.fill(u32.max_value())
-    sorted.each_in(block, link => {
-      edit place = places[link.from - first]
+    sorted.each_in(block, (from, old_target) => {
+      target = new_numbers[old_target]
+      edit place = places[from]
       (front, next) = place
       lowest = own[front]
-      own[next] = max(lowest, link.to)
-      own[front] = min(lowest, link.to)
+      own[next] = max(lowest, target)
+      own[front] = min(lowest, target)
       place.1 = next + 1
     })
   })
@@ -94,10 +93,23 @@ pub fn reversed(graph: Edges, new_numbers: [u32], least_block_bits: BlockBits = 
 }
 
 // Each part of `links` is in order of block, and `bounds` has where in the part each block starts.
-data SortedLinks { links: [Link], part_starts: [Int], bounds: [List<u32>] }
+data SortedLinks {
+  links: [Link],
+  part_starts: [Int],
+  bounds: [List<u32>],
+  part_size: Int,
+  block_bits: BlockBits,
+}
 
-inline fn SortedLinks.each_in(self, block: Int, visit: fn(Link)) {
+// Passes `visit` each link's place in the block, and the old number of the node that it leads to.
+inline fn SortedLinks.each_in(self, block: Int, visit: fn(Int, Int)) {
   for part, bounds in @bounds {
-    for link in @links[@part_starts[part]..][bounds[block]..bounds[block + 1]] { visit(link) }
+    if @bounds.get(part + 2) is some(later) {
+      @links.prefetch(@part_starts[part + 2] + later[block])
+    }
+
+    for link in @links[@part_starts[part]..][bounds[block]..bounds[block + 1]] {
+      visit(link & ((u32(1) << @block_bits) - 1), part * @part_size + (link >> @block_bits))
+    }
   }
 }

@@ -1,12 +1,11 @@
 import ./helpers { steps_of }
 import ./model { Sketches }
 
-type SmallBits = Int where 0 <= it <= 4
+// With small blocks there are several, and with the largest, the parts are smaller than a block.
+const sizes_in_bits: List<BlockBits> = [0, 1, 2, 3, 4, 30, 31]
 
-test "every edge is reversed and renumbered, with the lowest first" (
-  sketches: Sketches,
-  block_bits: SmallBits,
-) {
+test "every edge is reversed and renumbered, with the lowest first" (sketches: Sketches) {
+  block_bits = each(sizes_in_bits)
   build = model.any_build(sketches)
   new_numbers = sketches.sorted_indexes((a, b) => a.depth < b.depth).map(number => u32(number))
   found = reversed(steps_of(build.file()).prerequisites, new_numbers, block_bits)
