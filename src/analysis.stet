@@ -4,7 +4,6 @@
 // the run. So they share the cores with the analysis, and with a simulated run, but never with
 // threads, whose times they would spoil.
 import parallel
-import ./chains { Chains }
 import ./chart
 import ./forecast { Estimate }
 import ./idle { Stretch, Usage }
@@ -34,31 +33,21 @@ pub data Findings {
   usage: Usage,
   worst: List<Stretch>,
   rows: List<Text>,
-  critical_path: List<(u32, Micros)>,
 }
 
-fn examine(steps: Steps, chains: Chains, take traced: Trace) -> Findings {
+fn examine(steps: Steps, take traced: Trace) -> Findings {
   outcomes = Outcomes.check(steps, traced)
-  ((usage, worst, rows), (critical_path, tally)) = parallel.both_complete(
-    () => {
-      usage = idle.measure(steps, outcomes)
-      rows = if usage.elapsed > 0 {
-        chart.worker_rows(outcomes.trace, usage.elapsed)
-      } else {
-        List<Text>()
-      }
-
-      (usage, report.worst_stretches(outcomes, usage), rows)
-    },
-    () => (forecast.critical_path(steps, chains, outcomes), outcomes.tally()),
+  usage = idle.measure(steps, outcomes)
+  (worst, (rows, tally)) = parallel.both_complete(
+    () => report.worst_stretches(outcomes, usage),
+    () => (chart.worker_rows(outcomes.trace, usage.elapsed), outcomes.tally()),
   )
 
-  Findings { outcomes, tally, usage, worst, rows, critical_path }
+  Findings { outcomes, tally, usage, worst, rows }
 }
 
 pub fn analyze(
   steps: Steps,
-  chains: Chains,
   plan: Plan,
   workers: WorkerCount,
   fuse_limit: Micros,
@@ -67,7 +56,7 @@ pub fn analyze(
   known = if run is :simulated(_, early) { copy early } else { List<Estimate>() }
   var unexamined: Run? = run
   (findings, estimates) = parallel.both_complete(
-    () => examine(steps, chains, match take (unexamined.take() else panic("this is called once")) {
+    () => examine(steps, match take (unexamined.take() else panic("this is called once")) {
       :simulated(traced, _) => traced
       :on_threads(diaries) => diaries.into_trace()
     }),

@@ -40,3 +40,9 @@ test "a graph is refused just when it has a cycle, and with a real one" (sketche
 
   for step in 0..sketches.size { expect not build.depends_on(step, step) }
 }
+
+test "chains are right on both sides of the total cost that 32 bits hold" {
+  total = (1 << 32) + each(-2..=1)
+  measured = measure(steps_of("b {total - 1}us after a\na 1us\nc 0s"))
+  expect measured.remaining.list() == [total - 1, total, 0] and measured.critical_path == [1, 0]
+}

@@ -17,7 +17,7 @@ fn shade(busy: Int, elapsed: Micros) -> Str {
 }
 
 pub fn worker_rows(trace: Trace, elapsed: Micros) -> List<Text> {
-  require elapsed > 0
+  if elapsed == 0 { return [] }
 
   var busy = List.filled(trace.workers, [0; columns])
   for step in 0..trace.spans.size() {

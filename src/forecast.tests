@@ -1,4 +1,5 @@
 import sim
+import ./chains
 import ./helpers { FewWorkers, plan_of, simulated_run, estimates_of, steps_of }
 import ./model { Sketches }
 import ./plain_idle
@@ -6,9 +7,7 @@ import ./plain_run
 
 fn path_of(file: Str) -> List<(u32, Micros)> {
   parsed = steps_of(file)
-  traced = simulated_run(plan_of(file), 1, 0)
-  checked = Outcomes.check(parsed, traced)
-  critical_path(parsed, chains.measure(parsed), checked)
+  chains.measure(parsed).critical_path.map(step => (step, parsed.costs.at(step)))
 }
 
 test "the counts go past the one that was used" {

@@ -40,7 +40,7 @@ pub fn simulated_run(plan: Plan, workers: WorkerCount, fuse_limit: Int) -> Trace
 pub fn estimates_of(file: Str, workers: WorkerCount, fuse_limit: Int) -> List<Estimate> {
   (parsed, plan) = (steps_of(file), plan_of(file))
   ran = analysis.simulate(plan, workers, fuse_limit)
-  analysis.analyze(parsed, chains.measure(parsed), plan, workers, fuse_limit, ran).1
+  analysis.analyze(parsed, plan, workers, fuse_limit, ran).1
 }
 
 pub fn span_of(trace: Trace, step: Int) -> Span? { trace.spans.at(step) }

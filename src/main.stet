@@ -45,9 +45,8 @@ fn run_steps(
   options: Options,
   workers: WorkerCount,
   parsed: Steps,
-  measured: Chains,
+  take planned: Plan,
 ) -> (Findings, List<Estimate>) {
-  planned = Plan.new(parsed, measured)
   fuse_limit = options.fuse.micros()
   ran: Run = if options.simulate {
     analysis.simulate(planned, workers, fuse_limit)
@@ -55,14 +54,17 @@ fn run_steps(
     :on_threads(threads.run(planned, workers, fuse_limit))
   }
 
-  analysis.analyze(parsed, measured, planned, workers, fuse_limit, ran)
+  planned.drop_steps()
+  analysis.analyze(parsed, planned, workers, fuse_limit, ran)
 }
 
 // Runs the steps, prints the report, and returns the exit code.
-fn run(options: Options, parsed: Steps, measured: Chains) -> u8 {
+fn run(options: Options, parsed: Steps, take measured: Chains) -> u8 {
   workers = options.workers else min(cores.count(), trace.max_workers)
-  (findings, estimates) = run_steps(options, workers, parsed, measured)
-  Findings { outcomes, tally, usage, worst, rows, critical_path } = findings
+  planned = Plan.new(parsed, measured)
+  if options.out is none { measured.drop_remaining() }
+  (findings, estimates) = run_steps(options, workers, parsed, planned)
+  Findings { outcomes, tally, usage, worst, rows } = findings
   who = if options.simulate {
     workers.with_noun("simulated worker", "simulated workers")
   } else {
@@ -79,7 +81,8 @@ fn run(options: Options, parsed: Steps, measured: Chains) -> u8 {
   }
 
   if usage.working > 0 {
-    sections.push(report.scaling(parsed, critical_path, estimates, usage.working))
+    path = measured.critical_path.map(step => (step, parsed.costs.at(step)))
+    sections.push(report.scaling(parsed, path, estimates, usage.working))
   }
 
   io.with_stdout(add => add(sections.join("\n")))

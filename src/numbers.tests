@@ -1,29 +1,13 @@
 type Width = Int where 0 <= it <= 62
-type Change = add(bits: Width, is_one_less: Bool) | set(u8, Width) | raise(u8, Width, other: u8)
 
-test "numbers of every width are kept as in a plain list" (changes: List<Change>) {
-  var numbers = Numbers.zeros(2), plain: List<Int> = [0, 0]
-  for change in changes {
-    match change {
-      :add(bits, is_one_less) => {
-        more = [1, (1 << bits) - Int(is_one_less)]
-        numbers.extend(more)
-        plain.extend(more)
-      }
-      :set(index, bits) => {
-        numbers.set(Int(index) % plain.size, 1 << bits)
-        plain[Int(index) % plain.size] = 1 << bits
-      }
-      :raise(index, bits, other) => {
-        (at, raised) = (Int(index) % plain.size, Int(other) % plain.size)
-        numbers.set_and_raise(at, 1 << bits, [u32(raised)])
-        plain[at] = 1 << bits
-        plain[raised] = max(plain[raised], 1 << bits)
-      }
-    }
-
+test "numbers of every width are kept as in a plain list" (additions: List<(Width, Bool)>) {
+  var numbers = Numbers.filled_by(2, 0, _ => 0), plain: List<Int> = [0, 0]
+  for (bits, is_one_less) in additions {
+    more = [1, (1 << bits) - Int(is_one_less)]
+    numbers.extend(more)
+    plain.extend(more)
     expect numbers.list() == plain
-    expect numbers.picked([1, 0, 1]).list() == [plain[1], plain[0], plain[1]]
+    expect numbers.picked([u32(plain.size - 1), 2]).list() == [more[1], 1]
   }
 }
 
@@ -33,6 +17,6 @@ test "a list is widened only when it has to be" {
   expect numbers.items is :bytes(_)
   numbers.extend([256, 65_535])
   expect numbers.items is :shorts(_)
-  numbers.set(0, (1 << 32) - 1)
+  numbers.extend([(1 << 32) - 1])
   expect numbers.items is :words(_)
 }

@@ -26,6 +26,9 @@ pub type Plan {
   pub readonly dependents: Edges,
 }
 
+// Frees `steps`, for a caller that only needs estimates from now on.
+pub fn Plan.drop_steps(edit self) { @steps = [] }
+
 // Returns each step's rank, and each rank's step. It takes a counter for each length of chain.
 fn rank_by_counting(chains: Chains) -> (List<Rank>, List<u32>) {
   count = chains.remaining.size()

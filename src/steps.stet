@@ -21,6 +21,7 @@ pub type Micros = Int
 pub data Steps {
   names: Names = Names.new(),
   costs: Numbers = Numbers.new(),
+  total_cost: Micros = 0,
   failing: BitSet = BitSet.new(),
   // Each step's are in the file's order, and none is repeated.
   prerequisites: Edges = Edges {},
@@ -70,7 +71,6 @@ pub type Loader {
   parts: List<Part> = [],
   gaps: List<Gap> = [],
   skipped_lines: u32 = 0,
-  total_cost: Micros = 0,
   // The first mistake that could be seen without the index of names. Nothing after it is added.
   mistake: InvalidLine? = none,
 }
@@ -110,8 +110,8 @@ pub simd fn Loader.add(edit self, piece: Piece) {
 
   @skipped_lines += piece.skipped_lines
   for step, cost in piece.costs {
-    @total_cost += cost
-    if @total_cost > max_total_cost {
+    @steps.total_cost += cost
+    if @steps.total_cost > max_total_cost {
       @mistake = InvalidLine { line_number: @line_of(first_step + step), problem: :too_much_work }
       @hashes.truncate(first_step + step + 1)
       return
