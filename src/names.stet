@@ -58,6 +58,15 @@ pub fn Names.at(self, step: Int) -> Text {
 
 // Returns the size of the step's name, if `text` starts with that name.
 pub inline fn Names.match_start(self, step: Int, text: [u8]) -> Int? {
+  // A short name is compared as one word, with no branch on its size.
+  (start, size) = (Int(@starts[step]), Int(@starts[step + 1]) - @starts[step])
+  if 1 <= size <= 8 and start + 8 <= @bytes.size and text.size >= 8 {
+    if (@bytes.load_le64(start) ^ text.load_le64(0)) <<% (64 - 8 * size) == 0
+        and text[0] != link_mark {
+      return size
+    }
+  }
+
   (shared, rest) = @parts(step)
   if not shared.is_empty() and not text.starts_with(shared) { return none }
   if text[shared.size..].starts_with(rest) { shared.size + rest.size } else { none }

@@ -122,6 +122,19 @@ inline fn end_of_name(text: [u8], from: Int) -> Int {
   end
 }
 
+inline fn Piece.want(edit self, text: [u8], from: Int, to: Int) {
+  // Copying a fixed size saves a branch on the name's own.
+  end = @wanted.size + (to - from)
+  if to - from < 16 {
+    @wanted.extend(text[from..from + 16])
+  } else {
+    @wanted.extend(text[from..to + 1])
+  }
+
+  @wanted.truncate(end + 1)
+  @wanted[end] = ' '
+}
+
 fn Piece.skip_line(edit self) {
   @skipped_lines += 1
   gap = Gap { step: u32(@hashes.size), skipped_lines: @skipped_lines }
@@ -160,8 +173,7 @@ simd fn Piece.read_lines(edit self, text: [u8], size: Int, hasher: Hasher) {
         @prerequisites.targets.push(near.step)
       } else {
         @prerequisites.targets.push(hash | unresolved)
-        @wanted.extend(text[at..end])
-        @wanted.push(' ')
+        @want(text, at, end)
       }
 
       at = start_of_word(text, end)
