@@ -30,8 +30,7 @@ spec fn had_reason_if_skipped(steps: Steps, spans: Ledger, step: Int) -> Bool {
 
 // Panics if the step broke a rule, and otherwise returns what it waited for.
 inline fn check_step(steps: Steps, spans: Ledger, step: Int) -> u32 {
-  tested claim waited_for_prerequisites(steps, spans, step)
-    and had_reason_if_skipped(steps, spans, step)
+  claim waited_for_prerequisites(steps, spans, step) and had_reason_if_skipped(steps, spans, step)
 
   prerequisites = steps.prerequisites.of(step)
   span = spans.at(step) else {
@@ -54,8 +53,8 @@ inline fn check_step(steps: Steps, spans: Ledger, step: Int) -> u32 {
 
 pub fn Outcomes.check(steps: Steps, take trace: Trace) -> Outcomes {
   require trace.spans.size() == steps.count()
-  tested claim every step in 0..steps.count() { result.at(step) == (old trace).spans.at(step) }
-  tested claim every step in 0..steps.count() {
+  claim every step in 0..steps.count() { result.at(step) == (old trace).spans.at(step) }
+  claim every step in 0..steps.count() {
     waited_for_prerequisites(steps, result.trace.spans, step)
       and had_reason_if_skipped(steps, result.trace.spans, step)
   }
