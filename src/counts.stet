@@ -2,17 +2,16 @@
 //
 // A run changes these at random, so they're packed as tightly as the largest allows. If no step has
 // more than three prerequisites, four million counts take a megabyte, and stay in a core's cache.
-import ./memory { Memory, Private }
 
 // Each count takes `1 << scale` bits.
 type Scale = Int where 0 <= it <= 5
 
-pub type Counts<M: Memory> { pub readonly memory: M, scale: Scale }
+pub type Counts { words: List<u64>, scale: Scale }
 
 const words_per_part = 4096
 
 // `count_of` gives the count of each number in `0..size`, and none may be above `largest`.
-pub fn packed(size: Size, largest: u32, count_of: pure fn(Int) -> u32) -> Counts<Private> {
+pub fn packed(size: Size, largest: u32, count_of: pure fn(Int) -> u32) -> Counts {
   scale: Scale = u64(max(u64(largest).bit_width(), 1) - 1).bit_width()
   per_word = 64 >> scale
   var words = List.filled(size.ceil_div(per_word), u64(0))
@@ -28,29 +27,23 @@ pub fn packed(size: Size, largest: u32, count_of: pure fn(Int) -> u32) -> Counts
     }
   })
 
-  Counts { memory: Private { words }, scale }
+  Counts { words, scale }
 }
 
-// Returns the same counts in `memory`, which has to have a copy of their words.
-pub fn moved<M: Memory>(counts: Counts<Private>, take memory: M) -> Counts<M> {
-  Counts { memory, scale: counts.scale }
-}
-
-inline fn Counts.lane<M: Memory>(self, word: u64, bit: Int) -> u64 {
+inline fn Counts.lane(self, word: u64, bit: Int) -> u64 {
   (word >> (bit % 64)) & ((u64(1) << (1 << @scale)) - 1)
 }
 
-pub inline fn Counts.at<M: Memory>(self, step: u32) -> u64 {
+pub inline fn Counts.at(self, step: u32) -> u64 {
   bit = Int(step) << @scale
-  @lane(@memory.get(bit / 64), bit)
+  @lane(@words[bit / 64], bit)
 }
 
 // Takes one from the step's count, and returns what's left.
-pub inline fn Counts.lower<M: Memory>(edit self, step: u32) -> u64 {
+pub inline fn Counts.lower(edit self, step: u32) -> u64 {
   bit = Int(step) << @scale
-  @lane(@memory.subtract(bit / 64, u64(1) << (bit % 64)), bit)
+  @words[bit / 64] -= u64(1) << (bit % 64)
+  @lane(@words[bit / 64], bit)
 }
 
-pub inline fn Counts.prefetch<M: Memory>(self, step: u32) {
-  @memory.prefetch((Int(step) << @scale) / 64)
-}
+pub inline fn Counts.prefetch(self, step: u32) { @words.prefetch((Int(step) << @scale) / 64) }

@@ -1,6 +1,5 @@
 // The spans that one thread has run, in order. It's compact and quick to add to, since a thread
 // writes it between one step and the next.
-import hint
 import ./steps { Micros }
 import ./trace { Ledger, Span, Worker }
 
@@ -25,7 +24,6 @@ pub inline fn Diary.add(edit self, step: u32, succeeded: Bool, start: Micros, en
   if u16.of(end - start) is some(length) and u8.of(start - @last_end) is some(gap) {
     @entries.push(Entry { step, length, gap, succeeded })
   } else {
-    hint.cold_path()
     @others.push((@entries.size, Span { step, worker: @worker, succeeded, start, end }))
   }
 

@@ -1,196 +1,103 @@
 // The scheduler as threads share it.
 //
-// A handover's time goes on moving memory between cores, at about 0.1us for each cache line. So a
-// worker counts off its steps' dependents without a lock, and only locks the ready queue. The lock
-// is one word, which also holds the queue's state, and the queue's front leaf is kept beside it. So
-// taking the lock usually brings along all that the worker needs.
-import hint
+// It's behind one lock, which a worker takes once for each handover: it reports what it ran and
+// gets its next batch in the same call.
+import net { ProcessCounters }
+import serving
 import tasks
-import ./cells { Cells, Region }
-import ./counts
-import ./plan { Plan, Rank }
-import ./ready_queue { ReadyQueue }
+import ./plan { Plan }
 import ./scheduler { Batch, Releases, Scheduler }
 import ./steps { Micros }
-import ./trace { Worker, WorkerCount, max_workers }
+import ./trace { Worker, WorkerCount }
 
-// Where things are in the cells. A multiple of 16 starts a new cache line.
-const state_at = 0
-const front_leaf_at = 1
-const sleeper_count_at = 16
-const sleepers_at = sleeper_count_at + 1
-const is_asleep_at = sleepers_at + max_workers
-const queue_at = (is_asleep_at + max_workers).round_up(16)
+pub type Dispatcher { scheduler: Scheduler, busy_workers: Int = 0, asleep: List<Worker> = [] }
 
-fn counts_at(plan: Plan) -> Int {
-  queue_at + plan.ready_at_start.memory.words.size.round_up(16)
+pub fn Dispatcher.new(plan: Plan, workers: WorkerCount, fuse_limit: Micros) -> Dispatcher {
+  Dispatcher { scheduler: Scheduler.new(plan, workers, fuse_limit) }
 }
 
-pub fn cells_needed(plan: Plan) -> Size {
-  counts_at(plan) + plan.prerequisite_counts.memory.words.size
-}
-
-// What the lock's word holds while nobody has it. A step takes five bytes of a file or more, so
-// there are fewer than 2^29, and the queue has fewer than 2^23 leaves.
-data State { ready: Int, front: Int, busy_workers: Int }
-
-const locked = u64.max_value()
-
-inline fn State.word(self) -> u64 { u64(@ready | (@front << 30) | (@busy_workers << 54)) }
-
-inline fn State.of(word: u64) -> State {
-  State {
-    ready: Int(word % (1 << 30)),
-    front: Int((word >> 30) % (1 << 24)),
-    busy_workers: Int(word >> 54),
-  }
-}
-
-// Sets the cells up for the start of a run. They have to be 0.
-pub fn prepare<C: Cells>(cells: C, plan: Plan) {
-  for at, word in plan.ready_at_start.memory.words { cells.set_soon(queue_at + at, word) }
-  for at, word in plan.prerequisite_counts.memory.words {
-    cells.set_soon(counts_at(plan) + at, word)
-  }
-
-  queue = plan.ready_at_start
-  cells.set_soon(front_leaf_at, queue.memory.words.get(queue.front) else 0)
-  cells.set(state_at, State { ready: queue.size, front: queue.front, busy_workers: 0 }.word())
-}
-
-// One worker's access to the shared scheduler. The size and front of its queue are only right while
-// the worker has the lock.
-pub type Dispatch<C: Cells> {
-  cells: read C,
-  scheduler: Scheduler<Region<C>>,
-  worker: Worker,
-  is_busy: Bool = false,
-  // What the steps that the worker has run count toward, and then those of them that are ready.
-  releases: Releases = Releases.new(),
-  released: List<Rank> = [],
-}
-
-pub fn new<C: Cells>(
-  cells: C,
-  plan: Plan,
-  worker: Worker,
-  workers: WorkerCount,
-  fuse_limit: Micros,
-) -> Dispatch<C> {
-  unfinished = counts.moved(plan.prerequisite_counts, Region { cells, start: u32(counts_at(plan)) })
-  ready = ready_queue.moved(plan.ready_at_start, Region { cells, start: u32(queue_at) })
-  Dispatch { cells, scheduler: Scheduler { unfinished, ready, workers, fuse_limit }, worker }
-}
-
-// A step with more dependents than this would be held up by fetching them all.
-const most_prefetched = 16
-
-// Notes that the worker is starting this job, and has the next handover's memory fetched meanwhile.
-pub inline fn Dispatch.begin<C: Cells>(edit self, plan: Plan, job: scheduler.Job) {
-  @releases.add(plan.dependents.targets, job.from, job.to)
-  for dependent in plan.dependents.targets[job.from..job.to].first_items(most_prefetched) {
-    @scheduler.unfinished.prefetch(dependent)
-    @scheduler.ready.prefetch(dependent)
-  }
-}
-
-// The lock is held for well under a microsecond, unless its holder has lost its core. Then the
-// others have to stay out of its way, so each pause is twice as long as the last.
-const tries_before_pause = 400
-const longest_pause = 16ms
-
-inline fn Dispatch.lock<C: Cells>(self) -> State {
-  var tries = 0, pause = 50us
-  loop {
-    word = @cells.swap(state_at, locked)
-    if word != locked { return State.of(word) }
-
-    // Trying again at once would keep the word from the holder, who needs it to unlock. Reading the
-    // clock is about the right delay.
-    _ = Clock.monotonic_micros()
-    tries += 1
-    if tries >= tries_before_pause {
-      hint.cold_path()
-      _ = tasks.sleep(pause)
-      pause = min(2 * pause, longest_pause)
-    }
-  }
-}
+pub locked port Dispatch = Dispatcher { hand_over, is_asleep }
 
 // With `look_again` or `sleep`, no step was ready.
 pub type Next = run_batch | look_again | sleep | stop
 
-// Finishes the jobs that were begun, and refills `batch`. The caller has to wake the workers that
-// this adds to `to_wake`, which it does without the lock, since a wake may be a system call.
-pub inline fn Dispatch.hand_over<C: Cells>(
-  edit self,
-  plan: Plan,
-  may_sleep: Bool,
-  edit batch: Batch,
-  edit to_wake: List<Worker>,
-) -> Next {
-  @releases.count_off(edit @scheduler.unfinished, rank => @released.push(rank))
+// What a worker brings to a handover, and takes away from it.
+pub data Tray {
+  worker: Worker,
+  batch: Batch = Batch.new(),
+  is_busy: Bool = false,
+  // What the batch's steps count toward, once they've run.
+  releases: Releases = Releases.new(),
+  // The worker has to wake these, which it does without the lock, since a wake may be a system
+  // call.
+  to_wake: List<Worker> = [],
+}
 
-  state = @lock()
-  @scheduler.ready.size = state.ready
-  @scheduler.ready.front = u32(state.front)
-  @scheduler.ready.memory.held_index = state.front
-  @scheduler.ready.memory.held = @cells.get(front_leaf_at)
-  for rank in @released { @scheduler.ready.push(rank) }
-  @released.clear()
+// A batch with more dependents than this would hold the lock too long to fetch them all.
+const most_prefetched = 128
 
-  others_busy = state.busy_workers - Int(@is_busy)
-  @is_busy = @scheduler.ready.size > 0
-  (cells, workers) = (@cells, @scheduler.workers)
-  if @is_busy {
-    @scheduler.fill(plan, edit batch, queue => {
-      after = State { ready: queue.size, front: queue.front, busy_workers: others_busy + 1 }
-      cells.set_soon(front_leaf_at, queue.memory.exchange_held(queue.front))
-      unlock(cells, after, workers, edit to_wake)
-    })
-
-    return :run_batch
+// Finishes the tray's batch, and refills it.
+pub fn Dispatcher.hand_over(edit self, plan: Plan, may_sleep: Bool, edit tray: Tray) -> Next {
+  // The queue's front is usually near the last batch, and this fetches it along with the counts.
+  if tray.batch.jobs.first() is some(job) { @scheduler.ready.prefetch(job.rank) }
+  @scheduler.finish(edit tray.releases)
+  was_busy = replace(edit tray.is_busy, @scheduler.ready.size > 0)
+  if was_busy != tray.is_busy {
+    @busy_workers += if was_busy { -1 } else { 1 }
   }
 
-  next: Next = if others_busy == 0 { :stop } else if may_sleep { :sleep } else { :look_again }
-  if next is :sleep {
-    asleep = cells.add(sleeper_count_at, 1)
-    cells.set(sleepers_at + Int(asleep), @worker)
-    cells.set(is_asleep_at + Int(@worker), 1)
+  if tray.is_busy {
+    @scheduler.fill(plan, edit tray.batch)
+    for job in tray.batch.jobs { tray.releases.add(plan.dependents.targets, job.from, job.to) }
+
+    // What the next handover will change is fetched while the batch runs.
+    for dependent in tray.releases.items().first_items(most_prefetched) {
+      @scheduler.unfinished.prefetch(dependent)
+      @scheduler.ready.prefetch(dependent)
+    }
   }
 
-  after = State { ready: 0, front: @scheduler.ready.front, busy_workers: others_busy }
-  unlock(cells, after, workers, edit to_wake)
+  // A sleeper is woken for each ready step that no other free worker is about to take.
+  is_over = @busy_workers == 0
+  while not @asleep.is_empty()
+      and (is_over or @scheduler.ready.size > @scheduler.workers - @busy_workers - @asleep.size) {
+    tray.to_wake.push(@asleep.remove(@asleep.size - 1))
+  }
+
+  if is_over { return :stop }
+  if tray.is_busy { return :run_batch }
+  if not may_sleep { return :look_again }
+  @asleep.push(tray.worker)
+  :sleep
+}
+
+pub fn Dispatcher.is_asleep(self, worker: Worker) -> Bool { @asleep.has(worker) }
+
+// This is 1 while a worker is at the lock.
+const counters = serving.Counters.new(1)
+const turn = counters.id(0)
+
+// A turn takes about half a microsecond, unless its worker has lost its core. Then the others have
+// to stay out of its way, so each pause is twice as long as the last.
+const tries_before_pause = 400
+const longest_pause = 16ms
+
+// Tiny steps often end together, and a worker that found the lock taken would back off for longer
+// than such a step takes. So workers take turns by a counter, and find the lock free. The lock
+// still protects the scheduler, and the counter only saves time.
+pub inline fn hand_over_in_turn(plan: Plan, may_sleep: Bool, edit tray: Tray) -> Next {
+  var tries = 0, pause = 50us
+  while not ProcessCounters.take(turn, 1, 1) {
+    // Trying again at once would slow the worker whose turn it is. This is about the right delay.
+    _ = Clock.monotonic_micros()
+    tries += 1
+    if tries >= tries_before_pause {
+      _ = tasks.sleep(pause)
+      pause = min(2 * pause, longest_pause)
+    }
+  }
+
+  next = Dispatch.hand_over(plan, may_sleep, edit tray)
+  ProcessCounters.give(turn, 1)
   next
-}
-
-// First it wakes a sleeper for each ready step that no other free worker is about to take, or all
-// of them if the run is over.
-inline fn unlock<C: Cells>(
-  cells: C,
-  state: State,
-  workers: WorkerCount,
-  edit to_wake: List<Worker>,
-) {
-  var asleep = Int(cells.get(sleeper_count_at))
-  while asleep > 0
-      and (state.busy_workers == 0 or state.ready > workers - state.busy_workers - asleep) {
-    asleep -= 1
-    sleeper = Worker(cells.get(sleepers_at + asleep))
-    cells.set(sleeper_count_at, u64(asleep))
-    cells.set(is_asleep_at + Int(sleeper), 0)
-    to_wake.push(sleeper)
-  }
-
-  cells.set(state_at, state.word())
-}
-
-pub fn is_asleep<C: Cells>(cells: C, worker: Worker) -> Bool {
-  cells.get(is_asleep_at + Int(worker)) != 0
-}
-
-// Whether a free worker would be given a batch, or told to stop. This doesn't take the lock.
-pub inline fn has_news<C: Cells>(cells: C) -> Bool {
-  word = cells.get(state_at)
-  word != locked and (State.of(word).ready > 0 or State.of(word).busy_workers == 0)
 }

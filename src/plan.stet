@@ -7,7 +7,6 @@ import bitset { BitSet }
 import ./chains { Chains }
 import ./counts { Counts }
 import ./edges { Edges }
-import ./memory { Private }
 import ./numbers { Numbers }
 import ./ready_queue { ReadyQueue }
 import ./reversal
@@ -20,8 +19,8 @@ pub type Plan {
   pub readonly steps: List<u32>,
   pub readonly costs: Numbers,
   pub readonly failing: BitSet,
-  pub readonly prerequisite_counts: Counts<Private>,
-  pub readonly ready_at_start: ReadyQueue<Private>,
+  pub readonly prerequisite_counts: Counts,
+  pub readonly ready_at_start: ReadyQueue,
   // Each step's dependents, with the best one first.
   pub readonly dependents: Edges,
 }
@@ -58,7 +57,7 @@ fn rank_by_sorting(chains: Chains) -> (List<Rank>, List<u32>) {
 }
 
 // Returns the most prerequisites that any step has, and a queue of the steps that have none.
-fn survey(steps: Steps, ranks: [Rank]) -> (u32, ReadyQueue<Private>) {
+fn survey(steps: Steps, ranks: [Rank]) -> (u32, ReadyQueue) {
   var largest: u32 = 0, ready = ready_queue.empty(ranks.size)
   for step, rank in ranks {
     count = steps.prerequisites.count_of(step)

@@ -1,7 +1,6 @@
 // Decides what each free worker does next. It knows nothing of clocks or threads, so the threads
 // and the simulation share it.
 import ./counts { Counts }
-import ./memory { Memory, Private }
 import ./plan { Plan, Rank }
 import ./ready_queue { ReadyQueue }
 import ./steps { Micros }
@@ -47,11 +46,7 @@ pub inline fn Releases.add(edit self, ranks: [Rank], from: Int, to: Int) {
 
 // Counts off the prerequisites, passes `is_ready` the steps that were waiting only for those, and
 // empties the list.
-pub inline fn Releases.count_off<M: Memory>(
-  edit self,
-  edit unfinished: Counts<M>,
-  is_ready: fn(Rank),
-) {
+pub inline fn Releases.count_off(edit self, edit unfinished: Counts, is_ready: fn(Rank)) {
   for chunk in @items().chunks(64) {
     // Nothing in this loop depends on a count, so its trips to memory overlap.
     var released: u64 = 0
@@ -65,15 +60,15 @@ pub inline fn Releases.count_off<M: Memory>(
   @size = 0
 }
 
-pub type Scheduler<M: Memory> {
-  pub unfinished: Counts<M>,
-  pub ready: ReadyQueue<M>,
+pub type Scheduler {
+  pub unfinished: Counts,
+  pub ready: ReadyQueue,
   pub workers: WorkerCount,
   // A batch of several steps costs at most this much.
   pub fuse_limit: Micros,
 }
 
-pub fn private(plan: Plan, workers: WorkerCount, fuse_limit: Micros) -> Scheduler<Private> {
+pub fn Scheduler.new(plan: Plan, workers: WorkerCount, fuse_limit: Micros) -> Scheduler {
   Scheduler {
     unfinished: plan.prerequisite_counts,
     ready: plan.ready_at_start,
@@ -90,7 +85,7 @@ inline fn weight(plan: Plan, rank: Rank) -> Micros { max(plan.costs.at(rank), 1)
 //
 // A step's follower is its only dependent, if that waits for nothing else. Running it on the same
 // worker takes nothing away from the others, since they couldn't have started it any sooner.
-inline fn Scheduler.add_chain<M: Memory>(
+inline fn Scheduler.add_chain(
   self,
   plan: Plan,
   edit batch: Batch,
@@ -126,13 +121,8 @@ inline fn Scheduler.add_chain<M: Memory>(
 
 // Gives a free worker the ready step with the longest remaining chain. If that step is tiny, it's
 // fused with its neighbors: those that follow it in the graph, and then those that are next in the
-// queue. `leave_queue` is called once, as soon as the queue is no longer needed.
-pub inline fn Scheduler.fill<M: Memory>(
-  edit self,
-  plan: Plan,
-  edit batch: Batch,
-  leave_queue: fn(ReadyQueue<M>),
-) {
+// queue.
+pub inline fn Scheduler.fill(edit self, plan: Plan, edit batch: Batch) {
   require @ready.size > 0
 
   // Taking more than a fair share of the queue could leave another worker with nothing.
@@ -147,20 +137,15 @@ pub inline fn Scheduler.fill<M: Memory>(
     // A batch's dependents aren't released until all of it has run. So it mustn't go on to a step
     // that ranks below one of them, or tiny steps on the critical path would wait for filler.
     best = @ready.peek()
-    if weight(plan, best) > room or best > best_held_back {
-      leave_queue(@ready)
-      return
-    }
-
+    if weight(plan, best) > room or best > best_held_back { return }
     @ready.remove_peeked()
     unshared -= @workers
   }
 
-  leave_queue(@ready)
   _ = @add_chain(plan, edit batch, edit room, best)
 }
 
 // Counts off `releases`, and queues the steps that were waiting only for those.
-pub inline fn Scheduler.finish<M: Memory>(edit self, edit releases: Releases) {
+pub inline fn Scheduler.finish(edit self, edit releases: Releases) {
   releases.count_off(edit @unfinished, rank => @ready.push(rank))
 }

@@ -7,8 +7,8 @@ fn steps_in(plan: Plan, batch: Batch) -> List<Int> {
 
 fn first_batch(file: Str, workers: WorkerCount, fuse_limit: Micros) -> List<Int> {
   plan = plan_of(file)
-  var dealer = private(plan, workers, fuse_limit), batch = Batch.new()
-  dealer.fill(plan, edit batch, _ => {})
+  var dealer = Scheduler.new(plan, workers, fuse_limit), batch = Batch.new()
+  dealer.fill(plan, edit batch)
   steps_in(plan, batch)
 }
 
@@ -71,7 +71,7 @@ test "in whatever order workers come back, each is given the best ready step" (
 ) {
   build = model.acyclic_build(sketches)
   plan = plan_of(build.file())
-  var dealer = private(plan, workers, fuse_limit), progress = Progress {}
+  var dealer = Scheduler.new(plan, workers, fuse_limit), progress = Progress {}
   var batches = List.filled_by(workers, _ => Batch.new()), releases = Releases.new()
   for turn in turns {
     edit batch = batches[Int(turn) % workers]
@@ -82,12 +82,7 @@ test "in whatever order workers come back, each is given the best ready step" (
 
     dealer.finish(edit releases)
     batch.jobs.clear()
-    if dealer.ready.size > 0 {
-      var size_when_left = List<Int>()
-      dealer.fill(plan, edit batch, queue => size_when_left.push(queue.size))
-      expect size_when_left == [dealer.ready.size]
-    }
-
+    if dealer.ready.size > 0 { dealer.fill(plan, edit batch) }
     progress.expect_right_batch(build, steps_in(plan, batch), fuse_limit)
   }
 }

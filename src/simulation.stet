@@ -1,7 +1,6 @@
 // Runs a plan on a simulated clock, where each step takes exactly its cost and a handover is free.
-import arrays
 import ./plan { Plan, Rank }
-import ./scheduler { Batch, Releases }
+import ./scheduler { Batch, Releases, Scheduler }
 import ./steps { Micros }
 import ./trace { Ledger, Span, Trace, Worker, WorkerCount, max_workers }
 
@@ -18,7 +17,7 @@ fn ends_first(a: Distant, b: Distant) -> Bool { a.until < b.until }
 const wheel_size = 64
 
 type Calendar {
-  wheel: [Ending; wheel_size],
+  wheel: List<Ending>,
   // A bit for each slot of the wheel that's in use.
   in_use: u64 = 0,
   distant: Heap<Distant> = Heap(),
@@ -63,9 +62,9 @@ inline fn play(
   fuse_limit: Micros,
   record: fn(Batch, Worker, Micros),
 ) -> Summary {
-  var dealer = scheduler.private(plan, workers, fuse_limit), batch = Batch.new()
+  var dealer = Scheduler.new(plan, workers, fuse_limit), batch = Batch.new()
   var calendar = Calendar {
-    wheel: arrays.map([0; wheel_size], _ => Ending { releases: Releases.new() }),
+    wheel: List.filled(wheel_size, Ending { releases: Releases.new() }),
     held: List.filled(workers, Releases.new()),
   }
 
@@ -80,7 +79,7 @@ inline fn play(
       free_count -= 1
       handovers += 1
       worker = free[free_count]
-      dealer.fill(plan, edit batch, _ => {})
+      dealer.fill(plan, edit batch)
       until = now + batch.cost
       record(batch, worker, now)
       is_near = until - now < wheel_size

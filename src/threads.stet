@@ -1,11 +1,9 @@
 // Runs a plan on real threads, one for each worker.
 import cores
 import tasks
-import ./cells { Atomics, Cells }
 import ./diary { Diary }
-import ./dispatch
+import ./dispatch { Dispatch, Dispatcher, Tray }
 import ./plan { Plan }
-import ./scheduler { Batch }
 import ./steps { Micros }
 import ./trace { Ledger, Trace, Worker, WorkerCount }
 
@@ -23,52 +21,36 @@ inline fn spin(origin: Micros, start: Micros, deadline: Micros) -> Micros {
   now
 }
 
-// Each look takes the lock's word from the core that's using it, so a few clock readings pass
-// first.
-const readings_between_looks = 4
-
-// Returns true once there's news for a free worker, or false if there's none by `deadline`.
-fn watch<C: Cells>(cells: C, deadline: Micros) -> Bool {
-  loop {
-    for _ in 0..readings_between_looks {
-      if Clock.monotonic_micros() >= deadline { return false }
-    }
-
-    if dispatch.has_news(cells) { return true }
-  }
-}
-
 // Returns what the worker ran, and in how many batches.
-simd fn work<C: Cells>(
-  cells: C,
+simd fn work(
   plan: Plan,
   run: Run,
   worker: Worker,
   alarms: [tasks.Notify],
   origin: Micros,
 ) -> (Diary, Int) {
-  var desk = dispatch.new(cells, plan, worker, run.workers, run.fuse_limit)
   var diary = Diary.new(worker, plan.steps.size / run.workers * 9 / 8), handovers = 0
-  var batch = Batch.new(), to_wake = List<Worker>(), may_sleep = run.patience == 0
+  var tray = Tray { worker }, now = 0, idle_since = 0
   loop {
-    next = desk.hand_over(plan, may_sleep, edit batch, edit to_wake)
-    while to_wake.pop() is some(sleeper) { alarms[sleeper].wake_all() }
-    may_sleep = run.patience == 0
+    next = dispatch.hand_over_in_turn(plan, now - idle_since >= run.patience, edit tray)
+    while tray.to_wake.pop() is some(sleeper) { alarms[sleeper].wake_all() }
+    now = Clock.monotonic_micros() - origin
     match next {
       :run_batch => {
         handovers += 1
-        var now = Clock.monotonic_micros() - origin
-        for job in batch.jobs {
+        for job in tray.batch.jobs {
           (step, succeeded) = (plan.steps[job.rank], not plan.failing.has(job.rank))
-          desk.begin(plan, job)
           start = replace(edit now, spin(origin, now, now + plan.costs.at(job.rank)))
           diary.add(step, succeeded, start, now)
         }
+
+        idle_since = now
       }
-      :look_again => may_sleep = not watch(cells, Clock.monotonic_micros() + run.patience)
+      :look_again => now = spin(origin, now, now + 1)
       :sleep => {
-        was_woken = alarms[worker].wait_until(forever, () => not dispatch.is_asleep(cells, worker))
+        was_woken = alarms[worker].wait_until(forever, () => not Dispatch.is_asleep(worker))
         if not was_woken { panic("nothing cancels a worker") }
+        idle_since = now
       }
       :stop => return (diary, handovers)
     }
@@ -100,14 +82,14 @@ pub fn Diaries.into_trace(take self) -> Trace {
   Trace { workers: @workers, spans, handovers: @handovers }
 }
 
-fn run_in<C: Cells>(cells: C, plan: Plan, run: Run) -> Diaries {
+fn run_with(plan: Plan, run: Run) -> Diaries {
   // Each worker has its own, so that one new step doesn't wake every sleeper.
   alarms = List.filled_by(run.workers, _ => tasks.Notify.new())
-  dispatch.prepare(cells, plan)
-  with Desk = Diaries { steps: plan.steps.size, workers: run.workers } {
+  with Dispatch = Dispatcher.new(plan, run.workers, run.fuse_limit),
+      Desk = Diaries { steps: plan.steps.size, workers: run.workers } {
     origin = Clock.monotonic_micros()
     cores.each(run.workers, worker => {
-      (diary, handovers) = work(cells, plan, run, Worker(worker), alarms, origin)
+      (diary, handovers) = work(plan, run, Worker(worker), alarms, origin)
       Desk.hand_in(diary, handovers)
     })
 
@@ -118,5 +100,5 @@ fn run_in<C: Cells>(cells: C, plan: Plan, run: Run) -> Diaries {
 pub fn run(plan: Plan, workers: WorkerCount, fuse_limit: Micros) -> Diaries {
   // A thread that shares a core mustn't keep it from one that has a step to run.
   patience = if workers <= cores.count() { patience_with_own_core } else { 0 }
-  run_in(Atomics.new(dispatch.cells_needed(plan)), plan, Run { workers, fuse_limit, patience })
+  run_with(plan, Run { workers, fuse_limit, patience })
 }

@@ -1,4 +1,3 @@
-import ./fake_cells { FakeCells, Shared, Words }
 import ./helpers { FewWorkers, SmallLimit, expect_sound, plan_of, span_of, spans_of }
 import ./model { Sketches }
 import ./plain_run
@@ -18,8 +17,8 @@ TickingClock is Clock {
 
 fn run_ticking(file: Str, workers: WorkerCount, fuse_limit: Micros, patience: Micros = 0) -> Trace {
   plan = plan_of(file)
-  with Clock = TickingClock {}, Shared = Words.new(dispatch.cells_needed(plan)) {
-    run_in(FakeCells {}, plan, Run { workers, fuse_limit, patience }).into_trace()
+  with Clock = TickingClock {} {
+    run_with(plan, Run { workers, fuse_limit, patience }).into_trace()
   }
 }
 
@@ -47,7 +46,7 @@ test "one thread runs the steps in the model's order" (sketches: Sketches) {
   expect ran == starts.filter_map(start => start).sorted()
 }
 
-// These builds fill several of the queue's leaves, which take turns beside the lock.
+// These builds fill several of the queue's leaves.
 test "a larger build is sound on threads too" (
   seed: u32,
   workers: FewWorkers,

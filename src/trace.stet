@@ -1,5 +1,4 @@
 // What happened in a run, whether on threads or on a simulated clock.
-import hint
 import ./steps { Micros }
 
 // The runtime starts at most this many threads.
@@ -54,7 +53,6 @@ pub inline fn Ledger.add(edit self, span: Span) {
     kind: Kind = if succeeded { :succeeded } else { :failed }
     @briefs[step] = Brief { end: u32(end), length: u16(end - start), worker, kind }
   } else {
-    hint.cold_path()
     @long.push(span)
     @briefs[step] = Brief { end: u32(@long.size - 1), length: 0, worker, kind: :long }
   }
