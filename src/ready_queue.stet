@@ -10,7 +10,7 @@ pub type ReadyQueue {
   middle: u32,
   top: u32,
   pub readonly size: Int = 0,
-  // No leaf before this one has a bit set, in itself or in the level above.
+  // Every leaf before this one is empty.
   front: u32 = 0,
 }
 
@@ -28,36 +28,55 @@ inline fn bit(number: u32) -> u64 { u64(1) << (number % 64) }
 pub inline fn ReadyQueue.push(edit self, number: u32) {
   leaf = number / 64
   @words[leaf] |= bit(number)
-  @words[Int(@middle) + leaf / 64] |= bit(leaf)
-  @words[Int(@top) + leaf / (64 * 64)] |= bit(leaf / 64)
+
+  // A write that changed nothing would still take the word from every other core's cache.
+  if (@words[Int(@middle) + leaf / 64] & bit(leaf)) == 0 {
+    @words[Int(@middle) + leaf / 64] |= bit(leaf)
+    @words[Int(@top) + leaf / (64 * 64)] |= bit(leaf / 64)
+  }
+
   @front = min(@front, leaf)
   @size += 1
 }
 
-// Moves `front` from a leaf that's empty to the next that may not be.
-fn ReadyQueue.advance(edit self) {
-  var group = @front / 64
-  var leaves = @words[@middle + group] & ~bit(@front)
-  @words[@middle + group] = leaves
+// The bits of a word that come after this number's.
+inline fn bits_after(number: u32) -> u64 { (u64.max_value() - 1) <<% (number % 64) }
+
+// Returns the first leaf after `leaf` that isn't known to be empty. There has to be one.
+inline fn ReadyQueue.leaf_after(self, leaf: u32) -> u32 {
+  var group = leaf / 64
+  var leaves = @words[@middle + group] & bits_after(leaf)
   if leaves == 0 {
-    var at = group / 64
-    @words[@top + at] &= ~bit(group)
-    while @words[@top + at] == 0 { at += 1 }
-    group = 64 * at + u32(@words[@top + at].trailing_zeros())
+    var at = group / 64, groups = @words[@top + group / 64] & bits_after(group)
+    while groups == 0 {
+      at += 1
+      groups = @words[@top + at]
+    }
+
+    group = 64 * at + u32(groups.trailing_zeros())
     leaves = @words[@middle + group]
   }
 
-  @front = 64 * group + u32(leaves.trailing_zeros())
+  64 * group + u32(leaves.trailing_zeros())
+}
+
+// Moves `front` from a leaf that's empty to the next that isn't. The one that it leaves keeps its
+// bit in the level above, since it's likely to be used again soon.
+fn ReadyQueue.advance(edit self) {
+  loop {
+    leaf = @leaf_after(@front)
+    @front = leaf
+    if @words[leaf] != 0 { return }
+    @words[@middle + leaf / 64] &= ~bit(leaf)
+    if @words[@middle + leaf / 64] == 0 { @words[@top + leaf / (64 * 64)] &= ~bit(leaf / 64) }
+  }
 }
 
 pub inline fn ReadyQueue.peek(edit self) -> u32 {
   require @size > 0
 
-  loop {
-    word = @words[@front]
-    if word != 0 { return u32(64 * Int(@front) + word.trailing_zeros()) }
-    @advance()
-  }
+  if @words[@front] == 0 { @advance() }
+  u32(64 * Int(@front) + @words[@front].trailing_zeros())
 }
 
 // Removes the number that `peek` has just returned.
