@@ -31,6 +31,9 @@ pub data Tray {
   // The worker has to wake these, which it does without the lock, since a wake may be a system
   // call.
   to_wake: List<Worker> = [],
+  // Whether the workers that are free and awake have to be told to look again.
+  has_news: Bool = false,
+  news_seen: Int = 0,
 }
 
 // A batch with more dependents than this would hold the lock too long to fetch them all.
@@ -57,8 +60,11 @@ pub fn Dispatcher.hand_over(edit self, plan: Plan, may_sleep: Bool, edit tray: T
     }
   }
 
-  // A sleeper is woken for each ready step that no other free worker is about to take.
   is_over = @busy_workers == 0
+  is_anyone_looking = @busy_workers + @asleep.size < @scheduler.workers
+  tray.has_news = is_anyone_looking and (is_over or @scheduler.ready.size > 0)
+
+  // A sleeper is woken for each ready step that no other free worker is about to take.
   while not @asleep.is_empty()
       and (is_over or @scheduler.ready.size > @scheduler.workers - @busy_workers - @asleep.size) {
     tray.to_wake.push(@asleep.remove(@asleep.size - 1))
@@ -73,9 +79,10 @@ pub fn Dispatcher.hand_over(edit self, plan: Plan, may_sleep: Bool, edit tray: T
 
 pub fn Dispatcher.is_asleep(self, worker: Worker) -> Bool { @asleep.has(worker) }
 
-// This is 1 while a worker is at the lock.
-const counters = serving.Counters.new(1)
+// `turn` is 1 while a worker is at the lock. `news` changes when free workers should look again.
+const counters = serving.Counters.new(2)
 const turn = counters.id(0)
+const news = counters.id(1)
 
 // A turn takes about half a microsecond, unless its worker has lost its core. Then the others have
 // to stay out of its way, so each pause is twice as long as the last.
@@ -92,12 +99,17 @@ pub inline fn hand_over_in_turn(plan: Plan, may_sleep: Bool, edit tray: Tray) ->
     _ = Clock.monotonic_micros()
     tries += 1
     if tries >= tries_before_pause {
-      _ = tasks.sleep(pause)
+      if tasks.sleep(pause) is not :woke { panic("nothing cancels a worker") }
       pause = min(2 * pause, longest_pause)
     }
   }
 
   next = Dispatch.hand_over(plan, may_sleep, edit tray)
+  if next is :look_again { tray.news_seen = ProcessCounters.count(news) }
   ProcessCounters.give(turn, 1)
+  if tray.has_news { _ = ProcessCounters.take(news, 1, Int.max_value()) }
   next
 }
+
+// Whether it's worth looking again. This doesn't hold up the busy workers, as a look would.
+pub inline fn Tray.is_out_of_date(self) -> Bool { ProcessCounters.count(news) != @news_seen }

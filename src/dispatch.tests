@@ -14,6 +14,7 @@ test "a step that releases three others wakes two sleepers, unless a worker is s
   }
 
   expect dispatcher.hand_over(plan, true, edit first) == :run_batch
+  expect first.has_news == is_one_looking
   if is_one_looking {
     expect first.to_wake == [3] and dispatcher.asleep == [2]
   } else {

@@ -46,10 +46,13 @@ simd fn work(
 
         idle_since = now
       }
-      :look_again => now = spin(origin, now, now + 1)
+      :look_again => while now - idle_since < run.patience and not tray.is_out_of_date() {
+        now = Clock.monotonic_micros() - origin
+      }
       :sleep => {
         was_woken = alarms[worker].wait_until(forever, () => not Dispatch.is_asleep(worker))
         if not was_woken { panic("nothing cancels a worker") }
+        now = Clock.monotonic_micros() - origin
         idle_since = now
       }
       :stop => return (diary, handovers)
