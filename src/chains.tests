@@ -1,4 +1,4 @@
-import ./helpers { steps_of }
+import ./helpers { list_of, steps_of }
 import ./model { Sketches }
 
 fn refusal(file: Str) -> Text {
@@ -9,13 +9,13 @@ fn refusal(file: Str) -> Text {
 
 test "a chain is measured by its cost, and not by its number of steps" {
   parsed = steps_of("a 1us\nb 1us after a\nc 1us after b\nd 9us after a")
-  expect measure(parsed).remaining.list() == [10, 2, 1, 9]
+  expect list_of(measure(parsed).remaining) == [10, 2, 1, 9]
 }
 
 test "chains match the model's" (sketches: Sketches) {
   build = model.acyclic_build(sketches)
   file = build.file()
-  expect measure(steps_of(file)).remaining.list()
+  expect list_of(measure(steps_of(file)).remaining)
     == List.filled_by(sketches.size, step => build.remaining_chain(step))
 }
 
@@ -44,5 +44,5 @@ test "a graph is refused just when it has a cycle, and with a real one" (sketche
 test "chains are right on both sides of the total cost that 32 bits hold" {
   total = (1 << 32) + each(-2..=1)
   measured = measure(steps_of("b {total - 1}us after a\na 1us\nc 0s"))
-  expect measured.remaining.list() == [total - 1, total, 0] and measured.critical_path == [1, 0]
+  expect list_of(measured.remaining) == [total - 1, total, 0] and measured.critical_path == [1, 0]
 }

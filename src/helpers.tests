@@ -5,6 +5,7 @@ import ./forecast { Estimate }
 import ./input
 import ./model { Build }
 import ./name_index { Hasher }
+import ./numbers { Numbers }
 import ./pieces
 import ./plan { Plan }
 import ./simulation
@@ -26,6 +27,10 @@ pub fn steps_of(file: [u8], piece_bytes: Size = 4096, key: u64 = some_key) -> St
 
   if cutter.rest() is some(lines) { loader.add(pieces.read(lines, Hasher { key })) }
   loader.finish()
+}
+
+pub fn list_of(numbers: Numbers) -> List<Int> {
+  List.filled_by(numbers.size(), it => numbers.at(it))
 }
 
 pub fn plan_of(file: Str) -> Plan {

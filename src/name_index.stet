@@ -6,9 +6,6 @@ import masks
 import parallel
 import ./names { Names }
 
-// `Hasher.hash` reads up to this many bytes past the end of a name.
-pub const hash_padding = 8
-
 const hash_bits = 31
 const lookahead = 24
 
@@ -21,7 +18,8 @@ pub data Hasher { key: u64 }
 
 inline fn fold(a: u64, b: u64) -> u64 { (a *% b) ^ a.mul_high(b) }
 
-// Returns a hash of `text[from..to]`, which mustn't be empty.
+// Returns a hash of `text[from..to]`, which mustn't be empty. `text` has to go on for seven more
+// bytes.
 pub inline fn Hasher.hash(self, text: [u8], from: Int, to: Int) -> u32 {
   var state = @key.rotate_left(29) +% u64(to - from), at = from
   while to - at > 8 {

@@ -1,6 +1,4 @@
-fn hash_of(hasher: Hasher, name: Str) -> u32 {
-  hasher.hash(name + " ".repeat(hash_padding), 0, name.size)
-}
+fn hash_of(hasher: Hasher, name: Str) -> u32 { hasher.hash(name + " ".repeat(7), 0, name.size) }
 
 fn index_of(hasher: Hasher, all: [Text]) -> (Names, NameIndex) {
   var names = Names.new()

@@ -14,8 +14,6 @@ pub type Names { bytes: List<u8> = [], starts: List<u32> = [0], last_whole: (u32
 
 pub fn Names.new() -> Names { Names {} }
 
-pub inline fn Names.size(self) -> Int { @starts.size - 1 }
-
 // The name has to be UTF-8, with no control character, and not empty.
 pub inline fn Names.push(edit self, name: [u8]) {
   start = @bytes.size

@@ -42,8 +42,6 @@ pub inline fn Numbers.at(self, index: Int) -> Int {
   }
 }
 
-pub fn Numbers.list(self) -> List<Int> { List.filled_by(@size(), index => @at(index)) }
-
 // Calls `visit` with each index and its number, in order.
 pub inline fn Numbers.each(self, visit: fn(Int, Int)) {
   match @items {

@@ -1,3 +1,5 @@
+import ./helpers { list_of }
+
 type Width = Int where 0 <= it <= 62
 
 test "numbers of every width are kept as in a plain list" (additions: List<(Width, Bool)>) {
@@ -6,8 +8,8 @@ test "numbers of every width are kept as in a plain list" (additions: List<(Widt
     more = [1, (1 << bits) - Int(is_one_less)]
     numbers.extend(more)
     plain.extend(more)
-    expect numbers.list() == plain
-    expect numbers.picked([u32(plain.size - 1), 2]).list() == [more[1], 1]
+    expect list_of(numbers) == plain
+    expect list_of(numbers.picked([u32(plain.size - 1), 2])) == [more[1], 1]
   }
 }
 

@@ -1,5 +1,5 @@
 import sim
-import ./helpers { some_key, steps_of }
+import ./helpers { list_of, some_key, steps_of }
 import ./plain_steps { PlainStep }
 
 fn names_of(steps: Steps) -> List<Text> { List.filled_by(steps.count(), it => steps.names.at(it)) }
@@ -12,7 +12,7 @@ fn refusal(file: [u8], piece_bytes: Size = 4096, key: u64 = some_key) -> Text {
 test "a step has a name, a cost, and perhaps a failure and prerequisites" {
   steps = steps_of("link 1.5s after b a\na 20ms\nb 50us fails after a\nall 0s after link")
   expect names_of(steps) == ["link", "a", "b", "all"]
-  expect steps.costs.list() == [1_500_000, 20_000, 50, 0]
+  expect list_of(steps.costs) == [1_500_000, 20_000, 50, 0]
   expect steps.failing.list() == [2]
   expect steps.prerequisites.graph().to_lists() == [[1, 2], [], [1], [0]]
 }
@@ -57,7 +57,7 @@ test "a damaged file is read or refused" (position: u8, new_byte: u8?) {
   at = Int(position) % file.size
   if new_byte is some(byte) { file[at] = byte } else { file.truncate(at) }
   steps = steps_of(file) catch _ { return }
-  expect steps.prerequisites.node_count() == steps.names.size()
+  expect steps.prerequisites.node_count() == steps.costs.size()
 }
 
 fn expect_same_as_plain(file: [u8]) {
