@@ -128,6 +128,12 @@ fn any_file(count: Int) -> List<u8> {
   file.into_bytes()
 }
 
+const examples = embed "../examples/"
+
+test "the examples are read as the plain parser reads them" {
+  for (_, file) in examples { expect_same_as_plain(file) }
+}
+
 test "generated files are read as the plain parser reads them" (count: u8) {
   file = any_file(count % 16)
   expect_same_as_plain(file)
