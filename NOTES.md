@@ -29,6 +29,8 @@
 - A step that fails takes its whole cost first. The rest of the graph keeps going.
 - Costs are rounded down to whole microseconds. The clock counts those too, so a handover that's
   shorter than one may be counted as part of the next step.
+- A worker with nothing to do keeps its core for up to 200us before it sleeps, unless there are more
+  workers than cores.
 - A run's time includes starting its threads, but not reading or ranking the steps.
 - A name is any UTF-8 without ASCII white space or control characters. A `#` that starts a word begins a
   comment. A prerequisite that's named twice counts once.

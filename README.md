@@ -76,27 +76,33 @@ With a core for each worker, and if handovers took no time
 ```
 
 ## Speed
-Steps are numbered by rank and kept in flat arrays, the ready queue is a tree of bits, and a worker
-takes one lock for each handover. These are a million steps of 1 to 4 microseconds, on four cores:
+These are whole commands on four million steps and four cores, from `python3 bench/time.py
+tmp/critpath`. On four threads, the steps' own work takes 3.2 s in the first, and 2.5 s in the others.
 
-| Graph | Work | Run | Run with `--fuse 0s` | Whole command | Memory |
-|-|-:|-:|-:|-:|-:|
-| No prerequisites | 1 s | 0.27 s | 0.54 s | 0.8 s | 180 MB |
-| Eight long chains | 1 s | 0.28 s | 0.50 s | 0.8 s | 200 MB |
-| Three prerequisites each, from anywhere | 2.5 s | 0.68 s | 0.80 s | 1.7 s | 230 MB |
-| Two prerequisites each, from close by | 2.5 s | 0.79 s | 0.79 s | 1.5 s | 210 MB |
+| Graph | `--workers 4` | With `--fuse 0s` | `--simulate --workers 64 --out FILE` | Memory |
+|-|-:|-:|-:|-:|
+| A repository's build, of 40,000 packages | 3.8 s | 4.2 s | 0.9 s | 280 MB |
+| Three prerequisites each, from anywhere | 3.4 s | 3.8 s | 1.1 s | 350 MB |
+| Three prerequisites each, from close by | 3.6 s | 3.6 s | 0.9 s | 300 MB |
+
+The file is read in pieces on all cores, and is never all in memory. Steps are numbered by rank and
+kept in flat arrays, and the ready queue is a tree of bits. A worker takes one lock for each
+handover. Where every tiny step is its own handover, that takes 10 to 20% of the workers' time.
 
 ## What's proved, checked and tested
-**Checked on every run,** after it ends and before it's reported: no step ran twice, none started
-before all its prerequisites had succeeded, and none was skipped unless a prerequisite failed or was
-skipped. A run that broke one of these would panic.
+**Checked on every run,** before it's reported: no step ran twice, none started before all its
+prerequisites had succeeded, and none was skipped unless a prerequisite failed or was skipped. A run
+that broke one of these would panic.
 
 **Proved:** that check lets through no record of a run in which a step started too soon, or was
-skipped without such a reason. The scheduler itself isn't proved.
+skipped without such a reason. The record keeps each step's times exactly as it's given them, takes
+them only once, and makes none up. The scheduler itself isn't proved, and nor is reading the
+prerequisites from the file, or copying a thread's times into the record.
 
 **Only tested:**
-- Chain lengths, the choice of the next step, fusing, the skipped steps, the cycle that's shown, the
-  idle time and the critical path are compared with slow, plain versions on generated graphs.
+- Reading the file, chain lengths, the choice of the next step, fusing, the skipped steps, the cycle
+  that's shown, the idle time, the critical path and the `--out` file are compared with slow, plain
+  versions on generated input. Estimates that are inferred are compared with simulated ones.
 - The threads are run under many simulated interleavings. They're also run for real, on up to a
   million steps, and a separate script checks every step's times.
-- Reading the file and writing the report are tested by example.
+- Writing the report is tested by example.
