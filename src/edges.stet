@@ -5,6 +5,13 @@ import graph { Graph }
 
 pub data Edges { starts: List<u32> = [0], targets: List<u32> = [] }
 
+// Each node's edges are within `targets`, and lead to nodes.
+pub spec fn Edges.is_well_formed(self) -> Bool {
+  1 <= @starts.size <= u32.max_value()
+    and (every node in 0..@starts.size - 1 { @starts[node] <= @starts[node + 1] <= @targets.size })
+    and every target in @targets { target < @starts.size - 1 }
+}
+
 pub inline fn Edges.node_count(self) -> Int { @starts.size - 1 }
 
 pub inline fn Edges.of(self, node: Int) -> [u32] { @targets[@starts[node]..@starts[node + 1]] }

@@ -28,22 +28,71 @@ spec fn had_reason_if_skipped(steps: Steps, spans: Ledger, step: Int) -> Bool {
   }
 }
 
-// Panics if the step broke a rule, and otherwise returns what it waited for.
-inline fn check_step(steps: Steps, spans: Ledger, step: Int) -> u32 {
-  claim waited_for_prerequisites(steps, spans, step) and had_reason_if_skipped(steps, spans, step)
+spec fn keeps_rules(steps: Steps, spans: Ledger, step: Int) -> Bool {
+  waited_for_prerequisites(steps, spans, step) and had_reason_if_skipped(steps, spans, step)
+}
+
+spec fn has_succeeded(spans: Ledger, step: Int) -> Bool {
+  spans.at(step) is some(span) and span.succeeded
+}
+
+spec fn end_of(spans: Ledger, step: Int) -> Int { spans.at(step)?.end else 0 }
+
+// A step that ran waited for the prerequisite that ended last, and one that was skipped for a
+// prerequisite that didn't succeed. If several fit, it's the first.
+spec fn is_to_blame(steps: Steps, spans: Ledger, step: Int, blamed: u32) -> Bool {
+  needs = steps.prerequisites.of(step)
+  if needs.is_empty() { return blamed == no_step }
+  any at in 0..needs.size {
+    needs[at] == blamed
+      and if spans.at(step) is none {
+        is_first_unmet(spans, needs, at)
+      } else {
+        is_latest(spans, needs, needs.size, at)
+      }
+  }
+}
+
+spec fn is_first_unmet(spans: Ledger, needs: [u32], at: Int) -> Bool {
+  0 <= at < needs.size
+    and not has_succeeded(spans, needs[at])
+    and every before in 0..at { has_succeeded(spans, needs[before]) }
+}
+
+// Whether `needs[at]` is the first to end last, among the first `count`.
+spec fn is_latest(spans: Ledger, needs: [u32], count: Int, at: Int) -> Bool {
+  0 <= at < count <= needs.size
+    and (every other in 0..count { end_of(spans, needs[other]) <= end_of(spans, needs[at]) })
+    and every before in 0..at { end_of(spans, needs[before]) < end_of(spans, needs[at]) }
+}
+
+// Returns what the step waited for, or none if it broke a rule.
+inline fn judge_step(steps: Steps, spans: Ledger, step: Int) -> u32? {
+  claim (result is not none) == keeps_rules(steps, spans, step)
+  claim if result is some(blamed) { is_to_blame(steps, spans, step, blamed) }
 
   prerequisites = steps.prerequisites.of(step)
-  span = spans.at(step) else {
-    return prerequisites.first_where(other => spans.at(other)?.succeeded != true)
-      else panic("a step was wrongly skipped")
-  }
+  span = spans.at(step)
+    else return prerequisites[
+      try prerequisites.find_where(other => spans.at(other)?.succeeded != true)
+    ]
 
   upcoming = steps.prerequisites.targets[steps.prerequisites.starts[step]..]
-  var last = no_step, last_end = Int.min_value()
+  var last = prerequisites.first() else no_step, last_end = Int.min_value()
+  spec var last_at = 0
   for at, other in prerequisites {
+    invariant if at == 0 {
+      last_at == 0 and last_end == Int.min_value()
+    } else {
+      is_latest(spans, prerequisites, at, last_at) and last_end == end_of(spans, last)
+    }
+
+    invariant last == (prerequisites.get(last_at) else no_step)
+
     if at + lookahead < upcoming.size { spans.prefetch(upcoming[at + lookahead]) }
-    earlier = spans.at(other) else panic("a step ran without a prerequisite")
-    if not earlier.succeeded or earlier.end > span.start { panic("a step ran too soon") }
+    earlier = try spans.at(other)
+    if not earlier.succeeded or earlier.end > span.start { return none }
+    spec last_at = if earlier.end > last_end { at } else { last_at }
     last = if earlier.end > last_end { other } else { last }
     last_end = max(last_end, earlier.end)
   }
@@ -51,12 +100,30 @@ inline fn check_step(steps: Steps, spans: Ledger, step: Int) -> u32 {
   last
 }
 
+inline fn check_step(steps: Steps, spans: Ledger, step: Int) -> u32 {
+  judge_step(steps, spans, step) else panic("a step ran too soon, or was wrongly skipped")
+}
+
+// The check never stops a step that kept the rules. `never panics` can't have a condition, so it
+// needs a function of its own, which only the tests call.
+fn check_sound_step(steps: Steps, spans: Ledger, step: Int) -> u32 {
+  proved require steps.prerequisites.is_well_formed() and spans.size() == steps.count()
+  proved require 0 <= step < steps.count() and keeps_rules(steps, spans, step)
+  claim never panics
+
+  check_step(steps, spans, step)
+}
+
+spec fn is_sound(steps: Steps, spans: Ledger) -> Bool {
+  every step in 0..steps.count() { keeps_rules(steps, spans, step) }
+}
+
 pub fn Outcomes.check(steps: Steps, take trace: Trace) -> Outcomes {
   require trace.spans.size() == steps.count()
   claim every step in 0..steps.count() { result.at(step) == (old trace).spans.at(step) }
+  claim is_sound(steps, result.trace.spans)
   claim every step in 0..steps.count() {
-    waited_for_prerequisites(steps, result.trace.spans, step)
-      and had_reason_if_skipped(steps, result.trace.spans, step)
+    is_to_blame(steps, result.trace.spans, step, result.waited_for(step) else no_step)
   }
 
   waited_for = parallel.filled_by(steps.count(), step => check_step(steps, trace.spans, step))
