@@ -7,20 +7,62 @@ import ./trace { Ledger, Span, Worker }
 data Entry { step: u32, length: u16, gap: u8, succeeded: Bool }
 
 pub type Diary {
-  worker: Worker,
+  pub readonly worker: Worker,
   entries: List<Entry> = [],
   // The spans that wouldn't fit in an entry, each with the number of entries before it.
   others: List<(Int, Span)> = [],
   last_end: Micros = 0,
+  // The spans as the thread measured them.
+  pub readonly measured: ProofOnly<List<Span>> = proof_only([]),
+}
+  claim @measured.size == @entries.size + @others.size
+  claim @last_end == end_before(@measured, @measured.size)
+  claim every run in 0..=@others.size {
+    0 <= run_start(@others, run) <= run_end(@others, @entries.size, run) <= @entries.size
+  }
+  claim every at in 0..@others.size { @measured.get(@others[at].0 + at) == @others[at].1 }
+  claim every run in 0..=@others.size {
+    every at in run_start(@others, run)..run_end(@others, @entries.size, run) {
+      stands_for(@entries, at, @worker, @measured, run)
+    }
+  }
+
+// The others cut the entries into runs, so run n comes after n of them.
+spec fn run_start(others: [(Int, Span)], run: Int) -> Int {
+  if 0 < run <= others.size { others[run - 1].0 } else { 0 }
+}
+
+spec fn run_end(others: [(Int, Span)], entries: Int, run: Int) -> Int {
+  if 0 <= run < others.size { others[run].0 } else { entries }
+}
+
+spec fn end_before(spans: [Span], at: Int) -> Int {
+  if 0 < at <= spans.size { spans[at - 1].end } else { 0 }
+}
+
+// Whether the entry at `at`, which is in that run, unpacks to its span.
+spec fn stands_for(entries: [Entry], at: Int, worker: Worker, spans: [Span], run: Int) -> Bool {
+  if not (0 <= at < entries.size and 0 <= at + run < spans.size) { return false }
+  (entry, span) = (entries[at], spans[at + run])
+  span.step == entry.step
+    and span.worker == worker
+    and span.succeeded == entry.succeeded
+    and span.start == end_before(spans, at + run) + entry.gap
+    and span.end == span.start + entry.length
 }
 
 pub fn Diary.new(worker: Worker, expected_spans: Size) -> Diary {
+  claim result.worker == worker and result.measured == []
+
   var diary = Diary { worker }
   diary.entries.reserve(expected_spans)
   diary
 }
 
 pub inline fn Diary.add(edit self, step: u32, succeeded: Bool, start: Micros, end: Micros) {
+  claim @worker == old @worker
+  claim @measured == old @measured + [Span { step, worker: @worker, succeeded, start, end }]
+
   if u16.of(end - start) is some(length) and u8.of(start - @last_end) is some(gap) {
     @entries.push(Entry { step, length, gap, succeeded })
   } else {
@@ -28,13 +70,27 @@ pub inline fn Diary.add(edit self, step: u32, succeeded: Bool, start: Micros, en
   }
 
   @last_end = end
+  @measured = proof_only(@measured + [Span { step, worker: @worker, succeeded, start, end }])
 }
 
 const lookahead = 32
 
-fn Diary.copy_entries(self, from: Int, to: Int, first_end: Micros, edit ledger: Ledger) {
-  var end = first_end
+fn Diary.copy_run(self, run: Int, edit ledger: Ledger) {
+  require 0 <= run <= @others.size
+  claim ledger.size() == old ledger.size()
+  claim ledger.added
+    == old ledger.added
+      + @measured[run_start(@others, run) + run..run_end(@others, @entries.size, run) + run]
+
+  from = if run > 0 { @others[run - 1].0 } else { 0 }
+  to = if run < @others.size { @others[run].0 } else { @entries.size }
+  var end = if run > 0 { @others[run - 1].1.end } else { 0 }
+  prove from == run_start(@others, run) and to == run_end(@others, @entries.size, run)
   for at in from..to {
+    invariant end == end_before(@measured, at + run) and ledger.size() == old ledger.size()
+    invariant ledger.added == old ledger.added + @measured[from + run..at + run]
+
+    prove stands_for(@entries, at, @worker, @measured, run)
     if @entries.get(at + lookahead) is some(later) { ledger.prefetch(later.step) }
     Entry { step, length, gap, succeeded } = @entries[at]
     start = end + gap
@@ -44,12 +100,15 @@ fn Diary.copy_entries(self, from: Int, to: Int, first_end: Micros, edit ledger: 
 }
 
 pub fn Diary.copy_to(self, edit ledger: Ledger) {
-  var copied = 0, last_end = 0
-  for (entries_before, span) in @others {
-    @copy_entries(copied, entries_before, last_end, edit ledger)
+  claim ledger.added == old ledger.added + @measured and ledger.size() == old ledger.size()
+
+  for run, (_, span) in @others {
+    invariant ledger.size() == old ledger.size()
+    invariant ledger.added == old ledger.added + @measured[..run_start(@others, run) + run]
+
+    @copy_run(run, edit ledger)
     ledger.add(span)
-    (copied, last_end) = (entries_before, span.end)
   }
 
-  @copy_entries(copied, @entries.size, last_end, edit ledger)
+  @copy_run(@others.size, edit ledger)
 }

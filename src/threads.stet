@@ -80,6 +80,9 @@ fn Diaries.collect(edit self) -> Diaries {
 }
 
 pub fn Diaries.into_trace(take self) -> Trace {
+  // The record has just the spans that the threads measured.
+  claim result.spans.added == (old @diaries).flat_map(diary => diary.measured)
+
   var spans = Ledger.new(@steps)
   for diary in take @diaries { diary.copy_to(edit spans) }
   Trace { workers: @workers, spans, handovers: @handovers }

@@ -16,13 +16,32 @@ data Brief { end: u32, length: u16, worker: Worker, kind: Kind }
 type Kind = skipped | succeeded | failed | long
 
 // Each step's span, by its number in the file. A step has none until it has run.
-pub type Ledger { briefs: List<Brief>, long: List<Span> = [] }
+pub type Ledger {
+  briefs: List<Brief>,
+  long: List<Span> = [],
+  // The spans as `add` was given them.
+  pub readonly added: ProofOnly<List<Span>> = proof_only([]),
+}
   claim every brief in @briefs {
     if brief.kind is :long { brief.end < @long.size }
   }
+  // It has every span that was added, and no others.
+  claim every span in @added {
+    span.step < @briefs.size and unpack(@briefs, @long, span.step) == span
+  }
+  claim every step in 0..@briefs.size {
+    @briefs[step].kind is :skipped or any span in @added { span.step == step }
+  }
+
+inline fn unpack(briefs: [Brief], long: [Span], step: Int) -> Span? {
+  Brief { end, length, worker, kind } = briefs[step]
+  if kind is :long { return long[end] }
+  if kind is :skipped { return none }
+  Span { step: u32(step), worker, succeeded: kind is :succeeded, start: Int(end) - length, end }
+}
 
 pub fn Ledger.new(steps: Size) -> Ledger {
-  claim result.size() == steps
+  claim result.size() == steps and result.added == []
   claim every step in 0..steps { result.at(step) is none }
 
   Ledger { briefs: List.filled(steps, Brief { end: 0, length: 0, worker: 0, kind: :skipped }) }
@@ -31,10 +50,13 @@ pub fn Ledger.new(steps: Size) -> Ledger {
 pub inline fn Ledger.size(self) -> Size { @briefs.size }
 
 pub inline fn Ledger.at(self, step: Int) -> Span? {
-  Brief { end, length, worker, kind } = @briefs[step]
-  if kind is :long { return @long[end] }
-  if kind is :skipped { return none }
-  Span { step: u32(step), worker, succeeded: kind is :succeeded, start: Int(end) - length, end }
+  claim every span in @added {
+    if span.step == step { result == span }
+  }
+
+  claim if result is some(span) { span.step == step and @added.has(span) }
+
+  unpack(@briefs, @long, step)
 }
 
 pub inline fn Ledger.prefetch(self, step: Int) { @briefs.prefetch(step) }
@@ -42,7 +64,7 @@ pub inline fn Ledger.prefetch(self, step: Int) { @briefs.prefetch(step) }
 pub inline fn Ledger.add(edit self, span: Span) {
   // The span is kept exactly, it's its step's first, and no other step's changes.
   claim @at(span.step) == span and (old self).at(span.step) is none
-  claim @size() == old @size()
+  claim @size() == old @size() and @added == old @added + [span]
   claim every step in 0..@size() {
     if step != span.step { @at(step) == (old self).at(step) }
   }
@@ -56,6 +78,8 @@ pub inline fn Ledger.add(edit self, span: Span) {
     @long.push(span)
     @briefs[step] = Brief { end: u32(@long.size - 1), length: 0, worker, kind: :long }
   }
+
+  @added = proof_only(@added + [span])
 }
 
 // `handovers` counts the times that a worker was given something to do.
