@@ -1,3 +1,6 @@
+import sim
+import tasks
+
 type Change = push(u32) | push_nearby(u8) | remove_smallest
 
 test "the queue agrees with a sorted list" (changes: List<Change>) {
@@ -36,4 +39,14 @@ test "a full queue empties in order" {
   }
 
   expect queue.size == 0
+}
+
+test "a number can't be queued twice, or into the levels above the leaves" {
+  sim.allow_panics(1)
+  number: u32 = each(5, 64)
+  expect tasks.isolated(() => {
+    var queue = empty(64)
+    queue.push(5)
+    queue.push(number)
+  }) fails tasks.StopReport { .. }
 }
