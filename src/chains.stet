@@ -2,20 +2,8 @@
 import parallel
 import ./edges { Edges }
 import ./numbers { Numbers }
+import ./order { Order }
 import ./steps { Micros, Steps }
-
-// Each of these steps needs the next, and the last needs the first.
-pub data Cycle { steps: List<u32> }
-
-pub fn Cycle.message(self, steps: Steps) -> Text {
-  var message = "the steps have a cycle, so nothing was run:"
-  for at, step in @steps {
-    next = @steps[(at + 1) % @steps.size]
-    message.add("\n  {steps.names.at(step)} needs {steps.names.at(next)}")
-  }
-
-  message
-}
 
 // Only `measure` makes one of these, so code that's given one has a graph with no cycle.
 pub type Chains {
@@ -25,13 +13,6 @@ pub type Chains {
   // The costliest chain among the steps that won't be skipped. No number of workers can finish
   // sooner than that. `remaining` can't give it, since it counts skipped steps too.
   pub readonly critical_path: List<u32>,
-}
-
-// Every step, each after its prerequisites, or nothing if the file's own order is such.
-data Order { steps: List<u32> }
-
-inline fn Order.at(self, position: Int) -> Int {
-  if @steps.is_empty() { position } else { Int(@steps[position]) }
 }
 
 // How many edges ahead a pass asks for a prerequisite's time.
@@ -128,16 +109,10 @@ simd fn find_critical_path(steps: Steps, order: Order) -> List<u32> {
 }
 
 pub fn measure(steps: Steps) -> Chains {
-  var order = Order { steps: [] }
-  if not steps.is_in_order {
-    order.steps = steps.prerequisites.graph().reverse_toposort() catch cycle {
-      fail Cycle { steps: cycle.nodes }
-    }
-  }
-
+  sorted = order.find(steps)
   (path, (remaining, longest)) = parallel.both_complete(
-    () => find_critical_path(steps, order),
-    () => measure_remaining(steps, order),
+    () => find_critical_path(steps, sorted),
+    () => measure_remaining(steps, sorted),
   )
   Chains { remaining, longest, critical_path: path }
 }

@@ -14,7 +14,24 @@ pub spec fn Edges.is_well_formed(self) -> Bool {
 
 pub inline fn Edges.node_count(self) -> Int { @starts.size - 1 }
 
-pub inline fn Edges.of(self, node: Int) -> [u32] { @targets[@starts[node]..@starts[node + 1]] }
+// Whether there's an edge from `node` to `target`.
+pub spec fn Edges.has(self, node: Int, target: Int) -> Bool {
+  0 <= node < @starts.size - 1 and any edge in @starts[node]..@starts[node + 1] {
+    edge < @targets.size and @targets[edge] == target
+  }
+}
+
+pub inline fn Edges.of(self, node: Int) -> [u32] {
+  claim every target: u32 { result.has(target) == @has(node, target) }
+
+  @targets[@starts[node]..@starts[node + 1]]
+}
+
+pub fn Edges.leads_to(self, node: Int, target: u32) -> Bool {
+  claim result == @has(node, target)
+
+  @of(node).has(target)
+}
 
 pub inline fn Edges.count_of(self, node: Int) -> u32 { @starts[node + 1] - @starts[node] }
 
