@@ -11,8 +11,20 @@ pub type Numbers { items: Items = :bytes([]) }
 
 pub fn Numbers.new() -> Numbers { Numbers {} }
 
+pub spec fn Numbers.list(self) -> [Int] {
+  match @items {
+    :bytes(items) => items.map(it => Int(it))
+    :shorts(items) => items.map(it => Int(it))
+    :words(items) => items.map(it => Int(it))
+    :full(items) => items
+  }
+}
+
 // `number_at` gives the number at each index, which has to be from 0 to `largest`.
 pub inline fn Numbers.filled_by(size: Size, largest: Int, number_at: fn(Int) -> Int) -> Numbers {
+  claim result.list().size == size
+    and every index in 0..size { result.list()[index] == number_at(index) }
+
   if largest <= u8.max_value() {
     Numbers { items: :bytes(List.filled_by(size, index => u8(number_at(index)))) }
   } else if largest <= u16.max_value() {
@@ -25,6 +37,8 @@ pub inline fn Numbers.filled_by(size: Size, largest: Int, number_at: fn(Int) -> 
 }
 
 pub inline fn Numbers.size(self) -> Size {
+  claim result == @list().size
+
   match @items {
     :bytes(items) => items.size
     :shorts(items) => items.size
@@ -34,6 +48,8 @@ pub inline fn Numbers.size(self) -> Size {
 }
 
 pub inline fn Numbers.at(self, index: Int) -> Int {
+  claim 0 <= index < @list().size and result == @list()[index]
+
   match @items {
     :bytes(items) => Int(items[index])
     :shorts(items) => Int(items[index])
