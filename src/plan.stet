@@ -8,15 +8,16 @@ import ./chains { Chains }
 import ./counts { Counts }
 import ./edges { Edges }
 import ./numbers { Numbers }
+import ./ranking { Rank, Ranking }
 import ./ready_queue { ReadyQueue }
 import ./reversal
 import ./steps { Steps }
 
-pub type Rank = u32
-
 pub type Plan {
   // Each step's number in the file.
   pub readonly steps: List<u32>,
+  // Each step's rank, by that number.
+  pub readonly ranks: ProofOnly<List<Rank>>,
   pub readonly costs: Numbers,
   pub readonly failing: BitSet,
   pub readonly prerequisite_counts: Counts,
@@ -28,38 +29,22 @@ pub type Plan {
 // Frees `steps`, for a caller that only needs estimates from now on.
 pub fn Plan.drop_steps(edit self) { @steps = [] }
 
-// Returns each step's rank, and each rank's step. It takes a counter for each length of chain.
-fn rank_by_counting(chains: Chains) -> (List<Rank>, List<u32>) {
-  count = chains.remaining.size()
-  var next = List.filled(chains.longest + 1, Rank(0)), total = Rank(0)
-  chains.remaining.each((_, chain) => { next[chain] += 1 })
-  for chain in reverse 0..next.size { (next[chain], total) = (total, total + next[chain]) }
-
-  var ranks = List.filled(count, Rank(0)), steps = List.filled(count, u32(0))
-  chains.remaining.each((step, chain) => {
-    rank = next[chain]
-    next[chain] = rank + 1
-    ranks[step] = rank
-    steps[rank] = u32(step)
-  })
-
-  (ranks, steps)
-}
-
-fn rank_by_sorting(chains: Chains) -> (List<Rank>, List<u32>) {
-  count = chains.remaining.size()
-  var ranked = List.filled_by(count, step => (chains.remaining.at(step), u32(step)))
-  ranked.sort_by_int(((chain, _)) => -chain)
-
-  var ranks = List.filled(count, Rank(0))
-  for rank, (_, step) in ranked { ranks[step] = Rank(rank) }
-  (ranks, ranked.map(((_, step)) => step))
-}
-
 // Returns the most prerequisites that any step has, and a queue of the steps that have none.
 fn survey(steps: Steps, ranks: [Rank]) -> (u32, ReadyQueue) {
+  claim every rank: Int {
+    result.1.has(rank) == any step in 0..ranks.size {
+      ranks[step] == rank and steps.prerequisites.count_of(step) == 0
+    }
+  }
+
   var largest: u32 = 0, ready = ready_queue.empty(ranks.size)
   for step, rank in ranks {
+    invariant every queued: Int {
+      ready.has(queued) == any done in 0..step {
+        ranks[done] == queued and steps.prerequisites.count_of(done) == 0
+      }
+    }
+
     count = steps.prerequisites.count_of(step)
     largest = max(largest, count)
     if count == 0 { ready.push(rank) }
@@ -69,8 +54,13 @@ fn survey(steps: Steps, ranks: [Rank]) -> (u32, ReadyQueue) {
 }
 
 pub fn Plan.new(steps: Steps, chains: Chains) -> Plan {
-  is_short = chains.longest <= 4 * steps.count()
-  (ranks, ranked) = if is_short { rank_by_counting(chains) } else { rank_by_sorting(chains) }
+  claim ranking.is_ranking(chains.remaining.list(), result.ranks, result.steps)
+  claim every step, rank in result.ranks {
+    count = steps.prerequisites.count_of(step)
+    result.prerequisite_counts.of(rank) == count and result.ready_at_start.has(rank) == (count == 0)
+  }
+
+  Ranking { ranks, steps: ranked } = take ranking.rank(chains.remaining, chains.longest)
   var failing = BitSet.new()
   for step in steps.failing.iter() { failing.add(ranks[step]) }
   dependents = reversal.reversed(steps.prerequisites, ranks)
@@ -78,5 +68,13 @@ pub fn Plan.new(steps: Steps, chains: Chains) -> Plan {
   (largest, ready_at_start) = survey(steps, ranks)
   prerequisite_counts =
     counts.packed(ranked.size, largest, rank => steps.prerequisites.count_of(ranked[rank]))
-  Plan { steps: ranked, costs, failing, prerequisite_counts, ready_at_start, dependents }
+  Plan {
+    steps: ranked,
+    ranks: proof_only(ranks),
+    costs,
+    failing,
+    prerequisite_counts,
+    ready_at_start,
+    dependents,
+  }
 }

@@ -1,7 +1,8 @@
 // Decides what each free worker does next. It knows nothing of clocks or threads, so the threads
 // and the simulation share it.
 import ./counts { Counts }
-import ./plan { Plan, Rank }
+import ./plan { Plan }
+import ./ranking { Rank }
 import ./ready_queue { ReadyQueue }
 import ./steps { Micros }
 import ./trace { WorkerCount }

@@ -1,5 +1,5 @@
 // Runs a plan on a simulated clock, where each step takes exactly its cost and a handover is free.
-import ./plan { Plan, Rank }
+import ./plan { Plan }
 import ./scheduler { Batch, Releases, Scheduler }
 import ./steps { Micros }
 import ./trace { Ledger, Span, Trace, Worker, WorkerCount, max_workers }
