@@ -1,5 +1,6 @@
 // Decides what each free worker does next. It knows nothing of clocks or threads, so the threads
 // and the simulation share it.
+import masks
 import ./counts { Counts }
 import ./plan { Plan }
 import ./ranking { Rank }
@@ -17,10 +18,15 @@ pub data Job { rank: Rank, from: u32, to: u32 }
 // The steps that a worker is given in one handover, and their total cost. It's reused for the next.
 pub type Batch { pub readonly jobs: List<Job> = [], pub readonly cost: Micros = 0 }
 
+spec fn cost_of(plan: Plan, jobs: [Job]) -> Int {
+  jobs.sum(job => plan.costs.list().get(job.rank) else 0)
+}
+
 pub fn Batch.new() -> Batch { Batch {} }
 
 // The dependents of steps that have succeeded, once for each such prerequisite.
 pub type Releases { ranks: List<Rank> = [], pub readonly size: Size = 0 }
+  claim @size <= @ranks.size
 
 pub fn Releases.new() -> Releases { Releases {} }
 
@@ -31,6 +37,7 @@ const few = 8
 
 pub inline fn Releases.add(edit self, ranks: [Rank], from: Int, to: Int) {
   require 0 <= from <= to <= ranks.size
+  claim @items() == (old self).items() + ranks[from..to]
 
   end = @size + (to - from)
   if end + few > @ranks.size { @ranks.grow_to(end + few, 0) }
@@ -45,22 +52,6 @@ pub inline fn Releases.add(edit self, ranks: [Rank], from: Int, to: Int) {
   @size = end
 }
 
-// Counts off the prerequisites, passes `is_ready` the steps that were waiting only for those, and
-// empties the list.
-pub inline fn Releases.count_off(edit self, edit unfinished: Counts, is_ready: fn(Rank)) {
-  for chunk in @items().chunks(64) {
-    // Nothing in this loop depends on a count, so its trips to memory overlap.
-    var released: u64 = 0
-    for at, rank in chunk { released |= u64(unfinished.lower(rank) == 0) << at }
-    while released != 0 {
-      is_ready(chunk[released.trailing_zeros()])
-      released &= released - 1
-    }
-  }
-
-  @size = 0
-}
-
 pub type Scheduler {
   pub unfinished: Counts,
   pub ready: ReadyQueue,
@@ -70,6 +61,9 @@ pub type Scheduler {
 }
 
 pub fn Scheduler.new(plan: Plan, workers: WorkerCount, fuse_limit: Micros) -> Scheduler {
+  claim identical(result.unfinished, plan.prerequisite_counts)
+    and identical(result.ready, plan.ready_at_start)
+
   Scheduler {
     unfinished: plan.prerequisite_counts,
     ready: plan.ready_at_start,
@@ -93,8 +87,26 @@ inline fn Scheduler.add_chain(
   edit room: Micros,
   first: Rank,
 ) -> Rank {
+  claim (old batch.jobs).is_prefix_of(batch.jobs)
+    and batch.jobs.get(old batch.jobs.size)?.rank == first
+  claim batch.cost - old batch.cost == cost_of(plan, batch.jobs) - cost_of(plan, old batch.jobs)
+  claim batch.cost + room <= old batch.cost + old room
+  claim room >= 0 or batch.jobs.size == old batch.jobs.size + 1 and weight(plan, first) > old room
+
   var last = first, is_skipped = false
   loop {
+    invariant (old batch.jobs).is_prefix_of(batch.jobs)
+    invariant if batch.jobs.get(old batch.jobs.size) is some(job) {
+      job.rank == first
+    } else {
+      last == first and not is_skipped and room == old room
+    }
+
+    invariant batch.cost - old batch.cost
+      == cost_of(plan, batch.jobs) - cost_of(plan, old batch.jobs)
+    invariant batch.cost + room <= old batch.cost + old room
+    invariant batch.jobs.size == old batch.jobs.size or weight(plan, last) <= room
+
     cost = plan.costs.at(last)
     room -= max(cost, 1)
     (from, to) = (plan.dependents.starts[last], plan.dependents.starts[Int(last) + 1])
@@ -120,11 +132,37 @@ inline fn Scheduler.add_chain(
   }
 }
 
+// Whether the queue has only lost steps that are among the jobs, and better than all that it kept.
+spec fn is_dealt(before: ReadyQueue, after: ReadyQueue, jobs: [Job]) -> Bool {
+  has_lost_its_best(before, after) and every rank: Rank {
+    if before.has(rank) and not after.has(rank) {
+      any job in jobs { job.rank == rank }
+    }
+  }
+}
+
+spec fn has_lost_its_best(before: ReadyQueue, after: ReadyQueue) -> Bool {
+  every kept: Rank {
+    if after.has(kept) {
+      before.has(kept) and every worse: Rank {
+        if worse > kept and before.has(worse) { after.has(worse) }
+      }
+    }
+  }
+}
+
 // Gives a free worker the ready step with the longest remaining chain. If that step is tiny, it's
 // fused with its neighbors: those that follow it in the graph, and then those that are next in the
 // queue.
 pub inline fn Scheduler.fill(edit self, plan: Plan, edit batch: Batch) {
   require @ready.size > 0
+  claim batch.jobs.size > 0
+    and (old @ready).is_smallest(batch.jobs[0].rank)
+    and not @ready.has(batch.jobs[0].rank)
+  claim batch.cost == cost_of(plan, batch.jobs)
+    and (batch.jobs.size == 1 or batch.cost <= @fuse_limit)
+  claim is_dealt(old @ready, @ready, batch.jobs)
+  claim identical(self, Scheduler { ..old self, ready: @ready })
 
   // Taking more than a fair share of the queue could leave another worker with nothing.
   var unshared = @ready.size - @workers, room = @fuse_limit, best_held_back = Rank.max_value()
@@ -133,6 +171,17 @@ pub inline fn Scheduler.fill(edit self, plan: Plan, edit batch: Batch) {
   batch.jobs.clear()
   batch.cost = 0
   while room > 1 and unshared >= @workers {
+    invariant (old @ready).is_smallest(batch.jobs.first()?.rank else best)
+      and not @ready.has(batch.jobs.first()?.rank else best)
+    invariant batch.cost == cost_of(plan, batch.jobs) and batch.cost + room <= @fuse_limit
+    invariant batch.jobs.is_empty() or weight(plan, best) <= room
+    invariant has_lost_its_best(old @ready, @ready)
+    invariant every rank: Rank {
+      if (old @ready).has(rank) and not @ready.has(rank) {
+        rank == best or any job in batch.jobs { job.rank == rank }
+      }
+    }
+
     best_held_back = min(best_held_back, @add_chain(plan, edit batch, edit room, best))
 
     // A batch's dependents aren't released until all of it has run. So it mustn't go on to a step
@@ -146,7 +195,79 @@ pub inline fn Scheduler.fill(edit self, plan: Plan, edit batch: Batch) {
   _ = @add_chain(plan, edit batch, edit room, best)
 }
 
-// Counts off `releases`, and queues the steps that were waiting only for those.
+// Whether the step is ready once these releases have been counted off.
+pub spec fn Scheduler.is_ready_after(self, releases: [Rank], rank: Rank) -> Bool {
+  @ready.has(rank)
+    or 0 < releases.count_of(rank) and releases.count_of(rank) == @unfinished.of(rank)
+}
+
+spec fn Scheduler.has_counted_off(self, before: Scheduler, releases: [Rank]) -> Bool {
+  @workers == before.workers and @fuse_limit == before.fuse_limit and every rank: Rank {
+    @unfinished.of(rank) == before.unfinished.of(rank) - releases.count_of(rank)
+      and @ready.has(rank) == before.is_ready_after(releases, rank)
+  }
+}
+
+inline fn Scheduler.count_off(edit self, ranks: [Rank]) {
+  require ranks.size <= 64
+  claim @has_counted_off(old self, ranks)
+
+  // Nothing in this loop waits for a count, so its trips to memory overlap.
+  var released: u64 = 0
+  proof zero_has_no_bits()
+  for at, rank in ranks {
+    invariant every it: Rank {
+      @unfinished.of(it) == (old @unfinished).of(it) - ranks[..at].count_of(it)
+    }
+
+    invariant every bit in 0..64 {
+      if has_bit(released, bit) { bit < at and @unfinished.of(ranks[bit]) == 0 }
+    }
+
+    invariant every it: Rank {
+      if ranks[..at].count_of(it) > 0 and @unfinished.of(it) == 0 { is_marked(ranks, released, it) }
+    }
+
+    is_ready = @unfinished.lower(rank) == 0
+    proof set_bit_if(released, at, is_ready)
+    released |= u64(is_ready) << at
+  }
+
+  while released != 0 {
+    invariant every bit in 0..64 {
+      if has_bit(released, bit) { bit < ranks.size }
+    }
+
+    invariant every it: Rank {
+      (@ready.has(it) or is_marked(ranks, released, it)) == (old self).is_ready_after(ranks, it)
+    }
+
+    @ready.push(ranks[masks.first_set_bit(released)])
+    released = masks.clear_first_set_bit(released)
+  }
+}
+
+spec fn is_marked(ranks: [Rank], marks: u64, rank: Rank) -> Bool {
+  any bit in 0..ranks.size { has_bit(marks, bit) and ranks[bit] == rank }
+}
+
+// Counts off `releases`, queues the steps that were waiting only for those, and empties the list.
 pub inline fn Scheduler.finish(edit self, edit releases: Releases) {
-  releases.count_off(edit @unfinished, rank => @ready.push(rank))
+  claim @has_counted_off(old self, (old releases).items()) and releases.size == 0
+
+  ranks = releases.items()
+  var done = 0
+  while done < ranks.size {
+    invariant 0 <= done <= ranks.size and @has_counted_off(old self, ranks[..done])
+
+    end = min(done + 64, ranks.size)
+    @count_off(ranks[done..end])
+    prove every it: Rank {
+      ranks[..end].count_of(it) == ranks[..done].count_of(it) + ranks[done..end].count_of(it)
+    }
+
+    done = end
+  }
+
+  releases.size = 0
 }
