@@ -6,11 +6,18 @@ import net { ProcessCounters }
 import serving
 import tasks
 import ./plan { Plan }
+import ./ranking { Rank }
+import ./ready_queue
 import ./scheduler { Batch, Releases, Scheduler }
 import ./steps { Micros }
 import ./trace { Worker, WorkerCount }
 
 pub type Dispatcher { scheduler: Scheduler, busy_workers: Int = 0, asleep: List<Worker> = [] }
+  // While anyone sleeps, there's a worker free and awake for each ready step.
+  claim @asleep.is_empty()
+    or @scheduler.ready.size <= max(@scheduler.workers - @busy_workers - @asleep.size, 0)
+  // And a worker is busy, who will be back to wake the sleepers.
+  claim @asleep.is_empty() or @busy_workers > 0
 
 pub fn Dispatcher.new(plan: Plan, workers: WorkerCount, fuse_limit: Micros) -> Dispatcher {
   Dispatcher { scheduler: Scheduler.new(plan, workers, fuse_limit) }
@@ -39,11 +46,51 @@ pub data Tray {
 // A batch with more dependents than this would hold the lock too long to fetch them all.
 const most_prefetched = 128
 
+spec fn Dispatcher.is_ready_after(self, tray: Tray, rank: Rank) -> Bool {
+  @scheduler.is_ready_after(tray.releases.items(), rank)
+}
+
 // Finishes the tray's batch, and refills it.
 pub fn Dispatcher.hand_over(edit self, plan: Plan, may_sleep: Bool, edit tray: Tray) -> Next {
+  require @busy_workers >= Int(tray.is_busy)
+
+  // If any step is ready, the worker gets a batch that starts with the best of them.
+  claim every rank: Rank {
+    if (old self).is_ready_after(old tray, rank) {
+      result is :run_batch and tray.batch.jobs.first() is some(job) and job.rank <= rank
+    }
+  }
+
+  claim if result is :run_batch {
+    tray.batch.jobs.first() is some(job) and (old self).is_ready_after(old tray, job.rank)
+  }
+
+  // No ready step is lost, and none is queued early.
+  claim every rank: Rank {
+    if (old self).is_ready_after(old tray, rank) {
+      @scheduler.ready.has(rank) or any job in tray.batch.jobs { job.rank == rank }
+    } else {
+      not @scheduler.ready.has(rank)
+    }
+  }
+
+  // The run ends just when nobody is busy.
+  claim tray.is_busy == (result is :run_batch) and (result is :stop) == (@busy_workers == 0)
+  claim @busy_workers - old @busy_workers == Int(tray.is_busy) - Int(old tray.is_busy)
+
+  // A worker is among the sleepers from when it's told to sleep until another is told to wake it.
+  claim if result is :sleep { may_sleep and @asleep.has(tray.worker) }
+  claim every worker in old @asleep { @asleep.has(worker) or tray.to_wake.has(worker) }
+
+  // The workers that are free and awake hear of any step that's left, and of the end.
+  claim if @busy_workers + old @asleep.size < @scheduler.workers {
+    tray.has_news == (result is :stop or @scheduler.ready.size > 0)
+  }
+
   // The queue's front is usually near the last batch, and this fetches it along with the counts.
   if tray.batch.jobs.first() is some(job) { @scheduler.ready.prefetch(job.rank) }
   @scheduler.finish(edit tray.releases)
+  proof ready_queue.size_says_if_empty(@scheduler.ready)
   was_busy = replace(edit tray.is_busy, @scheduler.ready.size > 0)
   if was_busy != tray.is_busy {
     @busy_workers += if was_busy { -1 } else { 1 }
