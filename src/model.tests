@@ -125,3 +125,33 @@ pub fn Build.start_times(self, workers: Int) -> List<Int?> {
     running.retain((_, end) => end != now)
   }
 }
+
+// The model's view of a run in progress.
+pub data Progress { taken: Set<Int> = Set(), succeeded: Set<Int> = Set() }
+
+pub fn Progress.ready(self, build: Build) -> List<Int> {
+  List
+    .filled_by(build.steps.size, step => step)
+    .filter(step => not @taken.has(step) and @succeeded.has_all(Set.of(build.steps[step].needs)))
+}
+
+fn Progress.best_ready(self, build: Build) -> Int? {
+  ready = @ready(build)
+  try ready.min_by(step => (-build.remaining_chain(step), step))
+}
+
+// Each step has to be the best ready one, or else the only dependent of the step before it.
+pub fn Progress.expect_right_batch(edit self, build: Build, given: [Int], fuse_limit: Int) {
+  expect given.first() == @best_ready(build)
+  expect given.size <= 1 or given.sum(step => build.steps[step].cost) <= fuse_limit
+  for at, step in given {
+    if @best_ready(build) != step {
+      leader = given[at - 1]
+      needs = build.steps[step].needs
+      expect needs.has(leader) and build.steps.count(other => other.needs.has(leader)) == 1
+      expect needs.all(need => need == leader or @succeeded.has(need))
+    }
+
+    expect @taken.add(step)
+  }
+}

@@ -1,5 +1,5 @@
 import ./helpers { FewWorkers, SmallLimit, plan_of }
-import ./model { Build, Sketches }
+import ./model { Progress, Sketches }
 
 fn steps_in(plan: Plan, batch: Batch) -> List<Int> {
   batch.jobs.map(job => Int(plan.steps[job.rank]))
@@ -35,32 +35,6 @@ test "ready steps are fused up to a fair share" {
 
 test "a tiny step that a long one waits for isn't fused with filler" {
   expect first_batch("gate 1us\nlong 1s after gate\nfiller 1us\nmore 1us", 1, 50) == [0]
-}
-
-// The model's view of a run in progress.
-data Progress { taken: Set<Int> = Set(), succeeded: Set<Int> = Set() }
-
-fn Progress.best_ready(self, build: Build) -> Int? {
-  ready = List
-    .filled_by(build.steps.size, step => step)
-    .filter(step => not @taken.has(step) and @succeeded.has_all(Set.of(build.steps[step].needs)))
-  try ready.min_by(step => (-build.remaining_chain(step), step))
-}
-
-// Each step has to be the best ready one, or else the only dependent of the step before it.
-fn Progress.expect_right_batch(edit self, build: Build, given: [Int], fuse_limit: Micros) {
-  expect given.first() == @best_ready(build)
-  expect given.size <= 1 or given.sum(step => build.steps[step].cost) <= fuse_limit
-  for at, step in given {
-    if @best_ready(build) != step {
-      leader = given[at - 1]
-      needs = build.steps[step].needs
-      expect needs.has(leader) and build.steps.count(other => other.needs.has(leader)) == 1
-      expect needs.all(need => need == leader or @succeeded.has(need))
-    }
-
-    expect @taken.add(step)
-  }
 }
 
 test "in whatever order workers come back, each is given the best ready step" (

@@ -88,11 +88,10 @@ pub fn Diaries.into_trace(take self) -> Trace {
   Trace { workers: @workers, spans, handovers: @handovers }
 }
 
-fn run_with(plan: Plan, run: Run) -> Diaries {
+fn run_workers(plan: Plan, run: Run) -> Diaries {
   // Each worker has its own, so that one new step doesn't wake every sleeper.
   alarms = List.filled_by(run.workers, _ => tasks.Notify.new())
-  with Dispatch = Dispatcher.new(plan, run.workers, run.fuse_limit),
-      Desk = Diaries { steps: plan.steps.size, workers: run.workers } {
+  with Desk = Diaries { steps: plan.steps.size, workers: run.workers } {
     origin = Clock.monotonic_micros()
     cores.each(run.workers, worker => {
       (diary, handovers) = work(plan, run, Worker(worker), alarms, origin)
@@ -101,6 +100,10 @@ fn run_with(plan: Plan, run: Run) -> Diaries {
 
     Desk.collect()
   }
+}
+
+fn run_with(plan: Plan, run: Run) -> Diaries {
+  with Dispatch = Dispatcher.new(plan, run.workers, run.fuse_limit) { run_workers(plan, run) }
 }
 
 pub fn run(plan: Plan, workers: WorkerCount, fuse_limit: Micros) -> Diaries {

@@ -1,5 +1,6 @@
+import ./dispatch { Next }
 import ./helpers { FewWorkers, SmallLimit, expect_sound, plan_of, span_of, spans_of }
-import ./model { Sketches }
+import ./model { Build, Progress, Sketches }
 import ./plain_run
 
 // A test's usual clock stands still while a step spins. This one moves on whenever it's read.
@@ -70,4 +71,70 @@ test "one thread keeps the plain simulation's order across the queue's leaves" (
   (expected, _) = plain_run.simulated(build, 1, fuse_limit)
   expect spans_of(run_ticking(build.file(), 1, fuse_limit)).map(span => span.step)
     == expected.filter_map(span => span).sorted_by(span => span.start).map(span => span.step)
+}
+
+// Stands between the threads and the dispatcher, and compares every handover with the model.
+locked type Auditor {
+  dispatcher: Dispatcher,
+  build: Build,
+  fuse_limit: Micros,
+  progress: Progress = Progress {},
+  // Each worker's current batch, and all the steps that it has been given.
+  batches: List<List<Int>>,
+  given: List<List<Int>>,
+  asleep: Set<Worker> = Set(),
+}
+
+Auditor is Dispatch {
+  fn hand_over(edit self, plan: Plan, may_sleep: Bool, edit tray: Tray) -> Next {
+    expect not @asleep.has(tray.worker) and tray.to_wake.is_empty()
+    @progress.succeeded.extend(@batches[tray.worker].filter(it => not @build.steps[it].will_fail))
+
+    next = @dispatcher.hand_over(plan, may_sleep, edit tray)
+    var batch = List<Int>()
+    if next is :run_batch {
+      batch = tray.batch.jobs.map(job => Int(plan.steps[job.rank]))
+    }
+
+    @progress.expect_right_batch(@build, batch, @fuse_limit)
+    @given[tray.worker].extend(batch)
+    @batches[tray.worker] = batch
+
+    for woken in tray.to_wake { expect @asleep.swap_remove(woken) }
+    if next is :sleep { @asleep.add(tray.worker) }
+    free = @batches.count(it => it.is_empty())
+    expect @asleep.is_empty() or @progress.ready(@build).size <= free - @asleep.size
+    expect (next is :stop) == (free == @batches.size)
+    next
+  }
+
+  fn is_asleep(self, worker: Worker) -> Bool { @dispatcher.is_asleep(worker) }
+}
+
+test "however the threads interleave, each gets the best ready step, and none sleeps through one" (
+  sketches: Sketches,
+  workers: FewWorkers,
+  fuse_limit: SmallLimit,
+  patience: SmallLimit,
+) {
+  build = model.acyclic_build(sketches)
+  plan = plan_of(build.file())
+  nothing_yet = List.filled(workers, List<Int>())
+  simulate(only: [], () => {
+    dispatcher = Dispatcher.new(plan, workers, fuse_limit)
+    with Clock = TickingClock {},
+        Dispatch = Auditor {
+          dispatcher,
+          build,
+          fuse_limit,
+          batches: nothing_yet,
+          given: nothing_yet,
+        } {
+      spans = spans_of(run_workers(plan, Run { workers, fuse_limit, patience }).into_trace())
+      for worker, steps in Dispatch.given {
+        expect spans.filter(it => it.worker == worker).map(it => Int(it.step)).sorted()
+          == steps.sorted()
+      }
+    }
+  })
 }
