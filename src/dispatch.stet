@@ -8,7 +8,7 @@ import tasks
 import ./plan { Plan }
 import ./ranking { Rank }
 import ./ready_queue
-import ./scheduler { Batch, Releases, Scheduler }
+import ./scheduler { Batch, Job, Releases, Scheduler }
 import ./steps { Micros }
 import ./trace { Worker, WorkerCount }
 
@@ -50,6 +50,11 @@ spec fn Dispatcher.is_ready_after(self, tray: Tray, rank: Rank) -> Bool {
   @scheduler.is_ready_after(tray.releases.items(), rank)
 }
 
+spec fn released_by(plan: Plan, job: Job) -> [Rank] {
+  targets = plan.dependents.targets
+  if job.from <= job.to <= targets.size { targets[job.from..job.to] } else { [] }
+}
+
 // Finishes the tray's batch, and refills it.
 pub fn Dispatcher.hand_over(edit self, plan: Plan, may_sleep: Bool, edit tray: Tray) -> Next {
   require @busy_workers >= Int(tray.is_busy)
@@ -72,6 +77,13 @@ pub fn Dispatcher.hand_over(edit self, plan: Plan, may_sleep: Bool, edit tray: T
     } else {
       not @scheduler.ready.has(rank)
     }
+  }
+
+  // What it will count off next time is just what those jobs release.
+  claim if result is :run_batch {
+    tray.releases.items() == tray.batch.jobs.flat_map(job => released_by(plan, job))
+  } else {
+    tray.releases.size == 0
   }
 
   // The run ends just when nobody is busy.
@@ -140,6 +152,8 @@ const longest_pause = 16ms
 // than such a step takes. So workers take turns by a counter, and find the lock free. The lock
 // still protects the scheduler, and the counter only saves time.
 pub inline fn hand_over_in_turn(plan: Plan, may_sleep: Bool, edit tray: Tray) -> Next {
+  claim if tray.has_news { ProcessCounters.take(news, 1, _) called }
+
   var tries = 0, pause = 50us
   while not ProcessCounters.take(turn, 1, 1) {
     // Trying again at once would slow the worker whose turn it is. This is about the right delay.

@@ -37,6 +37,8 @@ simd fn work(
     now = Clock.monotonic_micros() - origin
     match next {
       :run_batch => {
+        // A sleeper doesn't have to wait for this batch before it's woken.
+        prove tray.to_wake.is_empty()
         handovers += 1
         for job in tray.batch.jobs {
           (step, succeeded) = (plan.steps[job.rank], not plan.failing.has(job.rank))
