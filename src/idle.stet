@@ -156,11 +156,38 @@ pub fn explain(outcomes: Outcomes, lulls: [Lull]) -> List<Stretch> {
   })
 }
 
+// Whether the step ended after the stretch began, and ran for this long since then.
+spec fn Stretch.ran_for(self, outcomes: Outcomes, step: u32, time: Int) -> Bool {
+  outcomes.at(step) is some(span)
+    and span.end > @from
+    and time == min(span.end - span.start, span.end - @from)
+}
+
 // Returns the chain of steps that held up the end of the stretch, each released by the one before
 // it, with the time that each ran during the stretch.
 pub fn Stretch.causes(self, outcomes: Outcomes) -> List<(u32, Micros)> {
+  claim if outcomes.span(@ended_by).end > @from {
+    result.last()?.0 == @ended_by
+  } else {
+    result.is_empty()
+  }
+
+  claim every at in 1..result.size { outcomes.waited_for(result[at].0) == result[at - 1].0 }
+  claim every cause in result { @ran_for(outcomes, cause.0, cause.1) }
+
+  // It goes back as far as the stretch does.
+  claim if result.first() is some((first, _)) and outcomes.waited_for(first) is some(earlier) {
+    outcomes.span(earlier).end <= @from
+  }
+
   var chain = List<(u32, Micros)>(), next: u32? = @ended_by
   while next is some(step) and outcomes.span(step).end > @from {
+    invariant next
+      == if chain.last() is some((last, _)) { outcomes.waited_for(last) } else { @ended_by }
+    invariant if chain.first() is some((first, _)) { first == @ended_by }
+    invariant every at in 1..chain.size { outcomes.waited_for(chain[at - 1].0) == chain[at].0 }
+    invariant every cause in chain { @ran_for(outcomes, cause.0, cause.1) }
+
     span = outcomes.span(step)
     chain.push((step, span.end - max(span.start, @from)))
     next = outcomes.waited_for(step)

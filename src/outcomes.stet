@@ -1,6 +1,7 @@
 // Checks a finished run against the file's own graph, so that a fault in the ranks, the fusing or
 // the threads stops the program, and can't end up in a report.
 import parallel
+import ./order { Order }
 import ./steps { Steps }
 import ./trace { Ledger, Span, Trace }
 
@@ -116,6 +117,44 @@ fn check_sound_step(steps: Steps, spans: Ledger, step: Int) -> u32 {
 
 spec fn is_sound(steps: Steps, spans: Ledger) -> Bool {
   every step in 0..steps.count() { keeps_rules(steps, spans, step) }
+}
+
+// Whether the step needs one that failed, through at most `links` prerequisites.
+spec fn depends_on_failure(steps: Steps, spans: Ledger, step: Int, links: Int) -> Bool {
+  decreases links
+
+  links > 0 and any other in 0..spans.size() {
+    steps.prerequisites.has(step, other)
+      and (spans.at(other)?.succeeded == false
+        or depends_on_failure(steps, spans, other, links - 1))
+  }
+}
+
+// The check only looks at a step's own prerequisites. In a graph with no cycle, that's enough.
+pub proof fn skips_just_what_depends_on_failure(
+  steps: Steps,
+  order: Order,
+  spans: Ledger,
+  step: Int,
+  links: Int,
+) {
+  require steps.prerequisites.is_well_formed() and order.suits(steps.prerequisites)
+  require spans.size() == steps.count() and is_sound(steps, spans)
+  require 0 <= step < steps.count() and links >= order.position_of(step)
+  claim (spans.at(step) is none) == depends_on_failure(steps, spans, step, links)
+  decreases links
+
+  prove order.places(steps.prerequisites, step)
+  prove every other: u32 {
+    if steps.prerequisites.has(step, other) {
+      links > 0 and (spans.at(other) is none) == depends_on_failure(steps, spans, other, links - 1)
+    }
+  } by {
+    prove order.places(steps.prerequisites, other)
+    skips_just_what_depends_on_failure(steps, order, spans, other, links - 1)
+  }
+
+  prove keeps_rules(steps, spans, step)
 }
 
 pub fn Outcomes.check(steps: Steps, take trace: Trace) -> Outcomes {
