@@ -70,6 +70,9 @@ pub inline fn Numbers.each(self, visit: fn(Int, Int)) {
 
 // Returns the numbers at these indexes.
 pub fn Numbers.picked(self, indexes: [u32]) -> Numbers {
+  claim result.list().size == indexes.size
+  claim every at, index in indexes { @list().get(index) == result.list()[at] }
+
   Numbers {
     items: match @items {
       :bytes(items) => :bytes(picked(items, indexes))

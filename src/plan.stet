@@ -29,6 +29,29 @@ pub type Plan {
 // Frees `steps`, for a caller that only needs estimates from now on.
 pub fn Plan.drop_steps(edit self) { @steps = [] }
 
+fn renumbered(steps: BitSet, ranks: [Rank]) -> BitSet {
+  claim every rank: Rank {
+    result.has(rank) == any step in 0..ranks.size { steps.has(step) and ranks[step] == rank }
+  }
+
+  var ranked = BitSet.new()
+  for step in steps.iter() {
+    invariant every it: Int {
+      if _rest.has(it) { steps.has(it) }
+    }
+
+    invariant every added: Rank {
+      ranked.has(added) == any done in 0..ranks.size {
+        steps.has(done) and not _rest.has(done) and ranks[done] == added
+      }
+    }
+
+    ranked.add(ranks[step])
+  }
+
+  ranked
+}
+
 // Returns the most prerequisites that any step has, and a queue of the steps that have none.
 fn survey(steps: Steps, ranks: [Rank]) -> (u32, ReadyQueue) {
   claim every rank: Int {
@@ -56,13 +79,17 @@ fn survey(steps: Steps, ranks: [Rank]) -> (u32, ReadyQueue) {
 pub fn Plan.new(steps: Steps, chains: Chains) -> Plan {
   claim ranking.is_ranking(chains.remaining.list(), result.ranks, result.steps)
   claim every step, rank in result.ranks {
+    result.costs.list().get(rank) == steps.costs.list().get(step)
+      and result.failing.has(rank) == steps.failing.has(step)
+  }
+
+  claim every step, rank in result.ranks {
     count = steps.prerequisites.count_of(step)
     result.prerequisite_counts.of(rank) == count and result.ready_at_start.has(rank) == (count == 0)
   }
 
   Ranking { ranks, steps: ranked } = take ranking.rank(chains.remaining, chains.longest)
-  var failing = BitSet.new()
-  for step in steps.failing.iter() { failing.add(ranks[step]) }
+  failing = renumbered(steps.failing, ranks)
   dependents = reversal.reversed(steps.prerequisites, ranks)
   costs = steps.costs.picked(ranked)
   (largest, ready_at_start) = survey(steps, ranks)

@@ -4,8 +4,9 @@ import tasks
 import ./diary { Diary }
 import ./dispatch { Dispatch, Dispatcher, Tray }
 import ./plan { Plan }
+import ./ranking { Rank }
 import ./steps { Micros }
-import ./trace { Ledger, Trace, Worker, WorkerCount }
+import ./trace { Ledger, Span, Trace, Worker, WorkerCount }
 
 // What a run's threads have in common. `patience` is how long a worker with nothing to do keeps
 // looking before it sleeps.
@@ -19,6 +20,46 @@ inline fn spin(origin: Micros, start: Micros, deadline: Micros) -> Micros {
   var now = start
   while now < deadline { now = Clock.monotonic_micros() - origin }
   now
+}
+
+// Runs the tray's jobs one after another from `first_start`, and returns when the last one ended.
+inline fn run_batch(
+  plan: Plan,
+  tray: Tray,
+  origin: Micros,
+  first_start: Micros,
+  edit diary: Diary,
+) -> Micros {
+  // A sleeper mustn't have to wait for this batch before it's woken.
+  proved require tray.to_wake.is_empty()
+  claim (old diary.measured).is_prefix_of(diary.measured)
+  claim diary.measured.size == old diary.measured.size + tray.batch.jobs.size
+  claim every at, job in tray.batch.jobs {
+    is_turn_of(plan, job.rank, diary.measured[old diary.measured.size + at])
+  }
+
+  var now = first_start
+  for at, job in tray.batch.jobs {
+    invariant (old diary.measured).is_prefix_of(diary.measured)
+    invariant diary.measured.size == old diary.measured.size + at
+    invariant every done in 0..at {
+      is_turn_of(plan, tray.batch.jobs[done].rank, diary.measured[old diary.measured.size + done])
+    }
+
+    (step, succeeded) = (plan.steps[job.rank], not plan.failing.has(job.rank))
+    start = replace(edit now, spin(origin, now, now + plan.costs.at(job.rank)))
+    diary.add(step, succeeded, start, now)
+  }
+
+  now
+}
+
+// Whether the span has that step, its outcome, and at least its cost.
+spec fn is_turn_of(plan: Plan, rank: Rank, span: Span) -> Bool {
+  plan.steps.get(rank) == span.step
+    and span.succeeded != plan.failing.has(rank)
+    and plan.costs.list().get(rank) is some(cost)
+    and span.end - span.start >= cost
 }
 
 // Returns what the worker ran, and in how many batches.
@@ -37,15 +78,8 @@ simd fn work(
     now = Clock.monotonic_micros() - origin
     match next {
       :run_batch => {
-        // A sleeper doesn't have to wait for this batch before it's woken.
-        prove tray.to_wake.is_empty()
         handovers += 1
-        for job in tray.batch.jobs {
-          (step, succeeded) = (plan.steps[job.rank], not plan.failing.has(job.rank))
-          start = replace(edit now, spin(origin, now, now + plan.costs.at(job.rank)))
-          diary.add(step, succeeded, start, now)
-        }
-
+        now = run_batch(plan, tray, origin, now, edit diary)
         idle_since = now
       }
       :look_again => while now - idle_since < run.patience and not tray.is_out_of_date() {
