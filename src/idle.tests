@@ -58,13 +58,8 @@ fn running_and_waiting(build: Build, traced: Trace, now: Int) -> (Int, Int) {
   (running, waiting)
 }
 
-test "the idle time matches a count at each microsecond" (
-  sketches: Sketches,
-  workers: FewWorkers,
-  fuse_limit: SmallLimit,
-) {
-  build = model.acyclic_build(sketches)
-  traced = simulated_run(plan_of(build.file()), workers, fuse_limit)
+fn expect_time_accounted_for(build: Build, traced: Trace, overrun: Micros) {
+  workers = traced.workers
   usage = usage_of(build.file(), traced)
   var starved = List<Int>(), handover = 0
   for now in 0..usage.elapsed {
@@ -74,11 +69,52 @@ test "the idle time matches a count at each microsecond" (
     expect usage.lulls.count(stretch => stretch.from <= now < stretch.to) == min(starved[now], 1)
   }
 
-  expect (usage.starved, usage.handover, usage.overrun) == (starved.sum(), handover, 0)
+  expect (usage.starved, usage.handover, usage.overrun) == (starved.sum(), handover, overrun)
+  expect usage.working + overrun + usage.starved + handover == usage.elapsed * workers
   for at, stretch in usage.lulls {
     expect stretch.starved == starved[stretch.from..stretch.to].sum()
     expect at == 0 or usage.lulls[at - 1].to < stretch.from
   }
+}
+
+test "the idle time matches a count at each microsecond" (
+  sketches: Sketches,
+  workers: FewWorkers,
+  fuse_limit: SmallLimit,
+) {
+  build = model.acyclic_build(sketches)
+  traced = simulated_run(plan_of(build.file()), workers, fuse_limit)
+  expect_time_accounted_for(build, traced, 0)
+}
+
+// A simulated step never starts late or overruns, as one on a thread does. This delays each by a
+// little, and returns the new run and its total overrun. No step may be free.
+fn delayed(build: Build, traced: Trace) -> (Trace, Micros) {
+  var spans = List<Span>(), overrun = 0
+  for span in spans_of(traced) {
+    step = build.steps[span.step]
+    earlier = spans.filter(it => it.worker == span.worker or step.needs.has(it.step))
+    start = (earlier.map(it => it.end).max() else 0) + sim.one_of([0, 0, 1, 7])
+    extra = sim.one_of([0, 0, 1, 5])
+    spans.push(Span { ..span, start, end: start + step.cost + extra })
+    overrun += extra
+  }
+
+  (trace_of(build.steps.size, traced.workers, spans), overrun)
+}
+
+test "with late starts and overruns too, all the time is counted, and the blame is right" (
+  sketches: Sketches,
+  workers: FewWorkers,
+) {
+  var build = model.acyclic_build(sketches)
+  for edit step in build.steps { step.cost += 1 }
+  (traced, overrun) = delayed(build, simulated_run(plan_of(build.file()), workers, 0))
+  expect_time_accounted_for(build, traced, overrun)
+
+  spans = List.filled_by(build.steps.size, step => span_of(traced, step))
+  stretches = stretches_of(build.file(), traced)
+  expect stretches == plain_idle.stretches(build, spans, workers)
 }
 
 test "without fusing, a stretch's causes are a chain that fills it" (
