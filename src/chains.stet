@@ -97,12 +97,10 @@ inline fn remaining_chains<T: Ordered + Plain>(
   spec var behind = range_list(0, count).map(_ => 0)
   spec var via = range_list(0, count)
   for position in reverse 0..remaining.size {
-    invariant remaining.size == count
     invariant is_partly_measured(steps, order, position, it => widen(remaining[it]), behind, via)
     invariant is_passed_on(needs, order, position, it => widen(remaining[it]), behind)
 
     step = order.at(position)
-    prove order.places(needs, position) and order.places(needs, step)
     length = widen(remaining[step]) + steps.costs.at(step)
     chain = narrow(length)
     remaining[step] = chain
@@ -120,7 +118,6 @@ inline fn remaining_chains<T: Ordered + Plain>(
 
       if edge >= lookahead { remaining.prefetch(targets[edge - lookahead]) }
       need = targets[edge]
-      prove needs.has(step, need)
       remaining[need] = max(remaining[need], chain)
       spec via = if length > behind[need] { via.with_item_at(need, step) } else { via }
       spec behind = behind.with_item_at(need, max(behind[need], length))

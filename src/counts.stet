@@ -29,11 +29,9 @@ pub spec fn Counts.of(self, step: u32) -> Int {
 // Moves each count up a lane, and puts this one in the first.
 inline fn shifted_in(word: u64, scale: Scale, count: u32) -> u64 {
   require u64(count) >> (1 << scale) == 0
-  claim field(result, scale, 0) == count by { cases scale }
+  claim field(result, scale, 0) == count
   claim every lane in 1..64 {
     lane >= (64 >> scale) or field(result, scale, lane) == field(word, scale, lane - 1)
-  } by {
-    cases scale
   }
 
   (word <<% (1 << scale)) | bits_at(count, scale, 0)
@@ -118,15 +116,14 @@ pub fn packed(size: Size, largest: u32, count_of: pure fn(Int) -> u32) -> Counts
 }
 
 proof fn finds_lane(step: u32, scale: Scale) {
-  claim (Int(step) << scale) / 64 == word_of(step, scale) by { cases scale }
-  claim (Int(step) << scale) % 64 == lane_of(step, scale) << scale by { cases scale }
-  claim (((Int(step) << scale) % 64) >> scale) == lane_of(step, scale) by { cases scale }
+  claim (Int(step) << scale) / 64 == word_of(step, scale)
+  claim (Int(step) << scale) % 64 == lane_of(step, scale) << scale
+  claim (((Int(step) << scale) % 64) >> scale) == lane_of(step, scale)
 }
 
 pub inline fn Counts.at(self, step: u32) -> u64 {
   claim result == @of(step)
 
-  proof finds_lane(step, @scale)
   bit = Int(step) << @scale
   bits_at(@words[bit / 64], @scale, bit % 64)
 }
@@ -143,8 +140,6 @@ pub inline fn Counts.lower(edit self, step: u32) -> u64 {
     other == step
       or word_of(other, @scale) != word_of(step, @scale)
       or lane_of(other, @scale) != lane_of(step, @scale)
-  } by {
-    cases @scale
   }
 
   bit = Int(step) << @scale

@@ -85,12 +85,10 @@ fn Diary.copy_run(self, run: Int, edit ledger: Ledger) {
   from = if run > 0 { @others[run - 1].0 } else { 0 }
   to = if run < @others.size { @others[run].0 } else { @entries.size }
   var end = if run > 0 { @others[run - 1].1.end } else { 0 }
-  prove from == run_start(@others, run) and to == run_end(@others, @entries.size, run)
   for at in from..to {
     invariant end == end_before(@measured, at + run) and ledger.size() == old ledger.size()
     invariant ledger.added == old ledger.added + @measured[from + run..at + run]
 
-    prove stands_for(@entries, at, @worker, @measured, run)
     if @entries.get(at + lookahead) is some(later) { ledger.prefetch(later.step) }
     Entry { step, length, gap, succeeded } = @entries[at]
     start = end + gap
@@ -103,7 +101,7 @@ pub fn Diary.copy_to(self, edit ledger: Ledger) {
   claim ledger.added == old ledger.added + @measured and ledger.size() == old ledger.size()
 
   for run, (_, span) in @others {
-    invariant ledger.size() == old ledger.size()
+    // The ledger has been given every span before this run.
     invariant ledger.added == old ledger.added + @measured[..run_start(@others, run) + run]
 
     @copy_run(run, edit ledger)

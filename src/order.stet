@@ -90,20 +90,14 @@ pub proof fn rules_out_cycle(order: Order, needs: Edges, steps: [u32]) {
   require order.suits(needs)
   claim not is_cycle(needs, steps)
 
-  if is_cycle(needs, steps) {
-    comes_no_later(order, needs, steps, steps.size - 1)
-    prove order.places(needs, steps[steps.size - 1])
-  }
+  if is_cycle(needs, steps) { comes_no_later(order, needs, steps, steps.size - 1) }
 }
 
 proof fn comes_no_later(order: Order, needs: Edges, steps: [u32], at: Int) {
   require order.suits(needs) and is_cycle(needs, steps) and 0 <= at < steps.size
   claim order.position_of(steps[at]) <= order.position_of(steps[0])
 
-  if at > 0 {
-    comes_no_later(order, needs, steps, at - 1)
-    prove needs.has(steps[at - 1], steps[at]) and order.places(needs, steps[at - 1])
-  }
+  if at > 0 { comes_no_later(order, needs, steps, at - 1) }
 }
 
 pub fn find(steps: Steps) -> Order {

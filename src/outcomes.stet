@@ -144,13 +144,11 @@ pub proof fn skips_just_what_depends_on_failure(
   claim (spans.at(step) is none) == depends_on_failure(steps, spans, step, links)
   decreases links
 
-  prove order.places(steps.prerequisites, step)
   prove every other: u32 {
     if steps.prerequisites.has(step, other) {
       links > 0 and (spans.at(other) is none) == depends_on_failure(steps, spans, other, links - 1)
     }
   } by {
-    prove order.places(steps.prerequisites, other)
     skips_just_what_depends_on_failure(steps, order, spans, other, links - 1)
   }
 

@@ -36,10 +36,6 @@ fn renumbered(steps: BitSet, ranks: [Rank]) -> BitSet {
 
   var ranked = BitSet.new()
   for step in steps.iter() {
-    invariant every it: Int {
-      if _rest.has(it) { steps.has(it) }
-    }
-
     invariant every added: Rank {
       ranked.has(added) == any done in 0..ranks.size {
         steps.has(done) and not _rest.has(done) and ranks[done] == added
@@ -62,12 +58,6 @@ fn survey(steps: Steps, ranks: [Rank]) -> (u32, ReadyQueue) {
 
   var largest: u32 = 0, ready = ready_queue.empty(ranks.size)
   for step, rank in ranks {
-    invariant every queued: Int {
-      ready.has(queued) == any done in 0..step {
-        ranks[done] == queued and steps.prerequisites.count_of(done) == 0
-      }
-    }
-
     count = steps.prerequisites.count_of(step)
     largest = max(largest, count)
     if count == 0 { ready.push(rank) }

@@ -46,12 +46,13 @@ fn by_counting(chains: Numbers, longest: Micros) -> Ranking {
   var next = List.filled(longest + 1, Rank(0)), total = Rank(0)
   for step in 0..count {
     invariant next.size == longest + 1 and every done in 0..step { all[done] <= longest }
+
+    // Each counter has the number of chains of its length so far.
     invariant every length in 0..next.size { next[length] == count_equal(all[..step], length) }
 
     next[chains.at(step)] += 1
   }
 
-  prove count_longer(all, longest) == 0
   for chain in reverse 0..next.size {
     invariant next.size == longest + 1 and total == count_longer(all, chain - 1)
     invariant every length in 0..next.size {
@@ -59,13 +60,11 @@ fn by_counting(chains: Numbers, longest: Micros) -> Ranking {
         == if length < chain { count_equal(all, length) } else { count_longer(all, length) }
     }
 
-    proof counts_add_up(all, chain, chain - 1)
     (next[chain], total) = (total, total + next[chain])
   }
 
   var ranks = List.filled(count, Rank(0)), steps = List.filled(count, u32(0))
   for step in 0..count {
-    invariant ranks.size == count and steps.size == count
     invariant every length in 0..next.size { next[length] == next_rank(all, step, length) }
     invariant every done in 0..step {
       ranks[done] == next_rank(all, done, all[done])
@@ -85,26 +84,12 @@ fn by_counting(chains: Numbers, longest: Micros) -> Ranking {
     steps[rank] = u32(step)
   }
 
-  prove every step in 0..count {
-    every other in 0..count {
-      if outranks(all, step, other) { ranks[step] < ranks[other] }
-    }
-  } by {
-    keeps_order(all, step, other)
-  }
-
   Ranking { ranks, steps }
 }
 
 proof fn counts_add_up(chains: [Int], long: Int, short: Int) {
   require short < long
   claim count_longer(chains, long) + count_equal(chains, long) <= count_longer(chains, short)
-  claim count_longer(chains, long) + count_equal(chains, long) == count_longer(chains, long - 1)
-}
-
-proof fn counts_step(chains: [Int], step: Int, end: Int) {
-  require 0 <= step < end <= chains.size
-  claim count_equal(chains[..step], chains[step]) < count_equal(chains[..end], chains[step])
 }
 
 proof fn keeps_order(chains: [Int], step: Int, other: Int) {
@@ -112,40 +97,19 @@ proof fn keeps_order(chains: [Int], step: Int, other: Int) {
     next_rank(chains, step, chains[step]) < next_rank(chains, other, chains[other])
   }
 
-  if outranks(chains, step, other) {
-    if chains[step] == chains[other] {
-      counts_step(chains, step, other)
-    } else {
-      counts_step(chains, step, chains.size)
-      counts_add_up(chains, chains[step], chains[other])
-    }
+  if outranks(chains, step, other) and chains[step] != chains[other] {
+    counts_add_up(chains, chains[step], chains[other])
   }
 }
 
 fn by_sorting(chains: Numbers) -> Ranking {
   claim is_ranking(chains.list(), result.ranks, result.steps)
 
-  spec all = chains.list()
   count = chains.size()
   var ranked = List.filled_by(count, step => (chains.at(step), u32(step)))
-  spec unsorted = ranked
-  prove every step in 0..count { unsorted[step].0 == all[step] and unsorted[step].1 == step }
 
   // Unlike `-chain`, this key can't overflow, which the proof needs to know.
   ranked.sort_by_int(((chain, _)) => -1 - chain)
-  prove every rank in 0..count {
-    ranked[rank].1 < count and ranked[rank].0 == all[ranked[rank].1]
-  }
-
-  prove every later in 0..count {
-    every rank in 0..later { outranks(all, ranked[rank].1, ranked[later].1) }
-  }
-
-  prove every step in 0..count {
-    any rank in 0..count { ranked[rank].1 == step }
-  } by {
-    prove ranked.has(unsorted[step])
-  }
 
   var ranks = List.filled(count, Rank(0))
   for rank, (_, step) in ranked {

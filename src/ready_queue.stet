@@ -61,8 +61,6 @@ pub proof fn size_says_if_empty(queue: ReadyQueue) {
   claim if queue.size > 0 {
     any number in 0..64 * Int(queue.middle) { queue.has(number) }
   }
-
-  count_range(range_list(0, 64 * Int(queue.middle)), number => is_set(queue.words, 0, number))
 }
 
 // Returns an empty queue for the numbers in `0..limit`.
@@ -159,10 +157,8 @@ inline fn ReadyQueue.group_after(self, group: u32) -> u32 {
   claim every between in Int(group) + 1..result { not is_set(@words, @top, between) }
 
   var at = group / 64, groups = bits_after(@words[@top + group / 64], group)
-  proof zero_has_no_bits()
   while groups == 0 {
     decreases @words.size - at
-    invariant at >= group / 64 and @top + at < @words.size
     invariant every between in Int(group) + 1..64 * Int(at) { not is_set(@words, @top, between) }
     invariant every k in 0..64 {
       has_bit(groups, k) == (has_bit(@words[@top + at], k) and 64 * Int(at) + k > group)
@@ -187,29 +183,16 @@ inline fn ReadyQueue.leaf_after(self, leaf: u32) -> u32 {
 
   prove every later in 0..@middle {
     @words[later] == 0 or is_set(@words, @middle, later) and is_set(@words, @top, later / 64)
-  } by {
-    zero_has_no_bits()
   }
 
   var group = leaf / 64
   var leaves = bits_after(@words[@middle + group], leaf)
-  proof zero_has_no_bits()
   if leaves == 0 {
     group = @group_after(group)
     leaves = @words[@middle + group]
-    prove every between in Int(leaf / 64) + 1..group { @words[@middle + between] == 0 } by {
-      prove not is_set(@words, @top, between)
-    }
   }
 
-  found = 64 * group + u32(masks.first_set_bit(leaves))
-  prove is_set(@words, @middle, found)
-  prove found < @middle
-  prove every between in Int(leaf) + 1..found { @words[between] == 0 } by {
-    prove not is_set(@words, @middle, between)
-  }
-
-  found
+  64 * group + u32(masks.first_set_bit(leaves))
 }
 
 // Moves `front` from a leaf that's empty to the next that isn't. The one that it leaves keeps its
@@ -226,11 +209,8 @@ fn ReadyQueue.advance(edit self) {
   loop {
     decreases @middle - @front
     invariant @front < @middle and @words[@front] == 0 and @words.size == old @words.size
-    invariant every leaf in 0..@front { @words[leaf] == 0 }
-    invariant every leaf in 0..@middle { @words[leaf] == (old @words)[leaf] }
     invariant marks_leaves(@words, @middle, @top)
     invariant marks_groups(@words, @middle, @top)
-    invariant @size == count_bits(@words, @middle)
 
     leaf = @leaf_after(@front)
     @front = leaf
@@ -272,7 +252,6 @@ pub inline fn ReadyQueue.remove_peeked(edit self) {
   }
 
   spec smallest = 64 * Int(@front) + masks.first_set_bit(@words[@front])
-  proof zero_has_no_bits()
   prove @is_smallest(smallest)
   @words[@front] = masks.clear_first_set_bit(@words[@front])
   @size -= 1

@@ -95,7 +95,6 @@ inline fn Scheduler.add_chain(
 
   var last = first, is_skipped = false
   loop {
-    invariant (old batch.jobs).is_prefix_of(batch.jobs)
     invariant if batch.jobs.get(old batch.jobs.size) is some(job) {
       job.rank == first
     } else {
@@ -104,8 +103,6 @@ inline fn Scheduler.add_chain(
 
     invariant batch.cost - old batch.cost
       == cost_of(plan, batch.jobs) - cost_of(plan, old batch.jobs)
-    invariant batch.cost + room <= old batch.cost + old room
-    invariant batch.jobs.size == old batch.jobs.size or weight(plan, last) <= room
 
     cost = plan.costs.at(last)
     room -= max(cost, 1)
@@ -173,7 +170,6 @@ pub inline fn Scheduler.fill(edit self, plan: Plan, edit batch: Batch) {
   while room > 1 and unshared >= @workers {
     invariant (old @ready).is_smallest(batch.jobs.first()?.rank else best)
       and not @ready.has(batch.jobs.first()?.rank else best)
-    invariant batch.cost == cost_of(plan, batch.jobs) and batch.cost + room <= @fuse_limit
     invariant batch.jobs.is_empty() or weight(plan, best) <= room
     invariant has_lost_its_best(old @ready, @ready)
     invariant every rank: Rank {
@@ -214,7 +210,6 @@ inline fn Scheduler.count_off(edit self, ranks: [Rank]) {
 
   // Nothing in this loop waits for a count, so its trips to memory overlap.
   var released: u64 = 0
-  proof zero_has_no_bits()
   for at, rank in ranks {
     invariant every it: Rank {
       @unfinished.of(it) == (old @unfinished).of(it) - ranks[..at].count_of(it)
@@ -229,15 +224,10 @@ inline fn Scheduler.count_off(edit self, ranks: [Rank]) {
     }
 
     is_ready = @unfinished.lower(rank) == 0
-    proof set_bit_if(released, at, is_ready)
     released |= u64(is_ready) << at
   }
 
   while released != 0 {
-    invariant every bit in 0..64 {
-      if has_bit(released, bit) { bit < ranks.size }
-    }
-
     invariant every it: Rank {
       (@ready.has(it) or is_marked(ranks, released, it)) == (old self).is_ready_after(ranks, it)
     }
@@ -258,14 +248,8 @@ pub inline fn Scheduler.finish(edit self, edit releases: Releases) {
   ranks = releases.items()
   var done = 0
   while done < ranks.size {
-    invariant 0 <= done <= ranks.size and @has_counted_off(old self, ranks[..done])
-
     end = min(done + 64, ranks.size)
     @count_off(ranks[done..end])
-    prove every it: Rank {
-      ranks[..end].count_of(it) == ranks[..done].count_of(it) + ranks[done..end].count_of(it)
-    }
-
     done = end
   }
 

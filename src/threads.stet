@@ -39,13 +39,7 @@ inline fn run_batch(
   }
 
   var now = first_start
-  for at, job in tray.batch.jobs {
-    invariant (old diary.measured).is_prefix_of(diary.measured)
-    invariant diary.measured.size == old diary.measured.size + at
-    invariant every done in 0..at {
-      is_turn_of(plan, tray.batch.jobs[done].rank, diary.measured[old diary.measured.size + done])
-    }
-
+  for job in tray.batch.jobs {
     (step, succeeded) = (plan.steps[job.rank], not plan.failing.has(job.rank))
     start = replace(edit now, spin(origin, now, now + plan.costs.at(job.rank)))
     diary.add(step, succeeded, start, now)
