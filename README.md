@@ -90,19 +90,45 @@ kept in flat arrays, and the ready queue is a tree of bits. A worker takes one l
 handover. Where every tiny step is its own handover, that takes 10 to 20% of the workers' time.
 
 ## What's proved, checked and tested
-**Checked on every run,** before it's reported: no step ran twice, none started before all its
-prerequisites had succeeded, and none was skipped unless a prerequisite failed or was skipped. A run
-that broke one of these would panic.
+The proofs start from the graph as it was read, and end before anything is printed. Unless it says
+otherwise, each is about calls that return, so it doesn't rule out a panic.
 
-**Proved:** that check lets through no record of a run in which a step started too soon, or was
-skipped without such a reason. The record keeps each step's times exactly as it's given them, takes
-them only once, and makes none up. The scheduler itself isn't proved, and nor is reading the
-prerequisites from the file, or copying a thread's times into the record.
+**Proved:**
+- **Chains and ranks.** A step's remaining chain is its cost plus the longest among its dependents.
+  Ranks follow the chains, and then the file's order. Each rank keeps its step's cost, `fails` mark
+  and count of prerequisites, and a step is ready at the start just when it has none.
+- **The counts and the queue.** A step is queued just when its count reaches zero, and lowering one
+  count changes no other. The queue loses no step and makes none up. If it has any, it finds the
+  best, and can't panic or loop while it looks.
+- **A handover between threads.** If a step is queued, the worker gets a batch that starts with the
+  best one, and isn't told to sleep. A batch of several steps costs at most the fuse limit, and what
+  it takes from the queue is better than all that it leaves. While any worker is listed as asleep,
+  another is busy, and one is free and awake for each queued step. Which dependents a step counts
+  toward, and which are fused with it, is only tested. So is that a wake reaches its thread.
+- **The record.** A thread measures one span for each step of a batch, with that step's outcome and
+  at least its cost. The record has just the spans in the diaries that the threads hand in,
+  unchanged. That every thread hands its diary in is only tested.
+- **Blame.** A step that ran waited for the prerequisite that ended last, and a skipped one for the
+  first that didn't succeed. An idle stretch is blamed on an unbroken chain of those, from the step
+  that ended it back to its start. Finding the stretches, and what ended each, is only tested.
+
+**Checked on every run,** by checks that are proved. The program panics if one fails.
+- Before anything runs, the steps are in an order that puts each after its prerequisites, which is
+  proved to rule out a cycle. Or else every link of the cycle that's shown is in the graph. Finding
+  the order or the cycle is only tested.
+- Before a run is reported, no step ran twice, none started before all its prerequisites had
+  succeeded, and none was skipped unless a prerequisite failed or was skipped. If the graph's arrays
+  are well formed, which is only tested, two more things are proved of the check of prerequisites: it
+  never stops a step that kept the rules, and a run that passes has skipped exactly the steps that
+  depend on a failure, however indirectly.
+- No step is queued while it's in the queue, and no count goes below zero.
 
 **Only tested:**
-- Reading the file, chain lengths, the choice of the next step, fusing, the skipped steps, the cycle
-  that's shown, the idle time, the critical path and the `--out` file are compared with slow, plain
-  versions on generated input. Estimates that are inferred are compared with simulated ones.
-- The threads are run under many simulated interleavings. They're also run for real, on up to a
-  million steps, and a separate script checks every step's times.
+- Reading the file, each step's dependents, fusing, the simulation, the idle time, the critical path
+  and the `--out` file are compared with slow, plain versions on generated input. The idle time is
+  also tried with late starts and overruns. Inferred estimates are compared with simulated ones.
+- The threads are run under many simulated interleavings, where the run has to end, and every
+  handover is compared with a plain model of which steps are ready and who may sleep.
+- They're also run for real. One script checks every step's times, on up to a million steps. Another
+  checks that, without fusing, no thread passed over a better step that was surely ready.
 - Writing the report is tested by example.
