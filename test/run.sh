@@ -30,6 +30,11 @@ expect_text out '2 succeeded'
 expect_exit 2 "$PROGRAM" --out build < build
 expect_text err 'would overwrite'
 
+# A script may read a heading itself, and leave the rest of the file to the program.
+{ echo 'name cost'; cat build; } > headed
+{ read -r _; expect_exit 2 "$PROGRAM" --out headed; } < headed
+expect_text headed 'b 2ms after a'
+
 expect_exit 2 "$PROGRAM" missing
 expect_text err 'no such file or folder'
 
