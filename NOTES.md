@@ -41,4 +41,5 @@
 - The report shows the eight stretches with the most idle time, the five costliest steps of a chain
   and the first five failures, and counts the rest. A run that takes no time has only a summary.
 - The longest chain and the estimates in the report leave out steps that were skipped.
-- `--out` refuses to replace the file that the steps came from.
+- `--out` refuses to replace the file that the steps came from, by name or by standard input. It
+  can't tell where steps in a pipe came from.

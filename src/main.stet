@@ -93,22 +93,24 @@ fn run(options: Options, parsed: Steps, take measured: Chains) -> u8 {
   if tally.failed == 0 { 0 } else { exit_step_failed }
 }
 
-fn refuse_to_overwrite(source: io.Stat?, out: cli.File?) {
+// A terminal or another device may be both, since writing to it replaces nothing.
+fn refuse_to_overwrite(source: Path, out: cli.File?) {
   if out is some(named)
-      and io.stat(named.path()) is some(output)
-      and source?.is_same_file(output) == true {
+      and io.stat(named.path())?.kind == :file
+      and io.is_same_file(source, named.path()) {
     fail error.other("--out would overwrite the steps")
   }
 }
 
 fn read_input(options: Options) -> Loader {
   if options.file is some(named) {
-    refuse_to_overwrite(io.stat(named.path()), options.out)
+    refuse_to_overwrite(named.path(), options.out)
     return input.read_file(io.open(named.path()))
   }
 
+  // Standard input may be a file even if `open_stdin` won't open it, as when it's been partly read.
+  refuse_to_overwrite("/dev/stdin", options.out)
   redirected = io.open_stdin() else return input.read_stream(io.stdin())
-  refuse_to_overwrite(redirected.stat(), options.out)
   input.read_file(redirected)
 }
 

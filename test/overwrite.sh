@@ -45,6 +45,9 @@ for way in by_name by_link by_descriptor redirected redirected_by_name open_for_
   grep -q succeeded times || complain "the times weren't saved"
 done
 
+# Steps that come through a pipe have no file to protect.
+cat build | "$PROGRAM" --out times > report
+
 # Writing to a device, such as a terminal, replaces nothing that was read from it.
 "$PROGRAM" --out /dev/null <> /dev/null > report
 
