@@ -55,6 +55,23 @@ test "the report explains each idle stretch" with scenarios {
   })
 }
 
+test "idle time isn't blamed on a step that only released steps with no work" with scenarios {
+  with_tool(() => {
+    file = """
+      docs 100ms
+      html 0s after docs
+      man 0s after docs
+      pdf 0s after docs
+      gen 100ms
+      a 50ms after gen
+      b 50ms after gen
+      c 50ms after gen
+      """
+    printed = run_command("--simulate -j 3", input: file).stdout
+    expect printed.contains("until gen released 3 steps. They waited for:\n    100ms  gen\n")
+  })
+}
+
 test "a run that takes no time has only a summary" with scenarios {
   with_tool(() => {
     expect run_command("--simulate -j 1").stdout
