@@ -132,6 +132,28 @@ test "without fusing, a stretch's causes are a chain that fills it" (
   }
 }
 
+// A step that ends frees its own worker, so it takes two steps with work in them to occupy another.
+test "a stretch is blamed on a step that had work behind it for an idle worker" (seed: u32) {
+  build = model.tied_build(seed)
+  plan = plan_of(build.file())
+  for workers in 2..=8 {
+    traced = simulated_run(plan, workers, 0)
+    elapsed = usage_of(build.file(), traced).elapsed
+    for stretch in stretches_of(build.file(), traced).filter(it => it.to < elapsed) {
+      causes = causes_of(build.file(), traced, stretch)
+      (blamed, _) = causes.last_where(((_, time)) => time > 0) else panic("its causes fill it")
+      work_held_up = spans_of(traced).count(span => {
+        step = build.steps[span.step]
+        step.cost > 0
+          and step.needs.filter_map(need => span_of(traced, need)?.end).max() == stretch.to
+          and build.depends_on(span.step, blamed)
+      })
+
+      expect work_held_up >= 2
+    }
+  }
+}
+
 // Runs of tiny steps are swept by counting, and the others by sorting.
 test "the stretches, and what each step waited for, are the plain ones" (seed: u32) {
   build = model.larger_build(seed)

@@ -59,6 +59,24 @@ pub fn larger_build(seed: Int) -> Build {
   Build { steps }
 }
 
+// A few trees of steps, in any order, where many end together and half cost nothing.
+pub fn tied_build(seed: Int) -> Build {
+  var rng = random.new(seed)
+  trees = 2 + rng.below(3)
+  var places = List.filled_by(trees + rng.below(25), step => step)
+  rng.shuffle(edit places)
+
+  var steps = List.filled(places.size, ModelStep { cost: 1, will_fail: false, needs: [] })
+  for depth in trees..places.size {
+    edit step = steps[places[depth]]
+    step.cost = rng.below(2)
+    step.will_fail = rng.below(30) == 0
+    for _ in 0..=Int(rng.below(5) == 0) { step.needs.push_unique(places[rng.below(depth)]) }
+  }
+
+  Build { steps }
+}
+
 pub fn Build.file(self) -> Text {
   var file = ""
   for number, step in @steps {
