@@ -40,6 +40,8 @@
 - Only one cycle is shown, in full, and it may not be the shortest.
 - The report shows the eight stretches with the most idle time, the five costliest steps of a chain
   and the first five failures, and counts the rest. A run that takes no time has only a summary.
+- If several steps end just as a stretch does, it's blamed on the one that released the most steps
+  with a cost, directly or through steps that took no time.
 - The longest chain and the estimates in the report leave out steps that were skipped.
 - `--out` refuses to replace the file that the steps came from, by name or by standard input. It
   can't tell where steps in a pipe came from.

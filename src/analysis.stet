@@ -39,7 +39,7 @@ fn examine(steps: Steps, take traced: Trace) -> Findings {
   outcomes = Outcomes.check(steps, traced)
   usage = idle.measure(steps, outcomes)
   (worst, (rows, tally)) = parallel.both_complete(
-    () => report.worst_stretches(outcomes, usage),
+    () => report.worst_stretches(steps, outcomes, usage),
     () => (chart.worker_rows(outcomes.trace, usage.elapsed), outcomes.tally()),
   )
 

@@ -124,9 +124,23 @@ pub fn measure(steps: Steps, outcomes: Outcomes) -> Usage {
   Usage { elapsed, working, overrun: in_steps - working, starved, handover, lulls: sweep.lulls }
 }
 
-// Finds what ended each of these lulls: of the steps that ended just then, the first that released
-// the most others.
-pub fn explain(outcomes: Outcomes, lulls: [Lull]) -> List<Stretch> {
+// A step that ends the moment that it's released only passes its prerequisite's end along. This
+// returns the step that such a relay began with, and keeps it in `known` for the steps on the way.
+fn origin_of(outcomes: Outcomes, step: Int, edit known: Map<Int, Int>) -> Int {
+  var relay = List<Int>(), origin = step
+  while outcomes.waited_for(origin) is some(other)
+      and outcomes.span(other).end == outcomes.span(origin).end {
+    relay.push(origin)
+    origin = known.get(origin) else Int(other)
+  }
+
+  for passed in relay { known[passed] = origin }
+  origin
+}
+
+// Finds what ended each of these lulls. Of the steps that ended just then, it keeps those whose
+// origin released the most steps with work in them, and takes the first that released the most.
+pub fn explain(steps: Steps, outcomes: Outcomes, lulls: [Lull]) -> List<Stretch> {
   if lulls.is_empty() { return [] }
 
   // Nearly every step is ruled out by the low bits of its end.
@@ -140,19 +154,26 @@ pub fn explain(outcomes: Outcomes, lulls: [Lull]) -> List<Stretch> {
     }
   }
 
+  var origins = Map<Int, Int>(), released_with_work = Map<Int, Int>()
   for step in 0..outcomes.size() {
     other = outcomes.waited_for(step) else continue
-    if is_candidate.has(other) and outcomes.at(step) is not none { released.increment(other) }
+    if not is_candidate.has(other) or outcomes.at(step) is none { continue }
+    released.increment(other)
+    if steps.costs.at(step) > 0 {
+      released_with_work.increment(origin_of(outcomes, other, edit origins))
+    }
   }
 
   lulls.map(lull => {
-    var ended_by = 0, most = -1
+    var ended_by = 0, most = (-1, -1)
     for step, count in released {
-      if count > most and outcomes.span(step).end == lull.to { (ended_by, most) = (step, count) }
+      if outcomes.span(step).end != lull.to { continue }
+      with_work = released_with_work.get(origin_of(outcomes, step, edit origins)) else 0
+      if (with_work, count) > most { (ended_by, most) = (step, (with_work, count)) }
     }
 
     Lull { from, to, starved } = lull
-    Stretch { from, to, starved, ended_by: u32(ended_by), released: u32(most) }
+    Stretch { from, to, starved, ended_by: u32(ended_by), released: u32(most.1) }
   })
 }
 

@@ -13,7 +13,7 @@ fn usage_of(file: Str, traced: Trace) -> Usage {
 
 fn stretches_of(file: Str, traced: Trace) -> List<Stretch> {
   parsed = steps_of(file)
-  explain(Outcomes.check(parsed, traced), usage_of(file, traced).lulls)
+  explain(parsed, Outcomes.check(parsed, traced), usage_of(file, traced).lulls)
 }
 
 fn causes_of(file: Str, traced: Trace, stretch: Stretch) -> List<(u32, Micros)> {
@@ -38,6 +38,20 @@ test "a stretch is blamed on the chain that held it up, and not on a bystander" 
   ]
   expect causes_of(file, traced, stretches[0]) == [(1, 3)]
   expect causes_of(file, traced, stretches[1]) == [(5, 7)]
+}
+
+test "work that's released through steps that cost nothing counts for the step before them" {
+  file = """
+    bystander 5us
+    next 5us after bystander
+    gen 5us
+    left 0s after gen
+    right 0s after gen
+    a 5us after left
+    b 5us after right
+    """
+  expect stretches_of(file, simulated_run(plan_of(file), 3, 0))
+    == [Stretch { from: 0, to: 5, starved: 5, ended_by: 2, released: 2 }]
 }
 
 test "a late start is handover, and a late end is overrun" {
@@ -156,7 +170,7 @@ test "a stretch is blamed on a step that had work behind it for an idle worker" 
 
 // Runs of tiny steps are swept by counting, and the others by sorting.
 test "the stretches, and what each step waited for, are the plain ones" (seed: u32) {
-  build = model.larger_build(seed)
+  build = if each(false, true) { model.tied_build(seed) } else { model.larger_build(seed) }
   traced = simulated_run(plan_of(build.file()), sim.one_of([1, 2, 4, 30]), sim.one_of([0, 50]))
   spans = List.filled_by(build.steps.size, step => span_of(traced, step))
   expect stretches_of(build.file(), traced) == plain_idle.stretches(build, spans, traced.workers)

@@ -13,11 +13,21 @@ pub fn waited_for(build: Build, spans: [Span?], step: Int) -> Int? {
   try needs.max_by(need => spans[need]?.end else panic("it ran"))
 }
 
+// Goes back through the steps that ended the moment that they were released.
+fn origin(build: Build, spans: [Span?], step: Int) -> Int {
+  other = waited_for(build, spans, step) else return step
+  if spans[other]?.end == spans[step]?.end { origin(build, spans, other) } else { step }
+}
+
 data Ending { time: Int, step: u32, released: u32 }
 
 pub fn stretches(build: Build, spans: [Span?], workers: Int) -> List<Stretch> {
   ran = spans.filter_map(span => span)
   releasers = ran.map(span => waited_for(build, spans, span.step))
+  origins_of_work = ran
+    .filter(span => build.steps[span.step].cost > 0)
+    .filter_map(span => waited_for(build, spans, span.step))
+    .map(releaser => origin(build, spans, releaser))
   endings = ran
     .map(span => Ending {
       time: span.end,
@@ -35,7 +45,11 @@ pub fn stretches(build: Build, spans: [Span?], workers: Int) -> List<Stretch> {
     is_stretch_over = active >= workers or active == 0
     if not is_stretch_over and starved > 0 { continue }
     if starved > 0 {
-      last = together.max_by(ending => ending.released) else panic("a chunk isn't empty")
+      last = together.max_by(ending => {
+        own = origin(build, spans, ending.step)
+        (origins_of_work.count(it => it == own), ending.released)
+      }) else panic("a chunk isn't empty")
+
       found.push(Stretch { from, to: now, starved, ended_by: last.step, released: last.released })
     }
 

@@ -95,8 +95,8 @@ pub fn crowding_note(threads: Int, cores: Int) -> Text {
 }
 
 // The stretches that the timeline labels and explains.
-pub fn worst_stretches(outcomes: Outcomes, usage: Usage) -> List<Stretch> {
-  idle.explain(outcomes, largest(usage.lulls, stretches_shown, lull => lull.starved))
+pub fn worst_stretches(steps: Steps, outcomes: Outcomes, usage: Usage) -> List<Stretch> {
+  idle.explain(steps, outcomes, largest(usage.lulls, stretches_shown, lull => lull.starved))
 }
 
 pub fn timeline(rows: [Text], elapsed: Micros, worst: [Stretch]) -> Text {

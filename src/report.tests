@@ -37,7 +37,7 @@ test "the worst stretches are explained, and the rest are counted" {
   traced = simulated_run(plan_of(file), 2, 0)
   checked = Outcomes.check(parsed, traced)
   usage = idle.measure(parsed, checked)
-  lines = idle_stretches(parsed, checked, usage, worst_stretches(checked, usage), 2)
+  lines = idle_stretches(parsed, checked, usage, worst_stretches(parsed, checked, usage), 2)
   expect lines.lines()[1]
     == "A  At 6ms, for 3ms: 1.0 of 2 workers idle, until gate3 released 2 steps. They waited for:"
   expect lines.ends_with("10ms  gate10\nAnd 2 smaller stretches, with 3ms of idle time in all\n")
