@@ -105,7 +105,9 @@ test "input that can't be used is refused" with scenarios {
 
 test "the costliest graph can be reported on the most workers" with scenarios {
   with_tool(() => {
-    expect run_command("--simulate -j 256", input: "a 500y").exit_code == 0
+    ran = run_command("--simulate -j 256", input: "a 500y")
+    expect ran.exit_code == 0
+    expect ran.stdout.lines().has("  {255 * 500 * 365 * 24}h0m0s  99.6%  idle, with no step ready")
   })
 }
 
