@@ -6,6 +6,24 @@ test "a time is rounded to what a reader can take in" {
   expect [59_940_000, 61_500_000, 7_201_400_000].map(time_text) == ["59.9s", "1m2s", "2h0m1s"]
 }
 
+// The hours are read by themselves, since there may be more than a Duration holds.
+fn micros_in(text: Str) -> Micros? {
+  if text.cut('h') is (hours, some(rest)) {
+    return (try hours.to_int()) * 1h.micros() + (try micros_in(rest))
+  }
+
+  time.parse_duration(text)?.micros()
+}
+
+// 500 years on each of 256 workers take 62 bits.
+test "a time of any size reads back as itself, within 0.5% or half a second" (noise: u64) {
+  for bits in 0..62 {
+    micros = (1 << bits) + Int(noise % (u64(1) << bits))
+    read_back = micros_in(time_text(micros)) else panic("it isn't a time")
+    expect (read_back - micros).abs() <= if micros < 1m.micros() { micros / 200 } else { 500_000 }
+  }
+}
+
 test "a long chain shows its costliest steps in order, and adds up the rest" {
   parsed = steps_of("a 0s\nb 0s\nc 0s\nd 0s\ne 0s\nf 0s\ng 0s")
   expect chain_table(parsed, [(6, 5), (5, 1), (4, 90), (3, 2), (2, 7), (1, 6), (0, 8)], 120)
