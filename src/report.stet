@@ -19,7 +19,12 @@ fn time_text(micros: Micros) -> Text {
   var unit = 1
   while micros / unit >= 1000 and unit < 1_000_000 { unit *= 10 }
   if micros >= 1m.micros() { unit = 1_000_000 }
-  time.format_duration((micros + unit / 2) / unit * unit * 1us).replace("µ", "u")
+  rounded = (micros + unit / 2) / unit * unit
+  if rounded < 1h.micros() { return time.format_duration(rounded * 1us).replace("µ", "u") }
+
+  // A total over all the workers may be more than a Duration holds.
+  seconds = rounded / 1_000_000
+  "{seconds / 3600}h{seconds / 60 % 60}m{seconds % 60}s"
 }
 
 fn ratio(part: Int, whole: Int) -> F64 { F64(part) / F64(whole) }
