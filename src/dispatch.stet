@@ -20,6 +20,8 @@ pub type Dispatcher { scheduler: Scheduler, busy_workers: Int = 0, asleep: List<
   claim @asleep.is_empty() or @busy_workers > 0
 
 pub fn Dispatcher.new(plan: Plan, workers: WorkerCount, fuse_limit: Micros) -> Dispatcher {
+  claim result.scheduler.workers == workers and result.scheduler.fuse_limit == fuse_limit
+
   Dispatcher { scheduler: Scheduler.new(plan, workers, fuse_limit) }
 }
 
@@ -77,6 +79,30 @@ pub fn Dispatcher.hand_over(edit self, plan: Plan, may_sleep: Bool, edit tray: T
     } else {
       not @scheduler.ready.has(rank)
     }
+  }
+
+  // Whatever it takes from the queue is better than all that it leaves.
+  claim every left: Rank {
+    if @scheduler.ready.has(left) {
+      every worse: Rank {
+        if worse > left and (old self).is_ready_after(old tray, worse) {
+          @scheduler.ready.has(worse)
+        }
+      }
+    }
+  }
+
+  // A batch of several steps is within the fuse limit, which stays as it was.
+  claim @scheduler.fuse_limit == old @scheduler.fuse_limit
+    and @scheduler.workers == old @scheduler.workers
+  claim if result is :run_batch and tray.batch.jobs.size > 1 {
+    scheduler.cost_of(plan, tray.batch.jobs) <= @scheduler.fuse_limit
+  }
+
+  // Each count goes down by just what the worker brought.
+  claim every rank: Rank {
+    @scheduler.unfinished.of(rank)
+      == (old @scheduler).unfinished.of(rank) - (old tray).releases.items().count_of(rank)
   }
 
   // What it will count off next time is just what those jobs release.

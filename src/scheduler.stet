@@ -18,7 +18,7 @@ pub data Job { rank: Rank, from: u32, to: u32 }
 // The steps that a worker is given in one handover, and their total cost. It's reused for the next.
 pub type Batch { pub readonly jobs: List<Job> = [], pub readonly cost: Micros = 0 }
 
-spec fn cost_of(plan: Plan, jobs: [Job]) -> Int {
+pub spec fn cost_of(plan: Plan, jobs: [Job]) -> Int {
   jobs.sum(job => plan.costs.list().get(job.rank) else 0)
 }
 
