@@ -105,9 +105,9 @@ otherwise, each is about calls that return, so it doesn't rule out a panic.
   it takes from the queue is better than all that it leaves. While any worker is listed as asleep,
   another is busy, and one is free and awake for each queued step. Which dependents a step counts
   toward, and which are fused with it, is only tested. So is that a wake reaches its thread.
-- **The record.** A thread measures one span for each step of a batch, with that step's outcome and
-  at least its cost. The record has just the spans in the diaries that the threads hand in,
-  unchanged. That every thread hands its diary in is only tested.
+- **The record.** A thread measures one span for each step of a batch, one after another, with that
+  step's outcome and at least its cost. The record has just the spans in the diaries that the threads
+  hand in, unchanged. That every thread hands its diary in is only tested.
 - **Blame.** A step that ran waited for the prerequisite that ended last, and a skipped one for the
   first that didn't succeed. An idle stretch is blamed on an unbroken chain of those, from the step
   that ended it back to its start. Finding the stretches, and what ended each, is only tested.

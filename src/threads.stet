@@ -38,6 +38,12 @@ inline fn run_batch(
     is_turn_of(plan, job.rank, diary.measured[old diary.measured.size + at])
   }
 
+  // No time is counted toward two steps.
+  claim every at in old diary.measured.size..diary.measured.size {
+    diary.measured[at].start
+      == if at == old diary.measured.size { first_start } else { diary.measured[at - 1].end }
+  }
+
   var now = first_start
   for job in tray.batch.jobs {
     (step, succeeded) = (plan.steps[job.rank], not plan.failing.has(job.rank))
