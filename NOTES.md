@@ -6,7 +6,18 @@
   with that step's only dependent, it runs the dependent even if a step with a longer chain is
   ready. That lasts for at most the fuse limit, and `--fuse 0s` turns it off.
 - **Does a failure shorten the chains?** Here it doesn't. Steps are ranked once, before the run, so
-  a chain still counts steps that a failure has since ruled out.
+  a chain still counts steps that a failure has since ruled out. A 10ms step that only a skipped
+  one needs can go before a 20ms step. Ranking again would take a pass over the graph for each failure.
+- **Should a worker's share of tiny steps go by cost?** Here it goes by count. Of steps that cost
+  25, 25, 1 and 1us, one of two workers takes both long ones, so the run takes 50us and not 26us.
+  The loss for each batch is within the fuse limit, so it matters most with a large `--fuse`.
+- **Should a moment's work end an idle stretch?** Here a stretch ends once each worker has a ready
+  step, however tiny. So a step that releases a few tiny ones is blamed for all the idle time before
+  it, though the workers go straight back to waiting for another. On threads, even `0s` steps do
+  that, since they take a moment there. The alternative is to join stretches across short gaps.
+- **Should a step need a core for all of its cost?** Here it spins until a deadline on the clock, so
+  64 steps of 500ms end in under a second on 64 threads and four cores. The report warns when threads
+  outnumber cores, but not when other programs take them. The alternative is to count CPU time.
 
 ## Rules that must always hold
 1. No step starts before all its prerequisites have succeeded.
@@ -32,8 +43,9 @@
 - A worker with nothing to do keeps its core for up to 200us before it sleeps, unless there are more
   workers than cores.
 - A run's time includes starting its threads, but not reading or ranking the steps.
-- A name is any UTF-8 without ASCII white space or control characters. A `#` that starts a word begins a
-  comment. A prerequisite that's named twice counts once.
+- A name is any UTF-8 without ASCII white space, control characters, line or paragraph separators,
+  or marks that change the text's direction. A prerequisite that's named twice counts once.
+- A `#` that starts a word begins a comment. A line ends only at LF, and a CR counts as a space.
 - A step that's defined twice, or a prerequisite that isn't defined, is refused with its line.
 - A file may have up to 2 GiB, and its costs may add up to 500 years. Those are what the arrays'
   indexes and the sums can hold.
@@ -45,3 +57,5 @@
 - The longest chain and the estimates in the report leave out steps that were skipped.
 - `--out` refuses to replace the file that the steps came from, by name or by standard input. It
   can't tell where steps in a pipe came from.
+- `--out` is saved last, whole or not at all. So a path that can't be written is only found after the
+  run, and nothing is saved if the report couldn't be printed. A closed pipe exits with 141.

@@ -131,4 +131,9 @@ otherwise, each is about calls that return, so it doesn't rule out a panic.
   handover is compared with a plain model of which steps are ready and who may sleep.
 - They're also run for real. One script checks every step's times, on up to a million steps. Another
   checks that, without fusing, no thread passed over a better step that was surely ready.
-- Writing the report is tested by example.
+- The check of a run doesn't look at a step's cost or `fails` mark, or for two steps on one worker
+  at once. So in a simulated run, those are only tested.
+- In simulated runs without fusing, and with many ties, the step that's blamed for ending a stretch
+  had work behind it for an idle worker.
+- Writing the report is tested by example, and its times are read back at every size.
+- A script tries to make `--out` replace the steps, through links and standard input.
