@@ -1,8 +1,9 @@
+import random
 import sim
 import ./helpers {
   FewWorkers, SmallLimit, plan_of, simulated_run, span_of, spans_of, steps_of, trace_of,
 }
-import ./model { Build, Sketches }
+import ./model { Build, ModelStep, Sketches }
 import ./plain_idle
 import ./trace { Span }
 
@@ -61,9 +62,9 @@ test "a late start is handover, and a late end is overrun" {
 }
 
 // How many workers are running a step, and how many steps are ready but waiting, at one moment.
-fn running_and_waiting(build: Build, traced: Trace, now: Int) -> (Int, Int) {
-  running = spans_of(traced).count(span => span.start <= now < span.end)
-  waiting = spans_of(traced).count(
+fn running_and_waiting(build: Build, traced: Trace, spans: [Span], now: Int) -> (Int, Int) {
+  running = spans.count(span => span.start <= now < span.end)
+  waiting = spans.count(
     span => now < span.start
       and build.steps[span.step].needs.all(
         need => span_of(traced, need) is some(earlier) and earlier.end <= now
@@ -75,19 +76,25 @@ fn running_and_waiting(build: Build, traced: Trace, now: Int) -> (Int, Int) {
 fn expect_time_accounted_for(build: Build, traced: Trace, overrun: Micros) {
   workers = traced.workers
   usage = usage_of(build.file(), traced)
+  spans = spans_of(traced)
   var starved = List<Int>(), handover = 0
   for now in 0..usage.elapsed {
-    (running, waiting) = running_and_waiting(build, traced, now)
+    (running, waiting) = running_and_waiting(build, traced, spans, now)
     starved.push(max(workers - running - waiting, 0))
     handover += min(workers - running, waiting)
-    expect usage.lulls.count(stretch => stretch.from <= now < stretch.to) == min(starved[now], 1)
+    expect starved[now] == 0 or usage.lulls.any(stretch => stretch.from <= now < stretch.to)
   }
 
   expect (usage.starved, usage.handover, usage.overrun) == (starved.sum(), handover, overrun)
   expect usage.working + overrun + usage.starved + handover == usage.elapsed * workers
   for at, stretch in usage.lulls {
-    expect stretch.starved == starved[stretch.from..stretch.to].sum()
-    expect at == 0 or usage.lulls[at - 1].to < stretch.from
+    inside = starved[stretch.from..stretch.to]
+    gaps = inside.count(idle => idle == 0)
+    expect stretch.starved == inside.sum()
+    expect inside[0] > 0 and inside[inside.size - 1] > 0 and 100 * gaps <= inside.size
+    if usage.lulls.get(at + 1) is some(next) {
+      expect stretch.to < next.from and 100 * (gaps + next.from - stretch.to) > inside.size
+    }
   }
 }
 
@@ -131,6 +138,45 @@ test "with late starts and overruns too, all the time is counted, and the blame 
   expect stretches == plain_idle.stretches(build, spans, workers)
 }
 
+test "stretches are joined across short gaps, and still count all the idle time" (seed: u32) {
+  build = model.gapped_build(seed)
+  simulated = simulated_run(plan_of(build.file()), sim.one_of([2, 3, 4]), 0)
+  (traced, overrun) = if sim.one_of([false, true]) {
+    delayed(build, simulated)
+  } else {
+    (simulated, 0)
+  }
+
+  expect_time_accounted_for(build, traced, overrun)
+  spans = List.filled_by(build.steps.size, step => span_of(traced, step))
+  expect stretches_of(build.file(), traced) == plain_idle.stretches(build, spans, traced.workers)
+}
+
+// All the real work waits for step 0, so no other step before it is worth shortening.
+test "steps that release only a moment's work take none of the blame" (seed: u32) {
+  var rng = random.new(seed)
+  workers = 3 + rng.below(6)
+  var steps: List<ModelStep> = [ModelStep { cost: 2_000_000, will_fail: false, needs: [] }]
+  for _ in 0..workers {
+    steps.push(ModelStep { cost: 500_000, will_fail: false, needs: [0] })
+  }
+
+  for _ in 0..=rng.below(workers - 2) {
+    bystander = steps.size
+    steps.push(ModelStep { cost: 500_000 + rng.below(1_400_000), will_fail: false, needs: [] })
+    for _ in 0..rng.below(2 * workers) {
+      steps.push(ModelStep { cost: 1 + rng.below(20), will_fail: false, needs: [bystander] })
+    }
+  }
+
+  build = Build { steps }
+  simulated = simulated_run(plan_of(build.file()), workers, sim.one_of([0, 50]))
+  traced = if each(false, true) { delayed(build, simulated).0 } else { simulated }
+  first = stretches_of(build.file(), traced)[0]
+  expect first.from == 0 and first.to == span_of(traced, 0)?.end
+  expect causes_of(build.file(), traced, first).map(((step, _)) => step) == [0]
+}
+
 test "without fusing, a stretch's causes are a chain that fills it" (
   sketches: Sketches,
   workers: FewWorkers,
@@ -142,6 +188,20 @@ test "without fusing, a stretch's causes are a chain that fills it" (
   for stretch in stretches_of(build.file(), traced) {
     causes = causes_of(build.file(), traced, stretch)
     expect causes.sum(((_, time)) => time) == stretch.to - stretch.from
+    for at in 1..causes.size { expect build.steps[causes[at].0].needs.has(causes[at - 1].0) }
+  }
+}
+
+// In a gap every worker is busy, so a step of the chain may have had to wait for one.
+test "without fusing, a joined stretch's causes are a chain that fills all but its gaps" (
+  seed: u32,
+) {
+  build = model.gapped_build(seed)
+  traced = simulated_run(plan_of(build.file()), sim.one_of([2, 3, 4]), 0)
+  for stretch in stretches_of(build.file(), traced) {
+    causes = causes_of(build.file(), traced, stretch)
+    length = stretch.to - stretch.from
+    expect 99 * length <= 100 * causes.sum(((_, time)) => time) <= 100 * length
     for at in 1..causes.size { expect build.steps[causes[at].0].needs.has(causes[at - 1].0) }
   }
 }

@@ -77,6 +77,23 @@ pub fn tied_build(seed: Int) -> Build {
   Build { steps }
 }
 
+// Mostly one step after another, and each either long or tiny, so that idle time has short gaps.
+pub fn gapped_build(seed: Int) -> Build {
+  var rng = random.new(seed), steps = List<ModelStep>(), needs = List<Int>()
+  for _ in 0..=rng.below(6) {
+    gate = steps.size
+    steps.push(ModelStep { cost: [3, 99, 100, 101, 250][rng.below(5)], will_fail: false, needs })
+    needs = [gate]
+    for _ in 0..rng.below(5) {
+      if rng.below(3) > 0 { needs.push(steps.size) }
+      cost = [1, 1, 1, 2, 3, 120][rng.below(6)]
+      steps.push(ModelStep { cost, will_fail: rng.below(40) == 0, needs: [gate] })
+    }
+  }
+
+  Build { steps }
+}
+
 pub fn Build.file(self) -> Text {
   var file = ""
   for number, step in @steps {

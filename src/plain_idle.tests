@@ -21,7 +21,8 @@ fn origin(build: Build, spans: [Span?], step: Int) -> Int {
 
 data Ending { time: Int, step: u32, released: u32 }
 
-pub fn stretches(build: Build, spans: [Span?], workers: Int) -> List<Stretch> {
+// The times in which some worker was starved throughout.
+fn parts(build: Build, spans: [Span?], workers: Int) -> List<Stretch> {
   ran = spans.filter_map(span => span)
   releasers = ran.map(span => waited_for(build, spans, span.step))
   origins_of_work = ran
@@ -58,6 +59,22 @@ pub fn stretches(build: Build, spans: [Span?], workers: Int) -> List<Stretch> {
   }
 
   found
+}
+
+fn as_one(group: [Stretch]) -> Stretch {
+  Stretch { ..group[group.size - 1], from: group[0].from, starved: group.sum(part => part.starved) }
+}
+
+pub fn stretches(build: Build, spans: [Span?], workers: Int) -> List<Stretch> {
+  var groups = List<List<Stretch>>()
+  for part in parts(build, spans, workers) {
+    may_join = groups.last() is some(group)
+      and 100 * (part.from - group[0].from - group.sum(it => it.to - it.from))
+        <= as_one(group).to - as_one(group).from
+    if may_join { groups[groups.size - 1].push(part) } else { groups.push([part]) }
+  }
+
+  groups.map(group => as_one(group))
 }
 
 pub fn critical_path(build: Build, spans: [Span?]) -> List<(u32, Int)> {
