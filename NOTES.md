@@ -11,10 +11,6 @@
 - **Should a worker's share of tiny steps go by cost?** Here it goes by count. Of steps that cost
   25, 25, 1 and 1us, one of two workers takes both long ones, so the run takes 50us and not 26us.
   The loss for each batch is within the fuse limit, so it matters most with a large `--fuse`.
-- **Should a moment's work end an idle stretch?** Here a stretch ends once each worker has a ready
-  step, however tiny. So a step that releases a few tiny ones is blamed for all the idle time before
-  it, though the workers go straight back to waiting for another. On threads, even `0s` steps do
-  that, since they take a moment there. The alternative is to join stretches across short gaps.
 - **Should a step need a core for all of its cost?** Here it spins until a deadline on the clock, so
   64 steps of 500ms end in under a second on 64 threads and four cores. The report warns when threads
   outnumber cores, but not when other programs take them. The alternative is to count CPU time.
@@ -26,7 +22,9 @@
    step is waiting for a worker.
 4. A graph with a cycle is refused before anything runs, and the cycle that's shown is really in it.
 5. The timeline accounts for all of every worker's time, and blames an idle stretch only on steps
-   that the workers really waited for.
+   that the workers really waited for: an unbroken chain, each of which the next one waited for.
+6. Stretches never overlap, their idle times add up to all the time that was idle with no step
+   ready, and the gaps inside one are at most 1% of its length.
 
 ## Other rules
 - A step's remaining chain is its own cost plus the longest remaining chain among its dependents. A
@@ -50,8 +48,9 @@
 - A file may have up to 2 GiB, and its costs may add up to 500 years. Those are what the arrays'
   indexes and the sums can hold.
 - Only one cycle is shown, in full, and it may not be the shortest.
-- The report shows the eight stretches with the most idle time, the five costliest steps of a chain
-  and the first five failures, and counts the rest. A run that takes no time has only a summary.
+- The report shows the eight stretches with the most idle time once they're joined, the five
+  costliest steps of a chain and the first five failures, and counts the rest. A run that takes no
+  time has only a summary.
 - If several steps end just as a stretch does, it's blamed on the one that released the most steps
   with a cost, directly or through steps that took no time.
 - The longest chain and the estimates in the report leave out steps that were skipped.

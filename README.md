@@ -75,6 +75,12 @@ With a core for each worker, and if handovers took no time
         8  760ms    2.16x   27.0%
 ```
 
+An idle stretch is a time when some worker had no step ready. A moment's work doesn't end one. In
+order of time, each stretch joins the one before it, if the gap between them and the gaps already in
+that earlier one add up to at most 1% of the earlier one's length so far. A longer gap still ends a
+stretch. A joined stretch has its parts' idle time, averaged over its whole length. It's blamed on
+the chain of steps that ended its last part, back to the start of its first.
+
 ## Speed
 These are whole commands on four million steps and four cores, from `python3 bench/time.py
 tmp/critpath`. On four threads, the steps' own work takes 3.2 s in the first, and 2.5 s in the others.
@@ -111,6 +117,10 @@ otherwise, each is about calls that return, so it doesn't rule out a panic.
 - **Blame.** A step that ran waited for the prerequisite that ended last, and a skipped one for the
   first that didn't succeed. An idle stretch is blamed on an unbroken chain of those, from the step
   that ended it back to its start. Finding the stretches, and what ended each, is only tested.
+- **Joining stretches.** Joining keeps the total of idle time. If the parts are in order and apart,
+  so are the joined stretches, and each is a run of neighboring parts, with their idle time, and with
+  gaps of at most 1% of its length. That the parts are so, and that they're joined just when the rule
+  says, is only tested.
 
 **Checked on every run,** by checks that are proved. The program panics if one fails.
 - Before anything runs, the steps are in an order that puts each after its prerequisites, which is
@@ -130,10 +140,11 @@ otherwise, each is about calls that return, so it doesn't rule out a panic.
 - The threads are run under many simulated interleavings, where the run has to end, and every
   handover is compared with a plain model of which steps are ready and who may sleep.
 - They're also run for real. One script checks every step's times, on up to a million steps. Another
-  checks that, without fusing, no thread passed over a better step that was surely ready.
+  checks that, without fusing, no thread passed over a better step that was surely ready. A third
+  works out from a run's times where its stretches end, and compares that with the report.
 - The check of a run doesn't look at a step's cost or `fails` mark, or for two steps on one worker
   at once. So in a simulated run, those are only tested.
 - In simulated runs without fusing, and with many ties, the step that's blamed for ending a stretch
-  had work behind it for an idle worker.
+  had work behind it for an idle worker. Steps that release only a moment's work take no blame.
 - Writing the report is tested by example, and its times are read back at every size.
 - A script tries to make `--out` replace the steps, through links and standard input.

@@ -8,7 +8,7 @@ import ./outcomes { Outcomes }
 import ./steps { Micros, Steps }
 import ./trace { Trace }
 
-// A time in which at least one worker was starved throughout, and which can't be made longer.
+// A time in which at least one worker was starved throughout, but for any gaps that `join` allows.
 // `starved` is the time that workers were starved in it, added up over the workers.
 pub data Lull { from: Micros, to: Micros, starved: Micros }
 
@@ -102,6 +102,67 @@ fn Sweep.by_sorting(edit self, outcomes: Outcomes) {
   }
 }
 
+spec fn are_in_order(lulls: [Lull]) -> Bool {
+  (every lull in lulls { lull.from < lull.to })
+    and every at in 1..lulls.size { lulls[at - 1].to < lulls[at].from }
+}
+
+// Whether the lull is just these parts, with gaps of at most 1% of its length between them.
+spec fn Lull.is_made_of(self, parts: [Lull]) -> Bool {
+  parts.size > 0
+    and @from == parts[0].from
+    and @to == parts[parts.size - 1].to
+    and @starved == parts.sum(part => part.starved)
+    and 100 * parts.sum(part => part.to - part.from) >= 99 * (@to - @from)
+}
+
+spec fn Lull.is_run_of(self, parts: [Lull]) -> Bool {
+  any end in 0..=parts.size {
+    any first in 0..end { @is_made_of(parts[first..end]) }
+  }
+}
+
+// A moment's work doesn't end the workers' wait. So each part joins the lull before it, if that
+// lull's gaps and the new one add up to at most 1% of its length so far.
+fn join(parts: [Lull]) -> List<Lull> {
+  claim result.sum(lull => lull.starved) == parts.sum(part => part.starved)
+  claim if are_in_order(parts) {
+    are_in_order(result) and every lull in result { lull.is_run_of(parts) }
+  }
+
+  var lulls = List<Lull>(), gaps = 0
+  spec var first = 0
+  for at, part in parts {
+    invariant lulls.sum(lull => lull.starved) == parts[..at].sum(it => it.starved)
+    invariant lulls.is_empty() == (at == 0)
+    invariant if lulls.last() is some(last) {
+      0 <= first < at
+        and last.from == parts[first].from
+        and last.to == parts[at - 1].to
+        and last.starved == parts[first..at].sum(it => it.starved)
+        and gaps == last.to - last.from - parts[first..at].sum(it => it.to - it.from)
+        and if are_in_order(parts) { 100 * gaps <= last.to - last.from }
+    }
+
+    invariant if are_in_order(parts) {
+      are_in_order(lulls) and every lull in lulls { lull.is_run_of(parts) }
+    }
+
+    if lulls.last() is some(last) and gaps + (part.from - last.to) <= (last.to - last.from) / 100 {
+      gaps += part.from - last.to
+      lulls[lulls.size - 1] = Lull { ..last, to: part.to, starved: last.starved + part.starved }
+    } else {
+      gaps = 0
+      spec first = at
+      lulls.push(part)
+    }
+
+    prove if are_in_order(parts) { lulls[lulls.size - 1].is_made_of(parts[first..at + 1]) }
+  }
+
+  lulls
+}
+
 pub fn measure(steps: Steps, outcomes: Outcomes) -> Usage {
   var elapsed = 0, working = 0, in_steps = 0
   steps.costs.each((step, cost) => {
@@ -121,7 +182,14 @@ pub fn measure(steps: Steps, outcomes: Outcomes) -> Usage {
 
   starved = sweep.lulls.sum(lull => lull.starved)
   handover = elapsed * outcomes.trace.workers - in_steps - starved
-  Usage { elapsed, working, overrun: in_steps - working, starved, handover, lulls: sweep.lulls }
+  Usage {
+    elapsed,
+    working,
+    overrun: in_steps - working,
+    starved,
+    handover,
+    lulls: join(sweep.lulls),
+  }
 }
 
 // A step that ends the moment that it's released only passes its prerequisite's end along. This
