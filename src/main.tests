@@ -1,6 +1,6 @@
 // These tests run the real main on a simulated machine. Its clock stands still while a step spins,
 // so they pass --simulate, and leave real threads to the scripts in test/.
-import server/scenarios { CommandResult, read_file, run_command }
+import server/scenarios { CommandResult, read_file, run_command, write_file }
 import ./helpers { FewWorkers }
 import ./model { Sketches }
 
@@ -238,5 +238,19 @@ test "--out can't replace the steps, and a failure to save it is reported" with 
     expect run_command("--simulate build --out ./build")
       == refused("--out would overwrite the steps")
     expect run_command("--simulate build --out missing/times").exit_code == 3
+  })
+}
+
+test "a mistyped --out is found before any step runs" with scenarios {
+  with_tool(() => {
+    write_file("results/keep.txt", "keep\n")
+    expect run_command("--simulate -j 1 --out nodir/times.tsv", input: "a 60s\n") == CommandResult {
+      exit_code: 3,
+      stderr: "critpath: \"nodir/times.tsv\": no such file or folder\n",
+    }
+
+    expect run_command("--simulate -j 1 --out results", input: "a 60s\n")
+      == CommandResult { exit_code: 3, stderr: "critpath: \"results\": it's a folder\n" }
+    expect read_file("results/keep.txt") == "keep\n"
   })
 }
