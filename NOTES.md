@@ -25,6 +25,7 @@
    that the workers really waited for: an unbroken chain, each of which the next one waited for.
 6. Stretches never overlap, their idle times add up to all the time that was idle with no step
    ready, and the gaps inside one are at most 1% of its length.
+7. The early check of `--out` leaves nothing behind, and never changes a file that's already there.
 
 ## Other rules
 - A step's remaining chain is its own cost plus the longest remaining chain among its dependents. A
@@ -56,5 +57,6 @@
 - The longest chain and the estimates in the report leave out steps that were skipped.
 - `--out` refuses to replace the file that the steps came from, by name or by standard input. It
   can't tell where steps in a pipe came from.
-- `--out` is saved last, whole or not at all. So a path that can't be written is only found after the
-  run, and nothing is saved if the report couldn't be printed. A closed pipe exits with 141.
+- The early check of `--out` follows links, and takes a name that ends in a slash for a folder's.
+- `--out` is saved last, whole or not at all. So a full disk or a read-only folder is only found after
+  the run, and nothing is saved if the report couldn't be printed. A closed pipe exits with 141.

@@ -25,7 +25,8 @@ A step keeps its thread busy for its cost, and then succeeds, unless it's marked
 | `-o`, `--out FILE` | Also saves each step's outcome, chain, worker and times, and the step that it waited for, as tab-separated values. |
 
 The exit code is 0 if every step succeeded, 1 if one failed, 2 if the input was refused, as for a
-cycle, and 3 if the output couldn't be written.
+cycle, and 3 if the output couldn't be written. If `--out` names a folder, or its folder doesn't
+exist, the program says so and exits with 3 before any step runs. Refused input still comes first.
 
 ## The report
 This is from `tmp/critpath examples/app.steps --workers 4 --simulate`. Its last two parts show why
@@ -121,6 +122,8 @@ otherwise, each is about calls that return, so it doesn't rule out a panic.
   so are the joined stretches, and each is a run of neighboring parts, with their idle time, and with
   gaps of at most 1% of its length. That the parts are so, and that they're joined just when the rule
   says, is only tested.
+- **The early check of `--out`.** It changes no file, and no step runs unless it has passed. Which
+  paths it stops is only tested.
 
 **Checked on every run,** by checks that are proved. The program panics if one fails.
 - Before anything runs, the steps are in an order that puts each after its prerequisites, which is
@@ -147,4 +150,5 @@ otherwise, each is about calls that return, so it doesn't rule out a panic.
 - In simulated runs without fusing, and with many ties, the step that's blamed for ending a stretch
   had work behind it for an idle worker. Steps that release only a moment's work take no blame.
 - Writing the report is tested by example, and its times are read back at every size.
-- A script tries to make `--out` replace the steps, through links and standard input.
+- A script tries to make `--out` replace the steps, through links and standard input. Another gives
+  it folders, missing folders, links, pipes and devices.

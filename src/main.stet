@@ -4,8 +4,10 @@
 import cli
 import cores
 import error
+import file_details
 import io
 import system
+import unix { FileInfo }
 import ./analysis { Findings, Run }
 import ./chains { Chains }
 import ./forecast { Estimate }
@@ -58,8 +60,33 @@ fn run_steps(
   analysis.analyze(parsed, planned, workers, fuse_limit, ran)
 }
 
+// Fails if `out` is a folder, or its folder isn't there.
+fn check_out(out: Path) {
+  claim never uses files except [files.read]
+
+  if io.stat(out) is some(found) {
+    if found.kind is :folder { fail io.error(out, :is_folder) }
+    return
+  }
+
+  // A link to a new file is saved where it leads.
+  file = file_details.resolve_link(out) catch io.Error { reason: :denied, .. } {
+    fail error.other("{out} is a link that can't be followed. Check the folder that it leads to")
+  }
+
+  if file.display().ends_with("/") { fail io.error(out, :missing) }
+
+  // The limits cover only the file, so this is the way to ask about its folder.
+  if FileInfo.open_parent(file, :read) is :failed(reason) and reason is :missing | :not_folder {
+    fail io.error(out, reason)
+  }
+}
+
 // Runs the steps, prints the report, and returns the exit code.
 fn run(options: Options, parsed: Steps, take measured: Chains) -> u8 {
+  claim before run_steps(_, _, _, _) { options.out is none or check_out returned _ }
+
+  if options.out is some(out) { check_out(out.path()) }
   workers = options.workers else min(cores.count(), trace.max_workers)
   planned = Plan.new(parsed, measured)
   if options.out is none { measured.drop_remaining() }
@@ -95,9 +122,11 @@ fn run(options: Options, parsed: Steps, take measured: Chains) -> u8 {
 
 // A terminal or another device may be both, since writing to it replaces nothing.
 fn refuse_to_overwrite(source: Path, out: cli.File?) {
-  if out is some(named)
-      and io.stat(named.path())?.kind == :file
-      and io.is_same_file(source, named.path()) {
+  named = out else return
+
+  // A path that can't lead anywhere is left to `check_out`.
+  found = io.stat(named.path()) catch io.Error { reason: :invalid, .. } { return }
+  if found?.kind == :file and io.is_same_file(source, named.path()) {
     fail error.other("--out would overwrite the steps")
   }
 }

@@ -11,7 +11,7 @@ echo 'a' > mistake
 mkdir -p tree/folder
 echo keep > tree/file
 ln -s folder tree/to_folder
-ln -s nodir tree/to_nodir
+ln -s nodir/ tree/to_nodir
 ln -s nodir/times tree/into_nodir
 ln -s file tree/to_file
 ln -s folder/linked tree/to_new
@@ -33,7 +33,7 @@ expect_exit() {
 
 before=$(snapshot)
 for name in nodir/times nodir/ nodir/. nodir/../times folder/nodir/times ./nodir/times file/times \
-  file/ to_nodir/times into_nodir loop/times folder folder/ . .. to_folder; do
+  file/ to_nodir to_nodir/times into_nodir loop/times folder folder/ . .. to_folder; do
   for out in "tree/$name" "$PWD/tree/$name"; do
     for clock in '' --simulate; do
       expect_exit 10 3 slow $clock
