@@ -196,6 +196,13 @@ test "input that can't be used is refused" with scenarios {
   })
 }
 
+test "steps whose lines end in CR alone don't vanish into a comment" with scenarios {
+  with_tool(() => {
+    expect run_command("-j 2 --simulate", input: "# build\ra 1s\rb 1s after a\r")
+      == refused("line 1: a comment goes on after a CR, but only LF or CR LF ends a line")
+  })
+}
+
 test "the costliest graph can be reported on the most workers" with scenarios {
   with_tool(() => {
     ran = run_command("--simulate -j 256", input: "a 500y")
