@@ -45,6 +45,35 @@ test "a mistake is refused with its line" {
   expect refusal("a 499y\nb 1y\nc 1us") == "line 3: the costs add up to more than 500 years"
 }
 
+// A reader sees each of these endings as a line break.
+test "however its lines end, a file loses no step without a word" (count: u8) {
+  var file = "", written = List<Text>()
+  for line in 0..count % 8 {
+    if Sim.below(3) > 0 {
+      written.push("s{line}")
+      file.add("s{line} 1us{sim.one_of(["", " fails", " after s0"])}")
+    }
+
+    file.add(sim.one_of(["", " #", " # note"]))
+    file.add(sim.one_of(["\n", "\n", "\r\n", "\r", "\r\r\n", "\r\t"]))
+  }
+
+  steps = steps_of(file, sim.one_of([1, 7, 4096])) catch _ { return }
+  expect names_of(steps) == written
+}
+
+test "a comment is refused, with its line, just when more than white space follows a CR in it" {
+  before = each("", "b 1s ", "b 1s fails ", "b 1s after a ")
+  tail = each("", " \t", "\r", "\u{c}", "c 1s", " \rx\r", "#", "é", "\0")
+  file = "# steps\r\na\r1s\r\n\n{before}# note\r{tail}{each("", "\nz 1s\n")}"
+  expect refusal(file, each(1, 4096))
+    == if ["", " \t", "\r", "\u{c}"].has(tail) {
+      "accepted"
+    } else {
+      "line 4: a comment goes on after a CR, but only LF or CR LF ends a line"
+    }
+}
+
 test "prerequisites are found across the pieces that cores read" {
   count = 8193
   file = List.filled_by(count, step => "s{step} 1us after s{count - 1 - step}").join("\n")
