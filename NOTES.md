@@ -44,7 +44,8 @@
 - A run's time includes starting its threads, but not reading or ranking the steps.
 - A name is any UTF-8 without ASCII white space, control characters, line or paragraph separators,
   or marks that change the text's direction. A prerequisite that's named twice counts once.
-- A `#` that starts a word begins a comment. A line ends only at LF, and a CR counts as a space.
+- A `#` that starts a word begins a comment. A line ends only at LF, and outside a comment a CR
+  counts as a space. After a CR in a comment, white space means spaces, tabs, CRs and form feeds.
 - A step that's defined twice, or a prerequisite that isn't defined, is refused with its line.
 - A file may have up to 2 GiB, and its costs may add up to 500 years. Those are what the arrays'
   indexes and the sums can hold.

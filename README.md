@@ -15,7 +15,8 @@ Steps come from a file or from standard input, one to a line, in any order:
     lint       50us   fails after configure
     all        0s     after compile lint
 
-A step keeps its thread busy for its cost, and then succeeds, unless it's marked `fails`.
+A step keeps its thread busy for its cost, and then succeeds, unless it's marked `fails`. Lines end
+in LF or CR LF. A comment with anything but white space after a CR is refused, as it may hide steps.
 
 | Option | What it does |
 |-|-|
@@ -149,6 +150,7 @@ otherwise, each is about calls that return, so it doesn't rule out a panic.
   at once. So in a simulated run, those are only tested.
 - In simulated runs without fusing, and with many ties, the step that's blamed for ending a stretch
   had work behind it for an idle worker. Steps that release only a moment's work take no blame.
+- With any mix of line endings, a file is refused or has every step that was written in it.
 - Writing the report is tested by example, and its times are read back at every size.
 - A script tries to make `--out` replace the steps, through links and standard input. Another gives
   it folders, missing folders, links, pipes and devices.

@@ -56,12 +56,20 @@ inline fn end_of_ascii(text: [u8], from: Int) -> Int {
   }
 }
 
+// Returns where the comment's line ends. What follows a CR may look like a line of its own, so it
+// mustn't be skipped without a word.
+fn end_of_comment(text: [u8], from: Int) -> Int {
+  comment = text[from..].cut('\n').0
+  if comment.trim_end().has('\r') { fail Problem.text_after_cr }
+  from + comment.size
+}
+
 // Returns where the next word starts, or else where the line ends. A comment starts at a # that
 // begins a word, so a name may have one inside it.
 inline fn start_of_word(text: [u8], from: Int) -> Int {
   var at = from
   while is_blank(text[at]) { at += 1 }
-  if text[at] == '#' { at + text[at..].find_or_end('\n') } else { at }
+  if text[at] == '#' { end_of_comment(text, at) } else { at }
 }
 
 inline fn end_of_word(text: [u8], from: Int) -> Int {

@@ -36,9 +36,8 @@ fn parse_cost(word: Str) -> Micros {
   cost.micros()
 }
 
-// Returns none for a line that's blank or only a comment.
-fn parse_line(line: [u8]) -> Definition? {
-  var rest = without_comment(line.utf8() else fail Problem.not_utf8)
+fn parse_words(words: Str) -> Definition? {
+  var rest = words
   name = try next_word(edit rest)
   for char in name.chars {
     if char.is_unsafe_to_print() { fail Problem.unprintable_name }
@@ -54,6 +53,22 @@ fn parse_line(line: [u8]) -> Definition? {
   }
 
   Definition { name, cost, will_fail, prerequisites: rest }
+}
+
+// Returns none for a line that's blank or only a comment. Mistakes are found from left to right, so
+// one in the comment comes after a wrong word, but before a missing one.
+fn parse_line(bytes: [u8]) -> Definition? {
+  line = bytes.utf8() else fail Problem.not_utf8
+  words = without_comment(line)
+  hides_text = line[words.size..].cut('\r') is (_, some(after))
+    and after.bytes.any(byte => not byte.is_space())
+  step = parse_words(words) catch problem {
+    is_missing = problem is :missing_cost | :missing_prerequisite
+    fail if hides_text and is_missing { Problem.text_after_cr } else { problem }
+  }
+
+  if hides_text { fail Problem.text_after_cr }
+  step
 }
 
 pub fn parse(file: [u8]) -> List<PlainStep> {

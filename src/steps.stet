@@ -41,6 +41,7 @@ pub type Problem =
   | too_much_work
   | unexpected_word(Text)
   | missing_prerequisite
+  | text_after_cr
   | defined_twice(name: Text, first_line: Int)
   | unknown_prerequisite(Text)
 
@@ -53,6 +54,7 @@ pub fn InvalidLine.message(self) -> Text {
     :too_much_work => "the costs add up to more than {max_total_years} years"
     :unexpected_word(word) => "expected [fails] [after STEP...] after the cost, but found '{word}'"
     :missing_prerequisite => "expected a step's name after 'after'"
+    :text_after_cr => "a comment goes on after a CR, but only LF or CR LF ends a line"
     :defined_twice(name, first_line) => "'{name}' is already defined on line {first_line}"
     :unknown_prerequisite(name) => "no step is named '{name}'"
   }

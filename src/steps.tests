@@ -126,6 +126,8 @@ const strays: List<Text> = [
   " ",
   "#",
   " # ",
+  "\r",
+  " #\r",
   "\u{feff}",
   "\u{7f}",
   "\0",
@@ -151,7 +153,7 @@ fn any_file(count: Int) -> List<u8> {
       file.add("{sim.one_of(blanks)}{names[Sim.below(count)]}")
     }
 
-    file.add(sim.one_of(["\n", "\n", "\r\n", " # é\n", "\n\n#\n"]))
+    file.add(sim.one_of(["\n", "\n", "\r\n", " # é\n", " #\r \r\n", "\n\n#\n"]))
   }
 
   file.into_bytes()
@@ -194,6 +196,11 @@ test "mistakes that compete for a line are ranked as the plain parser ranks them
       "a 1s\na 1s after",
       "a 1s\n\u{feff}a 1s",
       "a 1s after a\u{1b}",
+      "a #\rb 1s",
+      "a 5 #\rb 1s",
+      "a 1s after #\rb 1s",
+      "a 1s\rb 1s #\rc 1s",
+      "a 1s\na 1s #\rb 1s",
     )
   )
 }
