@@ -1,19 +1,7 @@
 # Notes
 
 ## Open questions about the spec
-- **May fusing come before "longest chain first"?** The spec asks for both, and they can disagree.
-  A worker counts as free only between handovers. So when it has been given a tiny step together
-  with that step's only dependent, it runs the dependent even if a step with a longer chain is
-  ready. That lasts for at most the fuse limit, and `--fuse 0s` turns it off.
-- **Does a failure shorten the chains?** Here it doesn't. Steps are ranked once, before the run, so
-  a chain still counts steps that a failure has since ruled out. A 10ms step that only a skipped
-  one needs can go before a 20ms step. Ranking again would take a pass over the graph for each failure.
-- **Should a worker's share of tiny steps go by cost?** Here it goes by count. Of steps that cost
-  25, 25, 1 and 1us, one of two workers takes both long ones, so the run takes 50us and not 26us.
-  The loss for each batch is within the fuse limit, so it matters most with a large `--fuse`.
-- **Should a step need a core for all of its cost?** Here it spins until a deadline on the clock, so
-  64 steps of 500ms end in under a second on 64 threads and four cores. The report warns when threads
-  outnumber cores, but not when other programs take them. The alternative is to count CPU time.
+None.
 
 ## Rules that must always hold
 1. No step starts before all its prerequisites have succeeded.
@@ -30,12 +18,20 @@
 ## Other rules
 - A step's remaining chain is its own cost plus the longest remaining chain among its dependents. A
   tie goes to the step that's first in the file.
+- Steps are ranked once, before the run, and a failure doesn't shorten the chains. So a 10ms step
+  that only a skipped one needs can go before a 20ms step.
+- Fusing may come before the longest chain, within the fuse limit, since a worker counts as free only
+  between handovers. `--fuse 0s` is strict.
 - A worker is given the best ready step, and then, while the total cost is within the fuse limit:
   - that step's dependent, if it has only one and that one waits for nothing else, and so on;
   - the next best ready step, unless the worker already has its share of the ready steps, or a
     dependent of a step that it has been given ranks higher.
+- A worker's share of tiny steps goes by count. Of steps that cost 25, 25, 1 and 1us, one of two
+  workers takes both long ones.
 - For fusing, a step that costs nothing counts as 1us.
 - Fused steps keep their own outcomes and times, but release other steps only once all have run.
+- A step spins until a deadline on the clock, whether or not it has a core. The report warns when
+  threads outnumber cores, but not when other programs take them.
 - A step that fails takes its whole cost first. The rest of the graph keeps going.
 - Costs are rounded down to whole microseconds. The clock counts those too, so a handover that's
   shorter than one may be counted as part of the next step.
@@ -59,5 +55,7 @@
 - `--out` refuses to replace the file that the steps came from, by name or by standard input. It
   can't tell where steps in a pipe came from.
 - The early check of `--out` follows links, and takes a name that ends in a slash for a folder's.
+- An `--out` in a folder that the user may not enter is refused with 2, as it can't be compared with
+  the steps' file.
 - `--out` is saved last, whole or not at all. So a full disk or a read-only folder is only found after
   the run, and nothing is saved if the report couldn't be printed. A closed pipe exits with 141.
