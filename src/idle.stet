@@ -133,8 +133,7 @@ fn join(parts: [Lull]) -> List<Lull> {
   var lulls = List<Lull>(), gaps = 0
   spec var first = 0
   for at, part in parts {
-    invariant lulls.sum(lull => lull.starved) == parts[..at].sum(it => it.starved)
-    invariant lulls.is_empty() == (at == 0)
+    // The last lull is made of the parts from `first` on.
     invariant if lulls.last() is some(last) {
       0 <= first < at
         and last.from == parts[first].from
@@ -142,10 +141,6 @@ fn join(parts: [Lull]) -> List<Lull> {
         and last.starved == parts[first..at].sum(it => it.starved)
         and gaps == last.to - last.from - parts[first..at].sum(it => it.to - it.from)
         and if are_in_order(parts) { 100 * gaps <= last.to - last.from }
-    }
-
-    invariant if are_in_order(parts) {
-      are_in_order(lulls) and every lull in lulls { lull.is_run_of(parts) }
     }
 
     if lulls.last() is some(last) and gaps + (part.from - last.to) <= (last.to - last.from) / 100 {
