@@ -1,19 +1,27 @@
 # Notes
 
 ## Open questions about the spec
-None.
+1. Fusing "never passes over" a step in a pool that could start. Does that also stop a step's only
+   dependent from being fused with it? For now it doesn't: a batch stops taking ready steps at the
+   pool's step, but a fused dependent may still go first, within the fuse limit, as it may before
+   any other ready step.
+2. Can a step that took no time be the one "whose end last made room" in a pool? For now it can't,
+   since it kept nobody waiting, and two such steps could each be blamed on the other.
 
 ## Rules that must always hold
 1. No step starts before all its prerequisites have succeeded.
 2. A failure skips exactly the steps that depend on it. Every other step runs, and runs once.
-3. A free worker takes the ready step with the longest remaining chain, and doesn't sleep while a
-   step is waiting for a worker.
+3. Of the ready steps that can start, a free worker takes the one with the longest remaining chain.
+   No worker sleeps while a ready step could start.
 4. A graph with a cycle is refused before anything runs, and the cycle that's shown is really in it.
 5. The timeline accounts for all of every worker's time, and blames an idle stretch only on steps
-   that the workers really waited for: an unbroken chain, each of which the next one waited for.
+   that the workers really waited for: an unbroken chain, each of which the next one waited for, as
+   a prerequisite or for its slot.
 6. Stretches never overlap, their idle times add up to all the time that was idle with no step
-   ready, and the gaps inside one are at most 1% of its length.
+   ready or with one held back, and the gaps inside one are at most 1% of its length.
 7. The early check of `--out` leaves nothing behind, and never changes a file that's already there.
+8. A pool never has more steps running than it has slots, on threads, simulated or in a forecast.
+9. Pools never change which steps succeed, fail or are skipped.
 
 ## Other rules
 - A step's remaining chain is its own cost plus the longest remaining chain among its dependents. A
@@ -22,12 +30,14 @@ None.
   that only a skipped one needs can go before a 20ms step.
 - Fusing may come before the longest chain, within the fuse limit, since a worker counts as free only
   between handovers. `--fuse 0s` is strict.
-- A worker is given the best ready step, and then, while the total cost is within the fuse limit:
-  - that step's dependent, if it has only one and that one waits for nothing else, and so on;
-  - the next best ready step, unless the worker already has its share of the ready steps, or a
-    dependent of a step that it has been given ranks higher.
+- A worker is given the best step that can start. Unless that's in a pool, it's then given,
+  while the total cost is within the fuse limit:
+  - that step's dependent, if it has only one, and that one is in no pool and waits for nothing
+    else, and so on;
+  - the next best step that can start, unless that's in a pool, the worker already has its share of
+    the steps that can start, or a dependent of a step that it has been given ranks higher.
 - A worker's share of tiny steps goes by count. Of steps that cost 25, 25, 1 and 1us, one of two
-  workers takes both long ones.
+  workers takes both long ones. Steps that are held back don't count toward a share.
 - For fusing, a step that costs nothing counts as 1us.
 - Fused steps keep their own outcomes and times, but release other steps only once all have run.
 - A step spins until a deadline on the clock, whether or not it has a core. The report warns when
@@ -43,6 +53,10 @@ None.
 - A `#` that starts a word begins a comment. A line ends only at LF, and outside a comment a CR
   counts as a space. After a CR in a comment, white space means spaces, tabs, CRs and form feeds.
 - A step that's defined twice, or a prerequisite that isn't defined, is refused with its line.
+- A pool can't have a name that reads as a cost, since that line is a step. SLOTS is only digits.
+- The word after `in` is always a pool's name, even if it's `after`.
+- A pool that isn't declared, like a prerequisite that isn't defined, is only looked for once the
+  file has no other mistake. Then the first of either is shown.
 - A file may have up to 2 GiB, and its costs may add up to 500 years. Those are what the arrays'
   indexes and the sums can hold.
 - Only one cycle is shown, in full, and it may not be the shortest.
@@ -51,6 +65,10 @@ None.
   time has only a summary.
 - If several steps end just as a stretch does, it's blamed on the one that released the most steps
   with a cost, directly or through steps that took no time.
+- Only an end that finds its pool full makes room there. A later end, with a slot already free,
+  takes no blame.
+- A pool is full by its steps' recorded times. So on threads, it isn't full during a handover.
+- In the forecast with no limit on a pool's slots, its steps still aren't fused.
 - The longest chain and the estimates in the report leave out steps that were skipped.
 - `--out` refuses to replace the file that the steps came from, by name or by standard input. It
   can't tell where steps in a pipe came from.
