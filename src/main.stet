@@ -26,7 +26,9 @@ const exit_output_lost: u8 = 3
 type FuseLimit = Duration where it >= 0s, "can't be negative"
 
 // Runs simulated build steps, longest chain first, and explains the idle time.
-// Each line of FILE, or of standard input, is: NAME COST [fails] [after STEP...]
+// Each line of FILE, or of standard input, is a step or a pool of slots:
+//   NAME COST [fails] [in POOL] [after STEP...]
+//   pool NAME SLOTS
 data Options {
   file: cli.File?,
   workers: WorkerCount?,   // how many steps may run at once (default: one for each core)

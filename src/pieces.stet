@@ -1,16 +1,20 @@
 // Reads a piece of a file of steps, without knowing the rest, so that cores can share the file.
-// Each line describes one step:
+// Each line describes one step or one pool:
 //
-//     NAME COST [fails] [after PREREQUISITE...]
+//     NAME COST [fails] [in POOL] [after PREREQUISITE...]
+//     pool NAME SLOTS
 import masks
 import time
 import ./edges { Edges }
 import ./name_index { Hasher, unresolved }
 import ./names { Names }
+import ./pools { Pool, SlotCount }
 import ./steps { Micros, Problem }
 
 // From `step` on, a step's line is this many further down than its number alone would put it.
 pub data Gap { step: u32, skipped_lines: u32 }
+
+pub data PoolLine { pool: Pool, line_number: Int }
 
 // Steps and lines are numbered from the start of the piece.
 pub data Piece {
@@ -22,8 +26,12 @@ pub data Piece {
   prerequisites: Edges = Edges {},
   // The names of the unresolved prerequisites, each followed by a space.
   wanted: List<u8> = [],
+  pool_lines: List<PoolLine> = [],
+  // The steps that are in a pool, and the name of each one's.
+  pooled: List<u32> = [],
+  wanted_pools: Names = Names.new(),
   gaps: List<Gap> = [],
-  // How many lines were blank, or only a comment.
+  // How many lines had no step.
   skipped_lines: u32 = 0,
   // What's wrong with the line after those that were read, if anything.
   problem: Problem? = none,
@@ -149,6 +157,30 @@ fn Piece.skip_line(edit self) {
   if @gaps.last()?.step == gap.step { @gaps[@gaps.size - 1] = gap } else { @gaps.push(gap) }
 }
 
+// Reads the pool's name at `at`, and moves to the next word.
+fn read_pool_name(text: [u8], edit at: Int) -> [u8] {
+  end = end_of_name(text, at) catch _ { fail Problem.unprintable_pool }
+  name = text[at..end]
+  at = start_of_word(text, end)
+  name
+}
+
+// Reads what follows the word `pool`, and returns where the line ends.
+fn Piece.read_pool_line(edit self, text: [u8], from: Int) -> Int {
+  var at = from
+  name = read_pool_name(text, edit at)
+  end = end_of_word(text, at)
+  number = text[at..end].parse_digits(10) else fail Problem.invalid_pool
+  slots = SlotCount.of(number) else fail Problem.invalid_pool
+  at = start_of_word(text, end)
+  if text[at] != '\n' { fail Problem.invalid_pool }
+
+  @skip_line()
+  line_number = @hashes.size + @skipped_lines
+  @pool_lines.push(PoolLine { pool: Pool { name: as_text(name), slots }, line_number })
+  at
+}
+
 // Reads the lines in `text[..size]`, up to the first mistake.
 simd fn Piece.read_lines(edit self, text: [u8], size: Int, hasher: Hasher) {
   var recent = [Recent { hash: unresolved, step: 0 }; recent_count], at = 0
@@ -162,9 +194,21 @@ simd fn Piece.read_lines(edit self, text: [u8], size: Int, hasher: Hasher) {
 
     name_end = end_of_name(text, name)
     at = start_of_word(text, name_end)
-    cost = read_cost(text, edit at)
+    cost = read_cost(text, edit at) catch problem {
+      // A step may be named `pool`, so it's only a keyword if no cost follows.
+      if text[name..name_end] != "pool" { fail problem }
+      at = @read_pool_line(text, start_of_word(text, name_end)) + 1
+      continue
+    }
+
     at = start_of_word(text, at)
     will_fail = skip_keyword(text, edit at, "fails")
+    if skip_keyword(text, edit at, "in") {
+      if text[at] == '\n' { fail Problem.missing_pool }
+      @wanted_pools.push(read_pool_name(text, edit at))
+      @pooled.push(u32(@hashes.size))
+    }
+
     if text[at] != '\n' {
       if not skip_keyword(text, edit at, "after") {
         fail Problem.unexpected_word(as_text(text[at..end_of_word(text, at)]))

@@ -1,13 +1,16 @@
 // The plain way to read a file of steps, a line at a time, which the fast one is compared with.
 import time
+import ./pools { Pool }
 import ./steps { InvalidLine, Micros, Problem }
 
-pub data PlainStep { name: Text, cost: Micros, will_fail: Bool, needs: List<u32> }
+pub data PlainStep { name: Text, cost: Micros, will_fail: Bool, pool: u32?, needs: List<u32> }
 
 const max_total_cost = 500 * 365 * 24 * 3600 * 1_000_000
 
-// A step whose prerequisites are still text, since they may be defined further down.
-data Definition { name: Str, cost: Micros, will_fail: Bool, prerequisites: Str }
+// A step whose pool and prerequisites are still text, since they may be defined further down.
+data Definition { name: Str, cost: Micros, will_fail: Bool, pool: Str?, prerequisites: Str }
+
+type Line = step(Definition) | pool(Pool)
 
 const blank = ascii_set(" \t\r")
 
@@ -36,47 +39,82 @@ fn parse_cost(word: Str) -> Micros {
   cost.micros()
 }
 
-fn parse_words(words: Str) -> Definition? {
+fn is_cost(word: Str) -> Bool { time.parse_duration(word) is some(cost) and cost >= 0s }
+
+fn is_printable(name: Str) -> Bool { not name.char_list().any(char => char.is_unsafe_to_print()) }
+
+// The line ended where another word was needed.
+data Missing { problem: Problem }
+
+fn parse_pool(name: Str, edit rest: Str) -> Pool {
+  if not is_printable(name) { fail Problem.unprintable_pool }
+  word = next_word(edit rest) else fail Missing { problem: :invalid_pool }
+  slots = word.to_int() else fail Problem.invalid_pool
+  is_whole = word.bytes.all(byte => byte.is_digit())
+  if not (is_whole and 1 <= slots <= 256) or next_word(edit rest) is not none {
+    fail Problem.invalid_pool
+  }
+
+  Pool { name, slots }
+}
+
+fn parse_words(words: Str) -> Line? {
   var rest = words
   name = try next_word(edit rest)
-  for char in name.chars {
-    if char.is_unsafe_to_print() { fail Problem.unprintable_name }
-  }
+  if not is_printable(name) { fail Problem.unprintable_name }
+  second = next_word(edit rest)
+    else fail Missing { problem: if name == "pool" { :invalid_pool } else { :missing_cost } }
+  if name == "pool" and not is_cost(second) { return :pool(parse_pool(second, edit rest)) }
 
-  cost = parse_cost(next_word(edit rest) else fail Problem.missing_cost)
-  var keyword = next_word(edit rest)
+  cost = parse_cost(second)
+  var keyword = next_word(edit rest), pool: Str? = none
   will_fail = keyword == "fails"
   if will_fail { keyword = next_word(edit rest) }
-  if keyword is some(word) {
-    if word != "after" { fail Problem.unexpected_word(word) }
-    if rest.skip(0, blank) == rest.size { fail Problem.missing_prerequisite }
+  if keyword == "in" {
+    wanted = next_word(edit rest) else fail Missing { problem: :missing_pool }
+    if not is_printable(wanted) { fail Problem.unprintable_pool }
+    pool = wanted
+    keyword = next_word(edit rest)
   }
 
-  Definition { name, cost, will_fail, prerequisites: rest }
+  if keyword is some(word) {
+    if word != "after" { fail Problem.unexpected_word(word) }
+    if rest.skip(0, blank) == rest.size { fail Missing { problem: :missing_prerequisite } }
+  }
+
+  :step(Definition { name, cost, will_fail, pool, prerequisites: rest })
 }
 
 // Returns none for a line that's blank or only a comment. Mistakes are found from left to right, so
 // one in the comment comes after a wrong word, but before a missing one.
-fn parse_line(bytes: [u8]) -> Definition? {
+fn parse_line(bytes: [u8]) -> Line? {
   line = bytes.utf8() else fail Problem.not_utf8
   words = without_comment(line)
   hides_text = line[words.size..].cut('\r') is (_, some(after))
     and after.bytes.any(byte => not byte.is_space())
-  step = parse_words(words) catch problem {
-    is_missing = problem is :missing_cost | :missing_prerequisite
-    fail if hides_text and is_missing { Problem.text_after_cr } else { problem }
+  parsed = parse_words(words) catch Missing { problem } {
+    fail if hides_text { Problem.text_after_cr } else { problem }
   }
 
   if hides_text { fail Problem.text_after_cr }
-  step
+  parsed
 }
 
-pub fn parse(file: [u8]) -> List<PlainStep> {
+pub fn parse(file: [u8]) -> (List<PlainStep>, List<Pool>) {
   var numbers = Map<Str, u32>(), defined = List<(Int, Definition)>(), line_number = 0, total = 0
+  var declared = List<(Int, Pool)>()
   for line in (file.strip_prefix("\u{feff}") else file).split('\n') {
     line_number += 1
     parsed = parse_line(line) catch problem { fail InvalidLine { line_number, problem } }
-    step = parsed else continue
+    if parsed is some(:pool(pool)) {
+      if declared.first_where(((_, other)) => other.name == pool.name) is some((first_line, _)) {
+        fail InvalidLine { line_number, problem: :declared_twice(pool.name, first_line) }
+      }
+
+      declared.push((line_number, pool))
+    }
+
+    some(:step(step)) = parsed else continue
     if numbers.put(step.name, u32(defined.size)) is some(first) {
       fail InvalidLine { line_number, problem: :defined_twice(step.name, defined[first].0) }
     }
@@ -86,13 +124,24 @@ pub fn parse(file: [u8]) -> List<PlainStep> {
     defined.push((line_number, step))
   }
 
-  defined.map(((line, step)) => {
+  pools = declared.map(((_, pool)) => pool)
+  steps = defined.map(((line, step)) => {
+    pool = step.pool.map(name => u32(pools.find_where(it => it.name == name)
+      else fail InvalidLine { line_number: line, problem: :unknown_pool(name) }))
     var needs = List<u32>(), rest = step.prerequisites
     while next_word(edit rest) is some(name) {
       needs.push_unique(numbers.get(name)
         else fail InvalidLine { line_number: line, problem: :unknown_prerequisite(name) })
     }
 
-    PlainStep { name: step.name, cost: step.cost, will_fail: step.will_fail, needs: needs.sorted() }
+    PlainStep {
+      name: step.name,
+      cost: step.cost,
+      will_fail: step.will_fail,
+      pool,
+      needs: needs.sorted(),
+    }
   })
+
+  (steps, pools)
 }

@@ -35,7 +35,7 @@ test "a mistake is refused with its line" {
   expect refusal("a 5") == "line 1: '5' isn't a cost such as 50us, 20ms or 1.5s"
   expect refusal("a -1s") == "line 1: '-1s' isn't a cost such as 50us, 20ms or 1.5s"
   expect refusal("a 1s b")
-    == "line 1: expected [fails] [after STEP...] after the cost, but found 'b'"
+    == "line 1: expected [fails] [in POOL] [after STEP...] after the cost, but found 'b'"
   expect refusal("a 1s after # b") == "line 1: expected a step's name after 'after'"
   expect refusal("#\na 1s\na 2s") == "line 3: 'a' is already defined on line 2"
   expect refusal("a 1s\n#\nb 1s after a c") == "line 3: no step is named 'c'"
@@ -43,6 +43,40 @@ test "a mistake is refused with its line" {
   expect refusal([0xff]) == "line 1: it isn't UTF-8"
   expect refusal("a 499y\nb 1y") == "accepted"
   expect refusal("a 499y\nb 1y\nc 1us") == "line 3: the costs add up to more than 500 years"
+}
+
+fn pools_of(steps: Steps) -> List<u32?> {
+  List.filled_by(steps.count(), step => steps.membership.pool_of(step))
+}
+
+test "a pool may be declared anywhere, and a step may be in one" {
+  steps = steps_of("pool db 256\na 1s in link\nb 1s\nc 1s fails in db after a\npool link 1 # late")
+  expect steps.pools == [Pool { name: "db", slots: 256 }, Pool { name: "link", slots: 1 }]
+  expect pools_of(steps) == [1, none, 0] and steps.failing.list() == [2]
+  expect steps.prerequisites.graph().to_lists() == [[], [], [0]]
+}
+
+test "a step may be named pool or in, and a pool may have a step's name or a keyword's" {
+  steps = steps_of("pool 1s in pool\nin 1s in after after pool\npool pool 1\npool after 2")
+  expect names_of(steps) == ["pool", "in"] and pools_of(steps) == [0, 1]
+  expect steps_of("in 1s\nx 1s\na 1s after in x").prerequisites.of(2) == [0, 1]
+}
+
+test "a malformed pool line is refused with its line" {
+  rest = each("", "a", "2", "a 0", "a 257", "a -1", "a +1", "a 1.5", "a 1s", "a 1 b", "a # 1")
+  expect refusal("a 1s\npool {rest}")
+    == "line 2: expected pool NAME SLOTS, with a whole number of slots from 1 to 256"
+}
+
+test "so is any other mistake about a pool" {
+  expect refusal("pool a 2\nb 1s in a\n\npool a 2")
+    == "line 4: the pool 'a' is already declared on line 1"
+  expect refusal("pool a 2\nb 1s in a\nc 1s in b after b") == "line 3: no pool is named 'b'"
+  expect refusal("a 1s in a") == "line 1: no pool is named 'a'"
+  expect refusal("a 1s in # b") == "line 1: expected a pool's name after 'in'"
+  expect refusal("pool a\u{1b}[2J 1") == "line 1: the pool's name has a control character"
+  expect refusal("pool a 1\nb 1s in a fails").ends_with("after the cost, but found 'fails'")
+  expect refusal("pool 1s 2").ends_with("after the cost, but found '2'")
 }
 
 // A reader sees each of these endings as a line break.
@@ -94,16 +128,18 @@ fn expect_same_as_plain(file: [u8]) {
 
   // With a key of 0, every name has the same hash.
   key = sim.one_of([0, some_key])
-  plain = plain_steps.parse(file) catch mistake {
+  (plain, declared) = plain_steps.parse(file) catch mistake {
     expect refusal(file, piece_bytes, key) == mistake.message()
     return
   }
 
   steps = steps_of(file, piece_bytes, key)
+  expect declared == steps.pools
   expect plain == List.filled_by(steps.count(), step => PlainStep {
     name: steps.names.at(step),
     cost: steps.costs.at(step),
     will_fail: steps.failing.has(step),
+    pool: steps.membership.pool_of(step),
     needs: steps.prerequisites.of(step).list(),
   })
 
@@ -139,15 +175,28 @@ const strays: List<Text> = [
   "1",
   " fails",
   " after",
+  " in",
+  "pool ",
 ]
 
 // Returns a file that's nearly always valid, in all the ways that one can be written.
 fn any_file(count: Int) -> List<u8> {
   names = List.filled_by(count, step => "{sim.one_of(stems)}{step}")
+  pool_names = names.first_items(Sim.below(4))
   var file: Text = sim.one_of(["", "\u{feff}", "# steps\n"])
-  for name in names {
+  for number, name in names {
+    // The pools are declared last to first, so some come after their steps.
+    if pool_names.get(count - 1 - number) is some(pool) {
+      file.add("pool{sim.one_of(blanks)}{pool}{sim.one_of(blanks)}{sim.one_of(["1", "07", "256"])}")
+      file.add(sim.one_of(["\n", "\r\n", " # é\n"]))
+    }
+
     file.add("{sim.one_of(["", " "])}{name}{sim.one_of(blanks)}{sim.one_of(costs)}")
     if Sim.below(4) == 0 { file.add("{sim.one_of(blanks)}fails") }
+    if pool_names.get(Sim.below(4)) is some(pool) {
+      file.add("{sim.one_of(blanks)}in{sim.one_of(blanks)}{pool}")
+    }
+
     for at in 0..sim.one_of([0, 1, 2, 3, 12]) {
       if at == 0 { file.add("{sim.one_of(blanks)}after") }
       file.add("{sim.one_of(blanks)}{names[Sim.below(count)]}")
@@ -201,6 +250,19 @@ test "mistakes that compete for a line are ranked as the plain parser ranks them
       "a 1s after #\rb 1s",
       "a 1s\rb 1s #\rc 1s",
       "a 1s\na 1s #\rb 1s",
+      "pool p 1\npool p 1\na 1s\na 1s",
+      "pool p 1\na 1s\na 1s\npool p 1",
+      "pool p 1\npool p 1\na 300y\nb 300y",
+      "pool p 1\na 300y\nb 300y\npool p 1",
+      "a 1s in p\nb",
+      "a 1s in p after x",
+      "a 1s after x\nb 1s in p",
+      "a 1s in p\nb 1s after x",
+      "pool #\rb 1s",
+      "pool p #\rb 1s",
+      "pool p 0 #\rb 1s",
+      "pool p 1 #\rb 1s",
+      "a 1s in #\rb 1s",
     )
   )
 }

@@ -1,0 +1,26 @@
+// The pools that a file declares, and which steps are in them.
+
+pub const max_slots = 256
+
+pub type SlotCount = Int where 1 <= it <= max_slots
+
+// At most `slots` of a pool's steps run at once. Pools are numbered in the order of their lines.
+pub data Pool { name: Text, slots: SlotCount }
+
+// Stands for no pool, in less space than an optional.
+const no_pool = u32.max_value()
+
+// Each step's pool. It stops at the last step that has one, so it's empty in a file without pools.
+pub type Membership { pools: List<u32> = [] }
+
+pub fn Membership.new() -> Membership { Membership {} }
+
+pub inline fn Membership.pool_of(self, step: Int) -> u32? {
+  pool = try @pools.get(step)
+  if pool == no_pool { none } else { pool }
+}
+
+pub fn Membership.put(edit self, step: Int, pool: u32) {
+  @pools.grow_to(step + 1, no_pool)
+  @pools[step] = pool
+}
