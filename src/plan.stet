@@ -8,6 +8,7 @@ import ./chains { Chains }
 import ./counts { Counts }
 import ./edges { Edges }
 import ./numbers { Numbers }
+import ./pools { Membership }
 import ./ranking { Rank, Ranking }
 import ./ready_queue { ReadyQueue }
 import ./reversal
@@ -24,6 +25,9 @@ pub type Plan {
   pub readonly ready_at_start: ReadyQueue,
   // Each step's dependents, with the best one first.
   pub readonly dependents: Edges,
+  pub readonly membership: Membership,
+  // Each pool's number of slots. A forecast may change one, or lift it by making it none.
+  pub readonly limits: List<Size?>,
 }
 
 // Frees `steps`, for a caller that only needs estimates from now on.
@@ -71,8 +75,11 @@ pub fn Plan.new(steps: Steps, chains: Chains) -> Plan {
   claim every step, rank in result.ranks {
     result.costs.list().get(rank) == steps.costs.list().get(step)
       and result.failing.has(rank) == steps.failing.has(step)
+      and result.membership.pool_of(rank) == steps.membership.pool_of(step)
   }
 
+  claim result.limits.size == steps.pools.size
+    and every number, pool in steps.pools { result.limits[number] == pool.slots }
   claim every step, rank in result.ranks {
     count = steps.prerequisites.count_of(step)
     result.prerequisite_counts.of(rank) == count and result.ready_at_start.has(rank) == (count == 0)
@@ -85,6 +92,7 @@ pub fn Plan.new(steps: Steps, chains: Chains) -> Plan {
   (largest, ready_at_start) = survey(steps, ranks)
   prerequisite_counts =
     counts.packed(ranked.size, largest, rank => steps.prerequisites.count_of(ranked[rank]))
+  membership = steps.membership.picked(ranked)
   Plan {
     steps: ranked,
     ranks: proof_only(ranks),
@@ -93,5 +101,7 @@ pub fn Plan.new(steps: Steps, chains: Chains) -> Plan {
     prerequisite_counts,
     ready_at_start,
     dependents,
+    membership,
+    limits: steps.pools.map(pool => Size.of(pool.slots)),
   }
 }

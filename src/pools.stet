@@ -10,7 +10,7 @@ pub data Pool { name: Text, slots: SlotCount }
 // Stands for no pool, in less space than an optional.
 const no_pool = u32.max_value()
 
-// Each step's pool. It stops at the last step that has one, so it's empty in a file without pools.
+// Each step's pool. It may stop at the last step that has one, and is empty if none does.
 pub type Membership { pools: List<u32> = [] }
 
 pub fn Membership.new() -> Membership { Membership {} }
@@ -23,4 +23,12 @@ pub inline fn Membership.pool_of(self, step: Int) -> u32? {
 pub fn Membership.put(edit self, step: Int, pool: u32) {
   @pools.grow_to(step + 1, no_pool)
   @pools[step] = pool
+}
+
+// Returns the pools of these steps, in this order.
+pub fn Membership.picked(self, steps: [u32]) -> Membership {
+  claim every at, step in steps { result.pool_of(at) == @pool_of(step) }
+
+  if @pools.is_empty() { return Membership {} }
+  Membership { pools: steps.map(step => @pools.get(step) else no_pool) }
 }

@@ -258,4 +258,22 @@ pub inline fn ReadyQueue.remove_peeked(edit self) {
   proof one_more_bit(@words, old @words, @middle, smallest)
 }
 
+pub fn ReadyQueue.is_queued(self, number: u32) -> Bool {
+  claim result == @has(number)
+
+  number / 64 < @middle and not lacks_bit(@words[number / 64], number)
+}
+
+// Removes any number that's queued. Its leaf keeps its bit in the level above, even if it's now
+// empty.
+pub fn ReadyQueue.remove(edit self, number: u32) {
+  require @is_queued(number)
+  claim @size == old @size - 1
+  claim every other: Int { @has(other) == ((old self).has(other) and other != number) }
+
+  @words[number / 64] = without_bit(@words[number / 64], number)
+  @size -= 1
+  proof one_more_bit(@words, old @words, @middle, number)
+}
+
 pub inline fn ReadyQueue.prefetch(self, number: u32) { @words.prefetch(number / 64) }

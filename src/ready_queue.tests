@@ -1,7 +1,7 @@
 import sim
 import tasks
 
-type Change = push(u32) | push_nearby(u8) | remove_smallest
+type Change = push(u32) | push_nearby(u8) | remove_smallest | remove(u8)
 
 test "the queue agrees with a sorted list" (changes: List<Change>) {
   // These limits are on both sides of each point where a level gains a word.
@@ -11,7 +11,7 @@ test "the queue agrees with a sorted list" (changes: List<Change>) {
     number: u32? = match change {
       :push(any_number) => u32(Int(any_number) % limit)
       :push_nearby(distance) => u32(limit - 1 - Int(distance) % limit)
-      :remove_smallest => none
+      :remove_smallest | :remove(_) => none
     }
 
     if number is some(added) {
@@ -19,6 +19,8 @@ test "the queue agrees with a sorted list" (changes: List<Change>) {
       queue.push(added)
       sorted.push(added)
       sorted.sort()
+    } else if change is :remove(at) and not sorted.is_empty() {
+      queue.remove(sorted.remove(Int(at) % sorted.size))
     } else if not sorted.is_empty() {
       expect queue.peek() == sorted.remove(0)
       queue.remove_peeked()

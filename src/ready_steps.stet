@@ -1,0 +1,141 @@
+// The steps that are ready and haven't been handed over, whether they can start or are held back.
+import ./plan { Plan }
+import ./pools { Membership }
+import ./ranking { Rank }
+import ./ready_queue { ReadyQueue }
+import ./slots { Slots }
+
+pub type ReadySteps {
+  // Those that can start.
+  pub readonly queue: ReadyQueue,
+  pub readonly membership: Membership,
+  pub readonly pools: List<Slots>,
+}
+  claim every pool in 0..@pools.size { @pools[pool].is_backed_by(@queue) }
+  claim every pool in 0..@pools.size {
+    every rank: Rank {
+      if @pools[pool].lists(rank) { @membership.pool_of(rank) is some(own) and own == pool }
+    }
+  }
+
+pub spec fn ReadySteps.has(self, rank: Rank) -> Bool {
+  @queue.has(rank)
+    or @membership.pool_of(rank) is some(pool)
+      and pool < @pools.size
+      and @pools[pool].holds_back(rank)
+}
+
+// How many of the pool's slots are taken.
+pub spec fn ReadySteps.running_in(self, pool: Int) -> Int { @pools.get(pool)?.running else 0 }
+
+pub spec fn ReadySteps.limit_of(self, pool: Int) -> Size? {
+  if 0 <= pool < @pools.size { @pools[pool].limit } else { none }
+}
+
+// Whether the step is in a pool whose slots are all taken.
+pub spec fn ReadySteps.is_full_for(self, rank: Rank) -> Bool {
+  @membership.pool_of(rank) is some(pool) and @limit_of(pool) == @running_in(pool)
+}
+
+// Whether the pools and their slots are as before, but for one slot that's `freed` and one `taken`.
+pub spec fn ReadySteps.has_slots_of(self, before: ReadySteps, freed: u32?, taken: u32?) -> Bool {
+  identical(@membership, before.membership)
+    and @pools.size == before.pools.size
+    and every pool: u32 {
+      @limit_of(pool) == before.limit_of(pool)
+        and @running_in(pool) == before.running_in(pool) - Int(freed == pool) + Int(taken == pool)
+    }
+}
+
+// No step waits for a free slot. If it isn't in the queue, a better one is, which will take that.
+pub proof fn queues_what_can_start(ready: ReadySteps) {
+  claim every rank: Rank {
+    if ready.has(rank) and not ready.is_full_for(rank) {
+      any other: Rank { other <= rank and ready.queue.has(other) }
+    }
+  }
+}
+
+// `limits` has each pool's number of slots, or none if it has no limit.
+pub fn ReadySteps.new(plan: Plan, limits: [Size?]) -> ReadySteps {
+  claim every rank: Rank { result.has(rank) == plan.ready_at_start.has(rank) }
+  claim identical(result.membership, plan.membership) and result.pools.size == limits.size
+  claim every pool, limit in limits {
+    result.limit_of(pool) == limit and result.running_in(pool) == 0
+  }
+
+  (membership, pools) = (plan.membership, limits.map(limit => Slots.new(limit)))
+  if pools.is_empty() {
+    return ReadySteps { queue: plan.ready_at_start, membership, pools }
+  }
+
+  var ready = ReadySteps { queue: ready_queue.empty(plan.costs.size()), membership, pools }
+  var rest = copy plan.ready_at_start
+  spec fresh = ready
+  while rest.size > 0 {
+    invariant ready.has_slots_of(fresh, none, none)
+    invariant every rank: Rank {
+      (ready.has(rank) or rest.has(rank)) == plan.ready_at_start.has(rank)
+    }
+
+    ready.add(rest.peek())
+    rest.remove_peeked()
+  }
+
+  proof ready_queue.size_says_if_empty(rest)
+  ready
+}
+
+// How many steps can start.
+pub inline fn ReadySteps.size(self) -> Int { @queue.size }
+
+pub inline fn ReadySteps.is_pooled(self, rank: Rank) -> Bool {
+  @membership.pool_of(rank) is not none
+}
+
+pub inline fn ReadySteps.add(edit self, rank: Rank) {
+  claim every other: Rank { @has(other) == ((old self).has(other) or other == rank) }
+  claim @has_slots_of(old self, none, none)
+
+  if @membership.pool_of(rank) is some(pool) {
+    @pools[pool].add(edit @queue, rank)
+  } else {
+    @queue.push(rank)
+  }
+}
+
+// Returns the best step that can start.
+pub inline fn ReadySteps.peek(edit self) -> Rank {
+  require @size() > 0
+  claim @queue.is_smallest(result) and @queue.is_peeked() and @size() == old @size()
+  claim every rank: Int { @queue.has(rank) == (old @queue).has(rank) }
+  claim identical(@pools, old @pools) and identical(@membership, old @membership)
+
+  @queue.peek()
+}
+
+// Removes the step that `peek` has just returned. If it's in a pool, it takes a slot there, and
+// this returns the pool.
+pub inline fn ReadySteps.take_peeked(edit self, rank: Rank) -> u32? {
+  proved require @queue.is_peeked() and @queue.is_smallest(rank)
+  claim result == @membership.pool_of(rank) and @has_slots_of(old self, none, result)
+  claim every other: Int {
+    @queue.has(other) == ((old @queue).has(other) and other != rank)
+  }
+
+  claim every other: Rank {
+    if other != rank { @has(other) == (old self).has(other) }
+  }
+
+  @queue.remove_peeked()
+  pool = try @membership.pool_of(rank)
+  @pools[pool].start(rank)
+  pool
+}
+
+pub fn ReadySteps.free_slot(edit self, pool: u32) {
+  claim every rank: Rank { @has(rank) == (old self).has(rank) }
+  claim @has_slots_of(old self, pool, none)
+
+  @pools[pool].end(edit @queue)
+}
