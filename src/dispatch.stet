@@ -8,14 +8,15 @@ import tasks
 import ./plan { Plan }
 import ./ranking { Rank }
 import ./ready_queue
+import ./ready_steps
 import ./scheduler { Batch, Job, Releases, Scheduler }
 import ./steps { Micros }
 import ./trace { Worker, WorkerCount }
 
 pub type Dispatcher { scheduler: Scheduler, busy_workers: Int = 0, asleep: List<Worker> = [] }
-  // While anyone sleeps, there's a worker free and awake for each ready step.
+  // While anyone sleeps, there's a worker free and awake for each step that can start.
   claim @asleep.is_empty()
-    or @scheduler.ready.size <= max(@scheduler.workers - @busy_workers - @asleep.size, 0)
+    or @scheduler.ready.size() <= max(@scheduler.workers - @busy_workers - @asleep.size, 0)
   // And a worker is busy, who will be back to wake the sleepers.
   claim @asleep.is_empty() or @busy_workers > 0
 
@@ -27,7 +28,7 @@ pub fn Dispatcher.new(plan: Plan, workers: WorkerCount, fuse_limit: Micros) -> D
 
 pub locked port Dispatch = Dispatcher { hand_over, is_asleep }
 
-// With `look_again` or `sleep`, no step was ready.
+// With `look_again` or `sleep`, no step could start.
 pub type Next = run_batch | look_again | sleep | stop
 
 // What a worker brings to a handover, and takes away from it.
@@ -52,6 +53,18 @@ spec fn Dispatcher.is_ready_after(self, tray: Tray, rank: Rank) -> Bool {
   @scheduler.is_ready_after(tray.releases.items(), rank)
 }
 
+// The pool whose slot the worker holds, if any.
+inline fn Tray.pool(self) -> u32? {
+  if @is_busy { @batch.pool } else { none }
+}
+
+// Whether the step is ready, and has a free slot if it needs one, once the tray's batch has ended.
+spec fn Dispatcher.can_start_after(self, tray: Tray, rank: Rank) -> Bool {
+  ready = @scheduler.ready
+  @is_ready_after(tray, rank)
+    and (not ready.is_full_for(rank) or ready.membership.pool_of(rank) == tray.pool())
+}
+
 spec fn released_by(plan: Plan, job: Job) -> [Rank] {
   targets = plan.dependents.targets
   if job.from <= job.to <= targets.size { targets[job.from..job.to] } else { [] }
@@ -61,15 +74,15 @@ spec fn released_by(plan: Plan, job: Job) -> [Rank] {
 pub fn Dispatcher.hand_over(edit self, plan: Plan, may_sleep: Bool, edit tray: Tray) -> Next {
   require @busy_workers >= Int(tray.is_busy)
 
-  // If any step is ready, the worker gets a batch that starts with the best of them.
+  // If any step can start, the worker gets a batch that starts with the best of them.
   claim every rank: Rank {
-    if (old self).is_ready_after(old tray, rank) {
+    if (old self).can_start_after(old tray, rank) {
       result is :run_batch and tray.batch.jobs.first() is some(job) and job.rank <= rank
     }
   }
 
   claim if result is :run_batch {
-    tray.batch.jobs.first() is some(job) and (old self).is_ready_after(old tray, job.rank)
+    tray.batch.jobs.first() is some(job) and (old self).can_start_after(old tray, job.rank)
   }
 
   // No ready step is lost, and none is queued early.
@@ -81,9 +94,9 @@ pub fn Dispatcher.hand_over(edit self, plan: Plan, may_sleep: Bool, edit tray: T
     }
   }
 
-  // Whatever it takes from the queue is better than all that it leaves.
+  // Whatever it takes from the queue is better than all that it leaves and that can start.
   claim every left: Rank {
-    if @scheduler.ready.has(left) {
+    if @scheduler.ready.has(left) and not @scheduler.ready.is_full_for(left) {
       every worse: Rank {
         if worse > left and (old self).is_ready_after(old tray, worse) {
           @scheduler.ready.has(worse)
@@ -97,6 +110,15 @@ pub fn Dispatcher.hand_over(edit self, plan: Plan, may_sleep: Bool, edit tray: T
     and @scheduler.workers == old @scheduler.workers
   claim if result is :run_batch and tray.batch.jobs.size > 1 {
     scheduler.cost_of(plan, tray.batch.jobs) <= @scheduler.fuse_limit
+  }
+
+  // The worker frees the slot that it held, and takes one for a step in a pool, which isn't fused.
+  claim @scheduler.ready.has_slots_of(old @scheduler.ready, (old tray).pool(), tray.pool())
+  claim if result is :run_batch {
+    every job in tray.batch.jobs {
+      @scheduler.ready.membership.pool_of(job.rank) == tray.pool()
+        and (tray.pool() is none or tray.batch.jobs.size == 1)
+    }
   }
 
   // Each count goes down by just what the worker brought.
@@ -120,16 +142,18 @@ pub fn Dispatcher.hand_over(edit self, plan: Plan, may_sleep: Bool, edit tray: T
   claim if result is :sleep { may_sleep and @asleep.has(tray.worker) }
   claim every worker in old @asleep { @asleep.has(worker) or tray.to_wake.has(worker) }
 
-  // The workers that are free and awake hear of any step that's left, and of the end.
+  // The workers that are free and awake hear of any step that's left to start, and of the end.
   claim if @busy_workers + old @asleep.size < @scheduler.workers {
-    tray.has_news == (result is :stop or @scheduler.ready.size > 0)
+    tray.has_news == (result is :stop or @scheduler.ready.size() > 0)
   }
 
   // The queue's front is usually near the last batch, and this fetches it along with the counts.
-  if tray.batch.jobs.first() is some(job) { @scheduler.ready.prefetch(job.rank) }
+  if tray.batch.jobs.first() is some(job) { @scheduler.ready.queue.prefetch(job.rank) }
   @scheduler.finish(edit tray.releases)
-  proof ready_queue.size_says_if_empty(@scheduler.ready)
-  was_busy = replace(edit tray.is_busy, @scheduler.ready.size > 0)
+  if tray.pool() is some(pool) { @scheduler.ready.free_slot(pool) }
+  proof ready_queue.size_says_if_empty(@scheduler.ready.queue)
+  proof ready_steps.queues_what_can_start(@scheduler.ready)
+  was_busy = replace(edit tray.is_busy, @scheduler.ready.size() > 0)
   if was_busy != tray.is_busy {
     @busy_workers += if was_busy { -1 } else { 1 }
   }
@@ -141,17 +165,17 @@ pub fn Dispatcher.hand_over(edit self, plan: Plan, may_sleep: Bool, edit tray: T
     // What the next handover will change is fetched while the batch runs.
     for dependent in tray.releases.items().first_items(most_prefetched) {
       @scheduler.unfinished.prefetch(dependent)
-      @scheduler.ready.prefetch(dependent)
+      @scheduler.ready.queue.prefetch(dependent)
     }
   }
 
   is_over = @busy_workers == 0
   is_anyone_looking = @busy_workers + @asleep.size < @scheduler.workers
-  tray.has_news = is_anyone_looking and (is_over or @scheduler.ready.size > 0)
+  tray.has_news = is_anyone_looking and (is_over or @scheduler.ready.size() > 0)
 
-  // A sleeper is woken for each ready step that no other free worker is about to take.
+  // A sleeper is woken for each queued step that no other free worker is about to take.
   while not @asleep.is_empty()
-      and (is_over or @scheduler.ready.size > @scheduler.workers - @busy_workers - @asleep.size) {
+      and (is_over or @scheduler.ready.size() > @scheduler.workers - @busy_workers - @asleep.size) {
     tray.to_wake.push(@asleep.remove(@asleep.size - 1))
   }
 

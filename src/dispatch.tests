@@ -21,3 +21,16 @@ test "a step that releases three others wakes two sleepers, unless a worker is s
     expect first.to_wake == [3, 2] and dispatcher.asleep == [1]
   }
 }
+
+test "workers sleep while steps are held back, and one is woken when a slot is left free" {
+  plan = plan_of("pool p 1\na 1s in p\nb 1s in p\nc 1s in p\nlong 9s after a")
+  var dispatcher = Dispatcher.new(plan, 3, 0), first = Tray { worker: 0 }
+  expect dispatcher.hand_over(plan, true, edit first) == :run_batch
+  for worker in 1..3 {
+    var other = Tray { worker: Worker(worker) }
+    expect dispatcher.hand_over(plan, true, edit other) == :sleep
+  }
+
+  expect dispatcher.hand_over(plan, true, edit first) == :run_batch
+  expect first.pool() is none and first.to_wake == [2] and dispatcher.asleep == [1]
+}

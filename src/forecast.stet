@@ -36,7 +36,7 @@ pub fn head_start(plan: Plan, workers: WorkerCount, fuse_limit: Micros) -> List<
 }
 
 // Returns the estimates that follow from a simulated run on `workers`. If there was always a worker
-// for every ready step, the run goes the same way on any number for which that's so.
+// for every step that could start, the run goes the same way on any number for which that's so.
 pub fn implied_by(run: Summary, workers: WorkerCount) -> List<Estimate> {
   counts_to_compare(workers)
     .filter(count => count == workers or run.widest <= min(count, workers))

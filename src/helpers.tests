@@ -82,4 +82,15 @@ pub fn expect_sound(build: Build, trace: Trace) {
     expect span.start >= free_at[span.worker]
     free_at[span.worker] = span.end
   }
+
+  expect_within_slots(build, trace)
+}
+
+// Even a step that takes no time needs a slot, but it only keeps one from others for no time.
+pub fn expect_within_slots(build: Build, trace: Trace) {
+  spans = spans_of(trace)
+  for at, span in spans {
+    running = spans[..at].filter(other => other.end > span.start).map(other => Int(other.step))
+    expect build.has_slot_for(span.step, running)
+  }
 }

@@ -2,9 +2,12 @@
 // call none of the program's code.
 
 import random
+import sim
 
-pub data ModelStep { cost: Int, will_fail: Bool, needs: List<Int> }
-pub data Build { steps: List<ModelStep> }
+pub data ModelStep { cost: Int, will_fail: Bool, needs: List<Int>, pool: Int? = none }
+
+// `slots` has each pool's number of them.
+pub data Build { steps: List<ModelStep>, slots: List<Int> = [] }
 
 type Cost = Int where 0 <= it <= 6
 type Luck = Int where 0 <= it <= 7
@@ -94,11 +97,37 @@ pub fn gapped_build(seed: Int) -> Build {
   Build { steps }
 }
 
+// The same steps, with some or all of them in up to three small pools.
+pub fn Build.with_pools(self, seed: Int) -> Build {
+  var rng = random.new(seed)
+  slots = List.filled_by(1 + rng.below(3), _ => [1, 1, 2, 3][rng.below(4)])
+  choices = slots.size + rng.below(3)
+  steps = @steps.map(step => {
+    choice = rng.below(choices)
+    ModelStep { ..step, pool: if choice < slots.size { choice } else { none } }
+  })
+
+  Build { steps, slots }
+}
+
+// A test that calls this runs both on the build as it is, and with pools.
+pub fn Build.with_and_without_pools(self) -> Build {
+  if each(false, true) { @with_pools(Sim.below(1 << 30)) } else { self }
+}
+
+// Whether `step` is in no pool, or fewer of these steps are in its pool than that has slots.
+pub fn Build.has_slot_for(self, step: Int, others: [Int]) -> Bool {
+  pool = @steps[step].pool else return true
+  others.count(other => @steps[other].pool == pool) < @slots[pool]
+}
+
 pub fn Build.file(self) -> Text {
   var file = ""
+  for number, slots in @slots { file.add("pool p{number} {slots}\n") }
   for number, step in @steps {
     file.add("s{number} {step.cost}us")
     if step.will_fail { file.add(" fails") }
+    if step.pool is some(pool) { file.add(" in p{pool}") }
     if not step.needs.is_empty() { file.add(" after") }
     for need in step.needs { file.add(" s{need}") }
     file.add("\n")
@@ -130,8 +159,8 @@ pub fn Build.is_skipped(self, step: Int) -> Bool {
   any other in 0..@steps.size { @steps[other].will_fail and @depends_on(step, other) }
 }
 
-// When each step starts if a free worker always takes the ready step with the longest remaining
-// chain, and the first in the file if there's a tie.
+// When each step starts if a free worker always takes the step with the longest remaining
+// chain of those that can start, and the first in the file if there's a tie.
 pub fn Build.start_times(self, workers: Int) -> List<Int?> {
   var starts = List<Int?>.filled(@steps.size, none), running = Map<Int, Int>()
   var succeeded = Set<Int>(), now = 0
@@ -143,6 +172,7 @@ pub fn Build.start_times(self, workers: Int) -> List<Int?> {
           continue
         }
 
+        if not @has_slot_for(number, running.keys()) { continue }
         if best is some(rival) and @remaining_chain(rival) >= @remaining_chain(number) { continue }
         best = number
       }
@@ -162,25 +192,33 @@ pub fn Build.start_times(self, workers: Int) -> List<Int?> {
 }
 
 // The model's view of a run in progress.
-pub data Progress { taken: Set<Int> = Set(), succeeded: Set<Int> = Set() }
+pub data Progress { taken: Set<Int> = Set(), running: List<Int> = [], succeeded: Set<Int> = Set() }
 
-pub fn Progress.ready(self, build: Build) -> List<Int> {
-  List
+// The ready steps that aren't held back, with the best one first.
+pub fn Progress.can_start(self, build: Build) -> List<Int> {
+  ready = List
     .filled_by(build.steps.size, step => step)
     .filter(step => not @taken.has(step) and @succeeded.has_all(Set.of(build.steps[step].needs)))
+  var found = List<Int>()
+  for step in ready.sorted_by(step => (-build.remaining_chain(step), step)) {
+    if build.has_slot_for(step, @running + found) { found.push(step) }
+  }
+
+  found
 }
 
-fn Progress.best_ready(self, build: Build) -> Int? {
-  ready = @ready(build)
-  try ready.min_by(step => (-build.remaining_chain(step), step))
+pub fn Progress.end(edit self, build: Build, steps: [Int]) {
+  @running.retain(step => not steps.has(step))
+  @succeeded.extend(steps.filter(step => not build.steps[step].will_fail))
 }
 
-// Each step has to be the best ready one, or else the only dependent of the step before it.
+// Each step has to be the best that can start, or else the only dependent of the step before it.
 pub fn Progress.expect_right_batch(edit self, build: Build, given: [Int], fuse_limit: Int) {
-  expect given.first() == @best_ready(build)
+  expect given.first() == @can_start(build).first()
+  expect given.size <= 1 or given.all(step => build.steps[step].pool is none)
   expect given.size <= 1 or given.sum(step => build.steps[step].cost) <= fuse_limit
   for at, step in given {
-    if @best_ready(build) != step {
+    if @can_start(build).first() != step {
       leader = given[at - 1]
       needs = build.steps[step].needs
       expect needs.has(leader) and build.steps.count(other => other.needs.has(leader)) == 1
@@ -188,5 +226,6 @@ pub fn Progress.expect_right_batch(edit self, build: Build, given: [Int], fuse_l
     }
 
     expect @taken.add(step)
+    @running.push(step)
   }
 }

@@ -12,6 +12,8 @@ data Scheduler {
   keys: List<(Int, Int)>,
   unfinished: List<Int>,
   ready: List<Int>,
+  // The steps that hold a slot.
+  holding: List<Int> = [],
 }
 
 fn Scheduler.new(build: Build) -> Scheduler {
@@ -37,23 +39,45 @@ fn Scheduler.new(build: Build) -> Scheduler {
 
 fn Scheduler.weight(self, step: Int) -> Int { max(@build.steps[step].cost, 1) }
 
+fn Scheduler.is_pooled(self, step: Int) -> Bool { @build.steps[step].pool is not none }
+
+// The ready steps that aren't held back, with the best one first.
+fn Scheduler.can_start(self) -> List<Int> {
+  var found = List<Int>(), with_slots = copy @holding
+  for step in @ready.sorted_by(step => @keys[step]) {
+    if not @build.has_slot_for(step, with_slots) { continue }
+    found.push(step)
+    if @is_pooled(step) { with_slots.push(step) }
+  }
+
+  found
+}
+
 fn Scheduler.fill(edit self, workers: Int, fuse_limit: Int) -> List<Job> {
-  var jobs = List<Job>(), room = fuse_limit, held_back = List<Int>()
-  for taken in 0..max(@ready.size / workers, 1) {
-    best = @ready.min_by(step => @keys[step]) else panic("a fair share is at most the whole queue")
-    is_outranked = held_back.any(step => @keys[step] < @keys[best])
-    if taken > 0 and (@weight(best) > room or is_outranked) { break }
+  var jobs = List<Job>(), room = fuse_limit, unreleased = List<Int>()
+  can_start = @can_start()
+  for taken, best in can_start[..max(can_start.size / workers, 1)] {
+    is_outranked = unreleased.any(step => @keys[step] < @keys[best])
+    if taken > 0 and (@weight(best) > room or is_outranked or @is_pooled(best)) { break }
     var last = best
     @ready.retain(step => step != last)
+    if @is_pooled(best) {
+      @holding.push(best)
+      return [Job { step: best, leads_next: false }]
+    }
+
     room -= @weight(last)
-    while @dependents[last] is [only] and @unfinished[only] == 1 and @weight(only) <= room {
+    while @dependents[last] is [only]
+        and @unfinished[only] == 1
+        and @weight(only) <= room
+        and not @is_pooled(only) {
       jobs.push(Job { step: last, leads_next: true })
       room -= @weight(only)
       last = only
     }
 
     jobs.push(Job { step: last, leads_next: false })
-    held_back.extend(@dependents[last])
+    unreleased.extend(@dependents[last])
   }
 
   jobs
@@ -75,7 +99,8 @@ pub fn simulated(build: Build, workers: Int, fuse_limit: Int) -> (List<Span?>, I
   var free = List.filled_by(workers, at => Worker(workers - 1 - at)), busy = List<Busy>()
   var now = 0, handovers = 0
   loop {
-    while not scheduler.ready.is_empty() and free.pop() is some(worker) {
+    while not free.is_empty() and not scheduler.can_start().is_empty() {
+      worker = free.remove(free.size - 1)
       var until = now, releasing = List<Int>(), is_skipping = false
       for job in scheduler.fill(workers, fuse_limit) {
         if is_skipping {
@@ -97,6 +122,7 @@ pub fn simulated(build: Build, workers: Int, fuse_limit: Int) -> (List<Span?>, I
     now = busy.map(it => it.until).min() else return (spans, handovers)
     for ended in busy.filter(it => it.until == now).sorted_by(it => it.worker) {
       for step in ended.releasing { scheduler.finish(step) }
+      scheduler.holding.retain(step => spans[step]?.worker != ended.worker)
       free.push(ended.worker)
     }
 

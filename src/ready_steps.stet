@@ -18,12 +18,11 @@ pub type ReadySteps {
     }
   }
 
-pub spec fn ReadySteps.has(self, rank: Rank) -> Bool {
-  @queue.has(rank)
-    or @membership.pool_of(rank) is some(pool)
-      and pool < @pools.size
-      and @pools[pool].holds_back(rank)
+pub spec fn ReadySteps.holds_back(self, rank: Rank) -> Bool {
+  @membership.pool_of(rank) is some(pool) and pool < @pools.size and @pools[pool].holds_back(rank)
 }
+
+pub spec fn ReadySteps.has(self, rank: Rank) -> Bool { @queue.has(rank) or @holds_back(rank) }
 
 // How many of the pool's slots are taken.
 pub spec fn ReadySteps.running_in(self, pool: Int) -> Int { @pools.get(pool)?.running else 0 }
@@ -47,6 +46,13 @@ pub spec fn ReadySteps.has_slots_of(self, before: ReadySteps, freed: u32?, taken
     }
 }
 
+// Whether it has just these pools, with every slot free.
+pub spec fn ReadySteps.is_unused(self, membership: Membership, limits: [Size?]) -> Bool {
+  identical(@membership, membership)
+    and @pools.size == limits.size
+    and every pool, limit in limits { @limit_of(pool) == limit and @running_in(pool) == 0 }
+}
+
 // No step waits for a free slot. If it isn't in the queue, a better one is, which will take that.
 pub proof fn queues_what_can_start(ready: ReadySteps) {
   claim every rank: Rank {
@@ -59,10 +65,7 @@ pub proof fn queues_what_can_start(ready: ReadySteps) {
 // `limits` has each pool's number of slots, or none if it has no limit.
 pub fn ReadySteps.new(plan: Plan, limits: [Size?]) -> ReadySteps {
   claim every rank: Rank { result.has(rank) == plan.ready_at_start.has(rank) }
-  claim identical(result.membership, plan.membership) and result.pools.size == limits.size
-  claim every pool, limit in limits {
-    result.limit_of(pool) == limit and result.running_in(pool) == 0
-  }
+  claim result.is_unused(plan.membership, limits)
 
   (membership, pools) = (plan.membership, limits.map(limit => Slots.new(limit)))
   if pools.is_empty() {
@@ -123,9 +126,7 @@ pub inline fn ReadySteps.take_peeked(edit self, rank: Rank) -> u32? {
     @queue.has(other) == ((old @queue).has(other) and other != rank)
   }
 
-  claim every other: Rank {
-    if other != rank { @has(other) == (old self).has(other) }
-  }
+  claim every other: Rank { @holds_back(other) == (old self).holds_back(other) }
 
   @queue.remove_peeked()
   pool = try @membership.pool_of(rank)

@@ -5,6 +5,7 @@ import ./counts { Counts }
 import ./plan { Plan }
 import ./ranking { Rank }
 import ./ready_queue { ReadyQueue }
+import ./ready_steps { ReadySteps }
 import ./steps { Micros }
 import ./trace { WorkerCount }
 
@@ -16,7 +17,12 @@ import ./trace { WorkerCount }
 pub data Job { rank: Rank, from: u32, to: u32 }
 
 // The steps that a worker is given in one handover, and their total cost. It's reused for the next.
-pub type Batch { pub readonly jobs: List<Job> = [], pub readonly cost: Micros = 0 }
+pub type Batch {
+  pub readonly jobs: List<Job> = [],
+  pub readonly cost: Micros = 0,
+  // The pool in which its one step holds a slot, which the worker has to free.
+  pub readonly pool: u32? = none,
+}
 
 pub spec fn cost_of(plan: Plan, jobs: [Job]) -> Int {
   jobs.sum(job => plan.costs.list().get(job.rank) else 0)
@@ -54,7 +60,7 @@ pub inline fn Releases.add(edit self, ranks: [Rank], from: Int, to: Int) {
 
 pub type Scheduler {
   pub unfinished: Counts,
-  pub ready: ReadyQueue,
+  pub ready: ReadySteps,
   pub workers: WorkerCount,
   // A batch of several steps costs at most this much.
   pub fuse_limit: Micros,
@@ -62,11 +68,12 @@ pub type Scheduler {
 
 pub fn Scheduler.new(plan: Plan, workers: WorkerCount, fuse_limit: Micros) -> Scheduler {
   claim identical(result.unfinished, plan.prerequisite_counts)
-    and identical(result.ready, plan.ready_at_start)
+    and every rank: Rank { result.ready.has(rank) == plan.ready_at_start.has(rank) }
+  claim result.ready.is_unused(plan.membership, plan.limits)
 
   Scheduler {
     unfinished: plan.prerequisite_counts,
-    ready: plan.ready_at_start,
+    ready: ReadySteps.new(plan, plan.limits),
     workers,
     fuse_limit,
   }
@@ -78,8 +85,9 @@ inline fn weight(plan: Plan, rank: Rank) -> Micros { max(plan.costs.at(rank), 1)
 // Adds `first` to the batch, and then its followers for as long as they fit in `room`. If there's
 // room left, it returns the best dependent of the last of them, or else a rank below all others.
 //
-// A step's follower is its only dependent, if that waits for nothing else. Running it on the same
-// worker takes nothing away from the others, since they couldn't have started it any sooner.
+// A step's follower is its only dependent, if that waits for nothing else and is in no pool.
+// Running it on the same worker takes nothing away from the others, since they couldn't have
+// started it any sooner.
 inline fn Scheduler.add_chain(
   self,
   plan: Plan,
@@ -92,6 +100,11 @@ inline fn Scheduler.add_chain(
   claim batch.cost - old batch.cost == cost_of(plan, batch.jobs) - cost_of(plan, old batch.jobs)
   claim batch.cost + room <= old batch.cost + old room
   claim room >= 0 or batch.jobs.size == old batch.jobs.size + 1 and weight(plan, first) > old room
+  claim batch.pool == old batch.pool
+    and (old room > 0 or batch.jobs.size == old batch.jobs.size + 1)
+  claim every at in old batch.jobs.size + 1..batch.jobs.size {
+    not @ready.is_pooled(batch.jobs[at].rank)
+  }
 
   var last = first, is_skipped = false
   loop {
@@ -110,7 +123,10 @@ inline fn Scheduler.add_chain(
     var next = Rank.max_value(), is_followed = false
     if room > 0 and from < to {
       next = plan.dependents.targets[from]
-      is_followed = to - from == 1 and @unfinished.at(next) == 1 and weight(plan, next) <= room
+      is_followed = to - from == 1
+        and @unfinished.at(next) == 1
+        and weight(plan, next) <= room
+        and not @ready.is_pooled(next)
     }
 
     if not is_skipped {
@@ -129,13 +145,19 @@ inline fn Scheduler.add_chain(
   }
 }
 
-// Whether the queue has only lost steps that are among the jobs, and better than all that it kept.
-spec fn is_dealt(before: ReadyQueue, after: ReadyQueue, jobs: [Job]) -> Bool {
-  has_lost_its_best(before, after) and every rank: Rank {
-    if before.has(rank) and not after.has(rank) {
-      any job in jobs { job.rank == rank }
+// Whether only steps that are among the jobs were lost, and the queue lost its best ones.
+spec fn is_dealt(before: ReadySteps, after: ReadySteps, jobs: [Job]) -> Bool {
+  has_lost_its_best(before.queue, after.queue)
+    and has_same_held_back(before, after)
+    and every rank: Rank {
+      if before.queue.has(rank) and not after.queue.has(rank) {
+        any job in jobs { job.rank == rank }
+      }
     }
-  }
+}
+
+spec fn has_same_held_back(before: ReadySteps, after: ReadySteps) -> Bool {
+  every rank: Rank { after.holds_back(rank) == before.holds_back(rank) }
 }
 
 spec fn has_lost_its_best(before: ReadyQueue, after: ReadyQueue) -> Bool {
@@ -148,43 +170,49 @@ spec fn has_lost_its_best(before: ReadyQueue, after: ReadyQueue) -> Bool {
   }
 }
 
-// Gives a free worker the ready step with the longest remaining chain. If that step is tiny, it's
-// fused with its neighbors: those that follow it in the graph, and then those that are next in the
-// queue.
+// Gives a free worker the step with the longest remaining chain of those that can start. If that
+// step is tiny and in no pool, it's fused with its neighbors: those that follow it in the graph,
+// and then those that are next in the queue, up to the first that's in a pool.
 pub inline fn Scheduler.fill(edit self, plan: Plan, edit batch: Batch) {
-  require @ready.size > 0
+  require @ready.size() > 0
   claim batch.jobs.size > 0
-    and (old @ready).is_smallest(batch.jobs[0].rank)
-    and not @ready.has(batch.jobs[0].rank)
+    and (old @ready).queue.is_smallest(batch.jobs[0].rank)
+    and not @ready.queue.has(batch.jobs[0].rank)
   claim batch.cost == cost_of(plan, batch.jobs)
     and (batch.jobs.size == 1 or batch.cost <= @fuse_limit)
   claim is_dealt(old @ready, @ready, batch.jobs)
   claim identical(self, Scheduler { ..old self, ready: @ready })
 
+  // A step in a pool takes a slot there, and is never fused.
+  claim batch.pool == @ready.membership.pool_of(batch.jobs[0].rank)
+    and @ready.has_slots_of(old @ready, none, batch.pool)
+  claim batch.jobs.size == 1 or every job in batch.jobs { not @ready.is_pooled(job.rank) }
+
   // Taking more than a fair share of the queue could leave another worker with nothing.
-  var unshared = @ready.size - @workers, room = @fuse_limit, best_held_back = Rank.max_value()
+  var unshared = @ready.size() - @workers, best_dependent = Rank.max_value()
   var best = @ready.peek()
-  @ready.remove_peeked()
+  batch.pool = @ready.take_peeked(best)
   batch.jobs.clear()
   batch.cost = 0
+  var room = if batch.pool is none { @fuse_limit } else { 0 }
   while room > 1 and unshared >= @workers {
-    invariant (old @ready).is_smallest(batch.jobs.first()?.rank else best)
-      and not @ready.has(batch.jobs.first()?.rank else best)
+    invariant (old @ready).queue.is_smallest(batch.jobs.first()?.rank else best)
+      and not @ready.queue.has(batch.jobs.first()?.rank else best)
     invariant batch.jobs.is_empty() or weight(plan, best) <= room
-    invariant has_lost_its_best(old @ready, @ready)
+    invariant has_lost_its_best(old @ready.queue, @ready.queue)
     invariant every rank: Rank {
-      if (old @ready).has(rank) and not @ready.has(rank) {
+      if (old @ready).queue.has(rank) and not @ready.queue.has(rank) {
         rank == best or any job in batch.jobs { job.rank == rank }
       }
     }
 
-    best_held_back = min(best_held_back, @add_chain(plan, edit batch, edit room, best))
+    best_dependent = min(best_dependent, @add_chain(plan, edit batch, edit room, best))
 
     // A batch's dependents aren't released until all of it has run. So it mustn't go on to a step
     // that ranks below one of them, or tiny steps on the critical path would wait for filler.
     best = @ready.peek()
-    if weight(plan, best) > room or best > best_held_back { return }
-    @ready.remove_peeked()
+    if weight(plan, best) > room or best > best_dependent or @ready.is_pooled(best) { return }
+    _ = @ready.take_peeked(best)
     unshared -= @workers
   }
 
@@ -198,10 +226,13 @@ pub spec fn Scheduler.is_ready_after(self, releases: [Rank], rank: Rank) -> Bool
 }
 
 spec fn Scheduler.has_counted_off(self, before: Scheduler, releases: [Rank]) -> Bool {
-  @workers == before.workers and @fuse_limit == before.fuse_limit and every rank: Rank {
-    @unfinished.of(rank) == before.unfinished.of(rank) - releases.count_of(rank)
-      and @ready.has(rank) == before.is_ready_after(releases, rank)
-  }
+  @workers == before.workers
+    and @fuse_limit == before.fuse_limit
+    and @ready.has_slots_of(before.ready, none, none)
+    and every rank: Rank {
+      @unfinished.of(rank) == before.unfinished.of(rank) - releases.count_of(rank)
+        and @ready.has(rank) == before.is_ready_after(releases, rank)
+    }
 }
 
 inline fn Scheduler.count_off(edit self, ranks: [Rank]) {
@@ -232,7 +263,7 @@ inline fn Scheduler.count_off(edit self, ranks: [Rank]) {
       (@ready.has(it) or is_marked(ranks, released, it)) == (old self).is_ready_after(ranks, it)
     }
 
-    @ready.push(ranks[masks.first_set_bit(released)])
+    @ready.add(ranks[masks.first_set_bit(released)])
     released = masks.clear_first_set_bit(released)
   }
 }
@@ -241,7 +272,7 @@ spec fn is_marked(ranks: [Rank], marks: u64, rank: Rank) -> Bool {
   any bit in 0..ranks.size { has_bit(marks, bit) and ranks[bit] == rank }
 }
 
-// Counts off `releases`, queues the steps that were waiting only for those, and empties the list.
+// Counts off `releases`, readies the steps that were waiting only for those, and empties the list.
 pub inline fn Scheduler.finish(edit self, edit releases: Releases) {
   claim @has_counted_off(old self, (old releases).items()) and releases.size == 0
 

@@ -37,26 +37,36 @@ test "a tiny step that a long one waits for isn't fused with filler" {
   expect first_batch("gate 1us\nlong 1s after gate\nfiller 1us\nmore 1us", 1, 50) == [0]
 }
 
+test "a step in a pool is never fused, and isn't passed over if it can start" {
+  expect first_batch("pool p 9\na 1us in p\nb 1us after a\nc 1us", 1, 50) == [0]
+  expect first_batch("pool p 9\na 1us\nb 1us after a\nc 1us in p after b", 1, 50) == [0, 1]
+  expect first_batch("pool p 9\na 4us\nb 3us\nc 2us in p\nd 1us", 1, 50) == [0, 1]
+}
+
+test "steps that are held back don't add to a fair share" {
+  file = "a 2us\nb 2us\n" + List.filled_by(4, step => "s{step} 1us in p\n").join("")
+  expect first_batch(file + "pool p 1", 2, 50) == [0]
+  expect first_batch(file + "pool p 2", 2, 50) == [0, 1]
+}
+
 test "in whatever order workers come back, each is given the best ready step" (
   sketches: Sketches,
   workers: FewWorkers,
   fuse_limit: SmallLimit,
   turns: [u8; 48],
 ) {
-  build = model.acyclic_build(sketches)
+  build = model.acyclic_build(sketches).with_and_without_pools()
   plan = plan_of(build.file())
   var dealer = Scheduler.new(plan, workers, fuse_limit), progress = Progress {}
   var batches = List.filled_by(workers, _ => Batch.new()), releases = Releases.new()
   for turn in turns {
     edit batch = batches[Int(turn) % workers]
-    for job in batch.jobs {
-      releases.add(plan.dependents.targets, job.from, job.to)
-      if not plan.failing.has(job.rank) { progress.succeeded.add(plan.steps[job.rank]) }
-    }
-
+    for job in batch.jobs { releases.add(plan.dependents.targets, job.from, job.to) }
+    progress.end(build, steps_in(plan, batch))
     dealer.finish(edit releases)
+    if batch.pool.take() is some(pool) { dealer.ready.free_slot(pool) }
     batch.jobs.clear()
-    if dealer.ready.size > 0 { dealer.fill(plan, edit batch) }
+    if dealer.ready.size() > 0 { dealer.fill(plan, edit batch) }
     progress.expect_right_batch(build, steps_in(plan, batch), fuse_limit)
   }
 }

@@ -52,7 +52,7 @@ fn Calendar.bring_near(edit self, moment: Micros) -> Micros {
   moment
 }
 
-// `widest` is the most batches and ready steps that there ever were at once.
+// `widest` is the most batches, and steps that could start, that there ever were at once.
 pub data Summary { elapsed: Micros, handovers: Int, widest: Int }
 
 // Passes each batch, its worker and its start to `record`.
@@ -72,14 +72,17 @@ inline fn play(
   var free = [Worker(0); max_workers], free_count: Int = workers
   for at in 0..workers { free[at] = Worker(workers - 1 - at) }
 
+  // The pool in which each busy worker holds a slot.
+  var pools = List<u32?>.filled(workers, none)
   var now = 0, handovers = 0, widest = 0
   loop {
-    widest = max(widest, workers - free_count + dealer.ready.size)
-    while min(dealer.ready.size, free_count) > 0 {
+    widest = max(widest, workers - free_count + dealer.ready.size())
+    while min(dealer.ready.size(), free_count) > 0 {
       free_count -= 1
       handovers += 1
       worker = free[free_count]
       dealer.fill(plan, edit batch)
+      pools[worker] = batch.pool
       until = now + batch.cost
       record(batch, worker, now)
       is_near = until - now < wheel_size
@@ -108,7 +111,9 @@ inline fn play(
     for word in 0..workers.ceil_div(64) {
       var ended = replace(edit ending.workers[word], 0)
       while ended != 0 {
-        free[free_count] = Worker(64 * word + ended.trailing_zeros())
+        worker = Worker(64 * word + ended.trailing_zeros())
+        if pools[worker] is some(pool) { dealer.ready.free_slot(pool) }
+        free[free_count] = worker
         free_count += 1
         ended &= ended - 1
       }

@@ -17,12 +17,17 @@ test "a failure skips what depends on it, however indirectly, and nothing else" 
   expect start_times(simulated_run(plan, 1, 0), 5) == [0, none, none, 1, 2]
 }
 
+test "a step holds its slot until it ends, even if it fails, and one that's free needs a slot too" {
+  plan = plan_of("pool p 1\na 5us fails in p\nb 3us in p\nc 0s in p\nd 1us")
+  expect start_times(simulated_run(plan, 2, 50), 4) == [0, 5, 8, 0]
+}
+
 test "a graph with no steps is over at once" {
   expect simulated_run(plan_of(""), 256, 0).handovers == 0
 }
 
 test "each step starts when the model says" (sketches: Sketches, workers: FewWorkers) {
-  build = model.acyclic_build(sketches)
+  build = model.acyclic_build(sketches).with_and_without_pools()
   simulated = simulated_run(plan_of(build.file()), workers, 0)
   expect_sound(build, simulated)
   expect start_times(simulated, sketches.size) == build.start_times(workers)
@@ -33,7 +38,7 @@ test "fusing never changes which steps run, or starts one early" (
   workers: FewWorkers,
   fuse_limit: SmallLimit,
 ) {
-  build = model.acyclic_build(sketches)
+  build = model.acyclic_build(sketches).with_and_without_pools()
   expect_sound(build, simulated_run(plan_of(build.file()), workers, fuse_limit))
 }
 
@@ -45,7 +50,7 @@ test "a failure in a fused chain skips the rest of that chain, and not of the ba
 }
 
 test "with fusing too, every step runs when and where the plain simulation says" (seed: u32) {
-  build = model.larger_build(seed)
+  build = model.larger_build(seed).with_and_without_pools()
   workers: WorkerCount = sim.one_of([1, 2, 3, 8, 64, 65, 256])
   fuse_limit = sim.one_of([0, 1, 2, 7, 50, 500])
   plan = plan_of(build.file())

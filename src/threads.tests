@@ -1,5 +1,7 @@
 import ./dispatch { Next }
-import ./helpers { FewWorkers, SmallLimit, expect_sound, plan_of, span_of, spans_of }
+import ./helpers {
+  FewWorkers, SmallLimit, expect_sound, expect_within_slots, plan_of, span_of, spans_of,
+}
 import ./model { Build, Progress, Sketches }
 import ./plain_run
 
@@ -29,7 +31,7 @@ test "however the threads interleave, the run ends and is sound" (
   fuse_limit: SmallLimit,
   patience: SmallLimit,
 ) {
-  build = model.acyclic_build(sketches)
+  build = model.acyclic_build(sketches).with_and_without_pools()
   expect_sound(
     build,
     simulate(only: [], () => run_ticking(build.file(), workers, fuse_limit, patience)),
@@ -37,7 +39,7 @@ test "however the threads interleave, the run ends and is sound" (
 }
 
 test "one thread runs the steps in the model's order" (sketches: Sketches) {
-  var build = model.acyclic_build(sketches)
+  var build = model.acyclic_build(sketches).with_and_without_pools()
 
   // The model only gives start times, which tell the order if no step is free.
   for edit step in build.steps { step.cost += 1 }
@@ -53,10 +55,11 @@ test "a larger build is sound on threads too" (
   workers: FewWorkers,
   fuse_limit: SmallLimit,
 ) {
-  var build = model.larger_build(seed)
+  var build = model.larger_build(seed).with_and_without_pools()
   for edit step in build.steps { step.cost %= 3 }
   (expected, _) = plain_run.simulated(build, 1, 0)
   traced = simulate(only: [], () => run_ticking(build.file(), workers, fuse_limit))
+  expect_within_slots(build, traced)
   for number, step in build.steps {
     expect span_of(traced, number)?.succeeded == expected[number]?.succeeded
     span = span_of(traced, number) else continue
@@ -65,7 +68,7 @@ test "a larger build is sound on threads too" (
 }
 
 test "one thread keeps the plain simulation's order across the queue's leaves" (seed: u32) {
-  var build = model.larger_build(seed)
+  var build = model.larger_build(seed).with_and_without_pools()
   for edit step in build.steps { step.cost = step.cost % 3 + 1 }
   fuse_limit = each(0, 10)
   (expected, _) = plain_run.simulated(build, 1, fuse_limit)
@@ -88,7 +91,7 @@ locked type Auditor {
 Auditor is Dispatch {
   fn hand_over(edit self, plan: Plan, may_sleep: Bool, edit tray: Tray) -> Next {
     expect not @asleep.has(tray.worker) and tray.to_wake.is_empty()
-    @progress.succeeded.extend(@batches[tray.worker].filter(it => not @build.steps[it].will_fail))
+    @progress.end(@build, @batches[tray.worker])
 
     next = @dispatcher.hand_over(plan, may_sleep, edit tray)
     var batch = List<Int>()
@@ -103,7 +106,7 @@ Auditor is Dispatch {
     for woken in tray.to_wake { expect @asleep.swap_remove(woken) }
     if next is :sleep { @asleep.add(tray.worker) }
     free = @batches.count(it => it.is_empty())
-    expect @asleep.is_empty() or @progress.ready(@build).size <= free - @asleep.size
+    expect @asleep.is_empty() or @progress.can_start(@build).size <= free - @asleep.size
     expect (next is :stop) == (free == @batches.size)
     next
   }
@@ -117,7 +120,7 @@ test "however the threads interleave, each gets the best ready step, and none sl
   fuse_limit: SmallLimit,
   patience: SmallLimit,
 ) {
-  build = model.acyclic_build(sketches)
+  build = model.acyclic_build(sketches).with_and_without_pools()
   plan = plan_of(build.file())
   nothing_yet = List.filled(workers, List<Int>())
   simulate(only: [], () => {
