@@ -66,8 +66,7 @@ inline fn each_activity(outcomes: Outcomes, visit: fn([(Micros, Micros)])) {
     times.clear()
     for step in first..min(first + steps_per_round, outcomes.size()) {
       span = outcomes.at(step) else continue
-      ready = if outcomes.waited_for(step) is some(other) { outcomes.span(other).end } else { 0 }
-      times.push((ready, span.end))
+      times.push((outcomes.ready_at(step), span.end))
     }
 
     visit(times)
@@ -191,7 +190,7 @@ pub fn measure(steps: Steps, outcomes: Outcomes) -> Usage {
 // returns the step that such a relay began with, and keeps it in `known` for the steps on the way.
 fn origin_of(outcomes: Outcomes, step: Int, edit known: Map<Int, Int>) -> Int {
   var relay = List<Int>(), origin = step
-  while outcomes.waited_for(origin) is some(other)
+  while outcomes.blamed_prerequisite(origin) is some(other)
       and outcomes.span(other).end == outcomes.span(origin).end {
     relay.push(origin)
     origin = known.get(origin) else Int(other)
@@ -219,7 +218,7 @@ pub fn explain(steps: Steps, outcomes: Outcomes, lulls: [Lull]) -> List<Stretch>
 
   var origins = Map<Int, Int>(), released_with_work = Map<Int, Int>()
   for step in 0..outcomes.size() {
-    other = outcomes.waited_for(step) else continue
+    other = outcomes.blamed_prerequisite(step) else continue
     if not is_candidate.has(other) or outcomes.at(step) is none { continue }
     released.increment(other)
     if steps.costs.at(step) > 0 {
@@ -247,8 +246,8 @@ spec fn Stretch.ran_for(self, outcomes: Outcomes, step: u32, time: Int) -> Bool 
     and time == min(span.end - span.start, span.end - @from)
 }
 
-// Returns the chain of steps that held up the end of the stretch, each released by the one before
-// it, with the time that each ran during the stretch.
+// Returns the chain of steps that held up the end of the stretch, each of which waited for the one
+// before it, with the time that each ran during the stretch.
 pub fn Stretch.causes(self, outcomes: Outcomes) -> List<(u32, Micros)> {
   claim if outcomes.span(@ended_by).end > @from {
     result.last()?.0 == @ended_by

@@ -240,6 +240,21 @@ test "--out lists every step, and what it waited for" with scenarios {
   })
 }
 
+test "--out gives the step that made room for one that waited for a slot" with scenarios {
+  with_tool(() => {
+    file = "pool p 1\na 1us\nb 5us fails in p\nc 2us in p after a\nd 1us in p after b"
+    expect run_command("--simulate -j 2 --out times", input: file).exit_code == 1
+    expect read_file("times") == """
+      step\toutcome\tchain_us\tworker\tstart_us\tend_us\twaited_for
+      a\tsucceeded\t3\t2\t0\t1\t
+      b\tfailed\t6\t1\t0\t5\t
+      c\tsucceeded\t2\t1\t5\t7\tb
+      d\tskipped\t1\t\t\t\tb
+
+      """
+  })
+}
+
 test "--out can't replace the steps, and a failure to save it is reported" with scenarios {
   with_tool(() => {
     expect run_command("--simulate build --out ./build")

@@ -1,8 +1,9 @@
 // Checks a finished run against the file's own graph, so that a fault in the ranks, the fusing or
 // the threads stops the program, and can't end up in a report.
 import parallel
+import ./occupancy { Occupancy }
 import ./order { Order }
-import ./steps { Steps }
+import ./steps { Micros, Steps }
 import ./trace { Ledger, Span, Trace }
 
 // Stands for no step, in less space than an optional.
@@ -11,7 +12,11 @@ const no_step = u32.max_value()
 // How many edges ahead the check asks for a prerequisite's span.
 const lookahead = 48
 
-pub type Outcomes { pub readonly trace: Trace, waited_for: List<u32> }
+pub type Outcomes {
+  pub readonly trace: Trace,
+  blamed: List<u32>,
+  pub readonly occupancy: Occupancy,
+}
 
 spec fn waited_for_prerequisites(steps: Steps, spans: Ledger, step: Int) -> Bool {
   if spans.at(step) is some(span) {
@@ -67,7 +72,7 @@ spec fn is_latest(spans: Ledger, needs: [u32], count: Int, at: Int) -> Bool {
     and every before in 0..at { end_of(spans, needs[before]) < end_of(spans, needs[at]) }
 }
 
-// Returns what the step waited for, or none if it broke a rule.
+// Returns the prerequisite that the step waited for, or none if it broke a rule.
 inline fn judge_step(steps: Steps, spans: Ledger, step: Int) -> u32? {
   claim (result is not none) == keeps_rules(steps, spans, step)
   claim if result is some(blamed) { is_to_blame(steps, spans, step, blamed) }
@@ -155,16 +160,70 @@ pub proof fn skips_just_what_depends_on_failure(
   prove keeps_rules(steps, spans, step)
 }
 
+// When a step that ran became ready, given the prerequisite that's blamed for each.
+inline fn ready_time(spans: Ledger, blamed: [u32], step: Int) -> Micros {
+  if blamed[step] == no_step { return 0 }
+  spans.at(blamed[step])?.end else panic("the step's prerequisites ran")
+}
+
+// Whether `other` gave up a slot in the step's pool, after the step was ready and before it
+// started.
+spec fn could_make_room(steps: Steps, spans: Ledger, step: Int, other: Int) -> Bool {
+  steps.membership.pool_of(step) is some(pool)
+    and steps.membership.pool_of(other) == pool
+    and spans.at(step) is some(span)
+    and spans.at(other) is some(earlier)
+    and earlier.start < earlier.end <= span.start
+    and every need in steps.prerequisites.of(step) { end_of(spans, need) < earlier.end }
+}
+
+fn confirms_room(steps: Steps, spans: Ledger, step: Int, other: Int) -> Bool {
+  claim result == could_make_room(steps, spans, step, other)
+
+  pool = steps.membership.pool_of(step) else return false
+  if steps.membership.pool_of(other) != pool { return false }
+  span = spans.at(step) else return false
+  earlier = spans.at(other) else return false
+  earlier.start < earlier.end <= span.start
+    and steps.prerequisites.of(step).all(need => (spans.at(need)?.end else 0) < earlier.end)
+}
+
+fn check_pools(steps: Steps, spans: Ledger, blamed: [u32]) -> Occupancy {
+  claim every step in 0..steps.count() {
+    if result.made_room_for(step) is some(other) { could_make_room(steps, spans, step, other) }
+  }
+
+  if steps.pools.is_empty() { return Occupancy.empty() }
+  found = Occupancy.new(steps, spans, step => ready_time(spans, blamed, step))
+  for step in 0..steps.count() {
+    if found.made_room_for(step) is some(other) and not confirms_room(steps, spans, step, other) {
+      panic("a step was blamed for a slot that it didn't free in time")
+    }
+  }
+
+  found
+}
+
 pub fn Outcomes.check(steps: Steps, take trace: Trace) -> Outcomes {
   require trace.spans.size() == steps.count()
   claim every step in 0..steps.count() { result.at(step) == (old trace).spans.at(step) }
   claim is_sound(steps, result.trace.spans)
   claim every step in 0..steps.count() {
-    is_to_blame(steps, result.trace.spans, step, result.waited_for(step) else no_step)
+    is_to_blame(steps, result.trace.spans, step, result.blamed_prerequisite(step) else no_step)
   }
 
-  waited_for = parallel.filled_by(steps.count(), step => check_step(steps, trace.spans, step))
-  Outcomes { trace, waited_for }
+  // A step waited for that prerequisite, or else for a step that freed a slot in its pool.
+  claim every step in 0..steps.count() {
+    if result.occupancy.made_room_for(step) is some(other) {
+      result.waited_for(step) == other and could_make_room(steps, result.trace.spans, step, other)
+    } else {
+      result.waited_for(step) == result.blamed_prerequisite(step)
+    }
+  }
+
+  blamed = parallel.filled_by(steps.count(), step => check_step(steps, trace.spans, step))
+  occupancy = check_pools(steps, trace.spans, blamed)
+  Outcomes { trace, blamed, occupancy }
 }
 
 pub inline fn Outcomes.size(self) -> Size { @trace.spans.size() }
@@ -176,8 +235,17 @@ pub inline fn Outcomes.span(self, step: Int) -> Span { @at(step) else panic("the
 
 // For a step that ran, this is the prerequisite that ended last, and so released it. For one that
 // was skipped, it's the first that didn't succeed.
+pub inline fn Outcomes.blamed_prerequisite(self, step: Int) -> u32? {
+  if @blamed[step] == no_step { none } else { @blamed[step] }
+}
+
+pub inline fn Outcomes.ready_at(self, step: Int) -> Micros {
+  ready_time(@trace.spans, @blamed, step)
+}
+
+// A step that had to wait for a slot is said to have waited for that, and not for a prerequisite.
 pub inline fn Outcomes.waited_for(self, step: Int) -> u32? {
-  if @waited_for[step] == no_step { none } else { @waited_for[step] }
+  @occupancy.made_room_for(step) else @blamed_prerequisite(step)
 }
 
 pub data Tally { succeeded: Int, failed: Int, skipped: Int }

@@ -4,7 +4,7 @@ import ./idle { Stretch }
 import ./model { Build }
 import ./trace { Span }
 
-pub fn waited_for(build: Build, spans: [Span?], step: Int) -> Int? {
+pub fn blamed_prerequisite(build: Build, spans: [Span?], step: Int) -> Int? {
   needs = build.steps[step].needs.sorted()
   if spans[step] is none {
     return try needs.first_where(need => spans[need]?.succeeded != true)
@@ -13,9 +13,41 @@ pub fn waited_for(build: Build, spans: [Span?], step: Int) -> Int? {
   try needs.max_by(need => spans[need]?.end else panic("it ran"))
 }
 
+pub fn ready_at(build: Build, spans: [Span?], step: Int) -> Int {
+  build.steps[step].needs.filter_map(need => spans[need]?.end).max() else 0
+}
+
+// The spans of the pool's steps, in the file's order.
+fn spans_in(build: Build, spans: [Span?], pool: Int) -> List<Span> {
+  spans.filter_map(span => span).filter(span => build.steps[span.step].pool == pool)
+}
+
+fn running_at(spans: [Span], now: Int) -> List<Span> {
+  spans.filter(span => span.start <= now < span.end)
+}
+
+// Looks back from the step's start for the last microsecond in which its pool was full.
+pub fn made_room_for(build: Build, spans: [Span?], step: Int) -> Int? {
+  (pool, span) = (try build.steps[step].pool, try spans[step])
+  members = spans_in(build, spans, pool)
+  ready = ready_at(build, spans, step)
+  for end in reverse members.map(it => it.end).filter(it => ready < it <= span.start).sorted() {
+    running = running_at(members, end - 1)
+    if running.size == build.slots[pool] {
+      return Int(try running.first_where(it => it.end == end)?.step)
+    }
+  }
+
+  none
+}
+
+pub fn waited_for(build: Build, spans: [Span?], step: Int) -> Int? {
+  made_room_for(build, spans, step) else blamed_prerequisite(build, spans, step)
+}
+
 // Goes back through the steps that ended the moment that they were released.
 fn origin(build: Build, spans: [Span?], step: Int) -> Int {
-  other = waited_for(build, spans, step) else return step
+  other = blamed_prerequisite(build, spans, step) else return step
   if spans[other]?.end == spans[step]?.end { origin(build, spans, other) } else { step }
 }
 
@@ -24,10 +56,10 @@ data Ending { time: Int, step: u32, released: u32 }
 // The times in which some worker was starved throughout.
 fn parts(build: Build, spans: [Span?], workers: Int) -> List<Stretch> {
   ran = spans.filter_map(span => span)
-  releasers = ran.map(span => waited_for(build, spans, span.step))
+  releasers = ran.map(span => blamed_prerequisite(build, spans, span.step))
   origins_of_work = ran
     .filter(span => build.steps[span.step].cost > 0)
-    .filter_map(span => waited_for(build, spans, span.step))
+    .filter_map(span => blamed_prerequisite(build, spans, span.step))
     .map(releaser => origin(build, spans, releaser))
   endings = ran
     .map(span => Ending {

@@ -49,11 +49,11 @@ fn largest<T: Copy>(items: [T], count: Size, key: fn(T) -> Int) -> List<T> {
 
 // Lists the steps of a chain that took longest, with their times. `length` is the time from the
 // chain's start to its end.
-fn chain_table(steps: Steps, chain: [(u32, Micros)], length: Micros) -> Text {
+fn chain_table(chain: [(u32, Micros)], length: Micros, label: fn(u32) -> Text) -> Text {
   in_steps = chain.sum(((_, micros)) => micros)
   shown = largest(chain, steps_shown, ((_, micros)) => micros)
   var rows = List<List<Text>>()
-  for (step, micros) in shown { rows.push([time_text(micros), steps.names.at(step)]) }
+  for (step, micros) in shown { rows.push([time_text(micros), label(step)]) }
   if chain.size > shown.size {
     rest = in_steps - shown.sum(((_, micros)) => micros)
     others = (chain.size - shown.size).with_noun("other step", "other steps")
@@ -115,6 +115,13 @@ pub fn timeline(rows: [Text], elapsed: Micros, worst: [Stretch]) -> Text {
   text + "{"".pad_end(margin)}{chart.legend}\n"
 }
 
+fn cause_label(steps: Steps, outcomes: Outcomes, step: u32) -> Text {
+  name = steps.names.at(step)
+  if outcomes.occupancy.made_room_for(step) is none { return name }
+  pool = steps.membership.pool_of(step) else panic("only a step in a pool waits for a slot")
+  "{name} (waited for a slot in {steps.pools[pool].name})"
+}
+
 pub fn idle_stretches(
   steps: Steps,
   outcomes: Outcomes,
@@ -140,7 +147,8 @@ pub fn idle_stretches(
     }
 
     text.add(". They waited for:\n")
-    text.add(indented(chain_table(steps, stretch.causes(outcomes), length)))
+    causes = stretch.causes(outcomes)
+    text.add(indented(chain_table(causes, length, step => cause_label(steps, outcomes, step))))
   }
 
   if usage.lulls.size > worst.size {
@@ -173,7 +181,7 @@ pub fn scaling(steps: Steps, path: [(u32, Micros)], estimates: [Estimate], work:
   length = path.sum(((_, cost)) => cost)
   var text = "The longest chain is {time_text(length)} of the {time_text(work)} of work, "
   text.add("which limits the speedup to {ratio(work, length).to_fixed(2)}x\n")
-  text.add(chain_table(steps, path, length))
+  text.add(chain_table(path, length, step => steps.names.at(step)))
 
   var rows: List<List<Text>> = [["workers", "time", "speedup", "busy"]]
   for estimate in estimates {

@@ -24,11 +24,12 @@ test "a time of any size reads back as itself, within 0.5% or half a second" (no
   }
 }
 
+fn letter(step: u32) -> Text { "{Char(u8('a' + step))}" }
+
 test "a long chain shows its costliest steps in order, and adds up the rest" {
-  parsed = steps_of("a 0s\nb 0s\nc 0s\nd 0s\ne 0s\nf 0s\ng 0s")
-  expect chain_table(parsed, [(6, 5), (5, 1), (4, 90), (3, 2), (2, 7), (1, 6), (0, 8)], 120)
+  expect chain_table([(6, 5), (5, 1), (4, 90), (3, 2), (2, 7), (1, 6), (0, 8)], 120, letter)
     == "   5us  g\n  90us  e\n   7us  c\n   6us  b\n   8us  a\n   3us  (2 other steps)\n"
-  expect chain_table(parsed, [(0, 1)], 900) == "    1us  a\n  899us  (handover)\n"
+  expect chain_table([(0, 1)], 900, letter) == "    1us  a\n  899us  (handover)\n"
 }
 
 test "many failures are counted" {
@@ -59,6 +60,15 @@ test "the worst stretches are explained, and the rest are counted" {
   expect lines.lines()[1]
     == "A  At 6ms, for 3ms: 1.0 of 2 workers idle, until gate3 released 2 steps. They waited for:"
   expect lines.ends_with("10ms  gate10\nAnd 2 smaller stretches, with 3ms of idle time in all\n")
+}
+
+test "a blamed step says so if it waited for a slot" {
+  file = "pool link 1\na 3ms in link\nb 2ms in link\nc 1ms in link after b"
+  parsed = steps_of(file)
+  checked = Outcomes.check(parsed, simulated_run(plan_of(file), 4, 0))
+  usage = idle.measure(parsed, checked)
+  expect idle_stretches(parsed, checked, usage, worst_stretches(parsed, checked, usage), 4)
+    .ends_with(":\n    3ms  a\n    2ms  b (waited for a slot in link)\n    1ms  c\n")
 }
 
 test "there's a note only if there are more threads than cores" {

@@ -1,0 +1,96 @@
+// Works out from a run's times when each pool was full, and who waited there for whom. It stops the
+// program if a pool ever had more steps running than slots.
+import parallel
+import ./steps { Micros, Steps }
+import ./trace { Ledger }
+
+// Stands for no step, in less space than an optional.
+const no_step = u32.max_value()
+
+pub type Occupancy {
+  // By step. It's empty in a file without pools.
+  made_room_for: List<u32> = [],
+}
+
+// For a file without pools.
+pub fn Occupancy.empty() -> Occupancy { Occupancy {} }
+
+// If the step's pool was full for some time while it was ready, this is the step whose end last
+// made room there.
+pub inline fn Occupancy.made_room_for(self, step: Int) -> u32? {
+  other = try @made_room_for.get(step)
+  if other == no_step { none } else { other }
+}
+
+// What happens at one moment is taken in this order. A step that takes no time only `passes`: it
+// needs a free slot, but keeps it from nobody.
+type Change = ends | becomes_ready | passes | starts
+
+data Event { time: Micros, step: u32, change: Change }
+
+// Ties keep the order of `members`.
+fn events_of(members: [u32], spans: Ledger, ready_at: pure fn(Int) -> Micros) -> List<Event> {
+  var events = List<Event>()
+  events.reserve(3 * members.size)
+  for step in members {
+    span = spans.at(step) else continue
+    events.push(Event { time: ready_at(step), step, change: :becomes_ready })
+    if span.start == span.end {
+      events.push(Event { time: span.start, step, change: :passes })
+    } else {
+      events.push(Event { time: span.start, step, change: :starts })
+      events.push(Event { time: span.end, step, change: :ends })
+    }
+  }
+
+  events.sort_by_int(event => 4 * event.time + Int(event.change))
+  events
+}
+
+// What happened in one pool.
+data History {
+  // Each step that waited for a slot, and the one that made room.
+  waits: List<(u32, u32)> = [],
+}
+
+fn replay(events: [Event], slots: Int, ready_at: pure fn(Int) -> Micros) -> History {
+  var history = History {}, running = 0, made_room: Event? = none
+  for event in events {
+    match event.change {
+      :ends => {
+        if running == slots { made_room = event }
+        running -= 1
+      }
+      :becomes_ready => {}
+      :passes | :starts => {
+        if running == slots { panic("a step started in a pool that was full") }
+        if made_room is some(end) and end.time > ready_at(event.step) {
+          history.waits.push((event.step, end.step))
+        }
+
+        running += Int(event.change is :starts)
+      }
+    }
+  }
+
+  history
+}
+
+// `ready_at` says when a step that ran became ready.
+pub fn Occupancy.new(steps: Steps, spans: Ledger, ready_at: pure fn(Int) -> Micros) -> Occupancy {
+  var members = List.filled(steps.pools.size, List<u32>())
+  for step in 0..steps.count() {
+    if steps.membership.pool_of(step) is some(pool) { members[pool].push(u32(step)) }
+  }
+
+  histories = parallel.filled_by(members.size, pool => {
+    replay(events_of(members[pool], spans, ready_at), steps.pools[pool].slots, ready_at)
+  })
+
+  var occupancy = Occupancy { made_room_for: List.filled(steps.count(), no_step) }
+  for history in histories {
+    for (step, other) in history.waits { occupancy.made_room_for[step] = other }
+  }
+
+  occupancy
+}
