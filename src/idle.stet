@@ -3,7 +3,10 @@
 // A step is active from the moment its last prerequisite ends until it ends itself. Whenever fewer
 // steps are active than there are workers, the rest of the workers are starved: no scheduler could
 // have given them anything. Any other time between steps is the cost of handing them over.
+//
+// A step that a pool holds back is of no use to a worker, so the lulls don't count it as active.
 import bitset { BitSet }
+import ./occupancy { Hold }
 import ./outcomes { Outcomes }
 import ./steps { Micros, Steps }
 import ./trace { Trace }
@@ -22,14 +25,16 @@ pub data Stretch {
   released: u32,
 }
 
-// The four amounts of time add up to `elapsed` for each worker.
+// The five amounts of time add up to `elapsed` for each worker.
 pub data Usage {
   elapsed: Micros,
   // The costs of the steps that ran.
   working: Micros,
   // What steps took beyond their costs, as when the system took a thread off its core.
   overrun: Micros,
+  // The lulls' idle time: with no step ready, and with one that a pool held back.
   starved: Micros,
+  held_back: Micros,
   handover: Micros,
   lulls: List<Lull>,
 }
@@ -60,7 +65,10 @@ const steps_per_round = 1024
 
 // Passes `visit` when steps became ready and when they ended, a round at a time. The loops that
 // read and write at random are kept apart, so that each one's trips to memory overlap.
-inline fn each_activity(outcomes: Outcomes, visit: fn([(Micros, Micros)])) {
+//
+// A hold is passed with its end first, so that it cancels a step's activity for as long as it
+// lasts.
+inline fn each_activity(outcomes: Outcomes, holds: [Hold], visit: fn([(Micros, Micros)])) {
   var times = List<(Micros, Micros)>()
   for first in 0..outcomes.size() by steps_per_round {
     times.clear()
@@ -71,12 +79,14 @@ inline fn each_activity(outcomes: Outcomes, visit: fn([(Micros, Micros)])) {
 
     visit(times)
   }
+
+  for hold in holds { visit([(hold.to, hold.from)]) }
 }
 
 // This takes a counter for each microsecond, so it suits a run of tiny steps.
-fn Sweep.by_counting(edit self, outcomes: Outcomes, elapsed: Micros) {
+fn Sweep.by_counting(edit self, outcomes: Outcomes, holds: [Hold], elapsed: Micros) {
   var changes = List.filled(elapsed + 1, i32(0))
-  each_activity(outcomes, times => {
+  each_activity(outcomes, holds, times => {
     for (ready, end) in times {
       changes[ready] += 1
       changes[end] -= 1
@@ -86,10 +96,10 @@ fn Sweep.by_counting(edit self, outcomes: Outcomes, elapsed: Micros) {
   for now, change in changes { @advance(now, change) }
 }
 
-fn Sweep.by_sorting(edit self, outcomes: Outcomes) {
+fn Sweep.by_sorting(edit self, outcomes: Outcomes, holds: [Hold]) {
   // Each event is twice its time, plus 1 if a step became ready then.
   var events = List<Int>(), change = 0
-  each_activity(outcomes, times => {
+  each_activity(outcomes, holds, times => {
     for (ready, end) in times { events.extend([2 * ready + 1, 2 * end]) }
   })
 
@@ -99,6 +109,17 @@ fn Sweep.by_sorting(edit self, outcomes: Outcomes) {
     is_last_then = at + 1 == events.size or events[at + 1] / 2 != event / 2
     if is_last_then { @advance(event / 2, replace(edit change, 0)) }
   }
+}
+
+fn find_lulls(outcomes: Outcomes, holds: [Hold], elapsed: Micros) -> List<Lull> {
+  var sweep = Sweep { workers: outcomes.trace.workers }
+  if elapsed <= 4 * outcomes.size() {
+    sweep.by_counting(outcomes, holds, elapsed)
+  } else {
+    sweep.by_sorting(outcomes, holds)
+  }
+
+  sweep.lulls
 }
 
 spec fn are_in_order(lulls: [Lull]) -> Bool {
@@ -167,22 +188,25 @@ pub fn measure(steps: Steps, outcomes: Outcomes) -> Usage {
     }
   })
 
-  var sweep = Sweep { workers: outcomes.trace.workers }
-  if elapsed <= 4 * steps.count() {
-    sweep.by_counting(outcomes, elapsed)
+  holds = outcomes.occupancy.holds
+  parts = find_lulls(outcomes, holds, elapsed)
+  in_lulls = parts.sum(lull => lull.starved)
+
+  // With no step ready, a worker would be idle even if none were held back.
+  starved = if holds.is_empty() {
+    in_lulls
   } else {
-    sweep.by_sorting(outcomes)
+    find_lulls(outcomes, [], elapsed).sum(lull => lull.starved)
   }
 
-  starved = sweep.lulls.sum(lull => lull.starved)
-  handover = elapsed * outcomes.trace.workers - in_steps - starved
   Usage {
     elapsed,
     working,
     overrun: in_steps - working,
     starved,
-    handover,
-    lulls: join(sweep.lulls),
+    held_back: in_lulls - starved,
+    handover: elapsed * outcomes.trace.workers - in_steps - in_lulls,
+    lulls: join(parts),
   }
 }
 

@@ -61,6 +61,16 @@ test "a late start is handover, and a late end is overrun" {
   expect (usage.working, usage.overrun, usage.starved, usage.handover) == (5, 2, 10, 3)
 }
 
+test "idle workers count first toward steps that can start, and then toward those held back" {
+  spans = List.filled_by(3, step => {
+    Span { step: u32(step), worker: 0, succeeded: true, start: 1 + 5 * step, end: 6 + 5 * step }
+  })
+
+  file = "pool p 1\na 5us in p\nb 5us in p\nc 5us in p"
+  usage = usage_of(file, trace_of(3, 2, spans))
+  expect (usage.working, usage.handover, usage.held_back, usage.starved) == (15, 1, 11, 5)
+}
+
 // How many workers are running a step, and how many steps are ready but waiting, at one moment.
 fn running_and_waiting(build: Build, traced: Trace, spans: [Span], now: Int) -> (Int, Int) {
   running = spans.count(span => span.start <= now < span.end)
@@ -77,16 +87,20 @@ fn expect_time_accounted_for(build: Build, traced: Trace, overrun: Micros) {
   workers = traced.workers
   usage = usage_of(build.file(), traced)
   spans = spans_of(traced)
-  var starved = List<Int>(), handover = 0
+  by_step = List.filled_by(build.steps.size, step => span_of(traced, step))
+  var starved = List<Int>(), handover = 0, held_back = 0
   for now in 0..usage.elapsed {
     (running, waiting) = running_and_waiting(build, traced, spans, now)
-    starved.push(max(workers - running - waiting, 0))
-    handover += min(workers - running, waiting)
+    held = plain_idle.held_back(build, by_step, now)
+    starved.push(max(workers - running - (waiting - held), 0))
+    handover += min(workers - running, waiting - held)
+    held_back += min(starved[now], held)
     expect starved[now] == 0 or usage.lulls.any(stretch => stretch.from <= now < stretch.to)
   }
 
-  expect (usage.starved, usage.handover, usage.overrun) == (starved.sum(), handover, overrun)
-  expect usage.working + overrun + usage.starved + handover == usage.elapsed * workers
+  expect (usage.starved, usage.held_back, usage.handover, usage.overrun)
+    == (starved.sum() - held_back, held_back, handover, overrun)
+  expect usage.working + overrun + usage.starved + held_back + handover == usage.elapsed * workers
   for at, stretch in usage.lulls {
     inside = starved[stretch.from..stretch.to]
     gaps = inside.count(idle => idle == 0)
@@ -103,7 +117,7 @@ test "the idle time matches a count at each microsecond" (
   workers: FewWorkers,
   fuse_limit: SmallLimit,
 ) {
-  build = model.acyclic_build(sketches)
+  build = model.acyclic_build(sketches).with_and_without_pools()
   traced = simulated_run(plan_of(build.file()), workers, fuse_limit)
   expect_time_accounted_for(build, traced, 0)
 }
@@ -115,7 +129,14 @@ fn delayed(build: Build, traced: Trace) -> (Trace, Micros) {
   for span in spans_of(traced) {
     step = build.steps[span.step]
     earlier = spans.filter(it => it.worker == span.worker or step.needs.has(it.step))
-    start = (earlier.map(it => it.end).max() else 0) + sim.one_of([0, 0, 1, 7])
+    var start = (earlier.map(it => it.end).max() else 0) + sim.one_of([0, 0, 1, 7])
+    while not build.has_slot_for(
+      span.step,
+      spans.filter(it => it.end > start).map(it => Int(it.step)),
+    ) {
+      start += 1 + sim.one_of([0, 0, 0, 2])
+    }
+
     extra = sim.one_of([0, 0, 1, 5])
     spans.push(Span { ..span, start, end: start + step.cost + extra })
     overrun += extra
@@ -128,7 +149,7 @@ test "with late starts and overruns too, all the time is counted, and the blame 
   sketches: Sketches,
   workers: FewWorkers,
 ) {
-  var build = model.acyclic_build(sketches)
+  var build = model.acyclic_build(sketches).with_and_without_pools()
   for edit step in build.steps { step.cost += 1 }
   (traced, overrun) = delayed(build, simulated_run(plan_of(build.file()), workers, 0))
   expect_time_accounted_for(build, traced, overrun)
@@ -136,10 +157,13 @@ test "with late starts and overruns too, all the time is counted, and the blame 
   spans = List.filled_by(build.steps.size, step => span_of(traced, step))
   stretches = stretches_of(build.file(), traced)
   expect stretches == plain_idle.stretches(build, spans, workers)
+  for stretch in stretches {
+    expect_unbroken(build, traced, causes_of(build.file(), traced, stretch))
+  }
 }
 
 test "stretches are joined across short gaps, and still count all the idle time" (seed: u32) {
-  build = model.gapped_build(seed)
+  build = model.gapped_build(seed).with_and_without_pools()
   simulated = simulated_run(plan_of(build.file()), sim.one_of([2, 3, 4]), 0)
   (traced, overrun) = if sim.one_of([false, true]) {
     delayed(build, simulated)
@@ -177,18 +201,33 @@ test "steps that release only a moment's work take none of the blame" (seed: u32
   expect causes_of(build.file(), traced, first).map(((step, _)) => step) == [0]
 }
 
+// Each step needed the one before it, or was ready while that one held the last slot of their pool.
+fn expect_unbroken(build: Build, traced: Trace, causes: [(u32, Micros)]) {
+  spans = List.filled_by(build.steps.size, step => span_of(traced, step))
+  for at in 1..causes.size {
+    (earlier, step) = (causes[at - 1].0, causes[at].0)
+    if build.steps[step].needs.has(earlier) { continue }
+    pool = build.steps[step].pool else panic("a step in no pool only waits for prerequisites")
+    last_moment = (spans[earlier]?.end else panic("it ran")) - 1
+    expect build.steps[earlier].pool == pool and build.steps[earlier].cost > 0
+    expect plain_idle.waiting_and_free(build, spans, pool, last_moment).1 == 0
+    expect spans[step] is some(span)
+      and plain_idle.ready_at(build, spans, step) <= last_moment < span.start
+  }
+}
+
 test "without fusing, a stretch's causes are a chain that fills it" (
   sketches: Sketches,
   workers: FewWorkers,
 ) {
-  build = model.acyclic_build(sketches)
+  build = model.acyclic_build(sketches).with_and_without_pools()
   traced = simulated_run(plan_of(build.file()), workers, 0)
   usage = usage_of(build.file(), traced)
   expect usage.handover == 0
   for stretch in stretches_of(build.file(), traced) {
     causes = causes_of(build.file(), traced, stretch)
     expect causes.sum(((_, time)) => time) == stretch.to - stretch.from
-    for at in 1..causes.size { expect build.steps[causes[at].0].needs.has(causes[at - 1].0) }
+    expect_unbroken(build, traced, causes)
   }
 }
 
@@ -196,13 +235,13 @@ test "without fusing, a stretch's causes are a chain that fills it" (
 test "without fusing, a joined stretch's causes are a chain that fills all but its gaps" (
   seed: u32,
 ) {
-  build = model.gapped_build(seed)
+  build = model.gapped_build(seed).with_and_without_pools()
   traced = simulated_run(plan_of(build.file()), sim.one_of([2, 3, 4]), 0)
   for stretch in stretches_of(build.file(), traced) {
     causes = causes_of(build.file(), traced, stretch)
     length = stretch.to - stretch.from
     expect 99 * length <= 100 * causes.sum(((_, time)) => time) <= 100 * length
-    for at in 1..causes.size { expect build.steps[causes[at].0].needs.has(causes[at - 1].0) }
+    expect_unbroken(build, traced, causes)
   }
 }
 
@@ -230,7 +269,8 @@ test "a stretch is blamed on a step that had work behind it for an idle worker" 
 
 // Runs of tiny steps are swept by counting, and the others by sorting.
 test "the stretches, and what each step waited for, are the plain ones" (seed: u32) {
-  build = if each(false, true) { model.tied_build(seed) } else { model.larger_build(seed) }
+  unpooled = if each(false, true) { model.tied_build(seed) } else { model.larger_build(seed) }
+  build = unpooled.with_and_without_pools()
   traced = simulated_run(plan_of(build.file()), sim.one_of([1, 2, 4, 30]), sim.one_of([0, 50]))
   spans = List.filled_by(build.steps.size, step => span_of(traced, step))
   expect stretches_of(build.file(), traced) == plain_idle.stretches(build, spans, traced.workers)

@@ -106,7 +106,7 @@ fn run(options: Options, parsed: Steps, take measured: Chains) -> u8 {
   if usage.elapsed > 0 {
     sections.push(report.timeline(rows, usage.elapsed, worst))
     sections.push(report.idle_stretches(parsed, outcomes, usage, worst, workers))
-    sections.push(report.time_spent(usage, outcomes.trace))
+    sections.push(report.time_spent(parsed, usage, outcomes.trace))
   }
 
   if usage.working > 0 {

@@ -7,9 +7,14 @@ import ./trace { Ledger }
 // Stands for no step, in less space than an optional.
 const no_step = u32.max_value()
 
+// A time in which a pool held back one step, though not always the same one.
+pub data Hold { from: Micros, to: Micros }
+
 pub type Occupancy {
   // By step. It's empty in a file without pools.
   made_room_for: List<u32> = [],
+  // At each moment, as many of these overlap as there are steps held back.
+  pub readonly holds: List<Hold> = [],
 }
 
 // For a file without pools.
@@ -51,25 +56,35 @@ fn events_of(members: [u32], spans: Ledger, ready_at: pure fn(Int) -> Micros) ->
 data History {
   // Each step that waited for a slot, and the one that made room.
   waits: List<(u32, u32)> = [],
+  holds: List<Hold> = [],
 }
 
 fn replay(events: [Event], slots: Int, ready_at: pure fn(Int) -> Micros) -> History {
-  var history = History {}, running = 0, made_room: Event? = none
+  var history = History {}, running = 0, waiting = 0, made_room: Event? = none
+  var held_since = List<Micros>()
   for event in events {
     match event.change {
       :ends => {
         if running == slots { made_room = event }
         running -= 1
       }
-      :becomes_ready => {}
+      :becomes_ready => waiting += 1
       :passes | :starts => {
         if running == slots { panic("a step started in a pool that was full") }
         if made_room is some(end) and end.time > ready_at(event.step) {
           history.waits.push((event.step, end.step))
         }
 
+        waiting -= 1
         running += Int(event.change is :starts)
       }
+    }
+
+    // The waiting steps beyond the free slots are held back. An event changes that by at most one.
+    held = waiting - (slots - running)
+    if held > held_since.size { held_since.push(event.time) }
+    if held < held_since.size and held_since.pop() is some(from) {
+      history.holds.push(Hold { from, to: event.time })
     }
   }
 
@@ -90,6 +105,7 @@ pub fn Occupancy.new(steps: Steps, spans: Ledger, ready_at: pure fn(Int) -> Micr
   var occupancy = Occupancy { made_room_for: List.filled(steps.count(), no_step) }
   for history in histories {
     for (step, other) in history.waits { occupancy.made_room_for[step] = other }
+    occupancy.holds.extend(history.holds)
   }
 
   occupancy

@@ -26,6 +26,20 @@ fn running_at(spans: [Span], now: Int) -> List<Span> {
   spans.filter(span => span.start <= now < span.end)
 }
 
+// How many of the pool's steps are ready but haven't started, and how many of its slots are free.
+pub fn waiting_and_free(build: Build, spans: [Span?], pool: Int, now: Int) -> (Int, Int) {
+  members = spans_in(build, spans, pool)
+  waiting = members.count(span => now < span.start and ready_at(build, spans, span.step) <= now)
+  (waiting, build.slots[pool] - running_at(members, now).size)
+}
+
+// How many ready steps are beyond their pools' free slots.
+pub fn held_back(build: Build, spans: [Span?], now: Int) -> Int {
+  List
+    .filled_by(build.slots.size, pool => waiting_and_free(build, spans, pool, now))
+    .sum(((waiting, free)) => max(waiting - free, 0))
+}
+
 // Looks back from the step's start for the last microsecond in which its pool was full.
 pub fn made_room_for(build: Build, spans: [Span?], step: Int) -> Int? {
   (pool, span) = (try build.steps[step].pool, try spans[step])
@@ -53,7 +67,7 @@ fn origin(build: Build, spans: [Span?], step: Int) -> Int {
 
 data Ending { time: Int, step: u32, released: u32 }
 
-// The times in which some worker was starved throughout.
+// The times in which some worker had no step that it could start.
 fn parts(build: Build, spans: [Span?], workers: Int) -> List<Stretch> {
   ran = spans.filter_map(span => span)
   releasers = ran.map(span => blamed_prerequisite(build, spans, span.step))
@@ -69,13 +83,14 @@ fn parts(build: Build, spans: [Span?], workers: Int) -> List<Stretch> {
     })
     .sorted_by(ending => ending.time)
   var found = List<Stretch>(), active = releasers.count(it => it is none)
-  var now = 0, from = 0, starved = 0
+  var now = 0, from = 0, starved = 0, held = held_back(build, spans, 0)
   for together in endings.chunks_by(ending => ending.time) {
-    starved += max(workers - active, 0) * (together[0].time - now)
+    starved += max(workers - (active - held), 0) * (together[0].time - now)
     now = together[0].time
     active += together.sum(ending => Int(ending.released) - 1)
+    held = held_back(build, spans, now)
 
-    is_stretch_over = active >= workers or active == 0
+    is_stretch_over = active - held >= workers or active == 0
     if not is_stretch_over and starved > 0 { continue }
     if starved > 0 {
       last = together.max_by(ending => {

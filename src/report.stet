@@ -133,7 +133,8 @@ pub fn idle_stretches(
     return "No idle stretches: there was always a step for every worker\n"
   }
 
-  var text = "Idle stretches, when too few steps were ready\n"
+  lacking = if steps.pools.is_empty() { "were ready" } else { "could start" }
+  var text = "Idle stretches, when too few steps {lacking}\n"
   for index, stretch in worst {
     length = stretch.to - stretch.from
     idle_workers = ratio(stretch.starved, length).to_fixed(1)
@@ -153,21 +154,25 @@ pub fn idle_stretches(
 
   if usage.lulls.size > worst.size {
     others = (usage.lulls.size - worst.size).with_noun("smaller stretch", "smaller stretches")
-    rest = usage.starved - worst.sum(stretch => stretch.starved)
+    rest = usage.starved + usage.held_back - worst.sum(stretch => stretch.starved)
     text.add("And {others}, with {time_text(rest)} of idle time in all\n")
   }
 
   text
 }
 
-pub fn time_spent(usage: Usage, trace: Trace) -> Text {
+pub fn time_spent(steps: Steps, usage: Usage, trace: Trace) -> Text {
   handovers = trace.handovers.with_noun("handover", "handovers")
-  parts: List<(Micros, Text)> = [
+  var parts: List<(Micros, Text)> = [
     (usage.working, "doing the steps' work"),
     (usage.starved, "idle, with no step ready"),
     (usage.handover, "idle, with a ready step not yet handed over ({handovers})"),
     (usage.overrun, "in steps that overran, as when a thread has to wait for a core"),
   ]
+  if not steps.pools.is_empty() {
+    parts.insert(2, (usage.held_back, "idle, with a ready step held back by a pool"))
+  }
+
   total = usage.elapsed * trace.workers
   var rows = List<List<Text>>()
   for (micros, use) in parts { rows.push([time_text(micros), percent(micros, total), use]) }

@@ -62,6 +62,21 @@ test "the worst stretches are explained, and the rest are counted" {
   expect lines.ends_with("10ms  gate10\nAnd 2 smaller stretches, with 3ms of idle time in all\n")
 }
 
+test "the idle time of the smaller stretches includes that with a step held back" {
+  var file = "pool p 1\na0 1ms\nb0 1ms\n"
+  for n in 1..=9 {
+    for half in ["x", "y"] { file.add("{half}{n} {n}ms in p after a{n - 1} b{n - 1}\n") }
+    for half in ["a", "b"] { file.add("{half}{n} 1ms after x{n} y{n}\n") }
+  }
+
+  parsed = steps_of(file)
+  checked = Outcomes.check(parsed, simulated_run(plan_of(file), 2, 0))
+  usage = idle.measure(parsed, checked)
+  lines = idle_stretches(parsed, checked, usage, worst_stretches(parsed, checked, usage), 2)
+  expect lines.starts_with("Idle stretches, when too few steps could start\n")
+  expect lines.ends_with("And 1 smaller stretch, with 2ms of idle time in all\n")
+}
+
 test "a blamed step says so if it waited for a slot" {
   file = "pool link 1\na 3ms in link\nb 2ms in link\nc 1ms in link after b"
   parsed = steps_of(file)
