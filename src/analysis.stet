@@ -5,7 +5,7 @@
 // threads, whose times they would spoil.
 import parallel
 import ./chart
-import ./forecast { Estimate }
+import ./forecast { Estimate, PoolEstimate }
 import ./idle { Stretch, Usage }
 import ./outcomes { Outcomes, Tally }
 import ./plan { Plan }
@@ -52,7 +52,7 @@ pub fn analyze(
   workers: WorkerCount,
   fuse_limit: Micros,
   take run: Run,
-) -> (Findings, List<Estimate>) {
+) -> (Findings, List<Estimate>, List<PoolEstimate>) {
   known = if run is :simulated(_, early) { copy early } else { List<Estimate>() }
   var unexamined: Run? = run
   (findings, estimates) = parallel.both_complete(
@@ -65,5 +65,6 @@ pub fn analyze(
 
   // One worker is never idle, so that needs no simulation.
   alone = Estimate { workers: 1, elapsed: findings.usage.working }
-  (findings, [alone] + estimates)
+  pools = report.worst_pools(findings.outcomes)
+  (findings, [alone] + estimates, forecast.with_larger_pools(plan, workers, fuse_limit, pools))
 }

@@ -22,8 +22,9 @@ pub type Dispatcher { scheduler: Scheduler, busy_workers: Int = 0, asleep: List<
 
 pub fn Dispatcher.new(plan: Plan, workers: WorkerCount, fuse_limit: Micros) -> Dispatcher {
   claim result.scheduler.workers == workers and result.scheduler.fuse_limit == fuse_limit
+  claim result.scheduler.ready.is_unused(plan.membership, plan.limits)
 
-  Dispatcher { scheduler: Scheduler.new(plan, workers, fuse_limit) }
+  Dispatcher { scheduler: Scheduler.new(plan, plan.limits, workers, fuse_limit) }
 }
 
 pub locked port Dispatch = Dispatcher { hand_over, is_asleep }

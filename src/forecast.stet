@@ -1,4 +1,4 @@
-// Says what more workers, or fewer, would do for the same graph.
+// Says what more workers, or fewer, or larger pools would do for the same graph.
 import parallel
 import ./plan { Plan }
 import ./simulation { Summary }
@@ -22,7 +22,7 @@ pub data Estimate { workers: WorkerCount, elapsed: Micros }
 fn simulated(plan: Plan, counts: [WorkerCount], fuse_limit: Micros) -> List<Estimate> {
   parallel.map(counts, workers => Estimate {
     workers,
-    elapsed: simulation.elapsed(plan, workers, fuse_limit),
+    elapsed: simulation.elapsed(plan, plan.limits, workers, fuse_limit),
   })
 }
 
@@ -54,4 +54,26 @@ pub fn estimates(
   unknown = counts.filter(count => not known.any(it => it.workers == count))
   all = simulated(plan, unknown, fuse_limit) + known
   counts.map(count => all.first_where(it => it.workers == count) else panic("it was simulated"))
+}
+
+// How long the run would take if just this pool had more slots.
+pub data PoolEstimate { pool: Int, with_one_more: Micros, with_no_limit: Micros }
+
+pub fn with_larger_pools(
+  plan: Plan,
+  workers: WorkerCount,
+  fuse_limit: Micros,
+  pools: [Int],
+) -> List<PoolEstimate> {
+  parallel.map(pools, pool => {
+    var one_more = copy plan.limits, no_limit = copy plan.limits
+    one_more[pool] = plan.limits[pool].map(slots => slots + 1)
+    no_limit[pool] = none
+    (with_one_more, with_no_limit) = parallel.both_complete(
+      () => simulation.elapsed(plan, one_more, workers, fuse_limit),
+      () => simulation.elapsed(plan, no_limit, workers, fuse_limit),
+    )
+
+    PoolEstimate { pool, with_one_more, with_no_limit }
+  })
 }

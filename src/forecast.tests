@@ -61,6 +61,23 @@ test "an estimate that's inferred is what a simulation would give" (seed: u32) {
   plan = plan_of(build.file())
   expect estimates_of(build.file(), workers, fuse_limit)
     == counts_to_compare(workers).map(count => {
-      Estimate { workers: count, elapsed: simulation.elapsed(plan, count, fuse_limit) }
+      Estimate { workers: count, elapsed: simulation.elapsed(plan, plan.limits, count, fuse_limit) }
     })
+}
+
+test "a pool's forecasts are plain simulations of the build with only that pool changed" (
+  seed: u32,
+) {
+  build = model.larger_build(seed).with_pools(seed)
+  workers: WorkerCount = sim.one_of([1, 3, 8, 64])
+  fuse_limit = sim.one_of([0, 50])
+  pool = Sim.below(build.slots.size)
+  expected = [build.slots[pool] + 1, 1000].map(slots => {
+    var larger = copy build
+    larger.slots[pool] = slots
+    plain_run.simulated(larger, workers, fuse_limit).0.filter_map(span => span?.end).max() else 0
+  })
+
+  expect with_larger_pools(plan_of(build.file()), workers, fuse_limit, [pool])
+    == [PoolEstimate { pool, with_one_more: expected[0], with_no_limit: expected[1] }]
 }

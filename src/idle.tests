@@ -100,6 +100,10 @@ fn expect_time_accounted_for(build: Build, traced: Trace, overrun: Micros) {
 
   expect (usage.starved, usage.held_back, usage.handover, usage.overrun)
     == (starved.sum() - held_back, held_back, handover, overrun)
+  expect Outcomes.check(steps_of(build.file()), traced).occupancy.held_for == List.filled_by(
+    build.slots.size,
+    pool => plain_idle.held_for(build, by_step, pool, usage.elapsed),
+  )
   expect usage.working + overrun + usage.starved + held_back + handover == usage.elapsed * workers
   for at, stretch in usage.lulls {
     inside = starved[stretch.from..stretch.to]

@@ -10,7 +10,7 @@ import system
 import unix { FileInfo }
 import ./analysis { Findings, Run }
 import ./chains { Chains }
-import ./forecast { Estimate }
+import ./forecast { Estimate, PoolEstimate }
 import ./input
 import ./listing
 import ./plan { Plan }
@@ -50,7 +50,7 @@ fn run_steps(
   workers: WorkerCount,
   parsed: Steps,
   take planned: Plan,
-) -> (Findings, List<Estimate>) {
+) -> (Findings, List<Estimate>, List<PoolEstimate>) {
   fuse_limit = options.fuse.micros()
   ran: Run = if options.simulate {
     analysis.simulate(planned, workers, fuse_limit)
@@ -92,7 +92,7 @@ fn run(options: Options, parsed: Steps, take measured: Chains) -> u8 {
   workers = options.workers else min(cores.count(), trace.max_workers)
   planned = Plan.new(parsed, measured)
   if options.out is none { measured.drop_remaining() }
-  (findings, estimates) = run_steps(options, workers, parsed, planned)
+  (findings, estimates, pool_estimates) = run_steps(options, workers, parsed, planned)
   Findings { outcomes, tally, usage, worst, rows } = findings
   who = if options.simulate {
     workers.with_noun("simulated worker", "simulated workers")
@@ -112,6 +112,10 @@ fn run(options: Options, parsed: Steps, take measured: Chains) -> u8 {
   if usage.working > 0 {
     path = measured.critical_path.map(step => (step, parsed.costs.at(step)))
     sections.push(report.scaling(parsed, path, estimates, usage.working))
+  }
+
+  if not pool_estimates.is_empty() {
+    sections.push(report.pools(parsed, outcomes, pool_estimates))
   }
 
   io.with_stdout(add => add(sections.join("\n")))

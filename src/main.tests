@@ -165,6 +165,14 @@ test "stretches are joined before the worst eight are chosen and the rest counte
   })
 }
 
+test "the largest pool can be forecast with one more slot" with scenarios {
+  with_tool(() => {
+    file = "pool p 256\n" + List.filled_by(257, step => "s{step} 1s in p\n").join("")
+    printed = run_command("--simulate -j 256", input: file).stdout
+    expect printed.ends_with("\n  p       256        1s             2s        2s\n")
+  })
+}
+
 test "a run that takes no time has only a summary" with scenarios {
   with_tool(() => {
     expect run_command("--simulate -j 1").stdout

@@ -15,6 +15,8 @@ pub type Occupancy {
   made_room_for: List<u32> = [],
   // At each moment, as many of these overlap as there are steps held back.
   pub readonly holds: List<Hold> = [],
+  // For each pool, how long it was full while another of its steps was ready.
+  pub readonly held_for: List<Micros> = [],
 }
 
 // For a file without pools.
@@ -57,12 +59,15 @@ data History {
   // Each step that waited for a slot, and the one that made room.
   waits: List<(u32, u32)> = [],
   holds: List<Hold> = [],
+  held_for: Micros = 0,
 }
 
 fn replay(events: [Event], slots: Int, ready_at: pure fn(Int) -> Micros) -> History {
   var history = History {}, running = 0, waiting = 0, made_room: Event? = none
-  var held_since = List<Micros>()
+  var held_since = List<Micros>(), now = 0
   for event in events {
+    if running == slots and waiting > 0 { history.held_for += event.time - now }
+    now = event.time
     match event.change {
       :ends => {
         if running == slots { made_room = event }
@@ -82,9 +87,9 @@ fn replay(events: [Event], slots: Int, ready_at: pure fn(Int) -> Micros) -> Hist
 
     // The waiting steps beyond the free slots are held back. An event changes that by at most one.
     held = waiting - (slots - running)
-    if held > held_since.size { held_since.push(event.time) }
+    if held > held_since.size { held_since.push(now) }
     if held < held_since.size and held_since.pop() is some(from) {
-      history.holds.push(Hold { from, to: event.time })
+      history.holds.push(Hold { from, to: now })
     }
   }
 
@@ -106,6 +111,7 @@ pub fn Occupancy.new(steps: Steps, spans: Ledger, ready_at: pure fn(Int) -> Micr
   for history in histories {
     for (step, other) in history.waits { occupancy.made_room_for[step] = other }
     occupancy.holds.extend(history.holds)
+    occupancy.held_for.push(history.held_for)
   }
 
   occupancy

@@ -40,6 +40,13 @@ pub fn held_back(build: Build, spans: [Span?], now: Int) -> Int {
     .sum(((waiting, free)) => max(waiting - free, 0))
 }
 
+// Counts the microseconds in which the pool was full while another of its steps was ready.
+pub fn held_for(build: Build, spans: [Span?], pool: Int, elapsed: Int) -> Int {
+  List
+    .filled_by(elapsed, now => waiting_and_free(build, spans, pool, now))
+    .count(((waiting, free)) => waiting > 0 and free == 0)
+}
+
 // Looks back from the step's start for the last microsecond in which its pool was full.
 pub fn made_room_for(build: Build, spans: [Span?], step: Int) -> Int? {
   (pool, span) = (try build.steps[step].pool, try spans[step])

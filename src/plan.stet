@@ -26,7 +26,7 @@ pub type Plan {
   // Each step's dependents, with the best one first.
   pub readonly dependents: Edges,
   pub readonly membership: Membership,
-  // Each pool's number of slots. A forecast may change one, or lift it by making it none.
+  // Each pool's number of slots. Only a forecast has none, for no limit.
   pub readonly limits: List<Size?>,
 }
 

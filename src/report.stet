@@ -2,7 +2,7 @@
 import time
 import unicode
 import ./chart
-import ./forecast { Estimate }
+import ./forecast { Estimate, PoolEstimate }
 import ./idle { Stretch, Usage }
 import ./outcomes { Outcomes, Tally }
 import ./steps { Micros, Steps }
@@ -11,6 +11,7 @@ import ./trace { Trace }
 // A report has to stay readable for a million steps, so it shows this many, and counts the rest.
 const stretches_shown = 8
 const steps_shown = 5
+const pools_shown = 5
 
 const margin = "worker 256  ".size
 
@@ -197,4 +198,29 @@ pub fn scaling(steps: Steps, path: [(u32, Micros)], estimates: [Estimate], work:
 
   text.add("\nWith a core for each worker, and if handovers took no time\n")
   text + indented(unicode.format_table(rows, [:right, :right, :right, :right]))
+}
+
+// The pools that held steps back for longest, with the longest first.
+pub fn worst_pools(outcomes: Outcomes) -> List<Int> {
+  held_for = outcomes.occupancy.held_for
+  holding = List.filled_by(held_for.size, pool => pool).filter(pool => held_for[pool] > 0)
+  largest(holding, pools_shown, pool => held_for[pool]).sorted_by(pool => -held_for[pool])
+}
+
+pub fn pools(steps: Steps, outcomes: Outcomes, estimates: [PoolEstimate]) -> Text {
+  held_for = outcomes.occupancy.held_for
+  var rows: List<List<Text>> = [["pool", "slots", "held for", "one more slot", "no limit"]]
+  for PoolEstimate { pool, with_one_more, with_no_limit } in estimates {
+    times = [held_for[pool], with_one_more, with_no_limit].map(time_text)
+    rows.push([steps.pools[pool].name, "{steps.pools[pool].slots}"] + times)
+  }
+
+  var text = "Pools that held steps back, and the forecast if each were larger\n"
+  text.add(indented(unicode.format_table(rows, [:left, :right, :right, :right, :right])))
+  others = held_for.count(micros => micros > 0) - estimates.size
+  if others > 0 {
+    text.add("And {others.with_noun("more pool", "more pools")}\n")
+  }
+
+  text
 }

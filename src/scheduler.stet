@@ -66,14 +66,20 @@ pub type Scheduler {
   pub fuse_limit: Micros,
 }
 
-pub fn Scheduler.new(plan: Plan, workers: WorkerCount, fuse_limit: Micros) -> Scheduler {
+// `limits` stands in for the plan's own.
+pub fn Scheduler.new(
+  plan: Plan,
+  limits: [Size?],
+  workers: WorkerCount,
+  fuse_limit: Micros,
+) -> Scheduler {
   claim identical(result.unfinished, plan.prerequisite_counts)
     and every rank: Rank { result.ready.has(rank) == plan.ready_at_start.has(rank) }
-  claim result.ready.is_unused(plan.membership, plan.limits)
+  claim result.ready.is_unused(plan.membership, limits)
 
   Scheduler {
     unfinished: plan.prerequisite_counts,
-    ready: ReadySteps.new(plan, plan.limits),
+    ready: ReadySteps.new(plan, limits),
     workers,
     fuse_limit,
   }

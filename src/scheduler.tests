@@ -7,7 +7,7 @@ fn steps_in(plan: Plan, batch: Batch) -> List<Int> {
 
 fn first_batch(file: Str, workers: WorkerCount, fuse_limit: Micros) -> List<Int> {
   plan = plan_of(file)
-  var dealer = Scheduler.new(plan, workers, fuse_limit), batch = Batch.new()
+  var dealer = Scheduler.new(plan, plan.limits, workers, fuse_limit), batch = Batch.new()
   dealer.fill(plan, edit batch)
   steps_in(plan, batch)
 }
@@ -57,7 +57,7 @@ test "in whatever order workers come back, each is given the best ready step" (
 ) {
   build = model.acyclic_build(sketches).with_and_without_pools()
   plan = plan_of(build.file())
-  var dealer = Scheduler.new(plan, workers, fuse_limit), progress = Progress {}
+  var dealer = Scheduler.new(plan, plan.limits, workers, fuse_limit), progress = Progress {}
   var batches = List.filled_by(workers, _ => Batch.new()), releases = Releases.new()
   for turn in turns {
     edit batch = batches[Int(turn) % workers]

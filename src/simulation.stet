@@ -58,11 +58,12 @@ pub data Summary { elapsed: Micros, handovers: Int, widest: Int }
 // Passes each batch, its worker and its start to `record`.
 inline fn play(
   plan: Plan,
+  limits: [Size?],
   workers: WorkerCount,
   fuse_limit: Micros,
   record: fn(Batch, Worker, Micros),
 ) -> Summary {
-  var dealer = Scheduler.new(plan, workers, fuse_limit), batch = Batch.new()
+  var dealer = Scheduler.new(plan, limits, workers, fuse_limit), batch = Batch.new()
   var calendar = Calendar {
     wheel: List.filled(wheel_size, Ending { releases: Releases.new() }),
     held: List.filled(workers, Releases.new()),
@@ -123,7 +124,7 @@ inline fn play(
 
 pub simd fn run(plan: Plan, workers: WorkerCount, fuse_limit: Micros) -> (Trace, Summary) {
   var spans = Ledger.new(plan.steps.size)
-  summary = play(plan, workers, fuse_limit, (batch, worker, first_start) => {
+  summary = play(plan, plan.limits, workers, fuse_limit, (batch, worker, first_start) => {
     var now = first_start
     for job in batch.jobs {
       start = replace(edit now, now + plan.costs.at(job.rank))
@@ -136,7 +137,13 @@ pub simd fn run(plan: Plan, workers: WorkerCount, fuse_limit: Micros) -> (Trace,
   (Trace { workers, spans, handovers: summary.handovers }, summary)
 }
 
-// Returns how long `run` would take, without the memory for its spans.
-pub simd fn elapsed(plan: Plan, workers: WorkerCount, fuse_limit: Micros) -> Micros {
-  play(plan, workers, fuse_limit, (_, _, _) => {}).elapsed
+// Returns how long `run` would take if the pools had these limits, without the memory for its
+// spans.
+pub simd fn elapsed(
+  plan: Plan,
+  limits: [Size?],
+  workers: WorkerCount,
+  fuse_limit: Micros,
+) -> Micros {
+  play(plan, limits, workers, fuse_limit, (_, _, _) => {}).elapsed
 }

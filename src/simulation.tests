@@ -58,5 +58,6 @@ test "with fusing too, every step runs when and where the plain simulation says"
   simulated = simulated_run(plan, workers, fuse_limit)
   expect List.filled_by(spans.size, step => span_of(simulated, step)) == spans
   expect simulated.handovers == handovers
-  expect elapsed(plan, workers, fuse_limit) == spans.filter_map(span => span?.end).max()
+  expect elapsed(plan, plan.limits, workers, fuse_limit)
+    == spans.filter_map(span => span?.end).max()
 }
