@@ -284,3 +284,332 @@ test "a mistyped --out is found before any step runs" with scenarios {
     expect read_file("results/keep.txt") == "keep\n"
   })
 }
+
+test "four links share two linkers" with scenarios {
+  with_tool(() => {
+    file = """
+      pool link 2
+      lib 1s
+      app 3s in link after lib
+      tests 2500ms in link after lib
+      bench 2s in link after lib
+      tool 1200ms in link after lib
+      package 500ms after app tests bench tool
+      """
+    expect run_command("-j 4 --simulate", input: file) == CommandResult {
+      stdout: """
+        6 steps on 4 simulated workers took 6s: 6 succeeded, 0 failed, 0 skipped
+
+        Timeline    0s                                                            6s
+        worker 1    ███████████████████████████████████████████████████████░········
+        worker 2    ··········░█████████████████████████████████████████████████████
+        worker 3    ································································
+        worker 4    ································································
+        stretch     AAAAAAAAAAAAAAAAAAAAAAAAAAAAAAAAAAAAAAAAAAAAAAAAAAAAAAAAAAAAAAAA
+                    █ busy  ▓ mostly busy  ░ mostly idle  · idle
+
+        Idle stretches, when too few steps could start
+        A  At 0s, for 6s: 2.3 of 4 workers idle, until the run ended. They waited for:
+               1s  lib
+             2.5s  tests
+               2s  bench (waited for a slot in link)
+            500ms  package
+
+        Where the workers' time went
+          10.2s  42.5%  doing the steps' work
+           8.3s  34.6%  idle, with no step ready
+           5.5s  22.9%  idle, with a ready step held back by a pool
+             0s   0.0%  idle, with a ready step not yet handed over (6 handovers)
+             0s   0.0%  in steps that overran, as when a thread has to wait for a core
+
+        The longest chain is 4.5s of the 10.2s of work, which limits the speedup to 2.27x
+             1s  lib
+             3s  app
+          500ms  package
+
+        With a core for each worker, and if handovers took no time
+          workers   time  speedup    busy
+                1  10.2s    1.00x  100.0%
+                2     6s    1.70x   85.0%
+                4     6s    1.70x   42.5%
+                8     6s    1.70x   21.3%
+
+        Pools that held steps back, and the forecast if each were larger
+          pool  slots  held for  one more slot  no limit
+          link      2        3s           4.7s      4.5s
+
+        """,
+    }
+  })
+}
+
+test "a failure frees its slot, and skips only its dependents" with scenarios {
+  with_tool(() => {
+    file = """
+      migrate 400ms fails in db
+      seed 300ms in db
+      report 100ms in db after migrate
+      docs 250ms
+      backup 200ms in db
+      pool db 1
+      """
+    expect run_command("-j 2 --simulate", input: file) == CommandResult {
+      exit_code: 1,
+      stdout: """
+        5 steps on 2 simulated workers took 900ms: 3 succeeded, 1 failed, 1 skipped
+        Failed: migrate
+
+        Timeline    0s                                                         900ms
+        worker 1    ████████████████████████████████████████████████████████████████
+        worker 2    █████████████████▓··············································
+        stretch                       AAAAAAAAAAAAAAAAAAAAAAAAAAAAAAAAAAAAAAAAAAAAAA
+                    █ busy  ▓ mostly busy  ░ mostly idle  · idle
+
+        Idle stretches, when too few steps could start
+        A  At 250ms, for 650ms: 1.0 of 2 workers idle, until the run ended. They waited for:
+            150ms  migrate
+            300ms  seed (waited for a slot in db)
+            200ms  backup (waited for a slot in db)
+
+        Where the workers' time went
+          1.15s  63.9%  doing the steps' work
+          200ms  11.1%  idle, with no step ready
+          450ms  25.0%  idle, with a ready step held back by a pool
+             0s   0.0%  idle, with a ready step not yet handed over (4 handovers)
+             0s   0.0%  in steps that overran, as when a thread has to wait for a core
+
+        The longest chain is 400ms of the 1.15s of work, which limits the speedup to 2.88x
+          400ms  migrate
+
+        With a core for each worker, and if handovers took no time
+          workers   time  speedup    busy
+                1  1.15s    1.00x  100.0%
+                2  900ms    1.28x   63.9%
+                4  900ms    1.28x   31.9%
+                8  900ms    1.28x   16.0%
+
+        Pools that held steps back, and the forecast if each were larger
+          pool  slots  held for  one more slot  no limit
+          db        1     700ms          600ms     600ms
+
+        """,
+    }
+  })
+}
+
+test "fusing stops at a step in a pool" with scenarios {
+  with_tool(() => {
+    file = """
+      pool db 1
+      a 10us
+      b 10us after a
+      c 10us in db after b
+      d 10us after c
+      e 10us after d
+      x 6us
+      y 5us in db
+      z 4us
+      """
+    expect run_command("-j 1 --simulate", input: file) == CommandResult {
+      stdout: """
+        8 steps on 1 simulated worker took 65us: 8 succeeded, 0 failed, 0 skipped
+
+        Timeline    0s                                                          65us
+        worker 1    ████████████████████████████████████████████████████████████████
+                    █ busy  ▓ mostly busy  ░ mostly idle  · idle
+
+        No idle stretches: there was always a step for every worker
+
+        Where the workers' time went
+          65us  100.0%  doing the steps' work
+            0s    0.0%  idle, with no step ready
+            0s    0.0%  idle, with a ready step held back by a pool
+            0s    0.0%  idle, with a ready step not yet handed over (5 handovers)
+            0s    0.0%  in steps that overran, as when a thread has to wait for a core
+
+        The longest chain is 50us of the 65us of work, which limits the speedup to 1.30x
+          10us  a
+          10us  b
+          10us  c
+          10us  d
+          10us  e
+
+        With a core for each worker, and if handovers took no time
+          workers  time  speedup    busy
+                1  65us    1.00x  100.0%
+                2  50us    1.30x   65.0%
+                4  50us    1.30x   32.5%
+                8  50us    1.30x   16.3%
+
+        Pools that held steps back, and the forecast if each were larger
+          pool  slots  held for  one more slot  no limit
+          db        1      10us           65us      65us
+
+        """,
+    }
+  })
+}
+
+test "five pools are shown, with the longest held first, and the rest are counted" with scenarios {
+  with_tool(() => {
+    file = """
+      pool gpu 1
+      pool db 1
+      pool net 1
+      pool disk 1
+      pool sign 1
+      pool cache 1
+      pool spare 1
+      gpu1 900ms in gpu
+      gpu2 800ms in gpu
+      net1 350ms in net
+      net2 40ms in net
+      db1 350ms in db
+      db2 60ms in db
+      disk1 500ms in disk
+      disk2 450ms in disk
+      sign1 100ms in sign
+      sign2 20ms in sign
+      cache1 200ms in cache
+      cache2 30ms in cache
+      spare1 70ms in spare
+      """
+    expect run_command("-j 8 --simulate", input: file) == CommandResult {
+      stdout: """
+        13 steps on 8 simulated workers took 1.7s: 13 succeeded, 0 failed, 0 skipped
+
+        Timeline    0s                                                          1.7s
+        worker 1    ████████████████████████████████████████████████████████████████
+        worker 2    ███████████████████████████████████▓····························
+        worker 3    ██████████████▓·················································
+        worker 4    ███████████████░················································
+        worker 5    ████████▓·······················································
+        worker 6    ████▓···························································
+        worker 7    ██▓·····························································
+        worker 8    ································································
+        stretch     AAAAAAAAAAAAAAAAAAAAAAAAAAAAAAAAAAAAAAAAAAAAAAAAAAAAAAAAAAAAAAAA
+                    █ busy  ▓ mostly busy  ░ mostly idle  · idle
+
+        Idle stretches, when too few steps could start
+        A  At 0s, for 1.7s: 5.7 of 8 workers idle, until the run ended. They waited for:
+            900ms  gpu1
+            800ms  gpu2 (waited for a slot in gpu)
+
+        Where the workers' time went
+          3.87s  28.5%  doing the steps' work
+          8.05s  59.2%  idle, with no step ready
+          1.68s  12.4%  idle, with a ready step held back by a pool
+             0s   0.0%  idle, with a ready step not yet handed over (13 handovers)
+             0s   0.0%  in steps that overran, as when a thread has to wait for a core
+
+        The longest chain is 900ms of the 3.87s of work, which limits the speedup to 4.30x
+          900ms  gpu1
+
+        With a core for each worker, and if handovers took no time
+          workers   time  speedup    busy
+                1  3.87s    1.00x  100.0%
+                2  1.94s    1.99x   99.7%
+                4   1.7s    2.28x   56.9%
+                8   1.7s    2.28x   28.5%
+               16   1.7s    2.28x   14.2%
+
+        Pools that held steps back, and the forecast if each were larger
+          pool   slots  held for  one more slot  no limit
+          gpu        1     900ms          950ms     950ms
+          disk       1     500ms           1.7s      1.7s
+          db         1     350ms           1.7s      1.7s
+          net        1     350ms           1.7s      1.7s
+          cache      1     200ms           1.7s      1.7s
+        And 1 more pool
+
+        """,
+    }
+  })
+}
+
+test "a pool that never holds a step back isn't listed" with scenarios {
+  with_tool(() => {
+    file = """
+      pool 100ms
+      link 300ms in link after pool
+      in 200ms in link after pool
+      pool link 2 # never holds a step back
+      """
+    expect run_command("-j 2 --simulate", input: file) == CommandResult {
+      stdout: """
+        3 steps on 2 simulated workers took 400ms: 3 succeeded, 0 failed, 0 skipped
+
+        Timeline    0s                                                         400ms
+        worker 1    ████████████████████████████████████████████████████████████████
+        worker 2    ················████████████████████████████████················
+        stretch     AAAAAAAAAAAAAAAA                                BBBBBBBBBBBBBBBB
+                    █ busy  ▓ mostly busy  ░ mostly idle  · idle
+
+        Idle stretches, when too few steps could start
+        A  At 0s, for 100ms: 1.0 of 2 workers idle, until pool released 2 steps. They waited for:
+            100ms  pool
+        B  At 300ms, for 100ms: 1.0 of 2 workers idle, until the run ended. They waited for:
+            100ms  link
+
+        Where the workers' time went
+          600ms  75.0%  doing the steps' work
+          200ms  25.0%  idle, with no step ready
+             0s   0.0%  idle, with a ready step held back by a pool
+             0s   0.0%  idle, with a ready step not yet handed over (3 handovers)
+             0s   0.0%  in steps that overran, as when a thread has to wait for a core
+
+        The longest chain is 400ms of the 600ms of work, which limits the speedup to 1.50x
+          100ms  pool
+          300ms  link
+
+        With a core for each worker, and if handovers took no time
+          workers   time  speedup    busy
+                1  600ms    1.00x  100.0%
+                2  400ms    1.50x   75.0%
+                4  400ms    1.50x   37.5%
+                8  400ms    1.50x   18.8%
+
+        """,
+    }
+  })
+}
+
+test "a mistake about a pool is refused with its line" with scenarios {
+  with_tool(() => {
+    expect run_command(
+      "-j 2 --simulate",
+      input: "pool link 2\na 1s in link\nb 1s in linker after a\n",
+    ) == refused("line 3: no pool is named 'linker'")
+    expect run_command("-j 2 --simulate", input: "pool link 2\na 1s in link\n\npool link 2\n")
+      == refused("line 4: the pool 'link' is already declared on line 1")
+    expect run_command("-j 2 --simulate", input: "a 1s\npool link 0\n")
+      == refused("line 2: expected pool NAME SLOTS, with a whole number of slots from 1 to 256")
+  })
+}
+
+test "pools change no step's outcome, and a graph with them is always reported" (
+  sketches: Sketches,
+  workers: FewWorkers,
+  seed: u32,
+) with scenarios {
+  build = model.acyclic_build(sketches)
+  with_tool(() => {
+    plain = run_command("--simulate -j {workers} --out plain", input: build.file())
+    pooled =
+      run_command("--simulate -j {workers} --out pooled", input: build.with_pools(seed).file())
+    expect pooled.exit_code == plain.exit_code and pooled.stderr == ""
+    expect outcomes_and_chains("pooled") == outcomes_and_chains("plain")
+  })
+}
+
+fn outcomes_and_chains(out: Str) -> List<Text> {
+  (read_file(out) else panic("it was saved")).lines()
+    .map(line => line.split('\t').list()[..3].join(" "))
+}
+
+test "--help gives the forms of a line" with scenarios {
+  with_tool(() => {
+    expect run_command("--help").stdout
+      .contains("\nNAME COST [fails] [in POOL] [after STEP...]\npool NAME SLOTS\n")
+  })
+}
