@@ -161,6 +161,7 @@ pub fn Dispatcher.hand_over(edit self, plan: Plan, may_sleep: Bool, edit tray: T
 
   if tray.is_busy {
     @scheduler.fill(plan, edit tray.batch)
+    proof ready_steps.queues_what_can_start(@scheduler.ready)
     for job in tray.batch.jobs { tray.releases.add(plan.dependents.targets, job.from, job.to) }
 
     // What the next handover will change is fetched while the batch runs.
