@@ -9,7 +9,7 @@ timeline that explains where the workers were idle, and what more of them would 
 ## Steps
 Steps come from a file or from standard input, one to a line, in any order:
 
-    # NAME COST [fails] [after STEP...]
+    # NAME COST [fails] [in POOL] [after STEP...]
     configure  120ms
     compile    1.5s   after configure
     lint       50us   fails after configure
@@ -17,6 +17,17 @@ Steps come from a file or from standard input, one to a line, in any order:
 
 A step keeps its thread busy for its cost, and then succeeds, unless it's marked `fails`. Lines end
 in LF or CR LF. A comment with anything but white space after a CR is refused, as it may hide steps.
+
+Steps can share a pool, which lets only so many of them run at once. Its line may come anywhere:
+
+    # pool NAME SLOTS
+    pool link 2
+    app  3s  in link  after compile
+
+A pool has 1 to 256 slots, and may share its name with a step. If a cost follows `pool`, the line is
+a step. A step in a pool needs a free slot to start, even if it costs nothing, and holds it until it
+ends, even if it fails. Ready steps beyond the free slots are held back and occupy no worker, and a
+free worker takes the best step that can start. Chains ignore pools. A step in a pool is never fused.
 
 | Option | What it does |
 |-|-|
@@ -83,6 +94,39 @@ that earlier one add up to at most 1% of the earlier one's length so far. A long
 stretch. A joined stretch has its parts' idle time, averaged over its whole length. It's blamed on
 the chain of steps that ended its last part, back to the start of its first.
 
+### With pools
+Every forecast obeys the pools, and the report of a file that declares one says more. These parts
+are from `tmp/critpath examples/links.steps --workers 4 --simulate`:
+
+```text
+Idle stretches, when too few steps could start
+A  At 0s, for 6s: 2.3 of 4 workers idle, until the run ended. They waited for:
+       1s  lib
+     2.5s  tests
+       2s  bench (waited for a slot in link)
+    500ms  package
+
+Where the workers' time went
+  10.2s  42.5%  doing the steps' work
+   8.3s  34.6%  idle, with no step ready
+   5.5s  22.9%  idle, with a ready step held back by a pool
+     0s   0.0%  idle, with a ready step not yet handed over (6 handovers)
+     0s   0.0%  in steps that overran, as when a thread has to wait for a core
+
+Pools that held steps back, and the forecast if each were larger
+  pool  slots  held for  one more slot  no limit
+  link      2        3s           4.7s      4.5s
+```
+
+- At each moment, idle workers count first toward ready steps that can start, then one toward each
+  step that's held back, and the rest as having no step ready. Stretches cover those last two kinds.
+  What ended one, and how many steps it released, still go by prerequisites.
+- If a step's pool was full for some time while it was ready, it waited for the step whose end last
+  made room there, or the first in the file if several did. Blamed chains and `--out` follow that.
+- A pool's `held for` is the time in which it was full while another of its steps was ready. The five
+  longest are shown, and the rest counted. Each is forecast on this run's workers, with the other
+  pools as they are.
+
 ## Speed
 These are whole commands on four million steps and four cores, from `python3 bench/time.py
 tmp/critpath`. On four threads, the steps' own work takes 3.2 s in the first, and 2.5 s in the others.
@@ -97,28 +141,37 @@ The file is read in pieces on all cores, and is never all in memory. Steps are n
 kept in flat arrays, and the ready queue is a tree of bits. A worker takes one lock for each
 handover. Where every tiny step is its own handover, that takes 10 to 20% of the workers' time.
 
+A million steps, in one pool or in ten thousand, take 0.5 to 2.5 s with `--simulate`, and 230 MB at
+most. Each pool that's shown costs two more simulations.
+
 ## What's proved, checked and tested
 The proofs start from the graph as it was read, and end before anything is printed. Unless it says
 otherwise, each is about calls that return, so it doesn't rule out a panic.
 
 **Proved:**
 - **Chains and ranks.** A step's remaining chain is its cost plus the longest among its dependents.
-  Ranks follow the chains, and then the file's order. Each rank keeps its step's cost, `fails` mark
-  and count of prerequisites, and a step is ready at the start just when it has none.
-- **The counts and the queue.** A step is queued just when its count reaches zero, and lowering one
-  count changes no other. The queue loses no step and makes none up. If it has any, it finds the
+  Ranks follow the chains, and then the file's order. Each rank keeps its step's cost, `fails` mark,
+  pool and count of prerequisites, and a step is ready at the start just when it has none.
+- **The counts and the queue.** A step becomes ready just when its count reaches zero, and lowering
+  one count changes no other. The queue loses no step and makes none up. If it has any, it finds the
   best, and can't panic or loop while it looks.
-- **A handover between threads.** If a step is queued, the worker gets a batch that starts with the
-  best one, and isn't told to sleep. A batch of several steps costs at most the fuse limit, and what
-  it takes from the queue is better than all that it leaves. While any worker is listed as asleep,
-  another is busy, and one is free and awake for each queued step. Which dependents a step counts
-  toward, and which are fused with it, is only tested. So is that a wake reaches its thread.
+- **Pools.** A pool never gives out more slots than it has. A ready step stays queued or held back
+  until it's handed over, and is only held back if each slot is taken or kept for a better step in
+  the queue. A step in a pool takes a slot when it's handed over, and is never fused. A thread frees
+  just the slot that it took, at its next handover. That a simulation does so is only tested.
+- **A handover between threads.** If a step can start, the worker gets a batch that starts with the
+  best such step, and isn't told to sleep. A batch of several steps costs at most the fuse limit,
+  and what it takes from the queue is better than all that it leaves and that can start. While any
+  worker is listed as asleep, another is busy, and one is free and awake for each queued step. Which
+  dependents a step counts toward, and which are fused with it, is only tested. So is that a wake
+  reaches its thread.
 - **The record.** A thread measures one span for each step of a batch, one after another, with that
   step's outcome and at least its cost. The record has just the spans in the diaries that the threads
   hand in, unchanged. That every thread hands its diary in is only tested.
-- **Blame.** A step that ran waited for the prerequisite that ended last, and a skipped one for the
-  first that didn't succeed. An idle stretch is blamed on an unbroken chain of those, from the step
-  that ended it back to its start. Finding the stretches, and what ended each, is only tested.
+- **Blame.** A step that ran waited for the prerequisite that ended last, unless it waited for a
+  slot, and a skipped one for the first that didn't succeed. An idle stretch is blamed on an unbroken
+  chain of those waits, from the step that ended it back to its start. Finding the stretches, what
+  ended each, and which steps waited for a slot, is only tested.
 - **Joining stretches.** Joining keeps the total of idle time. If the parts are in order and apart,
   so are the joined stretches, and each is a run of neighboring parts, with their idle time, and with
   gaps of at most 1% of its length. That the parts are so, and that they're joined just when the rule
@@ -135,17 +188,24 @@ otherwise, each is about calls that return, so it doesn't rule out a panic.
   are well formed, which is only tested, two more things are proved of the check of prerequisites: it
   never stops a step that kept the rules, and a run that passes has skipped exactly the steps that
   depend on a failure, however indirectly.
+- A step that's blamed for another's wait for a slot was in the same pool, and ended after the
+  other's prerequisites had, and by the time that it started.
 - No step is queued while it's in the queue, and no count goes below zero.
 
 **Only tested:**
 - Reading the file, each step's dependents, fusing, the simulation, the idle time, the critical path
   and the `--out` file are compared with slow, plain versions on generated input. The idle time is
   also tried with late starts and overruns. Inferred estimates are compared with simulated ones.
+- Scheduling and idle time are tried both with and without pools. Each pool's held time, its
+  forecasts and the waits for its slots are compared with plain versions too.
+- Before a run is reported, its times are checked for a step that started in a full pool. That
+  check isn't proved, and forecasts don't go through it.
 - The threads are run under many simulated interleavings, where the run has to end, and every
   handover is compared with a plain model of which steps are ready and who may sleep.
 - They're also run for real. One script checks every step's times, on up to a million steps. Another
   checks that, without fusing, no thread passed over a better step that was surely ready. A third
-  works out from a run's times where its stretches end, and compares that with the report.
+  works out from a run's times where its stretches end, and compares that with the report. A
+  fourth checks the pools' limits, each step's outcome and what it waited for, on a million steps.
 - The check of a run doesn't look at a step's cost or `fails` mark, or for two steps on one worker
   at once. So in a simulated run, those are only tested.
 - In simulated runs without fusing, and with many ties, the step that's blamed for ending a stretch
