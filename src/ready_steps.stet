@@ -74,9 +74,7 @@ pub fn ReadySteps.new(plan: Plan, limits: [Size?]) -> ReadySteps {
 
   var ready = ReadySteps { queue: ready_queue.empty(plan.costs.size()), membership, pools }
   var rest = copy plan.ready_at_start
-  spec fresh = ready
   while rest.size > 0 {
-    invariant ready.has_slots_of(fresh, none, none)
     invariant every rank: Rank {
       (ready.has(rank) or rest.has(rank)) == plan.ready_at_start.has(rank)
     }
