@@ -27,7 +27,8 @@ Steps can share a pool, which lets only so many of them run at once. Its line ma
 A pool has 1 to 256 slots, and may share its name with a step. If a cost follows `pool`, the line is
 a step. A step in a pool needs a free slot to start, even if it costs nothing, and holds it until it
 ends, even if it fails. Ready steps beyond the free slots are held back and occupy no worker, and a
-free worker takes the best step that can start. Chains ignore pools. A step in a pool is never fused.
+free worker takes the best step that can start. Chains ignore pools. A step in a pool is never
+fused.
 
 | Option | What it does |
 |-|-|
@@ -123,13 +124,14 @@ Pools that held steps back, and the forecast if each were larger
   What ended one, and how many steps it released, still go by prerequisites.
 - If a step's pool was full for some time while it was ready, it waited for the step whose end last
   made room there, or the first in the file if several did. Blamed chains and `--out` follow that.
-- A pool's `held for` is the time in which it was full while another of its steps was ready. The five
-  longest are shown, and the rest counted. Each is forecast on this run's workers, with the other
-  pools as they are.
+- A pool's `held for` is the time in which it was full while another of its steps was ready. The
+  five longest are shown, and the rest counted. Each is forecast on this run's workers, with the
+  other pools as they are.
 
 ## Speed
 These are whole commands on four million steps and four cores, from `python3 bench/time.py
-tmp/critpath`. On four threads, the steps' own work takes 3.2 s in the first, and 2.5 s in the others.
+tmp/critpath`. On four threads, the steps' own work takes 3.2 s in the first, and 2.5 s in the
+others.
 
 | Graph | `--workers 4` | With `--fuse 0s` | `--simulate --workers 64 --out FILE` | Memory |
 |-|-:|-:|-:|-:|
@@ -166,16 +168,16 @@ otherwise, each is about calls that return, so it doesn't rule out a panic.
   dependents a step counts toward, and which are fused with it, is only tested. So is that a wake
   reaches its thread.
 - **The record.** A thread measures one span for each step of a batch, one after another, with that
-  step's outcome and at least its cost. The record has just the spans in the diaries that the threads
-  hand in, unchanged. That every thread hands its diary in is only tested.
+  step's outcome and at least its cost. The record has just the spans in the diaries that the
+  threads hand in, unchanged. That every thread hands its diary in is only tested.
 - **Blame.** A step that ran waited for the prerequisite that ended last, unless it waited for a
-  slot, and a skipped one for the first that didn't succeed. An idle stretch is blamed on an unbroken
-  chain of those waits, from the step that ended it back to its start. Finding the stretches, what
-  ended each, and which steps waited for a slot, is only tested.
+  slot, and a skipped one for the first that didn't succeed. An idle stretch is blamed on an
+  unbroken chain of those waits, from the step that ended it back to its start. Finding the
+  stretches, what ended each, and which steps waited for a slot, is only tested.
 - **Joining stretches.** Joining keeps the total of idle time. If the parts are in order and apart,
-  so are the joined stretches, and each is a run of neighboring parts, with their idle time, and with
-  gaps of at most 1% of its length. That the parts are so, and that they're joined just when the rule
-  says, is only tested.
+  so are the joined stretches, and each is a run of neighboring parts, with their idle time, and
+  with gaps of at most 1% of its length. That the parts are so, and that they're joined just when
+  the rule says, is only tested.
 - **The early check of `--out`.** It changes no file, and no step runs unless it has passed. Which
   paths it stops is only tested.
 
@@ -185,9 +187,9 @@ otherwise, each is about calls that return, so it doesn't rule out a panic.
   the order or the cycle is only tested.
 - Before a run is reported, no step ran twice, none started before all its prerequisites had
   succeeded, and none was skipped unless a prerequisite failed or was skipped. If the graph's arrays
-  are well formed, which is only tested, two more things are proved of the check of prerequisites: it
-  never stops a step that kept the rules, and a run that passes has skipped exactly the steps that
-  depend on a failure, however indirectly.
+  are well formed, which is only tested, two more things are proved of the check of prerequisites:
+  it never stops a step that kept the rules, and a run that passes has skipped exactly the steps
+  that depend on a failure, however indirectly.
 - A step that's blamed for another's wait for a slot was in the same pool, and ended after the
   other's prerequisites had, and by the time that it started.
 - No step is queued while it's in the queue, and no count goes below zero.
