@@ -143,8 +143,8 @@ The file is read in pieces on all cores, and is never all in memory. Steps are n
 kept in flat arrays, and the ready queue is a tree of bits. A worker takes one lock for each
 handover. Where every tiny step is its own handover, that takes 10 to 20% of the workers' time.
 
-A million steps, in one pool or in ten thousand, take 0.5 to 2.5 s with `--simulate`, and 230 MB at
-most. Each pool that's shown costs two more simulations.
+A million steps, in one pool or in ten thousand, take 0.5 to 2.5 s with `--simulate`, and about
+200 MB. Each pool that's shown costs two more simulations.
 
 ## What's proved, checked and tested
 The proofs start from the graph as it was read, and end before anything is printed. Unless it says
