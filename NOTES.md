@@ -1,16 +1,14 @@
 # Notes
 
 ## Open questions about the spec
-1. Fusing "never passes over" a step in a pool that could start. Does that also stop a step's only
-   dependent from being fused with it? For now it doesn't: a batch stops taking ready steps at the
-   pool's step, but a fused dependent may still go first, within the fuse limit, as it may before
-   any other ready step.
-2. Can a step that took no time be the one "whose end last made room" in a pool? For now it can't,
-   since it kept nobody waiting, and two such steps could each be blamed on the other.
+1. What if a cached step comes after one that has to run? Its result is "already there", but rules 1
+   and 2 below, which are SPEC.md's, still hold. So for now it only counts as a success once all its
+   prerequisites do, and the steps after it wait until then. If one of those prerequisites fails or
+   is skipped, it's `skipped` and not `cached`, and so are the steps after it.
 
 ## Rules that must always hold
 1. No step starts before all its prerequisites have succeeded.
-2. A failure skips exactly the steps that depend on it. Every other step runs, and runs once.
+2. A failure skips exactly the steps that depend on it. Every other step is cached, or runs once.
 3. Of the ready steps that can start, a free worker takes the one with the longest remaining chain.
    No worker sleeps while a ready step could start.
 4. A graph with a cycle is refused before anything runs, and the cycle that's shown is really in it.
@@ -22,6 +20,8 @@
 7. The early check of `--out` leaves nothing behind, and never changes a file that's already there.
 8. A pool never has more steps running than it has slots, on threads, simulated or in a forecast.
 9. Pools never change which steps succeed, fail or are skipped.
+10. A cached step never takes a worker's time or a pool's slot.
+11. A file with no cached step gives the same answers as it did before there were any, and as fast.
 
 ## Other rules
 - A step's remaining chain is its own cost plus the longest remaining chain among its dependents. A
@@ -36,13 +36,20 @@
     else, and so on;
   - the next best step that can start, unless that's in a pool, the worker already has its share of
     the steps that can start, or a dependent of a step that it has been given ranks higher.
+- A step's only dependent may be fused ahead of a pool's step, as ahead of any other ready step.
+- If a step's only dependent is cached and waits for nothing else, fusing goes on from that one's
+  dependents, and it uses none of the limit. Any other cached dependent counts as a dependent.
 - A worker's share of tiny steps goes by count. Of steps that cost 25, 25, 1 and 1us, one of two
   workers takes both long ones. Steps that are held back don't count toward a share.
-- For fusing, a step that costs nothing counts as 1us.
+- For fusing, a step that costs nothing counts as 1us, unless it's cached.
 - Fused steps keep their own outcomes and times, but release other steps only once all have run.
 - A step spins until a deadline on the clock, whether or not it has a core. The report warns when
   threads outnumber cores, but not when other programs take them.
 - A step that fails takes its whole cost first. The rest of the graph keeps going.
+- A cached step starts and ends at the moment when its last prerequisite ends, or at 0 if it has
+  none. `--out` gives those times. In a blamed chain, and among the steps that one released, it
+  counts like any step that took no time.
+- A cached step's pool still has to be declared.
 - Costs are rounded down to whole microseconds. The clock counts those too, so a handover that's
   shorter than one may be counted as part of the next step.
 - A worker with nothing to do keeps its core for up to 200us before it sleeps, unless there are more
@@ -57,8 +64,8 @@
 - The word after `in` is always a pool's name, even if it's `after`.
 - A pool that isn't declared, like a prerequisite that isn't defined, is only looked for once the
   file has no other mistake. Then the first of either is shown.
-- A file may have up to 2 GiB, and its costs may add up to 500 years. Those are what the arrays'
-  indexes and the sums can hold.
+- A file may have up to 2 GiB, and the costs of steps that aren't cached may add up to 500 years.
+  Those are what the arrays' indexes and the sums can hold.
 - Only one cycle is shown, in full, and it may not be the shortest.
 - The report shows the eight stretches with the most idle time once they're joined, the five
   costliest steps of a chain and the first five failures, and counts the rest. A run that takes no
@@ -67,6 +74,7 @@
   with a cost, directly or through steps that took no time.
 - Only an end that finds its pool full makes room there. A later end, with a slot already free,
   takes no blame.
+- A step that took no time never makes room in a pool.
 - A pool is full by its steps' recorded times. So on threads, it isn't full during a handover.
 - In the forecast with no limit on a pool's slots, its steps still aren't fused.
 - The longest chain and the estimates in the report leave out steps that were skipped.
