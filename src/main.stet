@@ -27,7 +27,7 @@ type FuseLimit = Duration where it >= 0s, "can't be negative"
 
 // Runs simulated build steps, longest chain first, and explains the idle time.
 // Each line of FILE, or of standard input, is a step or a pool of slots:
-//   NAME COST [fails] [in POOL] [after STEP...]
+//   NAME COST [fails|cached] [in POOL] [after STEP...]
 //   pool NAME SLOTS
 data Options {
   file: cli.File?,

@@ -610,6 +610,6 @@ fn outcomes_and_chains(out: Str) -> List<Text> {
 test "--help gives the forms of a line" with scenarios {
   with_tool(() => {
     expect run_command("--help").stdout
-      .contains("\nNAME COST [fails] [in POOL] [after STEP...]\npool NAME SLOTS\n")
+      .contains("\nNAME COST [fails|cached] [in POOL] [after STEP...]\npool NAME SLOTS\n")
   })
 }

@@ -1,7 +1,7 @@
 // Reads a piece of a file of steps, without knowing the rest, so that cores can share the file.
 // Each line describes one step or one pool:
 //
-//     NAME COST [fails] [in POOL] [after PREREQUISITE...]
+//     NAME COST [fails|cached] [in POOL] [after PREREQUISITE...]
 //     pool NAME SLOTS
 import masks
 import time
@@ -22,6 +22,7 @@ pub data Piece {
   hashes: List<u32> = [],
   costs: List<Micros> = [],
   failing: List<u32> = [],
+  cached: List<u32> = [],
   // A prerequisite is `unresolved` unless it's one of the piece's recent steps.
   prerequisites: Edges = Edges {},
   // The names of the unresolved prerequisites, each followed by a space.
@@ -203,6 +204,11 @@ simd fn Piece.read_lines(edit self, text: [u8], size: Int, hasher: Hasher) {
 
     at = start_of_word(text, at)
     will_fail = skip_keyword(text, edit at, "fails")
+    is_cached = skip_keyword(text, edit at, "cached")
+    if is_cached and (will_fail or skip_keyword(text, edit at, "fails")) {
+      fail Problem.fails_and_cached
+    }
+
     if skip_keyword(text, edit at, "in") {
       if text[at] == '\n' { fail Problem.missing_pool }
       @wanted_pools.push(read_pool_name(text, edit at))
@@ -236,8 +242,9 @@ simd fn Piece.read_lines(edit self, text: [u8], size: Int, hasher: Hasher) {
     recent[hash % recent_count] = Recent { hash, step }
     @names.push(text[name..name_end])
     @hashes.push(hash)
-    @costs.push(cost)
+    @costs.push(if is_cached { 0 } else { cost })
     if will_fail { @failing.push(step) }
+    if is_cached { @cached.push(step) }
     @prerequisites.starts.push(u32(@prerequisites.targets.size))
     at += 1
   }

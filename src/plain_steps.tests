@@ -3,12 +3,26 @@ import time
 import ./pools { Pool }
 import ./steps { InvalidLine, Micros, Problem }
 
-pub data PlainStep { name: Text, cost: Micros, will_fail: Bool, pool: u32?, needs: List<u32> }
+pub data PlainStep {
+  name: Text,
+  cost: Micros,
+  will_fail: Bool,
+  is_cached: Bool,
+  pool: u32?,
+  needs: List<u32>,
+}
 
 const max_total_cost = 500 * 365 * 24 * 3600 * 1_000_000
 
 // A step whose pool and prerequisites are still text, since they may be defined further down.
-data Definition { name: Str, cost: Micros, will_fail: Bool, pool: Str?, prerequisites: Str }
+data Definition {
+  name: Str,
+  cost: Micros,
+  will_fail: Bool,
+  is_cached: Bool,
+  pool: Str?,
+  prerequisites: Str,
+}
 
 type Line = step(Definition) | pool(Pool)
 
@@ -43,7 +57,7 @@ fn is_cost(word: Str) -> Bool { time.parse_duration(word) is some(cost) and cost
 
 fn is_printable(name: Str) -> Bool { not name.char_list().any(char => char.is_unsafe_to_print()) }
 
-// The line ended where another word was needed.
+// A mistake that only shows at the end of the line's words, as when another was needed.
 data Missing { problem: Problem }
 
 fn parse_pool(name: Str, edit rest: Str) -> Pool {
@@ -68,8 +82,13 @@ fn parse_words(words: Str) -> Line? {
 
   cost = parse_cost(second)
   var keyword = next_word(edit rest), pool: Str? = none
-  will_fail = keyword == "fails"
-  if will_fail { keyword = next_word(edit rest) }
+  (will_fail, is_cached) = (keyword == "fails", keyword == "cached")
+  if will_fail or is_cached { keyword = next_word(edit rest) }
+  if will_fail and keyword == "cached" or is_cached and keyword == "fails" {
+    if next_word(edit rest) is none { fail Missing { problem: :fails_and_cached } }
+    fail Problem.fails_and_cached
+  }
+
   if keyword == "in" {
     wanted = next_word(edit rest) else fail Missing { problem: :missing_pool }
     if not is_printable(wanted) { fail Problem.unprintable_pool }
@@ -82,7 +101,7 @@ fn parse_words(words: Str) -> Line? {
     if rest.skip(0, blank) == rest.size { fail Missing { problem: :missing_prerequisite } }
   }
 
-  :step(Definition { name, cost, will_fail, pool, prerequisites: rest })
+  :step(Definition { name, cost, will_fail, is_cached, pool, prerequisites: rest })
 }
 
 // Returns none for a line that's blank or only a comment. Mistakes are found from left to right, so
@@ -119,7 +138,7 @@ pub fn parse(file: [u8]) -> (List<PlainStep>, List<Pool>) {
       fail InvalidLine { line_number, problem: :defined_twice(step.name, defined[first].0) }
     }
 
-    total += step.cost
+    if not step.is_cached { total += step.cost }
     if total > max_total_cost { fail InvalidLine { line_number, problem: :too_much_work } }
     defined.push((line_number, step))
   }
@@ -136,9 +155,10 @@ pub fn parse(file: [u8]) -> (List<PlainStep>, List<Pool>) {
 
     PlainStep {
       name: step.name,
-      cost: step.cost,
+      cost: if step.is_cached { 0 } else { step.cost },
       will_fail: step.will_fail,
-      pool,
+      is_cached: step.is_cached,
+      pool: if step.is_cached { none } else { pool },
       needs: needs.sorted(),
     }
   })

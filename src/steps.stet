@@ -24,6 +24,8 @@ pub data Steps {
   costs: Numbers = Numbers.new(),
   total_cost: Micros = 0,
   failing: BitSet = BitSet.new(),
+  // These cost nothing and are in no pool, whatever their lines say.
+  cached: BitSet = BitSet.new(),
   // Each step's are in the file's order, and none is repeated.
   prerequisites: Edges = Edges {},
   // Whether every step comes after its prerequisites, as in most generated files.
@@ -42,6 +44,7 @@ pub type Problem =
   | missing_cost
   | invalid_cost(Text)
   | too_much_work
+  | fails_and_cached
   | unexpected_word(Text)
   | missing_prerequisite
   | text_after_cr
@@ -60,8 +63,9 @@ pub fn InvalidLine.message(self) -> Text {
     :missing_cost => "expected a cost after the step's name, such as 20ms"
     :invalid_cost(word) => "'{word}' isn't a cost such as 50us, 20ms or 1.5s"
     :too_much_work => "the costs add up to more than {max_total_years} years"
+    :fails_and_cached => "a step can't be marked both 'fails' and 'cached'"
     :unexpected_word(word) => {
-      "expected [fails] [in POOL] [after STEP...] after the cost, but found '{word}'"
+      "expected [fails|cached] [in POOL] [after STEP...] after the cost, but found '{word}'"
     }
     :missing_prerequisite => "expected a step's name after 'after'"
     :text_after_cr => "a comment goes on after a CR, but only LF or CR LF ends a line"
@@ -122,6 +126,7 @@ pub simd fn Loader.add(edit self, piece: Piece) {
   @steps.names.append(piece.names)
   @steps.costs.extend(piece.costs)
   for step in piece.failing { @steps.failing.add(first_step + step) }
+  for step in piece.cached { @steps.cached.add(first_step + step) }
   @hashes.extend(piece.hashes)
   @wanted.extend(piece.wanted)
   for step in piece.pooled { @pooled.push(first_step + step) }
@@ -185,7 +190,7 @@ fn Loader.fill_pools(edit self, numbers: Map<Text, u32>) -> InvalidLine? {
     name = @wanted_pools.at(at)
     pool = numbers.get(name)
       else return InvalidLine { line_number: @line_of(step), problem: :unknown_pool(name) }
-    @steps.membership.put(step, pool)
+    if not @steps.cached.has(step) { @steps.membership.put(step, pool) }
   }
 
   none

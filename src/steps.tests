@@ -35,7 +35,7 @@ test "a mistake is refused with its line" {
   expect refusal("a 5") == "line 1: '5' isn't a cost such as 50us, 20ms or 1.5s"
   expect refusal("a -1s") == "line 1: '-1s' isn't a cost such as 50us, 20ms or 1.5s"
   expect refusal("a 1s b")
-    == "line 1: expected [fails] [in POOL] [after STEP...] after the cost, but found 'b'"
+    == "line 1: expected [fails|cached] [in POOL] [after STEP...] after the cost, but found 'b'"
   expect refusal("a 1s after # b") == "line 1: expected a step's name after 'after'"
   expect refusal("#\na 1s\na 2s") == "line 3: 'a' is already defined on line 2"
   expect refusal("a 1s\n#\nb 1s after a c") == "line 3: no step is named 'c'"
@@ -77,6 +77,29 @@ test "so is any other mistake about a pool" {
   expect refusal("pool a\u{1b}[2J 1") == "line 1: the pool's name has a control character"
   expect refusal("pool a 1\nb 1s in a fails").ends_with("after the cost, but found 'fails'")
   expect refusal("pool 1s 2").ends_with("after the cost, but found '2'")
+}
+
+test "a cached step costs nothing, and is in no pool" {
+  steps = steps_of("pool p 1\na 400y in p\nb 400y cached in p after a\nc 1s cached")
+  expect steps.cached.list() == [1, 2] and pools_of(steps) == [0, none, none]
+  expect list_of(steps.costs)[1..] == [0, 0] and steps.total_cost == steps.costs.at(0)
+  expect steps.prerequisites.graph().to_lists() == [[], [0], []]
+}
+
+test "a step or a pool may be named cached" {
+  steps = steps_of("pool cached 1\ncached 1s in cached\npool 1s cached after cached")
+  expect names_of(steps) == ["cached", "pool"] and pools_of(steps) == [0, none]
+  expect steps.cached.list() == [1]
+}
+
+test "a cached step's line still has to be right" {
+  expect refusal("a 1s\nb 1s {each("fails cached", "cached fails")}{each("", " after a")}")
+    == "line 2: a step can't be marked both 'fails' and 'cached'"
+  expect refusal("a cached") == "line 1: 'cached' isn't a cost such as 50us, 20ms or 1.5s"
+  expect refusal("a -1s cached") == "line 1: '-1s' isn't a cost such as 50us, 20ms or 1.5s"
+  expect refusal("a 1s cached in p") == "line 1: no pool is named 'p'"
+  expect refusal("a 1s cached after b") == "line 1: no step is named 'b'"
+  expect refusal("a 1s {each("cached", "in p")} cached").ends_with("but found 'cached'")
 }
 
 // A reader sees each of these endings as a line break.
@@ -139,6 +162,7 @@ fn expect_same_as_plain(file: [u8]) {
     name: steps.names.at(step),
     cost: steps.costs.at(step),
     will_fail: steps.failing.has(step),
+    is_cached: steps.cached.has(step),
     pool: steps.membership.pool_of(step),
     needs: steps.prerequisites.of(step).list(),
   })
@@ -174,6 +198,7 @@ const strays: List<Text> = [
   "-",
   "1",
   " fails",
+  " cached",
   " after",
   " in",
   "pool ",
@@ -192,7 +217,10 @@ fn any_file(count: Int) -> List<u8> {
     }
 
     file.add("{sim.one_of(["", " "])}{name}{sim.one_of(blanks)}{sim.one_of(costs)}")
-    if Sim.below(4) == 0 { file.add("{sim.one_of(blanks)}fails") }
+    if Sim.below(2) == 0 {
+      file.add("{sim.one_of(blanks)}{sim.one_of(["fails", "cached"])}")
+    }
+
     if pool_names.get(Sim.below(4)) is some(pool) {
       file.add("{sim.one_of(blanks)}in{sim.one_of(blanks)}{pool}")
     }
@@ -263,6 +291,9 @@ test "mistakes that compete for a line are ranked as the plain parser ranks them
       "pool p 0 #\rb 1s",
       "pool p 1 #\rb 1s",
       "a 1s in #\rb 1s",
+      "a 1s fails cached #\rb 1s",
+      "a 1s cached fails x #\rb 1s",
+      "a 1s\na 1s cached fails",
     )
   )
 }
