@@ -22,16 +22,17 @@ pub fn worker_rows(trace: Trace, elapsed: Micros) -> List<Text> {
   var busy = List.filled(trace.workers, [0; columns])
   for step in 0..trace.spans.size() {
     span = trace.spans.at(step) else continue
+    worker = span.worker else continue
     start = span.start * columns
     end = span.end * columns
     var column = start / elapsed, from = start
     while end > (column + 1) * elapsed {
-      busy[span.worker][column] += (column + 1) * elapsed - from
+      busy[worker][column] += (column + 1) * elapsed - from
       column += 1
       from = column * elapsed
     }
 
-    if from < end { busy[span.worker][column] += end - from }
+    if from < end { busy[worker][column] += end - from }
   }
 
   busy.map(row => row.map(time => shade(time, elapsed)).join(""))

@@ -79,8 +79,9 @@ pub fn expect_sound(build: Build, trace: Trace) {
 
   var free_at = List.filled(trace.workers, 0)
   for span in spans_of(trace) {
-    expect span.start >= free_at[span.worker]
-    free_at[span.worker] = span.end
+    worker = span.worker else continue
+    expect span.start >= free_at[worker]
+    free_at[worker] = span.end
   }
 
   expect_within_slots(build, trace)

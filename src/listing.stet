@@ -74,14 +74,21 @@ simd fn Page.fill(
     at = @put_name(at, steps.names, step)
     edit out = @bytes[..]
     if outcomes.at(step) is some(span) {
-      at = if span.succeeded {
+      at = if span.worker is none {
+        put_text(edit out, at, "\tcached\t")
+      } else if span.succeeded {
         put_text(edit out, at, "\tsucceeded\t")
       } else {
         put_text(edit out, at, "\tfailed\t")
       }
 
       at = put_field(edit out, at, chains.remaining.at(step))
-      at = put_field(edit out, at, Int(span.worker) + 1)
+      at = if span.worker is some(worker) {
+        put_field(edit out, at, Int(worker) + 1)
+      } else {
+        put_text(edit out, at, "\t")
+      }
+
       at = put_field(edit out, at, span.start)
       at = put_field(edit out, at, span.end)
     } else {

@@ -24,8 +24,10 @@ fn plain_listing(steps: Steps, measured: Chains, outcomes: Outcomes) -> Text {
   for step in 0..steps.count() {
     (name, chain) = (steps.names.at(step), measured.remaining.at(step))
     if outcomes.at(step) is some(span) {
-      outcome = if span.succeeded { "succeeded" } else { "failed" }
-      text.add("{name}\t{outcome}\t{chain}\t{Int(span.worker) + 1}\t{span.start}\t{span.end}\t")
+      ran = if span.succeeded { "succeeded" } else { "failed" }
+      outcome = if steps.cached.has(step) { "cached" } else { ran }
+      worker = span.worker.map(it => "{Int(it) + 1}") else ""
+      text.add("{name}\t{outcome}\t{chain}\t{worker}\t{span.start}\t{span.end}\t")
     } else {
       text.add("{name}\tskipped\t{chain}\t\t\t\t")
     }

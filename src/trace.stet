@@ -7,13 +7,14 @@ pub const max_workers = 256
 pub type WorkerCount = Int where 1 <= it <= max_workers
 pub type Worker = u8
 
-// One step's turn on a worker. `step` is its number in the file, and the run begins at time 0.
-pub data Span { step: u32, worker: Worker, succeeded: Bool, start: Micros, end: Micros }
+// One step's turn on a worker. `step` is its number in the file, and the run begins at time 0. A
+// cached step's span has no worker.
+pub data Span { step: u32, worker: Worker?, succeeded: Bool, start: Micros, end: Micros }
 
 // A span in a third of the space, if it's short and early enough. If it isn't, its kind is `long`,
 // and `end` is its index in a list of whole spans.
 data Brief { end: u32, length: u16, worker: Worker, kind: Kind }
-type Kind = skipped | succeeded | failed | long
+type Kind = skipped | succeeded | failed | cached | long
 
 // Each step's span, by its number in the file. A step has none until it has run.
 pub type Ledger {
@@ -37,7 +38,13 @@ inline fn unpack(briefs: [Brief], long: [Span], step: Int) -> Span? {
   Brief { end, length, worker, kind } = briefs[step]
   if kind is :long { return long[end] }
   if kind is :skipped { return none }
-  Span { step: u32(step), worker, succeeded: kind is :succeeded, start: Int(end) - length, end }
+  Span {
+    step: u32(step),
+    worker: if kind is :cached { none } else { worker },
+    succeeded: kind is not :failed,
+    start: Int(end) - length,
+    end,
+  }
 }
 
 pub fn Ledger.new(steps: Size) -> Ledger {
@@ -71,12 +78,15 @@ pub inline fn Ledger.add(edit self, span: Span) {
 
   Span { step, worker, succeeded, start, end } = span
   if @briefs[step].kind is not :skipped { panic("a step ran twice") }
-  if 0 <= start <= end <= u32.max_value() and end - start <= u16.max_value() {
+  is_brief = 0 <= start <= end <= u32.max_value() and end - start <= u16.max_value()
+  if is_brief and worker is some(number) {
     kind: Kind = if succeeded { :succeeded } else { :failed }
-    @briefs[step] = Brief { end: u32(end), length: u16(end - start), worker, kind }
+    @briefs[step] = Brief { end: u32(end), length: u16(end - start), worker: number, kind }
+  } else if is_brief and succeeded {
+    @briefs[step] = Brief { end: u32(end), length: u16(end - start), worker: 0, kind: :cached }
   } else {
     @long.push(span)
-    @briefs[step] = Brief { end: u32(@long.size - 1), length: 0, worker, kind: :long }
+    @briefs[step] = Brief { end: u32(@long.size - 1), length: 0, worker: 0, kind: :long }
   }
 
   @added = proof_only(@added + [span])

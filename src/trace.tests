@@ -1,7 +1,8 @@
 test "a ledger gives back a span of any length, at any time" (other: Span) {
   end = each(65_536, (1 << 32) - 1, 1 << 32, 1 << 54)
   start = end - each(0, 65_535, 65_536)
-  span = Span { step: 2, worker: 255, succeeded: each(true, false), start, end }
+  worker: Worker? = each(255, none)
+  span = Span { step: 2, worker, succeeded: each(true, false), start, end }
   var ledger = Ledger.new(3)
   ledger.add(Span { ..other, step: 0 })
   ledger.add(span)
