@@ -4,6 +4,7 @@
 // the run. So they share the cores with the analysis, and with a simulated run, but never with
 // threads, whose times they would spoil.
 import parallel
+import ./cached
 import ./chart
 import ./forecast { Estimate, PoolEstimate }
 import ./idle { Stretch, Usage }
@@ -36,6 +37,7 @@ pub data Findings {
 }
 
 fn examine(steps: Steps, take traced: Trace) -> Findings {
+  cached.add_spans(steps, edit traced.spans)
   outcomes = Outcomes.check(steps, traced)
   usage = idle.measure(steps, outcomes)
   (worst, (rows, tally)) = parallel.both_complete(

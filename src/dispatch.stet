@@ -150,7 +150,7 @@ pub fn Dispatcher.hand_over(edit self, plan: Plan, may_sleep: Bool, edit tray: T
 
   // The queue's front is usually near the last batch, and this fetches it along with the counts.
   if tray.batch.jobs.first() is some(job) { @scheduler.ready.queue.prefetch(job.rank) }
-  @scheduler.finish(edit tray.releases)
+  @scheduler.finish(plan, edit tray.releases)
   if tray.pool() is some(pool) { @scheduler.ready.free_slot(pool) }
   proof ready_queue.size_says_if_empty(@scheduler.ready.queue)
   proof ready_steps.queues_what_can_start(@scheduler.ready)

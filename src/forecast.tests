@@ -55,7 +55,7 @@ test "of several longest chains, the plain search's is shown" (seed: u32) {
 }
 
 test "an estimate that's inferred is what a simulation would give" (seed: u32) {
-  build = model.larger_build(seed).with_and_without_pools()
+  build = model.larger_build(seed).with_and_without_pools().with_and_without_cached()
   workers: WorkerCount = sim.one_of([1, 3, 8, 20, 64])
   fuse_limit = sim.one_of([0, 50])
   plan = plan_of(build.file())
@@ -68,7 +68,7 @@ test "an estimate that's inferred is what a simulation would give" (seed: u32) {
 test "a pool's forecasts are plain simulations of the build with only that pool changed" (
   seed: u32,
 ) {
-  build = model.larger_build(seed).with_pools(seed)
+  build = model.larger_build(seed).with_pools(seed).with_and_without_cached()
   workers: WorkerCount = sim.one_of([1, 3, 8, 64])
   fuse_limit = sim.one_of([0, 50])
   pool = Sim.below(build.slots.size)

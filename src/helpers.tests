@@ -1,5 +1,6 @@
 // What the tests share.
 import ./analysis
+import ./cached
 import ./chains
 import ./forecast { Estimate }
 import ./input
@@ -42,6 +43,16 @@ pub fn simulated_run(plan: Plan, workers: WorkerCount, fuse_limit: Int) -> Trace
   simulation.run(plan, workers, fuse_limit).0
 }
 
+// The run as it's reported, with spans for the cached steps too.
+pub fn completed(file: Str, take trace: Trace) -> Trace {
+  cached.add_spans(steps_of(file), edit trace.spans)
+  trace
+}
+
+pub fn completed_run(file: Str, workers: WorkerCount, fuse_limit: Int) -> Trace {
+  completed(file, simulated_run(plan_of(file), workers, fuse_limit))
+}
+
 pub fn estimates_of(file: Str, workers: WorkerCount, fuse_limit: Int) -> List<Estimate> {
   (parsed, plan) = (steps_of(file), plan_of(file))
   ran = analysis.simulate(plan, workers, fuse_limit)
@@ -70,6 +81,7 @@ pub fn expect_sound(build: Build, trace: Trace) {
     expect (span_of(trace, number) is none) == build.is_skipped(number)
     span = span_of(trace, number) else continue
     expect span.succeeded == not step.will_fail and span.end - span.start >= step.cost
+    expect (span.worker is none) == step.is_cached
     for need in step.needs {
       expect span_of(trace, need) is some(earlier)
         and earlier.succeeded

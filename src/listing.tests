@@ -1,5 +1,5 @@
 import sim
-import ./helpers { plan_of, simulated_run, steps_of }
+import ./helpers { completed_run, steps_of }
 import ./model
 
 fn field(number: Int) -> Text {
@@ -40,13 +40,13 @@ fn plain_listing(steps: Steps, measured: Chains, outcomes: Outcomes) -> Text {
 }
 
 test "the listing is the plain one, however it's cut into pages" (seed: u32) {
-  var build = model.larger_build(seed)
+  var build = model.larger_build(seed).with_and_without_cached()
   scale = sim.one_of([1, 100_000_000])
   for edit step in build.steps { step.cost *= scale }
   file = build.file().replace("s1", sim.one_of(["s1", "//a/long/name/".repeat(30)]))
   parsed = steps_of(file)
   measured = chains.measure(parsed)
-  checked = Outcomes.check(parsed, simulated_run(plan_of(file), 256, 50))
+  checked = Outcomes.check(parsed, completed_run(file, 256, 50))
   var written = List<u8>()
   write(parsed, measured, checked, bytes => written.extend(bytes), sim.one_of([1, 5, 100]))
   expect written.utf8_lossy() == plain_listing(parsed, measured, checked)

@@ -4,7 +4,14 @@
 import random
 import sim
 
-pub data ModelStep { cost: Int, will_fail: Bool, needs: List<Int>, pool: Int? = none }
+// A cached step has no cost or pool here, though its line in the file does.
+pub data ModelStep {
+  cost: Int,
+  will_fail: Bool,
+  needs: List<Int>,
+  pool: Int? = none,
+  is_cached: Bool = false,
+}
 
 // `slots` has each pool's number of them.
 pub data Build { steps: List<ModelStep>, slots: List<Int> = [] }
@@ -115,6 +122,30 @@ pub fn Build.with_and_without_pools(self) -> Build {
   if each(false, true) { @with_pools(Sim.below(1 << 30)) } else { self }
 }
 
+// The same steps, with a few or most of them cached.
+pub fn Build.with_cached(self, seed: Int) -> Build {
+  var rng = random.new(seed), build = copy self
+  quarters = 1 + rng.below(3)
+  for edit step in build.steps {
+    if rng.below(4) < quarters and not step.will_fail {
+      step = ModelStep { cost: 0, will_fail: false, needs: step.needs, is_cached: true }
+    }
+  }
+
+  build
+}
+
+// A test that calls this runs both on the build as it is, and with cached steps.
+pub fn Build.with_and_without_cached(self) -> Build {
+  if each(false, true) { @with_cached(Sim.below(1 << 30)) } else { self }
+}
+
+// Whether `step` has succeeded once these have. A cached one has, if all its prerequisites have.
+pub fn Build.is_met(self, step: Int, succeeded: Set<Int>) -> Bool {
+  if not @steps[step].is_cached { return succeeded.has(step) }
+  @steps[step].needs.all(need => @is_met(need, succeeded))
+}
+
 // Whether `step` is in no pool, or fewer of these steps are in its pool than that has slots.
 pub fn Build.has_slot_for(self, step: Int, others: [Int]) -> Bool {
   pool = @steps[step].pool else return true
@@ -125,7 +156,8 @@ pub fn Build.file(self) -> Text {
   var file = ""
   for number, slots in @slots { file.add("pool p{number} {slots}\n") }
   for number, step in @steps {
-    file.add("s{number} {step.cost}us")
+    file.add(if step.is_cached { "s{number} {number}ms cached" } else { "s{number} {step.cost}us" })
+    if step.is_cached and number % 4 < @slots.size { file.add(" in p{number % 4}") }
     if step.will_fail { file.add(" fails") }
     if step.pool is some(pool) { file.add(" in p{pool}") }
     if not step.needs.is_empty() { file.add(" after") }
@@ -165,10 +197,16 @@ pub fn Build.start_times(self, workers: Int) -> List<Int?> {
   var starts = List<Int?>.filled(@steps.size, none), running = Map<Int, Int>()
   var succeeded = Set<Int>(), now = 0
   loop {
+    for number, step in @steps {
+      if step.is_cached and starts[number] is none and @is_met(number, succeeded) {
+        starts[number] = now
+      }
+    }
+
     while running.size < workers {
       var best: Int? = none
       for number, step in @steps {
-        if starts[number] is not none or not step.needs.all(need => succeeded.has(need)) {
+        if starts[number] is not none or not step.needs.all(need => @is_met(need, succeeded)) {
           continue
         }
 
@@ -198,7 +236,8 @@ pub data Progress { taken: Set<Int> = Set(), running: List<Int> = [], succeeded:
 pub fn Progress.can_start(self, build: Build) -> List<Int> {
   ready = List
     .filled_by(build.steps.size, step => step)
-    .filter(step => not @taken.has(step) and @succeeded.has_all(Set.of(build.steps[step].needs)))
+    .filter(step => not @taken.has(step) and not build.steps[step].is_cached)
+    .filter(step => build.steps[step].needs.all(need => build.is_met(need, @succeeded)))
   var found = List<Int>()
   for step in ready.sorted_by(step => (-build.remaining_chain(step), step)) {
     if build.has_slot_for(step, @running + found) { found.push(step) }
@@ -222,10 +261,10 @@ pub fn Progress.expect_right_batch(edit self, build: Build, given: [Int], fuse_l
       leader = given[at - 1]
       needs = build.steps[step].needs
       expect needs.has(leader) and build.steps.count(other => other.needs.has(leader)) == 1
-      expect needs.all(need => need == leader or @succeeded.has(need))
+      expect needs.all(need => need == leader or build.is_met(need, @succeeded))
     }
 
-    expect @taken.add(step)
+    expect @taken.add(step) and not build.steps[step].is_cached
     @running.push(step)
   }
 }

@@ -17,10 +17,9 @@ data Scheduler {
 }
 
 fn Scheduler.new(build: Build) -> Scheduler {
-  var dependents = List.filled(build.steps.size, List<Int>()), ready = List<Int>()
+  var dependents = List.filled(build.steps.size, List<Int>())
   for number, step in build.steps {
     for need in step.needs { dependents[need].push(number) }
-    if step.needs.is_empty() { ready.push(number) }
   }
 
   var chains = List.filled(build.steps.size, 0)
@@ -34,7 +33,19 @@ fn Scheduler.new(build: Build) -> Scheduler {
   }
 
   keys = List.filled_by(chains.size, step => (-chains[step], step))
-  Scheduler { build, dependents, keys, unfinished: build.steps.map(step => step.needs.size), ready }
+  unfinished = build.steps.map(step => step.needs.size)
+  var scheduler = Scheduler { build, dependents, keys, unfinished, ready: [] }
+  for number, step in build.steps {
+    if step.needs.is_empty() { scheduler.release(number) }
+  }
+
+  scheduler
+}
+
+fn Scheduler.is_cached(self, step: Int) -> Bool { @build.steps[step].is_cached }
+
+fn Scheduler.release(edit self, step: Int) {
+  if @is_cached(step) { @finish(step) } else { @ready.push(step) }
 }
 
 fn Scheduler.weight(self, step: Int) -> Int { max(@build.steps[step].cost, 1) }
@@ -70,7 +81,8 @@ fn Scheduler.fill(edit self, workers: Int, fuse_limit: Int) -> List<Job> {
     while @dependents[last] is [only]
         and @unfinished[only] == 1
         and @weight(only) <= room
-        and not @is_pooled(only) {
+        and not @is_pooled(only)
+        and not @is_cached(only) {
       jobs.push(Job { step: last, leads_next: true })
       room -= @weight(only)
       last = only
@@ -84,14 +96,27 @@ fn Scheduler.fill(edit self, workers: Int, fuse_limit: Int) -> List<Job> {
 }
 
 fn Scheduler.finish(edit self, step: Int) {
-  for dependent in @dependents[step] {
+  for dependent in copy @dependents[step] {
     @unfinished[dependent] -= 1
-    if @unfinished[dependent] == 0 { @ready.push(dependent) }
+    if @unfinished[dependent] == 0 { @release(dependent) }
   }
 }
 
 // `releasing` has the batch's steps that succeeded, apart from those that had a follower.
 data Busy { until: Int, worker: Worker, releasing: List<Int> }
+
+// Gives a span to each cached step whose prerequisites succeeded, at the end of the last of them.
+pub fn with_cached_spans(build: Build, take spans: List<Span?>) -> List<Span?> {
+  for number, step in build.steps {
+    if not step.is_cached or spans[number] is not none { continue }
+    if step.needs.any(need => spans[need]?.succeeded != true) { continue }
+    end = step.needs.filter_map(need => spans[need]?.end).max() else 0
+    spans[number] = Span { step: u32(number), worker: none, succeeded: true, start: end, end }
+    return with_cached_spans(build, spans)
+  }
+
+  spans
+}
 
 // Returns each step's span, and the number of handovers.
 pub fn simulated(build: Build, workers: Int, fuse_limit: Int) -> (List<Span?>, Int) {
@@ -119,7 +144,7 @@ pub fn simulated(build: Build, workers: Int, fuse_limit: Int) -> (List<Span?>, I
       handovers += 1
     }
 
-    now = busy.map(it => it.until).min() else return (spans, handovers)
+    now = busy.map(it => it.until).min() else return (with_cached_spans(build, spans), handovers)
     for ended in busy.filter(it => it.until == now).sorted_by(it => it.worker) {
       for step in ended.releasing { scheduler.finish(step) }
       scheduler.holding.retain(step => spans[step]?.worker != ended.worker)

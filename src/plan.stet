@@ -21,6 +21,7 @@ pub type Plan {
   pub readonly ranks: ProofOnly<List<Rank>>,
   pub readonly costs: Numbers,
   pub readonly failing: BitSet,
+  pub readonly cached: BitSet,
   pub readonly prerequisite_counts: Counts,
   pub readonly ready_at_start: ReadyQueue,
   // Each step's dependents, with the best one first.
@@ -75,6 +76,7 @@ pub fn Plan.new(steps: Steps, chains: Chains) -> Plan {
   claim every step, rank in result.ranks {
     result.costs.list().get(rank) == steps.costs.list().get(step)
       and result.failing.has(rank) == steps.failing.has(step)
+      and result.cached.has(rank) == steps.cached.has(step)
       and result.membership.pool_of(rank) == steps.membership.pool_of(step)
   }
 
@@ -87,6 +89,7 @@ pub fn Plan.new(steps: Steps, chains: Chains) -> Plan {
 
   Ranking { ranks, steps: ranked } = take ranking.rank(chains.remaining, chains.longest)
   failing = renumbered(steps.failing, ranks)
+  cached = renumbered(steps.cached, ranks)
   dependents = reversal.reversed(steps.prerequisites, ranks)
   costs = steps.costs.picked(ranked)
   (largest, ready_at_start) = survey(steps, ranks)
@@ -98,6 +101,7 @@ pub fn Plan.new(steps: Steps, chains: Chains) -> Plan {
     ranks: proof_only(ranks),
     costs,
     failing,
+    cached,
     prerequisite_counts,
     ready_at_start,
     dependents,

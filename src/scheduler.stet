@@ -77,12 +77,15 @@ pub fn Scheduler.new(
     and every rank: Rank { result.ready.has(rank) == plan.ready_at_start.has(rank) }
   claim result.ready.is_unused(plan.membership, limits)
 
-  Scheduler {
+  var scheduler = Scheduler {
     unfinished: plan.prerequisite_counts,
     ready: ReadySteps.new(plan, limits),
     workers,
     fuse_limit,
   }
+
+  scheduler.pass_on(plan)
+  scheduler
 }
 
 // Even a step that costs nothing takes a moment, so it uses up some of a batch's room.
@@ -133,6 +136,7 @@ inline fn Scheduler.add_chain(
         and @unfinished.at(next) == 1
         and weight(plan, next) <= room
         and not @ready.is_pooled(next)
+        and not @ready.cached.has(next)
     }
 
     if not is_skipped {
@@ -278,17 +282,34 @@ spec fn is_marked(ranks: [Rank], marks: u64, rank: Rank) -> Bool {
   any bit in 0..ranks.size { has_bit(marks, bit) and ranks[bit] == rank }
 }
 
-// Counts off `releases`, readies the steps that were waiting only for those, and empties the list.
-pub inline fn Scheduler.finish(edit self, edit releases: Releases) {
-  claim @has_counted_off(old self, (old releases).items()) and releases.size == 0
+inline fn Scheduler.count_off_all(edit self, ranks: [Rank]) {
+  claim @has_counted_off(old self, ranks)
 
-  ranks = releases.items()
   var done = 0
   while done < ranks.size {
     end = min(done + 64, ranks.size)
     @count_off(ranks[done..end])
     done = end
   }
+}
 
+// A cached step succeeds as soon as it's ready. So this counts off the dependents of those that
+// were passed, and of any more that this passes.
+fn Scheduler.pass_on(edit self, plan: Plan) {
+  var done = 0
+  while done < @ready.passed.size {
+    @count_off_all(plan.dependents.of(@ready.passed[done]))
+    done += 1
+  }
+}
+
+// Counts off `releases`, readies the steps that were waiting only for those or for cached steps
+// after them, and empties the list.
+pub inline fn Scheduler.finish(edit self, plan: Plan, edit releases: Releases) {
+  claim releases.size == 0
+
+  @ready.forget_passed()
+  @count_off_all(releases.items())
+  if not @ready.passed.is_empty() { @pass_on(plan) }
   releases.size = 0
 }

@@ -108,7 +108,7 @@ inline fn play(
     now = calendar.next_moment(now)
     calendar.in_use &= ~(u64(1) << (now & (wheel_size - 1)))
     edit ending = calendar.wheel[now & (wheel_size - 1)]
-    dealer.finish(edit ending.releases)
+    dealer.finish(plan, edit ending.releases)
     for word in 0..workers.ceil_div(64) {
       var ended = replace(edit ending.workers[word], 0)
       while ended != 0 {

@@ -1,5 +1,7 @@
 import sim
-import ./helpers { FewWorkers, SmallLimit, expect_sound, plan_of, simulated_run, span_of }
+import ./helpers {
+  FewWorkers, SmallLimit, completed_run, expect_sound, plan_of, simulated_run, span_of,
+}
 import ./model { Sketches }
 import ./plain_run
 
@@ -22,13 +24,24 @@ test "a step holds its slot until it ends, even if it fails, and one that's free
   expect start_times(simulated_run(plan, 2, 50), 4) == [0, 5, 8, 0]
 }
 
+test "a cached step needs no worker or slot, so what comes after it starts at once" {
+  file = "pool p 1\nbig 9us in p\ngen 2us\nhit 6us cached in p after gen\nnext 1us after hit"
+  traced = completed_run(file, 2, 0)
+  expect start_times(traced, 4) == [0, 0, 2, 2] and traced.handovers == 3
+}
+
+test "a cached step doesn't hide a failure from the steps after it" {
+  file = "a 1us fails\nb 1us cached after a\nc 1us after b\nd 1us cached\ne 1us after d"
+  expect start_times(completed_run(file, 1, each(0, 50)), 5) == [0, none, none, 0, 1]
+}
+
 test "a graph with no steps is over at once" {
   expect simulated_run(plan_of(""), 256, 0).handovers == 0
 }
 
 test "each step starts when the model says" (sketches: Sketches, workers: FewWorkers) {
-  build = model.acyclic_build(sketches).with_and_without_pools()
-  simulated = simulated_run(plan_of(build.file()), workers, 0)
+  build = model.acyclic_build(sketches).with_and_without_pools().with_and_without_cached()
+  simulated = completed_run(build.file(), workers, 0)
   expect_sound(build, simulated)
   expect start_times(simulated, sketches.size) == build.start_times(workers)
 }
@@ -38,8 +51,8 @@ test "fusing never changes which steps run, or starts one early" (
   workers: FewWorkers,
   fuse_limit: SmallLimit,
 ) {
-  build = model.acyclic_build(sketches).with_and_without_pools()
-  expect_sound(build, simulated_run(plan_of(build.file()), workers, fuse_limit))
+  build = model.acyclic_build(sketches).with_and_without_pools().with_and_without_cached()
+  expect_sound(build, completed_run(build.file(), workers, fuse_limit))
 }
 
 test "a failure in a fused chain skips the rest of that chain, and not of the batch" {
@@ -50,12 +63,12 @@ test "a failure in a fused chain skips the rest of that chain, and not of the ba
 }
 
 test "with fusing too, every step runs when and where the plain simulation says" (seed: u32) {
-  build = model.larger_build(seed).with_and_without_pools()
+  build = model.larger_build(seed).with_and_without_pools().with_and_without_cached()
   workers: WorkerCount = sim.one_of([1, 2, 3, 8, 64, 65, 256])
   fuse_limit = sim.one_of([0, 1, 2, 7, 50, 500])
   plan = plan_of(build.file())
   (spans, handovers) = plain_run.simulated(build, workers, fuse_limit)
-  simulated = simulated_run(plan, workers, fuse_limit)
+  simulated = completed_run(build.file(), workers, fuse_limit)
   expect List.filled_by(spans.size, step => span_of(simulated, step)) == spans
   expect simulated.handovers == handovers
   expect elapsed(plan, plan.limits, workers, fuse_limit)

@@ -1,6 +1,6 @@
 import ./dispatch { Next }
 import ./helpers {
-  FewWorkers, SmallLimit, expect_sound, expect_within_slots, plan_of, span_of, spans_of,
+  FewWorkers, SmallLimit, completed, expect_sound, expect_within_slots, plan_of, span_of, spans_of,
 }
 import ./model { Build, Progress, Sketches }
 import ./plain_run
@@ -21,7 +21,7 @@ TickingClock is Clock {
 fn run_ticking(file: Str, workers: WorkerCount, fuse_limit: Micros, patience: Micros = 0) -> Trace {
   plan = plan_of(file)
   with Clock = TickingClock {} {
-    run_with(plan, Run { workers, fuse_limit, patience }).into_trace()
+    completed(file, run_with(plan, Run { workers, fuse_limit, patience }).into_trace())
   }
 }
 
@@ -31,7 +31,7 @@ test "however the threads interleave, the run ends and is sound" (
   fuse_limit: SmallLimit,
   patience: SmallLimit,
 ) {
-  build = model.acyclic_build(sketches).with_and_without_pools()
+  build = model.acyclic_build(sketches).with_and_without_pools().with_and_without_cached()
   expect_sound(
     build,
     simulate(only: [], () => run_ticking(build.file(), workers, fuse_limit, patience)),
@@ -57,6 +57,7 @@ test "a larger build is sound on threads too" (
 ) {
   var build = model.larger_build(seed).with_and_without_pools()
   for edit step in build.steps { step.cost %= 3 }
+  build = build.with_and_without_cached()
   (expected, _) = plain_run.simulated(build, 1, 0)
   traced = simulate(only: [], () => run_ticking(build.file(), workers, fuse_limit))
   expect_within_slots(build, traced)
@@ -120,7 +121,7 @@ test "however the threads interleave, each gets the best ready step, and none sl
   fuse_limit: SmallLimit,
   patience: SmallLimit,
 ) {
-  build = model.acyclic_build(sketches).with_and_without_pools()
+  build = model.acyclic_build(sketches).with_and_without_pools().with_and_without_cached()
   plan = plan_of(build.file())
   nothing_yet = List.filled(workers, List<Int>())
   simulate(only: [], () => {
