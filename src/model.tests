@@ -251,19 +251,21 @@ pub fn Progress.end(edit self, build: Build, steps: [Int]) {
   @succeeded.extend(steps.filter(step => not build.steps[step].will_fail))
 }
 
-// Each step has to be the best that can start, or else the only dependent of the step before it.
+// Whether `step` is the only dependent of `leader` and waits for nothing else, or is so of a cached
+// step that follows `leader` in turn.
+fn Progress.follows(self, build: Build, step: Int, leader: Int) -> Bool {
+  [need] = build.steps[step].needs.filter(it => not build.is_met(it, @succeeded)) else return false
+  build.steps.count(other => other.needs.has(need)) == 1
+    and (need == leader or build.steps[need].is_cached and @follows(build, need, leader))
+}
+
+// Each step has to be the best that can start, or else follow the step before it.
 pub fn Progress.expect_right_batch(edit self, build: Build, given: [Int], fuse_limit: Int) {
   expect given.first() == @can_start(build).first()
   expect given.size <= 1 or given.all(step => build.steps[step].pool is none)
   expect given.size <= 1 or given.sum(step => build.steps[step].cost) <= fuse_limit
   for at, step in given {
-    if @can_start(build).first() != step {
-      leader = given[at - 1]
-      needs = build.steps[step].needs
-      expect needs.has(leader) and build.steps.count(other => other.needs.has(leader)) == 1
-      expect needs.all(need => need == leader or build.is_met(need, @succeeded))
-    }
-
+    expect @can_start(build).first() == step or @follows(build, step, given[at - 1])
     expect @taken.add(step) and not build.steps[step].is_cached
     @running.push(step)
   }

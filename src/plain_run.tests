@@ -2,7 +2,8 @@
 import ./model { Build }
 import ./trace { Span, Worker }
 
-// `leads_next` says that the next job in the batch is this one's only dependent.
+// `leads_next` says that the next job in the batch is this one's only dependent, but for cached
+// steps between them.
 data Job { step: Int, leads_next: Bool }
 
 data Scheduler {
@@ -52,6 +53,15 @@ fn Scheduler.weight(self, step: Int) -> Int { max(@build.steps[step].cost, 1) }
 
 fn Scheduler.is_pooled(self, step: Int) -> Bool { @build.steps[step].pool is not none }
 
+// The step's dependents, as fusing sees them.
+fn Scheduler.next_after(self, step: Int) -> List<Int> {
+  if @dependents[step] is [only] and @is_cached(only) and @unfinished[only] == 1 {
+    return @next_after(only)
+  }
+
+  @dependents[step]
+}
+
 // The ready steps that aren't held back, with the best one first.
 fn Scheduler.can_start(self) -> List<Int> {
   var found = List<Int>(), with_slots = copy @holding
@@ -78,18 +88,17 @@ fn Scheduler.fill(edit self, workers: Int, fuse_limit: Int) -> List<Job> {
     }
 
     room -= @weight(last)
-    while @dependents[last] is [only]
+    while @next_after(last) is [only]
         and @unfinished[only] == 1
         and @weight(only) <= room
-        and not @is_pooled(only)
-        and not @is_cached(only) {
+        and not @is_pooled(only) {
       jobs.push(Job { step: last, leads_next: true })
       room -= @weight(only)
       last = only
     }
 
     jobs.push(Job { step: last, leads_next: false })
-    unreleased.extend(@dependents[last])
+    unreleased.extend(@next_after(last))
   }
 
   jobs

@@ -64,6 +64,7 @@ pub type Scheduler {
   pub workers: WorkerCount,
   // A batch of several steps costs at most this much.
   pub fuse_limit: Micros,
+  pub has_cached: Bool,
 }
 
 // `limits` stands in for the plan's own.
@@ -82,6 +83,7 @@ pub fn Scheduler.new(
     ready: ReadySteps.new(plan, limits),
     workers,
     fuse_limit,
+    has_cached: not plan.cached.is_empty(),
   }
 
   scheduler.pass_on(plan)
@@ -91,12 +93,24 @@ pub fn Scheduler.new(
 // Even a step that costs nothing takes a moment, so it uses up some of a batch's room.
 inline fn weight(plan: Plan, rank: Rank) -> Micros { max(plan.costs.at(rank), 1) }
 
+// Goes on from a step for as long as the only dependent is cached and waits for nothing else.
+fn Scheduler.past_cached(self, plan: Plan, first: Rank) -> Rank {
+  var last = first
+  while plan.dependents.of(last) is [only]
+      and @ready.cached.has(only)
+      and @unfinished.at(only) == 1 {
+    last = only
+  }
+
+  last
+}
+
 // Adds `first` to the batch, and then its followers for as long as they fit in `room`. If there's
 // room left, it returns the best dependent of the last of them, or else a rank below all others.
 //
 // A step's follower is its only dependent, if that waits for nothing else and is in no pool.
 // Running it on the same worker takes nothing away from the others, since they couldn't have
-// started it any sooner.
+// started it any sooner. If that dependent is cached, the step takes over its dependents instead.
 inline fn Scheduler.add_chain(
   self,
   plan: Plan,
@@ -128,7 +142,8 @@ inline fn Scheduler.add_chain(
 
     cost = plan.costs.at(last)
     room -= max(cost, 1)
-    (from, to) = (plan.dependents.starts[last], plan.dependents.starts[Int(last) + 1])
+    tail = if room > 0 and @has_cached { @past_cached(plan, last) } else { last }
+    (from, to) = (plan.dependents.starts[tail], plan.dependents.starts[Int(tail) + 1])
     var next = Rank.max_value(), is_followed = false
     if room > 0 and from < to {
       next = plan.dependents.targets[from]
@@ -136,7 +151,6 @@ inline fn Scheduler.add_chain(
         and @unfinished.at(next) == 1
         and weight(plan, next) <= room
         and not @ready.is_pooled(next)
-        and not @ready.cached.has(next)
     }
 
     if not is_skipped {

@@ -26,6 +26,14 @@ test "a chain isn't fused across a fork, or a join that's still waiting" {
   expect first_batch("a 1us\nb 1us\nc 1us after a b", 4, 50) == [0]
 }
 
+test "a chain is fused across cached steps, which use none of the limit" {
+  file = "a 2us\nx 1s cached after a\ny 1s cached after x\nb 2us after y"
+  expect first_batch(file, 4, 4) == [0, 3]
+  expect first_batch(file, 4, 3) == [0]
+  expect first_batch("a 2us\nx 1s cached\nb 2us after a x", 4, 4) == [0, 2]
+  expect first_batch("a 2us\nb 1us\nx 1s cached after a b\nc 1us after x", 4, 50) == [0]
+}
+
 test "ready steps are fused up to a fair share" {
   file = "a 1us\nb 1us\nc 1us\nd 1us\ne 1us\nf 1us"
   expect first_batch(file, 2, 50) == [0, 1, 2]

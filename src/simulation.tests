@@ -2,7 +2,7 @@ import sim
 import ./helpers {
   FewWorkers, SmallLimit, completed_run, expect_sound, plan_of, simulated_run, span_of,
 }
-import ./model { Sketches }
+import ./model { ModelStep, Sketches }
 import ./plain_run
 
 fn start_times(trace: Trace, count: Size) -> List<Int?> {
@@ -73,4 +73,26 @@ test "with fusing too, every step runs when and where the plain simulation says"
   expect simulated.handovers == handovers
   expect elapsed(plan, plan.limits, workers, fuse_limit)
     == spans.filter_map(span => span?.end).max()
+}
+
+// The new steps go last in the file, so that the others break their ties as before.
+test "a cached step between a step and all its dependents adds no time or handover" (seed: u32) {
+  build = model.larger_build(seed).with_and_without_pools()
+  var padded = copy build
+  for number in 0..build.steps.size {
+    if Sim.below(2) == 0 { continue }
+    added = padded.steps.size
+    for edit step in padded.steps {
+      step.needs = step.needs.map(need => if need == number { added } else { need })
+    }
+
+    padded.steps.push(ModelStep { cost: 0, will_fail: false, needs: [number], is_cached: true })
+  }
+
+  workers: WorkerCount = sim.one_of([1, 3, 64])
+  fuse_limit = sim.one_of([0, 7, 500])
+  plain = completed_run(build.file(), workers, fuse_limit)
+  with_cached = completed_run(padded.file(), workers, fuse_limit)
+  expect with_cached.handovers == plain.handovers
+  for step in 0..build.steps.size { expect span_of(with_cached, step) == span_of(plain, step) }
 }
