@@ -11,7 +11,8 @@ pub type Chains {
   pub readonly remaining: Numbers,
   pub readonly longest: Micros,
   // The costliest chain among the steps that won't be skipped. No number of workers can finish
-  // sooner than that. `remaining` can't give it, since it counts skipped steps too.
+  // sooner than that. `remaining` can't give it, since it counts skipped steps too. The chain
+  // may pass through cached steps, which are left out.
   pub readonly critical_path: List<u32>,
 }
 
@@ -164,7 +165,7 @@ inline fn critical_path<T: Ordered + Plain + Equal>(
 
   var path = List<u32>(), next = ends.find(latest).map(step => u32(step))
   while next is some(step) {
-    path.push(step)
+    if not steps.cached.has(step) { path.push(step) }
     next = steps.prerequisites.of(step).max_by(other => ends[other])
   }
 

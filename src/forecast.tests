@@ -20,6 +20,12 @@ test "the critical path leaves out steps that were skipped" {
   expect path_of("a 1us fails\nb 9us after a\nd 3us after c\nc 2us") == [(3, 2), (2, 3)]
 }
 
+test "the critical path goes through cached steps, and leaves them out" {
+  file =
+    "x 9s cached\na 2us after x\ny 9s cached after a\nb 2us after y\nc 3us\nz 9s cached after c"
+  expect path_of(file) == [(1, 2), (3, 2)]
+}
+
 test "the critical path takes as long as a worker for every step would" (sketches: Sketches) {
   build = model.acyclic_build(sketches)
   path = path_of(build.file())
@@ -35,7 +41,7 @@ test "the critical path takes as long as a worker for every step would" (sketche
 // The upper limit is Graham's, which holds for any scheduler that never idles while a step is
 // ready.
 test "an estimate is within the known limits" (sketches: Sketches, workers: FewWorkers) {
-  build = model.acyclic_build(sketches)
+  build = model.acyclic_build(sketches).with_and_without_cached()
   chain = path_of(build.file()).sum(((_, cost)) => cost)
   var work = 0
   for number, step in build.steps {
@@ -49,7 +55,7 @@ test "an estimate is within the known limits" (sketches: Sketches, workers: FewW
 }
 
 test "of several longest chains, the plain search's is shown" (seed: u32) {
-  build = model.larger_build(seed)
+  build = model.larger_build(seed).with_and_without_cached()
   (spans, _) = plain_run.simulated(build, 1, 0)
   expect path_of(build.file()) == plain_idle.critical_path(build, spans)
 }

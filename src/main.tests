@@ -607,6 +607,302 @@ fn outcomes_and_chains(out: Str) -> List<Text> {
     .map(line => line.split('\t').list()[..3].join(" "))
 }
 
+test "cached steps are counted apart, and aren't in the longest chain" with scenarios {
+  with_tool(() => {
+    file = """
+      configure 2s cached
+      codegen 8s cached after configure
+      parser 4s after codegen
+      lexer 1s after codegen
+      link 2s after parser lexer
+      test 3s after link
+      """
+    expect run_command("-j 2 --simulate", input: file) == CommandResult {
+      stdout: """
+        6 steps on 2 simulated workers took 9s: 4 succeeded, 2 cached, 0 failed, 0 skipped
+
+        Timeline    0s                                                            9s
+        worker 1    ████████████████████████████████████████████████████████████████
+        worker 2    ███████░························································
+        stretch            AAAAAAAAAAAAAAAAAAAAAAAAAAAAAAAAAAAAAAAAAAAAAAAAAAAAAAAAA
+                    █ busy  ▓ mostly busy  ░ mostly idle  · idle
+
+        Idle stretches, when too few steps were ready
+        A  At 1s, for 8s: 1.0 of 2 workers idle, until the run ended. They waited for:
+            3s  parser
+            2s  link
+            3s  test
+
+        Where the workers' time went
+          10s  55.6%  doing the steps' work
+           8s  44.4%  idle, with no step ready
+           0s   0.0%  idle, with a ready step not yet handed over (4 handovers)
+           0s   0.0%  in steps that overran, as when a thread has to wait for a core
+
+        The longest chain is 9s of the 10s of work, which limits the speedup to 1.11x
+          4s  parser
+          2s  link
+          3s  test
+
+        With a core for each worker, and if handovers took no time
+          workers  time  speedup    busy
+                1   10s    1.00x  100.0%
+                2    9s    1.11x   55.6%
+                4    9s    1.11x   27.8%
+                8    9s    1.11x   13.9%
+
+        """,
+    }
+  })
+}
+
+test "a cached link doesn't queue for a linker" with scenarios {
+  with_tool(() => {
+    file = """
+      pool link 1
+      big 10s in link
+      hit 6s cached in link
+      test 8s after hit
+      """
+    expect run_command("-j 2 --simulate", input: file) == CommandResult {
+      stdout: """
+        3 steps on 2 simulated workers took 10s: 2 succeeded, 1 cached, 0 failed, 0 skipped
+
+        Timeline    0s                                                           10s
+        worker 1    ████████████████████████████████████████████████████████████████
+        worker 2    ███████████████████████████████████████████████████░············
+        stretch                                                        AAAAAAAAAAAAA
+                    █ busy  ▓ mostly busy  ░ mostly idle  · idle
+
+        Idle stretches, when too few steps could start
+        A  At 8s, for 2s: 1.0 of 2 workers idle, until the run ended. They waited for:
+            2s  big
+
+        Where the workers' time went
+          18s  90.0%  doing the steps' work
+           2s  10.0%  idle, with no step ready
+           0s   0.0%  idle, with a ready step held back by a pool
+           0s   0.0%  idle, with a ready step not yet handed over (2 handovers)
+           0s   0.0%  in steps that overran, as when a thread has to wait for a core
+
+        The longest chain is 10s of the 18s of work, which limits the speedup to 1.80x
+          10s  big
+
+        With a core for each worker, and if handovers took no time
+          workers  time  speedup    busy
+                1   18s    1.00x  100.0%
+                2   10s    1.80x   90.0%
+                4   10s    1.80x   45.0%
+                8   10s    1.80x   22.5%
+
+        """,
+    }
+  })
+}
+
+test "a cached step's cost doesn't raise its rank" with scenarios {
+  with_tool(() => {
+    file = """
+      sdk 40s cached
+      small 1s after sdk
+      medium 2s
+      large 3s
+      docs 50s cached
+      """
+    expect run_command("-j 2 --simulate", input: file) == CommandResult {
+      stdout: """
+        5 steps on 2 simulated workers took 3s: 3 succeeded, 2 cached, 0 failed, 0 skipped
+
+        Timeline    0s                                                            3s
+        worker 1    ████████████████████████████████████████████████████████████████
+        worker 2    ████████████████████████████████████████████████████████████████
+                    █ busy  ▓ mostly busy  ░ mostly idle  · idle
+
+        No idle stretches: there was always a step for every worker
+
+        Where the workers' time went
+          6s  100.0%  doing the steps' work
+          0s    0.0%  idle, with no step ready
+          0s    0.0%  idle, with a ready step not yet handed over (3 handovers)
+          0s    0.0%  in steps that overran, as when a thread has to wait for a core
+
+        The longest chain is 3s of the 6s of work, which limits the speedup to 2.00x
+          3s  large
+
+        With a core for each worker, and if handovers took no time
+          workers  time  speedup    busy
+                1    6s    1.00x  100.0%
+                2    3s    2.00x  100.0%
+                4    3s    2.00x   50.0%
+                8    3s    2.00x   25.0%
+
+        """,
+    }
+  })
+}
+
+test "a failure after a cached step skips only what depends on the failure" with scenarios {
+  with_tool(() => {
+    file = """
+      lib 5s cached
+      app 2s fails after lib
+      ship 1s after app lib
+      tool 3s after lib
+      """
+    expect run_command("-j 2 --simulate", input: file) == CommandResult {
+      exit_code: 1,
+      stdout: """
+        4 steps on 2 simulated workers took 3s: 1 succeeded, 1 cached, 1 failed, 1 skipped
+        Failed: app
+
+        Timeline    0s                                                            3s
+        worker 1    ██████████████████████████████████████████▓·····················
+        worker 2    ████████████████████████████████████████████████████████████████
+        stretch                                                AAAAAAAAAAAAAAAAAAAAA
+                    █ busy  ▓ mostly busy  ░ mostly idle  · idle
+
+        Idle stretches, when too few steps were ready
+        A  At 2s, for 1s: 1.0 of 2 workers idle, until the run ended. They waited for:
+            1s  tool
+
+        Where the workers' time went
+          5s  83.3%  doing the steps' work
+          1s  16.7%  idle, with no step ready
+          0s   0.0%  idle, with a ready step not yet handed over (2 handovers)
+          0s   0.0%  in steps that overran, as when a thread has to wait for a core
+
+        The longest chain is 3s of the 5s of work, which limits the speedup to 1.67x
+          3s  tool
+
+        With a core for each worker, and if handovers took no time
+          workers  time  speedup    busy
+                1    5s    1.00x  100.0%
+                2    3s    1.67x   83.3%
+                4    3s    1.67x   41.7%
+                8    3s    1.67x   20.8%
+
+        """,
+    }
+  })
+}
+
+test "a build that's all cached has only a summary" with scenarios {
+  with_tool(() => {
+    file = """
+      all 1s cached after a b
+      a 2s cached
+      b 3s cached after a
+      """
+    expect run_command("-j 2 --simulate", input: file) == CommandResult {
+      stdout: """
+        3 steps on 2 simulated workers took 0s: 0 succeeded, 3 cached, 0 failed, 0 skipped
+
+        """,
+    }
+  })
+}
+
+test "a step or a pool that's named cached isn't cached" with scenarios {
+  with_tool(() => {
+    file = """
+      pool cached 1
+      cached 2s in cached
+      next 1s in cached after cached
+      """
+    expect run_command("-j 1 --simulate", input: file) == CommandResult {
+      stdout: """
+        2 steps on 1 simulated worker took 3s: 2 succeeded, 0 failed, 0 skipped
+
+        Timeline    0s                                                            3s
+        worker 1    ████████████████████████████████████████████████████████████████
+                    █ busy  ▓ mostly busy  ░ mostly idle  · idle
+
+        No idle stretches: there was always a step for every worker
+
+        Where the workers' time went
+          3s  100.0%  doing the steps' work
+          0s    0.0%  idle, with no step ready
+          0s    0.0%  idle, with a ready step held back by a pool
+          0s    0.0%  idle, with a ready step not yet handed over (2 handovers)
+          0s    0.0%  in steps that overran, as when a thread has to wait for a core
+
+        The longest chain is 3s of the 3s of work, which limits the speedup to 1.00x
+          2s  cached
+          1s  next
+
+        With a core for each worker, and if handovers took no time
+          workers  time  speedup    busy
+                1    3s    1.00x  100.0%
+                2    3s    1.00x   50.0%
+                4    3s    1.00x   25.0%
+                8    3s    1.00x   12.5%
+
+        """,
+    }
+  })
+}
+
+test "a step that both fails and is cached is refused with its line" with scenarios {
+  with_tool(() => {
+    expect run_command("-j 2 --simulate", input: "a 1s cached\nb 1s fails cached after a\n")
+      == refused("line 2: a step can't be marked both 'fails' and 'cached'")
+    expect run_command("-j 2", input: "a 1s cached\nb 1s cached after a\nc 1s cached fails\n")
+      == refused("line 3: a step can't be marked both 'fails' and 'cached'")
+  })
+}
+
+test "--out gives a cached step no worker, and the time when it became ready" with scenarios {
+  with_tool(() => {
+    file = "x 9s cached\na 2us after x\ny 9s cached after a\nb 3us after y"
+    expect run_command("--simulate -j 2 --out times", input: file).exit_code == 0
+    expect read_file("times") == """
+      step\toutcome\tchain_us\tworker\tstart_us\tend_us\twaited_for
+      x\tcached\t5\t\t0\t0\t
+      a\tsucceeded\t5\t1\t0\t2\tx
+      y\tcached\t3\t\t2\t2\ta
+      b\tsucceeded\t3\t1\t2\t5\ty
+
+      """
+  })
+}
+
+test "a cached step that depends on a failure is skipped, and so is the next" with scenarios {
+  with_tool(() => {
+    ran = run_command(
+      "--simulate -j 1 --out times",
+      input: "a 1us fails\nx 1s cached after a\nb 1us after x",
+    )
+    expect ran.exit_code == 1
+    expect ran.stdout.lines()[0].ends_with(": 0 succeeded, 0 cached, 1 failed, 2 skipped")
+    expect outcomes_and_chains("times")[1..] == ["a failed 2", "x skipped 1", "b skipped 1"]
+  })
+}
+
+test "marking steps as cached changes no other outcome, and they're counted" (
+  sketches: Sketches,
+  workers: FewWorkers,
+  seed: u32,
+) with scenarios {
+  unmarked = model.acyclic_build(sketches).with_and_without_pools()
+  build = unmarked.with_cached(seed)
+  expected = List.filled_by(sketches.size, step => {
+    if unmarked.is_skipped(step) { return "skipped" }
+    if build.steps[step].is_cached { return "cached" }
+    if build.steps[step].will_fail { "failed" } else { "succeeded" }
+  })
+
+  counts = ["succeeded", "cached", "failed", "skipped"]
+    .filter(outcome => outcome != "cached" or build.steps.any(step => step.is_cached))
+    .map(outcome => "{expected.count(it => it == outcome)} {outcome}")
+  with_tool(() => {
+    ran = run_command("--simulate -j {workers} --out times", input: build.file())
+    expect ran.exit_code == Int(expected.has("failed")) and ran.stderr == ""
+    expect ran.stdout.lines()[0].ends_with(": {counts.join(", ")}")
+    expect outcomes_and_chains("times")[1..]
+      == List.filled_by(sketches.size, it => "s{it} {expected[it]} {build.remaining_chain(it)}")
+  })
+}
+
 test "--help gives the forms of a line" with scenarios {
   with_tool(() => {
     expect run_command("--help").stdout

@@ -248,13 +248,17 @@ pub inline fn Outcomes.waited_for(self, step: Int) -> u32? {
   @occupancy.made_room_for(step) else @blamed_prerequisite(step)
 }
 
-pub data Tally { succeeded: Int, failed: Int, skipped: Int }
+pub data Tally { succeeded: Int, cached: Int, failed: Int, skipped: Int }
 
 pub fn Outcomes.tally(self) -> Tally {
-  var succeeded = 0, skipped = 0
+  var succeeded = 0, cached = 0, skipped = 0
   for step in 0..@size() {
-    if @at(step) is some(span) { succeeded += Int(span.succeeded) } else { skipped += 1 }
+    match @at(step) {
+      none => skipped += 1
+      some(span) if span.worker is none => cached += 1
+      some(span) => succeeded += Int(span.succeeded)
+    }
   }
 
-  Tally { succeeded, failed: @size() - succeeded - skipped, skipped }
+  Tally { succeeded, cached, failed: @size() - succeeded - cached - skipped, skipped }
 }

@@ -15,8 +15,9 @@ fn tally_of(spans: List<Span>) -> Tally? {
 }
 
 test "a sound run is counted" {
-  expect tally_of([ran(0, 0), ran(1, 1)]) == Tally { succeeded: 2, failed: 0, skipped: 0 }
-  expect tally_of([ran(0, 0, false)]) == Tally { succeeded: 0, failed: 1, skipped: 1 }
+  expect tally_of([ran(0, 0), ran(1, 1)])
+    == Tally { succeeded: 2, cached: 0, failed: 0, skipped: 0 }
+  expect tally_of([ran(0, 0, false)]) == Tally { succeeded: 0, cached: 0, failed: 1, skipped: 1 }
 }
 
 test "a run that breaks a rule is stopped" {

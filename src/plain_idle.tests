@@ -145,7 +145,7 @@ pub fn critical_path(build: Build, spans: [Span?]) -> List<(u32, Int)> {
 
   var path = List<(u32, Int)>(), next = ends.find_max_by(end => end)
   while next is some(step) {
-    path.push((u32(step), build.steps[step].cost))
+    if not build.steps[step].is_cached { path.push((u32(step), build.steps[step].cost)) }
     needs = build.steps[step].needs.sorted()
     next = needs.max_by(need => ends[need])
   }

@@ -74,8 +74,9 @@ pub fn summary(
   workers: Str,
 ) -> Text {
   var text = "{steps.count().with_noun("step", "steps")} on {workers} took {time_text(elapsed)}: "
-  text.add("{tally.succeeded.with_commas()} succeeded, {tally.failed.with_commas()} failed, ")
-  text.add("{tally.skipped.with_commas()} skipped\n")
+  text.add("{tally.succeeded.with_commas()} succeeded, ")
+  if not steps.cached.is_empty() { text.add("{tally.cached.with_commas()} cached, ") }
+  text.add("{tally.failed.with_commas()} failed, {tally.skipped.with_commas()} skipped\n")
   if tally.failed == 0 { return text }
 
   var failed = List<Text>()
