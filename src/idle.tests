@@ -1,10 +1,12 @@
 import random
 import sim
 import ./helpers {
-  FewWorkers, SmallLimit, plan_of, simulated_run, span_of, spans_of, steps_of, trace_of,
+  FewWorkers, SmallLimit, completed_run, plan_of, simulated_run, span_of, spans_of, steps_of,
+  trace_of,
 }
 import ./model { Build, ModelStep, Sketches }
 import ./plain_idle
+import ./plain_run
 import ./trace { Span }
 
 fn usage_of(file: Str, traced: Trace) -> Usage {
@@ -53,6 +55,12 @@ test "work that's released through steps that cost nothing counts for the step b
     """
   expect stretches_of(file, simulated_run(plan_of(file), 3, 0))
     == [Stretch { from: 0, to: 5, starved: 5, ended_by: 2, released: 2 }]
+}
+
+test "a blamed chain goes on through a cached step, to the one that kept it waiting" {
+  file = "gen 5us\nhit 9s cached after gen\nlink 3us after hit"
+  traced = completed_run(file, 2, 0)
+  expect causes_of(file, traced, stretches_of(file, traced)[0]) == [(0, 5), (1, 0), (2, 3)]
 }
 
 test "a late start is handover, and a late end is overrun" {
@@ -121,17 +129,17 @@ test "the idle time matches a count at each microsecond" (
   workers: FewWorkers,
   fuse_limit: SmallLimit,
 ) {
-  build = model.acyclic_build(sketches).with_and_without_pools()
-  traced = simulated_run(plan_of(build.file()), workers, fuse_limit)
+  build = model.acyclic_build(sketches).with_and_without_pools().with_and_without_cached()
+  traced = completed_run(build.file(), workers, fuse_limit)
   expect_time_accounted_for(build, traced, 0)
 }
 
 // A simulated step never starts late or overruns, as one on a thread does. This delays each by a
-// little, and returns the new run and its total overrun. No step may be free.
+// little, and returns the new run and its total overrun. No step may be free, unless it's cached.
 fn delayed(build: Build, traced: Trace) -> (Trace, Micros) {
-  var spans = List<Span>(), overrun = 0
-  for span in spans_of(traced) {
-    step = build.steps[span.step]
+  var by_step = plain_run.with_cached_spans(build, List.filled(build.steps.size, none)), overrun = 0
+  for span in spans_of(traced).filter(it => it.worker is not none) {
+    (step, spans) = (build.steps[span.step], by_step.filter_map(it => it))
     earlier = spans.filter(it => it.worker == span.worker or step.needs.has(it.step))
     var start = (earlier.map(it => it.end).max() else 0) + sim.one_of([0, 0, 1, 7])
     while not build.has_slot_for(
@@ -142,11 +150,12 @@ fn delayed(build: Build, traced: Trace) -> (Trace, Micros) {
     }
 
     extra = sim.one_of([0, 0, 1, 5])
-    spans.push(Span { ..span, start, end: start + step.cost + extra })
+    by_step[span.step] = Span { ..span, start, end: start + step.cost + extra }
+    by_step = plain_run.with_cached_spans(build, by_step)
     overrun += extra
   }
 
-  (trace_of(build.steps.size, traced.workers, spans), overrun)
+  (trace_of(build.steps.size, traced.workers, by_step.filter_map(it => it)), overrun)
 }
 
 test "with late starts and overruns too, all the time is counted, and the blame is right" (
@@ -155,7 +164,8 @@ test "with late starts and overruns too, all the time is counted, and the blame 
 ) {
   var build = model.acyclic_build(sketches).with_and_without_pools()
   for edit step in build.steps { step.cost += 1 }
-  (traced, overrun) = delayed(build, simulated_run(plan_of(build.file()), workers, 0))
+  build = build.with_and_without_cached()
+  (traced, overrun) = delayed(build, completed_run(build.file(), workers, 0))
   expect_time_accounted_for(build, traced, overrun)
 
   spans = List.filled_by(build.steps.size, step => span_of(traced, step))
@@ -167,8 +177,8 @@ test "with late starts and overruns too, all the time is counted, and the blame 
 }
 
 test "stretches are joined across short gaps, and still count all the idle time" (seed: u32) {
-  build = model.gapped_build(seed).with_and_without_pools()
-  simulated = simulated_run(plan_of(build.file()), sim.one_of([2, 3, 4]), 0)
+  build = model.gapped_build(seed).with_and_without_pools().with_and_without_cached()
+  simulated = completed_run(build.file(), sim.one_of([2, 3, 4]), 0)
   (traced, overrun) = if sim.one_of([false, true]) {
     delayed(build, simulated)
   } else {
@@ -198,7 +208,7 @@ test "steps that release only a moment's work take none of the blame" (seed: u32
   }
 
   build = Build { steps }
-  simulated = simulated_run(plan_of(build.file()), workers, sim.one_of([0, 50]))
+  simulated = completed_run(build.file(), workers, sim.one_of([0, 50]))
   traced = if each(false, true) { delayed(build, simulated).0 } else { simulated }
   first = stretches_of(build.file(), traced)[0]
   expect first.from == 0 and first.to == span_of(traced, 0)?.end
@@ -224,8 +234,8 @@ test "without fusing, a stretch's causes are a chain that fills it" (
   sketches: Sketches,
   workers: FewWorkers,
 ) {
-  build = model.acyclic_build(sketches).with_and_without_pools()
-  traced = simulated_run(plan_of(build.file()), workers, 0)
+  build = model.acyclic_build(sketches).with_and_without_pools().with_and_without_cached()
+  traced = completed_run(build.file(), workers, 0)
   usage = usage_of(build.file(), traced)
   expect usage.handover == 0
   for stretch in stretches_of(build.file(), traced) {
@@ -239,8 +249,8 @@ test "without fusing, a stretch's causes are a chain that fills it" (
 test "without fusing, a joined stretch's causes are a chain that fills all but its gaps" (
   seed: u32,
 ) {
-  build = model.gapped_build(seed).with_and_without_pools()
-  traced = simulated_run(plan_of(build.file()), sim.one_of([2, 3, 4]), 0)
+  build = model.gapped_build(seed).with_and_without_pools().with_and_without_cached()
+  traced = completed_run(build.file(), sim.one_of([2, 3, 4]), 0)
   for stretch in stretches_of(build.file(), traced) {
     causes = causes_of(build.file(), traced, stretch)
     length = stretch.to - stretch.from
@@ -274,8 +284,8 @@ test "a stretch is blamed on a step that had work behind it for an idle worker" 
 // Runs of tiny steps are swept by counting, and the others by sorting.
 test "the stretches, and what each step waited for, are the plain ones" (seed: u32) {
   unpooled = if each(false, true) { model.tied_build(seed) } else { model.larger_build(seed) }
-  build = unpooled.with_and_without_pools()
-  traced = simulated_run(plan_of(build.file()), sim.one_of([1, 2, 4, 30]), sim.one_of([0, 50]))
+  build = unpooled.with_and_without_pools().with_and_without_cached()
+  traced = completed_run(build.file(), sim.one_of([1, 2, 4, 30]), sim.one_of([0, 50]))
   spans = List.filled_by(build.steps.size, step => span_of(traced, step))
   expect stretches_of(build.file(), traced) == plain_idle.stretches(build, spans, traced.workers)
 
