@@ -74,19 +74,19 @@ simd fn Page.fill(
     at = @put_name(at, steps.names, step)
     edit out = @bytes[..]
     if outcomes.at(step) is some(span) {
-      at = if span.worker is none {
-        put_text(edit out, at, "\tcached\t")
-      } else if span.succeeded {
-        put_text(edit out, at, "\tsucceeded\t")
-      } else {
-        put_text(edit out, at, "\tfailed\t")
-      }
+      if span.worker is some(worker) {
+        at = if span.succeeded {
+          put_text(edit out, at, "\tsucceeded\t")
+        } else {
+          put_text(edit out, at, "\tfailed\t")
+        }
 
-      at = put_field(edit out, at, chains.remaining.at(step))
-      at = if span.worker is some(worker) {
-        put_field(edit out, at, Int(worker) + 1)
+        at = put_field(edit out, at, chains.remaining.at(step))
+        at = put_field(edit out, at, Int(worker) + 1)
       } else {
-        put_text(edit out, at, "\t")
+        at = put_text(edit out, at, "\tcached\t")
+        at = put_field(edit out, at, chains.remaining.at(step))
+        at = put_text(edit out, at, "\t")
       }
 
       at = put_field(edit out, at, span.start)

@@ -195,7 +195,7 @@ simd fn Piece.read_lines(edit self, text: [u8], size: Int, hasher: Hasher) {
 
     name_end = end_of_name(text, name)
     at = start_of_word(text, name_end)
-    cost = read_cost(text, edit at) catch problem {
+    var cost = read_cost(text, edit at) catch problem {
       // A step may be named `pool`, so it's only a keyword if no cost follows.
       if text[name..name_end] != "pool" { fail problem }
       at = @read_pool_line(text, start_of_word(text, name_end)) + 1
@@ -204,9 +204,10 @@ simd fn Piece.read_lines(edit self, text: [u8], size: Int, hasher: Hasher) {
 
     at = start_of_word(text, at)
     will_fail = skip_keyword(text, edit at, "fails")
-    is_cached = skip_keyword(text, edit at, "cached")
-    if is_cached and (will_fail or skip_keyword(text, edit at, "fails")) {
-      fail Problem.fails_and_cached
+    if text[at] == 'c' and skip_keyword(text, edit at, "cached") {
+      if will_fail or skip_keyword(text, edit at, "fails") { fail Problem.fails_and_cached }
+      @cached.push(u32(@hashes.size))
+      cost = 0
     }
 
     if skip_keyword(text, edit at, "in") {
@@ -242,9 +243,8 @@ simd fn Piece.read_lines(edit self, text: [u8], size: Int, hasher: Hasher) {
     recent[hash % recent_count] = Recent { hash, step }
     @names.push(text[name..name_end])
     @hashes.push(hash)
-    @costs.push(if is_cached { 0 } else { cost })
+    @costs.push(cost)
     if will_fail { @failing.push(step) }
-    if is_cached { @cached.push(step) }
     @prerequisites.starts.push(u32(@prerequisites.targets.size))
     at += 1
   }

@@ -1,5 +1,5 @@
 // The steps that are ready and haven't been handed over, whether they can start or are held back.
-// A cached step is never among them. When it becomes ready, it's only listed as passed.
+// A cached step is never among them.
 import bitset { BitSet }
 import ./plan { Plan }
 import ./pools { Membership }
@@ -13,9 +13,10 @@ pub type ReadySteps {
   pub readonly membership: Membership,
   pub readonly pools: List<Slots>,
   pub readonly cached: BitSet,
-  // The cached steps that have become ready since `forget_passed`, in that order.
-  pub readonly passed: List<Rank> = [],
+  // Without any, a run needn't ask of each step whether it's cached.
+  pub readonly has_cached: Bool,
 }
+  claim @has_cached or every rank: Rank { not @cached.has(rank) }
   // Nothing can give a cached step to a worker, now or when a slot is freed.
   claim every rank: Rank {
     if @cached.has(rank) {
@@ -35,8 +36,6 @@ pub spec fn ReadySteps.holds_back(self, rank: Rank) -> Bool {
 
 pub spec fn ReadySteps.has(self, rank: Rank) -> Bool { @queue.has(rank) or @holds_back(rank) }
 
-pub spec fn ReadySteps.has_or_passed(self, rank: Rank) -> Bool { @has(rank) or @passed.has(rank) }
-
 // How many of the pool's slots are taken.
 pub spec fn ReadySteps.running_in(self, pool: Int) -> Int { @pools.get(pool)?.running else 0 }
 
@@ -54,6 +53,7 @@ pub spec fn ReadySteps.is_full_for(self, rank: Rank) -> Bool {
 pub spec fn ReadySteps.has_slots_of(self, before: ReadySteps, freed: u32?, taken: u32?) -> Bool {
   identical(@membership, before.membership)
     and identical(@cached, before.cached)
+    and @has_cached == before.has_cached
     and @pools.size == before.pools.size
     and every pool: u32 {
       @limit_of(pool) == before.limit_of(pool)
@@ -79,23 +79,29 @@ pub proof fn queues_what_can_start(ready: ReadySteps) {
 
 // `limits` has each pool's number of slots, or none if it has no limit.
 pub fn ReadySteps.new(plan: Plan, limits: [Size?]) -> ReadySteps {
-  claim every rank: Rank { result.has_or_passed(rank) == plan.ready_at_start.has(rank) }
+  claim every rank: Rank {
+    result.has(rank) == (plan.ready_at_start.has(rank) and not plan.cached.has(rank))
+  }
+
   claim result.is_unused(plan.membership, limits) and identical(result.cached, plan.cached)
 
   (membership, cached) = (plan.membership, plan.cached)
   pools = limits.map(limit => Slots.new(limit))
-  if pools.is_empty() and cached.is_empty() {
-    return ReadySteps { queue: plan.ready_at_start, membership, pools, cached }
+  has_cached = not cached.is_empty()
+  if pools.is_empty() and not has_cached {
+    return ReadySteps { queue: plan.ready_at_start, membership, pools, cached, has_cached }
   }
 
-  var ready = ReadySteps { queue: ready_queue.empty(plan.costs.size()), membership, pools, cached }
+  queue = ready_queue.empty(plan.costs.size())
+  var ready = ReadySteps { queue, membership, pools, cached, has_cached }
   var rest = copy plan.ready_at_start
   while rest.size > 0 {
     invariant every rank: Rank {
-      (ready.has_or_passed(rank) or rest.has(rank)) == plan.ready_at_start.has(rank)
+      plan.cached.has(rank) or (ready.has(rank) or rest.has(rank)) == plan.ready_at_start.has(rank)
     }
 
-    ready.add(rest.peek())
+    best = rest.peek()
+    if not cached.has(best) { ready.add(best) }
     rest.remove_peeked()
   }
 
@@ -111,26 +117,15 @@ pub inline fn ReadySteps.is_pooled(self, rank: Rank) -> Bool {
 }
 
 pub inline fn ReadySteps.add(edit self, rank: Rank) {
-  claim every other: Rank {
-    @has(other) == ((old self).has(other) or other == rank and not @cached.has(rank))
-  }
-
-  claim @passed == if @cached.has(rank) { old @passed + [rank] } else { old @passed }
+  proved require not @cached.has(rank)
+  claim every other: Rank { @has(other) == ((old self).has(other) or other == rank) }
   claim @has_slots_of(old self, none, none)
 
-  if @cached.has(rank) {
-    @passed.push(rank)
-  } else if @membership.pool_of(rank) is some(pool) {
+  if @membership.pool_of(rank) is some(pool) {
     @pools[pool].add(edit @queue, rank)
   } else {
     @queue.push(rank)
   }
-}
-
-pub inline fn ReadySteps.forget_passed(edit self) {
-  claim identical(self, ReadySteps { ..old self, passed: [] })
-
-  @passed.clear()
 }
 
 // Returns the best step that can start.

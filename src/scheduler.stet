@@ -64,7 +64,8 @@ pub type Scheduler {
   pub workers: WorkerCount,
   // A batch of several steps costs at most this much.
   pub fuse_limit: Micros,
-  pub has_cached: Bool,
+  // The cached steps that became ready in the last `finish`, or at the start.
+  pub passed: List<Rank>,
 }
 
 // `limits` stands in for the plan's own.
@@ -83,10 +84,12 @@ pub fn Scheduler.new(
     ready: ReadySteps.new(plan, limits),
     workers,
     fuse_limit,
-    has_cached: not plan.cached.is_empty(),
+    passed: plan.cached.list()
+      .map(rank => Rank(rank))
+      .filter(rank => plan.ready_at_start.is_queued(rank)),
   }
 
-  scheduler.pass_on(plan)
+  scheduler.pass_on(plan, [])
   scheduler
 }
 
@@ -142,7 +145,7 @@ inline fn Scheduler.add_chain(
 
     cost = plan.costs.at(last)
     room -= max(cost, 1)
-    tail = if room > 0 and @has_cached { @past_cached(plan, last) } else { last }
+    tail = if room > 0 and @ready.has_cached { @past_cached(plan, last) } else { last }
     (from, to) = (plan.dependents.starts[tail], plan.dependents.starts[Int(tail) + 1])
     var next = Rank.max_value(), is_followed = false
     if room > 0 and from < to {
@@ -261,6 +264,7 @@ spec fn Scheduler.has_counted_off(self, before: Scheduler, releases: [Rank]) -> 
 
 inline fn Scheduler.count_off(edit self, ranks: [Rank]) {
   require ranks.size <= 64
+  proved require not @ready.has_cached
   claim @has_counted_off(old self, ranks)
 
   // Nothing in this loop waits for a count, so its trips to memory overlap.
@@ -296,23 +300,21 @@ spec fn is_marked(ranks: [Rank], marks: u64, rank: Rank) -> Bool {
   any bit in 0..ranks.size { has_bit(marks, bit) and ranks[bit] == rank }
 }
 
-inline fn Scheduler.count_off_all(edit self, ranks: [Rank]) {
-  claim @has_counted_off(old self, ranks)
-
-  var done = 0
-  while done < ranks.size {
-    end = min(done + 64, ranks.size)
-    @count_off(ranks[done..end])
-    done = end
+// As `count_off`, for a plan with cached steps.
+inline fn Scheduler.count_off_or_pass(edit self, ranks: [Rank]) {
+  for rank in ranks {
+    if @unfinished.lower(rank) > 0 { continue }
+    if @ready.cached.has(rank) { @passed.push(rank) } else { @ready.add(rank) }
   }
 }
 
-// A cached step succeeds as soon as it's ready. So this counts off the dependents of those that
-// were passed, and of any more that this passes.
-fn Scheduler.pass_on(edit self, plan: Plan) {
+// A cached step succeeds as soon as it's ready. So after `ranks`, this counts off the dependents of
+// each step that's been passed, which may pass more.
+fn Scheduler.pass_on(edit self, plan: Plan, ranks: [Rank]) {
+  @count_off_or_pass(ranks)
   var done = 0
-  while done < @ready.passed.size {
-    @count_off_all(plan.dependents.of(@ready.passed[done]))
+  while done < @passed.size {
+    @count_off_or_pass(plan.dependents.of(@passed[done]))
     done += 1
   }
 }
@@ -322,8 +324,18 @@ fn Scheduler.pass_on(edit self, plan: Plan) {
 pub inline fn Scheduler.finish(edit self, plan: Plan, edit releases: Releases) {
   claim releases.size == 0
 
-  @ready.forget_passed()
-  @count_off_all(releases.items())
-  if not @ready.passed.is_empty() { @pass_on(plan) }
+  ranks = releases.items()
+  if @ready.has_cached {
+    @passed.clear()
+    @pass_on(plan, ranks)
+  } else {
+    var done = 0
+    while done < ranks.size {
+      end = min(done + 64, ranks.size)
+      @count_off(ranks[done..end])
+      done = end
+    }
+  }
+
   releases.size = 0
 }
