@@ -16,14 +16,40 @@ fn all_succeeded_at(spans: Ledger, needs: [u32]) -> Micros? {
   latest
 }
 
+// Whether no cached step has a worker or takes any time, and every other step's span is as before.
+spec fn adds_no_work(steps: Steps, before: Ledger, after: Ledger) -> Bool {
+  after.size() == before.size() and every step in 0..after.size() {
+    if steps.cached.has(step) {
+      after.at(step) is not some(span) or span.worker is none and span.start == span.end
+    } else {
+      after.at(step) == before.at(step)
+    }
+  }
+}
+
 // `spans` has the steps that workers ran, and the graph mustn't have a cycle.
 pub fn add_spans(steps: Steps, edit spans: Ledger) {
+  claim adds_no_work(steps, old spans, spans)
+
+  for step in steps.cached.iter() {
+    invariant every done in 0..spans.size() {
+      if steps.cached.has(done) and not _rest.has(done) { spans.at(done) is none }
+    }
+
+    if spans.at(step) is not none { panic("a worker was given a cached step") }
+  }
+
   // A step may come before its prerequisites in the file, so it stays here until they're settled.
   var stack = List<u32>(), unsettled = copy steps.cached
   for first in steps.cached.iter() {
-    if spans.at(first)?.worker is not none { panic("a worker was given a cached step") }
+    invariant adds_no_work(steps, old spans, spans)
+      and every step: u32 { not unsettled.has(step) or steps.cached.has(step) }
+
     stack.push(u32(first))
     while stack.last() is some(step) {
+      invariant adds_no_work(steps, old spans, spans)
+        and every it: u32 { not unsettled.has(it) or steps.cached.has(it) }
+
       if not unsettled.has(step) {
         _ = stack.pop()
         continue

@@ -23,6 +23,7 @@ pub type Dispatcher { scheduler: Scheduler, busy_workers: Int = 0, asleep: List<
 pub fn Dispatcher.new(plan: Plan, workers: WorkerCount, fuse_limit: Micros) -> Dispatcher {
   claim result.scheduler.workers == workers and result.scheduler.fuse_limit == fuse_limit
   claim result.scheduler.ready.is_unused(plan.membership, plan.limits)
+  claim identical(result.scheduler.ready.cached, plan.cached)
 
   Dispatcher { scheduler: Scheduler.new(plan, plan.limits, workers, fuse_limit) }
 }
@@ -50,8 +51,9 @@ pub data Tray {
 // A batch with more dependents than this would hold the lock too long to fetch them all.
 const most_prefetched = 128
 
-spec fn Dispatcher.is_ready_after(self, tray: Tray, rank: Rank) -> Bool {
-  @scheduler.is_ready_after(tray.releases.items(), rank)
+// What the last handover counted off, given the tray as it was brought.
+spec fn Dispatcher.counted(self, plan: Plan, tray: Tray) -> [Rank] {
+  @scheduler.counted(plan, tray.releases.items())
 }
 
 // The pool whose slot the worker holds, if any.
@@ -60,9 +62,9 @@ inline fn Tray.pool(self) -> u32? {
 }
 
 // Whether the step is ready, and has a free slot if it needs one, once the tray's batch has ended.
-spec fn Dispatcher.can_start_after(self, tray: Tray, rank: Rank) -> Bool {
+spec fn Dispatcher.can_start_after(self, tray: Tray, counted: [Rank], rank: Rank) -> Bool {
   ready = @scheduler.ready
-  @is_ready_after(tray, rank)
+  @scheduler.is_ready_after(counted, rank)
     and (not ready.is_full_for(rank) or ready.membership.pool_of(rank) == tray.pool())
 }
 
@@ -77,18 +79,19 @@ pub fn Dispatcher.hand_over(edit self, plan: Plan, may_sleep: Bool, edit tray: T
 
   // If any step can start, the worker gets a batch that starts with the best of them.
   claim every rank: Rank {
-    if (old self).can_start_after(old tray, rank) {
+    if (old self).can_start_after(old tray, @counted(plan, old tray), rank) {
       result is :run_batch and tray.batch.jobs.first() is some(job) and job.rank <= rank
     }
   }
 
   claim if result is :run_batch {
-    tray.batch.jobs.first() is some(job) and (old self).can_start_after(old tray, job.rank)
+    tray.batch.jobs.first() is some(job)
+      and (old self).can_start_after(old tray, @counted(plan, old tray), job.rank)
   }
 
   // No ready step is lost, and none is queued early.
   claim every rank: Rank {
-    if (old self).is_ready_after(old tray, rank) {
+    if (old @scheduler).is_ready_after(@counted(plan, old tray), rank) {
       @scheduler.ready.has(rank) or any job in tray.batch.jobs { job.rank == rank }
     } else {
       not @scheduler.ready.has(rank)
@@ -99,7 +102,7 @@ pub fn Dispatcher.hand_over(edit self, plan: Plan, may_sleep: Bool, edit tray: T
   claim every left: Rank {
     if @scheduler.ready.has(left) and not @scheduler.ready.is_full_for(left) {
       every worse: Rank {
-        if worse > left and (old self).is_ready_after(old tray, worse) {
+        if worse > left and (old @scheduler).is_ready_after(@counted(plan, old tray), worse) {
           @scheduler.ready.has(worse)
         }
       }
@@ -122,10 +125,16 @@ pub fn Dispatcher.hand_over(edit self, plan: Plan, may_sleep: Bool, edit tray: T
     }
   }
 
-  // Each count goes down by just what the worker brought.
+  // A cached step is passed just when it becomes ready, and is never handed over.
+  claim @scheduler.has_passed(old @scheduler, [], @counted(plan, old tray))
+  claim if result is :run_batch {
+    every job in tray.batch.jobs { not @scheduler.ready.cached.has(job.rank) }
+  }
+
+  // Each count goes down by just what the worker brought, and what those cached steps release.
   claim every rank: Rank {
     @scheduler.unfinished.of(rank)
-      == (old @scheduler).unfinished.of(rank) - (old tray).releases.items().count_of(rank)
+      == (old @scheduler).unfinished.of(rank) - @counted(plan, old tray).count_of(rank)
   }
 
   // What it will count off next time is just what those jobs release.

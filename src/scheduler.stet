@@ -68,6 +68,24 @@ pub type Scheduler {
   pub passed: List<Rank>,
 }
 
+fn cached_at_start(plan: Plan) -> List<Rank> {
+  claim every rank: Rank {
+    result.count_of(rank) == Int(plan.cached.has(rank) and plan.ready_at_start.has(rank))
+  }
+
+  var found = List<Rank>()
+  for rank in plan.cached.iter() {
+    invariant every it: Rank {
+      found.count_of(it)
+        == Int(plan.cached.has(it) and not _rest.has(it) and plan.ready_at_start.has(it))
+    }
+
+    if plan.ready_at_start.is_queued(Rank(rank)) { found.push(Rank(rank)) }
+  }
+
+  found
+}
+
 // `limits` stands in for the plan's own.
 pub fn Scheduler.new(
   plan: Plan,
@@ -75,18 +93,26 @@ pub fn Scheduler.new(
   workers: WorkerCount,
   fuse_limit: Micros,
 ) -> Scheduler {
-  claim identical(result.unfinished, plan.prerequisite_counts)
-    and every rank: Rank { result.ready.has(rank) == plan.ready_at_start.has(rank) }
+  // It starts as the plan says, with the cached steps that need nothing else already counted off.
+  claim every rank: Rank {
+    releases = result.counted(plan, []).count_of(rank)
+    count = plan.prerequisite_counts.of(rank)
+    times_ready = Int(plan.ready_at_start.has(rank)) + Int(0 < releases and releases == count)
+    result.unfinished.of(rank) == count - releases
+      and result.ready.has(rank) == (times_ready > 0 and not plan.cached.has(rank))
+      and result.passed.count_of(rank) == if plan.cached.has(rank) { times_ready } else { 0 }
+  }
+
+  claim result.workers == workers and result.fuse_limit == fuse_limit
   claim result.ready.is_unused(plan.membership, limits)
+    and identical(result.ready.cached, plan.cached)
 
   var scheduler = Scheduler {
     unfinished: plan.prerequisite_counts,
     ready: ReadySteps.new(plan, limits),
     workers,
     fuse_limit,
-    passed: plan.cached.list()
-      .map(rank => Rank(rank))
-      .filter(rank => plan.ready_at_start.is_queued(rank)),
+    passed: cached_at_start(plan),
   }
 
   scheduler.pass_on(plan, [])
@@ -98,6 +124,10 @@ inline fn weight(plan: Plan, rank: Rank) -> Micros { max(plan.costs.at(rank), 1)
 
 // Goes on from a step for as long as the only dependent is cached and waits for nothing else.
 fn Scheduler.past_cached(self, plan: Plan, first: Rank) -> Rank {
+  claim dependents_of(plan, result) is not [only]
+    or not @ready.cached.has(only)
+    or @unfinished.of(only) != 1
+
   var last = first
   while plan.dependents.of(last) is [only]
       and @ready.cached.has(only)
@@ -129,7 +159,7 @@ inline fn Scheduler.add_chain(
   claim batch.pool == old batch.pool
     and (old room > 0 or batch.jobs.size == old batch.jobs.size + 1)
   claim every at in old batch.jobs.size + 1..batch.jobs.size {
-    not @ready.is_pooled(batch.jobs[at].rank)
+    not @ready.is_pooled(batch.jobs[at].rank) and not @ready.cached.has(batch.jobs[at].rank)
   }
 
   var last = first, is_skipped = false
@@ -215,6 +245,9 @@ pub inline fn Scheduler.fill(edit self, plan: Plan, edit batch: Batch) {
     and @ready.has_slots_of(old @ready, none, batch.pool)
   claim batch.jobs.size == 1 or every job in batch.jobs { not @ready.is_pooled(job.rank) }
 
+  // No worker is given a cached step, so none takes a slot either.
+  claim every job in batch.jobs { not @ready.cached.has(job.rank) }
+
   // Taking more than a fair share of the queue could leave another worker with nothing.
   var unshared = @ready.size() - @workers, best_dependent = Rank.max_value()
   var best = @ready.peek()
@@ -246,10 +279,46 @@ pub inline fn Scheduler.fill(edit self, plan: Plan, edit batch: Batch) {
   _ = @add_chain(plan, edit batch, edit room, best)
 }
 
-// Whether the step is ready once these releases have been counted off.
+// Whether these releases are the last that the step was waiting for.
+pub spec fn Scheduler.is_released_by(self, releases: [Rank], rank: Rank) -> Bool {
+  0 < releases.count_of(rank) and releases.count_of(rank) == @unfinished.of(rank)
+}
+
+// Whether the step is ready for a worker once these releases have been counted off.
 pub spec fn Scheduler.is_ready_after(self, releases: [Rank], rank: Rank) -> Bool {
-  @ready.has(rank)
-    or 0 < releases.count_of(rank) and releases.count_of(rank) == @unfinished.of(rank)
+  @ready.has(rank) or @is_released_by(releases, rank) and not @ready.cached.has(rank)
+}
+
+// Whether `passed` has gained just the cached steps that these releases make ready, once each.
+pub spec fn Scheduler.has_passed(
+  self,
+  before: Scheduler,
+  earlier: [Rank],
+  releases: [Rank],
+) -> Bool {
+  every rank: Rank {
+    @passed.count_of(rank)
+      == earlier.count_of(rank)
+        + Int(before.ready.cached.has(rank) and before.is_released_by(releases, rank))
+  }
+}
+
+spec fn dependents_of(plan: Plan, rank: Rank) -> [Rank] {
+  (starts, targets) = (plan.dependents.starts, plan.dependents.targets)
+  if rank + 1 < starts.size and starts[rank] <= starts[rank + 1] <= targets.size {
+    targets[starts[rank]..starts[rank + 1]]
+  } else {
+    []
+  }
+}
+
+spec fn with_dependents(plan: Plan, releases: [Rank], passed: [Rank]) -> [Rank] {
+  releases + passed.flat_map(rank => dependents_of(plan, rank))
+}
+
+// All that was last counted off: these releases, and the dependents of the steps that were passed.
+pub spec fn Scheduler.counted(self, plan: Plan, releases: [Rank]) -> [Rank] {
+  with_dependents(plan, releases, @passed)
 }
 
 spec fn Scheduler.has_counted_off(self, before: Scheduler, releases: [Rank]) -> Bool {
@@ -265,7 +334,7 @@ spec fn Scheduler.has_counted_off(self, before: Scheduler, releases: [Rank]) -> 
 inline fn Scheduler.count_off(edit self, ranks: [Rank]) {
   require ranks.size <= 64
   proved require not @ready.has_cached
-  claim @has_counted_off(old self, ranks)
+  claim @has_counted_off(old self, ranks) and @passed == old @passed
 
   // Nothing in this loop waits for a count, so its trips to memory overlap.
   var released: u64 = 0
@@ -302,7 +371,14 @@ spec fn is_marked(ranks: [Rank], marks: u64, rank: Rank) -> Bool {
 
 // As `count_off`, for a plan with cached steps.
 inline fn Scheduler.count_off_or_pass(edit self, ranks: [Rank]) {
-  for rank in ranks {
+  claim @has_counted_off(old self, ranks) and @has_passed(old self, old @passed, ranks)
+  claim (old @passed).is_prefix_of(@passed)
+
+  for at, rank in ranks {
+    invariant @has_counted_off(old self, ranks[..at])
+      and @has_passed(old self, old @passed, ranks[..at])
+    invariant (old @passed).is_prefix_of(@passed)
+
     if @unfinished.lower(rank) > 0 { continue }
     if @ready.cached.has(rank) { @passed.push(rank) } else { @ready.add(rank) }
   }
@@ -311,9 +387,16 @@ inline fn Scheduler.count_off_or_pass(edit self, ranks: [Rank]) {
 // A cached step succeeds as soon as it's ready. So after `ranks`, this counts off the dependents of
 // each step that's been passed, which may pass more.
 fn Scheduler.pass_on(edit self, plan: Plan, ranks: [Rank]) {
+  claim @has_counted_off(old self, @counted(plan, ranks))
+  claim @has_passed(old self, old @passed, @counted(plan, ranks))
+
   @count_off_or_pass(ranks)
   var done = 0
   while done < @passed.size {
+    invariant 0 <= done <= @passed.size
+    invariant @has_counted_off(old self, with_dependents(plan, ranks, @passed[..done]))
+    invariant @has_passed(old self, old @passed, with_dependents(plan, ranks, @passed[..done]))
+
     @count_off_or_pass(plan.dependents.of(@passed[done]))
     done += 1
   }
@@ -322,11 +405,12 @@ fn Scheduler.pass_on(edit self, plan: Plan, ranks: [Rank]) {
 // Counts off `releases`, readies the steps that were waiting only for those or for cached steps
 // after them, and empties the list.
 pub inline fn Scheduler.finish(edit self, plan: Plan, edit releases: Releases) {
-  claim releases.size == 0
+  claim @has_counted_off(old self, @counted(plan, (old releases).items())) and releases.size == 0
+  claim @has_passed(old self, [], @counted(plan, (old releases).items()))
 
   ranks = releases.items()
+  @passed.clear()
   if @ready.has_cached {
-    @passed.clear()
     @pass_on(plan, ranks)
   } else {
     var done = 0
