@@ -9,7 +9,7 @@ timeline that explains where the workers were idle, and what more of them would 
 ## Steps
 Steps come from a file or from standard input, one to a line, in any order:
 
-    # NAME COST [fails] [in POOL] [after STEP...]
+    # NAME COST [fails|cached] [in POOL] [after STEP...]
     configure  120ms
     compile    1.5s   after configure
     lint       50us   fails after configure
@@ -17,6 +17,17 @@ Steps come from a file or from standard input, one to a line, in any order:
 
 A step keeps its thread busy for its cost, and then succeeds, unless it's marked `fails`. Lines end
 in LF or CR LF. A comment with anything but white space after a CR is refused, as it may hide steps.
+
+A step that's marked `cached`, in place of `fails`, has its result already:
+
+    codegen  8s  cached  after configure
+
+It takes no time, needs no slot, and is never handed to a worker. Its cost has to be valid, but
+counts as nothing in chains, ranks, the total work and every forecast, and the step is left out of
+the longest chain's steps. It counts as a success as soon as its own prerequisites have succeeded.
+If it depends on a failure, it's skipped like any other step. If any step has the mark, the report's
+first line counts them apart, as in `4 succeeded, 2 cached, 0 failed, 0 skipped`. In `--out`, such a
+step's outcome is `cached` and its worker is empty.
 
 Steps can share a pool, which lets only so many of them run at once. Its line may come anywhere:
 
@@ -37,9 +48,10 @@ fused.
 | `--simulate` | Uses the same scheduler on a simulated clock. It doesn't wait, gives the same answer every time, and suits more workers than you have cores. |
 | `-o`, `--out FILE` | Also saves each step's outcome, chain, worker and times, and the step that it waited for, as tab-separated values. |
 
-The exit code is 0 if every step succeeded, 1 if one failed, 2 if the input was refused, as for a
-cycle, and 3 if the output couldn't be written. If `--out` names a folder, or its folder doesn't
-exist, the program says so and exits with 3 before any step runs. Refused input still comes first.
+The exit code is 0 if every step succeeded or was cached, 1 if one failed, 2 if the input was
+refused, as for a cycle, and 3 if the output couldn't be written. If `--out` names a folder, or its
+folder doesn't exist, the program says so and exits with 3 before any step runs. Refused input still
+comes first.
 
 ## The report
 This is from `tmp/critpath examples/app.steps --workers 4 --simulate`. Its last two parts show why
@@ -152,8 +164,9 @@ otherwise, each is about calls that return, so it doesn't rule out a panic.
 
 **Proved:**
 - **Chains and ranks.** A step's remaining chain is its cost plus the longest among its dependents.
-  Ranks follow the chains, and then the file's order. Each rank keeps its step's cost, `fails` mark,
-  pool and count of prerequisites, and a step is ready at the start just when it has none.
+  Ranks follow the chains, and then the file's order. Each rank keeps its step's cost, marks, pool
+  and count of prerequisites. A step is ready at the start just when it has none, or when cached
+  steps bring that count to zero.
 - **The counts and the queue.** A step becomes ready just when its count reaches zero, and lowering
   one count changes no other. The queue loses no step and makes none up. If it has any, it finds the
   best, and can't panic or loop while it looks.
@@ -161,6 +174,11 @@ otherwise, each is about calls that return, so it doesn't rule out a panic.
   until it's handed over, and is only held back if each slot is taken or kept for a better step in
   the queue. A step in a pool takes a slot when it's handed over, and is never fused. A thread frees
   just the slot that it took, at its next handover. That a simulation does so is only tested.
+- **Cached steps.** One is never queued, held back or put in a worker's batch, so it takes no worker
+  and no slot, on threads, simulated or in a forecast. When its count reaches zero, its dependents
+  are counted off, once, before any worker chooses. In the record, it has no worker and takes no
+  time. That its cost is read as nothing, the moment that's recorded for it, and fusing across it
+  are only tested.
 - **A handover between threads.** If a step can start, the worker gets a batch that starts with the
   best such step, and isn't told to sleep. A batch of several steps costs at most the fuse limit,
   and what it takes from the queue is better than all that it leaves and that can start. While any
@@ -169,7 +187,8 @@ otherwise, each is about calls that return, so it doesn't rule out a panic.
   reaches its thread.
 - **The record.** A thread measures one span for each step of a batch, one after another, with that
   step's outcome and at least its cost. The record has just the spans in the diaries that the
-  threads hand in, unchanged. That every thread hands its diary in is only tested.
+  threads hand in, unchanged, until the cached steps' are added. That every thread hands its diary
+  in is only tested.
 - **Blame.** A step that ran waited for the prerequisite that ended last, unless it waited for a
   slot, and a skipped one for the first that didn't succeed. An idle stretch is blamed on an
   unbroken chain of those waits, from the step that ended it back to its start. Finding the
@@ -198,8 +217,10 @@ otherwise, each is about calls that return, so it doesn't rule out a panic.
 - Reading the file, each step's dependents, fusing, the simulation, the idle time, the critical path
   and the `--out` file are compared with slow, plain versions on generated input. The idle time is
   also tried with late starts and overruns. Inferred estimates are compared with simulated ones.
-- Scheduling and idle time are tried both with and without pools. Each pool's held time, its
-  forecasts and the waits for its slots are compared with plain versions too.
+- Scheduling and idle time are tried both with and without pools, and cached steps. Each pool's held
+  time, its forecasts and the waits for its slots are compared with plain versions too.
+- Marking steps as cached changes no other step's outcome. Putting a cached step between a step and
+  all its dependents changes no simulated time, and adds no handover.
 - Before a run is reported, its times are checked for a step that started in a full pool. That
   check isn't proved, and forecasts don't go through it.
 - The threads are run under many simulated interleavings, where the run has to end, and every
@@ -208,6 +229,7 @@ otherwise, each is about calls that return, so it doesn't rule out a panic.
   checks that, without fusing, no thread passed over a better step that was surely ready. A third
   works out from a run's times where its stretches end, and compares that with the report. A
   fourth checks the pools' limits, each step's outcome and what it waited for, on a million steps.
+  A fifth checks the outcomes and times of a million steps of which most are cached.
 - The check of a run doesn't look at a step's cost or `fails` mark, or for two steps on one worker
   at once. So in a simulated run, those are only tested.
 - In simulated runs without fusing, and with many ties, the step that's blamed for ending a stretch
