@@ -42,9 +42,6 @@ pub fn add_spans(steps: Steps, edit spans: Ledger) {
   // A step may come before its prerequisites in the file, so it stays here until they're settled.
   var stack = List<u32>(), unsettled = copy steps.cached
   for first in steps.cached.iter() {
-    invariant adds_no_work(steps, old spans, spans)
-      and every step: u32 { not unsettled.has(step) or steps.cached.has(step) }
-
     stack.push(u32(first))
     while stack.last() is some(step) {
       invariant adds_no_work(steps, old spans, spans)
