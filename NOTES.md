@@ -49,6 +49,7 @@
 - A cached step starts and ends at the moment when its last prerequisite ends, or at 0 if it has
   none. `--out` gives those times. In a blamed chain, and among the steps that one released, it
   counts like any step that took no time.
+- On threads, counting off a cached step's dependents is part of the handover that made it ready.
 - A cached step's pool still has to be declared.
 - Costs are rounded down to whole microseconds. The clock counts those too, so a handover that's
   shorter than one may be counted as part of the next step.

@@ -1,5 +1,5 @@
 #!/usr/bin/env python3
-"""Runs graphs with cached steps, on real threads and simulated, and checks them from the --out file.
+"""Runs graphs with cached steps, on real threads and simulated, and checks the --out file.
 
 A cached step costs an hour in these files, so a thread that ran one would time out.
 """
@@ -29,7 +29,8 @@ def write_backward(steps):
         for number, (mark, needs) in reversed(list(enumerate(steps))):
             cost = "1h" if mark == "cached" else "1us"
             names = "".join(f" s{need}" for need in needs)
-            file.write(f"s{number} {cost} {mark}{' in p' * (number % 3 == 0)}{names and ' after'}{names}\n")
+            pool = " in p" * (number % 3 == 0)
+            file.write(f"s{number} {cost} {mark}{pool}{names and ' after'}{names}\n")
 
 
 def run_and_check(steps, *options):
@@ -55,7 +56,8 @@ def run_and_check(steps, *options):
             ends[number] = int(end)
 
     counts = Counter(row[1] for row in rows)
-    summary = ", ".join(f"{counts[it]:,} {it}" for it in ["succeeded", "cached", "failed", "skipped"])
+    outcomes = ["succeeded", "cached", "failed", "skipped"]
+    summary = ", ".join(f"{counts[outcome]:,} {outcome}" for outcome in outcomes)
     assert ran.stdout.splitlines()[0].endswith(f": {summary}"), ran.stdout
     assert ran.returncode == (counts["failed"] > 0), options
     return ran.stdout, counts
