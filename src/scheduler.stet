@@ -259,6 +259,10 @@ pub inline fn Scheduler.fill(edit self, plan: Plan, edit batch: Batch) {
     invariant (old @ready).queue.is_smallest(batch.jobs.first()?.rank else best)
       and not @ready.queue.has(batch.jobs.first()?.rank else best)
     invariant batch.jobs.is_empty() or weight(plan, best) <= room
+    invariant batch.cost == cost_of(plan, batch.jobs)
+    invariant batch.pool is not none or batch.cost + room <= @fuse_limit
+    invariant not @ready.cached.has(best)
+      and every job in batch.jobs { not @ready.cached.has(job.rank) }
     invariant has_lost_its_best(old @ready.queue, @ready.queue)
     invariant every rank: Rank {
       if (old @ready).queue.has(rank) and not @ready.queue.has(rank) {
