@@ -160,39 +160,46 @@ A million steps, in one pool or in ten thousand, take 0.5 to 2.5 s with `--simul
 
 ## What's proved, checked and tested
 The proofs start from the graph as it was read, and end before anything is printed. Unless it says
-otherwise, each is about calls that return, so it doesn't rule out a panic.
+otherwise, a proof doesn't rule out a panic, or a run that never ends.
+
+During a run, each step has a *count* of its prerequisites that haven't succeeded yet. The *queue*
+has the steps that can start, and the *best* is the one with the longest remaining chain. In a
+*handover*, a worker reports what it ran and gets its next *batch*: one step, or several fused ones.
+
+Two jobs are only tested, though the proofs about running rely on them: listing the dependents whose
+counts a step lowers, and choosing which of them to fuse with it. If either started a step too soon
+or left one out, the check of the run, below, would stop the program.
 
 **Proved:**
 - **Chains and ranks.** A step's remaining chain is its cost plus the longest among its dependents.
   Ranks follow the chains, and then the file's order. Each rank keeps its step's cost, marks, pool
-  and count of prerequisites. A step is ready at the start just when it has none, or when cached
-  steps bring that count to zero.
-- **The counts and the queue.** A step becomes ready just when its count reaches zero, and lowering
-  one count changes no other. The queue loses no step and makes none up. If it has any, it finds the
-  best, and can't panic or loop while it looks.
+  and count. The longest chain that the report shows is found separately, and is only tested.
+- **The counts and the queue.** Unless it's fused behind its prerequisite, a step becomes ready just
+  when its count reaches zero, or at the start if it has no prerequisites. Lowering one count
+  changes no other. The queue loses no step and makes none up. If it has any, it finds the best, and
+  can't panic or loop while it looks.
 - **Pools.** A pool never gives out more slots than it has. A ready step stays queued or held back
   until it's handed over, and is only held back if each slot is taken or kept for a better step in
   the queue. A step in a pool takes a slot when it's handed over, and is never fused. A thread frees
   just the slot that it took, at its next handover. That a simulation does so is only tested.
 - **Cached steps.** One is never queued, held back or put in a worker's batch, so it takes no worker
-  and no slot, on threads, simulated or in a forecast. When its count reaches zero, its dependents
-  are counted off, once, before any worker chooses. In the record, it has no worker and takes no
-  time. That its cost is read as nothing, the moment that's recorded for it, and fusing across it
-  are only tested.
+  and no slot, on threads, simulated or in a forecast. When it becomes ready, its dependents' counts
+  are lowered, once, before any worker chooses. It's recorded with no worker, and as taking no time.
+  That its cost counts as nothing in chains and totals, the moment that's recorded for it, and
+  fusing across it are only tested.
 - **A handover between threads.** If a step can start, the worker gets a batch that starts with the
   best such step, and isn't told to sleep. A batch of several steps costs at most the fuse limit,
   and what it takes from the queue is better than all that it leaves and that can start. While any
-  worker is listed as asleep, another is busy, and one is free and awake for each queued step. Which
-  dependents a step counts toward, and which are fused with it, is only tested. So is that a wake
-  reaches its thread.
-- **The record.** A thread measures one span for each step of a batch, one after another, with that
-  step's outcome and at least its cost. The record has just the spans in the diaries that the
-  threads hand in, unchanged, until the cached steps' are added. That every thread hands its diary
-  in is only tested.
+  worker is listed as asleep, another is busy, and one is free and awake for each queued step. That
+  a sleeping thread really wakes when it's told to is only tested.
+- **The record.** A thread times each step of a batch, one after another, with that step's outcome,
+  and for at least its cost. Apart from cached steps, the run's record has just the times that the
+  threads hand in, unchanged. That every thread hands its times in is only tested.
 - **Blame.** A step that ran waited for the prerequisite that ended last, unless it waited for a
-  slot, and a skipped one for the first that didn't succeed. An idle stretch is blamed on an
-  unbroken chain of those waits, from the step that ended it back to its start. Finding the
-  stretches, what ended each, and which steps waited for a slot, is only tested.
+  slot. A skipped step waited for a prerequisite that didn't succeed: the one that's defined first
+  in the file. An idle stretch is blamed on an unbroken chain of those waits, from the step that
+  ended it back to its start. Finding the stretches, what ended each, and which steps waited for a
+  slot, is only tested.
 - **Joining stretches.** Joining keeps the total of idle time. If the parts are in order and apart,
   so are the joined stretches, and each is a run of neighboring parts, with their idle time, and
   with gaps of at most 1% of its length. That the parts are so, and that they're joined just when
@@ -232,8 +239,9 @@ otherwise, each is about calls that return, so it doesn't rule out a panic.
   A fifth checks the outcomes and times of a million steps of which most are cached.
 - The check of a run doesn't look at a step's cost or `fails` mark, or for two steps on one worker
   at once. So in a simulated run, those are only tested.
-- In simulated runs without fusing, and with many ties, the step that's blamed for ending a stretch
-  had work behind it for an idle worker. Steps that release only a moment's work take no blame.
+- In simulated runs with many ties, and no fusing, pools or cached steps, the step that's blamed for
+  ending a stretch had work behind it for an idle worker. With pools, a tie may go to a step whose
+  dependents are all held back. Steps that release only a moment's work take no blame.
 - With any mix of line endings, a file is refused or has every step that was written in it.
 - Writing the report is tested by example, and its times are read back at every size.
 - A script tries to make `--out` replace the steps, through links and standard input. Another gives
