@@ -50,3 +50,70 @@ Each of these follows a rule in NOTES.md, so none is counted as a bug. The worst
 6. **An `--out` that can't be written is only found after the whole run,** unless it's a folder or
    its folder is missing. `a 3s` with `--out /proc/x` ran for 3s, printed its report, and then said
    "access is denied". The steps' times are lost.
+
+## 2027-01-07, at 1777d79, where the review above didn't look
+**Two bugs found.** Both blame idle time on a step that isn't worth shortening, when two steps end
+at the same moment, as round costs often do with `--simulate`. Neither needs a pool or a cached
+step, and the schedule and the totals are right in both.
+
+### Bugs, with the worst first
+1. **If the tied steps share dependents, the blame goes by the order of the lines.** Run this with
+   `-j 3 --simulate`:
+
+       x 5s
+       y 5s
+       d1 5s after x y
+       d2 5s after x y
+       d3 5s after x y
+       e1 5s after y
+       e2 5s after y
+       e3 5s after y
+
+   - *The right answer* is `y`. NOTES.md blames "the one that released the most steps with a cost".
+     That's 6 for `y` and 3 for `x`, or 3 and 0 if the shared steps count for neither. With `y 1s`
+     the stretch lasts 1s, and with `x 1s` it still lasts 5s.
+   - *The program* says `At 0s, for 5s: 1.0 of 3 workers idle, until x released 3 steps`, and lists
+     only `x`. Swap the first two lines, and it says `until y released 6 steps`.
+2. **In a tie, a step that releases only a moment's work can take all the blame.** Run this with
+   `-j 4 --simulate`, with or without `--fuse 0s`:
+
+       docs 1s
+       gen 1s
+       s1 10us after docs
+       s2 10us after docs
+       s3 10us after docs
+       s4 10us after docs
+       s5 10us after docs
+       c1 500ms after gen
+       c2 500ms after gen
+       c3 500ms after gen
+       c4 500ms after gen
+
+   - *The right answer* is `gen`. README.md says "Steps that release only a moment's work take no
+     blame", and the ticket at 895cb10 asked for that on nearly this graph. With `docs 1ms` the
+     stretch still lasts 1s and the build 1.5s. With `gen 1ms` they take 1ms and 1s.
+   - *The program* says `At 0s, for 1s: 2.0 of 4 workers idle, until docs released 5 steps`, and
+     lists only `docs`. It blames `gen` with `docs 999ms` or `docs 1001ms`, and did so in six runs
+     out of six on threads.
+   - The rule for ties in NOTES.md gives the program's answer here, so it and README.md disagree.
+     Case 1 of the review above is about the same rule.
+
+### What else was tried, with nothing wrong
+- 20,000 simulated runs and 6,000 on threads, with fuse limits from 0s to 1s, against a new
+  model. It compared the timeline's rows, the joined stretches, their chains, what each step waited
+  for, the pools' table and every forecast, and in simulations each fused start and the handovers.
+  It took the program's word for which of several tied steps ended a stretch.
+- Rule 11, against a build of 4abbf31: the same report and `--out` on 4,000 graphs. On four million
+  steps, the two tangles' median times were within 6% either way. Memory is as README.md says.
+- 400 files of up to 90,000 steps with one to five mistakes each, by name and by pipe. The right
+  line was always shown.
+- Every Unicode character in a name. Beyond those in NOTES.md, only 128 for private use are refused.
+- 20 million steps on threads (17 s) and 70 million simulated (20 s, 3 GB). Exactly 2 GiB of blank
+  lines, and of one line that repeats a prerequisite (44 s, 15 GB). A name of 1 GiB.
+- Odd options, file names that aren't UTF-8, closed and full streams, and a run that's interrupted,
+  or stopped and continued.
+
+### For the owner to decide
+1. **`critpath steps --out log >> log` loses the report and all that `log` held.** The steps' times
+   replace the file, and it exits with 0 and no warning. With `> log`, the report is lost too.
+   NOTES.md only protects the steps' own file. Should standard output's file be refused as well?
