@@ -1,10 +1,7 @@
 # Notes
 
 ## Open questions about the spec
-1. What if a cached step comes after one that has to run? Its result is "already there", but rules 1
-   and 2 below, which are SPEC.md's, still hold. So for now it only counts as a success once all its
-   prerequisites do, and the steps after it wait until then. If one of those prerequisites fails or
-   is skipped, it's `skipped` and not `cached`, and so are the steps after it.
+None.
 
 ## Rules that must always hold
 1. No step starts before all its prerequisites have succeeded.
@@ -22,6 +19,8 @@
 9. Pools never change which steps succeed, fail or are skipped.
 10. A cached step never takes a worker's time or a pool's slot.
 11. A file with no cached step gives the same answers as it did before there were any, and as fast.
+12. A cached step counts as a success only once its prerequisites do, and is skipped if one of them
+    fails or is skipped.
 
 ## Other rules
 - A step's remaining chain is its own cost plus the longest remaining chain among its dependents. A
