@@ -903,6 +903,435 @@ test "marking steps as cached changes no other outcome, and they're counted" (
   })
 }
 
+test "tied steps that share dependents each count them all" with scenarios {
+  with_tool(() => {
+    file = """
+      x 5s
+      y 5s
+      d1 5s after x y
+      d2 5s after x y
+      d3 5s after x y
+      e1 5s after y
+      e2 5s after y
+      e3 5s after y
+      """
+    expect run_command("-j 3 --simulate", input: file) == CommandResult {
+      stdout: """
+        8 steps on 3 simulated workers took 15s: 8 succeeded, 0 failed, 0 skipped
+
+        Timeline    0s                                                           15s
+        worker 1    ████████████████████████████████████████████████████████████████
+        worker 2    ████████████████████████████████████████████████████████████████
+        worker 3    ·····················▓██████████████████████████████████████████
+        stretch     AAAAAAAAAAAAAAAAAAAAA
+                    █ busy  ▓ mostly busy  ░ mostly idle  · idle
+
+        Idle stretches, when too few steps were ready
+        A  At 0s, for 5s: 1.0 of 3 workers idle, until y released 6 steps. They waited for:
+            5s  y
+
+        Where the workers' time went
+          40s  88.9%  doing the steps' work
+           5s  11.1%  idle, with no step ready
+           0s   0.0%  idle, with a ready step not yet handed over (8 handovers)
+           0s   0.0%  in steps that overran, as when a thread has to wait for a core
+
+        The longest chain is 10s of the 40s of work, which limits the speedup to 4.00x
+          5s  x
+          5s  d1
+
+        With a core for each worker, and if handovers took no time
+          workers  time  speedup    busy
+                1   40s    1.00x  100.0%
+                2   20s    2.00x  100.0%
+                3   15s    2.67x   88.9%
+                4   15s    2.67x   66.7%
+                8   10s    4.00x   50.0%
+
+        """,
+    }
+  })
+}
+
+test "a tie isn't blamed on many steps of a moment's work" with scenarios {
+  with_tool(() => {
+    file = """
+      docs 1s
+      gen 1s
+      s1 10us after docs
+      s2 10us after docs
+      s3 10us after docs
+      s4 10us after docs
+      s5 10us after docs
+      c1 500ms after gen
+      c2 500ms after gen
+      c3 500ms after gen
+      c4 500ms after gen
+      """
+    expect run_command("-j 4 --simulate", input: file) == CommandResult {
+      stdout: """
+        11 steps on 4 simulated workers took 1.5s: 11 succeeded, 0 failed, 0 skipped
+
+        Timeline    0s                                                          1.5s
+        worker 1    ████████████████████████████████████████████████████████████████
+        worker 2    ████████████████████████████████████████████████████████████████
+        worker 3    ··········································░█████████████████████
+        worker 4    ··········································░█████████████████████
+        stretch     AAAAAAAAAAAAAAAAAAAAAAAAAAAAAAAAAAAAAAAAAAA                    B
+                    █ busy  ▓ mostly busy  ░ mostly idle  · idle
+
+        Idle stretches, when too few steps were ready
+        A  At 0s, for 1s: 2.0 of 4 workers idle, until gen released 4 steps. They waited for:
+            1s  gen
+        B  At 1.5s, for 10us: 3.0 of 4 workers idle, until the run ended. They waited for:
+            10us  s5
+
+        Where the workers' time went
+          4s  66.7%  doing the steps' work
+          2s  33.3%  idle, with no step ready
+          0s   0.0%  idle, with a ready step not yet handed over (11 handovers)
+          0s   0.0%  in steps that overran, as when a thread has to wait for a core
+
+        The longest chain is 1.5s of the 4s of work, which limits the speedup to 2.67x
+             1s  gen
+          500ms  c1
+
+        With a core for each worker, and if handovers took no time
+          workers  time  speedup    busy
+                1    4s    1.00x  100.0%
+                2    2s    2.00x  100.0%
+                4  1.5s    2.67x   66.7%
+                8  1.5s    2.67x   33.3%
+
+        """,
+    }
+  })
+}
+
+test "a tie isn't blamed on steps that then wait for a slot" with scenarios {
+  with_tool(() => {
+    file = """
+      pool link 1
+      big 20s in link
+      x 5s
+      y 5s
+      l1 1s in link after x
+      l2 1s in link after x
+      l3 1s in link after x
+      l4 1s in link after x
+      f1 5s after y
+      f2 5s after y
+      f3 5s after y
+      """
+    expect run_command("-j 4 --simulate", input: file) == CommandResult {
+      stdout: """
+        10 steps on 4 simulated workers took 24s: 10 succeeded, 0 failed, 0 skipped
+
+        Timeline    0s                                                           24s
+        worker 1    ████████████████████████████████████████████████████████████████
+        worker 2    ██████████████████████████▓·····································
+        worker 3    ██████████████████████████▓·····································
+        worker 4    ·············▓████████████▓·····································
+        stretch     AAAAAAAAAAAAA              BBBBBBBBBBBBBBBBBBBBBBBBBBBBBBBBBBBBB
+                    █ busy  ▓ mostly busy  ░ mostly idle  · idle
+
+        Idle stretches, when too few steps could start
+        A  At 0s, for 5s: 1.0 of 4 workers idle, until y released 3 steps. They waited for:
+            5s  y
+        B  At 10s, for 14s: 3.0 of 4 workers idle, until the run ended. They waited for:
+            10s  big
+             1s  l1 (waited for a slot in link)
+             1s  l2 (waited for a slot in link)
+             1s  l3 (waited for a slot in link)
+             1s  l4 (waited for a slot in link)
+
+        Where the workers' time went
+          49s  51.0%  doing the steps' work
+          11s  11.5%  idle, with no step ready
+          36s  37.5%  idle, with a ready step held back by a pool
+           0s   0.0%  idle, with a ready step not yet handed over (10 handovers)
+           0s   0.0%  in steps that overran, as when a thread has to wait for a core
+
+        The longest chain is 20s of the 49s of work, which limits the speedup to 2.45x
+          20s  big
+
+        With a core for each worker, and if handovers took no time
+          workers  time  speedup    busy
+                1   49s    1.00x  100.0%
+                2   25s    1.96x   98.0%
+                4   24s    2.04x   51.0%
+                8   24s    2.04x   25.5%
+
+        Pools that held steps back, and the forecast if each were larger
+          pool  slots  held for  one more slot  no limit
+          link      1       18s            20s       20s
+
+        """,
+    }
+  })
+}
+
+test "cached steps aren't counted among those released" with scenarios {
+  with_tool(() => {
+    file = """
+      gen 2s
+      u1 1s after gen
+      u2 1s after gen
+      c1 1s cached after gen
+      c2 1s cached after gen
+      c3 1s cached after gen
+      c4 1s cached after gen
+      c5 1s cached after gen
+      c6 1s cached after gen
+      c7 1s cached after gen
+      c8 1s cached after gen
+      c9 1s cached after gen
+      c10 1s cached after gen
+      """
+    expect run_command("-j 2 --simulate", input: file) == CommandResult {
+      stdout: """
+        13 steps on 2 simulated workers took 3s: 3 succeeded, 10 cached, 0 failed, 0 skipped
+
+        Timeline    0s                                                            3s
+        worker 1    ████████████████████████████████████████████████████████████████
+        worker 2    ··········································░█████████████████████
+        stretch     AAAAAAAAAAAAAAAAAAAAAAAAAAAAAAAAAAAAAAAAAAA
+                    █ busy  ▓ mostly busy  ░ mostly idle  · idle
+
+        Idle stretches, when too few steps were ready
+        A  At 0s, for 2s: 1.0 of 2 workers idle, until gen released 2 steps. They waited for:
+            2s  gen
+
+        Where the workers' time went
+          4s  66.7%  doing the steps' work
+          2s  33.3%  idle, with no step ready
+          0s   0.0%  idle, with a ready step not yet handed over (3 handovers)
+          0s   0.0%  in steps that overran, as when a thread has to wait for a core
+
+        The longest chain is 3s of the 4s of work, which limits the speedup to 1.33x
+          2s  gen
+          1s  u1
+
+        With a core for each worker, and if handovers took no time
+          workers  time  speedup    busy
+                1    4s    1.00x  100.0%
+                2    3s    1.33x   66.7%
+                4    3s    1.33x   33.3%
+                8    3s    1.33x   16.7%
+
+        """,
+    }
+  })
+}
+
+test "tied steps both release what's behind a cached step" with scenarios {
+  with_tool(() => {
+    file = """
+      lib 9s cached after x y
+      x 5s
+      y 5s
+      d1 5s after lib
+      d2 5s after lib
+      d3 5s after lib
+      e1 5s after y
+      e2 5s after y
+      e3 5s after y
+      """
+    expect run_command("-j 3 --simulate", input: file) == CommandResult {
+      stdout: """
+        9 steps on 3 simulated workers took 15s: 8 succeeded, 1 cached, 0 failed, 0 skipped
+
+        Timeline    0s                                                           15s
+        worker 1    ████████████████████████████████████████████████████████████████
+        worker 2    ████████████████████████████████████████████████████████████████
+        worker 3    ·····················▓██████████████████████████████████████████
+        stretch     AAAAAAAAAAAAAAAAAAAAA
+                    █ busy  ▓ mostly busy  ░ mostly idle  · idle
+
+        Idle stretches, when too few steps were ready
+        A  At 0s, for 5s: 1.0 of 3 workers idle, until y released 6 steps. They waited for:
+            5s  y
+
+        Where the workers' time went
+          40s  88.9%  doing the steps' work
+           5s  11.1%  idle, with no step ready
+           0s   0.0%  idle, with a ready step not yet handed over (8 handovers)
+           0s   0.0%  in steps that overran, as when a thread has to wait for a core
+
+        The longest chain is 10s of the 40s of work, which limits the speedup to 4.00x
+          5s  x
+          5s  d1
+
+        With a core for each worker, and if handovers took no time
+          workers  time  speedup    busy
+                1   40s    1.00x  100.0%
+                2   20s    2.00x  100.0%
+                3   15s    2.67x   88.9%
+                4   15s    2.67x   66.7%
+                8   10s    4.00x   50.0%
+
+        """,
+    }
+  })
+}
+
+test "a step is released once, and what passes an end along isn't named" with scenarios {
+  with_tool(() => {
+    file = """
+      h1 3s cached after gen
+      h2 3s cached after gen
+      ready 0s after h1
+      gen 2s
+      u1 1s after h1 h2
+      u2 1s after h2
+      u3 1s after ready
+      u4 1s after ready gen
+      """
+    expect run_command("-j 4 --simulate", input: file) == CommandResult {
+      stdout: """
+        8 steps on 4 simulated workers took 3s: 6 succeeded, 2 cached, 0 failed, 0 skipped
+
+        Timeline    0s                                                            3s
+        worker 1    ████████████████████████████████████████████████████████████████
+        worker 2    ··········································░█████████████████████
+        worker 3    ··········································░█████████████████████
+        worker 4    ··········································░█████████████████████
+        stretch     AAAAAAAAAAAAAAAAAAAAAAAAAAAAAAAAAAAAAAAAAAA
+                    █ busy  ▓ mostly busy  ░ mostly idle  · idle
+
+        Idle stretches, when too few steps were ready
+        A  At 0s, for 2s: 3.0 of 4 workers idle, until gen released 5 steps. They waited for:
+            2s  gen
+
+        Where the workers' time went
+          6s  50.0%  doing the steps' work
+          6s  50.0%  idle, with no step ready
+          0s   0.0%  idle, with a ready step not yet handed over (6 handovers)
+          0s   0.0%  in steps that overran, as when a thread has to wait for a core
+
+        The longest chain is 3s of the 6s of work, which limits the speedup to 2.00x
+          2s  gen
+          1s  u1
+
+        With a core for each worker, and if handovers took no time
+          workers  time  speedup    busy
+                1    6s    1.00x  100.0%
+                2    4s    1.50x   75.0%
+                4    3s    2.00x   50.0%
+                8    3s    2.00x   25.0%
+
+        """,
+    }
+  })
+}
+
+test "in a tie, a long step counts for only 1% of the stretch" with scenarios {
+  with_tool(() => {
+    file = """
+      x 1s
+      y 1s
+      b1 10s after x
+      b2 10s after x
+      s1 8ms after y
+      s2 8ms after y
+      s3 8ms after y
+      s4 8ms after y
+      s5 8ms after y
+      s6 8ms after y
+      """
+    expect run_command("-j 5 --simulate", input: file) == CommandResult {
+      stdout: """
+        10 steps on 5 simulated workers took 11s: 10 succeeded, 0 failed, 0 skipped
+
+        Timeline    0s                                                           11s
+        worker 1    ████████████████████████████████████████████████████████████████
+        worker 2    ████████████████████████████████████████████████████████████████
+        worker 3    ·····░··························································
+        worker 4    ·····░··························································
+        worker 5    ·····░··························································
+        stretch     AAAAAABBBBBBBBBBBBBBBBBBBBBBBBBBBBBBBBBBBBBBBBBBBBBBBBBBBBBBBBBB
+                    █ busy  ▓ mostly busy  ░ mostly idle  · idle
+
+        Idle stretches, when too few steps were ready
+        A  At 0s, for 1s: 3.0 of 5 workers idle, until y released 6 steps. They waited for:
+            1s  y
+        B  At 1.02s, for 9.98s: 3.0 of 5 workers idle, until the run ended. They waited for:
+            9.98s  b1
+
+        Where the workers' time went
+          22s  40.1%  doing the steps' work
+          33s  59.9%  idle, with no step ready
+           0s   0.0%  idle, with a ready step not yet handed over (10 handovers)
+           0s   0.0%  in steps that overran, as when a thread has to wait for a core
+
+        The longest chain is 11s of the 22s of work, which limits the speedup to 2.00x
+           1s  x
+          10s  b1
+
+        With a core for each worker, and if handovers took no time
+          workers  time  speedup    busy
+                1   22s    1.00x  100.0%
+                2   11s    2.00x  100.0%
+                4   11s    2.00x   50.1%
+                5   11s    2.00x   40.1%
+                8   11s    2.00x   25.1%
+               16   11s    2.00x   12.5%
+
+        """,
+    }
+  })
+}
+
+test "what's released through a cached step counts, unless it's skipped" with scenarios {
+  with_tool(() => {
+    file = """
+      conf 2s
+      bad 1s fails
+      gen 8s cached after conf
+      old 8s cached after bad
+      u1 1s after gen
+      u2 1s after gen
+      v 1s after old
+      w 1s after conf bad
+      """
+    expect run_command("-j 2 --simulate", input: file) == CommandResult {
+      exit_code: 1,
+      stdout: """
+        8 steps on 2 simulated workers took 3s: 3 succeeded, 1 cached, 1 failed, 3 skipped
+        Failed: bad
+
+        Timeline    0s                                                            3s
+        worker 1    ████████████████████████████████████████████████████████████████
+        worker 2    █████████████████████░····················░█████████████████████
+        stretch                          AAAAAAAAAAAAAAAAAAAAAA
+                    █ busy  ▓ mostly busy  ░ mostly idle  · idle
+
+        Idle stretches, when too few steps were ready
+        A  At 1s, for 1s: 1.0 of 2 workers idle, until conf released 2 steps. They waited for:
+            1s  conf
+
+        Where the workers' time went
+          5s  83.3%  doing the steps' work
+          1s  16.7%  idle, with no step ready
+          0s   0.0%  idle, with a ready step not yet handed over (4 handovers)
+          0s   0.0%  in steps that overran, as when a thread has to wait for a core
+
+        The longest chain is 3s of the 5s of work, which limits the speedup to 1.67x
+          2s  conf
+          1s  u1
+
+        With a core for each worker, and if handovers took no time
+          workers  time  speedup    busy
+                1    5s    1.00x  100.0%
+                2    3s    1.67x   83.3%
+                4    3s    1.67x   41.7%
+                8    3s    1.67x   20.8%
+
+        """,
+    }
+  })
+}
+
 test "--help gives the forms of a line" with scenarios {
   with_tool(() => {
     expect run_command("--help").stdout
