@@ -215,6 +215,53 @@ test "steps that release only a moment's work take none of the blame" (seed: u32
   expect causes_of(build.file(), traced, first).map(((step, _)) => step) == [0]
 }
 
+// Only the gate has work behind it for every worker. The steps that end with it have more steps
+// behind them, but those are tiny, cached, held back or skipped, or else wait for the gate too.
+fn gate_and_bystanders(edit rng: random.Rng, workers: Int) -> Build {
+  long = ModelStep { cost: 1_000_000, will_fail: false, needs: [] }
+  var steps: List<ModelStep> = [
+    ModelStep { ..long, cost: 2_000_000 },
+    ModelStep { ..long, cost: 50_000_000, pool: 0 },
+    ModelStep { ..long, cost: 1, will_fail: true },
+  ]
+  for _ in 0..workers { steps.push(ModelStep { ..long, needs: [0] }) }
+  for _ in 0..=rng.below(workers - 3) {
+    bystander = steps.size
+    steps.push(ModelStep { ..long, cost: 2_000_000 })
+    for _ in 0..rng.below(4 * workers) {
+      steps.push(match rng.below(5) {
+        0 => ModelStep { ..long, cost: rng.below(20), needs: [bystander] }
+        1 => ModelStep { ..long, cost: 0, is_cached: true, needs: [bystander] }
+        2 => ModelStep { ..long, pool: 0, needs: [bystander] }
+        3 => ModelStep { ..long, needs: [bystander, 2] }
+        else => ModelStep { ..long, needs: [bystander, 0] }
+      })
+    }
+  }
+
+  Build { steps, slots: [1] }.shuffled(edit rng)
+}
+
+test "of steps that end together, the one that's worth shortening is blamed" (seed: u32) {
+  var rng = random.new(seed)
+  workers = 4 + rng.below(5)
+  var build = gate_and_bystanders(edit rng, workers)
+  fuse_limit = sim.one_of([0, 50])
+  before = stretches_of(build.file(), completed_run(build.file(), workers, fuse_limit))[0]
+  expect before.to == 2_000_000
+
+  build.steps[before.ended_by].cost /= 2
+  after = stretches_of(build.file(), completed_run(build.file(), workers, fuse_limit))[0]
+  expect after.to == 1_000_000
+}
+
+test "however steps that end together share dependents, the blame is the plain one" (seed: u32) {
+  build = model.crowded_build(seed).with_and_without_cached()
+  traced = completed_run(build.file(), sim.one_of([2, 6, 8, 30]), sim.one_of([0, 50]))
+  spans = List.filled_by(build.steps.size, step => span_of(traced, step))
+  expect stretches_of(build.file(), traced) == plain_idle.stretches(build, spans, traced.workers)
+}
+
 // Each step needed the one before it, or was ready while that one held the last slot of their pool.
 fn expect_unbroken(build: Build, traced: Trace, causes: [(u32, Micros)]) {
   spans = List.filled_by(build.steps.size, step => span_of(traced, step))

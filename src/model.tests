@@ -87,6 +87,44 @@ pub fn tied_build(seed: Int) -> Build {
   Build { steps }
 }
 
+// Many steps, in any order, that end together and share dependents. Of those, some cost nothing,
+// some about 1% of the wait for them, and some need a slot. Up to 140 of the steps that end together
+// cost nothing themselves, and have been held back until then.
+pub fn crowded_build(seed: Int) -> Build {
+  var rng = random.new(seed), steps = List<ModelStep>()
+  wait = [250, 1000, 1050][rng.below(3)]
+  steps.push(ModelStep { cost: wait, will_fail: false, needs: [], pool: 0 })
+  for _ in 0..rng.below([1, 5, 140][rng.below(3)]) {
+    steps.push(ModelStep { cost: 0, will_fail: false, needs: [], pool: 0 })
+  }
+
+  for _ in 0..rng.below(5) { steps.push(ModelStep { cost: wait, will_fail: false, needs: [] }) }
+  (reach, most_needs, free_tenths) = ([4, 1000][rng.below(2)], 1 + rng.below(4), rng.below(10))
+  for _ in 0..rng.below([15, 100][rng.below(2)]) {
+    var needs = List<Int>()
+    for _ in 0..=rng.below(most_needs) {
+      needs.push_unique(steps.size - 1 - rng.below(min([reach, 1000][rng.below(2)], steps.size)))
+    }
+
+    cost = if rng.below(10) < free_tenths { 0 } else { [1, 2, 3, 10, 11, 400][rng.below(6)] }
+    pool: Int? = if rng.below(8) == 0 { rng.below(2) } else { none }
+    steps.push(ModelStep { cost, will_fail: rng.below(40) == 0, needs, pool })
+  }
+
+  Build { steps, slots: [1, 1] }.shuffled(edit rng)
+}
+
+// The same steps, with their lines in another order.
+pub fn Build.shuffled(self, edit rng: random.Rng) -> Build {
+  var places = List.filled_by(@steps.size, step => step), build = copy self
+  rng.shuffle(edit places)
+  for number, step in @steps {
+    build.steps[places[number]] = ModelStep { ..step, needs: step.needs.map(need => places[need]) }
+  }
+
+  build
+}
+
 // Mostly one step after another, and each either long or tiny, so that idle time has short gaps.
 pub fn gapped_build(seed: Int) -> Build {
   var rng = random.new(seed), steps = List<ModelStep>(), needs = List<Int>()

@@ -1,6 +1,6 @@
 // The plain ways to find what a step waited for, the idle stretches and the critical path, which
 // the fast ones are compared with. `spans` has each step's span, or none if it was skipped.
-import ./idle { Stretch }
+import ./idle { Lull, Stretch }
 import ./model { Build }
 import ./trace { Span }
 
@@ -66,48 +66,55 @@ pub fn waited_for(build: Build, spans: [Span?], step: Int) -> Int? {
   made_room_for(build, spans, step) else blamed_prerequisite(build, spans, step)
 }
 
-// Goes back through the steps that ended the moment that they were released.
-fn origin(build: Build, spans: [Span?], step: Int) -> Int {
-  other = blamed_prerequisite(build, spans, step) else return step
-  if spans[other]?.end == spans[step]?.end { origin(build, spans, other) } else { step }
+// The steps that become ready just as `step` ends, and come after it, directly or through steps that
+// also end then. `ready` has all the steps that become ready then.
+fn released_by(build: Build, spans: [Span?], ready: [Span], step: Int) -> List<Int> {
+  var released = Set<Int>(), passers: List<Int> = [step]
+  while passers.pop() is some(passer) {
+    for span in ready {
+      is_new = build.steps[span.step].needs.has(passer) and released.add(span.step)
+      if is_new and span.end == spans[step]?.end { passers.push(span.step) }
+    }
+  }
+
+  released.keys()
 }
 
-data Ending { time: Int, step: u32, released: u32 }
+// Of the steps that end with the lull, blames the first that released the most work, and then the
+// most steps.
+fn explained(build: Build, spans: [Span?], lull: Lull) -> Stretch {
+  Lull { from, to, starved } = lull
+  ran = spans.filter_map(span => span)
+  ready = ran.filter(span => ready_at(build, spans, span.step) == to)
+  held = ready.map(span => Int(span.step)).filter(it => made_room_for(build, spans, it) is not none)
+  var scores = List<(Int, Int, u32)>()
+  for span in ran.filter(it => it.end == to and not build.steps[it.step].is_cached) {
+    released = released_by(build, spans, ready, span.step).filter(it => not build.steps[it].is_cached)
+    hundredths = released
+      .filter(step => not held.has(step))
+      .sum(step => min(100 * build.steps[step].cost, to - from))
+    scores.push((hundredths, released.size, span.step))
+  }
+
+  (_, count, ended_by) = scores.max_by(it => (it.0, it.1)) else panic("some step ended the lull")
+  Stretch { from, to, starved, ended_by, released: u32(count) }
+}
 
 // The times in which some worker had no step that it could start.
-fn parts(build: Build, spans: [Span?], workers: Int) -> List<Stretch> {
+fn parts(build: Build, spans: [Span?], workers: Int) -> List<Lull> {
   ran = spans.filter_map(span => span)
-  releasers = ran.map(span => blamed_prerequisite(build, spans, span.step))
-  origins_of_work = ran
-    .filter(span => build.steps[span.step].cost > 0)
-    .filter_map(span => blamed_prerequisite(build, spans, span.step))
-    .map(releaser => origin(build, spans, releaser))
-  endings = ran
-    .map(span => Ending {
-      time: span.end,
-      step: span.step,
-      released: u32(releasers.count(it => it == Int(span.step))),
-    })
-    .sorted_by(ending => ending.time)
-  var found = List<Stretch>(), active = releasers.count(it => it is none)
+  ready_times = ran.map(span => ready_at(build, spans, span.step))
+  var found = List<Lull>(), active = ready_times.count(it => it == 0)
   var now = 0, from = 0, starved = 0, held = held_back(build, spans, 0)
-  for together in endings.chunks_by(ending => ending.time) {
-    starved += max(workers - (active - held), 0) * (together[0].time - now)
-    now = together[0].time
-    active += together.sum(ending => Int(ending.released) - 1)
+  for together in ran.map(span => span.end).sorted().chunks_by(end => end) {
+    starved += max(workers - (active - held), 0) * (together[0] - now)
+    now = together[0]
+    active += ready_times.count(it => it > 0 and it == now) - together.size
     held = held_back(build, spans, now)
 
     is_stretch_over = active - held >= workers or active == 0
     if not is_stretch_over and starved > 0 { continue }
-    if starved > 0 {
-      last = together.max_by(ending => {
-        own = origin(build, spans, ending.step)
-        (origins_of_work.count(it => it == own), ending.released)
-      }) else panic("a chunk isn't empty")
-
-      found.push(Stretch { from, to: now, starved, ended_by: last.step, released: last.released })
-    }
-
+    if starved > 0 { found.push(Lull { from, to: now, starved }) }
     from = now
     starved = 0
   }
@@ -115,12 +122,12 @@ fn parts(build: Build, spans: [Span?], workers: Int) -> List<Stretch> {
   found
 }
 
-fn as_one(group: [Stretch]) -> Stretch {
-  Stretch { ..group[group.size - 1], from: group[0].from, starved: group.sum(part => part.starved) }
+fn as_one(group: [Lull]) -> Lull {
+  Lull { ..group[group.size - 1], from: group[0].from, starved: group.sum(part => part.starved) }
 }
 
 pub fn stretches(build: Build, spans: [Span?], workers: Int) -> List<Stretch> {
-  var groups = List<List<Stretch>>()
+  var groups = List<List<Lull>>()
   for part in parts(build, spans, workers) {
     may_join = groups.last() is some(group)
       and 100 * (part.from - group[0].from - group.sum(it => it.to - it.from))
@@ -128,7 +135,7 @@ pub fn stretches(build: Build, spans: [Span?], workers: Int) -> List<Stretch> {
     if may_join { groups[groups.size - 1].push(part) } else { groups.push([part]) }
   }
 
-  groups.map(group => as_one(group))
+  groups.map(group => explained(build, spans, as_one(group)))
 }
 
 pub fn critical_path(build: Build, spans: [Span?]) -> List<(u32, Int)> {
