@@ -18,9 +18,11 @@ None.
 8. A pool never has more steps running than it has slots, on threads, simulated or in a forecast.
 9. Pools never change which steps succeed, fail or are skipped.
 10. A cached step never takes a worker's time or a pool's slot.
-11. A file with no cached step gives the same answers as it did before there were any, and as fast.
+11. A file with no cached step is as fast as it was before there were any, also where a million
+    steps are released at once.
 12. A cached step counts as a success only once its prerequisites do, and is skipped if one of them
     fails or is skipped.
+13. No step is named as ending a stretch if another that ended with it released more work.
 
 ## Other rules
 - A step's remaining chain is its own cost plus the longest remaining chain among its dependents. A
@@ -46,8 +48,7 @@ None.
   threads outnumber cores, but not when other programs take them.
 - A step that fails takes its whole cost first. The rest of the graph keeps going.
 - A cached step starts and ends at the moment when its last prerequisite ends, or at 0 if it has
-  none. `--out` gives those times. In a blamed chain, and among the steps that one released, it
-  counts like any step that took no time.
+  none. `--out` gives those times. In a blamed chain, it counts like any step that took no time.
 - On threads, counting off a cached step's dependents is part of the handover that made it ready.
 - A cached step's pool still has to be declared.
 - Costs are rounded down to whole microseconds. The clock counts those too, so a handover that's
@@ -70,8 +71,9 @@ None.
 - The report shows the eight stretches with the most idle time once they're joined, the five
   costliest steps of a chain and the first five failures, and counts the rest. A run that takes no
   time has only a summary.
-- If several steps end just as a stretch does, it's blamed on the one that released the most steps
-  with a cost, directly or through steps that took no time.
+- The rule for ties in README.md also picks the step whose chain is shown when the run ends.
+- Freeing a slot releases nothing. So a `0s` step that waited for a slot can be named, with the step
+  that made room before it in the chain.
 - Only an end that finds its pool full makes room there. A later end, with a slot already free,
   takes no blame.
 - A step that took no time never makes room in a pool.

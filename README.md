@@ -107,6 +107,17 @@ that earlier one add up to at most 1% of the earlier one's length so far. A long
 stretch. A joined stretch has its parts' idle time, averaged over its whole length. It's blamed on
 the chain of steps that ended its last part, back to the start of its first.
 
+When a step ends, it *releases* the steps that become ready at that moment and come after it,
+directly or through steps that also end at that moment. Several steps may release the same one, and
+a skipped step is never released. "Released N steps" counts each once, held back or not, but leaves
+out cached steps.
+
+Of the steps that end just as a stretch does, leaving out cached ones, the one that released the
+most work is blamed. Each released step counts once, for its cost, but for at most 1% of the joined
+stretch's length, unrounded. One that then waited for a slot counts for nothing. If the work is
+equal, the larger N wins, and then the first in the file. This is a rule of thumb: another tied step
+may need shortening too.
+
 ### With pools
 Every forecast obeys the pools, and the report of a file that declares one says more. These parts
 are from `tmp/critpath examples/links.steps --workers 4 --simulate`:

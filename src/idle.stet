@@ -8,6 +8,7 @@
 import bitset { BitSet }
 import ./occupancy { Hold }
 import ./outcomes { Outcomes }
+import ./releases { Tie }
 import ./steps { Micros, Steps }
 import ./trace { Trace }
 
@@ -20,7 +21,7 @@ pub data Stretch {
   from: Micros,
   to: Micros,
   starved: Micros,
-  // The step whose end ended the stretch, and how many steps that made ready.
+  // The step whose end ended the stretch, and how many steps that released, but for cached ones.
   ended_by: u32,
   released: u32,
 }
@@ -210,56 +211,33 @@ pub fn measure(steps: Steps, outcomes: Outcomes) -> Usage {
   }
 }
 
-// A step that ends the moment that it's released only passes its prerequisite's end along. This
-// returns the step that such a relay began with, and keeps it in `known` for the steps on the way.
-fn origin_of(outcomes: Outcomes, step: Int, edit known: Map<Int, Int>) -> Int {
-  var relay = List<Int>(), origin = step
-  while outcomes.blamed_prerequisite(origin) is some(other)
-      and outcomes.span(other).end == outcomes.span(origin).end {
-    relay.push(origin)
-    origin = known.get(origin) else Int(other)
-  }
-
-  for passed in relay { known[passed] = origin }
-  origin
-}
-
-// Finds what ended each of these lulls. Of the steps that ended just then, it keeps those whose
-// origin released the most steps with work in them, and takes the first that released the most.
+// Finds what ended each of these lulls, of which there should be only a few.
 pub fn explain(steps: Steps, outcomes: Outcomes, lulls: [Lull]) -> List<Stretch> {
   if lulls.is_empty() { return [] }
 
   // Nearly every step is ruled out by the low bits of its end.
-  var may_end_lull = [false; 4096], is_candidate = BitSet.new(), released = Map<Int, Int>()
+  var may_end_lull = [false; 4096], ends_lull = BitSet.new(), ties = List.filled(lulls.size, Tie {})
   for lull in lulls { may_end_lull[lull.to & 4095] = true }
   for step in 0..outcomes.size() {
     end = outcomes.at(step)?.end else continue
-    if may_end_lull[end & 4095] and lulls.any(lull => lull.to == end) {
-      is_candidate.add(step)
-      released[step] = 0
+    if may_end_lull[end & 4095] and lulls.find_where(lull => lull.to == end) is some(at) {
+      ends_lull.add(step)
+      if outcomes.ready_at(step) < end { ties[at].rivals.push(u32(step)) }
     }
   }
 
-  var origins = Map<Int, Int>(), released_with_work = Map<Int, Int>()
   for step in 0..outcomes.size() {
     other = outcomes.blamed_prerequisite(step) else continue
-    if not is_candidate.has(other) or outcomes.at(step) is none { continue }
-    released.increment(other)
-    if steps.costs.at(step) > 0 {
-      released_with_work.increment(origin_of(outcomes, other, edit origins))
-    }
+    if not ends_lull.has(other) or outcomes.at(step) is none { continue }
+    ready = outcomes.ready_at(step)
+    at = lulls.find_where(lull => lull.to == ready) else panic("its prerequisite ended one")
+    ties[at].released.push(u32(step))
   }
 
-  lulls.map(lull => {
-    var ended_by = 0, most = (-1, -1)
-    for step, count in released {
-      if outcomes.span(step).end != lull.to { continue }
-      with_work = released_with_work.get(origin_of(outcomes, step, edit origins)) else 0
-      if (with_work, count) > most { (ended_by, most) = (step, (with_work, count)) }
-    }
-
-    Lull { from, to, starved } = lull
-    Stretch { from, to, starved, ended_by: u32(ended_by), released: u32(most.1) }
+  List.filled_by(lulls.size, at => {
+    Lull { from, to, starved } = lulls[at]
+    (ended_by, released) = ties[at].settle(steps, outcomes, from, to)
+    Stretch { from, to, starved, ended_by, released }
   })
 }
 

@@ -54,7 +54,7 @@ test "work that's released through steps that cost nothing counts for the step b
     b 5us after right
     """
   expect stretches_of(file, simulated_run(plan_of(file), 3, 0))
-    == [Stretch { from: 0, to: 5, starved: 5, ended_by: 2, released: 2 }]
+    == [Stretch { from: 0, to: 5, starved: 5, ended_by: 2, released: 4 }]
 }
 
 test "a blamed chain goes on through a cached step, to the one that kept it waiting" {

@@ -88,8 +88,8 @@ pub fn tied_build(seed: Int) -> Build {
 }
 
 // Many steps, in any order, that end together and share dependents. Of those, some cost nothing,
-// some about 1% of the wait for them, and some need a slot. Up to 140 of the steps that end together
-// cost nothing themselves, and have been held back until then.
+// some about 1% of the wait for them, and some need a slot. Up to 140 of the steps that end
+// together cost nothing themselves, and have been held back until then.
 pub fn crowded_build(seed: Int) -> Build {
   var rng = random.new(seed), steps = List<ModelStep>()
   wait = [250, 1000, 1050][rng.below(3)]
@@ -98,7 +98,10 @@ pub fn crowded_build(seed: Int) -> Build {
     steps.push(ModelStep { cost: 0, will_fail: false, needs: [], pool: 0 })
   }
 
-  for _ in 0..rng.below(5) { steps.push(ModelStep { cost: wait, will_fail: false, needs: [] }) }
+  for _ in 0..rng.below(5) {
+    steps.push(ModelStep { cost: wait, will_fail: false, needs: [] })
+  }
+
   (reach, most_needs, free_tenths) = ([4, 1000][rng.below(2)], 1 + rng.below(4), rng.below(10))
   for _ in 0..rng.below([15, 100][rng.below(2)]) {
     var needs = List<Int>()

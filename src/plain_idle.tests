@@ -66,8 +66,8 @@ pub fn waited_for(build: Build, spans: [Span?], step: Int) -> Int? {
   made_room_for(build, spans, step) else blamed_prerequisite(build, spans, step)
 }
 
-// The steps that become ready just as `step` ends, and come after it, directly or through steps that
-// also end then. `ready` has all the steps that become ready then.
+// The steps that become ready just as `step` ends, and come after it, directly or through steps
+// that also end then. `ready` has all the steps that become ready then.
 fn released_by(build: Build, spans: [Span?], ready: [Span], step: Int) -> List<Int> {
   var released = Set<Int>(), passers: List<Int> = [step]
   while passers.pop() is some(passer) {
@@ -89,7 +89,8 @@ fn explained(build: Build, spans: [Span?], lull: Lull) -> Stretch {
   held = ready.map(span => Int(span.step)).filter(it => made_room_for(build, spans, it) is not none)
   var scores = List<(Int, Int, u32)>()
   for span in ran.filter(it => it.end == to and not build.steps[it.step].is_cached) {
-    released = released_by(build, spans, ready, span.step).filter(it => not build.steps[it].is_cached)
+    released =
+      released_by(build, spans, ready, span.step).filter(it => not build.steps[it].is_cached)
     hundredths = released
       .filter(step => not held.has(step))
       .sum(step => min(100 * build.steps[step].cost, to - from))
