@@ -3,6 +3,7 @@
 // A step releases those that become ready as it ends and come after it, directly or through steps
 // that end at that moment too. So a step that ends the moment that it's ready, as a cached one
 // does, has released no more than the step before it. Only the other steps are rivals.
+import bitset { BitSet }
 import graph { Graph }
 import ./outcomes { Outcomes }
 import ./steps { Micros, Steps }
@@ -44,18 +45,83 @@ fn Tie.needs(self, steps: Steps, outcomes: Outcomes, moment: Micros) -> Graph {
   })
 }
 
-// Returns the step to blame for the stretch from `from` to `to`, and how many steps it released.
-pub fn Tie.settle(self, steps: Steps, outcomes: Outcomes, from: Micros, to: Micros) -> (u32, u32) {
-  dependents = @needs(steps, outcomes, to).reversed()
-  shares = List.filled_by(@rivals.size, rival => {
+// The released steps, in groups whose members were all released by the same rivals. A rival's own
+// group has its number, and the rest come after all those that lead to them.
+type Groups { shares: List<Share>, dependents: Graph }
+
+// Most of a large tie usually lies behind one step, or a few, so there are far fewer groups.
+fn Tie.groups(self, steps: Steps, outcomes: Outcomes, from: Micros, to: Micros) -> Groups {
+  needs = @needs(steps, outcomes, to)
+  order = needs.reverse_toposort() catch _ { panic("a cycle was refused") }
+  var shares = List.filled(@rivals.size, Share {}), links = Graph.of(@rivals, (edit _, _) => {})
+  var group_of = List.filled_by(needs.node_count, node => u32(node)), before = List<u32>()
+  for node in order {
+    if node < @rivals.size { continue }
+    before.clear()
+    for need in needs.successors(node) { before.push(group_of[need]) }
+    before.sort()
+    before.dedup()
+    if before.size > 1 and before[..] != links.successors(shares.size - 1) {
+      for group in before { links.add(group) }
+      links.end_node()
+      shares.push(Share {})
+    }
+
+    group_of[node] = if before is [only] { only } else { u32(shares.size - 1) }
+    shares[group_of[node]].add(share_of(steps, outcomes, @released[node - @rivals.size], to - from))
+  }
+
+  Groups { shares, dependents: links.reversed() }
+}
+
+// How many rivals are followed at once, each by a bit of a mask.
+const lanes = 64
+
+// Returns all that each of these rivals released. `masks` has a 0 for each group, before and after.
+fn Groups.released_by(self, rivals: [Int], edit masks: [u64]) -> List<Share> {
+  require rivals.size <= lanes
+
+  var pending = BitSet.new(), next = 0
+  for lane, rival in rivals {
+    masks[rival] = u64(1) << lane
+    pending.add(rival)
+  }
+
+  // Shares are added up by each byte of their masks, which is quicker than by each bit.
+  var by_byte = [[Share {}; 256]; lanes / 8]
+  while pending.first_from(next) is some(group) {
+    mask = replace(edit masks[group], 0)
+    for at, byte in mask.le_bytes() { by_byte[at][byte].add(@shares[group]) }
+    for dependent in @dependents.successors(group) {
+      masks[dependent] |= mask
+      pending.add(dependent)
+    }
+
+    next = group + 1
+  }
+
+  List.filled_by(rivals.size, lane => {
     var total = Share {}
-    for node in dependents.reachable([rival]).filter(it => it >= @rivals.size) {
-      total.add(share_of(steps, outcomes, @released[node - @rivals.size], to - from))
+    for byte, share in by_byte[lane / 8] {
+      if (byte >> (lane % 8)) & 1 == 1 { total.add(share) }
     }
 
     total
   })
+}
 
-  best = shares.find_max_by(it => (it.work, it.count)) else panic("some step ended the stretch")
-  (@rivals[best], u32(shares[best].count))
+// The rival with the highest of these is blamed.
+fn Share.score(self, rival: Int) -> (Int, Int, Int) { (@work, @count, -rival) }
+
+// Returns the step to blame for the stretch from `from` to `to`, and how many steps it released.
+pub fn Tie.settle(self, steps: Steps, outcomes: Outcomes, from: Micros, to: Micros) -> (u32, u32) {
+  groups = @groups(steps, outcomes, from, to)
+  var masks = List.filled(groups.shares.size, u64(0)), best = Share {}, blamed = 0
+  for rivals in List.filled_by(@rivals.size, rival => rival).chunks(lanes) {
+    for lane, share in groups.released_by(rivals, edit masks) {
+      if share.score(rivals[lane]) > best.score(blamed) { (best, blamed) = (share, rivals[lane]) }
+    }
+  }
+
+  (@rivals[blamed], u32(best.count))
 }
