@@ -110,16 +110,43 @@ fn Groups.released_by(self, rivals: [Int], edit masks: [u64]) -> List<Share> {
   })
 }
 
-// The rival with the highest of these is blamed.
-fn Share.score(self, rival: Int) -> (Int, Int, Int) { (@work, @count, -rival) }
+// Returns a limit on what each group and those behind it hold. Adding up its dependents' limits
+// counts some groups twice, but they can't hold more than all the groups from the first of them on.
+fn Groups.limits(self) -> List<Share> {
+  var limits = copy @shares, onward = copy @shares
+  for group in reverse 0..limits.size {
+    if group + 1 < onward.size { onward[group].add(onward[group + 1]) }
+    dependents = @dependents.successors(group)
+    most = onward[dependents.first() else continue]
+    var behind = Share {}
+    for dependent in dependents {
+      behind.add(limits[dependent])
+      behind = Share { work: min(behind.work, most.work), count: min(behind.count, most.count) }
+    }
+
+    limits[group].add(behind)
+  }
+
+  limits
+}
+
+// The rival with the lowest of these is blamed.
+fn Share.rank(self, rival: Int) -> (Int, Int, Int) { (-@work, -@count, rival) }
 
 // Returns the step to blame for the stretch from `from` to `to`, and how many steps it released.
 pub fn Tie.settle(self, steps: Steps, outcomes: Outcomes, from: Micros, to: Micros) -> (u32, u32) {
   groups = @groups(steps, outcomes, from, to)
-  var masks = List.filled(groups.shares.size, u64(0)), best = Share {}, blamed = 0
-  for rivals in List.filled_by(@rivals.size, rival => rival).chunks(lanes) {
+
+  // There are fewer rivals than workers, except that a pool may have held back any number that cost
+  // nothing. So the likeliest are followed first, and the rest only while one could still win.
+  limits = groups.limits()
+  var likeliest = List.filled_by(@rivals.size, rival => rival)
+  likeliest.sort_by(rival => limits[rival].rank(rival))
+  var masks = List.filled(limits.size, u64(0)), best = Share {}, blamed = 0
+  for rivals in likeliest.chunks(lanes) {
+    if best.rank(blamed) < limits[rivals[0]].rank(rivals[0]) { break }
     for lane, share in groups.released_by(rivals, edit masks) {
-      if share.score(rivals[lane]) > best.score(blamed) { (best, blamed) = (share, rivals[lane]) }
+      if share.rank(rivals[lane]) < best.rank(blamed) { (best, blamed) = (share, rivals[lane]) }
     }
   }
 

@@ -57,3 +57,8 @@ expect_blame(
     held(half) + [f"s{step} 1s after r{step} r{(step + 1) % half}" for step in range(half)],
     "r0 released 2 steps",
 )
+
+# Each tied step joins a ladder at another rung, so no two release the same steps.
+ladder = ["s0 0s after r0", "s1 0s after r1 s0"]
+ladder += [f"s{step} 0s after r{step} s{step - 1} s{step - 2}" for step in range(2, half)]
+expect_blame([*held(half), *ladder, *fan(256, f"s{half - 1}")][::-1], "r0 released 500,256 steps")
