@@ -22,27 +22,11 @@ fn Share.add(edit self, other: Share) {
 
 // What one released step counts for, at the end of a stretch of this length.
 fn share_of(steps: Steps, outcomes: Outcomes, step: u32, length: Micros) -> Share {
-  is_held = outcomes.occupancy.made_room_for(step) is not none
+  waited_for_slot = outcomes.occupancy.made_room_for(step) is not none
   Share {
-    work: if is_held { 0 } else { min(100 * steps.costs.at(step), length) },
+    work: if waited_for_slot { 0 } else { min(100 * steps.costs.at(step), length) },
     count: Int(not steps.cached.has(step)),
   }
-}
-
-// Returns each step's prerequisites that ended at the moment. The nodes are the rivals, and then
-// the released steps.
-fn Tie.needs(self, steps: Steps, outcomes: Outcomes, moment: Micros) -> Graph {
-  members = @rivals + @released
-  var ending = Map<u32, Int>()
-  for node, step in members {
-    if outcomes.span(step).end == moment { ending[step] = node }
-  }
-
-  Graph.of(members, (edit edges, step) => {
-    for need in steps.prerequisites.of(step) {
-      if ending.get(need) is some(node) { edges.add(node) }
-    }
-  })
 }
 
 // The released steps, in groups whose members were all released by the same rivals. A rival's own
@@ -51,14 +35,29 @@ type Groups { shares: List<Share>, dependents: Graph }
 
 // Most of a large tie usually lies behind one step, or a few, so there are far fewer groups.
 fn Tie.groups(self, steps: Steps, outcomes: Outcomes, from: Micros, to: Micros) -> Groups {
-  needs = @needs(steps, outcomes, to)
-  order = needs.reverse_toposort() catch _ { panic("a cycle was refused") }
   var shares = List.filled(@rivals.size, Share {}), links = Graph.of(@rivals, (edit _, _) => {})
-  var group_of = List.filled_by(needs.node_count, node => u32(node)), before = List<u32>()
-  for node in order {
-    if node < @rivals.size { continue }
+  var group_of = List.filled(steps.count(), u32(0)), placed = BitSet.new()
+  for group, rival in @rivals {
+    group_of[rival] = u32(group)
+    placed.add(rival)
+  }
+
+  // A step may come before its prerequisites in the file, so it stays here until they're placed.
+  var stack = @released.reversed(), before = List<u32>()
+  while stack.last() is some(step) {
+    if placed.has(step) {
+      _ = stack.pop()
+      continue
+    }
+
+    size = stack.size
     before.clear()
-    for need in needs.successors(node) { before.push(group_of[need]) }
+    for need in steps.prerequisites.of(step) {
+      if outcomes.span(need).end != to { continue }
+      if placed.has(need) { before.push(group_of[need]) } else { stack.push(need) }
+    }
+
+    if stack.size > size { continue }
     before.sort()
     before.dedup()
     if before.size > 1 and before[..] != links.successors(shares.size - 1) {
@@ -67,8 +66,9 @@ fn Tie.groups(self, steps: Steps, outcomes: Outcomes, from: Micros, to: Micros) 
       shares.push(Share {})
     }
 
-    group_of[node] = if before is [only] { only } else { u32(shares.size - 1) }
-    shares[group_of[node]].add(share_of(steps, outcomes, @released[node - @rivals.size], to - from))
+    group_of[step] = if before is [only] { only } else { u32(shares.size - 1) }
+    placed.add(step)
+    shares[group_of[step]].add(share_of(steps, outcomes, step, to - from))
   }
 
   Groups { shares, dependents: links.reversed() }
@@ -110,24 +110,25 @@ fn Groups.released_by(self, rivals: [Int], edit masks: [u64]) -> List<Share> {
   })
 }
 
-// Returns a limit on what each group and those behind it hold. Adding up its dependents' limits
-// counts some groups twice, but they can't hold more than all the groups from the first of them on.
-fn Groups.limits(self) -> List<Share> {
-  var limits = copy @shares, onward = copy @shares
-  for group in reverse 0..limits.size {
+// Returns an upper bound on each group's share, with those of all the groups that it leads to. The
+// sum of its dependents' bounds counts some twice, so it's capped by the total of the groups from
+// its first dependent on.
+fn Groups.bounds(self) -> List<Share> {
+  var bounds = copy @shares, onward = copy @shares
+  for group in reverse 0..bounds.size {
     if group + 1 < onward.size { onward[group].add(onward[group + 1]) }
     dependents = @dependents.successors(group)
     most = onward[dependents.first() else continue]
     var behind = Share {}
     for dependent in dependents {
-      behind.add(limits[dependent])
+      behind.add(bounds[dependent])
       behind = Share { work: min(behind.work, most.work), count: min(behind.count, most.count) }
     }
 
-    limits[group].add(behind)
+    bounds[group].add(behind)
   }
 
-  limits
+  bounds
 }
 
 // The rival with the lowest of these is blamed.
@@ -139,12 +140,12 @@ pub fn Tie.settle(self, steps: Steps, outcomes: Outcomes, from: Micros, to: Micr
 
   // There are fewer rivals than workers, except that a pool may have held back any number that cost
   // nothing. So the likeliest are followed first, and the rest only while one could still win.
-  limits = groups.limits()
+  bounds = groups.bounds()
   var likeliest = List.filled_by(@rivals.size, rival => rival)
-  likeliest.sort_by(rival => limits[rival].rank(rival))
-  var masks = List.filled(limits.size, u64(0)), best = Share {}, blamed = 0
+  likeliest.sort_by(rival => bounds[rival].rank(rival))
+  var masks = List.filled(bounds.size, u64(0)), best = Share {}, blamed = 0
   for rivals in likeliest.chunks(lanes) {
-    if best.rank(blamed) < limits[rivals[0]].rank(rivals[0]) { break }
+    if best.rank(blamed) < bounds[rivals[0]].rank(rivals[0]) { break }
     for lane, share in groups.released_by(rivals, edit masks) {
       if share.rank(rivals[lane]) < best.rank(blamed) { (best, blamed) = (share, rivals[lane]) }
     }
