@@ -57,6 +57,24 @@ test "work that's released through steps that cost nothing counts for the step b
     == [Stretch { from: 0, to: 5, starved: 5, ended_by: 2, released: 4 }]
 }
 
+test "1% of a stretch isn't rounded, either down or up" {
+  // Two long steps count for 2.5us each.
+  rivals = "x 250us\ny 250us\na 9us after x\nb 9us after x\nc 2us after y\nd 2us after y\n"
+  for (more, blamed) in [("e 0s after y", 0), ("e 1us after y", 1)] {
+    file = rivals + more
+    expect stretches_of(file, simulated_run(plan_of(file), 3, 0))[0].ended_by == blamed
+  }
+}
+
+test "in a tie, the 1% is of the whole of a joined stretch" {
+  // Its last part is only 99us long, and x would win if no step counted for more than 1% of that.
+  file = "early 900us\nblip1 1us after early\nblip2 1us after early\nx 1ms\ny 1ms\n"
+    + "a 1us after x\nb 1us after x\nc 1us after x\nd 9us after y\ne 9us after y\n"
+    + "f 99us after x y\ng 99us after x y\nh 99us after x y\ni 99us after x y"
+  expect stretches_of(file, simulated_run(plan_of(file), 4, 0))[0]
+    == Stretch { from: 0, to: 1000, starved: 1098, ended_by: 4, released: 6 }
+}
+
 test "a blamed chain goes on through a cached step, to the one that kept it waiting" {
   file = "gen 5us\nhit 9s cached after gen\nlink 3us after hit"
   traced = completed_run(file, 2, 0)

@@ -80,25 +80,28 @@ fn released_by(build: Build, spans: [Span?], ready: [Span], step: Int) -> List<I
   released.keys()
 }
 
-// Of the steps that end with the lull, blames the first that released the most work, and then the
-// most steps.
-fn explained(build: Build, spans: [Span?], lull: Lull) -> Stretch {
-  Lull { from, to, starved } = lull
+// `work` is in hundredths of a microsecond.
+pub data Score { step: u32, work: Int, count: Int }
+
+// What each step released, of those that end as a stretch does and aren't cached.
+pub fn scores(build: Build, spans: [Span?], from: Int, to: Int) -> List<Score> {
   ran = spans.filter_map(span => span)
   ready = ran.filter(span => ready_at(build, spans, span.step) == to)
   held = ready.map(span => Int(span.step)).filter(it => made_room_for(build, spans, it) is not none)
-  var scores = List<(Int, Int, u32)>()
-  for span in ran.filter(it => it.end == to and not build.steps[it.step].is_cached) {
+  ran.filter(it => it.end == to and not build.steps[it.step].is_cached).map(span => {
     released =
       released_by(build, spans, ready, span.step).filter(it => not build.steps[it].is_cached)
-    hundredths = released
+    work = released
       .filter(step => not held.has(step))
       .sum(step => min(100 * build.steps[step].cost, to - from))
-    scores.push((hundredths, released.size, span.step))
-  }
+    Score { step: span.step, work, count: released.size }
+  })
+}
 
-  (_, count, ended_by) = scores.max_by(it => (it.0, it.1)) else panic("some step ended the lull")
-  Stretch { from, to, starved, ended_by, released: u32(count) }
+// The first of those that released the most work, and then the most steps.
+pub fn winner(tied: [Score]) -> (u32, u32) {
+  best = tied.max_by(it => (it.work, it.count)) else panic("some step ended the stretch")
+  (best.step, u32(best.count))
 }
 
 // The times in which some worker had no step that it could start.
@@ -136,7 +139,11 @@ pub fn stretches(build: Build, spans: [Span?], workers: Int) -> List<Stretch> {
     if may_join { groups[groups.size - 1].push(part) } else { groups.push([part]) }
   }
 
-  groups.map(group => explained(build, spans, as_one(group)))
+  groups.map(group => {
+    Lull { from, to, starved } = as_one(group)
+    (ended_by, released) = winner(scores(build, spans, from, to))
+    Stretch { from, to, starved, ended_by, released }
+  })
 }
 
 pub fn critical_path(build: Build, spans: [Span?]) -> List<(u32, Int)> {

@@ -135,7 +135,14 @@ fn Groups.bounds(self) -> List<Share> {
 fn Share.rank(self, rival: Int) -> (Int, Int, Int) { (-@work, -@count, rival) }
 
 // Returns the step to blame for the stretch from `from` to `to`, and how many steps it released.
-pub fn Tie.settle(self, steps: Steps, outcomes: Outcomes, from: Micros, to: Micros) -> (u32, u32) {
+pub fn Tie.settle(
+  self,
+  steps: Steps,
+  outcomes: Outcomes,
+  from: Micros,
+  to: Micros,
+  at_once: Size = lanes,
+) -> (u32, u32) {
   groups = @groups(steps, outcomes, from, to)
 
   // There are fewer rivals than workers, except that a pool may have held back any number that cost
@@ -144,7 +151,7 @@ pub fn Tie.settle(self, steps: Steps, outcomes: Outcomes, from: Micros, to: Micr
   var likeliest = List.filled_by(@rivals.size, rival => rival)
   likeliest.sort_by(rival => bounds[rival].rank(rival))
   var masks = List.filled(bounds.size, u64(0)), best = Share {}, blamed = 0
-  for rivals in likeliest.chunks(lanes) {
+  for rivals in likeliest.chunks(at_once) {
     if best.rank(blamed) < bounds[rivals[0]].rank(rivals[0]) { break }
     for lane, share in groups.released_by(rivals, edit masks) {
       if share.rank(rivals[lane]) < best.rank(blamed) { (best, blamed) = (share, rivals[lane]) }
