@@ -35,6 +35,10 @@ expect_text err 'would overwrite'
 { read -r _; expect_exit 2 "$PROGRAM" --out headed; } < headed
 expect_text headed 'b 2ms after a'
 
+# The report goes to the file out.
+expect_exit 3 "$PROGRAM" build --out out
+expect_text err 'critpath: --out would overwrite the report'
+
 expect_exit 2 "$PROGRAM" missing
 expect_text err 'no such file or folder'
 
