@@ -1,7 +1,10 @@
 # Notes
 
 ## Open questions about the spec
-None.
+1. Should a link to a link to `/dev/stdout` count as one of "its like"? The limits only let the
+   program read the link that `--out` names, so it can't tell that from two links to the report's
+   file. For now both are refused, if standard output goes to a file. Telling them apart needs
+   `may read anything` in package.stet.
 
 ## Rules that must always hold
 1. No step starts before all its prerequisites have succeeded.
@@ -23,6 +26,7 @@ None.
 12. A cached step counts as a success only once its prerequisites do, and is skipped if one of them
     fails or is skipped.
 13. No step is named as ending a stretch if another that ended with it released more work.
+14. `--out` never replaces the file that standard output goes to.
 
 ## Other rules
 - A step's remaining chain is its own cost plus the longest remaining chain among its dependents. A
@@ -80,8 +84,11 @@ None.
 - A pool is full by its steps' recorded times. So on threads, it isn't full during a handover.
 - In the forecast with no limit on a pool's slots, its steps still aren't fused.
 - The longest chain and the estimates in the report leave out steps that were skipped.
-- `--out` refuses to replace the file that the steps came from, by name or by standard input. It
-  can't tell where steps in a pipe came from.
+- `--out` refuses to replace the file that the steps came from, by name or by standard input.
+- If that file is also the report's, the refusal is the one for the steps, with 2.
+- The streams that `--out` may name, when they lead to the report's file, are `/dev/stdout`,
+  `/dev/stderr`, a descriptor such as `/dev/fd/3`, and a link straight to one of those.
+- If `--out` only comes to name the report's file during the run, it's refused after the report.
 - The early check of `--out` follows links, and takes a name that ends in a slash for a folder's.
 - An `--out` in a folder that the user may not enter is refused with 2, as it can't be compared with
   the steps' file.

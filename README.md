@@ -50,8 +50,14 @@ fused.
 
 The exit code is 0 if every step succeeded or was cached, 1 if one failed, 2 if the input was
 refused, as for a cycle, and 3 if the output couldn't be written. If `--out` names a folder, or its
-folder doesn't exist, the program says so and exits with 3 before any step runs. Refused input still
-comes first.
+folder doesn't exist, the program says so and exits with 3 before any step runs. So it does, with
+`--out would overwrite the report`, if that's the file that standard output goes to, by any name or
+link. Refused input still comes first. `--out /dev/stdout` and its like add the times after the
+report, wherever that goes.
+
+`--out` won't replace the steps' own file either. But steps that are read from a pipe aren't
+protected from it, so `cat steps | critpath --out steps` replaces them. Nor is a file that the
+report reaches through a pipe, as with `| tee log`.
 
 ## The report
 This is from `tmp/critpath examples/app.steps --workers 4 --simulate`. Its last two parts show why
@@ -169,6 +175,9 @@ handover. Where every tiny step is its own handover, that takes 10 to 20% of the
 A million steps, in one pool or in ten thousand, take 0.5 to 2.5 s with `--simulate`, and about
 200 MB. Each pool that's shown costs two more simulations.
 
+Releasing a million steps at once adds little to a run's time. Settling a tie can take longer only
+if a pool held back thousands of `0s` steps, which then released much of one tangle of others.
+
 ## What's proved, checked and tested
 The proofs start from the graph as it was read, and end before anything is printed. Unless it says
 otherwise, a proof doesn't rule out a panic, or a run that never ends.
@@ -217,6 +226,8 @@ or left one out, the check of the run, below, would stop the program.
   the rule says, is only tested.
 - **The early check of `--out`.** It changes no file, and no step runs unless it has passed. Which
   paths it stops is only tested.
+- **The report's file.** The times are only saved to a path if it was found not to be the report's
+  file, the last time that it was checked. That the check is right is only tested.
 
 **Checked on every run,** by checks that are proved. The program panics if one fails.
 - Before anything runs, the steps are in an order that puts each after its prerequisites, which is
@@ -251,9 +262,12 @@ or left one out, the check of the run, below, would stop the program.
 - The check of a run doesn't look at a step's cost or `fails` mark, or for two steps on one worker
   at once. So in a simulated run, those are only tested.
 - In simulated runs with many ties, and no fusing, pools or cached steps, the step that's blamed for
-  ending a stretch had work behind it for an idle worker. With pools, a tie may go to a step whose
-  dependents are all held back. Steps that release only a moment's work take no blame.
+  ending a stretch had work behind it for an idle worker. If one step has work behind it for every
+  worker, and the others only tiny, cached, held, skipped or shared steps, that one is blamed.
+- What each tied step released, and which is blamed, are compared with a plain version of the rule.
+  A script checks the blame where a million steps are released at once, and on real threads.
 - With any mix of line endings, a file is refused or has every step that was written in it.
 - Writing the report is tested by example, and its times are read back at every size.
 - A script tries to make `--out` replace the steps, through links and standard input. Another gives
-  it folders, missing folders, links, pipes and devices.
+  it folders, missing folders, links, pipes and devices. A third tries to make it replace the
+  report, by many names and redirections.

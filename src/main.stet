@@ -62,12 +62,38 @@ fn run_steps(
   analysis.analyze(parsed, planned, workers, fuse_limit, ran)
 }
 
-// Fails if `out` is a folder, or its folder isn't there.
+// Whether `out` leads to a file that standard output goes to. Saving to a pipe or a device replaces
+// nothing, so those don't count.
+fn holds_report(out: Path) -> Bool {
+  io.stat(out)?.kind == :file and io.is_same_file("/dev/stdout", out)
+}
+
+// Whether `out` is an open stream's name, like /dev/stdout or /dev/fd/3, or a link straight to one.
+// Those names are links themselves. The limits don't let us read a link beyond the first.
+fn is_stream(out: Path) -> Bool {
+  // Only the link that stands for a descriptor is denied, and any other file is invalid.
+  target = file_details.link_target(out) catch e { return e.reason is :denied }
+  match target.split('/').filter(name => name != "" and name != ".") {
+    [.., "dev", "stdout" | "stderr"] => true
+    [.., "fd", number] => number.to_u64() is not none
+    else => false
+  }
+}
+
+// Returns where to save the times, or none if they're to be printed after the report.
+fn destination(out: Path) -> Path? {
+  if not holds_report(out) { return out }
+  if not is_stream(out) { fail error.other("--out would overwrite the report") }
+  none
+}
+
+// Fails if `out` is a folder or the report's file, or its folder isn't there.
 fn check_out(out: Path) {
   claim never uses files except [files.read]
 
   if io.stat(out) is some(found) {
     if found.kind is :folder { fail io.error(out, :is_folder) }
+    _ = destination(out)
     return
   }
 
@@ -87,6 +113,9 @@ fn check_out(out: Path) {
 // Runs the steps, prints the report, and returns the exit code.
 fn run(options: Options, parsed: Steps, take measured: Chains) -> u8 {
   claim before run_steps(_, _, _, _) { options.out is none or check_out returned _ }
+  claim before io.save_or_print(path, _) {
+    if path is some(file) { last holds_report(file) returned false }
+  }
 
   if options.out is some(out) { check_out(out.path()) }
   workers = options.workers else min(cores.count(), trace.max_workers)
@@ -120,7 +149,8 @@ fn run(options: Options, parsed: Steps, take measured: Chains) -> u8 {
 
   io.with_stdout(add => add(sections.join("\n")))
   if options.out is some(out) {
-    io.save_or_print(out.path(), add => listing.write(parsed, measured, outcomes, add))
+    // This asks again, since a file may have been renamed during the run.
+    io.save_or_print(destination(out.path()), add => listing.write(parsed, measured, outcomes, add))
   }
 
   if tally.failed == 0 { 0 } else { exit_step_failed }
