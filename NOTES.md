@@ -22,7 +22,7 @@
 9. Pools never change which steps succeed, fail or are skipped.
 10. A cached step never takes a worker's time or a pool's slot.
 11. A file with no cached step is as fast as it was before there were any, also where a million
-    steps are released at once.
+    steps are released at once. README.md's section on speed has the one known exception.
 12. A cached step counts as a success only once its prerequisites do, and is skipped if one of them
     fails or is skipped.
 13. No step is named as ending a stretch if another that ended with it released more work.

@@ -175,8 +175,10 @@ handover. Where every tiny step is its own handover, that takes 10 to 20% of the
 A million steps, in one pool or in ten thousand, take 0.5 to 2.5 s with `--simulate`, and about
 200 MB. Each pool that's shown costs two more simulations.
 
-Releasing a million steps at once adds little to a run's time. Settling a tie can take longer only
-if a pool held back thousands of `0s` steps, which then released much of one tangle of others.
+Releasing a million steps at once adds little to a run's time, however many workers' steps tie. The
+exception is a pool that held back a great many `0s` steps, if each then releases a different part
+of a large tangle of other `0s` or cached steps. The worst that was found, with half a million of
+each, takes 50 s.
 
 ## What's proved, checked and tested
 The proofs start from the graph as it was read, and end before anything is printed. Unless it says
