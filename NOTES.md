@@ -5,6 +5,9 @@
    program read the link that `--out` names, so it can't tell that from two links to the report's
    file. For now both are refused, if standard output goes to a file. Telling them apart needs
    `may read anything` in package.stet.
+2. May the blame be approximate when thousands of steps tie? Only a pool's held `0s` steps can do
+   that. If they share a large tangle of dependents, no way is known to keep both rule 11 and rule
+   13. For now the blame is exact, and may be slow, as README.md says under Speed.
 
 ## Rules that must always hold
 1. No step starts before all its prerequisites have succeeded.
@@ -22,7 +25,7 @@
 9. Pools never change which steps succeed, fail or are skipped.
 10. A cached step never takes a worker's time or a pool's slot.
 11. A file with no cached step is as fast as it was before there were any, also where a million
-    steps are released at once. README.md's section on speed has the one known exception.
+    steps are released at once.
 12. A cached step counts as a success only once its prerequisites do, and is skipped if one of them
     fails or is skipped.
 13. No step is named as ending a stretch if another that ended with it released more work.

@@ -50,10 +50,10 @@ fused.
 
 The exit code is 0 if every step succeeded or was cached, 1 if one failed, 2 if the input was
 refused, as for a cycle, and 3 if the output couldn't be written. If `--out` names a folder, or its
-folder doesn't exist, the program says so and exits with 3 before any step runs. So it does, with
-`--out would overwrite the report`, if that's the file that standard output goes to, by any name or
-link. Refused input still comes first. `--out /dev/stdout` and its like add the times after the
-report, wherever that goes.
+folder doesn't exist, the program says so and exits with 3 before any step runs. If it names the file
+that standard output goes to, by any name or link, it says `--out would overwrite the report`, and
+exits in the same way. Refused input still comes first. `--out /dev/stdout` and its like add the
+times after the report, wherever that goes.
 
 `--out` won't replace the steps' own file either. But steps that are read from a pipe aren't
 protected from it, so `cat steps | critpath --out steps` replaces them. Nor is a file that the

@@ -34,8 +34,8 @@ opened_twice() { "$PROGRAM" "$@" > log 2> log; }
 status=0
 complain() { echo "$way --out $out: $1"; status=1; }
 
-# Runs `way` with `out` and the other arguments. It expects the exit code $1, and that log has gained
-# just the files in $2.
+# Runs `way` with `out` and the other arguments. It expects the exit code $1, and that log has
+# gained just the files in $2.
 expect_log() {
   expected_code=$1 gained=$2
   shift 2

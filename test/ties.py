@@ -42,8 +42,8 @@ expect_blame(
     "r200 released 1,000,002 steps",
 )
 
-# Each step needs the two before it, so there are more paths than could ever be counted. It's written
-# backward, and mustn't exhaust a stack.
+# Each step needs the two before it, so there are more paths than could ever be counted. It's
+# written backward, and mustn't exhaust a stack.
 ladder = [f"s0 0s after {names('r', 255)}", "s1 0s after s0 r0"]
 ladder += [f"s{step} 0s cached after s{step - 1} s{step - 2}" for step in range(2, MILLION)]
 expect_blame([*rivals, *ladder, *fan(256, f"s{MILLION - 1}")][::-1], "r254 released 258 steps")
