@@ -15,6 +15,7 @@ Steps come from a file or from standard input, one to a line, in any order:
     lint       50us   fails after configure
     all        0s     after compile lint
 
+A step's remaining chain is its own cost plus the longest remaining chain among its dependents.
 A step keeps its thread busy for its cost, and then succeeds, unless it's marked `fails`. Lines end
 in LF or CR LF. A comment with anything but white space after a CR is refused, as it may hide steps.
 
