@@ -1,6 +1,6 @@
-// The options, and input that's refused.
-import server/scenarios { run_command }
-import /src/main { refused, with_tool }
+// The options, and which input is read and which is refused.
+import server/scenarios { run_command, write_file }
+import /src/main { refused, saved_report, section, with_tool }
 
 test "--help gives the forms of a line" with scenarios {
   with_tool(() => {
@@ -22,12 +22,40 @@ test "the fuse limit can't be negative" with scenarios {
   })
 }
 
+test "a file may have a byte-order mark, CR LF, tabs, comments and a # in a name" with scenarios {
+  with_tool(() => {
+    file = "\u{feff}# nightly\r\nall\t0s after lib#1 app app\r\n\r\n"
+      + "app 1.5s after lib#1 # the slow one\r\nlib#1 0.25s\r\ndocs 500ms"
+    write_file("ci/nightly.steps", file)
+    ran = run_command("ci/nightly.steps -j 2 --simulate")
+    expect section(ran, "The longest chain") == "  250ms  lib#1\n   1.5s  app\n     0s  all"
+    expect ran == saved_report("file_with_odd_lines")
+  })
+}
+
 test "input that can't be used is refused" with scenarios {
   with_tool(() => {
     expect run_command("x") == refused("\"x\": no such file or folder")
     expect run_command("", input: "a 1ms after b") == refused("line 1: no step is named 'b'")
     expect run_command("", input: "a 1ms after b\nb 1ms after a")
       == refused("the steps have a cycle, so nothing was run:\n  a needs b\n  b needs a")
+  })
+}
+
+test "a cycle through a cached step is refused before any step runs" with scenarios {
+  with_tool(() => {
+    file =
+      "ship 1s after app\napp 2s after lib\nlib 1s cached after gen\ngen 60s after app\ndocs 60s\n"
+    cycle = "  app needs lib\n  lib needs gen\n  gen needs app"
+    expect run_command("-j 2", input: file)
+      == refused("the steps have a cycle, so nothing was run:\n{cycle}")
+  })
+}
+
+test "a step that's defined twice is shown before an earlier unknown prerequisite" with scenarios {
+  with_tool(() => {
+    expect run_command("-j 2", input: "a 60s after missing\n# b is next\nb 1s\n\nb 2s\n")
+      == refused("line 5: 'b' is already defined on line 3")
   })
 }
 

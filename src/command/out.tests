@@ -1,6 +1,6 @@
 // What --out saves, and the paths that it refuses. The scripts in test/ try links and streams.
 import server/scenarios { CommandResult, read_file, run_command, write_file }
-import /src/main { refused, with_tool }
+import /src/main { refused, saved_report, with_tool }
 
 test "--out lists every step, and what it waited for" with scenarios {
   with_tool(() => {
@@ -48,11 +48,48 @@ test "--out gives a cached step no worker, and the time when it became ready" wi
   })
 }
 
+test "--out gives fused steps their own outcomes and times" with scenarios {
+  with_tool(() => {
+    file = "a 4us\nb 4us after a\nc 4us after b\nd 1us fails after c\ne 1us after d\n"
+      + "f 3us\ng 3us\nh 2us\ni 2us\n"
+    ran = run_command("-j 2 --simulate --fuse 10us --out /dev/stdout", input: file)
+    expect ran.stdout.contains("(5 handovers)")
+    expect ran.stdout.contains("\nc\tsucceeded\t6\t2\t8\t12\tb\nd\tfailed\t2\t2\t12\t13\tc\n")
+    expect ran == saved_report("out_fused_steps", exit_code: 1)
+  })
+}
+
+test "--out /dev/stdout adds the times after the report" with scenarios {
+  with_tool(() => {
+    file = """
+      pool link 1
+      gen 1s
+      hit 9s cached after gen
+      app 3s in link after hit
+      tool 2s fails in link after gen
+      wrap 1s cached after tool
+      ship 1s after app wrap
+      """
+    ran = run_command("-j 2 --simulate --out /dev/stdout", input: file)
+    report = run_command("-j 2 --simulate", input: file).stdout
+    expect ran.stdout.starts_with("{report}step\toutcome\t")
+    expect ran == saved_report("out_after_report", exit_code: 1)
+  })
+}
+
 test "--out can't replace the steps, and a failure to save it is reported" with scenarios {
   with_tool(() => {
     expect run_command("--simulate build --out ./build")
       == refused("--out would overwrite the steps")
     expect run_command("--simulate build --out missing/times").exit_code == 3
+  })
+}
+
+test "an --out that names the steps is refused before any of them runs" with scenarios {
+  with_tool(() => {
+    write_file("build", "a 60s\n")
+    expect run_command("build --out ./build") == refused("--out would overwrite the steps")
+    expect read_file("build") == "a 60s\n"
   })
 }
 

@@ -19,6 +19,32 @@ test "the report explains each idle stretch" with scenarios {
   })
 }
 
+test "the eight stretches with the most idle time are shown" with scenarios {
+  with_tool(() => {
+    var file = "a0 1ms\nb0 1ms\n"
+    for at, cost in [7, 2, 9, 4, 10, 1, 6, 3, 8, 5] {
+      n = at + 1
+      file.add("gate{n} {cost}ms after a{at} b{at}\n")
+      file.add("a{n} 2ms after gate{n}\nb{n} 2ms after gate{n}\n")
+    }
+
+    ran = run_command("-j 2 --simulate", input: file)
+    shown = section(ran, "Idle stretches")
+    expect not shown.contains("gate2") and not shown.contains("gate6")
+    expect shown.ends_with("And 2 smaller stretches, with 3ms of idle time in all")
+    expect ran == saved_report("eight_worst_stretches")
+  })
+}
+
+test "the first five failures are named, and the rest are counted" with scenarios {
+  with_tool(() => {
+    failures = List.filled_by(7, at => "t{at + 1} {100 * (at + 1)}ms fails\n").join("")
+    ran = run_command("-j 3 --simulate", input: failures + "report 1s after t1 t7\nlint 300ms\n")
+    expect ran.stdout.lines()[1] == "Failed: t1, t2, t3, t4, t5 and 2 more"
+    expect ran == saved_report("many_failures", exit_code: 1)
+  })
+}
+
 test "a run that takes no time has only a summary" with scenarios {
   with_tool(() => {
     expect run_command("--simulate -j 1").stdout
