@@ -3,16 +3,14 @@
 // Runs a graph of simulated build steps on threads, and explains where the workers were idle.
 import cli
 import cores
-import error
-import file_details
 import io
 import system
-import unix { FileInfo }
 import ./analysis { Findings, Run }
 import ./chains { Chains }
 import ./forecast { Estimate, PoolEstimate }
 import ./input
 import ./listing
+import ./out_file
 import ./plan { Plan }
 import ./report
 import ./steps { Loader, Steps }
@@ -62,62 +60,17 @@ fn run_steps(
   analysis.analyze(parsed, planned, workers, fuse_limit, ran)
 }
 
-// Whether `out` leads to a file that standard output goes to. Saving to a pipe or a device replaces
-// nothing, so those don't count.
-fn holds_report(out: Path) -> Bool {
-  io.stat(out)?.kind == :file and io.is_same_file("/dev/stdout", out)
-}
-
-// Whether `out` is an open stream's name, like /dev/stdout or /dev/fd/3, or a link straight to one.
-// Those names are links themselves. The limits don't let us read a link beyond the first.
-fn is_stream(out: Path) -> Bool {
-  // Only the link that stands for a descriptor is denied, and any other file is invalid.
-  target = file_details.link_target(out) catch e { return e.reason is :denied }
-  match target.split('/').filter(name => name != "" and name != ".") {
-    [.., "dev", "stdout" | "stderr"] => true
-    [.., "fd", number] => number.to_u64() is not none
-    else => false
-  }
-}
-
-// Returns where to save the times, or none if they're to be printed after the report.
-fn destination(out: Path) -> Path? {
-  if not holds_report(out) { return out }
-  if not is_stream(out) { fail error.other("--out would overwrite the report") }
-  none
-}
-
-// Fails if `out` is a folder or the report's file, or its folder isn't there.
-fn check_out(out: Path) {
-  claim never uses files except [files.read]
-
-  if io.stat(out) is some(found) {
-    if found.kind is :folder { fail io.error(out, :is_folder) }
-    _ = destination(out)
-    return
-  }
-
-  // A link to a new file is saved where it leads.
-  file = file_details.resolve_link(out) catch io.Error { reason: :denied, .. } {
-    fail error.other("{out} is a link that can't be followed. Check the folder that it leads to")
-  }
-
-  if file.display().ends_with("/") { fail io.error(out, :missing) }
-
-  // The limits cover only the file, so this is the way to ask about its folder.
-  if FileInfo.open_parent(file, :read) is :failed(reason) and reason is :missing | :not_folder {
-    fail io.error(out, reason)
-  }
-}
-
 // Runs the steps, prints the report, and returns the exit code.
 fn run(options: Options, parsed: Steps, take measured: Chains) -> u8 {
-  claim before run_steps(_, _, _, _) { options.out is none or check_out returned _ }
-  claim before io.save_or_print(path, _) {
-    if path is some(file) { last holds_report(file) returned false }
+  claim before run_steps(_, _, _, _) {
+    options.out is none or out_file.check_destination returned _
   }
 
-  if options.out is some(out) { check_out(out.path()) }
+  claim before io.save_or_print(path, _) {
+    if path is some(file) { last out_file.holds_report(file) returned false }
+  }
+
+  if options.out is some(out) { out_file.check_destination(out.path()) }
   workers = options.workers else min(cores.count(), trace.max_workers)
   planned = Plan.new(parsed, measured)
   if options.out is none { measured.drop_remaining() }
@@ -149,32 +102,19 @@ fn run(options: Options, parsed: Steps, take measured: Chains) -> u8 {
 
   io.with_stdout(add => add(sections.join("\n")))
   if options.out is some(out) {
-    // This asks again, since a file may have been renamed during the run.
-    io.save_or_print(destination(out.path()), add => listing.write(parsed, measured, outcomes, add))
+    destination = out_file.destination(out.path())
+    io.save_or_print(destination, add => listing.write(parsed, measured, outcomes, add))
   }
 
   if tally.failed == 0 { 0 } else { exit_step_failed }
 }
 
-// A terminal or another device may be both, since writing to it replaces nothing.
-fn refuse_to_overwrite(source: Path, out: cli.File?) {
-  named = out else return
-
-  // A path that can't lead anywhere is left to `check_out`.
-  found = io.stat(named.path()) catch io.Error { reason: :invalid, .. } { return }
-  if found?.kind == :file and io.is_same_file(source, named.path()) {
-    fail error.other("--out would overwrite the steps")
-  }
-}
-
 fn read_input(options: Options) -> Loader {
-  if options.file is some(named) {
-    refuse_to_overwrite(named.path(), options.out)
-    return input.read_file(io.open(named.path()))
-  }
-
   // Standard input may be a file even if `open_stdin` won't open it, as when it's been partly read.
-  refuse_to_overwrite("/dev/stdin", options.out)
+  source: Path = options.file?.path() else "/dev/stdin"
+  if options.out is some(out) { out_file.check_spares_steps(out.path(), source) }
+
+  if options.file is some(named) { return input.read_file(io.open(named.path())) }
   redirected = io.open_stdin() else return input.read_stream(io.stdin())
   input.read_file(redirected)
 }
