@@ -8,13 +8,17 @@ import ./cached
 import ./chart
 import ./forecast { Estimate, PoolEstimate }
 import ./idle { Stretch, Usage }
+import ./largest { largest }
 import ./outcomes { Outcomes, Tally }
 import ./plan { Plan }
-import ./report
 import ./simulation
 import ./steps { Micros, Steps }
 import ./threads { Diaries }
 import ./trace { Trace, WorkerCount }
+
+// A report has to stay readable for a million steps, so it shows this many, and counts the rest.
+const stretches_shown = 8
+const pools_shown = 5
 
 pub type Run = simulated(Trace, known: List<Estimate>) | on_threads(Diaries)
 
@@ -27,6 +31,18 @@ pub fn simulate(plan: Plan, workers: WorkerCount, fuse_limit: Micros) -> Run {
   :simulated(traced, early + forecast.implied_by(summary, workers))
 }
 
+// The stretches that the timeline labels and explains.
+fn worst_stretches(steps: Steps, outcomes: Outcomes, usage: Usage) -> List<Stretch> {
+  idle.explain(steps, outcomes, largest(usage.lulls, stretches_shown, lull => lull.starved))
+}
+
+// The pools that held steps back for longest, with the longest first.
+fn worst_pools(outcomes: Outcomes) -> List<Int> {
+  held_for = outcomes.occupancy.held_for
+  holding = List.filled_by(held_for.size, pool => pool).filter(pool => held_for[pool] > 0)
+  largest(holding, pools_shown, pool => held_for[pool]).sorted_by(pool => -held_for[pool])
+}
+
 // `rows` are the timeline's, and `worst` the stretches that it labels.
 pub data Findings {
   outcomes: Outcomes,
@@ -36,17 +52,21 @@ pub data Findings {
   rows: List<Text>,
 }
 
-fn examine(steps: Steps, take traced: Trace) -> Findings {
+// Checks a run, and works out what the report says of it.
+pub fn examine(steps: Steps, take traced: Trace) -> Findings {
   cached.add_spans(steps, edit traced.spans)
   outcomes = Outcomes.check(steps, traced)
   usage = idle.measure(steps, outcomes)
   (worst, (rows, tally)) = parallel.both_complete(
-    () => report.worst_stretches(steps, outcomes, usage),
+    () => worst_stretches(steps, outcomes, usage),
     () => (chart.worker_rows(outcomes.trace, usage.elapsed), outcomes.tally()),
   )
 
   Findings { outcomes, tally, usage, worst, rows }
 }
+
+// How long the run would take on other numbers of workers, and with each of the worst pools larger.
+pub data Forecasts { by_workers: List<Estimate>, by_pool: List<PoolEstimate> }
 
 pub fn analyze(
   steps: Steps,
@@ -54,7 +74,7 @@ pub fn analyze(
   workers: WorkerCount,
   fuse_limit: Micros,
   take run: Run,
-) -> (Findings, List<Estimate>, List<PoolEstimate>) {
+) -> (Findings, Forecasts) {
   known = if run is :simulated(_, early) { copy early } else { List<Estimate>() }
   var unexamined: Run? = run
   (findings, estimates) = parallel.both_complete(
@@ -67,6 +87,6 @@ pub fn analyze(
 
   // One worker is never idle, so that needs no simulation.
   alone = Estimate { workers: 1, elapsed: findings.usage.working }
-  pools = report.worst_pools(findings.outcomes)
-  (findings, [alone] + estimates, forecast.with_larger_pools(plan, workers, fuse_limit, pools))
+  by_pool = forecast.with_larger_pools(plan, workers, fuse_limit, worst_pools(findings.outcomes))
+  (findings, Forecasts { by_workers: [alone] + estimates, by_pool })
 }

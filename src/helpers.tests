@@ -56,7 +56,7 @@ pub fn completed_run(file: Str, workers: WorkerCount, fuse_limit: Int) -> Trace 
 pub fn estimates_of(file: Str, workers: WorkerCount, fuse_limit: Int) -> List<Estimate> {
   (parsed, plan) = (steps_of(file), plan_of(file))
   ran = analysis.simulate(plan, workers, fuse_limit)
-  analysis.analyze(parsed, plan, workers, fuse_limit, ran).1
+  analysis.analyze(parsed, plan, workers, fuse_limit, ran).1.by_workers
 }
 
 pub fn span_of(trace: Trace, step: Int) -> Span? { trace.spans.at(step) }

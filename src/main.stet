@@ -5,14 +5,13 @@ import cli
 import cores
 import io
 import system
-import ./analysis { Findings, Run }
+import ./analysis { Findings, Forecasts, Run }
 import ./chains { Chains }
-import ./forecast { Estimate, PoolEstimate }
 import ./input
 import ./listing
 import ./out_file
 import ./plan { Plan }
-import ./report
+import ./report { Machine }
 import ./steps { Loader, Steps }
 import ./threads
 import ./trace { WorkerCount }
@@ -48,7 +47,7 @@ fn run_steps(
   workers: WorkerCount,
   parsed: Steps,
   take planned: Plan,
-) -> (Findings, List<Estimate>, List<PoolEstimate>) {
+) -> (Findings, Forecasts) {
   fuse_limit = options.fuse.micros()
   ran: Run = if options.simulate {
     analysis.simulate(planned, workers, fuse_limit)
@@ -74,39 +73,17 @@ fn run(options: Options, parsed: Steps, take measured: Chains) -> u8 {
   workers = options.workers else min(cores.count(), trace.max_workers)
   planned = Plan.new(parsed, measured)
   if options.out is none { measured.drop_remaining() }
-  (findings, estimates, pool_estimates) = run_steps(options, workers, parsed, planned)
-  Findings { outcomes, tally, usage, worst, rows } = findings
-  who = if options.simulate {
-    workers.with_noun("simulated worker", "simulated workers")
-  } else {
-    workers.with_noun("thread", "threads")
-  }
+  (findings, forecasts) = run_steps(options, workers, parsed, planned)
 
-  var summary = report.summary(parsed, outcomes, tally, usage.elapsed, who)
-  if not options.simulate { summary.add(report.crowding_note(workers, cores.count())) }
-  var sections: List<Text> = [summary]
-  if usage.elapsed > 0 {
-    sections.push(report.timeline(rows, usage.elapsed, worst))
-    sections.push(report.idle_stretches(parsed, outcomes, usage, worst, workers))
-    sections.push(report.time_spent(parsed, usage, outcomes.trace))
-  }
-
-  if usage.working > 0 {
-    path = measured.critical_path.map(step => (step, parsed.costs.at(step)))
-    sections.push(report.scaling(parsed, path, estimates, usage.working))
-  }
-
-  if not pool_estimates.is_empty() {
-    sections.push(report.pools(parsed, outcomes, pool_estimates))
-  }
-
-  io.with_stdout(add => add(sections.join("\n")))
+  machine: Machine = if options.simulate { :simulated } else { :real(cores.count()) }
+  text = report.whole(parsed, measured.critical_path, findings, forecasts, machine)
+  io.with_stdout(add => add(text))
   if options.out is some(out) {
     destination = out_file.destination(out.path())
-    io.save_or_print(destination, add => listing.write(parsed, measured, outcomes, add))
+    io.save_or_print(destination, add => listing.write(parsed, measured, findings.outcomes, add))
   }
 
-  if tally.failed == 0 { 0 } else { exit_step_failed }
+  if findings.tally.failed == 0 { 0 } else { exit_step_failed }
 }
 
 fn read_input(options: Options) -> Loader {

@@ -1,17 +1,17 @@
 // Puts a run into words.
 import time
 import unicode
+import ./analysis { Findings, Forecasts }
 import ./chart
 import ./forecast { Estimate, PoolEstimate }
 import ./idle { Stretch, Usage }
-import ./outcomes { Outcomes, Tally }
+import ./largest { largest }
+import ./outcomes { Outcomes }
 import ./steps { Micros, Steps }
 import ./trace { Trace }
 
-// A report has to stay readable for a million steps, so it shows this many, and counts the rest.
-const stretches_shown = 8
+// A chain, or the list of failures, shows this many steps and counts the rest.
 const steps_shown = 5
-const pools_shown = 5
 
 const margin = "worker 256  ".size
 
@@ -34,20 +34,6 @@ fn percent(part: Int, whole: Int) -> Text { "{(100.0 * ratio(part, whole)).to_fi
 
 fn indented(lines: Str) -> Text { lines.lines().map(line => "  {line}\n").join("") }
 
-// Returns the `count` items that have the largest keys, in their original order.
-fn largest<T: Copy>(items: [T], count: Size, key: fn(T) -> Int) -> List<T> {
-  // The best so far, as (key, index), with the largest key first. A tie goes to the earlier item.
-  var best = List<(Int, Int)>()
-  for index, item in items {
-    size = key(item)
-    if best.size == count and best.last()?.0 is some(least) and size <= least { continue }
-    best.insert(best.partition_point(((other, _)) => other >= size), (size, index))
-    best.truncate(count)
-  }
-
-  best.map(((_, index)) => index).sorted().map(index => items[index])
-}
-
 // Lists the steps of a chain that took longest, with their times. `length` is the time from the
 // chain's start to its end.
 fn chain_table(chain: [(u32, Micros)], length: Micros, label: fn(u32) -> Text) -> Text {
@@ -66,15 +52,18 @@ fn chain_table(chain: [(u32, Micros)], length: Micros, label: fn(u32) -> Text) -
   indented(unicode.format_table(rows, [:right]))
 }
 
-pub fn summary(
-  steps: Steps,
-  outcomes: Outcomes,
-  tally: Tally,
-  elapsed: Micros,
-  workers: Str,
-) -> Text {
-  var text = "{steps.count().with_noun("step", "steps")} on {workers} took {time_text(elapsed)}: "
-  text.add("{tally.succeeded.with_commas()} succeeded, ")
+// What the steps ran on.
+pub type Machine = simulated | real(cores: Int)
+
+fn summary(steps: Steps, findings: Findings, machine: Machine) -> Text {
+  Findings { outcomes, tally, usage, .. } = findings
+  workers = match machine {
+    :simulated => outcomes.trace.workers.with_noun("simulated worker", "simulated workers")
+    :real(_) => outcomes.trace.workers.with_noun("thread", "threads")
+  }
+
+  var text = "{steps.count().with_noun("step", "steps")} on {workers} "
+  text.add("took {time_text(usage.elapsed)}: {tally.succeeded.with_commas()} succeeded, ")
   if not steps.cached.is_empty() { text.add("{tally.cached.with_commas()} cached, ") }
   text.add("{tally.failed.with_commas()} failed, {tally.skipped.with_commas()} skipped\n")
   if tally.failed == 0 { return text }
@@ -95,18 +84,13 @@ pub fn summary(
 
 // Steps spin until a deadline, so they go on "working" while their thread has no core. A reader has
 // to know when the times can't be taken at face value.
-pub fn crowding_note(threads: Int, cores: Int) -> Text {
+fn crowding_note(threads: Int, cores: Int) -> Text {
   if threads <= cores { return "" }
   "Note: {threads} threads shared {cores.with_noun("core", "cores")}, which distorts these times. "
     + "--simulate gives each worker its own.\n"
 }
 
-// The stretches that the timeline labels and explains.
-pub fn worst_stretches(steps: Steps, outcomes: Outcomes, usage: Usage) -> List<Stretch> {
-  idle.explain(steps, outcomes, largest(usage.lulls, stretches_shown, lull => lull.starved))
-}
-
-pub fn timeline(rows: [Text], elapsed: Micros, worst: [Stretch]) -> Text {
+fn timeline(rows: [Text], elapsed: Micros, worst: [Stretch]) -> Text {
   var text = "{"Timeline".pad_end(margin)}0s{time_text(elapsed).pad_start(chart.columns - 2)}\n"
   for index, row in rows { text.add("{"worker {index + 1}".pad_end(margin)}{row}\n") }
 
@@ -124,13 +108,8 @@ fn cause_label(steps: Steps, outcomes: Outcomes, step: u32) -> Text {
   "{name} (waited for a slot in {steps.pools[pool].name})"
 }
 
-pub fn idle_stretches(
-  steps: Steps,
-  outcomes: Outcomes,
-  usage: Usage,
-  worst: [Stretch],
-  workers: Int,
-) -> Text {
+fn idle_stretches(steps: Steps, findings: Findings) -> Text {
+  Findings { outcomes, usage, worst, .. } = findings
   if worst.is_empty() {
     return "No idle stretches: there was always a step for every worker\n"
   }
@@ -141,7 +120,7 @@ pub fn idle_stretches(
     length = stretch.to - stretch.from
     idle_workers = ratio(stretch.starved, length).to_fixed(1)
     text.add("{chart.label(index)}  At {time_text(stretch.from)}, for {time_text(length)}: ")
-    text.add("{idle_workers} of {workers} workers idle, until ")
+    text.add("{idle_workers} of {outcomes.trace.workers} workers idle, until ")
     if stretch.to == usage.elapsed {
       text.add("the run ended")
     } else {
@@ -163,7 +142,7 @@ pub fn idle_stretches(
   text
 }
 
-pub fn time_spent(steps: Steps, usage: Usage, trace: Trace) -> Text {
+fn time_spent(steps: Steps, usage: Usage, trace: Trace) -> Text {
   handovers = trace.handovers.with_noun("handover", "handovers")
   var parts: List<(Micros, Text)> = [
     (usage.working, "doing the steps' work"),
@@ -182,7 +161,7 @@ pub fn time_spent(steps: Steps, usage: Usage, trace: Trace) -> Text {
   "Where the workers' time went\n" + indented(unicode.format_table(rows, [:right, :right]))
 }
 
-pub fn scaling(steps: Steps, path: [(u32, Micros)], estimates: [Estimate], work: Micros) -> Text {
+fn scaling(steps: Steps, path: [(u32, Micros)], estimates: [Estimate], work: Micros) -> Text {
   require work > 0
 
   length = path.sum(((_, cost)) => cost)
@@ -201,14 +180,7 @@ pub fn scaling(steps: Steps, path: [(u32, Micros)], estimates: [Estimate], work:
   text + indented(unicode.format_table(rows, [:right, :right, :right, :right]))
 }
 
-// The pools that held steps back for longest, with the longest first.
-pub fn worst_pools(outcomes: Outcomes) -> List<Int> {
-  held_for = outcomes.occupancy.held_for
-  holding = List.filled_by(held_for.size, pool => pool).filter(pool => held_for[pool] > 0)
-  largest(holding, pools_shown, pool => held_for[pool]).sorted_by(pool => -held_for[pool])
-}
-
-pub fn pools(steps: Steps, outcomes: Outcomes, estimates: [PoolEstimate]) -> Text {
+fn pools(steps: Steps, outcomes: Outcomes, estimates: [PoolEstimate]) -> Text {
   held_for = outcomes.occupancy.held_for
   var rows: List<List<Text>> = [["pool", "slots", "held for", "one more slot", "no limit"]]
   for PoolEstimate { pool, with_one_more, with_no_limit } in estimates {
@@ -224,4 +196,32 @@ pub fn pools(steps: Steps, outcomes: Outcomes, estimates: [PoolEstimate]) -> Tex
   }
 
   text
+}
+
+// The whole report. A part that would have nothing to say is left out.
+pub fn whole(
+  steps: Steps,
+  critical_path: [u32],
+  findings: Findings,
+  forecasts: Forecasts,
+  machine: Machine,
+) -> Text {
+  Findings { outcomes, usage, worst, rows, .. } = findings
+  var opening = summary(steps, findings, machine)
+  if machine is :real(cores) { opening.add(crowding_note(outcomes.trace.workers, cores)) }
+
+  var parts: List<Text> = [opening]
+  if usage.elapsed > 0 {
+    parts.push(timeline(rows, usage.elapsed, worst))
+    parts.push(idle_stretches(steps, findings))
+    parts.push(time_spent(steps, usage, outcomes.trace))
+  }
+
+  if usage.working > 0 {
+    path = critical_path.map(step => (step, steps.costs.at(step)))
+    parts.push(scaling(steps, path, forecasts.by_workers, usage.working))
+  }
+
+  if not forecasts.by_pool.is_empty() { parts.push(pools(steps, outcomes, forecasts.by_pool)) }
+  parts.join("\n")
 }

@@ -1,5 +1,13 @@
 import ./helpers { plan_of, simulated_run, steps_of }
 
+fn findings_of(file: Str, workers: Int) -> Findings {
+  analysis.examine(steps_of(file), simulated_run(plan_of(file), workers, 0))
+}
+
+fn stretches_text(file: Str, workers: Int) -> Text {
+  idle_stretches(steps_of(file), findings_of(file, workers))
+}
+
 test "a time is rounded to what a reader can take in" {
   expect [0, 999, 1004, 1005, 12_345, 999_500, 1_234_567].map(time_text)
     == ["0s", "999us", "1ms", "1.01ms", "12.3ms", "1s", "1.23s"]
@@ -34,10 +42,7 @@ test "a long chain shows its costliest steps in order, and adds up the rest" {
 
 test "many failures are counted" {
   file = List.filled_by(7, step => "s{step} 1us fails\n").join("") + "last 1us after s6"
-  parsed = steps_of(file)
-  traced = simulated_run(plan_of(file), 1, 0)
-  checked = Outcomes.check(parsed, traced)
-  expect summary(parsed, checked, checked.tally(), 7, "1 thread") == """
+  expect summary(steps_of(file), findings_of(file, 1), :real(1)) == """
     8 steps on 1 thread took 7us: 0 succeeded, 7 failed, 1 skipped
     Failed: s0, s1, s2, s3, s4 and 2 more
 
@@ -52,11 +57,7 @@ test "the worst stretches are explained, and the rest are counted" {
     file.add("a{n} 1ms after gate{n}\nb{n} 1ms after gate{n}\n")
   }
 
-  parsed = steps_of(file)
-  traced = simulated_run(plan_of(file), 2, 0)
-  checked = Outcomes.check(parsed, traced)
-  usage = idle.measure(parsed, checked)
-  lines = idle_stretches(parsed, checked, usage, worst_stretches(parsed, checked, usage), 2)
+  lines = stretches_text(file, 2)
   expect lines.lines()[1]
     == "A  At 6ms, for 3ms: 1.0 of 2 workers idle, until gate3 released 2 steps. They waited for:"
   expect lines.ends_with("10ms  gate10\nAnd 2 smaller stretches, with 3ms of idle time in all\n")
@@ -69,30 +70,18 @@ test "the idle time of the smaller stretches includes that with a step held back
     for half in ["a", "b"] { file.add("{half}{n} 1ms after x{n} y{n}\n") }
   }
 
-  parsed = steps_of(file)
-  checked = Outcomes.check(parsed, simulated_run(plan_of(file), 2, 0))
-  usage = idle.measure(parsed, checked)
-  lines = idle_stretches(parsed, checked, usage, worst_stretches(parsed, checked, usage), 2)
+  lines = stretches_text(file, 2)
   expect lines.starts_with("Idle stretches, when too few steps could start\n")
   expect lines.ends_with("And 1 smaller stretch, with 2ms of idle time in all\n")
 }
 
 test "a blamed step says so if it waited for a slot" {
   file = "pool link 1\na 3ms in link\nb 2ms in link\nc 1ms in link after b"
-  parsed = steps_of(file)
-  checked = Outcomes.check(parsed, simulated_run(plan_of(file), 4, 0))
-  usage = idle.measure(parsed, checked)
-  expect idle_stretches(parsed, checked, usage, worst_stretches(parsed, checked, usage), 4)
+  expect stretches_text(file, 4)
     .ends_with(":\n    3ms  a\n    2ms  b (waited for a slot in link)\n    1ms  c\n")
 }
 
 test "there's a note only if there are more threads than cores" {
   expect crowding_note(4, 4) == ""
   expect crowding_note(8, 4).starts_with("Note: 8 threads shared 4 cores, ")
-}
-
-test "the largest items are those that a sort would pick" (items: List<u8>) {
-  indexes = List.filled_by(items.size, index => index)
-  expect largest(indexes, 3, index => items[index] % 4)
-    == indexes.sorted_by(index => -Int(items[index] % 4)).first_items(3).sorted()
 }
