@@ -61,12 +61,14 @@ pub fn estimates_of(file: Str, workers: WorkerCount, fuse_limit: Int) -> List<Es
 
 pub fn span_of(trace: Trace, step: Int) -> Span? { trace.spans.at(step) }
 
-// The spans in order of time.
-pub fn spans_of(trace: Trace) -> List<Span> {
-  List
-    .filled_by(trace.spans.size(), step => trace.spans.at(step))
-    .filter_map(span => span)
-    .sorted_by(span => (span.start, span.end))
+// Each step's span in the file's order, or none if it was skipped.
+pub fn spans_by_step(trace: Trace) -> List<Span?> {
+  List.filled_by(trace.spans.size(), step => span_of(trace, step))
+}
+
+// The spans of the steps that weren't skipped, in order of time.
+pub fn spans_by_time(trace: Trace) -> List<Span> {
+  spans_by_step(trace).filter_map(span => span).sorted_by(span => (span.start, span.end))
 }
 
 pub fn trace_of(steps: Size, workers: WorkerCount, spans: [Span]) -> Trace {
@@ -90,7 +92,7 @@ pub fn expect_sound(build: Build, trace: Trace) {
   }
 
   var free_at = List.filled(trace.workers, 0)
-  for span in spans_of(trace) {
+  for span in spans_by_time(trace) {
     worker = span.worker else continue
     expect span.start >= free_at[worker]
     free_at[worker] = span.end
@@ -101,7 +103,7 @@ pub fn expect_sound(build: Build, trace: Trace) {
 
 // Even a step that takes no time needs a slot, but it only keeps one from others for no time.
 pub fn expect_within_slots(build: Build, trace: Trace) {
-  spans = spans_of(trace)
+  spans = spans_by_time(trace)
   for at, span in spans {
     running = spans[..at].filter(other => other.end > span.start).map(other => Int(other.step))
     expect build.has_slot_for(span.step, running)

@@ -1,27 +1,32 @@
 import random
 import sim
 import ./helpers {
-  FewWorkers, SmallLimit, completed_run, plan_of, simulated_run, span_of, spans_of, steps_of,
-  trace_of,
+  FewWorkers, SmallLimit, completed_run, span_of, spans_by_step, spans_by_time, steps_of, trace_of,
 }
 import ./model { Build, ModelStep, Sketches }
 import ./plain_idle
 import ./plain_run
-import ./trace { Span }
+import ./trace { Span, WorkerCount }
 
-fn usage_of(file: Str, traced: Trace) -> Usage {
+// A run that has been checked and measured. Unlike a report, it explains all of its stretches.
+data Examined { outcomes: Outcomes, usage: Usage, stretches: List<Stretch> }
+
+fn examined(file: Str, traced: Trace) -> Examined {
   parsed = steps_of(file)
-  measure(parsed, Outcomes.check(parsed, traced))
+  outcomes = Outcomes.check(parsed, traced)
+  usage = measure(parsed, outcomes)
+  stretches = explain(parsed, outcomes, usage.lulls)
+  Examined { outcomes, usage, stretches }
 }
 
-fn stretches_of(file: Str, traced: Trace) -> List<Stretch> {
-  parsed = steps_of(file)
-  explain(parsed, Outcomes.check(parsed, traced), usage_of(file, traced).lulls)
+fn simulated(file: Str, workers: WorkerCount, fuse_limit: Micros = 0) -> Examined {
+  examined(file, completed_run(file, workers, fuse_limit))
 }
 
-fn causes_of(file: Str, traced: Trace, stretch: Stretch) -> List<(u32, Micros)> {
-  parsed = steps_of(file)
-  stretch.causes(Outcomes.check(parsed, traced))
+fn Examined.spans(self) -> List<Span?> { spans_by_step(@outcomes.trace) }
+
+fn Examined.expect_plain_stretches(self, build: Build) {
+  expect @stretches == plain_idle.stretches(build, @spans(), @outcomes.trace.workers)
 }
 
 test "a stretch is blamed on the chain that held it up, and not on a bystander" {
@@ -33,14 +38,13 @@ test "a stretch is blamed on the chain that held it up, and not on a bystander" 
     b 5us after configure
     link 7us after a b
     """
-  traced = simulated_run(plan_of(file), 2, 0)
-  stretches = stretches_of(file, traced)
-  expect stretches == [
+  run = simulated(file, 2)
+  expect run.stretches == [
     Stretch { from: 3, to: 6, starved: 3, ended_by: 1, released: 2 },
     Stretch { from: 11, to: 18, starved: 7, ended_by: 5, released: 0 },
   ]
-  expect causes_of(file, traced, stretches[0]) == [(1, 3)]
-  expect causes_of(file, traced, stretches[1]) == [(5, 7)]
+  expect run.stretches[0].causes(run.outcomes) == [(1, 3)]
+  expect run.stretches[1].causes(run.outcomes) == [(5, 7)]
 }
 
 test "work that's released through steps that cost nothing counts for the step before them" {
@@ -53,7 +57,7 @@ test "work that's released through steps that cost nothing counts for the step b
     a 5us after left
     b 5us after right
     """
-  expect stretches_of(file, simulated_run(plan_of(file), 3, 0))
+  expect simulated(file, 3).stretches
     == [Stretch { from: 0, to: 5, starved: 5, ended_by: 2, released: 4 }]
 }
 
@@ -62,7 +66,7 @@ test "1% of a stretch isn't rounded, either down or up" {
   rivals = "x 250us\ny 250us\na 9us after x\nb 9us after x\nc 2us after y\nd 2us after y\n"
   for (more, blamed) in [("e 0s after y", 0), ("e 1us after y", 1)] {
     file = rivals + more
-    expect stretches_of(file, simulated_run(plan_of(file), 3, 0))[0].ended_by == blamed
+    expect simulated(file, 3).stretches[0].ended_by == blamed
   }
 }
 
@@ -71,19 +75,19 @@ test "in a tie, the 1% is of the whole of a joined stretch" {
   file = "early 900us\nblip1 1us after early\nblip2 1us after early\nx 1ms\ny 1ms\n"
     + "a 1us after x\nb 1us after x\nc 1us after x\nd 9us after y\ne 9us after y\n"
     + "f 99us after x y\ng 99us after x y\nh 99us after x y\ni 99us after x y"
-  expect stretches_of(file, simulated_run(plan_of(file), 4, 0))[0]
+  expect simulated(file, 4).stretches[0]
     == Stretch { from: 0, to: 1000, starved: 1098, ended_by: 4, released: 6 }
 }
 
 test "a blamed chain goes on through a cached step, to the one that kept it waiting" {
   file = "gen 5us\nhit 9s cached after gen\nlink 3us after hit"
-  traced = completed_run(file, 2, 0)
-  expect causes_of(file, traced, stretches_of(file, traced)[0]) == [(0, 5), (1, 0), (2, 3)]
+  run = simulated(file, 2)
+  expect run.stretches[0].causes(run.outcomes) == [(0, 5), (1, 0), (2, 3)]
 }
 
 test "a late start is handover, and a late end is overrun" {
   traced = trace_of(1, 2, [Span { step: 0, worker: 1, succeeded: true, start: 3, end: 10 }])
-  usage = usage_of("a 5us", traced)
+  usage = examined("a 5us", traced).usage
   expect (usage.working, usage.overrun, usage.starved, usage.handover) == (5, 2, 10, 3)
 }
 
@@ -93,7 +97,7 @@ test "idle workers count first toward steps that can start, and then toward thos
   })
 
   file = "pool p 1\na 5us in p\nb 5us in p\nc 5us in p"
-  usage = usage_of(file, trace_of(3, 2, spans))
+  usage = examined(file, trace_of(3, 2, spans)).usage
   expect (usage.working, usage.handover, usage.held_back, usage.starved) == (15, 1, 11, 5)
 }
 
@@ -109,11 +113,9 @@ fn running_and_waiting(build: Build, traced: Trace, spans: [Span], now: Int) -> 
   (running, waiting)
 }
 
-fn expect_time_accounted_for(build: Build, traced: Trace, overrun: Micros) {
-  workers = traced.workers
-  usage = usage_of(build.file(), traced)
-  spans = spans_of(traced)
-  by_step = List.filled_by(build.steps.size, step => span_of(traced, step))
+fn Examined.expect_time_accounted_for(self, build: Build, overrun: Micros) {
+  (traced, usage, workers) = (@outcomes.trace, @usage, @outcomes.trace.workers)
+  (spans, by_step) = (spans_by_time(traced), @spans())
   var starved = List<Int>(), handover = 0, held_back = 0
   for now in 0..usage.elapsed {
     (running, waiting) = running_and_waiting(build, traced, spans, now)
@@ -126,7 +128,7 @@ fn expect_time_accounted_for(build: Build, traced: Trace, overrun: Micros) {
 
   expect (usage.starved, usage.held_back, usage.handover, usage.overrun)
     == (starved.sum() - held_back, held_back, handover, overrun)
-  expect Outcomes.check(steps_of(build.file()), traced).occupancy.held_for == List.filled_by(
+  expect @outcomes.occupancy.held_for == List.filled_by(
     build.slots.size,
     pool => plain_idle.held_for(build, by_step, pool, usage.elapsed),
   )
@@ -148,15 +150,14 @@ test "the idle time matches a count at each microsecond" (
   fuse_limit: SmallLimit,
 ) {
   build = model.acyclic_build(sketches).with_and_without_pools().with_and_without_cached()
-  traced = completed_run(build.file(), workers, fuse_limit)
-  expect_time_accounted_for(build, traced, 0)
+  simulated(build.file(), workers, fuse_limit).expect_time_accounted_for(build, 0)
 }
 
 // A simulated step never starts late or overruns, as one on a thread does. This delays each by a
 // little, and returns the new run and its total overrun. No step may be free, unless it's cached.
 fn delayed(build: Build, traced: Trace) -> (Trace, Micros) {
   var by_step = plain_run.with_cached_spans(build, List.filled(build.steps.size, none)), overrun = 0
-  for span in spans_of(traced).filter(it => it.worker is not none) {
+  for span in spans_by_time(traced).filter(it => it.worker is not none) {
     (step, spans) = (build.steps[span.step], by_step.filter_map(it => it))
     earlier = spans.filter(it => it.worker == span.worker or step.needs.has(it.step))
     var start = (earlier.map(it => it.end).max() else 0) + sim.one_of([0, 0, 1, 7])
@@ -184,28 +185,20 @@ test "with late starts and overruns too, all the time is counted, and the blame 
   for edit step in build.steps { step.cost += 1 }
   build = build.with_and_without_cached()
   (traced, overrun) = delayed(build, completed_run(build.file(), workers, 0))
-  expect_time_accounted_for(build, traced, overrun)
-
-  spans = List.filled_by(build.steps.size, step => span_of(traced, step))
-  stretches = stretches_of(build.file(), traced)
-  expect stretches == plain_idle.stretches(build, spans, workers)
-  for stretch in stretches {
-    expect_unbroken(build, traced, causes_of(build.file(), traced, stretch))
-  }
+  run = examined(build.file(), traced)
+  run.expect_time_accounted_for(build, overrun)
+  run.expect_plain_stretches(build)
+  for stretch in run.stretches { run.expect_unbroken(build, stretch.causes(run.outcomes)) }
 }
 
 test "stretches are joined across short gaps, and still count all the idle time" (seed: u32) {
   build = model.gapped_build(seed).with_and_without_pools().with_and_without_cached()
-  simulated = completed_run(build.file(), sim.one_of([2, 3, 4]), 0)
-  (traced, overrun) = if sim.one_of([false, true]) {
-    delayed(build, simulated)
-  } else {
-    (simulated, 0)
-  }
+  on_time = completed_run(build.file(), sim.one_of([2, 3, 4]), 0)
+  (traced, overrun) = if sim.one_of([false, true]) { delayed(build, on_time) } else { (on_time, 0) }
 
-  expect_time_accounted_for(build, traced, overrun)
-  spans = List.filled_by(build.steps.size, step => span_of(traced, step))
-  expect stretches_of(build.file(), traced) == plain_idle.stretches(build, spans, traced.workers)
+  run = examined(build.file(), traced)
+  run.expect_time_accounted_for(build, overrun)
+  run.expect_plain_stretches(build)
 }
 
 // All the real work waits for step 0, so no other step before it is worth shortening.
@@ -226,11 +219,12 @@ test "steps that release only a moment's work take none of the blame" (seed: u32
   }
 
   build = Build { steps }
-  simulated = completed_run(build.file(), workers, sim.one_of([0, 50]))
-  traced = if each(false, true) { delayed(build, simulated).0 } else { simulated }
-  first = stretches_of(build.file(), traced)[0]
+  on_time = completed_run(build.file(), workers, sim.one_of([0, 50]))
+  traced = if each(false, true) { delayed(build, on_time).0 } else { on_time }
+  run = examined(build.file(), traced)
+  first = run.stretches[0]
   expect first.from == 0 and first.to == span_of(traced, 0)?.end
-  expect causes_of(build.file(), traced, first).map(((step, _)) => step) == [0]
+  expect first.causes(run.outcomes).map(((step, _)) => step) == [0]
 }
 
 // Only the gate has work behind it for every worker. The steps that end with it have more steps
@@ -265,24 +259,23 @@ test "of steps that end together, the one that's worth shortening is blamed" (se
   workers = 4 + rng.below(5)
   var build = gate_and_bystanders(edit rng, workers)
   fuse_limit = sim.one_of([0, 50])
-  before = stretches_of(build.file(), completed_run(build.file(), workers, fuse_limit))[0]
+  before = simulated(build.file(), workers, fuse_limit).stretches[0]
   expect before.to == 2_000_000
 
   build.steps[before.ended_by].cost /= 2
-  after = stretches_of(build.file(), completed_run(build.file(), workers, fuse_limit))[0]
+  after = simulated(build.file(), workers, fuse_limit).stretches[0]
   expect after.to == 1_000_000
 }
 
 test "however steps that end together share dependents, the blame is the plain one" (seed: u32) {
   build = model.crowded_build(seed).with_and_without_cached()
-  traced = completed_run(build.file(), sim.one_of([2, 6, 8, 30]), sim.one_of([0, 50]))
-  spans = List.filled_by(build.steps.size, step => span_of(traced, step))
-  expect stretches_of(build.file(), traced) == plain_idle.stretches(build, spans, traced.workers)
+  run = simulated(build.file(), sim.one_of([2, 6, 8, 30]), sim.one_of([0, 50]))
+  run.expect_plain_stretches(build)
 }
 
 // Each step needed the one before it, or was ready while that one held the last slot of their pool.
-fn expect_unbroken(build: Build, traced: Trace, causes: [(u32, Micros)]) {
-  spans = List.filled_by(build.steps.size, step => span_of(traced, step))
+fn Examined.expect_unbroken(self, build: Build, causes: [(u32, Micros)]) {
+  spans = @spans()
   for at in 1..causes.size {
     (earlier, step) = (causes[at - 1].0, causes[at].0)
     if build.steps[step].needs.has(earlier) { continue }
@@ -300,13 +293,12 @@ test "without fusing, a stretch's causes are a chain that fills it" (
   workers: FewWorkers,
 ) {
   build = model.acyclic_build(sketches).with_and_without_pools().with_and_without_cached()
-  traced = completed_run(build.file(), workers, 0)
-  usage = usage_of(build.file(), traced)
-  expect usage.handover == 0
-  for stretch in stretches_of(build.file(), traced) {
-    causes = causes_of(build.file(), traced, stretch)
+  run = simulated(build.file(), workers)
+  expect run.usage.handover == 0
+  for stretch in run.stretches {
+    causes = stretch.causes(run.outcomes)
     expect causes.sum(((_, time)) => time) == stretch.to - stretch.from
-    expect_unbroken(build, traced, causes)
+    run.expect_unbroken(build, causes)
   }
 }
 
@@ -315,26 +307,25 @@ test "without fusing, a joined stretch's causes are a chain that fills all but i
   seed: u32,
 ) {
   build = model.gapped_build(seed).with_and_without_pools().with_and_without_cached()
-  traced = completed_run(build.file(), sim.one_of([2, 3, 4]), 0)
-  for stretch in stretches_of(build.file(), traced) {
-    causes = causes_of(build.file(), traced, stretch)
+  run = simulated(build.file(), sim.one_of([2, 3, 4]))
+  for stretch in run.stretches {
+    causes = stretch.causes(run.outcomes)
     length = stretch.to - stretch.from
     expect 99 * length <= 100 * causes.sum(((_, time)) => time) <= 100 * length
-    expect_unbroken(build, traced, causes)
+    run.expect_unbroken(build, causes)
   }
 }
 
 // A step that ends frees its own worker, so it takes two steps with work in them to occupy another.
 test "a stretch is blamed on a step that had work behind it for an idle worker" (seed: u32) {
   build = model.tied_build(seed)
-  plan = plan_of(build.file())
   for workers in 2..=8 {
-    traced = simulated_run(plan, workers, 0)
-    elapsed = usage_of(build.file(), traced).elapsed
-    for stretch in stretches_of(build.file(), traced).filter(it => it.to < elapsed) {
-      causes = causes_of(build.file(), traced, stretch)
+    run = simulated(build.file(), workers)
+    (traced, elapsed) = (run.outcomes.trace, run.usage.elapsed)
+    for stretch in run.stretches.filter(it => it.to < elapsed) {
+      causes = stretch.causes(run.outcomes)
       (blamed, _) = causes.last_where(((_, time)) => time > 0) else panic("its causes fill it")
-      work_held_up = spans_of(traced).count(span => {
+      work_held_up = spans_by_time(traced).count(span => {
         step = build.steps[span.step]
         step.cost > 0
           and step.needs.filter_map(need => span_of(traced, need)?.end).max() == stretch.to
@@ -347,16 +338,9 @@ test "a stretch is blamed on a step that had work behind it for an idle worker" 
 }
 
 // Runs of tiny steps are swept by counting, and the others by sorting.
-test "the stretches, and what each step waited for, are the plain ones" (seed: u32) {
+test "the stretches are the plain ones" (seed: u32) {
   unpooled = if each(false, true) { model.tied_build(seed) } else { model.larger_build(seed) }
   build = unpooled.with_and_without_pools().with_and_without_cached()
-  traced = completed_run(build.file(), sim.one_of([1, 2, 4, 30]), sim.one_of([0, 50]))
-  spans = List.filled_by(build.steps.size, step => span_of(traced, step))
-  expect stretches_of(build.file(), traced) == plain_idle.stretches(build, spans, traced.workers)
-
-  parsed = steps_of(build.file())
-  checked = Outcomes.check(parsed, traced)
-  for step in 0..spans.size {
-    expect checked.waited_for(step).map(it => Int(it)) == plain_idle.waited_for(build, spans, step)
-  }
+  run = simulated(build.file(), sim.one_of([1, 2, 4, 30]), sim.one_of([0, 50]))
+  run.expect_plain_stretches(build)
 }

@@ -1,6 +1,6 @@
 import sim
 import tasks
-import ./helpers { plan_of, simulated_run, span_of, steps_of, trace_of }
+import ./helpers { completed_run, spans_by_step, steps_of, trace_of }
 import ./model
 import ./outcomes { Outcomes }
 import ./plain_idle
@@ -49,14 +49,10 @@ test "a run is stopped if a step started in a full pool, even one that took no t
 }
 
 test "what each step waited for is what a plain search finds" (seed: u32) {
-  build = (if each(false, true) {
-    model.tied_build(seed)
-  } else {
-    model.larger_build(seed)
-  }).with_pools(seed)
-
-  traced = simulated_run(plan_of(build.file()), sim.one_of([1, 2, 4, 30]), sim.one_of([0, 50]))
-  spans = List.filled_by(build.steps.size, step => span_of(traced, step))
+  unpooled = if each(false, true) { model.tied_build(seed) } else { model.larger_build(seed) }
+  build = unpooled.with_and_without_pools().with_and_without_cached()
+  traced = completed_run(build.file(), sim.one_of([1, 2, 4, 30]), sim.one_of([0, 50]))
+  spans = spans_by_step(traced)
   checked = Outcomes.check(steps_of(build.file()), traced)
   for step in 0..spans.size {
     expect checked.waited_for(step).map(it => Int(it)) == plain_idle.waited_for(build, spans, step)

@@ -1,5 +1,5 @@
 import sim
-import ./helpers { completed_run, span_of, steps_of }
+import ./helpers { completed_run, spans_by_step, steps_of }
 import ./model
 import ./plain_idle
 
@@ -7,7 +7,7 @@ import ./plain_idle
 test "each rival's share is the plain one, and within its bound" (seed: u32) {
   build = model.crowded_build(seed).with_and_without_cached()
   (parsed, traced) = (steps_of(build.file()), completed_run(build.file(), 8, 0))
-  spans = List.filled_by(build.steps.size, step => span_of(traced, step))
+  spans = spans_by_step(traced)
   ran = spans.filter_map(span => span)
   moment = ran.map(span => span.end).filter(end => end > 0).min() else return
   var tie = Tie {}

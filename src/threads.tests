@@ -1,6 +1,7 @@
 import ./dispatch { Next }
 import ./helpers {
-  FewWorkers, SmallLimit, completed, expect_sound, expect_within_slots, plan_of, span_of, spans_of,
+  FewWorkers, SmallLimit, completed, expect_sound, expect_within_slots, plan_of, span_of,
+  spans_by_time,
 }
 import ./model { Build, Progress, Sketches }
 import ./plain_run
@@ -44,7 +45,7 @@ test "one thread runs the steps in the model's order" (sketches: Sketches) {
   // The model only gives start times, which tell the order if no step is free.
   for edit step in build.steps { step.cost += 1 }
   starts = build.start_times(1)
-  ran = spans_of(run_ticking(build.file(), 1, 0))
+  ran = spans_by_time(run_ticking(build.file(), 1, 0))
     .map(span => starts[span.step] else panic("it's skipped"))
   expect ran == starts.filter_map(start => start).sorted()
 }
@@ -73,7 +74,7 @@ test "one thread keeps the plain simulation's order across the queue's leaves" (
   for edit step in build.steps { step.cost = step.cost % 3 + 1 }
   fuse_limit = each(0, 10)
   (expected, _) = plain_run.simulated(build, 1, fuse_limit)
-  expect spans_of(run_ticking(build.file(), 1, fuse_limit)).map(span => span.step)
+  expect spans_by_time(run_ticking(build.file(), 1, fuse_limit)).map(span => span.step)
     == expected.filter_map(span => span).sorted_by(span => span.start).map(span => span.step)
 }
 
@@ -134,7 +135,7 @@ test "however the threads interleave, each gets the best ready step, and none sl
           batches: nothing_yet,
           given: nothing_yet,
         } {
-      spans = spans_of(run_workers(plan, Run { workers, fuse_limit, patience }).into_trace())
+      spans = spans_by_time(run_workers(plan, Run { workers, fuse_limit, patience }).into_trace())
       for worker, steps in Dispatch.given {
         expect spans.filter(it => it.worker == worker).map(it => Int(it.step)).sorted()
           == steps.sorted()
