@@ -1,5 +1,7 @@
-import ./helpers { list_of, steps_of }
+import ./helpers { critical_path_of, list_of, steps_of }
 import ./model { Sketches }
+import ./plain_chains
+import ./plain_run
 
 fn refusal(file: Str) -> Text {
   parsed = steps_of(file)
@@ -45,4 +47,32 @@ test "chains are right on both sides of the total cost that 32 bits hold" {
   total = (1 << 32) + each(-2..=1)
   measured = measure(steps_of("b {total - 1}us after a\na 1us\nc 0s"))
   expect list_of(measured.remaining) == [total - 1, total, 0] and measured.critical_path == [1, 0]
+}
+
+test "the critical path leaves out steps that were skipped" {
+  expect critical_path_of("a 1us fails\nb 9us after a\nd 3us after c\nc 2us") == [(3, 2), (2, 3)]
+}
+
+test "the critical path goes through cached steps, and leaves them out" {
+  file =
+    "x 9s cached\na 2us after x\ny 9s cached after a\nb 2us after y\nc 3us\nz 9s cached after c"
+  expect critical_path_of(file) == [(1, 2), (3, 2)]
+}
+
+test "the critical path takes as long as a worker for every step would" (sketches: Sketches) {
+  build = model.acyclic_build(sketches)
+  path = critical_path_of(build.file())
+  for at in 1..path.size { expect build.steps[path[at].0].needs.has(path[at - 1].0) }
+  var end = 0
+  for step, start in build.start_times(sketches.size) {
+    if start is some(time) { end = max(end, time + build.steps[step].cost) }
+  }
+
+  expect path.sum(((_, cost)) => cost) == end
+}
+
+test "of several longest chains, the plain search's is shown" (seed: u32) {
+  build = model.larger_build(seed).with_and_without_cached()
+  (spans, _) = plain_run.simulated(build, 1, 0)
+  expect critical_path_of(build.file()) == plain_chains.critical_path(build, spans)
 }

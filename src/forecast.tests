@@ -1,14 +1,7 @@
 import sim
-import ./chains
-import ./helpers { FewWorkers, plan_of, simulated_run, estimates_of, steps_of }
+import ./helpers { FewWorkers, critical_path_of, estimates_of, plan_of }
 import ./model { Sketches }
-import ./plain_idle
 import ./plain_run
-
-fn path_of(file: Str) -> List<(u32, Micros)> {
-  parsed = steps_of(file)
-  chains.measure(parsed).critical_path.map(step => (step, parsed.costs.at(step)))
-}
 
 test "the counts go past the one that was used" {
   expect counts_to_compare(1) == [1, 2, 4, 8]
@@ -16,33 +9,11 @@ test "the counts go past the one that was used" {
   expect counts_to_compare(256) == [1, 2, 4, 8, 16, 32, 64, 128, 256]
 }
 
-test "the critical path leaves out steps that were skipped" {
-  expect path_of("a 1us fails\nb 9us after a\nd 3us after c\nc 2us") == [(3, 2), (2, 3)]
-}
-
-test "the critical path goes through cached steps, and leaves them out" {
-  file =
-    "x 9s cached\na 2us after x\ny 9s cached after a\nb 2us after y\nc 3us\nz 9s cached after c"
-  expect path_of(file) == [(1, 2), (3, 2)]
-}
-
-test "the critical path takes as long as a worker for every step would" (sketches: Sketches) {
-  build = model.acyclic_build(sketches)
-  path = path_of(build.file())
-  for at in 1..path.size { expect build.steps[path[at].0].needs.has(path[at - 1].0) }
-  var end = 0
-  for step, start in build.start_times(sketches.size) {
-    if start is some(time) { end = max(end, time + build.steps[step].cost) }
-  }
-
-  expect path.sum(((_, cost)) => cost) == end
-}
-
 // The upper limit is Graham's, which holds for any scheduler that never idles while a step is
 // ready.
 test "an estimate is within the known limits" (sketches: Sketches, workers: FewWorkers) {
   build = model.acyclic_build(sketches).with_and_without_cached()
-  chain = path_of(build.file()).sum(((_, cost)) => cost)
+  chain = critical_path_of(build.file()).sum(((_, cost)) => cost)
   var work = 0
   for number, step in build.steps {
     if not build.is_skipped(number) { work += step.cost }
@@ -52,12 +23,6 @@ test "an estimate is within the known limits" (sketches: Sketches, workers: FewW
     expect estimate.elapsed >= max(chain, work.ceil_div(estimate.workers))
     expect estimate.elapsed <= chain + (work - chain) / estimate.workers
   }
-}
-
-test "of several longest chains, the plain search's is shown" (seed: u32) {
-  build = model.larger_build(seed).with_and_without_cached()
-  (spans, _) = plain_run.simulated(build, 1, 0)
-  expect path_of(build.file()) == plain_idle.critical_path(build, spans)
 }
 
 test "an estimate that's inferred is what a simulation would give" (seed: u32) {

@@ -34,6 +34,12 @@ pub fn list_of(numbers: Numbers) -> List<Int> {
   List.filled_by(numbers.size(), it => numbers.at(it))
 }
 
+// The critical path's steps, each with its cost.
+pub fn critical_path_of(file: Str) -> List<(u32, Int)> {
+  parsed = steps_of(file)
+  chains.measure(parsed).critical_path.map(step => (step, parsed.costs.at(step)))
+}
+
 pub fn plan_of(file: Str) -> Plan {
   parsed = steps_of(file)
   Plan.new(parsed, chains.measure(parsed))

@@ -1,5 +1,5 @@
-// The plain ways to find what a step waited for, the idle stretches and the critical path, which
-// the fast ones are compared with. `spans` has each step's span, or none if it was skipped.
+// The plain ways to find what a step waited for and the idle stretches, which the fast ones are
+// compared with. `spans` has each step's span, or none if it was skipped.
 import ./idle { Lull, Stretch }
 import ./model { Build }
 import ./trace { Span }
@@ -144,26 +144,4 @@ pub fn stretches(build: Build, spans: [Span?], workers: Int) -> List<Stretch> {
     (ended_by, released) = winner(scores(build, spans, from, to))
     Stretch { from, to, starved, ended_by, released }
   })
-}
-
-pub fn critical_path(build: Build, spans: [Span?]) -> List<(u32, Int)> {
-  var ends = List.filled(spans.size, -1)
-  loop {
-    later = List.filled_by(ends.size, step => {
-      start = max(build.steps[step].needs.map(need => ends[need]).max() else 0, 0)
-      if spans[step] is none { -1 } else { start + build.steps[step].cost }
-    })
-
-    if later == ends { break }
-    ends = later
-  }
-
-  var path = List<(u32, Int)>(), next = ends.find_max_by(end => end)
-  while next is some(step) {
-    if not build.steps[step].is_cached { path.push((u32(step), build.steps[step].cost)) }
-    needs = build.steps[step].needs.sorted()
-    next = needs.max_by(need => ends[need])
-  }
-
-  path.reversed()
 }
