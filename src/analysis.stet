@@ -7,7 +7,7 @@ import parallel
 import ./cached
 import ./chart
 import ./forecast { Estimate, PoolEstimate }
-import ./idle { Stretch, Usage }
+import ./idle { Blame, Usage }
 import ./largest { largest }
 import ./outcomes { Outcomes, Tally }
 import ./plan { Plan }
@@ -32,8 +32,9 @@ pub fn simulate(plan: Plan, workers: WorkerCount, fuse_limit: Micros) -> Run {
 }
 
 // The stretches that the timeline labels and explains.
-fn worst_stretches(steps: Steps, outcomes: Outcomes, usage: Usage) -> List<Stretch> {
-  idle.explain(steps, outcomes, largest(usage.lulls, stretches_shown, lull => lull.starved))
+fn worst_stretches(steps: Steps, outcomes: Outcomes, usage: Usage) -> List<Blame> {
+  worst = largest(usage.stretches, stretches_shown, stretch => stretch.starved)
+  idle.explain(steps, outcomes, worst)
 }
 
 // The pools that held steps back for longest, with the longest first.
@@ -48,7 +49,7 @@ pub data Findings {
   outcomes: Outcomes,
   tally: Tally,
   usage: Usage,
-  worst: List<Stretch>,
+  worst: List<Blame>,
   rows: List<Text>,
 }
 

@@ -10,9 +10,7 @@ fn row_of(times: [(Int, Int)], elapsed: Micros) -> Text {
   worker_rows(trace_of(spans.size, 1, spans), elapsed)[0]
 }
 
-fn stretch(from: Micros, to: Micros) -> Stretch {
-  Stretch { from, to, starved: 1, ended_by: 0, released: 0 }
-}
+fn stretch(from: Micros, to: Micros) -> Stretch { Stretch { from, to, starved: 1 } }
 
 test "a column is shaded by how much of it was busy" {
   expect row_of([(0, 150), (200, 249), (300, 395), (6399, 6400)], 6400) == "█▓░█{"·".repeat(59)}░"

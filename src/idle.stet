@@ -1,10 +1,12 @@
 // Works out when workers had nothing to do, and which steps they were waiting for.
 //
-// A step is active from the moment its last prerequisite ends until it ends itself. Whenever fewer
-// steps are active than there are workers, the rest of the workers are starved: no scheduler could
-// have given them anything. Any other time between steps is the cost of handing them over.
+// A step is active from the moment its last prerequisite ends until it ends itself, except while a
+// pool holds it back. Whenever fewer steps are active than there are workers, the rest of the
+// workers are starved: there's nothing that they could start. Any other time between steps is the
+// cost of handing them over.
 //
-// A step that a pool holds back is of no use to a worker, so the lulls don't count it as active.
+// A lull lasts for as long as some worker is starved without a break. The report shows stretches,
+// each of which is one lull, or several with only short gaps between them.
 import bitset { BitSet }
 import ./occupancy { Hold }
 import ./outcomes { Outcomes }
@@ -12,19 +14,14 @@ import ./releases { Tie }
 import ./steps { Micros, Steps }
 import ./trace { Trace }
 
-// A time in which at least one worker was starved throughout, but for any gaps that `join` allows.
-// `starved` is the time that workers were starved in it, added up over the workers.
-pub data Lull { from: Micros, to: Micros, starved: Micros }
+// `starved` is the time that workers were starved between `from` and `to`, added up over them all.
+pub data Stretch { from: Micros, to: Micros, starved: Micros }
 
-// A lull, and what ended it.
-pub data Stretch {
-  from: Micros,
-  to: Micros,
-  starved: Micros,
-  // The step whose end ended the stretch, and how many steps that released, but for cached ones.
-  ended_by: u32,
-  released: u32,
-}
+// A stretch that has no gaps.
+type Lull = Stretch
+
+// The step whose end ended a stretch, and how many steps that released, but for cached ones.
+pub data Blame { stretch: Stretch, ended_by: u32, released: u32 }
 
 // The five amounts of time add up to `elapsed` for each worker.
 pub data Usage {
@@ -33,12 +30,15 @@ pub data Usage {
   working: Micros,
   // What steps took beyond their costs, as when the system took a thread off its core.
   overrun: Micros,
-  // The lulls' idle time: with no step ready, and with one that a pool held back.
-  starved: Micros,
+  // The two ways to be starved: with no step ready, and with one that a pool held back.
+  none_ready: Micros,
   held_back: Micros,
   handover: Micros,
-  lulls: List<Lull>,
+  stretches: List<Stretch>,
 }
+
+// The starved time of all the stretches.
+pub fn Usage.starved(self) -> Micros { @none_ready + @held_back }
 
 // Follows the number of active steps through a run, and collects the lulls.
 type Sweep {
@@ -123,60 +123,67 @@ fn find_lulls(outcomes: Outcomes, holds: [Hold], elapsed: Micros) -> List<Lull> 
   sweep.lulls
 }
 
-spec fn are_in_order(lulls: [Lull]) -> Bool {
-  (every lull in lulls { lull.from < lull.to })
-    and every at in 1..lulls.size { lulls[at - 1].to < lulls[at].from }
+spec fn are_in_order(stretches: [Stretch]) -> Bool {
+  (every stretch in stretches { stretch.from < stretch.to })
+    and every at in 1..stretches.size { stretches[at - 1].to < stretches[at].from }
 }
 
-// Whether the lull is just these parts, with gaps of at most 1% of its length between them.
-spec fn Lull.is_made_of(self, parts: [Lull]) -> Bool {
-  parts.size > 0
-    and @from == parts[0].from
-    and @to == parts[parts.size - 1].to
-    and @starved == parts.sum(part => part.starved)
-    and 100 * parts.sum(part => part.to - part.from) >= 99 * (@to - @from)
+// Whether the stretch is just these lulls, with gaps of at most 1% of its length between them.
+spec fn Stretch.is_made_of(self, lulls: [Lull]) -> Bool {
+  lulls.size > 0
+    and @from == lulls[0].from
+    and @to == lulls[lulls.size - 1].to
+    and @starved == lulls.sum(lull => lull.starved)
+    and 100 * lulls.sum(lull => lull.to - lull.from) >= 99 * (@to - @from)
 }
 
-spec fn Lull.is_run_of(self, parts: [Lull]) -> Bool {
-  any end in 0..=parts.size {
-    any first in 0..end { @is_made_of(parts[first..end]) }
+spec fn Stretch.is_run_of(self, lulls: [Lull]) -> Bool {
+  any end in 0..=lulls.size {
+    any first in 0..end { @is_made_of(lulls[first..end]) }
   }
 }
 
-// A moment's work doesn't end the workers' wait. So each part joins the lull before it, if that
-// lull's gaps and the new one add up to at most 1% of its length so far.
-fn join(parts: [Lull]) -> List<Lull> {
-  claim result.sum(lull => lull.starved) == parts.sum(part => part.starved)
-  claim if are_in_order(parts) {
-    are_in_order(result) and every lull in result { lull.is_run_of(parts) }
+// A moment's work doesn't end the workers' wait. So each lull joins the stretch before it, if that
+// stretch's gaps and the new one add up to at most 1% of its length so far.
+fn join(lulls: [Lull]) -> List<Stretch> {
+  claim result.sum(stretch => stretch.starved) == lulls.sum(lull => lull.starved)
+  claim if are_in_order(lulls) {
+    are_in_order(result) and every stretch in result { stretch.is_run_of(lulls) }
   }
 
-  var lulls = List<Lull>(), gaps = 0
+  var stretches = List<Stretch>(), gaps = 0
   spec var first = 0
-  for at, part in parts {
-    // The last lull is made of the parts from `first` on.
-    invariant if lulls.last() is some(last) {
+  for at, lull in lulls {
+    // The last stretch is made of the lulls from `first` on.
+    invariant if stretches.last() is some(last) {
       0 <= first < at
-        and last.from == parts[first].from
-        and last.to == parts[at - 1].to
-        and last.starved == parts[first..at].sum(it => it.starved)
-        and gaps == last.to - last.from - parts[first..at].sum(it => it.to - it.from)
-        and if are_in_order(parts) { 100 * gaps <= last.to - last.from }
+        and last.from == lulls[first].from
+        and last.to == lulls[at - 1].to
+        and last.starved == lulls[first..at].sum(it => it.starved)
+        and gaps == last.to - last.from - lulls[first..at].sum(it => it.to - it.from)
+        and if are_in_order(lulls) { 100 * gaps <= last.to - last.from }
     }
 
-    if lulls.last() is some(last) and gaps + (part.from - last.to) <= (last.to - last.from) / 100 {
-      gaps += part.from - last.to
-      lulls[lulls.size - 1] = Lull { ..last, to: part.to, starved: last.starved + part.starved }
+    if stretches.last() is some(last)
+        and gaps + (lull.from - last.to) <= (last.to - last.from) / 100 {
+      gaps += lull.from - last.to
+      stretches[stretches.size - 1] = Stretch {
+        ..last,
+        to: lull.to,
+        starved: last.starved + lull.starved,
+      }
     } else {
       gaps = 0
       spec first = at
-      lulls.push(part)
+      stretches.push(lull)
     }
 
-    prove if are_in_order(parts) { lulls[lulls.size - 1].is_made_of(parts[first..at + 1]) }
+    prove if are_in_order(lulls) {
+      stretches[stretches.size - 1].is_made_of(lulls[first..at + 1])
+    }
   }
 
-  lulls
+  stretches
 }
 
 pub fn measure(steps: Steps, outcomes: Outcomes) -> Usage {
@@ -190,12 +197,12 @@ pub fn measure(steps: Steps, outcomes: Outcomes) -> Usage {
   })
 
   holds = outcomes.occupancy.holds
-  parts = find_lulls(outcomes, holds, elapsed)
-  in_lulls = parts.sum(lull => lull.starved)
+  lulls = find_lulls(outcomes, holds, elapsed)
+  starved = lulls.sum(lull => lull.starved)
 
-  // With no step ready, a worker would be idle even if none were held back.
-  starved = if holds.is_empty() {
-    in_lulls
+  // With no step ready, a worker would be starved even if none were held back.
+  none_ready = if holds.is_empty() {
+    starved
   } else {
     find_lulls(outcomes, [], elapsed).sum(lull => lull.starved)
   }
@@ -204,40 +211,41 @@ pub fn measure(steps: Steps, outcomes: Outcomes) -> Usage {
     elapsed,
     working,
     overrun: in_steps - working,
-    starved,
-    held_back: in_lulls - starved,
-    handover: elapsed * outcomes.trace.workers - in_steps - in_lulls,
-    lulls: join(parts),
+    none_ready,
+    held_back: starved - none_ready,
+    handover: elapsed * outcomes.trace.workers - in_steps - starved,
+    stretches: join(lulls),
   }
 }
 
-// Finds what ended each of these lulls, of which there should be only a few.
-pub fn explain(steps: Steps, outcomes: Outcomes, lulls: [Lull]) -> List<Stretch> {
-  if lulls.is_empty() { return [] }
+// Finds what ended each of these stretches, of which there should be only a few.
+pub fn explain(steps: Steps, outcomes: Outcomes, stretches: [Stretch]) -> List<Blame> {
+  if stretches.is_empty() { return [] }
 
   // Nearly every step is ruled out by the low bits of its end.
-  var may_end_lull = [false; 4096], ends_lull = BitSet.new(), ties = List.filled(lulls.size, Tie {})
-  for lull in lulls { may_end_lull[lull.to & 4095] = true }
+  var may_end_one = [false; 4096], enders = BitSet.new()
+  var ties = List.filled(stretches.size, Tie {})
+  for stretch in stretches { may_end_one[stretch.to & 4095] = true }
   for step in 0..outcomes.size() {
     end = outcomes.at(step)?.end else continue
-    if may_end_lull[end & 4095] and lulls.find_where(lull => lull.to == end) is some(at) {
-      ends_lull.add(step)
+    if may_end_one[end & 4095] and stretches.find_where(it => it.to == end) is some(at) {
+      enders.add(step)
       if outcomes.ready_at(step) < end { ties[at].rivals.push(u32(step)) }
     }
   }
 
   for step in 0..outcomes.size() {
     other = outcomes.blamed_prerequisite(step) else continue
-    if not ends_lull.has(other) or outcomes.at(step) is none { continue }
+    if not enders.has(other) or outcomes.at(step) is none { continue }
     ready = outcomes.ready_at(step)
-    at = lulls.find_where(lull => lull.to == ready) else panic("its prerequisite ended one")
+    at = stretches.find_where(it => it.to == ready) else panic("its prerequisite ended one")
     ties[at].released.push(u32(step))
   }
 
-  List.filled_by(lulls.size, at => {
-    Lull { from, to, starved } = lulls[at]
-    (ended_by, released) = ties[at].settle(steps, outcomes, from, to)
-    Stretch { from, to, starved, ended_by, released }
+  List.filled_by(stretches.size, at => {
+    stretch = stretches[at]
+    (ended_by, released) = ties[at].settle(steps, outcomes, stretch.from, stretch.to)
+    Blame { stretch, ended_by, released }
   })
 }
 
@@ -250,31 +258,31 @@ spec fn Stretch.ran_for(self, outcomes: Outcomes, step: u32, time: Int) -> Bool 
 
 // Returns the chain of steps that held up the end of the stretch, each of which waited for the one
 // before it, with the time that each ran during the stretch.
-pub fn Stretch.causes(self, outcomes: Outcomes) -> List<(u32, Micros)> {
-  claim if outcomes.span(@ended_by).end > @from {
+pub fn Blame.causes(self, outcomes: Outcomes) -> List<(u32, Micros)> {
+  claim if outcomes.span(@ended_by).end > @stretch.from {
     result.last()?.0 == @ended_by
   } else {
     result.is_empty()
   }
 
   claim every at in 1..result.size { outcomes.waited_for(result[at].0) == result[at - 1].0 }
-  claim every cause in result { @ran_for(outcomes, cause.0, cause.1) }
+  claim every cause in result { @stretch.ran_for(outcomes, cause.0, cause.1) }
 
   // It goes back as far as the stretch does.
   claim if result.first() is some((first, _)) and outcomes.waited_for(first) is some(earlier) {
-    outcomes.span(earlier).end <= @from
+    outcomes.span(earlier).end <= @stretch.from
   }
 
   var chain = List<(u32, Micros)>(), next: u32? = @ended_by
-  while next is some(step) and outcomes.span(step).end > @from {
+  while next is some(step) and outcomes.span(step).end > @stretch.from {
     invariant next
       == if chain.last() is some((last, _)) { outcomes.waited_for(last) } else { @ended_by }
     invariant if chain.first() is some((first, _)) { first == @ended_by }
     invariant every at in 1..chain.size { outcomes.waited_for(chain[at - 1].0) == chain[at].0 }
-    invariant every cause in chain { @ran_for(outcomes, cause.0, cause.1) }
+    invariant every cause in chain { @stretch.ran_for(outcomes, cause.0, cause.1) }
 
     span = outcomes.span(step)
-    chain.push((step, span.end - max(span.start, @from)))
+    chain.push((step, span.end - max(span.start, @stretch.from)))
     next = outcomes.waited_for(step)
   }
 

@@ -9,14 +9,14 @@ import ./plain_run
 import ./trace { Span, WorkerCount }
 
 // A run that has been checked and measured. Unlike a report, it explains all of its stretches.
-data Examined { outcomes: Outcomes, usage: Usage, stretches: List<Stretch> }
+data Examined { outcomes: Outcomes, usage: Usage, blames: List<Blame> }
 
 fn examined(file: Str, traced: Trace) -> Examined {
   parsed = steps_of(file)
   outcomes = Outcomes.check(parsed, traced)
   usage = measure(parsed, outcomes)
-  stretches = explain(parsed, outcomes, usage.lulls)
-  Examined { outcomes, usage, stretches }
+  blames = explain(parsed, outcomes, usage.stretches)
+  Examined { outcomes, usage, blames }
 }
 
 fn simulated(file: Str, workers: WorkerCount, fuse_limit: Micros = 0) -> Examined {
@@ -26,7 +26,7 @@ fn simulated(file: Str, workers: WorkerCount, fuse_limit: Micros = 0) -> Examine
 fn Examined.spans(self) -> List<Span?> { spans_by_step(@outcomes.trace) }
 
 fn Examined.expect_plain_stretches(self, build: Build) {
-  expect @stretches == plain_idle.stretches(build, @spans(), @outcomes.trace.workers)
+  expect @blames == plain_idle.blames(build, @spans(), @outcomes.trace.workers)
 }
 
 test "a stretch is blamed on the chain that held it up, and not on a bystander" {
@@ -39,12 +39,12 @@ test "a stretch is blamed on the chain that held it up, and not on a bystander" 
     link 7us after a b
     """
   run = simulated(file, 2)
-  expect run.stretches == [
-    Stretch { from: 3, to: 6, starved: 3, ended_by: 1, released: 2 },
-    Stretch { from: 11, to: 18, starved: 7, ended_by: 5, released: 0 },
+  expect run.blames == [
+    Blame { stretch: Stretch { from: 3, to: 6, starved: 3 }, ended_by: 1, released: 2 },
+    Blame { stretch: Stretch { from: 11, to: 18, starved: 7 }, ended_by: 5, released: 0 },
   ]
-  expect run.stretches[0].causes(run.outcomes) == [(1, 3)]
-  expect run.stretches[1].causes(run.outcomes) == [(5, 7)]
+  expect run.blames[0].causes(run.outcomes) == [(1, 3)]
+  expect run.blames[1].causes(run.outcomes) == [(5, 7)]
 }
 
 test "work that's released through steps that cost nothing counts for the step before them" {
@@ -57,8 +57,8 @@ test "work that's released through steps that cost nothing counts for the step b
     a 5us after left
     b 5us after right
     """
-  expect simulated(file, 3).stretches
-    == [Stretch { from: 0, to: 5, starved: 5, ended_by: 2, released: 4 }]
+  expect simulated(file, 3).blames
+    == [Blame { stretch: Stretch { from: 0, to: 5, starved: 5 }, ended_by: 2, released: 4 }]
 }
 
 test "1% of a stretch isn't rounded, either down or up" {
@@ -66,7 +66,7 @@ test "1% of a stretch isn't rounded, either down or up" {
   rivals = "x 250us\ny 250us\na 9us after x\nb 9us after x\nc 2us after y\nd 2us after y\n"
   for (more, blamed) in [("e 0s after y", 0), ("e 1us after y", 1)] {
     file = rivals + more
-    expect simulated(file, 3).stretches[0].ended_by == blamed
+    expect simulated(file, 3).blames[0].ended_by == blamed
   }
 }
 
@@ -75,20 +75,20 @@ test "in a tie, the 1% is of the whole of a joined stretch" {
   file = "early 900us\nblip1 1us after early\nblip2 1us after early\nx 1ms\ny 1ms\n"
     + "a 1us after x\nb 1us after x\nc 1us after x\nd 9us after y\ne 9us after y\n"
     + "f 99us after x y\ng 99us after x y\nh 99us after x y\ni 99us after x y"
-  expect simulated(file, 4).stretches[0]
-    == Stretch { from: 0, to: 1000, starved: 1098, ended_by: 4, released: 6 }
+  expect simulated(file, 4).blames[0]
+    == Blame { stretch: Stretch { from: 0, to: 1000, starved: 1098 }, ended_by: 4, released: 6 }
 }
 
 test "a blamed chain goes on through a cached step, to the one that kept it waiting" {
   file = "gen 5us\nhit 9s cached after gen\nlink 3us after hit"
   run = simulated(file, 2)
-  expect run.stretches[0].causes(run.outcomes) == [(0, 5), (1, 0), (2, 3)]
+  expect run.blames[0].causes(run.outcomes) == [(0, 5), (1, 0), (2, 3)]
 }
 
 test "a late start is handover, and a late end is overrun" {
   traced = trace_of(1, 2, [Span { step: 0, worker: 1, succeeded: true, start: 3, end: 10 }])
   usage = examined("a 5us", traced).usage
-  expect (usage.working, usage.overrun, usage.starved, usage.handover) == (5, 2, 10, 3)
+  expect (usage.working, usage.overrun, usage.none_ready, usage.handover) == (5, 2, 10, 3)
 }
 
 test "idle workers count first toward steps that can start, and then toward those held back" {
@@ -98,7 +98,7 @@ test "idle workers count first toward steps that can start, and then toward thos
 
   file = "pool p 1\na 5us in p\nb 5us in p\nc 5us in p"
   usage = examined(file, trace_of(3, 2, spans)).usage
-  expect (usage.working, usage.handover, usage.held_back, usage.starved) == (15, 1, 11, 5)
+  expect (usage.working, usage.handover, usage.held_back, usage.none_ready) == (15, 1, 11, 5)
 }
 
 // How many workers are running a step, and how many steps are ready but waiting, at one moment.
@@ -123,22 +123,23 @@ fn Examined.expect_time_accounted_for(self, build: Build, overrun: Micros) {
     starved.push(max(workers - running - (waiting - held), 0))
     handover += min(workers - running, waiting - held)
     held_back += min(starved[now], held)
-    expect starved[now] == 0 or usage.lulls.any(stretch => stretch.from <= now < stretch.to)
+    expect starved[now] == 0 or usage.stretches.any(stretch => stretch.from <= now < stretch.to)
   }
 
-  expect (usage.starved, usage.held_back, usage.handover, usage.overrun)
+  expect (usage.none_ready, usage.held_back, usage.handover, usage.overrun)
     == (starved.sum() - held_back, held_back, handover, overrun)
   expect @outcomes.occupancy.held_for == List.filled_by(
     build.slots.size,
     pool => plain_idle.held_for(build, by_step, pool, usage.elapsed),
   )
-  expect usage.working + overrun + usage.starved + held_back + handover == usage.elapsed * workers
-  for at, stretch in usage.lulls {
+  expect usage.working + overrun + usage.none_ready + held_back + handover
+    == usage.elapsed * workers
+  for at, stretch in usage.stretches {
     inside = starved[stretch.from..stretch.to]
     gaps = inside.count(idle => idle == 0)
     expect stretch.starved == inside.sum()
     expect inside[0] > 0 and inside[inside.size - 1] > 0 and 100 * gaps <= inside.size
-    if usage.lulls.get(at + 1) is some(next) {
+    if usage.stretches.get(at + 1) is some(next) {
       expect stretch.to < next.from and 100 * (gaps + next.from - stretch.to) > inside.size
     }
   }
@@ -188,7 +189,7 @@ test "with late starts and overruns too, all the time is counted, and the blame 
   run = examined(build.file(), traced)
   run.expect_time_accounted_for(build, overrun)
   run.expect_plain_stretches(build)
-  for stretch in run.stretches { run.expect_unbroken(build, stretch.causes(run.outcomes)) }
+  for blame in run.blames { run.expect_unbroken(build, blame.causes(run.outcomes)) }
 }
 
 test "stretches are joined across short gaps, and still count all the idle time" (seed: u32) {
@@ -222,8 +223,8 @@ test "steps that release only a moment's work take none of the blame" (seed: u32
   on_time = completed_run(build.file(), workers, sim.one_of([0, 50]))
   traced = if each(false, true) { delayed(build, on_time).0 } else { on_time }
   run = examined(build.file(), traced)
-  first = run.stretches[0]
-  expect first.from == 0 and first.to == span_of(traced, 0)?.end
+  first = run.blames[0]
+  expect first.stretch.from == 0 and first.stretch.to == span_of(traced, 0)?.end
   expect first.causes(run.outcomes).map(((step, _)) => step) == [0]
 }
 
@@ -259,12 +260,12 @@ test "of steps that end together, the one that's worth shortening is blamed" (se
   workers = 4 + rng.below(5)
   var build = gate_and_bystanders(edit rng, workers)
   fuse_limit = sim.one_of([0, 50])
-  before = simulated(build.file(), workers, fuse_limit).stretches[0]
-  expect before.to == 2_000_000
+  before = simulated(build.file(), workers, fuse_limit).blames[0]
+  expect before.stretch.to == 2_000_000
 
   build.steps[before.ended_by].cost /= 2
-  after = simulated(build.file(), workers, fuse_limit).stretches[0]
-  expect after.to == 1_000_000
+  after = simulated(build.file(), workers, fuse_limit).blames[0]
+  expect after.stretch.to == 1_000_000
 }
 
 test "however steps that end together share dependents, the blame is the plain one" (seed: u32) {
@@ -295,9 +296,9 @@ test "without fusing, a stretch's causes are a chain that fills it" (
   build = model.acyclic_build(sketches).with_and_without_pools().with_and_without_cached()
   run = simulated(build.file(), workers)
   expect run.usage.handover == 0
-  for stretch in run.stretches {
-    causes = stretch.causes(run.outcomes)
-    expect causes.sum(((_, time)) => time) == stretch.to - stretch.from
+  for blame in run.blames {
+    causes = blame.causes(run.outcomes)
+    expect causes.sum(((_, time)) => time) == blame.stretch.to - blame.stretch.from
     run.expect_unbroken(build, causes)
   }
 }
@@ -308,9 +309,9 @@ test "without fusing, a joined stretch's causes are a chain that fills all but i
 ) {
   build = model.gapped_build(seed).with_and_without_pools().with_and_without_cached()
   run = simulated(build.file(), sim.one_of([2, 3, 4]))
-  for stretch in run.stretches {
-    causes = stretch.causes(run.outcomes)
-    length = stretch.to - stretch.from
+  for blame in run.blames {
+    causes = blame.causes(run.outcomes)
+    length = blame.stretch.to - blame.stretch.from
     expect 99 * length <= 100 * causes.sum(((_, time)) => time) <= 100 * length
     run.expect_unbroken(build, causes)
   }
@@ -322,13 +323,13 @@ test "a stretch is blamed on a step that had work behind it for an idle worker" 
   for workers in 2..=8 {
     run = simulated(build.file(), workers)
     (traced, elapsed) = (run.outcomes.trace, run.usage.elapsed)
-    for stretch in run.stretches.filter(it => it.to < elapsed) {
-      causes = stretch.causes(run.outcomes)
+    for blame in run.blames.filter(it => it.stretch.to < elapsed) {
+      causes = blame.causes(run.outcomes)
       (blamed, _) = causes.last_where(((_, time)) => time > 0) else panic("its causes fill it")
       work_held_up = spans_by_time(traced).count(span => {
         step = build.steps[span.step]
         step.cost > 0
-          and step.needs.filter_map(need => span_of(traced, need)?.end).max() == stretch.to
+          and step.needs.filter_map(need => span_of(traced, need)?.end).max() == blame.stretch.to
           and build.depends_on(span.step, blamed)
       })
 

@@ -1,6 +1,6 @@
 // The plain ways to find what a step waited for and the idle stretches, which the fast ones are
 // compared with. `spans` has each step's span, or none if it was skipped.
-import ./idle { Lull, Stretch }
+import ./idle { Blame, Stretch }
 import ./model { Build }
 import ./trace { Span }
 
@@ -105,10 +105,10 @@ pub fn winner(tied: [Score]) -> (u32, u32) {
 }
 
 // The times in which some worker had no step that it could start.
-fn parts(build: Build, spans: [Span?], workers: Int) -> List<Lull> {
+fn lulls(build: Build, spans: [Span?], workers: Int) -> List<Stretch> {
   ran = spans.filter_map(span => span)
   ready_times = ran.map(span => ready_at(build, spans, span.step))
-  var found = List<Lull>(), active = ready_times.count(it => it == 0)
+  var found = List<Stretch>(), active = ready_times.count(it => it == 0)
   var now = 0, from = 0, starved = 0, held = held_back(build, spans, 0)
   for together in ran.map(span => span.end).sorted().chunks_by(end => end) {
     starved += max(workers - (active - held), 0) * (together[0] - now)
@@ -116,9 +116,9 @@ fn parts(build: Build, spans: [Span?], workers: Int) -> List<Lull> {
     active += ready_times.count(it => it > 0 and it == now) - together.size
     held = held_back(build, spans, now)
 
-    is_stretch_over = active - held >= workers or active == 0
-    if not is_stretch_over and starved > 0 { continue }
-    if starved > 0 { found.push(Lull { from, to: now, starved }) }
+    is_lull_over = active - held >= workers or active == 0
+    if not is_lull_over and starved > 0 { continue }
+    if starved > 0 { found.push(Stretch { from, to: now, starved }) }
     from = now
     starved = 0
   }
@@ -126,22 +126,23 @@ fn parts(build: Build, spans: [Span?], workers: Int) -> List<Lull> {
   found
 }
 
-fn as_one(group: [Lull]) -> Lull {
-  Lull { ..group[group.size - 1], from: group[0].from, starved: group.sum(part => part.starved) }
+fn as_one(group: [Stretch]) -> Stretch {
+  Stretch { ..group[group.size - 1], from: group[0].from, starved: group.sum(lull => lull.starved) }
 }
 
-pub fn stretches(build: Build, spans: [Span?], workers: Int) -> List<Stretch> {
-  var groups = List<List<Lull>>()
-  for part in parts(build, spans, workers) {
+// Every stretch, and what ended it.
+pub fn blames(build: Build, spans: [Span?], workers: Int) -> List<Blame> {
+  var groups = List<List<Stretch>>()
+  for lull in lulls(build, spans, workers) {
     may_join = groups.last() is some(group)
-      and 100 * (part.from - group[0].from - group.sum(it => it.to - it.from))
+      and 100 * (lull.from - group[0].from - group.sum(it => it.to - it.from))
         <= as_one(group).to - as_one(group).from
-    if may_join { groups[groups.size - 1].push(part) } else { groups.push([part]) }
+    if may_join { groups[groups.size - 1].push(lull) } else { groups.push([lull]) }
   }
 
   groups.map(group => {
-    Lull { from, to, starved } = as_one(group)
-    (ended_by, released) = winner(scores(build, spans, from, to))
-    Stretch { from, to, starved, ended_by, released }
+    stretch = as_one(group)
+    (ended_by, released) = winner(scores(build, spans, stretch.from, stretch.to))
+    Blame { stretch, ended_by, released }
   })
 }

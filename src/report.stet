@@ -116,7 +116,8 @@ fn idle_stretches(steps: Steps, findings: Findings) -> Text {
 
   lacking = if steps.pools.is_empty() { "were ready" } else { "could start" }
   var text = "Idle stretches, when too few steps {lacking}\n"
-  for index, stretch in worst {
+  for index, blame in worst {
+    stretch = blame.stretch
     length = stretch.to - stretch.from
     idle_workers = ratio(stretch.starved, length).to_fixed(1)
     text.add("{chart.label(index)}  At {time_text(stretch.from)}, for {time_text(length)}: ")
@@ -124,18 +125,18 @@ fn idle_stretches(steps: Steps, findings: Findings) -> Text {
     if stretch.to == usage.elapsed {
       text.add("the run ended")
     } else {
-      released = Int(stretch.released).with_noun("step", "steps")
-      text.add("{steps.names.at(stretch.ended_by)} released {released}")
+      released = Int(blame.released).with_noun("step", "steps")
+      text.add("{steps.names.at(blame.ended_by)} released {released}")
     }
 
     text.add(". They waited for:\n")
-    causes = stretch.causes(outcomes)
+    causes = blame.causes(outcomes)
     text.add(indented(chain_table(causes, length, step => cause_label(steps, outcomes, step))))
   }
 
-  if usage.lulls.size > worst.size {
-    others = (usage.lulls.size - worst.size).with_noun("smaller stretch", "smaller stretches")
-    rest = usage.starved + usage.held_back - worst.sum(stretch => stretch.starved)
+  if usage.stretches.size > worst.size {
+    others = (usage.stretches.size - worst.size).with_noun("smaller stretch", "smaller stretches")
+    rest = usage.starved() - worst.sum(blame => blame.stretch.starved)
     text.add("And {others}, with {time_text(rest)} of idle time in all\n")
   }
 
@@ -146,7 +147,7 @@ fn time_spent(steps: Steps, usage: Usage, trace: Trace) -> Text {
   handovers = trace.handovers.with_noun("handover", "handovers")
   var parts: List<(Micros, Text)> = [
     (usage.working, "doing the steps' work"),
-    (usage.starved, "idle, with no step ready"),
+    (usage.none_ready, "idle, with no step ready"),
     (usage.handover, "idle, with a ready step not yet handed over ({handovers})"),
     (usage.overrun, "in steps that overran, as when a thread has to wait for a core"),
   ]
@@ -212,7 +213,7 @@ pub fn whole(
 
   var parts: List<Text> = [opening]
   if usage.elapsed > 0 {
-    parts.push(timeline(rows, usage.elapsed, worst))
+    parts.push(timeline(rows, usage.elapsed, worst.map(blame => blame.stretch)))
     parts.push(idle_stretches(steps, findings))
     parts.push(time_spent(steps, usage, outcomes.trace))
   }
