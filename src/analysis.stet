@@ -20,9 +20,10 @@ import ./trace { Trace, WorkerCount }
 const stretches_shown = 8
 const pools_shown = 5
 
-pub type Run = simulated(Trace, known: List<Estimate>) | on_threads(Diaries)
+// A finished run, before it's been checked. A simulated one comes with some of the estimates.
+pub type Recording = simulated(Trace, known: List<Estimate>) | on_threads(Diaries)
 
-pub fn simulate(plan: Plan, workers: WorkerCount, fuse_limit: Micros) -> Run {
+pub fn simulate(plan: Plan, workers: WorkerCount, fuse_limit: Micros) -> Recording {
   ((traced, summary), early) = parallel.both_complete(
     () => simulation.run(plan, workers, fuse_limit),
     () => forecast.head_start(plan, workers, fuse_limit),
@@ -74,10 +75,10 @@ pub fn analyze(
   plan: Plan,
   workers: WorkerCount,
   fuse_limit: Micros,
-  take run: Run,
+  take recording: Recording,
 ) -> (Findings, Forecasts) {
-  known = if run is :simulated(_, early) { copy early } else { List<Estimate>() }
-  var unexamined: Run? = run
+  known = if recording is :simulated(_, early) { copy early } else { List<Estimate>() }
+  var unexamined: Recording? = recording
   (findings, estimates) = parallel.both_complete(
     () => examine(steps, match take (unexamined.take() else panic("this is called once")) {
       :simulated(traced, _) => traced

@@ -9,7 +9,7 @@ import ./plan { Plan }
 import ./ranking { Rank }
 import ./ready_queue
 import ./ready_steps
-import ./scheduler { Batch, Job, Releases, Scheduler }
+import ./scheduler { Batch, Decrements, Job, Scheduler }
 import ./steps { Micros }
 import ./trace { Worker, WorkerCount }
 
@@ -39,7 +39,7 @@ pub data Tray {
   batch: Batch = Batch.new(),
   is_busy: Bool = false,
   // What the batch's steps count toward, once they've run.
-  releases: Releases = Releases.new(),
+  decrements: Decrements = Decrements.new(),
   // The worker has to wake these, which it does without the lock, since a wake may be a system
   // call.
   to_wake: List<Worker> = [],
@@ -53,7 +53,7 @@ const most_prefetched = 128
 
 // What the last handover counted off, given the tray as it was brought.
 spec fn Dispatcher.counted(self, plan: Plan, tray: Tray) -> [Rank] {
-  @scheduler.counted(plan, tray.releases.items())
+  @scheduler.counted(plan, tray.decrements.items())
 }
 
 // The pool whose slot the worker holds, if any.
@@ -68,7 +68,7 @@ spec fn Dispatcher.can_start_after(self, tray: Tray, counted: [Rank], rank: Rank
     and (not ready.is_full_for(rank) or ready.membership.pool_of(rank) == tray.pool())
 }
 
-spec fn released_by(plan: Plan, job: Job) -> [Rank] {
+spec fn decrements_of(plan: Plan, job: Job) -> [Rank] {
   targets = plan.dependents.targets
   if job.from <= job.to <= targets.size { targets[job.from..job.to] } else { [] }
 }
@@ -139,9 +139,9 @@ pub fn Dispatcher.hand_over(edit self, plan: Plan, may_sleep: Bool, edit tray: T
 
   // What it will count off next time is just what those jobs release.
   claim if result is :run_batch {
-    tray.releases.items() == tray.batch.jobs.flat_map(job => released_by(plan, job))
+    tray.decrements.items() == tray.batch.jobs.flat_map(job => decrements_of(plan, job))
   } else {
-    tray.releases.size == 0
+    tray.decrements.size == 0
   }
 
   // The run ends just when nobody is busy.
@@ -159,7 +159,7 @@ pub fn Dispatcher.hand_over(edit self, plan: Plan, may_sleep: Bool, edit tray: T
 
   // The queue's front is usually near the last batch, and this fetches it along with the counts.
   if tray.batch.jobs.first() is some(job) { @scheduler.ready.queue.prefetch(job.rank) }
-  @scheduler.finish(plan, edit tray.releases)
+  @scheduler.finish(plan, edit tray.decrements)
   if tray.pool() is some(pool) { @scheduler.ready.free_slot(pool) }
   proof ready_queue.size_says_if_empty(@scheduler.ready.queue)
   proof ready_steps.queues_what_can_start(@scheduler.ready)
@@ -171,10 +171,12 @@ pub fn Dispatcher.hand_over(edit self, plan: Plan, may_sleep: Bool, edit tray: T
   if tray.is_busy {
     @scheduler.fill(plan, edit tray.batch)
     proof ready_steps.queues_what_can_start(@scheduler.ready)
-    for job in tray.batch.jobs { tray.releases.add(plan.dependents.targets, job.from, job.to) }
+    for job in tray.batch.jobs {
+      tray.decrements.add(plan.dependents.targets, job.from, job.to)
+    }
 
     // What the next handover will change is fetched while the batch runs.
-    for dependent in tray.releases.items().first_items(most_prefetched) {
+    for dependent in tray.decrements.items().first_items(most_prefetched) {
       @scheduler.unfinished.prefetch(dependent)
       @scheduler.ready.queue.prefetch(dependent)
     }

@@ -22,7 +22,7 @@ pub const some_key: u64 = 0x2545_f491_4f6c_dd1d
 pub fn steps_of(file: [u8], piece_bytes: Size = 4096, key: u64 = some_key) -> Steps {
   var loader = Loader.new(), cutter = input.Cutter {}
   for chunk in file.chunks(piece_bytes) {
-    cutter.held.extend(chunk)
+    cutter.buffer.extend(chunk)
     if cutter.whole_lines() is some(lines) { loader.add(pieces.read(lines, Hasher { key })) }
   }
 
@@ -61,8 +61,8 @@ pub fn completed_run(file: Str, workers: WorkerCount, fuse_limit: Int) -> Trace 
 
 pub fn estimates_of(file: Str, workers: WorkerCount, fuse_limit: Int) -> List<Estimate> {
   (parsed, plan) = (steps_of(file), plan_of(file))
-  ran = analysis.simulate(plan, workers, fuse_limit)
-  analysis.analyze(parsed, plan, workers, fuse_limit, ran).1.by_workers
+  recording = analysis.simulate(plan, workers, fuse_limit)
+  analysis.analyze(parsed, plan, workers, fuse_limit, recording).1.by_workers
 }
 
 pub fn span_of(trace: Trace, step: Int) -> Span? { trace.spans.at(step) }

@@ -10,8 +10,8 @@
 import bitset { BitSet }
 import ./occupancy { Hold }
 import ./outcomes { Outcomes }
-import ./releases { Tie }
 import ./steps { Micros, Steps }
+import ./ties { Tie }
 import ./trace { Trace }
 
 // `starved` is the time that workers were starved between `from` and `to`, added up over them all.

@@ -10,28 +10,28 @@ const piece_bytes = 1 << 18
 
 // Cuts a stream of bytes into pieces, between lines.
 pub data Cutter {
-  held: List<u8> = [],
-  // No line ends in this much of `held`, so a long line isn't searched again and again.
+  buffer: List<u8> = [],
+  // No line ends in this much of `buffer`, so a long line isn't searched again and again.
   searched: Int = 0,
   is_at_start: Bool = true,
 }
 
-// Removes and returns all that's held, if there's anything.
+// Removes and returns all that's in the buffer, if there's anything.
 pub fn Cutter.rest(edit self) -> List<u8>? {
-  var lines = @held.take()
+  var lines = @buffer.take()
   if @is_at_start and lines.starts_with("\u{feff}") { lines.remove_range(0, "\u{feff}".size) }
   @is_at_start = false
   if lines.is_empty() { none } else { lines }
 }
 
-// Removes and returns the whole lines that are held, if there are any.
+// Removes and returns the buffer's whole lines, if there are any.
 pub fn Cutter.whole_lines(edit self) -> List<u8>? {
-  from = replace(edit @searched, @held.size)
-  last_break = from + try @held[from..].find_last('\n')
-  unfinished = @held.split_off(last_break + 1)
+  from = replace(edit @searched, @buffer.size)
+  last_break = from + try @buffer[from..].find_last('\n')
+  unfinished = @buffer.split_off(last_break + 1)
   lines = @rest()
   @searched = unfinished.size
-  @held = unfinished
+  @buffer = unfinished
   lines
 }
 
@@ -42,14 +42,14 @@ type Source { bytes: Bytes, cutter: Cutter = Cutter {}, position: Int = 0 }
 
 // Adds some more of the input to the cutter, and returns how much, which is 0 only at the end.
 fn Source.read_more(edit self) -> Int {
-  edit held = @cutter.held
+  edit buffer = @cutter.buffer
   match edit @bytes {
     :large_file(file, size) => {
       if size > max_file_bytes { fail file.error(:too_large) }
-      (from, count) = (held.size, min(piece_bytes, size - @position))
-      held.reserve(count + pieces.padding)
-      held.grow_by(count, 0)
-      if file.read_at(@position, edit held[from..]) < count { fail file.error(:busy) }
+      (from, count) = (buffer.size, min(piece_bytes, size - @position))
+      buffer.reserve(count + pieces.padding)
+      buffer.grow_by(count, 0)
+      if file.read_at(@position, edit buffer[from..]) < count { fail file.error(:busy) }
       count
     }
     :stream(reader) => {
@@ -58,7 +58,7 @@ fn Source.read_more(edit self) -> Int {
         fail io.Error { path: reader.name, reason: :too_large }
       }
 
-      held.extend(reader.buffered())
+      buffer.extend(reader.buffered())
       reader.skip(count)
       count
     }
@@ -70,7 +70,7 @@ fn Source.next(edit self) -> List<u8>? {
     count = @read_more()
     if count == 0 { return @cutter.rest() }
     @position += count
-    if @cutter.held.size >= piece_bytes and @cutter.whole_lines() is some(lines) { return lines }
+    if @cutter.buffer.size >= piece_bytes and @cutter.whole_lines() is some(lines) { return lines }
   }
 }
 

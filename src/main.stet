@@ -5,7 +5,7 @@ import cli
 import cores
 import io
 import system
-import ./analysis { Findings, Forecasts, Run }
+import ./analysis { Findings, Forecasts, Recording }
 import ./chains { Chains }
 import ./input
 import ./listing
@@ -49,14 +49,14 @@ fn run_steps(
   take planned: Plan,
 ) -> (Findings, Forecasts) {
   fuse_limit = options.fuse.micros()
-  ran: Run = if options.simulate {
+  recording: Recording = if options.simulate {
     analysis.simulate(planned, workers, fuse_limit)
   } else {
     :on_threads(threads.run(planned, workers, fuse_limit))
   }
 
   planned.drop_steps()
-  analysis.analyze(parsed, planned, workers, fuse_limit, ran)
+  analysis.analyze(parsed, planned, workers, fuse_limit, recording)
 }
 
 // Runs the steps, prints the report, and returns the exit code.

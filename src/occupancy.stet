@@ -1,11 +1,8 @@
 // Works out from a run's times when each pool was full, and who waited there for whom. It stops the
 // program if a pool ever had more steps running than slots.
 import parallel
-import ./steps { Micros, Steps }
+import ./steps { Micros, Steps, no_step }
 import ./trace { Ledger }
-
-// Stands for no step, in less space than an optional.
-const no_step = u32.max_value()
 
 // A time in which a pool held back one step, though not always the same one.
 pub data Hold { from: Micros, to: Micros }

@@ -3,11 +3,8 @@
 import parallel
 import ./occupancy { Occupancy }
 import ./order { Order }
-import ./steps { Micros, Steps }
+import ./steps { Micros, Steps, no_step }
 import ./trace { Ledger, Span, Trace }
-
-// Stands for no step, in less space than an optional.
-const no_step = u32.max_value()
 
 // How many edges ahead the check asks for a prerequisite's span.
 const lookahead = 48

@@ -30,18 +30,18 @@ pub spec fn cost_of(plan: Plan, jobs: [Job]) -> Int {
 
 pub fn Batch.new() -> Batch { Batch {} }
 
-// The dependents of steps that have succeeded, once for each such prerequisite.
-pub type Releases { ranks: List<Rank> = [], pub readonly size: Size = 0 }
+// The steps whose counts have to go down by one, listed once for each prerequisite that succeeded.
+pub type Decrements { ranks: List<Rank> = [], pub readonly size: Size = 0 }
   claim @size <= @ranks.size
 
-pub fn Releases.new() -> Releases { Releases {} }
+pub fn Decrements.new() -> Decrements { Decrements {} }
 
-pub inline fn Releases.items(self) -> [Rank] { @ranks[..@size] }
+pub inline fn Decrements.items(self) -> [Rank] { @ranks[..@size] }
 
 // Most steps have no more dependents than this.
 const few = 8
 
-pub inline fn Releases.add(edit self, ranks: [Rank], from: Int, to: Int) {
+pub inline fn Decrements.add(edit self, ranks: [Rank], from: Int, to: Int) {
   require 0 <= from <= to <= ranks.size
   claim @items() == (old self).items() + ranks[from..to]
 
@@ -95,10 +95,10 @@ pub fn Scheduler.new(
 ) -> Scheduler {
   // It starts as the plan says, with the cached steps that need nothing else already counted off.
   claim every rank: Rank {
-    releases = result.counted(plan, []).count_of(rank)
+    lowered_by = result.counted(plan, []).count_of(rank)
     count = plan.prerequisite_counts.of(rank)
-    times_ready = Int(plan.ready_at_start.has(rank)) + Int(0 < releases and releases == count)
-    result.unfinished.of(rank) == count - releases
+    times_ready = Int(plan.ready_at_start.has(rank)) + Int(0 < lowered_by and lowered_by == count)
+    result.unfinished.of(rank) == count - lowered_by
       and result.ready.has(rank) == (times_ready > 0 and not plan.cached.has(rank))
       and result.passed.count_of(rank) == if plan.cached.has(rank) { times_ready } else { 0 }
   }
@@ -283,27 +283,27 @@ pub inline fn Scheduler.fill(edit self, plan: Plan, edit batch: Batch) {
   _ = @add_chain(plan, edit batch, edit room, best)
 }
 
-// Whether these releases are the last that the step was waiting for.
-pub spec fn Scheduler.is_released_by(self, releases: [Rank], rank: Rank) -> Bool {
-  0 < releases.count_of(rank) and releases.count_of(rank) == @unfinished.of(rank)
+// Whether these decrements are the last that the step was waiting for.
+pub spec fn Scheduler.is_released_by(self, decrements: [Rank], rank: Rank) -> Bool {
+  0 < decrements.count_of(rank) and decrements.count_of(rank) == @unfinished.of(rank)
 }
 
-// Whether the step is ready for a worker once these releases have been counted off.
-pub spec fn Scheduler.is_ready_after(self, releases: [Rank], rank: Rank) -> Bool {
-  @ready.has(rank) or @is_released_by(releases, rank) and not @ready.cached.has(rank)
+// Whether the step is ready for a worker once these decrements have been counted off.
+pub spec fn Scheduler.is_ready_after(self, decrements: [Rank], rank: Rank) -> Bool {
+  @ready.has(rank) or @is_released_by(decrements, rank) and not @ready.cached.has(rank)
 }
 
-// Whether `passed` has gained just the cached steps that these releases make ready, once each.
+// Whether `passed` has gained just the cached steps that these decrements make ready, once each.
 pub spec fn Scheduler.has_passed(
   self,
   before: Scheduler,
   earlier: [Rank],
-  releases: [Rank],
+  decrements: [Rank],
 ) -> Bool {
   every rank: Rank {
     @passed.count_of(rank)
       == earlier.count_of(rank)
-        + Int(before.ready.cached.has(rank) and before.is_released_by(releases, rank))
+        + Int(before.ready.cached.has(rank) and before.is_released_by(decrements, rank))
   }
 }
 
@@ -316,22 +316,23 @@ spec fn dependents_of(plan: Plan, rank: Rank) -> [Rank] {
   }
 }
 
-spec fn with_dependents(plan: Plan, releases: [Rank], passed: [Rank]) -> [Rank] {
-  releases + passed.flat_map(rank => dependents_of(plan, rank))
+spec fn with_dependents(plan: Plan, decrements: [Rank], passed: [Rank]) -> [Rank] {
+  decrements + passed.flat_map(rank => dependents_of(plan, rank))
 }
 
-// All that was last counted off: these releases, and the dependents of the steps that were passed.
-pub spec fn Scheduler.counted(self, plan: Plan, releases: [Rank]) -> [Rank] {
-  with_dependents(plan, releases, @passed)
+// All that was last counted off: these decrements, and the dependents of the steps that were
+// passed.
+pub spec fn Scheduler.counted(self, plan: Plan, decrements: [Rank]) -> [Rank] {
+  with_dependents(plan, decrements, @passed)
 }
 
-spec fn Scheduler.has_counted_off(self, before: Scheduler, releases: [Rank]) -> Bool {
+spec fn Scheduler.has_counted_off(self, before: Scheduler, decrements: [Rank]) -> Bool {
   @workers == before.workers
     and @fuse_limit == before.fuse_limit
     and @ready.has_slots_of(before.ready, none, none)
     and every rank: Rank {
-      @unfinished.of(rank) == before.unfinished.of(rank) - releases.count_of(rank)
-        and @ready.has(rank) == before.is_ready_after(releases, rank)
+      @unfinished.of(rank) == before.unfinished.of(rank) - decrements.count_of(rank)
+        and @ready.has(rank) == before.is_ready_after(decrements, rank)
     }
 }
 
@@ -406,13 +407,14 @@ fn Scheduler.pass_on(edit self, plan: Plan, ranks: [Rank]) {
   }
 }
 
-// Counts off `releases`, readies the steps that were waiting only for those or for cached steps
+// Counts off `decrements`, readies the steps that were waiting only for those or for cached steps
 // after them, and empties the list.
-pub inline fn Scheduler.finish(edit self, plan: Plan, edit releases: Releases) {
-  claim @has_counted_off(old self, @counted(plan, (old releases).items())) and releases.size == 0
-  claim @has_passed(old self, [], @counted(plan, (old releases).items()))
+pub inline fn Scheduler.finish(edit self, plan: Plan, edit decrements: Decrements) {
+  claim @has_counted_off(old self, @counted(plan, (old decrements).items()))
+    and decrements.size == 0
+  claim @has_passed(old self, [], @counted(plan, (old decrements).items()))
 
-  ranks = releases.items()
+  ranks = decrements.items()
   @passed.clear()
   if @ready.has_cached {
     @pass_on(plan, ranks)
@@ -425,5 +427,5 @@ pub inline fn Scheduler.finish(edit self, plan: Plan, edit releases: Releases) {
     }
   }
 
-  releases.size = 0
+  decrements.size = 0
 }

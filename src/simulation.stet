@@ -1,11 +1,11 @@
 // Runs a plan on a simulated clock, where each step takes exactly its cost and a handover is free.
 import ./plan { Plan }
-import ./scheduler { Batch, Releases, Scheduler }
+import ./scheduler { Batch, Decrements, Scheduler }
 import ./steps { Micros }
 import ./trace { Ledger, Span, Trace, Worker, WorkerCount, max_workers }
 
 // What happens at one moment: these workers become free, and their steps' successes count.
-data Ending { workers: [u64; max_workers / 64] = [0; max_workers / 64], releases: Releases }
+data Ending { workers: [u64; max_workers / 64] = [0; max_workers / 64], decrements: Decrements }
 
 // A worker that's busy for longer than the wheel reaches.
 data Distant { until: Micros, worker: Worker }
@@ -21,8 +21,8 @@ type Calendar {
   // A bit for each slot of the wheel that's in use.
   in_use: u64 = 0,
   distant: Heap<Distant> = Heap(),
-  // What each distant worker will release.
-  held: List<Releases>,
+  // Each distant worker's decrements, which go to the wheel when its moment comes.
+  deferred: List<Decrements>,
 }
 
 inline fn Calendar.mark(edit self, until: Micros, worker: Worker) {
@@ -45,8 +45,8 @@ inline fn Calendar.next_moment(edit self, now: Micros) -> Micros {
 fn Calendar.bring_near(edit self, moment: Micros) -> Micros {
   while @distant.peek()?.until == moment and @distant.pop(ends_first) is some(ended) {
     @mark(moment, ended.worker)
-    held = replace(edit @held[ended.worker], Releases.new())
-    @wheel[moment & (wheel_size - 1)].releases.add(held.items(), 0, held.size)
+    deferred = replace(edit @deferred[ended.worker], Decrements.new())
+    @wheel[moment & (wheel_size - 1)].decrements.add(deferred.items(), 0, deferred.size)
   }
 
   moment
@@ -65,8 +65,8 @@ inline fn play(
 ) -> Summary {
   var dealer = Scheduler.new(plan, limits, workers, fuse_limit), batch = Batch.new()
   var calendar = Calendar {
-    wheel: List.filled(wheel_size, Ending { releases: Releases.new() }),
-    held: List.filled(workers, Releases.new()),
+    wheel: List.filled(wheel_size, Ending { decrements: Decrements.new() }),
+    deferred: List.filled(workers, Decrements.new()),
   }
 
   // The worker that became free last goes first, so a chain tends to stay on one worker.
@@ -93,13 +93,13 @@ inline fn play(
         calendar.distant.push(Distant { until, worker }, ends_first)
       }
 
-      edit releases = if is_near {
-        calendar.wheel[until & (wheel_size - 1)].releases
+      edit decrements = if is_near {
+        calendar.wheel[until & (wheel_size - 1)].decrements
       } else {
-        calendar.held[worker]
+        calendar.deferred[worker]
       }
 
-      for job in batch.jobs { releases.add(plan.dependents.targets, job.from, job.to) }
+      for job in batch.jobs { decrements.add(plan.dependents.targets, job.from, job.to) }
     }
 
     if free_count == workers { return Summary { elapsed: now, handovers, widest } }
@@ -108,7 +108,7 @@ inline fn play(
     now = calendar.next_moment(now)
     calendar.in_use &= ~(u64(1) << (now & (wheel_size - 1)))
     edit ending = calendar.wheel[now & (wheel_size - 1)]
-    dealer.finish(plan, edit ending.releases)
+    dealer.finish(plan, edit ending.decrements)
     for word in 0..workers.ceil_div(64) {
       var ended = replace(edit ending.workers[word], 0)
       while ended != 0 {

@@ -18,6 +18,9 @@ const max_total_cost = max_total_years * 365 * 24 * 3600 * 1_000_000
 
 pub type Micros = Int
 
+// Stands for no step, in less space than an optional.
+pub const no_step = u32.max_value()
+
 // The steps in the file's order. A step's number is its index in each list.
 pub data Steps {
   names: Names = Names.new(),

@@ -10,7 +10,7 @@ import ./trace { Ledger, Span, Trace, Worker, WorkerCount }
 
 // What a run's threads have in common. `patience` is how long a worker with nothing to do keeps
 // looking before it sleeps.
-data Run { workers: WorkerCount, fuse_limit: Micros, patience: Micros }
+data Settings { workers: WorkerCount, fuse_limit: Micros, patience: Micros }
 
 // Waking a thread takes far longer than a tiny step does, so this is a few wakes' worth.
 const patience_with_own_core = 200
@@ -65,15 +65,15 @@ spec fn is_turn_of(plan: Plan, rank: Rank, span: Span) -> Bool {
 // Returns what the worker ran, and in how many batches.
 simd fn work(
   plan: Plan,
-  run: Run,
+  settings: Settings,
   worker: Worker,
   alarms: [tasks.Notify],
   origin: Micros,
 ) -> (Diary, Int) {
-  var diary = Diary.new(worker, plan.steps.size / run.workers * 9 / 8), handovers = 0
+  var diary = Diary.new(worker, plan.steps.size / settings.workers * 9 / 8), handovers = 0
   var tray = Tray { worker }, now = 0, idle_since = 0
   loop {
-    next = dispatch.hand_over_in_turn(plan, now - idle_since >= run.patience, edit tray)
+    next = dispatch.hand_over_in_turn(plan, now - idle_since >= settings.patience, edit tray)
     while tray.to_wake.pop() is some(sleeper) { alarms[sleeper].wake_all() }
     now = Clock.monotonic_micros() - origin
     match next {
@@ -82,7 +82,7 @@ simd fn work(
         now = run_batch(plan, tray, origin, now, edit diary)
         idle_since = now
       }
-      :look_again => while now - idle_since < run.patience and not tray.is_out_of_date() {
+      :look_again => while now - idle_since < settings.patience and not tray.is_out_of_date() {
         now = Clock.monotonic_micros() - origin
       }
       :sleep => {
@@ -124,13 +124,13 @@ pub fn Diaries.into_trace(take self) -> Trace {
   Trace { workers: @workers, spans, handovers: @handovers }
 }
 
-fn run_workers(plan: Plan, run: Run) -> Diaries {
+fn run_workers(plan: Plan, settings: Settings) -> Diaries {
   // Each worker has its own, so that one new step doesn't wake every sleeper.
-  alarms = List.filled_by(run.workers, _ => tasks.Notify.new())
-  with Desk = Diaries { steps: plan.steps.size, workers: run.workers } {
+  alarms = List.filled_by(settings.workers, _ => tasks.Notify.new())
+  with Desk = Diaries { steps: plan.steps.size, workers: settings.workers } {
     origin = Clock.monotonic_micros()
-    cores.each(run.workers, worker => {
-      (diary, handovers) = work(plan, run, Worker(worker), alarms, origin)
+    cores.each(settings.workers, worker => {
+      (diary, handovers) = work(plan, settings, Worker(worker), alarms, origin)
       Desk.hand_in(diary, handovers)
     })
 
@@ -138,12 +138,14 @@ fn run_workers(plan: Plan, run: Run) -> Diaries {
   }
 }
 
-fn run_with(plan: Plan, run: Run) -> Diaries {
-  with Dispatch = Dispatcher.new(plan, run.workers, run.fuse_limit) { run_workers(plan, run) }
+fn run_with(plan: Plan, settings: Settings) -> Diaries {
+  with Dispatch = Dispatcher.new(plan, settings.workers, settings.fuse_limit) {
+    run_workers(plan, settings)
+  }
 }
 
 pub fn run(plan: Plan, workers: WorkerCount, fuse_limit: Micros) -> Diaries {
   // A thread that shares a core mustn't keep it from one that has a step to run.
   patience = if workers <= cores.count() { patience_with_own_core } else { 0 }
-  run_with(plan, Run { workers, fuse_limit, patience })
+  run_with(plan, Settings { workers, fuse_limit, patience })
 }

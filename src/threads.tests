@@ -22,7 +22,7 @@ TickingClock is Clock {
 fn run_ticking(file: Str, workers: WorkerCount, fuse_limit: Micros, patience: Micros = 0) -> Trace {
   plan = plan_of(file)
   with Clock = TickingClock {} {
-    completed(file, run_with(plan, Run { workers, fuse_limit, patience }).into_trace())
+    completed(file, run_with(plan, Settings { workers, fuse_limit, patience }).into_trace())
   }
 }
 
@@ -135,7 +135,8 @@ test "however the threads interleave, each gets the best ready step, and none sl
           batches: nothing_yet,
           given: nothing_yet,
         } {
-      spans = spans_by_time(run_workers(plan, Run { workers, fuse_limit, patience }).into_trace())
+      spans =
+        spans_by_time(run_workers(plan, Settings { workers, fuse_limit, patience }).into_trace())
       for worker, steps in Dispatch.given {
         expect spans.filter(it => it.worker == worker).map(it => Int(it.step)).sorted()
           == steps.sorted()
