@@ -1,5 +1,9 @@
 // Chooses a free worker's next batch: the best step that can start, and the tiny neighbors that are
 // fused with it.
+//
+// A step's *follower* is its only dependent, if that waits for nothing else, is in no pool and fits
+// in the batch. Running it on the same worker takes nothing away from the others, since they
+// couldn't have started it any sooner.
 part of scheduler
 
 // A step to run. Once it has, it counts toward the dependents at `from..to` in the plan's targets.
@@ -42,12 +46,41 @@ fn Scheduler.past_cached(self, plan: Plan, first: Rank) -> Rank {
   last
 }
 
-// Adds `first` to the batch, and then its followers for as long as they fit in `room`. If there's
-// room left, it returns the best dependent of the last of them, or else a rank below all others.
-//
-// A step's follower is its only dependent, if that waits for nothing else and is in no pool.
-// Running it on the same worker takes nothing away from the others, since they couldn't have
-// started it any sooner. If that dependent is cached, the step takes over its dependents instead.
+// Ranks below every step.
+const worst_rank = Rank.max_value()
+
+// Where a chain could go after a step: its best dependent, and whether that's its follower.
+data Link { job: Job, best: Rank = worst_rank, is_follower: Bool = false }
+
+// A full batch needs only the job, so with no `room` this doesn't look at the dependents.
+inline fn Scheduler.link_from(self, plan: Plan, rank: Rank, room: Micros) -> Link {
+  // The step takes over the dependents of any cached steps that wait only for it.
+  last = if room > 0 and @ready.has_cached { @past_cached(plan, rank) } else { rank }
+  job = Job { rank, from: plan.dependents.starts[last], to: plan.dependents.starts[Int(last) + 1] }
+  if room <= 0 or job.from >= job.to { return Link { job } }
+
+  best = plan.dependents.targets[job.from]
+  is_follower = job.to - job.from == 1
+    and @unfinished.at(best) == 1
+    and weight(plan, best) <= room
+    and not @ready.is_pooled(best)
+  Link { job, best, is_follower }
+}
+
+// As `add_chain`, for the followers of a step that fails. They're skipped, so they aren't added,
+// but they use up `room` all the same.
+inline fn Scheduler.skip_chain(self, plan: Plan, edit room: Micros, first: Rank) -> Rank {
+  var rank = first
+  loop {
+    room -= weight(plan, rank)
+    link = @link_from(plan, rank, room)
+    if not link.is_follower { return link.best }
+    rank = link.best
+  }
+}
+
+// Adds `first` to the batch, and then its followers, and takes their weights from `room`. Returns
+// the best dependent of the last of them, or `worst_rank` if there's none or no room is left.
 inline fn Scheduler.add_chain(
   self,
   plan: Plan,
@@ -66,43 +99,26 @@ inline fn Scheduler.add_chain(
     not @ready.is_pooled(batch.jobs[at].rank) and not @ready.cached.has(batch.jobs[at].rank)
   }
 
-  var last = first, is_skipped = false
+  var rank = first
   loop {
     invariant if batch.jobs.get(old batch.jobs.size) is some(job) {
       job.rank == first
     } else {
-      last == first and not is_skipped and room == old room
+      rank == first and room == old room
     }
 
     invariant batch.cost - old batch.cost
       == cost_of(plan, batch.jobs) - cost_of(plan, old batch.jobs)
 
-    cost = plan.costs.at(last)
-    room -= max(cost, 1)
-    tail = if room > 0 and @ready.has_cached { @past_cached(plan, last) } else { last }
-    (from, to) = (plan.dependents.starts[tail], plan.dependents.starts[Int(tail) + 1])
-    var next = Rank.max_value(), is_followed = false
-    if room > 0 and from < to {
-      next = plan.dependents.targets[from]
-      is_followed = to - from == 1
-        and @unfinished.at(next) == 1
-        and weight(plan, next) <= room
-        and not @ready.is_pooled(next)
-    }
+    batch.cost += plan.costs.at(rank)
+    room -= weight(plan, rank)
+    Link { job, best, is_follower } = @link_from(plan, rank, room)
+    will_fail = plan.failing.has(rank)
+    batch.jobs.push(Job { ..job, to: if is_follower or will_fail { job.from } else { job.to } })
 
-    if not is_skipped {
-      is_skipped = plan.failing.has(last)
-      batch.jobs.push(Job {
-        rank: last,
-        from,
-        to: if is_followed or is_skipped { from } else { to },
-      })
-
-      batch.cost += cost
-    }
-
-    if not is_followed { return next }
-    last = next
+    if not is_follower { return best }
+    if will_fail { return @skip_chain(plan, edit room, best) }
+    rank = best
   }
 }
 
@@ -153,7 +169,7 @@ pub inline fn Scheduler.fill(edit self, plan: Plan, edit batch: Batch) {
   claim every job in batch.jobs { not @ready.cached.has(job.rank) }
 
   // Taking more than a fair share of the queue could leave another worker with nothing.
-  var unshared = @ready.size() - @workers, best_dependent = Rank.max_value()
+  var unshared = @ready.size() - @workers, best_dependent = worst_rank
   var best = @ready.peek()
   batch.pool = @ready.take_peeked(best)
   batch.jobs.clear()
