@@ -1,7 +1,7 @@
 #!/bin/sh
 # Runs large graphs on real threads, and checks each step's times against the file with awk, which
-# shares no code with the program. It runs in an empty folder.
-set -eu
+# shares no code with the program.
+. "$(dirname "$0")/helpers.sh"
 
 # Prints $1 tiny steps. Each needs up to three of the $2 steps before it, and step $3 fails.
 random_graph() {
@@ -19,11 +19,9 @@ random_graph() {
 
 # Runs the file `graph`, in which prerequisites come first, with the given exit code and options.
 run_and_check() {
-  expected_code=$1
+  exit_code=$1
   shift
-  code=0
-  "$PROGRAM" graph --out times "$@" > report || code=$?
-  [ "$code" = "$expected_code" ] || { echo "$*: the exit code was $code"; exit 1; }
+  expect_exit "$exit_code" "$PROGRAM" graph --out times "$@"
   [ "$(wc -l < times)" -eq "$(($(wc -l < graph) + 1))" ]
 
   tail -n +2 times | paste - graph | awk -F '\t' '
@@ -61,11 +59,9 @@ run_and_check 0 --workers 4
 grep -q '(20,000 handovers)' report
 
 # Nor may a cycle of that length, and all of it is shown.
-code=0
-sed '1s/$/ after s999999/' graph | "$PROGRAM" > report 2> cycle || code=$?
-[ "$code" = 2 ]
+sed '1s/$/ after s999999/' graph | expect_exit 2 "$PROGRAM"
 [ ! -s report ]
-[ "$(grep -c ' needs ' cycle)" = 1000000 ]
+[ "$(grep -c ' needs ' err)" = 1000000 ]
 
 # Sleeping workers are woken, and run side by side: all four steps start before any of them ends.
 printf 's0 50000us\n' > graph
