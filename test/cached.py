@@ -3,10 +3,10 @@
 
 A cached step costs an hour in these files, so a thread that ran one would time out.
 """
-import os
 import random
-import subprocess
 from collections import Counter
+
+from helpers import run_with_times
 
 
 def random_graph(count, reach, cached_share):
@@ -34,28 +34,26 @@ def write_backward(steps):
 
 
 def run_and_check(steps, *options):
-    command = [os.environ["PROGRAM"], "graph", "--out", "times", *options]
-    ran = subprocess.run(command, stdout=subprocess.PIPE, text=True, timeout=120)
-    with open("times") as file:
-        rows = [line.split("\t") for line in file][:0:-1]
+    ran, rows = run_with_times("graph", *options, check=False)
+    rows.reverse()
     assert len(rows) == len(steps)
 
     ends = {}
     for number, ((mark, needs), row) in enumerate(zip(steps, rows)):
-        _, outcome, _, worker, start, end, _ = row
         if any(need not in ends for need in needs):
-            assert outcome == "skipped", row
+            assert row.outcome == "skipped", row
             continue
         ready = max((ends[need] for need in needs), default=0)
         if mark == "cached":
-            assert (outcome, worker, int(start), int(end)) == ("cached", "", ready, ready), row
+            assert row.outcome == "cached" and row.worker is None, row
+            assert row.start_us == row.end_us == ready, row
         else:
-            assert outcome == ("failed" if mark else "succeeded"), row
-            assert worker and ready <= int(start), row
+            assert row.outcome == ("failed" if mark else "succeeded"), row
+            assert row.worker and ready <= row.start_us, row
         if mark != "fails":
-            ends[number] = int(end)
+            ends[number] = row.end_us
 
-    counts = Counter(row[1] for row in rows)
+    counts = Counter(row.outcome for row in rows)
     outcomes = ["succeeded", "cached", "failed", "skipped"]
     summary = ", ".join(f"{counts[outcome]:,} {outcome}" for outcome in outcomes)
     assert ran.stdout.splitlines()[0].endswith(f": {summary}"), ran.stdout

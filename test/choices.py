@@ -6,10 +6,10 @@ end of its previous one and that step's start, and had counted off the previous 
 needs no allowance for a slow machine.
 """
 import heapq
-import os
 import random
-import subprocess
 from collections import namedtuple
+
+from helpers import run_with_times
 
 Span = namedtuple("Span", "start end worker step")
 NEVER = float("inf")
@@ -37,13 +37,10 @@ def write_graph(count, reach):
     return needs, chains
 
 
-def run(workers, chains):
-    options = ["--workers", str(workers), "--fuse", "0s", "--out", "times"]
-    subprocess.run([os.environ["PROGRAM"], "graph", *options], stdout=subprocess.DEVNULL, check=True)
-    with open("times") as file:
-        rows = [line.split("\t") for line in file][1:]
-    assert [int(row[2]) for row in rows] == chains, "a remaining chain is wrong"
-    return [Span(int(row[4]), int(row[5]), row[3], step) for step, row in enumerate(rows)]
+def run_for_spans(workers, chains):
+    _, rows = run_with_times("graph", "--workers", str(workers), "--fuse", "0s")
+    assert [row.chain_us for row in rows] == chains, "a remaining chain is wrong"
+    return [Span(row.start_us, row.end_us, row.worker, step) for step, row in enumerate(rows)]
 
 
 def check_choices(spans, needs, chains):
@@ -83,4 +80,4 @@ def check_choices(spans, needs, chains):
 for count, reach in [(300_000, 300_000), (20_000, 10)]:
     needs, chains = write_graph(count, reach)
     for workers in [2, 4, 16]:
-        check_choices(run(workers, chains), needs, chains)
+        check_choices(run_for_spans(workers, chains), needs, chains)

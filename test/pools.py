@@ -5,11 +5,11 @@ All is worked out from the times that the run really had, so this needs no allow
 machine.
 """
 import bisect
-import os
 import random
 import re
-import subprocess
 from collections import defaultdict, namedtuple
+
+from helpers import run_with_times
 
 Step = namedtuple("Step", "cost fails pool needs")
 
@@ -48,20 +48,17 @@ def check_pool(members, slots, starts, ends, ready, waited_for):
 
 
 def run_and_check(steps, slots, *options):
-    command = [os.environ["PROGRAM"], "graph", "--out", "times", *options]
-    ran = subprocess.run(command, stdout=subprocess.PIPE, text=True, timeout=120)
+    ran, rows = run_with_times("graph", *options, check=False)
     assert ran.returncode == 1, options
-    with open("times") as file:
-        rows = [line.rstrip("\n").split("\t") for line in file][1:]
     assert len(rows) == len(steps)
 
     starts, ends, ready, waited_for, members = {}, {}, {}, {}, defaultdict(list)
     for number, (step, row) in enumerate(zip(steps, rows)):
-        if any(rows[need][1] != "succeeded" for need in step.needs):
-            assert row[1] == "skipped", row
+        if any(rows[need].outcome != "succeeded" for need in step.needs):
+            assert row.outcome == "skipped", row
             continue
-        assert row[1] == ("failed" if step.fails else "succeeded"), row
-        starts[number], ends[number] = int(row[4]), int(row[5])
+        assert row.outcome == ("failed" if step.fails else "succeeded"), row
+        starts[number], ends[number] = row.start_us, row.end_us
         waited_for[number] = max(step.needs, key=ends.get, default=None)
         ready[number] = ends.get(waited_for[number], 0)
         assert ready[number] <= starts[number], row
@@ -70,7 +67,8 @@ def run_and_check(steps, slots, *options):
     for pool, size in enumerate(slots):
         check_pool(members[pool], size, starts, ends, ready, waited_for)
     for number, other in waited_for.items():
-        assert rows[number][6] == ("" if other is None else f"s{other}"), (rows[number], other)
+        row = rows[number]
+        assert row.waited_for == (None if other is None else f"s{other}"), (row, other)
 
     shares = re.findall(r"^ +\S+ +([\d.]+)%  \w", ran.stdout, re.MULTILINE)
     assert len(shares) == 5 and abs(sum(map(float, shares)) - 100) < 0.3, ran.stdout

@@ -4,16 +4,15 @@
 Each large run takes about a second. Following each tied step by itself would take far longer than
 the timeout in some.
 """
-import os
 import re
-import subprocess
+
+from helpers import run
 
 MILLION = 1_000_000
 
 
 def expect_blame(lines, expected, options=("--simulate", "--workers", "256")):
-    command = [os.environ["PROGRAM"], *options]
-    report = subprocess.check_output(command, input="\n".join(lines), text=True, timeout=60)
+    report = run(*options, steps="\n".join(lines), timeout=60).stdout
     assert re.search(r"idle, until (.*)\. They", report)[1] == expected, report
 
 
