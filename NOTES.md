@@ -35,7 +35,6 @@
 - Only one cycle is shown, in full, and it may not be the shortest.
 
 ### Choosing a step
-- Of steps with equal chains, the first in the file is the better.
 - Steps are ranked once, before the run, and a failure doesn't shorten the chains. So a 10ms step
   that only a skipped one needs can go before a 20ms step.
 
@@ -44,7 +43,8 @@
   while the total cost is within the fuse limit. A step that costs nothing counts as 1us here.
   - First comes that step's dependent, if it has only one, and that one is in no pool and waits for
     nothing else, and so on. If that dependent is cached, it uses none of the limit, and fusing goes
-    on from its dependents. Any other cached dependent counts as a dependent.
+    on from its dependents. Any other cached dependent counts as a dependent. Steps in such a chain
+    that are skipped still use up the limit.
   - Then comes the next best step that can start, unless that's in a pool, a dependent of a step
     that the worker has been given ranks higher, or the worker already has its share. A share goes
     by the count of the steps that can start. So of steps that cost 25, 25, 1 and 1us, one of two
@@ -60,7 +60,7 @@
 - A cached step starts and ends at the moment when its last prerequisite ends, or at 0 if it has
   none. `--out` gives those times. On threads, counting off its dependents is part of the handover
   that made it ready.
-- The clock counts whole microseconds, so a shorter handover may be counted as part of the next step.
+- The clock counts whole microseconds, so a shorter handover may count as part of the next step.
 - A worker with nothing to do keeps its core for up to 200us before it sleeps, unless there are more
   workers than cores.
 - A run's time includes starting its threads, but not reading or ranking the steps.
