@@ -101,6 +101,7 @@ inline fn Scheduler.add_chain(
 
   var rank = first
   loop {
+    // The first time around adds `first`, and later ones leave it in its place.
     invariant if batch.jobs.get(old batch.jobs.size) is some(job) {
       job.rank == first
     } else {
